@@ -1,0 +1,109 @@
+// The ranches' requests, from the tick when each is made to the tick when it ends. The ledger keeps
+// the clock, so that no deadline can pass without its noticing.
+import ./pictures { Picture }
+
+pub type Patience = Int where it > 0
+pub type Outcome = answered | expired
+
+pub data Request { picture: Picture, since: Int, deadline: Int }
+
+// The news that a request is over, for the page to show.
+pub data Ending { ranch: Size, picture: Picture, outcome: Outcome }
+
+// A ranch has at most one request open. `news` has the endings of the current tick.
+pub type Ledger {
+  pub readonly now: Int = 0,
+  pub readonly open: Map<Size, Request> = Map(),
+  pub readonly asked: Int = 0,
+  pub readonly answered: Int = 0,
+  pub readonly expired: Int = 0,
+  pub readonly news: List<Ending> = [],
+  answered_earlier: Int = 0,
+  expired_earlier: Int = 0,
+}
+  // The totals match.
+  claim @asked == @answered + @expired + @open.size
+  // No request is open at its deadline.
+  claim every _, request in @open { @now < request.deadline }
+  // None ends without being in the news.
+  claim @answered == @answered_earlier + @news.count(ending => ending.outcome == :answered)
+  claim @expired == @expired_earlier + @news.count(ending => ending.outcome == :expired)
+
+pub fn Ledger.new() -> Ledger { Ledger {} }
+
+// Opens a request. Returns false, and changes nothing, if the ranch already has one.
+pub fn Ledger.ask(edit self, ranch: Size, picture: Picture, patience: Patience) -> Bool {
+  claim result == not old @open.has(ranch)
+  claim if result {
+    @asked == old @asked + 1
+      and @open.get(ranch) == Request { picture, since: @now, deadline: @now + patience }
+  } else {
+    identical(self, old self)
+  }
+
+  claim every other, request in old @open { @open.get(other) == request }
+
+  if @open.has(ranch) { return false }
+  @open[ranch] = Request { picture, since: @now, deadline: @now + patience }
+  @asked += 1
+  true
+}
+
+// Ends the ranch's request, if it has one open for this picture.
+pub fn Ledger.close(edit self, ranch: Size, picture: Picture, outcome: Outcome) {
+  claim if old @open.get(ranch)?.picture == picture {
+    not @open.has(ranch) and @news == old @news + [Ending { ranch, picture, outcome }]
+  } else {
+    identical(self, old self)
+  }
+
+  claim every other, request in old @open { other == ranch or @open.get(other) == request }
+
+  if @open.get(ranch)?.picture != picture { return }
+  _ = @open.swap_remove(ranch)
+  @news.push(Ending { ranch, picture, outcome })
+  match outcome {
+    :answered => @answered += 1
+    :expired => @expired += 1
+  }
+}
+
+// Begins the next tick, whose first news is of the requests that have reached their deadlines.
+pub fn Ledger.tick(edit self) {
+  claim @now == old @now + 1 and @asked == old @asked and @answered == old @answered
+  claim every ranch, request in old @open {
+    if request.deadline > @now {
+      @open.get(ranch) == request
+    } else {
+      not @open.has(ranch)
+        and @news.has(Ending { ranch, picture: request.picture, outcome: :expired })
+    }
+  }
+
+  now = @now + 1
+  overdue = expiries(@open, now)
+  (@answered_earlier, @expired_earlier) = (@answered, @expired)
+  @now = now
+  @expired += overdue.size
+  @news = overdue
+  @open.retain((_, request) => request.deadline > now)
+}
+
+fn expiries(open: Map<Size, Request>, now: Int) -> List<Ending> {
+  claim result.size == open.count((_, request) => request.deadline <= now)
+
+  var endings = List<Ending>()
+  for ranch, request in open {
+    invariant every seen, earlier in open {
+      if not _rest.has(seen) and earlier.deadline <= now {
+        endings.has(Ending { ranch: seen, picture: earlier.picture, outcome: :expired })
+      }
+    }
+
+    if request.deadline <= now {
+      endings.push(Ending { ranch, picture: request.picture, outcome: :expired })
+    }
+  }
+
+  endings
+}

@@ -1,0 +1,37 @@
+test "a request expires on the tick of its deadline, and is in that tick's news alone" {
+  var ledger = Ledger()
+  expect ledger.ask(4, :fish, 2)
+  ledger.tick()
+  expect ledger.news.is_empty()
+  ledger.tick()
+  expect ledger.news == [Ending { ranch: 4, picture: :fish, outcome: :expired }]
+  ledger.tick()
+  expect ledger.news.is_empty()
+  expect (ledger.asked, ledger.answered, ledger.expired) == (1, 0, 1)
+}
+
+test "an answer counts only if it's the picture that was asked for, and only once" {
+  var ledger = Ledger()
+  _ = ledger.ask(4, :fish, 10)
+  ledger.close(4, :moon, :answered)
+  ledger.close(5, :fish, :answered)
+  expect ledger.answered == 0
+  ledger.close(4, :fish, :answered)
+  ledger.close(4, :fish, :answered)
+  expect ledger.answered == 1
+}
+
+test "an answer that comes after the deadline doesn't count" {
+  var ledger = Ledger()
+  _ = ledger.ask(4, :fish, 1)
+  ledger.tick()
+  ledger.close(4, :fish, :answered)
+  expect (ledger.answered, ledger.expired) == (0, 1)
+}
+
+test "a ranch waits for one picture at a time" {
+  var ledger = Ledger()
+  expect ledger.ask(4, :fish, 10)
+  expect not ledger.ask(4, :moon, 10)
+  expect ledger.asked == 1
+}
