@@ -1,0 +1,187 @@
+// The signals that travel between ranches, relays and sources.
+import ./chart { Chart }
+import ./ledger { Ledger }
+import ./pictures { Picture }
+import ./relay { Errand, Onward, Relay, Stop, are_distinct }
+
+// How long a source takes to make its picture. It's longer than a call takes to cross a spur and
+// one line, so when all the ranches ask at once, the source hears once.
+pub const developing_ticks = 170
+
+// How long past the time that an answer is due anyone goes on waiting.
+const grace_ticks = 45
+
+// A call asks for a picture, and an echo brings it. A regret says that a relay has given up.
+pub type Kind = call | echo | regret
+
+pub data Message { kind: Kind, picture: Picture, from: Stop, to: Stop }
+
+// A message on its way. It was `sent` at one tick, and arrives so many `ticks` later.
+pub data Signal { message: Message, sent: Int, ticks: Int }
+
+// The rules don't depend on the chart, so other modules may redraw it as they like. `heard` counts
+// the calls that the sources have heard, and `lost` has the signals that this tick lost.
+pub type Network {
+  pub chart: Chart,
+  pub readonly ledger: Ledger = Ledger(),
+  pub readonly relays: Map<Size, Relay> = Map(),
+  pub readonly signals: List<Signal> = [],
+  pub readonly lost: List<Signal> = [],
+  pub readonly heard: Int = 0,
+}
+
+pub fn Network.new(take chart: Chart) -> Network { Network { chart } }
+
+pub fn Network.now(self) -> Int { @ledger.now }
+
+pub fn Network.errand(self, relay: Size, picture: Picture) -> Errand? {
+  (try @relays.get(relay)).waits.get(picture)?.errand
+}
+
+pub fn Network.askers(self, relay: Size, picture: Picture) -> List<Stop> {
+  (@relays.get(relay) else return []).askers(picture)
+}
+
+// Has a ranch call for a picture. Returns false if it's still waiting for one.
+pub fn Network.ask(edit self, ranch: Size, picture: Picture) -> ignorable Bool {
+  home = @chart.ranches[ranch].home else return @ledger.ask(ranch, picture, 2 * grace_ticks)
+  spur_ticks = @chart.travel_ticks(:ranch(ranch), :relay(home))
+  (_, relay_ticks) = plan(@chart, home, picture)
+  if not @ledger.ask(ranch, picture, 2 * spur_ticks + relay_ticks + grace_ticks) { return false }
+  @send([Message { kind: :call, picture, from: :ranch(ranch), to: :relay(home) }])
+  true
+}
+
+// Where a relay would send a request, and for how many ticks it would then wait. Patience grows
+// faster than the round trip does, so the relay nearest to a break is the first to give up.
+fn plan(chart: Chart, relay: Size, picture: Picture) -> (Onward, Int) {
+  route = chart.route(relay, picture) else return (:nowhere, grace_ticks)
+  if route.next == relay { return (:source, developing_ticks) }
+  (:line(route.next), route.ticks * 9 / 4 + developing_ticks + grace_ticks)
+}
+
+pub fn Network.tick(edit self) {
+  @ledger.tick()
+  @chart.tick()
+  for signal in @carry() { @send(@deliver(signal.message)) }
+  for due in @due_waits() { @send(@meet_deadline(due.0, due.1)) }
+}
+
+fn Network.send(edit self, messages: [Message]) {
+  for message in messages {
+    ticks = @chart.travel_ticks(message.from, message.to)
+    @signals.push(Signal { message, sent: @now(), ticks })
+  }
+}
+
+// Takes the signals that have arrived off their lines, and returns them. A line breaks in the
+// middle, so that's where a signal is lost.
+fn Network.carry(edit self) -> List<Signal> {
+  var arrived = List<Signal>()
+  @lost.clear()
+  for signal in replace(edit @signals, []) {
+    age = @now() - signal.sent
+    if age == signal.ticks / 2 and not @chart.carries(signal.message.from, signal.message.to) {
+      @lost.push(signal)
+    } else if age >= signal.ticks {
+      arrived.push(signal)
+    } else {
+      @signals.push(signal)
+    }
+  }
+
+  arrived
+}
+
+// Hands a message to whoever it's for, and returns all that they send because of it.
+fn Network.deliver(edit self, message: Message) -> List<Message> {
+  // A call is passed on only by a relay that wasn't awaiting the picture, and is from then on.
+  claim every reply in result {
+    if reply.kind == :call {
+      message.to is :relay(at)
+        and result.size == 1
+        and reply.from == message.to
+        and old @errand(at, reply.picture) is none
+        and @errand(at, reply.picture) is not none
+    }
+  }
+
+  // An echo is copied to exactly those who asked.
+  claim if message.kind == :echo and message.to is :relay(at) {
+    result == copies(:echo, message.picture, at, old @askers(at, message.picture))
+  }
+
+  claim message.kind == :echo or result.all(reply => reply.kind != :echo)
+
+  Message { kind, picture, from, to } = message
+  match (kind, to) {
+    (:call, :relay(at)) => return @hear(at, picture, from)
+    (:echo, :relay(at)) => return @release(at, picture, :echo)
+    (:regret, :relay(at)) if @is_waiting_on(at, picture, from) =>
+      return @release(at, picture, :regret)
+    (:echo, :ranch(ranch)) => @ledger.close(ranch, picture, :answered)
+    (:regret, :ranch(ranch)) => @ledger.close(ranch, picture, :expired)
+    else => {}
+  }
+
+  []
+}
+
+fn Network.is_waiting_on(self, at: Size, picture: Picture, other: Stop) -> Bool {
+  other is :relay(next) and @errand(at, picture)?.onward == :line(next)
+}
+
+fn Network.hear(edit self, at: Size, picture: Picture, asker: Stop) -> List<Message> {
+  claim @askers(at, picture).has(asker)
+  claim every other in @askers(at, picture) {
+    other == asker or old @askers(at, picture).has(other)
+  }
+
+  (onward, patience) = plan(@chart, at, picture)
+  errand = Errand { onward, since: @now(), deadline: @now() + patience }
+  if not @relays.get_or_insert(at, Relay()).hear(picture, asker, errand) { return [] }
+  if onward == :source { @heard += 1 }
+  :line(next) = onward else return []
+  [Message { kind: :call, picture, from: :relay(at), to: :relay(next) }]
+}
+
+// Ends a relay's wait, and returns an echo or a regret for each of its askers.
+fn Network.release(edit self, at: Size, picture: Picture, kind: Kind) -> List<Message> {
+  claim result == copies(kind, picture, at, old @askers(at, picture))
+  claim every later in 0..result.size {
+    every earlier in 0..later { result[earlier].to != result[later].to }
+  }
+
+  claim @errand(at, picture) is none
+
+  askers = @relays.get_or_insert(at, Relay()).release(picture)
+  askers.map(to => Message { kind, picture, from: :relay(at), to })
+}
+
+spec fn copies(kind: Kind, picture: Picture, at: Size, askers: [Stop]) -> [Message] {
+  askers.map(to => Message { kind, picture, from: :relay(at), to })
+}
+
+fn Network.due_waits(self) -> List<(Size, Picture)> {
+  var due = List<(Size, Picture)>()
+  for at, relay in @relays {
+    for picture, wait in relay.waits {
+      if wait.errand.deadline <= @now() { due.push((at, picture)) }
+    }
+  }
+
+  due
+}
+
+// At a source, the deadline is when the picture is ready. Anywhere else, the relay gives up, and
+// tests the line that let it down, so that the next try can go another way.
+fn Network.meet_deadline(edit self, at: Size, picture: Picture) -> List<Message> {
+  spec is_source = old @errand(at, picture)?.onward == :source
+
+  claim result
+    == copies(if is_source { :echo } else { :regret }, picture, at, old @askers(at, picture))
+
+  onward = @errand(at, picture)?.onward
+  if onward is some(:line(next)) { @chart.inspect(at, next) }
+  @release(at, picture, if onward == :source { :echo } else { :regret })
+}

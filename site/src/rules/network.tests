@@ -1,0 +1,94 @@
+import shading { direction, vec2 }
+import ./samples { diamond }
+
+// Ranch 0 is beside relay 4, ranch 1 is beside relay 3, and ranch 2 is out of reach.
+fn three_ranches() -> Network {
+  var chart = diamond()
+  for at in [vec2(520, 20), vec2(320, 30), vec2(900, 0)] { chart.add_ranch(at) }
+  Network(chart)
+}
+
+// Runs until no request is open, and returns what was sent meanwhile.
+fn settle(edit network: Network) -> List<Message> {
+  var sent = List<Message>()
+  while not network.ledger.open.is_empty() {
+    network.tick()
+    sent.append(network.signals.filter(it => it.sent == network.now()).map(it => it.message))
+  }
+
+  sent
+}
+
+fn ways(messages: [Message], kind: Kind) -> List<(Stop, Stop)> {
+  messages.filter(message => message.kind == kind).map(message => (message.from, message.to))
+}
+
+test "two calls merge, and one answer divides where they joined" {
+  var network = three_ranches()
+  network.ask(0, :moon)
+  network.ask(1, :moon)
+  sent = settle(edit network)
+  expect ways(sent, :call)
+    == [(:relay(3), :relay(1)), (:relay(4), :relay(3)), (:relay(1), :relay(0))]
+  expect ways(sent, :echo) == [
+    (:relay(0), :relay(1)),
+    (:relay(1), :relay(3)),
+    (:relay(3), :ranch(1)),
+    (:relay(3), :relay(4)),
+    (:relay(4), :ranch(0)),
+  ]
+  expect (network.heard, network.ledger.answered, network.ledger.expired) == (1, 2, 0)
+}
+
+test "when a thousand ranches ask, the source hears once" {
+  var chart = diamond()
+  for k in 0..1000 {
+    chart.add_ranch(chart.relays[k % 5] + direction(F32(k)) * F32(k / 10))
+  }
+
+  var network = Network(chart)
+  for ranch in 0..1000 { network.ask(ranch, :moon) }
+  _ = settle(edit network)
+  expect (network.heard, network.ledger.answered) == (1, 1000)
+}
+
+test "a call that's lost expires, and the next one goes along another line" {
+  var network = three_ranches()
+  network.chart.damage(0, 1, :cut)
+  network.ask(0, :moon)
+  first_try = settle(edit network)
+  expect ways(first_try, :regret)
+    == [(:relay(1), :relay(3)), (:relay(3), :relay(4)), (:relay(4), :ranch(0))]
+  expect (network.heard, network.ledger.answered, network.ledger.expired) == (0, 0, 1)
+
+  network.ask(0, :moon)
+  second_try = settle(edit network)
+  expect ways(second_try, :call)
+    == [(:relay(4), :relay(3)), (:relay(3), :relay(2)), (:relay(2), :relay(0))]
+  expect (network.heard, network.ledger.answered, network.ledger.expired) == (1, 1, 1)
+}
+
+test "an echo that's lost leaves the ranches beyond the break to expire" {
+  var network = three_ranches()
+  network.ask(0, :moon)
+  network.ask(1, :moon)
+  while network.heard == 0 { network.tick() }
+  network.chart.damage(3, 4, :struck)
+  _ = settle(edit network)
+  expect (network.ledger.answered, network.ledger.expired) == (1, 1)
+}
+
+test "a request expires if its ranch has no relay, or its picture has no source" {
+  var network = three_ranches()
+  network.ask(2, :moon)
+  network.ask(0, :fish)
+  expect ways(settle(edit network), :call).is_empty()
+  expect network.ledger.expired == 2
+}
+
+test "a ranch that's waiting sends no second call" {
+  var network = three_ranches()
+  expect network.ask(0, :moon)
+  expect not network.ask(0, :moon)
+  expect network.signals.size == 1
+}
