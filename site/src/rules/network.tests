@@ -1,4 +1,6 @@
 import shading { direction, vec2 }
+import ./audit { Auditor }
+import ./chart { Damage }
 import ./samples { diamond }
 
 // Ranch 0 is beside relay 4, ranch 1 is beside relay 3, and ranch 2 is out of reach.
@@ -91,4 +93,54 @@ test "a ranch that's waiting sends no second call" {
   expect network.ask(0, :moon)
   expect not network.ask(0, :moon)
   expect network.signals.size == 1
+}
+
+type AnyRelay = Int where 0 <= it < 5
+type AnyRanch = Int where 0 <= it < 11
+type Pause = Int where 1 <= it <= 120
+
+type Deed =
+  | ask(AnyRanch, is_for_moon: Bool)
+  | ask_all(is_for_moon: Bool)
+  | damage(AnyRelay, AnyRelay, Damage)
+  | join(AnyRelay, AnyRelay)
+
+fn perform(edit network: Network, deed: Deed) {
+  match deed {
+    :ask(ranch, is_for_moon) => network.ask(ranch, if is_for_moon { :moon } else { :fish })
+    :ask_all(is_for_moon) => for ranch in 0..11 { perform(edit network, :ask(ranch, is_for_moon)) }
+    :damage(a, b, damage) => network.chart.damage(a, b, damage)
+    :join(a, b) => if a != b { network.chart.join(a, b) }
+  }
+}
+
+test "whatever is asked, broken or built, the rules hold and everything ends" (
+  deeds: [(Deed, Pause); 14],
+) {
+  var chart = diamond(), auditor = Auditor()
+  chart.join(4, chart.add_source(vec2(480, 150), :fish))
+  for k in 0..11 { chart.add_ranch(vec2(F32(k) * 65, 30)) }
+  var network = Network(chart)
+  for step in deeds {
+    for tick in 0..step.1 {
+      network.tick()
+      if tick == 0 { perform(edit network, step.0) }
+      auditor.watch(network)
+    }
+  }
+
+  last_tick = network.now() + 60 * 60
+  while not is_quiet(network) {
+    expect network.now() < last_tick
+    network.tick()
+    auditor.watch(network)
+  }
+
+  expect network.ledger.asked == network.ledger.answered + network.ledger.expired
+}
+
+fn is_quiet(network: Network) -> Bool {
+  network.signals.is_empty()
+    and network.ledger.open.is_empty()
+    and network.relays.all((_, relay) => relay.waits.is_empty())
 }
