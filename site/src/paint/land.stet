@@ -1,0 +1,179 @@
+// The land, which is painted once for each view of it, and then lit afresh in every frame.
+import gpu
+import graphics { Extent, Fragment, Frame, Sampler, Texture }
+import shading {
+  Camera2d, Quad, Rgb, Rgba, Vec2, black, exp, noise, rgb, rgba, saturate, sin, smoothstep,
+  transparent, vec2, vec3,
+}
+import ../world/canyons { Reach, farthest_outside, river_radius }
+import ./sky { Sky }
+
+// The longest shadow. The land is painted this far past the view, since cliffs there shade it.
+const shadow_reach: F32 = 110
+const shadow_steps = 22
+
+const plain = Sampler { repeats: false, srgb: false, mipmaps: false }
+
+// Both textures cover `area`. `form` has the height, and the slope in x and y. `colors` has the
+// color of the ground, and in its alpha how much of it is water.
+pub data Land { area: Camera2d, form: Texture, colors: Texture }
+
+// `pixel_size` is the width of one of the screen's pixels, in the world's units.
+pub fn Land.paint(reaches: [Reach], view: Camera2d, pixel_size: F32) -> Land {
+  area = Camera2d { top_left: view.top_left - shadow_reach, size: view.size + shadow_reach * 2 }
+  (width, height) = extents(area.size / pixel_size)
+  insets = paint_insets(reaches, area)
+
+  // Slopes are small differences between heights, so they're taken from 32-bit ones.
+  survey = graphics.create_texture_by_drawing(
+    width,
+    height,
+    transparent,
+    format: :rg32_float,
+    sampler: plain,
+    (edit pass) => {
+      pass.camera = area
+      pass.fill(pixel => {
+        inset = pixel.sample(insets, pixel.uv).r - farthest_outside
+        rgb(canyons.height(pixel.position_2d(), inset), inset, 0)
+      })
+    },
+  )
+
+  spacing = area.size.x / F32(width)
+  form = graphics.create_texture_by_drawing(
+    width,
+    height,
+    transparent,
+    sampler: plain,
+    (edit pass) => {
+      pass.fill(pixel => {
+        slope = slope_at(survey, pixel) / spacing
+        rgb(survey.load(pixel.column(), pixel.row()).r, slope.x, slope.y)
+      })
+    },
+  )
+
+  colors = graphics.create_texture_by_drawing(
+    width,
+    height,
+    transparent,
+    sampler: plain,
+    (edit pass) => {
+      pass.camera = area
+      pass.fill_with_alpha(:replace, pixel => {
+        here = survey.load(pixel.column(), pixel.row())
+        ground_color(
+          pixel.position_2d(),
+          here.r,
+          here.g,
+          slope_at(survey, pixel).length() / spacing,
+        )
+      })
+    },
+  )
+
+  Land { area, form, colors }
+}
+
+pub fn extents(size: Vec2) -> (Extent, Extent) {
+  (size.x.to_int_clamped(1, 4096), size.y.to_int_clamped(1, 4096))
+}
+
+// Each reach draws how far inside it every place is, and the greatest is kept.
+fn paint_insets(reaches: [Reach], area: Camera2d) -> Texture {
+  (width, height) = extents(area.size / 3)
+  graphics.create_texture_by_drawing(
+    width,
+    height,
+    transparent,
+    format: :r16_float,
+    sampler: plain,
+    (edit pass) => {
+      pass.camera = area
+      pass.draw_quads(
+        gpu.Buffer.of(reaches),
+        :max,
+        reach => Quad.stroke(reach.from, reach.to, reach.from_radius + farthest_outside),
+        (pixel, reach) => rgba(reach.inset(pixel.position_2d()) + farthest_outside, 0, 0, 1),
+      )
+    },
+  )
+}
+
+// How much the ground rises across one pixel.
+fn slope_at(survey: Texture, pixel: Fragment) -> Vec2 {
+  (x, y) = (Int(pixel.column()), Int(pixel.row()))
+  vec2(
+    survey.load(x + 1, y).r - survey.load(x - 1, y).r,
+    survey.load(x, y + 1).r - survey.load(x, y - 1).r,
+  ) / 2
+}
+
+fn ground_color(at: Vec2, height: F32, inset: F32, steepness: F32) -> Rgba {
+  patches = noise(at / 90 + 7) * 0.6 + noise(at.rotate(vec2(0.03, 0.04))) * 0.4
+  grain = noise(at.rotate(vec2(0.5, 0.3)))
+  is_level = smoothstep(0.55, 0.15, steepness)
+  sage = rgb(0.3, 0.15, 0.085).mix(rgb(0.15, 0.135, 0.08), smoothstep(0.35, 0.7, patches))
+  soil = strata(height).mix(sage, is_level * smoothstep(-9, -1, height) * 0.9)
+  junipers = smoothstep(0.78, 0.88, grain + (patches - 0.62) * 0.45) * is_level
+  willows = smoothstep(river_radius - 17, river_radius - 10, inset + (grain - 0.5) * 12)
+  land = (soil * (0.92 + grain * 0.16))
+    .mix(rgb(0.06, 0.09, 0.05), junipers * 0.6)
+    .mix(rgb(0.08, 0.17, 0.06), willows * 0.85)
+
+  water = smoothstep(river_radius - 7.5, river_radius - 6.3, inset)
+  river = rgb(0.09, 0.22, 0.17)
+    .mix(rgb(0.02, 0.12, 0.14), smoothstep(river_radius - 7, river_radius - 2, inset))
+  land.mix(river, water).with_alpha(water)
+}
+
+// The beds of rock, from dark schist at the river, up through the red walls, to the pale rim.
+fn strata(height: F32) -> Rgb {
+  bed = rgb(0.2, 0.11, 0.13)
+    .mix(rgb(0.4, 0.17, 0.1), smoothstep(-68, -56, height))
+    .mix(rgb(0.46, 0.11, 0.055), smoothstep(-46, -38, height))
+    .mix(rgb(0.56, 0.22, 0.09), smoothstep(-27, -19, height))
+    .mix(rgb(0.6, 0.38, 0.22), smoothstep(-13, -6, height))
+    .mix(rgb(0.5, 0.16, 0.07), smoothstep(2, 8, height))
+  bed * (0.78 + noise(vec2(height * 0.8, 0.5)) * 0.44)
+}
+
+fn Land.uv(self, at: Vec2) -> Vec2 { (at - @area.top_left) / @area.size }
+
+fn Land.height(self, at: Vec2) -> F32 { @form.sample(@uv(at)).r }
+
+// How much of the beam reaches a place. It looks along the ray for ground that stands above it.
+pub fn Land.exposure(self, at: Vec2, sky: Sky) -> F32 {
+  start = @height(at)
+  var clearance: F32 = 1
+  for step in 1..=shadow_steps {
+    distance = (F32(step) / shadow_steps).pow(1.6) * shadow_reach + 1
+    gap = start + distance * sky.rise - @height(at + sky.toward * distance)
+    clearance = min(clearance, gap / (distance * 0.07 + 0.8))
+  }
+
+  smoothstep(-1, 1, clearance)
+}
+
+// The ground's color under the sky, with `lamps` as any other light that falls on it.
+pub fn Land.lit(self, at: Vec2, sky: Sky, exposure: F32, lamps: Rgb, seconds: F32) -> Rgb {
+  (form, color) = (@form.sample(@uv(at)), @colors.sample(@uv(at)))
+  normal = vec3(-form.g, -form.b, 1).normalize_or_zero()
+  facing =
+    saturate(normal.dot(vec3(sky.toward.x, sky.toward.y, sky.rise + 0.15).normalize_or_zero()))
+
+  // Less of the sky is seen from a cliff or from deep in a canyon, where a blue haze collects.
+  depth = saturate(-form.r / 75)
+  openness = (0.45 + normal.z * 0.55) * (1 - depth * 0.3)
+  light = sky.beam * (facing * exposure) + sky.glow * openness + lamps * openness
+  var lit = color.rgb() * light + sky.glow * (depth * 0.035)
+  if color.a > 0 {
+    ripples = noise(at * 0.45 + vec2(seconds, 0)) * noise(at * 0.33 - vec2(0, seconds * 0.7))
+    lit += (
+      sky.glow * rgb(0.06, 0.22, 0.2) + (sky.beam * exposure + sky.glow) * (ripples.powi(4) * 0.5)
+    ) * (color.a * 0.6)
+  }
+
+  lit
+}

@@ -1,0 +1,50 @@
+// Draws a frame of the world, from the ground up.
+import browser
+import graphics { Frame }
+import shading { Camera2d, Rgb, black, exp, gray, transparent, vec2 }
+import ../world/world { World }
+import ./land { Land, extents }
+import ./sky { Sky }
+
+// It keeps the painted land, and the view and width in pixels that it was painted for.
+pub type Painter { land: Land, view: Camera2d, width: Int }
+
+pub fn Painter.new(world: World, view: Camera2d, canvas: HTMLCanvasElement) -> Painter {
+  land = Land.paint(world.canyons, view, view.size.x / F32(max(canvas.width, 1)))
+  Painter { land, view, width: canvas.width }
+}
+
+pub fn Painter.suits(self, view: Camera2d, canvas: HTMLCanvasElement) -> Bool {
+  @view == view and @width == canvas.width
+}
+
+pub fn Painter.draw(self, world: World, canvas: HTMLCanvasElement) {
+  var frame = Frame.new(canvas)
+  (land, sky) = (@land, Sky.at(world.seconds()))
+
+  // An F32 can't count the seconds of a long visit finely enough, so ripples start over hourly.
+  seconds = F32(world.seconds() % 3600.0)
+  (width, height) = extents(vec2(F32(frame.width), F32(frame.height)) / 2)
+  exposure = frame.render_to_texture(
+    width,
+    height,
+    transparent,
+    format: :r16_float,
+    (edit pass) => {
+      pass.camera = @view
+      pass.fill(pixel => gray(land.exposure(pixel.position_2d(), sky)))
+    },
+  )
+
+  frame.render_to_screen(black, (edit pass) => {
+    pass.camera = @view
+    pass.fill(pixel => {
+      lit = land.lit(pixel.position_2d(), sky, pixel.sample(exposure, pixel.uv).r, black, seconds)
+      vignette = 1.1 - (pixel.uv - 0.5).length_squared() * 0.9
+      (lit * vignette).map(film_curve)
+    })
+  })
+}
+
+// Lets bright light fade gently to white.
+fn film_curve(amount: F32) -> F32 { 1 - exp(-amount * 1.1) }
