@@ -3,6 +3,7 @@ import browser
 import gpu
 import graphics
 import shading { Camera2d, Vec2, vec2 }
+import ./lens { Lens, room_in }
 import ./paint/painter { Painter }
 import ./world/world { World, ticks_per_second }
 
@@ -27,7 +28,7 @@ task find_gpu {
 task play {
   run while @has_gpu == true and @screen is some(canvas)
 
-  var world = World.new(1, 1.9), painter: Painter? = none
+  var world = World(1, room_in(size_of(canvas))), painter: Painter? = none
   var last_frame = await Window.next_frame(), unspent = tick_ms / 4.0
   loop {
     now = await Window.next_frame()
@@ -41,12 +42,14 @@ task play {
     }
 
     graphics.resize_to_display(canvas)
-    window_size = vec2(F32(max(canvas.width, 1)), F32(max(canvas.height, 1)))
-    size = window_size * (world.size / window_size).max_abs_component()
-    view = Camera2d { top_left: size * -0.5, size }
+    view = Lens { window: size_of(canvas), country: world.country.size }.camera()
     if painter?.suits(view, canvas) != true { painter = Painter(world, view, canvas) }
     if painter is some(ready) { ready.draw(world, canvas) }
   }
+}
+
+fn size_of(canvas: HTMLCanvasElement) -> Vec2 {
+  vec2(F32(max(canvas.client_width, 1)), F32(max(canvas.client_height, 1)))
 }
 
 view Page() {

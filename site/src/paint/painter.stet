@@ -3,14 +3,20 @@ import browser
 import graphics { Frame }
 import shading { Camera2d, Rgb, black, exp, gray, transparent, vec2 }
 import ../world/world { World }
+import ../world/country { source_radius }
+import ./cards { Card }
 import ./land { Land, extents }
+import ./ranches
+import ./relays
+import ./shapes { Scene }
+import ./wires
 import ./sky { Sky }
 
 // It keeps the painted land, and the view and width in pixels that it was painted for.
 pub type Painter { land: Land, view: Camera2d, width: Int }
 
 pub fn Painter.new(world: World, view: Camera2d, canvas: HTMLCanvasElement) -> Painter {
-  land = Land.paint(world.canyons, view, view.size.x / F32(max(canvas.width, 1)))
+  land = Land.paint(world.country.canyons, view, view.size.x / F32(max(canvas.width, 1)))
   Painter { land, view, width: canvas.width }
 }
 
@@ -43,6 +49,21 @@ pub fn Painter.draw(self, world: World, canvas: HTMLCanvasElement) {
       vignette = 1.1 - (pixel.uv - 0.5).length_squared() * 0.9
       (lit * vignette).map(film_curve)
     })
+
+    scene = Scene { sky, pixel: @view.size.x / F32(@width), seconds }
+    chart = world.network.chart
+    wires.draw(edit pass, chart, scene)
+    ranches.draw(edit pass, world, scene)
+    relays.draw(edit pass, world, scene)
+    cards.draw(
+      edit pass,
+      chart.sources.map((picture, relay) => Card {
+        picture,
+        at: chart.relays[relay],
+        radius: source_radius,
+      }),
+      scene,
+    )
   })
 }
 

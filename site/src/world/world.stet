@@ -1,23 +1,24 @@
 // The whole world, apart from how it's drawn. It has nothing on the GPU, so it outlives one.
 import random
 import shading { Vec2, clamp, sqrt, vec2 }
-import ./canyons { Reach }
+import ../rules/network { Network }
+import ./country { Country }
 
 pub const ticks_per_second = 60
 
 // Every country has the same area, whatever its shape.
 const area: F32 = 1_300_000
 
-pub type World { pub readonly size: Vec2, pub readonly canyons: List<Reach>, now: Int = 0 }
+pub type World { pub readonly country: Country, pub readonly network: Network }
 
-// `aspect` is the width that the country should have, over its height.
-pub fn World.new(seed: Int, aspect: F32) -> World {
+// The country is shaped to suit `room`, which is the space that it will be shown in.
+pub fn World.new(seed: Int, room: Vec2) -> World {
   var rng = random.new(seed)
-  stretch = sqrt(clamp(aspect, 0.5, 2.4))
-  size = vec2(stretch, 1 / stretch) * sqrt(area)
-  World { size, canyons: canyons.carve(edit rng, size) }
+  stretch = sqrt(clamp(room.x / room.y, 0.5, 2.4))
+  country = Country(edit rng, vec2(stretch, 1 / stretch) * sqrt(area))
+  World { network: Network(country.settle(edit rng)), country }
 }
 
-pub fn World.tick(edit self) { @now += 1 }
+pub fn World.tick(edit self) { @network.tick() }
 
-pub fn World.seconds(self) -> F64 { F64(@now) / ticks_per_second }
+pub fn World.seconds(self) -> F64 { F64(@network.now()) / ticks_per_second }

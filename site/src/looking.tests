@@ -1,0 +1,47 @@
+// What the page's tests share. A seed always makes the same world, so a test can make a twin of the
+// page's own, and learn from that where to look.
+import shading { Vec2, vec2 }
+import test_tabs { BrowserTab, TestColor, css, open_blank_tab, wait }
+import ./lens { Lens, room_in }
+import ./rules/pictures { Picture }
+import ./world/world { World, ticks_per_second }
+
+const window = vec2(1200, 720)
+
+pub data Visit { tab: BrowserTab, twin: World, lens: Lens }
+
+pub fn Visit.new() -> Visit {
+  tab = open_blank_tab()
+  tab.add_gpu()
+  tab.resize(window.x.to_int_clamped(), window.y.to_int_clamped())
+  tab.visit("/")
+  wait(50ms)
+  twin = World(1, room_in(window))
+  Visit { tab, lens: Lens { window, country: twin.country.size }, twin }
+}
+
+pub fn Visit.color_at(self, at: Vec2) -> TestColor {
+  on_screen = @lens.to_screen(at)
+  @tab.color_at(css("canvas"), F64(on_screen.x), F64(on_screen.y))
+}
+
+// The colors at a place and a pixel to each side, for finding something thin.
+pub fn Visit.colors_near(self, at: Vec2) -> List<TestColor> {
+  [vec2(0, 0), vec2(1, 0), vec2(-1, 0), vec2(0, 1), vec2(0, -1)].map(
+    step => @color_at(at + step * @lens.pixel())
+  )
+}
+
+pub fn brightness(color: TestColor) -> Int { (Int(color.r) + color.g + color.b) / 3 }
+
+// Whether a color is bright, and has much the same hue as a picture's.
+pub fn has_hue(color: TestColor, picture: Picture) -> Bool {
+  hex = picture.hex
+  seen = chroma(F32(color.r), F32(color.g), F32(color.b))
+  wanted = chroma(F32(hex >> 16), F32((hex >> 8) & 255), F32(hex & 255))
+  brightness(color) > 110
+    and seen.length() > 25
+    and seen.normalize_or_zero().dot(wanted.normalize_or_zero()) > 0.96
+}
+
+fn chroma(r: F32, g: F32, b: F32) -> Vec2 { vec2(r - (g + b) / 2, (g - b) * 0.866) }
