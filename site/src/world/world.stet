@@ -1,24 +1,58 @@
 // The whole world, apart from how it's drawn. It has nothing on the GPU, so it outlives one.
-import random
+import random { Rng }
 import shading { Vec2, clamp, sqrt, vec2 }
 import ../rules/network { Network }
+import ../rules/pictures { Picture }
 import ./country { Country }
+import ./crazes { Craze }
+import ./households { Household }
 
 pub const ticks_per_second = 60
 
 // Every country has the same area, whatever its shape.
 const area: F32 = 1_300_000
 
-pub type World { pub readonly country: Country, pub readonly network: Network }
+// There's a household for each of the chart's ranches. The pictures come into fashion in turn.
+pub type World {
+  pub readonly country: Country,
+  pub readonly network: Network,
+  pub readonly households: List<Household>,
+  pub readonly crazes: List<Craze> = [],
+  rng: Rng,
+  fashions: Int = 0,
+  next_fashion: Int = 0,
+}
 
 // The country is shaped to suit `room`, which is the space that it will be shown in.
 pub fn World.new(seed: Int, room: Vec2) -> World {
   var rng = random.new(seed)
   stretch = sqrt(clamp(room.x / room.y, 0.5, 2.4))
   country = Country(edit rng, vec2(stretch, 1 / stretch) * sqrt(area))
-  World { network: Network(country.settle(edit rng)), country }
+  chart = country.settle(edit rng)
+  households = List.filled(chart.ranches.size, Household {})
+  World { country, network: Network(chart), households, rng }
 }
 
-pub fn World.tick(edit self) { @network.tick() }
+pub fn World.now(self) -> Int { @network.now() }
 
-pub fn World.seconds(self) -> F64 { F64(@network.now()) / ticks_per_second }
+pub fn World.seconds(self) -> F64 { F64(@now()) / ticks_per_second }
+
+pub fn World.tick(edit self) {
+  @network.tick()
+  now = @now()
+  if now >= @next_fashion { @start_fashion() }
+  for edit craze in @crazes {
+    craze.spread(edit @households, @network.chart, now, edit @rng)
+  }
+
+  @crazes.retain(craze => not craze.is_over())
+  households.tick(edit @households, edit @network, edit @rng)
+}
+
+fn World.start_fashion(edit self) {
+  // Stepping by two keeps neighboring colors from following each other.
+  picture = Picture.all[(@fashions * 2 + 2) % Picture.all.size]
+  @crazes.push(Craze.spontaneous(edit @rng, @network.chart, picture))
+  @fashions += 1
+  @next_fashion = @now() + @rng.between(3 * ticks_per_second, 6 * ticks_per_second)
+}

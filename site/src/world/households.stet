@@ -1,0 +1,48 @@
+// What each ranch wants, when it asks, and what last came of it.
+import random { Rng }
+import ../rules/ledger { Ending, Outcome }
+import ../rules/network { Network }
+import ../rules/pictures { Picture }
+
+pub const most_tries = 3
+
+// How long a ranch admires a picture, or mourns a request, before it will ask again.
+pub const admiring_ticks = 200
+const mourning_ticks = 80
+
+pub data Wish { picture: Picture, ask_at: Int, tries_left: Int = most_tries }
+
+// How a ranch's last request ended, and at which tick.
+pub data Memory { picture: Picture, outcome: Outcome, at: Int }
+
+pub data Household { wish: Wish? = none, memory: Memory? = none }
+
+// Makes a household want a picture, unless it already does or is still admiring it.
+pub fn Household.fancy(edit self, picture: Picture, ask_at: Int) {
+  is_admiring = @memory is some(last)
+    and (last.picture, last.outcome) == (picture, :answered)
+    and ask_at < last.at + admiring_ticks
+  if not is_admiring and @wish?.picture != picture { @wish = Wish { picture, ask_at } }
+}
+
+fn Household.learn(edit self, ending: Ending, now: Int, delay: Int) {
+  @memory = Memory { picture: ending.picture, outcome: ending.outcome, at: now }
+  wish = @wish else return
+  is_same = wish.picture == ending.picture
+  @wish = if is_same and (ending.outcome == :answered or wish.tries_left == 0) {
+    none
+  } else {
+    Wish { ..wish, ask_at: now + mourning_ticks + delay }
+  }
+}
+
+// Gives the households this tick's news, and has those who are ready ask.
+pub fn tick(edit households: [Household], edit network: Network, edit rng: Rng) {
+  now = network.now()
+  for ending in network.ledger.news { households[ending.ranch].learn(ending, now, rng.below(30)) }
+  for ranch in 0..households.size {
+    if edit households[ranch].wish is some(wish) and wish.ask_at == now {
+      if network.ask(ranch, wish.picture) { wish.tries_left -= 1 }
+    }
+  }
+}

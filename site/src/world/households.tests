@@ -1,0 +1,51 @@
+import shading { vec2 }
+import ../rules/samples { diamond }
+
+// One ranch, beside the relay that's farthest from the source.
+fn lone_ranch() -> Network {
+  var chart = diamond()
+  chart.add_ranch(vec2(520, 20))
+  Network(chart)
+}
+
+fn live_for(ticks: Int, edit households: [Household], edit network: Network) {
+  var rng = random.new(1)
+  for _ in 0..ticks {
+    network.tick()
+    tick(edit households, edit network, edit rng)
+  }
+}
+
+test "a ranch whose request expires tries again, and stops when it's answered" {
+  var network = lone_ranch(), households = [Household {}]
+  network.chart.damage(1, 3, :cut)
+  households[0].fancy(:moon, 1)
+  live_for(3000, edit households, edit network)
+  expect (network.ledger.asked, network.ledger.expired, network.ledger.answered) == (2, 1, 1)
+  expect households[0].wish is none and households[0].memory?.outcome == :answered
+}
+
+test "a ranch gives up after three tries" {
+  var network = lone_ranch(), households = [Household {}]
+  households[0].fancy(:fish, 1)
+  live_for(3000, edit households, edit network)
+  expect (network.ledger.asked, network.ledger.expired) == (3, 3)
+  expect households[0].wish is none
+}
+
+test "a wish that comes while a ranch is waiting is asked for afterward" {
+  var network = lone_ranch(), households = [Household {}]
+  households[0].fancy(:moon, 1)
+  live_for(10, edit households, edit network)
+  households[0].fancy(:fish, 11)
+  live_for(3000, edit households, edit network)
+  expect (network.ledger.answered, network.ledger.expired) == (1, 3)
+}
+
+test "a ranch doesn't ask for the picture that it's admiring" {
+  var household = Household { memory: Memory { picture: :moon, outcome: :answered, at: 0 } }
+  household.fancy(:moon, admiring_ticks - 1)
+  expect household.wish is none
+  household.fancy(:moon, admiring_ticks)
+  expect household.wish?.picture == :moon
+}
