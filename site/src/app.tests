@@ -1,6 +1,11 @@
+import shading { Vec2, vec2 }
 import test_tabs { open_tab }
 import ./looking { Visit, brightness, has_hue }
+import ./paint/streaks { Streak }
+import ./rules/network { Kind }
+import ./world/flights { Flight }
 import ./world/span { Span }
+import ./world/world { World }
 
 with test_tabs
 
@@ -37,4 +42,41 @@ test "the first screen has the land, the river, the sources, the lines, the rela
   for ranch in chart.ranches[996..] {
     expect visit.colors_near(ranch.at + vec2(0, -1.5)).any(color => color.b > 130)
   }
+}
+
+// A signal of this kind that's about two thirds of the way along a line.
+fn midway(world: World, kind: Kind, least_crowd: Int = 0) -> Flight? {
+  world.flights.first_where(flight => {
+    (signal, message) = (flight.signal, flight.signal.message)
+    message.kind == kind
+      and message.from is :relay(_)
+      and message.to is :relay(_)
+      and flight.crowd >= least_crowd
+      and not flight.is_lost
+      and signal.ticks > 32
+      and world.now() == signal.sent + signal.ticks * 2 / 3
+  })
+}
+
+test "a call leaves a thin trail, and an echo comes back broad, each in its picture's color" {
+  set_time_limit(2m)
+  var visit = Visit()
+  visit.wait_until(world => midway(world, :call) is not none)
+  call = midway(visit.twin, :call) else panic("no call")
+  dart = Streak.of(call, visit.twin.network)
+  expect visit.colors_near(dart.head()).any(color => brightness(color) > 190)
+  trail = dart.span.point(0.25)
+  expect visit.colors_near(trail).any(color => has_hue(color, call.signal.message.picture))
+  expect not has_hue(visit.color_at(beside(dart.span, 0.25)), call.signal.message.picture)
+
+  visit.wait_until(world => midway(world, :echo, least_crowd: 60) is not none)
+  echo = midway(visit.twin, :echo, least_crowd: 60) else panic("no echo")
+  ribbon = Streak.of(echo, visit.twin.network)
+  expect has_hue(visit.color_at(beside(ribbon.span, 0.35)), echo.signal.message.picture)
+  expect not has_hue(visit.color_at(beside(ribbon.span, 0.92)), echo.signal.message.picture)
+}
+
+// A place that a broad streak covers, and a thin one doesn't.
+fn beside(span: Span, along: F32) -> Vec2 {
+  span.point(along) + (span.to - span.from).normalize_or_zero().perpendicular() * 4.5
 }

@@ -16,8 +16,30 @@ pub fn Visit.new() -> Visit {
   tab.resize(window.x.to_int_clamped(), window.y.to_int_clamped())
   tab.visit("/")
   wait(50ms)
-  twin = World(1, room_in(window))
+  var twin = World(1, room_in(window))
+  for _ in 0..2 { twin.tick() }
   Visit { tab, lens: Lens { window, country: twin.country.size }, twin }
+}
+
+// Lets time pass, for the page and its twin alike, until the twin is as wanted.
+pub fn Visit.wait_until(edit self, is_ready: fn(World) -> Bool) {
+  start = @twin.now()
+  while not is_ready(@twin) {
+    expect @twin.now() < start + 200 * ticks_per_second
+    @twin.tick()
+  }
+
+  // Drawing in software is slow, so only the last two frames are drawn.
+  ms = (@twin.now() - start) * 1000 / ticks_per_second
+  @tab.set_gpu_drawing(false)
+  wait(Duration.from_ms(max(ms - 34, 0)))
+  @tab.set_gpu_drawing(true)
+  wait(Duration.from_ms(min(ms, 34)))
+}
+
+pub fn Visit.wait_for(edit self, ticks: Int) {
+  end = @twin.now() + ticks
+  @wait_until(world => world.now() == end)
 }
 
 pub fn Visit.color_at(self, at: Vec2) -> TestColor {

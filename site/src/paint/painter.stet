@@ -9,6 +9,8 @@ import ./land { Land, extents }
 import ./ranches
 import ./relays
 import ./shapes { Scene }
+import ./streaks { Streak }
+import ./trails
 import ./wires
 import ./sky { Sky }
 
@@ -53,6 +55,8 @@ pub fn Painter.draw(self, world: World, canvas: HTMLCanvasElement) {
     scene = Scene { sky, pixel: @view.size.x / F32(@width), seconds }
     chart = world.network.chart
     wires.draw(edit pass, chart, scene)
+    trails.draw(edit pass, world.network, scene)
+    streaks.draw(edit pass, world.flights.map(flight => Streak.of(flight, world.network)), scene)
     ranches.draw(edit pass, world, scene)
     relays.draw(edit pass, world, scene)
     cards.draw(
@@ -68,4 +72,4 @@ pub fn Painter.draw(self, world: World, canvas: HTMLCanvasElement) {
 }
 
 // Lets bright light fade gently to white.
-fn film_curve(amount: F32) -> F32 { 1 - exp(-amount * 1.1) }
+fn film_curve(amount: F32) -> F32 { 1 - exp(-amount * 0.8) }

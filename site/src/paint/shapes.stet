@@ -4,6 +4,7 @@ import ../rules/pictures { Picture }
 import ./sky { Sky }
 
 pub const ink = rgb(0.012, 0.008, 0.02)
+pub const ash = rgb(0.5, 0.5, 0.53)
 pub const cream = rgb(1, 0.92, 0.76)
 
 const colors: List<Rgb> = Picture.all.map(picture => srgb(picture.hex))

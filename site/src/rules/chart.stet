@@ -8,7 +8,7 @@ import ./routes { Hop, Route }
 pub const reach: F32 = 115
 
 // How far a signal goes in a tick.
-const line_speed: F32 = 3.2
+const line_speed: F32 = 4.2
 const spur_speed: F32 = 1.7
 
 // How long a broken line hangs there, before it's mended or cleared away.

@@ -9,7 +9,7 @@ import ./relay { Errand, Onward, Relay, Stop, are_distinct }
 pub const developing_ticks = 170
 
 // How long past the time that an answer is due anyone goes on waiting.
-const grace_ticks = 45
+const grace_ticks = 120
 
 // A call asks for a picture, and an echo brings it. A regret says that a relay has given up.
 pub type Kind = call | echo | regret
@@ -44,7 +44,7 @@ pub fn Network.askers(self, relay: Size, picture: Picture) -> List<Stop> {
 
 // Has a ranch call for a picture. Returns false if it's still waiting for one.
 pub fn Network.ask(edit self, ranch: Size, picture: Picture) -> ignorable Bool {
-  home = @chart.ranches[ranch].home else return @ledger.ask(ranch, picture, 2 * grace_ticks)
+  home = @chart.ranches[ranch].home else return @ledger.ask(ranch, picture, grace_ticks)
   spur_ticks = @chart.travel_ticks(:ranch(ranch), :relay(home))
   (_, relay_ticks) = plan(@chart, home, picture)
   if not @ledger.ask(ranch, picture, 2 * spur_ticks + relay_ticks + grace_ticks) { return false }

@@ -16,7 +16,7 @@ pub data Craze { picture: Picture, at: Vec2, radius: F32, spreading_ticks: Int, 
 pub fn Craze.spontaneous(edit rng: Rng, chart: Chart, picture: Picture) -> Craze {
   source = chart.relays[chart.sources[picture]]
   start = rng.sample(chart.ranches, 2).max_by(ranch => (ranch.at - source).length())
-  radius = if rng.chance(0.16) { between(edit rng, 600, 1100) } else { between(edit rng, 150, 340) }
+  radius = if rng.chance(0.2) { between(edit rng, 600, 1100) } else { between(edit rng, 190, 400) }
   Craze {
     picture,
     at: start?.at else source,

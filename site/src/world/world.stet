@@ -5,6 +5,7 @@ import ../rules/network { Network }
 import ../rules/pictures { Picture }
 import ./country { Country }
 import ./crazes { Craze }
+import ./flights { Flight }
 import ./households { Household }
 
 pub const ticks_per_second = 60
@@ -18,6 +19,7 @@ pub type World {
   pub readonly network: Network,
   pub readonly households: List<Household>,
   pub readonly crazes: List<Craze> = [],
+  pub readonly flights: List<Flight> = [],
   rng: Rng,
   fashions: Int = 0,
   next_fashion: Int = 0,
@@ -47,6 +49,7 @@ pub fn World.tick(edit self) {
 
   @crazes.retain(craze => not craze.is_over())
   households.tick(edit @households, edit @network, edit @rng)
+  flights.follow(edit @flights, @network)
 }
 
 fn World.start_fashion(edit self) {
@@ -54,5 +57,5 @@ fn World.start_fashion(edit self) {
   picture = Picture.all[(@fashions * 2 + 2) % Picture.all.size]
   @crazes.push(Craze.spontaneous(edit @rng, @network.chart, picture))
   @fashions += 1
-  @next_fashion = @now() + @rng.between(3 * ticks_per_second, 6 * ticks_per_second)
+  @next_fashion = @now() + @rng.between(3 * ticks_per_second, 5 * ticks_per_second)
 }

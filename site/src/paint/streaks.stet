@@ -1,0 +1,93 @@
+// Signals in flight: thin calls, broad echoes, and the ashen regrets of relays that have given up.
+import gpu
+import graphics { RenderPass }
+import shading {
+  Rgb, Rgba, Vec2, exp, fract, mix, noise, saturate, sin, smoothstep, sqrt, transparent, vec2,
+  white,
+}
+import ../rules/network { Kind, Network }
+import ../world/flights { Flight }
+import ../world/span { Span }
+import ./shapes { Scene, ash, coat, color_of, ink }
+import ./trails { lane }
+
+// `progress` reaches 1 when the signal arrives, and goes on growing while the streak fades. It
+// gains 1 in so many `ticks`. `end` is the fraction of the span at which the signal stops.
+pub data Streak {
+  kind: Kind,
+  span: Span,
+  color: Rgb,
+  half_width: F32,
+  progress: F32,
+  ticks: F32,
+  end: F32,
+}
+
+pub fn Streak.of(flight: Flight, network: Network) -> Streak {
+  (signal, message) = (flight.signal, flight.signal.message)
+  is_spur = message.from is :ranch(_) or message.to is :ranch(_)
+  Streak {
+    kind: message.kind,
+    span: lane(network, message.picture, message.from, message.to),
+    color: if message.kind == :regret { ash } else { color_of(message.picture) },
+    half_width: match message.kind {
+      :echo => if is_spur { 1.7 } else { 3 + sqrt(F32(flight.crowd)) * 0.62 }
+      else => if is_spur { 0.7 } else { 1.7 }
+    },
+    progress: F32(network.now() - signal.sent) / F32(signal.ticks),
+    ticks: F32(signal.ticks),
+    end: if flight.is_lost { 0.5 } else { 1 },
+  }
+}
+
+pub fn Streak.head(self) -> Vec2 { @span.point(min(@progress, @end)) }
+
+// How many ticks ago the signal stopped. It's negative while it's still going.
+pub fn Streak.ticks_over(self) -> F32 { (@progress - @end) * @ticks }
+
+pub fn draw(edit pass: RenderPass, streaks: [Streak], scene: Scene) {
+  pass.draw_quads(
+    gpu.Buffer.of(streaks),
+    :premultiplied,
+    streak => streak.span.quad(streak.half_width * 1.3 + 2 + scene.pixel),
+    (pixel, streak) => streak.color_at(pixel.position_2d(), scene),
+  )
+}
+
+fn Streak.color_at(self, at: Vec2, scene: Scene) -> Rgba {
+  // The streak has round ends, so a pixel belongs to the nearest point that the signal has passed.
+  (along, _) = @span.locate(at)
+  passed = along.clamp(0, min(@progress, @end))
+  distance = (at - @span.point(passed)).length()
+  age = (@progress - passed) * @ticks
+  match @kind {
+    :call => @dart(distance, age, scene)
+    :echo => @ribbon(distance, age, passed * @span.length(), scene)
+    :regret => @cinders(distance, age, at, scene)
+  }
+}
+
+// In each of these, `age` is how many ticks ago the signal went by.
+fn Streak.dart(self, distance: F32, age: F32, scene: Scene) -> Rgba {
+  freshness = saturate(1 - age / 16)
+  color = @color.mix(white, freshness.powi(4) * 0.85)
+  color.opaque() * (scene.cover(distance - @half_width * freshness) * freshness)
+}
+
+fn Streak.ribbon(self, distance: F32, age: F32, run: F32, scene: Scene) -> Rgba {
+  half_width = @half_width * (0.55 + 0.45 * exp(-age / 90))
+  across = distance / half_width
+  ripple = sin(run * 0.22 + across * across * 2.2 - scene.seconds * 14) * 0.5 + 0.5
+  core = saturate(1 - across * across) * (exp(-age / 22) * 0.55 + ripple * 0.1)
+  color = (@color * (1 - across.powi(4) * 0.3).clamp(0, 1)).mix(white, core * core + core * 0.12)
+  edged = coat(transparent, @color * 0.12, scene.cover(distance - half_width * 1.15 - 0.3) * 0.5)
+  coat(edged, color, scene.cover(distance - half_width)) * smoothstep(200, 70, age)
+}
+
+// The trail burns like a fuse, and its ash crumbles away.
+fn Streak.cinders(self, distance: F32, age: F32, at: Vec2, scene: Scene) -> Rgba {
+  crumbs = smoothstep(0, 0.15, noise(at * 0.3) + 0.15 - age / 130)
+  color = @color.mix(white, exp(-age / 8))
+  edged = coat(transparent, ink, scene.cover(distance - @half_width - 0.8) * 0.6)
+  coat(edged, color, scene.cover(distance - @half_width)) * crumbs
+}
