@@ -1,7 +1,8 @@
-import shading { Vec2, vec2 }
+import shading { Vec2, direction, vec2 }
 import test_tabs { open_tab }
-import ./looking { Visit, brightness, has_hue }
+import ./looking { Visit, brightness, has_hue, is_ashen }
 import ./paint/streaks { Streak }
+import ./rules/ledger { Outcome }
 import ./rules/network { Kind }
 import ./world/flights { Flight }
 import ./world/span { Span }
@@ -74,9 +75,53 @@ test "a call leaves a thin trail, and an echo comes back broad, each in its pict
   ribbon = Streak.of(echo, visit.twin.network)
   expect has_hue(visit.color_at(beside(ribbon.span, 0.35)), echo.signal.message.picture)
   expect not has_hue(visit.color_at(beside(ribbon.span, 0.92)), echo.signal.message.picture)
+  expect visit.colors_near(ribbon.head() + vec2(0, ribbon.half_width * 0.4))
+    .any(color => brightness(color) > 215)
 }
 
 // A place that a broad streak covers, and a thin one doesn't.
 fn beside(span: Span, along: F32) -> Vec2 {
   span.point(along) + (span.to - span.from).normalize_or_zero().perpendicular() * 4.5
+}
+
+// The first ranch whose request ended in this way so many ticks ago.
+fn ended(world: World, outcome: Outcome, ticks_ago: Int) -> Int? {
+  world.households.find_where(household => {
+    household.memory is some(last)
+      and last.outcome == outcome
+      and last.at == world.now() - ticks_ago
+  })
+}
+
+test "a relay and a ranch show what they await, and the ranch then shows what it got" {
+  set_time_limit(2m)
+  var visit = Visit()
+  visit.wait_until(world => world.network.relays.any((at, relay) => {
+    at >= 5 and relay.waits.get(:fish)?.errand.since == world.now() - 60
+  }))
+
+  network = copy visit.twin.network
+  tower = network.relays.keys().first_where(at => at >= 5 and network.errand(at, :fish) is not none)
+  arc = network.chart.relays[tower else panic("no tower")] + direction(0.94) * 9
+  expect has_hue(visit.color_at(arc), :fish)
+  waiting = network.ledger.open.keys()[0]
+  around = visit.colors_near(network.chart.ranches[waiting].at + vec2(0, 6.2))
+  expect around.any(color => color.b > color.r + 20)
+
+  visit.wait_until(world => ended(world, :answered, 120) is not none)
+  ranch = ended(visit.twin, :answered, 120) else panic("no answer")
+  picture = visit.twin.households[ranch].memory?.picture else panic("no memory")
+  at = network.chart.ranches[ranch].at
+  expect has_hue(visit.color_at(at + vec2(-5.5, -1.5)), picture)
+
+  visit.wait_for(120)
+  expect visit.colors_near(at + vec2(0, -1.5)).any(color => has_hue(color, picture))
+}
+
+test "a gray cross rises from a ranch whose request has expired" {
+  set_time_limit(2m)
+  var visit = Visit()
+  visit.wait_until(world => ended(world, :expired, 52) is not none)
+  ranch = visit.twin.network.chart.ranches[ended(visit.twin, :expired, 52) else panic("none")]
+  expect visit.colors_near(ranch.at - vec2(0, 8)).any(is_ashen)
 }

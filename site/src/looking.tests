@@ -66,4 +66,8 @@ pub fn has_hue(color: TestColor, picture: Picture) -> Bool {
     and seen.normalize_or_zero().dot(wanted.normalize_or_zero()) > 0.96
 }
 
+pub fn is_ashen(color: TestColor) -> Bool {
+  brightness(color) > 150 and chroma(F32(color.r), F32(color.g), F32(color.b)).length() < 20
+}
+
 fn chroma(r: F32, g: F32, b: F32) -> Vec2 { vec2(r - (g + b) / 2, (g - b) * 0.866) }

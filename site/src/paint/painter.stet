@@ -1,6 +1,7 @@
 // Draws a frame of the world, from the ground up.
 import browser
-import graphics { Frame }
+import gpu
+import graphics { Frame, RenderPass }
 import shading { Camera2d, Rgb, black, exp, gray, transparent, vec2 }
 import ../world/world { World }
 import ../world/country { source_radius }
@@ -52,23 +53,30 @@ pub fn Painter.draw(self, world: World, canvas: HTMLCanvasElement) {
       (lit * vignette).map(film_curve)
     })
 
-    scene = Scene { sky, pixel: @view.size.x / F32(@width), seconds }
-    chart = world.network.chart
-    wires.draw(edit pass, chart, scene)
-    trails.draw(edit pass, world.network, scene)
-    streaks.draw(edit pass, world.flights.map(flight => Streak.of(flight, world.network)), scene)
-    ranches.draw(edit pass, world, scene)
-    relays.draw(edit pass, world, scene)
-    cards.draw(
-      edit pass,
-      chart.sources.map((picture, relay) => Card {
-        picture,
-        at: chart.relays[relay],
-        radius: source_radius,
-      }),
-      scene,
-    )
+    draw_network(edit pass, world, Scene { sky, pixel: @view.size.x / F32(@width), seconds })
   })
+}
+
+fn draw_network(edit pass: RenderPass, world: World, scene: Scene) {
+  (network, chart) = (world.network, world.network.chart)
+  flying = world.flights.map(flight => Streak.of(flight, network))
+  wires.draw(edit pass, chart, scene)
+  trails.draw(edit pass, network, scene)
+  ranches.draw(edit pass, gpu.Buffer.of(ranches.houses(world)), scene)
+  streaks.draw(edit pass, flying, scene)
+  relays.draw(edit pass, chart, scene)
+  relays.draw_waits(edit pass, network, scene)
+  sources = chart.sources.map((picture, relay) => Card {
+    picture,
+    at: chart.relays[relay],
+    radius: source_radius,
+  })
+
+  cards.draw(
+    edit pass,
+    ranches.admired_cards(world) + sources + flying.filter_map(Streak.cargo),
+    scene,
+  )
 }
 
 // Lets bright light fade gently to white.

@@ -1,20 +1,76 @@
-// The ranch houses.
+// The ranch houses. A ring shows that one is waiting, and its roof takes the color of what it gets.
+// A gray cross rises from one whose request has expired.
 import gpu
 import graphics { RenderPass }
-import shading { Quad, Rgba, Vec2, exp, random, rgb, transparent, vec2 }
+import shading {
+  Quad, Rgb, Rgba, Vec2, black, exp, random, rgb, saturate, sin, smoothstep, transparent, vec2,
+}
+import ../world/households { admiring_ticks }
 import ../world/world { World }
-import ./shapes { Scene, coat, cream, ink, peak, rounded_box }
+import ./cards { Card }
+import ./shapes { Scene, ash, coat, color_of, cream, ink, peak, ring, rounded_box, stick }
 
-// `quirk` is a number from 0 to 1 that makes each house a little different.
-data House { at: Vec2, quirk: F32 }
+// How long a roof keeps its color, and how long a cross is seen.
+const delight_ticks = 900
+const grief_ticks = 130
 
-pub fn draw(edit pass: RenderPass, world: World, scene: Scene) {
-  ranches = world.network.chart.ranches
+// `quirk` makes each house a little different. It runs from 0 to 1, as `delight` and `grief` do.
+// `wanted` is clear unless the ranch is waiting.
+pub data House {
+  at: Vec2,
+  quirk: F32,
+  wanted: Rgba = transparent,
+  received: Rgb = black,
+  delight: F32 = 0,
+  grief: F32 = 0,
+}
+
+pub fn houses(world: World) -> List<House> {
+  List.filled_by(world.households.size, ranch => House.of(world, ranch))
+}
+
+fn House.of(world: World, ranch: Size) -> House {
+  var house = House { at: world.network.chart.ranches[ranch].at, quirk: random(ranch) }
+  if world.network.ledger.open.get(ranch) is some(request) {
+    house.wanted = color_of(request.picture).opaque()
+  }
+
+  last = world.households[ranch].memory else return house
+  age = F32(world.now() - last.at)
+  house.received = color_of(last.picture)
+  match last.outcome {
+    :answered => house.delight = saturate(1 - age / delight_ticks)
+    :expired => house.grief = saturate(1 - age / grief_ticks)
+  }
+
+  house
+}
+
+// A picture springs up over each ranch that has just received it.
+pub fn admired_cards(world: World) -> List<Card> {
+  var admired = List<Card>()
+  for ranch, household in world.households {
+    last = household.memory else continue
+    age = F32(world.now() - last.at)
+    if last.outcome == :expired or age >= admiring_ticks { continue }
+    spring = 1 - exp(-age / 7) * sin(age * 0.3 + 1.5)
+    size = spring * smoothstep(admiring_ticks, admiring_ticks - 40, age)
+    at = world.network.chart.ranches[ranch].at - vec2(0, 4 * size)
+    admired.push(Card { picture: last.picture, at, radius: 0.1 + 7.5 * size })
+  }
+
+  admired
+}
+
+pub fn draw(edit pass: RenderPass, houses: gpu.Buffer<House>, scene: Scene) {
   pass.draw_quads(
-    gpu.Buffer.of(List.filled_by(ranches.size, k => House { at: ranches[k].at, quirk: random(k) })),
+    houses,
     :premultiplied,
-    house => Quad.square(house.at, 9),
-    (pixel, house) => house.color_at(pixel.position_2d() - house.at, scene),
+    house => Quad.square(house.at, if house.grief > 0 { 20 } else { 9 }),
+    (pixel, house) => {
+      at = pixel.position_2d() - house.at
+      house.with_signs(house.color_at(at, scene), at, scene)
+    },
   )
 }
 
@@ -24,9 +80,22 @@ fn House.color_at(self, at: Vec2, scene: Scene) -> Rgba {
   roof = peak(at + vec2(0, 4), half_width + 1.3, 3.7)
   shadow = rounded_box(at + scene.sky.toward * 2.6 - vec2(0, 1), vec2(half_width + 0.8, 2.8), 2)
   window = rounded_box(at - vec2(0, 1.3), vec2(0.9, 0.9), 0.1)
+  (light, tint) = (scene.daylight(), smoothstep(0, 0.6, @delight))
 
   var color = coat(transparent, ink, scene.cover(min(shadow, min(walls, roof) - 0.6)) * 0.55)
-  color = coat(color, rgb(0.5, 0.36, 0.25) * scene.daylight(), scene.cover(walls))
-  color = coat(color, cream * scene.daylight() * (0.75 + @quirk * 0.3), scene.cover(roof))
-  coat(color, ink.mix(rgb(1.6, 0.9, 0.35), scene.sky.night), scene.cover(window))
+  color = coat(color, (rgb(0.5, 0.36, 0.25) * light).mix(@received * 0.4, tint), scene.cover(walls))
+  color =
+    coat(color, (cream * light * (0.75 + @quirk * 0.3)).mix(@received, tint), scene.cover(roof))
+  coat(color, ink.mix(rgb(1.6, 0.9, 0.35), max(scene.sky.night, tint)), scene.cover(window))
+}
+
+fn House.with_signs(self, house: Rgba, at: Vec2, scene: Scene) -> Rgba {
+  breath = sin(scene.seconds * 4 + @quirk * 6)
+  color = coat(house, @wanted.rgb(), scene.cover(ring(at, 6.2 + breath * 0.5, 0.42)) * @wanted.a)
+  if @grief == 0 { return color }
+
+  cross = stick((at + vec2(0, 14 - @grief * 10)).abs(), Vec2.zero(), vec2(3, 3), 0.9)
+  strength = smoothstep(0, 0.4, @grief)
+  edged = coat(color, ink, scene.cover(cross - 0.9) * strength * 0.8)
+  coat(edged, ash * 1.5, scene.cover(cross) * strength)
 }

@@ -6,15 +6,20 @@ import shading {
   white,
 }
 import ../rules/network { Kind, Network }
+import ../rules/pictures { Picture }
+import ./cards { Card }
 import ../world/flights { Flight }
 import ../world/span { Span }
 import ./shapes { Scene, ash, coat, color_of, ink }
 import ./trails { lane }
 
+const slimmest_echo: F32 = 3
+
 // `progress` reaches 1 when the signal arrives, and goes on growing while the streak fades. It
 // gains 1 in so many `ticks`. `end` is the fraction of the span at which the signal stops.
 pub data Streak {
   kind: Kind,
+  picture: Picture,
   span: Span,
   color: Rgb,
   half_width: F32,
@@ -28,10 +33,11 @@ pub fn Streak.of(flight: Flight, network: Network) -> Streak {
   is_spur = message.from is :ranch(_) or message.to is :ranch(_)
   Streak {
     kind: message.kind,
+    picture: message.picture,
     span: lane(network, message.picture, message.from, message.to),
     color: if message.kind == :regret { ash } else { color_of(message.picture) },
     half_width: match message.kind {
-      :echo => if is_spur { 1.7 } else { 3 + sqrt(F32(flight.crowd)) * 0.62 }
+      :echo => if is_spur { 1.7 } else { slimmest_echo + sqrt(F32(flight.crowd)) * 0.62 }
       else => if is_spur { 0.7 } else { 1.7 }
     },
     progress: F32(network.now() - signal.sent) / F32(signal.ticks),
@@ -44,6 +50,12 @@ pub fn Streak.head(self) -> Vec2 { @span.point(min(@progress, @end)) }
 
 // How many ticks ago the signal stopped. It's negative while it's still going.
 pub fn Streak.ticks_over(self) -> F32 { (@progress - @end) * @ticks }
+
+// An echo on a line carries its picture at its head.
+pub fn Streak.cargo(self) -> Card? {
+  if @kind != :echo or @half_width < slimmest_echo or @progress >= @end { return none }
+  Card { picture: @picture, at: @head(), radius: @half_width + 5 }
+}
 
 pub fn draw(edit pass: RenderPass, streaks: [Streak], scene: Scene) {
   pass.draw_quads(
