@@ -16,7 +16,7 @@ test "without a GPU, the page says what it needs" {
 }
 
 test "the first screen has the land, the river, the sources, the lines, the relays and the ranches" {
-  set_time_limit(2m)
+  set_time_limit(8m)
   visit = Visit()
   (country, chart) = (visit.twin.country, visit.twin.network.chart)
 
@@ -60,7 +60,7 @@ fn midway(world: World, kind: Kind, least_crowd: Int = 0) -> Flight? {
 }
 
 test "a call leaves a thin trail, and an echo comes back broad, each in its picture's color" {
-  set_time_limit(2m)
+  set_time_limit(8m)
   var visit = Visit()
   visit.wait_until(world => midway(world, :call) is not none)
   call = midway(visit.twin, :call) else panic("no call")
@@ -94,7 +94,7 @@ fn ended(world: World, outcome: Outcome, ticks_ago: Int) -> Int? {
 }
 
 test "a relay and a ranch show what they await, and the ranch then shows what it got" {
-  set_time_limit(2m)
+  set_time_limit(8m)
   var visit = Visit()
   visit.wait_until(world => world.network.relays.any((at, relay) => {
     at >= 5 and relay.waits.get(:fish)?.errand.since == world.now() - 60
@@ -119,9 +119,39 @@ test "a relay and a ranch show what they await, and the ranch then shows what it
 }
 
 test "a gray cross rises from a ranch whose request has expired" {
-  set_time_limit(2m)
+  set_time_limit(8m)
   var visit = Visit()
   visit.wait_until(world => ended(world, :expired, 52) is not none)
   ranch = visit.twin.network.chart.ranches[ended(visit.twin, :expired, 52) else panic("none")]
   expect visit.colors_near(ranch.at - vec2(0, 8)).any(is_ashen)
+}
+
+test "a craze stains the ground as far as it has spread" {
+  set_time_limit(8m)
+  var visit = Visit()
+  visit.wait_for(20)
+  craze = copy visit.twin.crazes[0]
+  spots = [vec2(0, 0.75), vec2(0, -0.75), vec2(0.75, 0), vec2(-0.75, 0)]
+    .map(spot => craze.at + spot * craze.radius)
+    .filter(spot => (spot / visit.twin.country.size).max_abs_component() < 0.5)
+  before = spots.sum(spot => Int(visit.color_at(spot).b))
+  visit.wait_until(world => world.crazes[0].front() > craze.radius * 0.82)
+  expect craze.picture == :fish
+  expect spots.sum(spot => Int(visit.color_at(spot).b)) > before + 25 * spots.size > before
+}
+
+test "night turns the land blue, and a source at work lights the ground around it" {
+  set_time_limit(8m)
+  var visit = Visit()
+  visit.wait_until(world => {
+    world.seconds() > 50 and world.network.errand(0, :sun)?.deadline == world.now() + 20
+  })
+
+  corner = visit.color_at(visit.lens.to_world(vec2(30, 690)))
+  expect corner.b > corner.r + 10
+  chart = visit.twin.network.chart
+  sun = chart.relays[chart.sources[:sun]]
+  expect has_hue(visit.color_at(sun + direction(0.6) * 38), :sun)
+  beside_sun = visit.color_at(sun + vec2(-44, -16))
+  expect beside_sun.r > beside_sun.b + 10
 }

@@ -32,7 +32,10 @@ pub fn Visit.wait_until(edit self, is_ready: fn(World) -> Bool) {
   // Drawing in software is slow, so only the last two frames are drawn.
   ms = (@twin.now() - start) * 1000 / ticks_per_second
   @tab.set_gpu_drawing(false)
-  wait(Duration.from_ms(max(ms - 34, 0)))
+  @tab.set_frame_rate(12)
+  wait(Duration.from_ms(max(ms - 200, 0)))
+  @tab.set_frame_rate(60)
+  wait(Duration.from_ms(ms.clamp(34, 200) - 34))
   @tab.set_gpu_drawing(true)
   wait(Duration.from_ms(min(ms, 34)))
 }

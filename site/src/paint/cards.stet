@@ -21,13 +21,13 @@ fn Card.color_at(self, at: Vec2, scene: Scene) -> Rgba {
   close_up = Scene { ..scene, pixel: scene.pixel / @radius }
   edge = rounded_box(at, vec2(1, 1), 0.3)
   tint = color_of(@picture)
-  backdrop = (tint * tint * 0.3).mix(tint, smoothstep(-1.5, 0.8, at.y))
+  backdrop = (tint * tint * 0.22).mix(tint * 0.85, smoothstep(-1, 1.1, at.y))
   art = backdrop
     .mix(cream.mix(tint, 0.12), close_up.cover(subject(@picture, at, scene.seconds)))
     .mix(tint * tint * 0.1, close_up.cover(skyline(@picture, at.x, scene.seconds) - at.y))
 
   var color = coat(transparent, ink, smoothstep(0.3, -0.05, edge) * 0.55)
-  color = coat(color, tint.mix(cream, 0.45), close_up.cover(edge))
+  color = coat(color, tint.mix(cream, 0.2), close_up.cover(edge))
   coat(color, art, close_up.cover(edge + 0.07))
 }
 

@@ -1,11 +1,12 @@
 // The land, which is painted once for each view of it, and then lit afresh in every frame.
 import gpu
-import graphics { Extent, Fragment, Frame, Sampler, Texture }
+import graphics { Extent, Fragment, RenderPass, Sampler, Texture }
 import shading {
-  Camera2d, Quad, Rgb, Rgba, Vec2, black, exp, noise, rgb, rgba, saturate, sin, smoothstep,
+  Camera2d, Quad, Rgb, Rgba, Vec2, exp, gray, noise, rgb, rgba, saturate, sin, smoothstep,
   transparent, vec2, vec3,
 }
 import ../world/canyons { Reach, farthest_outside, river_radius }
+import ./shapes { Scene }
 import ./sky { Sky }
 
 // The longest shadow. The land is painted this far past the view, since cliffs there shade it.
@@ -143,8 +144,25 @@ fn Land.uv(self, at: Vec2) -> Vec2 { (at - @area.top_left) / @area.size }
 
 fn Land.height(self, at: Vec2) -> F32 { @form.sample(@uv(at)).r }
 
+pub fn Land.draw_exposure(self, edit pass: RenderPass, sky: Sky) {
+  pass.fill(pixel => gray(@exposure(pixel.position_2d(), sky)))
+}
+
+// `exposure` and `lamps` cover the same view as the pass.
+pub fn Land.draw(self, edit pass: RenderPass, exposure: Texture, lamps: Texture, scene: Scene) {
+  pass.fill(pixel => {
+    (beam, lamplight) = (pixel.sample(exposure, pixel.uv).r, pixel.sample(lamps, pixel.uv).rgb())
+    lit = @lit(pixel.position_2d(), scene.sky, beam, lamplight, scene.seconds)
+    vignette = 1.1 - (pixel.uv - 0.5).length_squared() * 0.9
+    (lit * vignette).map(film_curve)
+  })
+}
+
+// Lets bright light fade gently to white.
+fn film_curve(amount: F32) -> F32 { 1 - exp(-amount * 0.8) }
+
 // How much of the beam reaches a place. It looks along the ray for ground that stands above it.
-pub fn Land.exposure(self, at: Vec2, sky: Sky) -> F32 {
+fn Land.exposure(self, at: Vec2, sky: Sky) -> F32 {
   start = @height(at)
   var clearance: F32 = 1
   for step in 1..=shadow_steps {
@@ -157,7 +175,7 @@ pub fn Land.exposure(self, at: Vec2, sky: Sky) -> F32 {
 }
 
 // The ground's color under the sky, with `lamps` as any other light that falls on it.
-pub fn Land.lit(self, at: Vec2, sky: Sky, exposure: F32, lamps: Rgb, seconds: F32) -> Rgb {
+fn Land.lit(self, at: Vec2, sky: Sky, exposure: F32, lamps: Rgb, seconds: F32) -> Rgb {
   (form, color) = (@form.sample(@uv(at)), @colors.sample(@uv(at)))
   normal = vec3(-form.g, -form.b, 1).normalize_or_zero()
   facing =
@@ -166,12 +184,18 @@ pub fn Land.lit(self, at: Vec2, sky: Sky, exposure: F32, lamps: Rgb, seconds: F3
   // Less of the sky is seen from a cliff or from deep in a canyon, where a blue haze collects.
   depth = saturate(-form.r / 75)
   openness = (0.45 + normal.z * 0.55) * (1 - depth * 0.3)
-  light = sky.beam * (facing * exposure) + sky.glow * openness + lamps * openness
-  var lit = color.rgb() * light + sky.glow * (depth * 0.035)
+  light = sky.beam * (facing * exposure) + sky.glow * openness
+
+  // Red rock would turn blue light to mud, so the moon and the lamps see mostly how pale it is.
+  paleness = (color.r + color.g) * 0.55
+  var lit = color.rgb().mix(gray(paleness), sky.night * 0.75) * light + sky.glow * (depth * 0.035)
+
+  lit += lamps * (paleness * (0.3 + facing * 1.1 + exposure * 0.5) + 0.04)
   if color.a > 0 {
     ripples = noise(at * 0.45 + vec2(seconds, 0)) * noise(at * 0.33 - vec2(0, seconds * 0.7))
     lit += (
-      sky.glow * rgb(0.06, 0.22, 0.2) + (sky.beam * exposure + sky.glow) * (ripples.powi(4) * 0.5)
+      sky.glow * rgb(0.06, 0.22, 0.2) + rgb(0.005, 0.04, 0.07) * sky.night
+        + (sky.beam * exposure + sky.glow) * (ripples.powi(4) * 0.5)
     ) * (color.a * 0.6)
   }
 

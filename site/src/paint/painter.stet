@@ -1,19 +1,19 @@
 // Draws a frame of the world, from the ground up.
 import browser
-import gpu
-import graphics { Frame, RenderPass }
-import shading { Camera2d, Rgb, black, exp, gray, transparent, vec2 }
-import ../world/world { World }
+import graphics { Frame, RenderPass, Texture }
+import shading { Camera2d, black, exp, gray, transparent, vec2 }
 import ../world/country { source_radius }
+import ../world/world { World }
 import ./cards { Card }
+import ./glow
 import ./land { Land, extents }
-import ./ranches
+import ./ranches { House }
 import ./relays
 import ./shapes { Scene }
+import ./sky { Sky }
 import ./streaks { Streak }
 import ./trails
 import ./wires
-import ./sky { Sky }
 
 // It keeps the painted land, and the view and width in pixels that it was painted for.
 pub type Painter { land: Land, view: Camera2d, width: Int }
@@ -29,40 +29,46 @@ pub fn Painter.suits(self, view: Camera2d, canvas: HTMLCanvasElement) -> Bool {
 
 pub fn Painter.draw(self, world: World, canvas: HTMLCanvasElement) {
   var frame = Frame.new(canvas)
-  (land, sky) = (@land, Sky.at(world.seconds()))
+  scene = Scene {
+    sky: Sky.at(world.seconds()),
+    pixel: @view.size.x / F32(frame.width),
+    // An F32 can't count the seconds of a long visit finely enough, so ripples start over hourly.
+    seconds: F32(world.seconds() % 3600.0),
+  }
 
-  // An F32 can't count the seconds of a long visit finely enough, so ripples start over hourly.
-  seconds = F32(world.seconds() % 3600.0)
-  (width, height) = extents(vec2(F32(frame.width), F32(frame.height)) / 2)
-  exposure = frame.render_to_texture(
-    width,
-    height,
-    transparent,
-    format: :r16_float,
-    (edit pass) => {
-      pass.camera = @view
-      pass.fill(pixel => gray(land.exposure(pixel.position_2d(), sky)))
-    },
-  )
-
+  houses = ranches.houses(world)
+  flying = world.flights.map(flight => Streak.of(flight, world.network))
+  shadows = @draw_soft(edit frame, 2, (edit pass) => @land.draw_exposure(edit pass, scene.sky))
+  lamps =
+    @draw_soft(edit frame, 4, (edit pass) => glow.draw(edit pass, world, houses, flying, scene))
   frame.render_to_screen(black, (edit pass) => {
     pass.camera = @view
-    pass.fill(pixel => {
-      lit = land.lit(pixel.position_2d(), sky, pixel.sample(exposure, pixel.uv).r, black, seconds)
-      vignette = 1.1 - (pixel.uv - 0.5).length_squared() * 0.9
-      (lit * vignette).map(film_curve)
-    })
-
-    draw_network(edit pass, world, Scene { sky, pixel: @view.size.x / F32(@width), seconds })
+    @land.draw(edit pass, shadows, lamps, scene)
+    draw_network(edit pass, world, houses, flying, scene)
   })
 }
 
-fn draw_network(edit pass: RenderPass, world: World, scene: Scene) {
+// Draws something that has no sharp edges, on a texture that's so many times smaller than the
+// frame.
+fn Painter.draw_soft(self, edit frame: Frame, shrink: F32, draw: fn(edit RenderPass)) -> Texture {
+  (width, height) = extents(vec2(F32(frame.width), F32(frame.height)) / shrink)
+  frame.render_to_texture(width, height, transparent, (edit pass) => {
+    pass.camera = @view
+    draw(edit pass)
+  })
+}
+
+fn draw_network(
+  edit pass: RenderPass,
+  world: World,
+  houses: [House],
+  flying: [Streak],
+  scene: Scene,
+) {
   (network, chart) = (world.network, world.network.chart)
-  flying = world.flights.map(flight => Streak.of(flight, network))
   wires.draw(edit pass, chart, scene)
   trails.draw(edit pass, network, scene)
-  ranches.draw(edit pass, gpu.Buffer.of(ranches.houses(world)), scene)
+  ranches.draw(edit pass, houses, scene)
   streaks.draw(edit pass, flying, scene)
   relays.draw(edit pass, chart, scene)
   relays.draw_waits(edit pass, network, scene)
@@ -74,10 +80,7 @@ fn draw_network(edit pass: RenderPass, world: World, scene: Scene) {
 
   cards.draw(
     edit pass,
-    ranches.admired_cards(world) + sources + flying.filter_map(Streak.cargo),
+    ranches.admired_cards(world) + flying.filter_map(Streak.cargo) + sources,
     scene,
   )
 }
-
-// Lets bright light fade gently to white.
-fn film_curve(amount: F32) -> F32 { 1 - exp(-amount * 0.8) }

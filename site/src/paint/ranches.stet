@@ -62,9 +62,9 @@ pub fn admired_cards(world: World) -> List<Card> {
   admired
 }
 
-pub fn draw(edit pass: RenderPass, houses: gpu.Buffer<House>, scene: Scene) {
+pub fn draw(edit pass: RenderPass, houses: [House], scene: Scene) {
   pass.draw_quads(
-    houses,
+    gpu.Buffer.of(houses),
     :premultiplied,
     house => Quad.square(house.at, if house.grief > 0 { 20 } else { 9 }),
     (pixel, house) => {
@@ -91,7 +91,7 @@ fn House.color_at(self, at: Vec2, scene: Scene) -> Rgba {
 
 fn House.with_signs(self, house: Rgba, at: Vec2, scene: Scene) -> Rgba {
   breath = sin(scene.seconds * 4 + @quirk * 6)
-  color = coat(house, @wanted.rgb(), scene.cover(ring(at, 6.2 + breath * 0.5, 0.42)) * @wanted.a)
+  color = coat(house, @wanted.rgb(), scene.cover(ring(at, 6.2 + breath * 0.5, 0.34)) * @wanted.a)
   if @grief == 0 { return color }
 
   cross = stick((at + vec2(0, 14 - @grief * 10)).abs(), Vec2.zero(), vec2(3, 3), 0.9)

@@ -10,19 +10,17 @@ pub data Sky { beam: Rgb, toward: Vec2, rise: F32, glow: Rgb, night: F32 }
 
 // The world begins late in the afternoon.
 pub fn Sky.at(seconds: F64) -> Sky {
-  angle = F32((seconds / day_seconds + 0.41) % 1.0 * tau)
+  angle = F32((seconds / day_seconds + 0.38) % 1.0 * tau)
   height = sin(angle)
-  (day, night) = (smoothstep(0.15, 0.9, height), smoothstep(0.1, -0.4, height))
-  sunlight = rgb(1.9, 0.72, 0.3).mix(rgb(1.15, 0.85, 0.6), day) * smoothstep(0, 0.22, height)
-  moonlight = rgb(0.13, 0.24, 0.52) * smoothstep(0, -0.3, height)
-
-  // The moon follows the sun's path. They change places at the horizon, where neither gives light.
-  across = if height > 0 { cos(angle) } else { -cos(angle) }
+  (day, night) = (smoothstep(0.15, 0.9, height), smoothstep(0.1, -0.5, height))
+  (noon, sunset, afterglow) = (rgb(1.6, 0.92, 0.55), rgb(2.3, 0.95, 0.42), rgb(1.3, 0.42, 0.62))
+  moonlight = rgb(0.15, 0.3, 0.72)
   Sky {
-    beam: sunlight + moonlight,
-    toward: direction(-1.57 + across * 1.2),
-    rise: 0.16 + height.abs() * 0.36,
-    glow: rgb(0.21, 0.17, 0.36).mix(rgb(0.17, 0.2, 0.36), day).mix(rgb(0.04, 0.065, 0.19), night),
+    beam: afterglow.mix(sunset, smoothstep(0, 0.3, height)).mix(noon, day).mix(moonlight, night),
+    // The moon retraces the sun's path, so that shadows swing back and never jump.
+    toward: direction(-1.57 + cos(angle) * 1.2),
+    rise: 0.17 + height.abs() * (0.2 + night * 0.13),
+    glow: rgb(0.19, 0.15, 0.42).mix(rgb(0.13, 0.15, 0.4), day).mix(rgb(0.025, 0.045, 0.17), night),
     night,
   }
 }

@@ -66,20 +66,23 @@ pub fn draw(edit pass: RenderPass, streaks: [Streak], scene: Scene) {
   )
 }
 
-fn Streak.color_at(self, at: Vec2, scene: Scene) -> Rgba {
-  // The streak has round ends, so a pixel belongs to the nearest point that the signal has passed.
+// How far a place is from the nearest point that the signal has passed, and how many ticks ago it
+// passed there.
+pub fn Streak.passage(self, at: Vec2) -> (F32, F32) {
   (along, _) = @span.locate(at)
   passed = along.clamp(0, min(@progress, @end))
-  distance = (at - @span.point(passed)).length()
-  age = (@progress - passed) * @ticks
+  ((at - @span.point(passed)).length(), (@progress - passed) * @ticks)
+}
+
+fn Streak.color_at(self, at: Vec2, scene: Scene) -> Rgba {
+  (distance, age) = @passage(at)
   match @kind {
     :call => @dart(distance, age, scene)
-    :echo => @ribbon(distance, age, passed * @span.length(), scene)
+    :echo => @ribbon(distance, age, (at - @span.from).length(), scene)
     :regret => @cinders(distance, age, at, scene)
   }
 }
 
-// In each of these, `age` is how many ticks ago the signal went by.
 fn Streak.dart(self, distance: F32, age: F32, scene: Scene) -> Rgba {
   freshness = saturate(1 - age / 16)
   color = @color.mix(white, freshness.powi(4) * 0.85)

@@ -57,5 +57,5 @@ fn World.start_fashion(edit self) {
   picture = Picture.all[(@fashions * 2 + 2) % Picture.all.size]
   @crazes.push(Craze.spontaneous(edit @rng, @network.chart, picture))
   @fashions += 1
-  @next_fashion = @now() + @rng.between(3 * ticks_per_second, 5 * ticks_per_second)
+  @next_fashion = @now() + @rng.between(4 * ticks_per_second, 6 * ticks_per_second)
 }
