@@ -1,64 +1,47 @@
-// The page: it ticks the world 60 times a second, and draws it on each frame.
+// The page: a canvas that fills the window, with words and controls over it.
 import browser
-import gpu
-import graphics
-import shading { Camera2d, Vec2, vec2 }
-import ./lens { Lens, room_in }
-import ./paint/painter { Painter }
-import ./world/world { World, ticks_per_second }
-
-const tick_ms = 1000.0 / ticks_per_second
-
-var screen: HTMLCanvasElement? = none
-var has_gpu: Bool? = none
-
-// A browser may take its GPU away, as after a long sleep, and then have none for a while.
-task find_gpu {
-  loop {
-    @has_gpu = await gpu.start()
-    if @has_gpu == true {
-      await gpu.lost()
-      @has_gpu = none
-    }
-
-    await sleep(2s)
-  }
-}
-
-task play {
-  run while @has_gpu == true and @screen is some(canvas)
-
-  var world = World(1, room_in(size_of(canvas))), painter: Painter? = none
-  var last_frame = await Window.next_frame(), unspent = tick_ms / 4.0
-  loop {
-    now = await Window.next_frame()
-
-    // Ticks are all the same length. A hidden tab gets no frames, so the gap is limited.
-    unspent = min(unspent + now - last_frame, 6.25 * tick_ms)
-    last_frame = now
-    while unspent >= tick_ms {
-      world.tick()
-      unspent -= tick_ms
-    }
-
-    graphics.resize_to_display(canvas)
-    view = Lens { window: size_of(canvas), country: world.country.size }.camera()
-    if painter?.suits(view, canvas) != true { painter = Painter(world, view, canvas) }
-    if painter is some(ready) { ready.draw(world, canvas) }
-  }
-}
-
-fn size_of(canvas: HTMLCanvasElement) -> Vec2 {
-  vec2(F32(max(canvas.client_width, 1)), F32(max(canvas.client_height, 1)))
-}
+import ./page/readout { Caption, Tally }
+import ./page/stage
 
 view Page() {
-  <main>
+  <main class="dark">
     <canvas
       role="img"
-      aria-label="Canyon country, seen from above."
-      on.mount={@screen = element}
+      aria-label="Canyon country, where calls for pictures merge along relay lines and echoes fan back out."
+      on.mount={await stage.play(element)}
     ></canvas>
-    if @has_gpu == false { <p>"This page needs WebGPU."</p> }
+    <Captions captions={stage.captions}/>
+    <header>
+      <hgroup>
+        <h1>"One Call, Many Echoes"</h1>
+        <p>"When a thousand ranches ask, the source need only hear it once."</p>
+      </hgroup>
+      <Totals tally={stage.tally}/>
+    </header>
+    if stage.has_gpu == false { <p class="notice">"This page needs WebGPU."</p> }
   </main>
+}
+
+view Captions(captions: [Caption]) {
+  for caption in captions {
+    <p
+      class="caption"
+      style.left="{F64(caption.at.x)}px"
+      style.top="{F64(caption.at.y)}px"
+      style.color={caption.picture?.css}
+    >
+      {caption.text}
+    </p>
+  }
+}
+
+// The style sheet puts an equals sign and plus signs between the first four.
+view Totals(tally: Tally) {
+  <dl class="totals">
+    <div><dt>"asked"</dt><dd>{tally.asked.with_commas()}</dd></div>
+    <div><dt>"answered"</dt><dd>{tally.answered.with_commas()}</dd></div>
+    <div><dt>"expired"</dt><dd>{tally.expired.with_commas()}</dd></div>
+    <div><dt>"waiting"</dt><dd>{tally.waiting.with_commas()}</dd></div>
+    <div><dt>"sources heard"</dt><dd>{tally.heard.with_commas()}</dd></div>
+  </dl>
 }

@@ -1,5 +1,5 @@
 import shading { Vec2, direction, vec2 }
-import test_tabs { open_tab }
+import test_tabs { css, open_tab, wait }
 import ./looking { Visit, brightness, has_hue, is_ashen }
 import ./paint/streaks { Streak }
 import ./rules/ledger { Outcome }
@@ -118,12 +118,18 @@ test "a relay and a ranch show what they await, and the ranch then shows what it
   expect visit.colors_near(at + vec2(0, -1.5)).any(color => has_hue(color, picture))
 }
 
-test "a gray cross rises from a ranch whose request has expired" {
+test "a gray cross rises from a ranch whose request has expired, and the totals count it" {
   set_time_limit(8m)
   var visit = Visit()
   visit.wait_until(world => ended(world, :expired, 52) is not none)
   ranch = visit.twin.network.chart.ranches[ended(visit.twin, :expired, 52) else panic("none")]
   expect visit.colors_near(ranch.at - vec2(0, 8)).any(is_ashen)
+
+  (ledger, heard) = (visit.twin.network.ledger, visit.twin.network.heard)
+  expect visit.totals() == [ledger.asked, ledger.answered, ledger.expired, ledger.open.size, heard]
+  expect visit.tab.texts(css(".totals dt"))
+    == ["asked", "answered", "expired", "waiting", "sources heard"]
+  expect visit.tab.is_visible("No line reaches here")
 }
 
 test "a craze stains the ground as far as it has spread" {
@@ -154,4 +160,19 @@ test "night turns the land blue, and a source at work lights the ground around i
   expect has_hue(visit.color_at(sun + direction(0.6) * 38), :sun)
   beside_sun = visit.color_at(sun + vec2(-44, -16))
   expect beside_sun.r > beside_sun.b + 10
+}
+
+test "the world outlives its GPU" {
+  set_time_limit(8m)
+  var visit = Visit()
+  visit.wait_for(120)
+  asked = visit.totals()[0]
+  visit.tab.set_gpu_drawing(false)
+  visit.tab.lose_gpu(missing_for: 1s)
+  wait(1990ms)
+  visit.tab.set_gpu_drawing(true)
+  wait(70ms)
+  expect visit.totals()[0] >= asked > 0
+  ground = visit.color_at(visit.twin.country.frontier + vec2(0, 75))
+  expect ground.r > 50 and ground.r > ground.b
 }

@@ -2,7 +2,7 @@
 // page's own, and learn from that where to look.
 import shading { Vec2, vec2 }
 import test_tabs { BrowserTab, TestColor, css, open_blank_tab, wait }
-import ./lens { Lens, room_in }
+import ./page/lens { Lens, room_in }
 import ./rules/pictures { Picture }
 import ./world/world { World, ticks_per_second }
 
@@ -43,6 +43,11 @@ pub fn Visit.wait_until(edit self, is_ready: fn(World) -> Bool) {
 pub fn Visit.wait_for(edit self, ticks: Int) {
   end = @twin.now() + ticks
   @wait_until(world => world.now() == end)
+}
+
+// The figures along the top: asked, answered, expired, waiting and heard.
+pub fn Visit.totals(self) -> List<Int> {
+  @tab.texts(css(".totals dd")).map(text => text.replace(",", "").to_int() else panic("no number"))
 }
 
 pub fn Visit.color_at(self, at: Vec2) -> TestColor {

@@ -1,0 +1,65 @@
+// The figures and words that the page shows over the picture.
+import shading { Vec2, vec2 }
+import ../rules/pictures { Picture }
+import ../world/flights { crowd }
+import ../world/world { World }
+import ./lens { Lens }
+
+// `heard` is how many calls the sources have heard. The rest count the ranches' requests.
+pub data Tally {
+  asked: Int = 0,
+  answered: Int = 0,
+  expired: Int = 0,
+  waiting: Int = 0,
+  heard: Int = 0,
+}
+
+pub fn Tally.of(world: World) -> Tally {
+  ledger = world.network.ledger
+  Tally {
+    asked: ledger.asked,
+    answered: ledger.answered,
+    expired: ledger.expired,
+    waiting: ledger.open.size,
+    heard: world.network.heard,
+  }
+}
+
+// Words that hang below a place on the screen.
+pub data Caption { key name: Text, at: Vec2, text: Text, picture: Picture? = none }
+
+pub fn captions(world: World, lens: Lens) -> List<Caption> {
+  chart = world.network.chart
+  var found = List<Caption>()
+  for picture, source in chart.sources {
+    text = source_news(world, picture, source) else continue
+    at = lens.to_screen(chart.relays[source] + vec2(0, 44))
+    found.push(Caption { name: picture.name, at, text, picture })
+  }
+
+  if chart.ranches.count(ranch => ranch.home is none) > 5 {
+    at = lens.to_screen(world.country.frontier + vec2(0, 70))
+    found.push(Caption { name: "frontier", at, text: "No line reaches here" })
+  }
+
+  found
+}
+
+// What a source is working on, or else what it has just sent.
+fn source_news(world: World, picture: Picture, source: Size) -> Text? {
+  if world.network.errand(source, picture) is not none {
+    return "1 call for {ranches(crowd(world.network, :relay(source), picture))}"
+  }
+
+  echoes = world.flights.filter(flight => {
+    message = flight.signal.message
+    (message.kind, message.picture, message.from) == (:echo, picture, :relay(source))
+  })
+
+  latest = try echoes.last()
+  served = echoes.filter(echo => echo.signal.sent == latest.signal.sent).sum(echo => echo.crowd)
+  if world.now() > latest.signal.sent + 200 { return none }
+  "1 answer for {ranches(served)}"
+}
+
+pub fn ranches(count: Int) -> Text { count.with_noun("ranch", "ranches") }

@@ -1,0 +1,20 @@
+import ./lens { room_in }
+
+test "a source says how many ranches its one call is for, and then that it has answered them" {
+  window = vec2(1200, 720)
+  var world = World(1, room_in(window)), said = List<Text>()
+  lens = Lens { window, country: world.country.size }
+  for _ in 0..60 { world.tick() }
+  while world.network.errand(2, :fish) is none { world.tick() }
+  wired = world.network.ledger.open.count((ranch, request) => {
+    request.picture == :fish and world.network.chart.ranches[ranch].home is not none
+  })
+
+  for _ in 0..400 {
+    world.tick()
+    text = captions(world, lens).first_where(caption => caption.picture == :fish)?.text else ""
+    if said.last() != text { said.push(text) }
+  }
+
+  expect said[said.size - 3..] == ["1 call for {wired} ranches", "1 answer for {wired} ranches", ""]
+}
