@@ -11,7 +11,7 @@
 
 html, body { margin: 0; height: 100%; overflow: hidden; background: #170f1c; }
 main { color: var(--cream); user-select: none; -webkit-user-select: none; }
-canvas { position: fixed; inset: 0; width: 100%; height: 100%; max-width: none; touch-action: none; }
+canvas { position: fixed; inset: 0; width: 100%; height: 100%; max-width: none; touch-action: none; cursor: crosshair; }
 
 .notice { position: fixed; inset: 45% 0 auto; text-align: center; }
 
@@ -42,6 +42,38 @@ hgroup p { margin: 0; font-size: 0.8rem; color: var(--dim); }
 .totals div:last-child { padding-left: 1rem; border-left: 1px solid #fff3dd40; }
 .totals div:last-child dd { color: #ffd78a; }
 
+/* The bar along the bottom. */
+
+main > footer {
+  position: fixed;
+  inset: auto 0 0;
+  display: grid;
+  justify-items: center;
+  gap: 4px;
+  padding: 0 6px 10px;
+  pointer-events: none;
+}
+
+.hint { margin: 0; font-size: 0.82rem; text-align: center; text-shadow: 0 1px 3px black, 0 0 10px black; }
+.tools { display: flex; flex-wrap: wrap; justify-content: center; gap: 4px 8px; }
+.tools > div { display: flex; gap: 2px; padding: 4px; border-radius: 14px; background: var(--glass); pointer-events: auto; }
+
+.tools button {
+  display: grid;
+  justify-items: center;
+  gap: 1px;
+  min-width: 3.3rem;
+  padding: 5px 8px 3px;
+  border-radius: 10px;
+  color: var(--cream);
+  cursor: pointer;
+}
+
+.tools button svg { width: 21px; height: 21px; }
+.tools button span { font-size: 0.68rem; color: var(--dim); white-space: nowrap; }
+.tools button:hover { background: #fff3dd14; }
+.tools button[aria-pressed="true"] { background: #fff3dd22; box-shadow: inset 0 0 0 1.5px currentColor; }
+
 /* Words that are pinned to the land. */
 
 .caption {
@@ -67,5 +99,7 @@ hgroup p { margin: 0; font-size: 0.8rem; color: var(--dim); }
   .totals dt { font-size: 0.64rem; }
   .totals div::before { top: 0; }
   .totals div:last-child { padding-left: 0.5rem; }
+  .tools button { min-width: 2.6rem; padding: 7px; }
+  .tools button span { display: none; }
   .caption { padding: 0 6px; font-size: 0.64rem; }
 }

@@ -1,14 +1,23 @@
 // The page: a canvas that fills the window, with words and controls over it.
 import browser
+import shading { Vec2, vec2 }
 import ./page/readout { Caption, Tally }
 import ./page/stage
+import ./page/toolbar { Toolbar }
+
+fn place_of(event: PointerEvent) -> Vec2 { vec2(F32(event.x), F32(event.y)) }
 
 view Page() {
-  <main class="dark">
+  <main class="dark" on.keydown={toolbar.hear_key(event)}>
     <canvas
       role="img"
       aria-label="Canyon country, where calls for pictures merge along relay lines and echoes fan back out."
       on.mount={await stage.play(element)}
+      on.pointerdown={stage.order(:press(place_of(event)))}
+      on.pointermove={stage.order(:move(place_of(event)))}
+      on.pointerup={stage.order(:lift)}
+      on.pointercancel={stage.order(:withdraw)}
+      on.pointerleave={stage.order(:withdraw)}
     ></canvas>
     <Captions captions={stage.captions}/>
     <header>
@@ -18,6 +27,7 @@ view Page() {
       </hgroup>
       <Totals tally={stage.tally}/>
     </header>
+    <Toolbar/>
     if stage.has_gpu == false { <p class="notice">"This page needs WebGPU."</p> }
   </main>
 }

@@ -176,3 +176,30 @@ test "the world outlives its GPU" {
   ground = visit.color_at(visit.twin.country.frontier + vec2(0, 75))
   expect ground.r > 50 and ground.r > ground.b
 }
+
+test "the brush shows its reach, and sets the ranches under it asking for the chosen picture" {
+  set_time_limit(8m)
+  var visit = Visit()
+  frontier = visit.twin.country.frontier
+  visit.tab.click("Pine")
+  expect visit.tab.is_visible("Brush over ranches to start a craze for the Pine.")
+  visit.drag(:brush(:pine), frontier, frontier + vec2(1, 0))
+  visit.wait_for(50)
+  expect visit.colors_near(frontier + vec2(1, 72)).any(color => has_hue(color, :pine))
+  ranch = visit.twin.network.chart.ranches[999]
+  expect visit.colors_near(ranch.at + vec2(0, 6.2)).any(color => color.g > color.r + 10)
+  expect visit.totals()[0] == visit.twin.network.ledger.asked
+}
+
+test "a key has everyone ask for the picture on the brush" {
+  set_time_limit(8m)
+  var visit = Visit()
+  visit.tab.press("4")
+  expect visit.tab.attribute("Moon", "aria-pressed") == "true"
+  visit.tab.press("e")
+  visit.wait_for(160)
+  expect visit.totals()[0] >= 1000 and visit.totals()[4] == 1
+  expect visit.tab.texts(css(".caption")).any(text => text.starts_with("1 call for "))
+  moon = visit.twin.network.chart.relays[3]
+  expect has_hue(visit.color_at(moon + direction(-1) * 38), :moon)
+}

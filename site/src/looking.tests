@@ -4,6 +4,7 @@ import shading { Vec2, vec2 }
 import test_tabs { BrowserTab, TestColor, css, open_blank_tab, wait }
 import ./page/lens { Lens, room_in }
 import ./rules/pictures { Picture }
+import ./world/hand { Hand, Tool }
 import ./world/world { World, ticks_per_second }
 
 const window = vec2(1200, 720)
@@ -43,6 +44,24 @@ pub fn Visit.wait_until(edit self, is_ready: fn(World) -> Bool) {
 pub fn Visit.wait_for(edit self, ticks: Int) {
   end = @twin.now() + ticks
   @wait_until(world => world.now() == end)
+}
+
+pub fn Visit.point_at(self, at: Vec2) {
+  on_screen = @lens.to_screen(at)
+  @tab.point_at(css("canvas"), F64(on_screen.x), F64(on_screen.y))
+}
+
+// Drags the pointer on the page, and does the same to the twin with the tool that the page should
+// be holding.
+pub fn Visit.drag(edit self, tool: Tool, from: Vec2, to: Vec2) {
+  var hand = Hand(tool)
+  hand.press(edit @twin, from)
+  hand.move(edit @twin, to)
+  hand.lift(edit @twin)
+  @point_at(from)
+  @tab.pointer_down()
+  @point_at(to)
+  @tab.pointer_up()
 }
 
 // The figures along the top: asked, answered, expired, waiting and heard.

@@ -5,16 +5,31 @@ import gpu
 import graphics
 import shading { Vec2, vec2 }
 import ../paint/painter { Painter }
-import ../world/world { World, ticks_per_second }
-import ./lens { Lens, room_in }
+import ../rules/pictures { Picture }
+import ../world/hand { Tool }
+import ../world/world { ticks_per_second }
 import ./readout { Caption, Tally }
+import ./session { Order, Session }
 
 const tick_ms = 1000.0 / ticks_per_second
+pub const first_picture = Picture.sun
 
+pub var tool = Tool.brush(first_picture)
 pub var has_gpu: Bool? = none
 pub var tally = Tally {}
 pub var captions: List<Caption> = []
 var painter: Painter? = none
+var orders: List<Order> = []
+
+// The session carries out an order at the next frame.
+pub fn order(wanted: Order) {
+  if @has_gpu == true { @orders.push(wanted) }
+}
+
+pub fn take_up(chosen: Tool) {
+  @tool = chosen
+  @orders.push(:take_up(chosen))
+}
 
 // A browser may take its GPU away, as after a long sleep, and then have none for a while.
 task find_gpu {
@@ -31,7 +46,7 @@ task find_gpu {
 
 pub fn play(canvas: HTMLCanvasElement) {
   while @has_gpu != true { _ = await Window.next_frame() }
-  var world = World(1, room_in(size_of(canvas)))
+  var session = Session(size_of(canvas), @tool)
   var last_frame = await Window.next_frame(), unspent = tick_ms / 4.0
   loop {
     now = await Window.next_frame()
@@ -40,22 +55,25 @@ pub fn play(canvas: HTMLCanvasElement) {
     unspent = min(unspent + now - last_frame, 6.25 * tick_ms)
     last_frame = now
     if @has_gpu != true { continue }
+    session.resize(size_of(canvas))
+    for wanted in replace(edit @orders, []) { session.obey(wanted) }
     while unspent >= tick_ms {
-      world.tick()
+      session.tick()
       unspent -= tick_ms
     }
 
-    show(world, Lens { window: size_of(canvas), country: world.country.size }, canvas)
+    show(session, canvas)
   }
 }
 
-fn show(world: World, lens: Lens, canvas: HTMLCanvasElement) {
+fn show(session: Session, canvas: HTMLCanvasElement) {
+  (world, lens) = (session.world, session.lens)
   graphics.resize_to_display(canvas)
   if @painter?.suits(lens.camera(), canvas) != true {
     @painter = Painter(world, lens.camera(), canvas)
   }
 
-  if @painter is some(painter) { painter.draw(world, canvas) }
+  if @painter is some(painter) { painter.draw(world, session.hand, canvas) }
   @tally = Tally.of(world)
   @captions = readout.captions(world, lens)
 }

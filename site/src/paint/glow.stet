@@ -51,7 +51,7 @@ fn Stain.of(craze: Craze) -> Stain {
 fn Stain.light_at(self, at: Vec2, scene: Scene) -> Rgba {
   mottle = noise(at / 26 + vec2(scene.seconds * 0.6, 0))
   inside = @front - (at - @at).length() + (mottle - 0.5) * 16
-  body = (0.14 + mottle * 0.16) * exp(-max(inside, 0) / 260)
+  body = (0.3 + mottle * 0.3) * exp(-max(inside, 0) / 110)
   (
     @color * (smoothstep(-12, 6, inside) * (body + @surge * exp(-max(inside, 0) / 22) * 0.55))
   ).opaque()

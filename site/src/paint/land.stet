@@ -186,11 +186,12 @@ fn Land.lit(self, at: Vec2, sky: Sky, exposure: F32, lamps: Rgb, seconds: F32) -
   openness = (0.45 + normal.z * 0.55) * (1 - depth * 0.3)
   light = sky.beam * (facing * exposure) + sky.glow * openness
 
-  // Red rock would turn blue light to mud, so the moon and the lamps see mostly how pale it is.
+  // Red rock would turn blue light to mud, so the moon and the lamps see mostly how pale it is, and
+  // a lamp crowds out the daylight.
   paleness = (color.r + color.g) * 0.55
   var lit = color.rgb().mix(gray(paleness), sky.night * 0.75) * light + sky.glow * (depth * 0.035)
 
-  lit += lamps * (paleness * (0.3 + facing * 1.1 + exposure * 0.5) + 0.04)
+  lit = lit / (1 + (lamps.r + lamps.g + lamps.b) * 1.3) + lamps * (paleness * (0.3 + facing * 1.1 + exposure * 0.5) + 0.04)
   if color.a > 0 {
     ripples = noise(at * 0.45 + vec2(seconds, 0)) * noise(at * 0.33 - vec2(0, seconds * 0.7))
     lit += (

@@ -3,8 +3,10 @@ import browser
 import graphics { Frame, RenderPass, Texture }
 import shading { Camera2d, black, exp, gray, transparent, vec2 }
 import ../world/country { source_radius }
+import ../world/hand { Hand }
 import ../world/world { World }
 import ./cards { Card }
+import ./cursor
 import ./glow
 import ./land { Land, extents }
 import ./ranches { House }
@@ -27,7 +29,7 @@ pub fn Painter.suits(self, view: Camera2d, canvas: HTMLCanvasElement) -> Bool {
   @view == view and @width == canvas.width
 }
 
-pub fn Painter.draw(self, world: World, canvas: HTMLCanvasElement) {
+pub fn Painter.draw(self, world: World, hand: Hand, canvas: HTMLCanvasElement) {
   var frame = Frame.new(canvas)
   scene = Scene {
     sky: Sky.at(world.seconds()),
@@ -45,6 +47,7 @@ pub fn Painter.draw(self, world: World, canvas: HTMLCanvasElement) {
     pass.camera = @view
     @land.draw(edit pass, shadows, lamps, scene)
     draw_network(edit pass, world, houses, flying, scene)
+    cursor.draw(edit pass, hand, scene)
   })
 }
 

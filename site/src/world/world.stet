@@ -59,3 +59,21 @@ fn World.start_fashion(edit self) {
   @fashions += 1
   @next_fashion = @now() + @rng.between(4 * ticks_per_second, 6 * ticks_per_second)
 }
+
+// ## What the viewer can do
+
+// Starts nothing by itself for so many seconds, so that the viewer can see what they've done.
+pub fn World.hold_back(edit self, seconds: Int) {
+  @next_fashion = max(@next_fashion, @now() + seconds * ticks_per_second)
+}
+
+pub fn World.dab(edit self, at: Vec2, radius: F32, picture: Picture) {
+  @crazes.push(Craze { picture, at, radius, spreading_ticks: 12 })
+  @hold_back(12)
+}
+
+pub fn World.call_everyone(edit self, picture: Picture) {
+  radius = @country.size.length() * 0.6
+  @crazes.push(Craze { picture, at: Vec2.zero(), radius, spreading_ticks: 36 })
+  @hold_back(16)
+}

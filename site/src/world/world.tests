@@ -1,13 +1,5 @@
 import ../rules/audit { Auditor }
-
-const room = vec2(1400, 700)
-
-fn run_for(edit world: World, seconds: Int) {
-  for _ in 0..seconds * ticks_per_second { world.tick() }
-}
-
-// A world in which no craze starts by itself.
-fn quiet_world() -> World { World { ..World(1, room), next_fashion: Int.max_value() } }
+import ./trials { quiet_world, room, run_for }
 
 test "a craze catches the ranches inside it, and no others" {
   var world = quiet_world()
@@ -30,4 +22,21 @@ test "left alone, the world keeps busy and keeps its rules" {
   ledger = world.network.ledger
   expect ledger.answered > 2000 and ledger.answered > 10 * world.network.heard
   expect ledger.expired < ledger.answered / 3
+}
+
+test "when everyone asks, the source hears once, and only the frontier goes without" {
+  var world = quiet_world()
+  world.call_everyone(each(Picture.sun, Picture.pine, Picture.moon))
+  run_for(edit world, 20)
+  ledger = world.network.ledger
+  expect (world.network.heard, ledger.answered, ledger.expired) == (1, 970, 30 * 3)
+}
+
+test "no craze starts by itself just after the viewer has brushed" {
+  var world = World(1, room)
+  world.dab(Vec2.zero(), 50, :sun)
+  run_for(edit world, 11)
+  expect world.fashions == 0
+  run_for(edit world, 2)
+  expect world.fashions == 1
 }

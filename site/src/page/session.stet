@@ -1,0 +1,31 @@
+// One viewer's visit: the world, their view of it, and their hand in it.
+import shading { Vec2 }
+import ../rules/pictures { Picture }
+import ../world/hand { Hand, Tool }
+import ../world/world { World }
+import ./lens { Lens, room_in }
+
+// What the page's controls can ask for. Places are on the screen.
+pub type Order = take_up(Tool) | press(Vec2) | move(Vec2) | lift | withdraw | call_everyone(Picture)
+
+pub type Session { pub readonly world: World, pub readonly lens: Lens, pub readonly hand: Hand }
+
+pub fn Session.new(window: Vec2, tool: Tool) -> Session {
+  world = World(1, room_in(window))
+  Session { lens: Lens { window, country: world.country.size }, world, hand: Hand(tool) }
+}
+
+pub fn Session.resize(edit self, window: Vec2) { @lens.window = window }
+
+pub fn Session.tick(edit self) { @world.tick() }
+
+pub fn Session.obey(edit self, order: Order) {
+  match order {
+    :take_up(tool) => @hand.take_up(tool)
+    :press(at) => @hand.press(edit @world, @lens.to_world(at))
+    :move(to) => @hand.move(edit @world, @lens.to_world(to))
+    :lift => @hand.lift(edit @world)
+    :withdraw => @hand.withdraw()
+    :call_everyone(picture) => @world.call_everyone(picture)
+  }
+}

@@ -1,0 +1,79 @@
+// The buttons along the bottom, and the keys that do the same.
+import icons { Drawing, Icon }
+import widgets/shortcuts { Command }
+import ../rules/pictures { Picture }
+import ../world/hand { Tool }
+import ./stage
+
+type Choice = tool(Tool) | call_everyone
+
+var listener = shortcuts.Listener()
+
+// The picture that was last on the brush.
+var favorite = stage.first_picture
+
+pub live commands = Picture.all.map(picture => Command {
+  id: Choice.tool(:brush(picture)),
+  label: picture.title,
+  keys: "{Int(picture) + 1}",
+}) + [Command { id: Choice.call_everyone, label: "Everyone asks", keys: "e" }]
+
+live hint = match stage.tool {
+  :brush(picture) => "Brush over ranches to start a craze for the {picture.title}."
+}
+
+pub fn hear_key(event: KeyEvent) {
+  if @listener.press(event, @commands) is some(choice) { choose(choice) }
+}
+
+fn choose(choice: Choice) {
+  match choice {
+    :tool(tool) => {
+      if tool is :brush(picture) { @favorite = picture }
+      stage.take_up(tool)
+    }
+    :call_everyone => stage.order(:call_everyone(@favorite))
+  }
+}
+
+fn icon_of(picture: Picture) -> Drawing {
+  match picture {
+    :sun => icons.sun
+    :pine => icons.tree_pine
+    :fish => icons.fish
+    :moon => icons.moon_star
+    :flower => icons.flower
+  }
+}
+
+pub view Toolbar() {
+  <footer>
+    <p class="hint" role="status">{@hint}</p>
+    <div class="tools">
+      <div role="group" aria-label="Crazes">
+        for picture in Picture.all {
+          <Button
+            choice={:tool(:brush(picture))}
+            icon={icon_of(picture)}
+            style.color={picture.css}
+          />
+        }
+        <Button choice={:call_everyone} icon={icons.megaphone} style.color={@favorite.css}/>
+      </div>
+    </div>
+  </footer>
+}
+
+view Button(choice: Choice, icon: Drawing, ...button) {
+  command = @commands.first_where(command => command.id == choice) else return
+  <button
+    class="plain"
+    aria-label={command.label}
+    aria-pressed={if choice is :tool(tool) { some(tool == stage.tool) } else { none }}
+    aria-keyshortcuts={command.keys}
+    on.click={choose(choice)}
+    ...
+  >
+    <Icon name={icon}/><span>{command.label}</span>
+  </button>
+}

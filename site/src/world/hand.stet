@@ -1,0 +1,56 @@
+// The viewer's hand, and what each tool does to the world as it's dragged.
+import shading { Vec2 }
+import ../rules/pictures { Picture }
+import ./world { World }
+
+pub const brush_radius: F32 = 72
+
+// A drag is followed in steps of this length, so that a quick one misses nothing.
+const step_length: F32 = 8
+
+pub type Tool = brush(Picture)
+
+// `at` is none while the pointer is off the canvas. While it's pressed, `anchor` is where the tool
+// last left its mark.
+pub type Hand {
+  pub readonly tool: Tool,
+  pub readonly at: Vec2? = none,
+  pub readonly anchor: Vec2? = none,
+}
+
+pub fn Hand.new(tool: Tool) -> Hand { Hand { tool } }
+
+pub fn Hand.take_up(edit self, tool: Tool) { (@tool, @anchor) = (tool, none) }
+
+pub fn Hand.press(edit self, edit world: World, at: Vec2) {
+  (@at, @anchor) = (at, at)
+  match @tool {
+    :brush(picture) => world.dab(at, brush_radius, picture)
+  }
+}
+
+pub fn Hand.move(edit self, edit world: World, to: Vec2) {
+  from = @at else to
+  @at = to
+  steps = ((to - from).length() / step_length).ceil().to_int_clamped(1, 1000)
+  for step in 1..=steps {
+    anchor = @anchor else return
+    @anchor = @drag(edit world, anchor, from.mix(to, F32(step) / F32(steps)))
+  }
+}
+
+// Returns the new anchor.
+fn Hand.drag(self, edit world: World, anchor: Vec2, at: Vec2) -> Vec2 {
+  match @tool {
+    :brush(picture) => {
+      if (at - anchor).length() < brush_radius / 3 { return anchor }
+      world.dab(at, brush_radius, picture)
+      at
+    }
+  }
+}
+
+pub fn Hand.lift(edit self, edit world: World) { @anchor = none }
+
+// Gives up any drag, without finishing it.
+pub fn Hand.withdraw(edit self) { (@at, @anchor) = (none, none) }
