@@ -203,3 +203,43 @@ test "a key has everyone ask for the picture on the brush" {
   moon = visit.twin.network.chart.relays[3]
   expect has_hue(visit.color_at(moon + direction(-1) * 38), :moon)
 }
+
+test "a line that's drawn to the frontier appears, with a relay at its end" {
+  set_time_limit(8m)
+  var visit = Visit()
+  frontier = visit.twin.country.frontier
+  start = visit.twin.network.chart.relays.min_by(at => (at - frontier).length()) else panic("none")
+  visit.tab.click("Draw lines")
+  visit.drag(:line, start, frontier)
+  visit.wait_for(4)
+  chart = visit.twin.network.chart
+  line = chart.lines.last() else panic("no lines")
+  middle = Span(chart.relays[line.a], chart.relays[line.b]).point(0.5)
+  expect visit.colors_near(middle).any(color => color.b > 130)
+  expect visit.colors_near(chart.relays[line.b]).any(color => color.b > 150)
+  expect not visit.tab.is_visible("No line reaches here")
+}
+
+test "a cut line smolders, a call bursts at the break, and ash runs back down its trail" {
+  set_time_limit(8m)
+  var visit = Visit()
+  chart = copy visit.twin.network.chart
+  visit.tab.click("Cut lines")
+  for line in chart.lines.filter(line => line.a == chart.sources[:fish]) {
+    middle = Span(chart.relays[line.a], chart.relays[line.b]).point(0.5)
+    visit.drag(:shears, middle, middle)
+  }
+
+  visit.wait_until(world => not world.network.lost.is_empty())
+  lost = visit.twin.network.lost[0].message
+  visit.wait_for(8)
+  span = Span(chart.place(lost.from), chart.place(lost.to))
+  expect visit.colors_near(span.point(0.61)).any(color => color.r > 220 and color.b < 120)
+  expect List
+    .filled_by(8, k => k)
+    .any(k => brightness(visit.color_at(span.point(0.5) + direction(F32(k)) * 7)) > 170)
+
+  visit.wait_until(world => midway(world, :regret) is not none)
+  regret = Streak.of(midway(visit.twin, :regret) else panic("no regret"), visit.twin.network)
+  expect visit.colors_near(regret.span.point(0.45)).any(is_ashen)
+}

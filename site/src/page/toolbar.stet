@@ -16,10 +16,17 @@ pub live commands = Picture.all.map(picture => Command {
   id: Choice.tool(:brush(picture)),
   label: picture.title,
   keys: "{Int(picture) + 1}",
-}) + [Command { id: Choice.call_everyone, label: "Everyone asks", keys: "e" }]
+})
+  + [
+    Command { id: Choice.call_everyone, label: "Everyone asks", keys: "e" },
+    Command { id: Choice.tool(:line), label: "Draw lines", keys: "d" },
+    Command { id: Choice.tool(:shears), label: "Cut lines", keys: "c" },
+  ]
 
 live hint = match stage.tool {
   :brush(picture) => "Brush over ranches to start a craze for the {picture.title}."
+  :line => "Drag from a relay to string a line. New relays go up along the way."
+  :shears => "Drag across a line to cut it, and watch the calls find another way."
 }
 
 pub fn hear_key(event: KeyEvent) {
@@ -59,6 +66,10 @@ pub view Toolbar() {
           />
         }
         <Button choice={:call_everyone} icon={icons.megaphone} style.color={@favorite.css}/>
+      </div>
+      <div role="group" aria-label="Lines">
+        <Button choice={:tool(:line)} icon={icons.utility_pole}/>
+        <Button choice={:tool(:shears)} icon={icons.scissors}/>
       </div>
     </div>
   </footer>

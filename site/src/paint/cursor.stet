@@ -2,14 +2,23 @@
 import gpu
 import graphics { RenderPass }
 import shading { Quad, Rgb, Vec2, transparent }
+import ../rules/chart { Chart }
 import ../world/hand { Hand, brush_radius }
-import ./shapes { Scene, coat, color_of, ink, ring }
+import ../world/linework
+import ../world/span { Span }
+import ./shapes { Scene, coat, color_of, cream, ember, ink, ring }
+import ./wires { Wire }
 
 data Circle { at: Vec2, radius: F32, color: Rgb }
 
-pub fn draw(edit pass: RenderPass, hand: Hand, scene: Scene) {
+pub fn draw(edit pass: RenderPass, hand: Hand, chart: Chart, scene: Scene) {
+  at = hand.at else return
+  if hand.tool == :line and hand.anchor is some(anchor) {
+    wires.draw(edit pass, [Wire { span: Span(anchor, linework.site(chart, at)) }], scene)
+  }
+
   pass.draw_quads(
-    gpu.Buffer.of(circles(hand)),
+    gpu.Buffer.of(circles(hand, chart, at)),
     :premultiplied,
     circle => Quad.square(circle.at, circle.radius + scene.pixel * 5),
     (pixel, circle) => {
@@ -20,9 +29,14 @@ pub fn draw(edit pass: RenderPass, hand: Hand, scene: Scene) {
   )
 }
 
-fn circles(hand: Hand) -> List<Circle> {
-  at = hand.at else return []
+fn circles(hand: Hand, chart: Chart, at: Vec2) -> List<Circle> {
   match hand.tool {
     :brush(picture) => [Circle { at, radius: brush_radius, color: color_of(picture) }]
+    :line => [at, hand.anchor else at].map(end => Circle {
+      at: linework.site(chart, end),
+      radius: 14,
+      color: cream,
+    })
+    :shears => [Circle { at, radius: linework.shears_radius, color: ember }]
   }
 }

@@ -191,7 +191,8 @@ fn Land.lit(self, at: Vec2, sky: Sky, exposure: F32, lamps: Rgb, seconds: F32) -
   paleness = (color.r + color.g) * 0.55
   var lit = color.rgb().mix(gray(paleness), sky.night * 0.75) * light + sky.glow * (depth * 0.035)
 
-  lit = lit / (1 + (lamps.r + lamps.g + lamps.b) * 1.3) + lamps * (paleness * (0.3 + facing * 1.1 + exposure * 0.5) + 0.04)
+  lit = lit / (1 + (lamps.r + lamps.g + lamps.b) * 1.3)
+    + lamps * (paleness * (0.3 + facing * 1.1 + exposure * 0.5) + 0.04)
   if color.a > 0 {
     ripples = noise(at * 0.45 + vec2(seconds, 0)) * noise(at * 0.33 - vec2(0, seconds * 0.7))
     lit += (

@@ -13,6 +13,7 @@ import ./ranches { House }
 import ./relays
 import ./shapes { Scene }
 import ./sky { Sky }
+import ./sparks
 import ./streaks { Streak }
 import ./trails
 import ./wires
@@ -47,7 +48,7 @@ pub fn Painter.draw(self, world: World, hand: Hand, canvas: HTMLCanvasElement) {
     pass.camera = @view
     @land.draw(edit pass, shadows, lamps, scene)
     draw_network(edit pass, world, houses, flying, scene)
-    cursor.draw(edit pass, hand, scene)
+    cursor.draw(edit pass, hand, world.network.chart, scene)
   })
 }
 
@@ -69,10 +70,11 @@ fn draw_network(
   scene: Scene,
 ) {
   (network, chart) = (world.network, world.network.chart)
-  wires.draw(edit pass, chart, scene)
+  wires.draw(edit pass, wires.of(chart), scene)
   trails.draw(edit pass, network, scene)
   ranches.draw(edit pass, houses, scene)
   streaks.draw(edit pass, flying, scene)
+  sparks.draw(edit pass, flying, scene)
   relays.draw(edit pass, chart, scene)
   relays.draw_waits(edit pass, network, scene)
   sources = chart.sources.map((picture, relay) => Card {

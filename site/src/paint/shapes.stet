@@ -5,6 +5,7 @@ import ./sky { Sky }
 
 pub const ink = rgb(0.012, 0.008, 0.02)
 pub const ash = rgb(0.5, 0.5, 0.53)
+pub const ember = rgb(1.6, 0.22, 0.03)
 pub const cream = rgb(1, 0.92, 0.76)
 
 const colors: List<Rgb> = Picture.all.map(picture => srgb(picture.hex))

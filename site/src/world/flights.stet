@@ -8,7 +8,7 @@ pub data Flight { signal: Signal, crowd: Int, is_lost: Bool = false }
 
 // How long a flight can be seen after it has arrived.
 pub fn Flight.afterglow_ticks(self) -> Int {
-  if @signal.message.kind == :call { 30 } else { 200 }
+  if @signal.message.kind == :call { 50 } else { 200 }
 }
 
 // Brings the flights up to date with this tick of the network.

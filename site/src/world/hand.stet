@@ -1,6 +1,7 @@
 // The viewer's hand, and what each tool does to the world as it's dragged.
 import shading { Vec2 }
 import ../rules/pictures { Picture }
+import ./linework
 import ./world { World }
 
 pub const brush_radius: F32 = 72
@@ -8,7 +9,7 @@ pub const brush_radius: F32 = 72
 // A drag is followed in steps of this length, so that a quick one misses nothing.
 const step_length: F32 = 8
 
-pub type Tool = brush(Picture)
+pub type Tool = brush(Picture) | line | shears
 
 // `at` is none while the pointer is off the canvas. While it's pressed, `anchor` is where the tool
 // last left its mark.
@@ -26,6 +27,8 @@ pub fn Hand.press(edit self, edit world: World, at: Vec2) {
   (@at, @anchor) = (at, at)
   match @tool {
     :brush(picture) => world.dab(at, brush_radius, picture)
+    :line => @anchor = linework.site(world.network.chart, at)
+    :shears => linework.cut(edit world.network.chart, at)
   }
 }
 
@@ -42,15 +45,24 @@ pub fn Hand.move(edit self, edit world: World, to: Vec2) {
 // Returns the new anchor.
 fn Hand.drag(self, edit world: World, anchor: Vec2, at: Vec2) -> Vec2 {
   match @tool {
-    :brush(picture) => {
-      if (at - anchor).length() < brush_radius / 3 { return anchor }
+    :brush(picture) if (at - anchor).length() >= brush_radius / 3 =>
       world.dab(at, brush_radius, picture)
-      at
-    }
+    :line if linework.is_due(world.network.chart, anchor, at) =>
+      return linework.string(edit world.network.chart, anchor, at)
+    :shears => linework.cut(edit world.network.chart, at)
+    else => return anchor
   }
+
+  at
 }
 
-pub fn Hand.lift(edit self, edit world: World) { @anchor = none }
+pub fn Hand.lift(edit self, edit world: World) {
+  if @tool == :line and @anchor is some(anchor) and @at is some(at) {
+    linework.string(edit world.network.chart, anchor, at)
+  }
+
+  @anchor = none
+}
 
 // Gives up any drag, without finishing it.
 pub fn Hand.withdraw(edit self) { (@at, @anchor) = (none, none) }

@@ -1,4 +1,6 @@
+import random
 import shading { vec2 }
+import ./span { Span }
 import ./trials { quiet_world, run_for }
 
 fn stroke(edit world: World, tool: Tool, from: Vec2, to: Vec2) {
@@ -24,4 +26,53 @@ test "a hand that isn't pressed does nothing" {
   hand.move(edit world, vec2(0, 0))
   hand.move(edit world, vec2(300, 0))
   expect world.crazes.is_empty()
+}
+
+fn nearest_relay(world: World, at: Vec2) -> Vec2 {
+  world.network.chart.relays.min_by(place => (place - at).length()) else panic("no relays")
+}
+
+test "a line that's drawn to the frontier brings its ranches their pictures" {
+  var world = quiet_world()
+  frontier = world.country.frontier
+  stroke(edit world, :line, nearest_relay(world, frontier) + vec2(9, 9), frontier)
+  stroke(edit world, :brush(:fish), frontier, frontier)
+  run_for(edit world, 30)
+  expect world.network.ledger.answered >= 30 and world.network.ledger.expired == 0
+}
+
+test "a tap builds nothing, and nor does tracing a line that's there" {
+  var world = quiet_world()
+  before = copy world.network.chart
+  stroke(edit world, :line, world.country.frontier, world.country.frontier + vec2(5, 5))
+  line = before.lines.min_by(it => (before.relays[it.a] - before.relays[it.b]).length()) else return
+  stroke(edit world, :line, before.relays[line.a], before.relays[line.b])
+  expect world.network.chart == before
+}
+
+test "the shears cut the line that they cross, and no other" {
+  var world = quiet_world()
+  chart = copy world.network.chart
+  middle = Span(chart.relays[chart.lines[7].a], chart.relays[chart.lines[7].b]).point(0.5)
+  stroke(edit world, :shears, middle - vec2(20, 20), middle + vec2(20, 20))
+  expect world.network.chart.lines.find_where(line => line.fault is not none) == 7
+  expect world.network.chart.lines.count(line => line.fault is not none) == 1
+}
+
+test "no scribble crowds two relays together, or leaves a new one without a line" {
+  var world = quiet_world(), hand = Hand(:line), rng = random.new(each(1..=4))
+  hand.press(edit world, Vec2.zero())
+  for _ in 0..30 {
+    hand.move(edit world, vec2(F32(rng.between(-800, 800)), F32(rng.between(-400, 400))))
+    if rng.chance(0.3) {
+      hand.lift(edit world)
+      hand.press(edit world, vec2(F32(rng.between(-800, 800)), F32(rng.between(-400, 400))))
+    }
+  }
+
+  chart = world.network.chart
+  for a, place in chart.relays {
+    expect chart.relays[..a].all(other => (other - place).length() > 36)
+    expect chart.lines.any(line => line.a == a or line.b == a)
+  }
 }

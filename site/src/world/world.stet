@@ -16,7 +16,7 @@ const area: F32 = 1_300_000
 // There's a household for each of the chart's ranches. The pictures come into fashion in turn.
 pub type World {
   pub readonly country: Country,
-  pub readonly network: Network,
+  pub network: Network,
   pub readonly households: List<Household>,
   pub readonly crazes: List<Craze> = [],
   pub readonly flights: List<Flight> = [],
