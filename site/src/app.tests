@@ -243,3 +243,19 @@ test "a cut line smolders, a call bursts at the break, and ash runs back down it
   regret = Streak.of(midway(visit.twin, :regret) else panic("no regret"), visit.twin.network)
   expect visit.colors_near(regret.span.point(0.45)).any(is_ashen)
 }
+
+test "a storm darkens the ground, and its lightning hits a line" {
+  set_time_limit(8m)
+  var visit = Visit()
+  at = visit.twin.network.chart.relays[9] + vec2(30, 30)
+  spots = List.filled_by(6, k => at + direction(F32(k)) * 40)
+  before = spots.sum(spot => Int(visit.color_at(spot).r))
+  visit.tab.click("Storm")
+  visit.drag(:storm, at, at)
+  visit.wait_for(80)
+  expect spots.sum(spot => Int(visit.color_at(spot).r)) < before * 4 / 5
+
+  visit.wait_until(world => world.storms[0].strike?.age == 5)
+  strike = visit.twin.storms[0].strike else panic("no strike")
+  expect brightness(visit.color_at(strike.at)) > 235
+}

@@ -21,12 +21,14 @@ pub live commands = Picture.all.map(picture => Command {
     Command { id: Choice.call_everyone, label: "Everyone asks", keys: "e" },
     Command { id: Choice.tool(:line), label: "Draw lines", keys: "d" },
     Command { id: Choice.tool(:shears), label: "Cut lines", keys: "c" },
+    Command { id: Choice.tool(:storm), label: "Storm", keys: "s" },
   ]
 
 live hint = match stage.tool {
   :brush(picture) => "Brush over ranches to start a craze for the {picture.title}."
   :line => "Drag from a relay to string a line. New relays go up along the way."
   :shears => "Drag across a line to cut it, and watch the calls find another way."
+  :storm => "Tap to raise a storm. The lines that it strikes are mended in half a minute."
 }
 
 pub fn hear_key(event: KeyEvent) {
@@ -70,6 +72,7 @@ pub view Toolbar() {
       <div role="group" aria-label="Lines">
         <Button choice={:tool(:line)} icon={icons.utility_pole}/>
         <Button choice={:tool(:shears)} icon={icons.scissors}/>
+        <Button choice={:tool(:storm)} icon={icons.cloud_lightning}/>
       </div>
     </div>
   </footer>

@@ -6,7 +6,8 @@ import ../rules/chart { Chart }
 import ../world/hand { Hand, brush_radius }
 import ../world/linework
 import ../world/span { Span }
-import ./shapes { Scene, coat, color_of, cream, ember, ink, ring }
+import ../world/storms { storm_radius }
+import ./shapes { Scene, ash, coat, color_of, cream, ember, ink, ring }
 import ./wires { Wire }
 
 data Circle { at: Vec2, radius: F32, color: Rgb }
@@ -38,5 +39,6 @@ fn circles(hand: Hand, chart: Chart, at: Vec2) -> List<Circle> {
       color: cream,
     })
     :shears => [Circle { at, radius: linework.shears_radius, color: ember }]
+    :storm => [Circle { at, radius: storm_radius, color: ash }]
   }
 }

@@ -1,5 +1,5 @@
-// The light that the network throws on the land: from crazes, echoes, sources and windows. It's
-// soft, so it's drawn on a small texture, which the land's shader reads.
+// The light that the network throws on the land: from crazes, echoes, sources, storms and windows.
+// It's soft, so it's drawn on a small texture, which the land's shader reads.
 import gpu
 import graphics { RenderPass }
 import shading { Quad, Rgb, Rgba, Vec2, exp, noise, rgb, saturate, smoothstep, vec2 }
@@ -8,6 +8,7 @@ import ../world/world { World }
 import ./ranches { House }
 import ./shapes { Scene, color_of }
 import ./streaks { Streak }
+import ./weather { flash_of, lightning }
 
 const candlelight = rgb(1, 0.5, 0.16)
 
@@ -25,7 +26,9 @@ pub fn draw(edit pass: RenderPass, world: World, houses: [House], streaks: [Stre
     (pixel, stain) => stain.light_at(pixel.position_2d(), scene),
   )
   pass.draw_quads(
-    gpu.Buffer.of(houses.map(house => window_lamp(house, scene)) + source_lamps(world)),
+    gpu.Buffer.of(
+      houses.map(house => window_lamp(house, scene)) + source_lamps(world) + storm_lamps(world)
+    ),
     :add,
     lamp => Quad.square(lamp.at, lamp.radius),
     (pixel, lamp) => lamp.color.with_alpha(
@@ -69,6 +72,13 @@ fn source_lamps(world: World) -> List<Lamp> {
     developing = F32(world.now() - (world.network.errand(source, picture)?.since else world.now()))
     color = color_of(picture) * (0.7 + developing / 60)
     Lamp { at: chart.relays[source], radius: 105 + developing / 3, color }
+  })
+}
+
+fn storm_lamps(world: World) -> List<Lamp> {
+  world.storms.filter_map(storm => {
+    strike = try storm.strike
+    Lamp { at: strike.at, radius: 420, color: lightning * (flash_of(strike) * 5) }
   })
 }
 

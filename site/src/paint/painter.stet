@@ -16,6 +16,7 @@ import ./sky { Sky }
 import ./sparks
 import ./streaks { Streak }
 import ./trails
+import ./weather
 import ./wires
 
 // It keeps the painted land, and the view and width in pixels that it was painted for.
@@ -47,7 +48,9 @@ pub fn Painter.draw(self, world: World, hand: Hand, canvas: HTMLCanvasElement) {
   frame.render_to_screen(black, (edit pass) => {
     pass.camera = @view
     @land.draw(edit pass, shadows, lamps, scene)
+    weather.draw_clouds(edit pass, world.storms, scene)
     draw_network(edit pass, world, houses, flying, scene)
+    weather.draw_bolts(edit pass, world.storms, scene)
     cursor.draw(edit pass, hand, world.network.chart, scene)
   })
 }

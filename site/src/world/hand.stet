@@ -9,7 +9,7 @@ pub const brush_radius: F32 = 72
 // A drag is followed in steps of this length, so that a quick one misses nothing.
 const step_length: F32 = 8
 
-pub type Tool = brush(Picture) | line | shears
+pub type Tool = brush(Picture) | line | shears | storm
 
 // `at` is none while the pointer is off the canvas. While it's pressed, `anchor` is where the tool
 // last left its mark.
@@ -29,6 +29,7 @@ pub fn Hand.press(edit self, edit world: World, at: Vec2) {
     :brush(picture) => world.dab(at, brush_radius, picture)
     :line => @anchor = linework.site(world.network.chart, at)
     :shears => linework.cut(edit world.network.chart, at)
+    :storm => world.summon_storm(at)
   }
 }
 

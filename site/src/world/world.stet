@@ -7,11 +7,14 @@ import ./country { Country }
 import ./crazes { Craze }
 import ./flights { Flight }
 import ./households { Household }
+import ./storms { Storm }
 
 pub const ticks_per_second = 60
 
 // Every country has the same area, whatever its shape.
 const area: F32 = 1_300_000
+
+const most_storms = 4
 
 // There's a household for each of the chart's ranches. The pictures come into fashion in turn.
 pub type World {
@@ -20,9 +23,11 @@ pub type World {
   pub readonly households: List<Household>,
   pub readonly crazes: List<Craze> = [],
   pub readonly flights: List<Flight> = [],
+  pub readonly storms: List<Storm> = [],
   rng: Rng,
   fashions: Int = 0,
   next_fashion: Int = 0,
+  next_storm: Int = 40 * ticks_per_second,
 }
 
 // The country is shaped to suit `room`, which is the space that it will be shown in.
@@ -42,6 +47,10 @@ pub fn World.seconds(self) -> F64 { F64(@now()) / ticks_per_second }
 pub fn World.tick(edit self) {
   @network.tick()
   now = @now()
+  if now >= @next_storm { @brew_storm() }
+  for edit storm in @storms { storm.tick(edit @network.chart, edit @rng) }
+  @storms.retain(storm => not storm.is_over())
+
   if now >= @next_fashion { @start_fashion() }
   for edit craze in @crazes {
     craze.spread(edit @households, @network.chart, now, edit @rng)
@@ -60,11 +69,17 @@ fn World.start_fashion(edit self) {
   @next_fashion = @now() + @rng.between(4 * ticks_per_second, 6 * ticks_per_second)
 }
 
+fn World.brew_storm(edit self) {
+  if @rng.choice(@network.chart.relays) is some(at) { @summon_storm(at) }
+  @next_storm = @now() + @rng.between(65 * ticks_per_second, 100 * ticks_per_second)
+}
+
 // ## What the viewer can do
 
 // Starts nothing by itself for so many seconds, so that the viewer can see what they've done.
 pub fn World.hold_back(edit self, seconds: Int) {
-  @next_fashion = max(@next_fashion, @now() + seconds * ticks_per_second)
+  until = @now() + seconds * ticks_per_second
+  (@next_fashion, @next_storm) = (max(@next_fashion, until), max(@next_storm, until))
 }
 
 pub fn World.dab(edit self, at: Vec2, radius: F32, picture: Picture) {
@@ -76,4 +91,10 @@ pub fn World.call_everyone(edit self, picture: Picture) {
   radius = @country.size.length() * 0.6
   @crazes.push(Craze { picture, at: Vec2.zero(), radius, spreading_ticks: 36 })
   @hold_back(16)
+}
+
+// If the sky is full, the oldest storm makes way.
+pub fn World.summon_storm(edit self, at: Vec2) {
+  if @storms.size == most_storms { _ = @storms.remove(0) }
+  @storms.push(Storm(edit @rng, at))
 }
