@@ -25,7 +25,7 @@ main > header {
   justify-content: space-between;
   gap: 2px 24px;
   padding: 12px 20px 28px;
-  background: linear-gradient(#170f1cc0, #170f1c70 55%, transparent);
+  background: linear-gradient(#170f1cd8, #170f1ca0 60%, transparent);
   pointer-events: none;
 }
 
@@ -54,7 +54,7 @@ main > footer {
   pointer-events: none;
 }
 
-.hint { margin: 0; font-size: 0.82rem; text-align: center; text-shadow: 0 1px 3px black, 0 0 10px black; }
+.hint { margin: 0; padding: 0 10px; border-radius: 10px; background: #170f1c99; font-size: 0.8rem; text-align: center; }
 .tools { display: flex; flex-wrap: wrap; justify-content: center; gap: 4px 8px; }
 .tools > div { display: flex; gap: 2px; padding: 4px; border-radius: 14px; background: var(--glass); pointer-events: auto; }
 

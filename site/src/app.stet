@@ -1,11 +1,9 @@
 // The page: a canvas that fills the window, with words and controls over it.
 import browser
-import shading { Vec2, vec2 }
+import ./page/pointer
 import ./page/readout { Caption, Tally }
 import ./page/stage
 import ./page/toolbar { Toolbar }
-
-fn place_of(event: PointerEvent) -> Vec2 { vec2(F32(event.x), F32(event.y)) }
 
 view Page() {
   <main class="dark" on.keydown={toolbar.hear_key(event)}>
@@ -13,10 +11,12 @@ view Page() {
       role="img"
       aria-label="Canyon country, where calls for pictures merge along relay lines and echoes fan back out."
       on.mount={await stage.play(element)}
-      on.pointerdown={stage.order(:press(place_of(event)))}
-      on.pointermove={stage.order(:move(place_of(event)))}
-      on.pointerup={stage.order(:lift)}
-      on.pointercancel={stage.order(:withdraw)}
+      on.pointerdown={pointer.press(event)}
+      on.pointermove={pointer.move(event)}
+      on.pointerup={pointer.lift(event)}
+      on.pointercancel={pointer.cancel(event)}
+      on.wheel.prevent={pointer.turn_wheel(event)}
+      on.contextmenu.prevent={}
       on.pointerleave={stage.order(:withdraw)}
     ></canvas>
     <Captions captions={stage.captions}/>

@@ -4,6 +4,7 @@ import ./looking { Visit, brightness, has_hue, is_ashen }
 import ./paint/streaks { Streak }
 import ./rules/ledger { Outcome }
 import ./rules/network { Kind }
+import ./world/canyons { river_radius }
 import ./world/flights { Flight }
 import ./world/span { Span }
 import ./world/world { World }
@@ -15,6 +16,14 @@ test "without a GPU, the page says what it needs" {
   expect tab.is_visible("This page needs WebGPU.")
 }
 
+fn mid_river(world: World) -> Vec2 {
+  world.country.canyons
+      .filter(reach => reach.from_radius == river_radius)
+      .map(reach => reach.from)
+      .min_by(at => at.length())
+    else panic("no river")
+}
+
 test "the first screen has the land, the river, the sources, the lines, the relays and the ranches" {
   set_time_limit(8m)
   visit = Visit()
@@ -22,9 +31,8 @@ test "the first screen has the land, the river, the sources, the lines, the rela
 
   ground = visit.color_at(country.frontier + vec2(0, 75))
   expect ground.r > 50 and ground.r > ground.b
-  river =
-    country.canyons.min_by(reach => reach.from.length() - reach.from_radius * 9) else panic("dry")
-  expect visit.color_at(river.from).b > visit.color_at(river.from).r
+  river = visit.color_at(mid_river(visit.twin))
+  expect river.b > river.r
 
   for picture, source in chart.sources {
     expect has_hue(visit.color_at(chart.relays[source] + vec2(-20, 10)), picture)
@@ -258,4 +266,35 @@ test "a storm darkens the ground, and its lightning hits a line" {
   visit.wait_until(world => world.storms[0].strike?.age == 5)
   strike = visit.twin.storms[0].strike else panic("no strike")
   expect brightness(visit.color_at(strike.at)) > 235
+}
+
+test "the wheel zooms in, and the land is painted afresh" {
+  set_time_limit(8m)
+  var visit = Visit()
+  on_card = visit.twin.network.chart.relays[2] + vec2(-20, 10)
+  visit.tab.scroll_by(css("canvas"), 0.0, -500.0)
+  wait(170ms)
+
+  // The wheel is turned over the middle of the window, and one turn zooms by about a third.
+  expect has_hue(visit.color_at(on_card * 1.35), :fish)
+  expect not has_hue(visit.color_at(on_card), :fish)
+  river = mid_river(visit.twin)
+  expect visit.color_at(river * 1.35).b > visit.color_at(river * 1.35).r
+}
+
+test "two fingers zoom in on the place between them" {
+  set_time_limit(8m)
+  var visit = Visit()
+  fish = visit.twin.network.chart.relays[2]
+  (x, y) = (F64(visit.lens.to_screen(fish).x), F64(visit.lens.to_screen(fish).y))
+  expect not has_hue(visit.color_at(fish + vec2(-44, 22)), :fish)
+  visit.tab.set_gpu_drawing(false)
+  visit.tab.finger_down(css("canvas"), x - 40.0, y)
+  visit.tab.finger_down(css("canvas"), x + 40.0, y, finger: 2)
+  visit.tab.finger_move(css("canvas"), x - 100.0, y)
+  visit.tab.finger_move(css("canvas"), x + 100.0, y, finger: 2)
+  visit.tab.finger_up()
+  visit.tab.finger_up(finger: 2)
+  visit.wait_for(4)
+  expect has_hue(visit.color_at(fish + vec2(-44, 22)), :fish)
 }

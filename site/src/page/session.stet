@@ -6,7 +6,14 @@ import ../world/world { World }
 import ./lens { Lens, room_in }
 
 // What the page's controls can ask for. Places are on the screen.
-pub type Order = take_up(Tool) | press(Vec2) | move(Vec2) | lift | withdraw | call_everyone(Picture)
+pub type Order =
+  | take_up(Tool)
+  | press(Vec2)
+  | move(Vec2)
+  | lift
+  | withdraw
+  | steer(from: Vec2, to: Vec2, scale: F32)
+  | call_everyone(Picture)
 
 pub type Session { pub readonly world: World, pub readonly lens: Lens, pub readonly hand: Hand }
 
@@ -26,6 +33,7 @@ pub fn Session.obey(edit self, order: Order) {
     :move(to) => @hand.move(edit @world, @lens.to_world(to))
     :lift => @hand.lift(edit @world)
     :withdraw => @hand.withdraw()
+    :steer(from, to, scale) => @lens.steer(from, to, scale)
     :call_everyone(picture) => @world.call_everyone(picture)
   }
 }

@@ -69,11 +69,12 @@ pub fn play(canvas: HTMLCanvasElement) {
 fn show(session: Session, canvas: HTMLCanvasElement) {
   (world, lens) = (session.world, session.lens)
   graphics.resize_to_display(canvas)
-  if @painter?.suits(lens.camera(), canvas) != true {
-    @painter = Painter(world, lens.camera(), canvas)
+  if @painter is none { @painter = Painter(world, lens.camera(), canvas) }
+  if edit @painter is some(painter) {
+    painter.aim(world, lens.camera(), canvas)
+    painter.draw(world, session.hand, canvas)
   }
 
-  if @painter is some(painter) { painter.draw(world, session.hand, canvas) }
   @tally = Tally.of(world)
   @captions = readout.captions(world, lens)
 }

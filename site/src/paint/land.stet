@@ -140,6 +140,12 @@ fn strata(height: F32) -> Rgb {
   bed * (0.78 + noise(vec2(height * 0.8, 0.5)) * 0.44)
 }
 
+pub fn Land.covers(self, view: Camera2d) -> Bool {
+  [view.top_left, view.top_left + view.size].all(
+    corner => (@uv(corner) - 0.5).max_abs_component() <= 0.5
+  )
+}
+
 fn Land.uv(self, at: Vec2) -> Vec2 { (at - @area.top_left) / @area.size }
 
 fn Land.height(self, at: Vec2) -> F32 { @form.sample(@uv(at)).r }

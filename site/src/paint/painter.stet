@@ -19,16 +19,24 @@ import ./trails
 import ./weather
 import ./wires
 
-// It keeps the painted land, and the view and width in pixels that it was painted for.
-pub type Painter { land: Land, view: Camera2d, width: Int }
+// Painting the land is slow, so while the view is moving, an old painting does for so many frames.
+const settling_frames = 8
+
+// `width` is the canvas's, in pixels, and `still_frames` counts from when it or the view changed.
+pub type Painter { land: Land, view: Camera2d, width: Int, still_frames: Int }
 
 pub fn Painter.new(world: World, view: Camera2d, canvas: HTMLCanvasElement) -> Painter {
   land = Land.paint(world.country.canyons, view, view.size.x / F32(max(canvas.width, 1)))
-  Painter { land, view, width: canvas.width }
+  Painter { land, view, width: canvas.width, still_frames: settling_frames }
 }
 
-pub fn Painter.suits(self, view: Camera2d, canvas: HTMLCanvasElement) -> Bool {
-  @view == view and @width == canvas.width
+// Call this before each frame.
+pub fn Painter.aim(edit self, world: World, view: Camera2d, canvas: HTMLCanvasElement) {
+  @still_frames = if @view == view and @width == canvas.width { @still_frames + 1 } else { 0 }
+  (@view, @width) = (view, canvas.width)
+  if @still_frames == settling_frames or not @land.covers(view) {
+    self = Painter(world, view, canvas)
+  }
 }
 
 pub fn Painter.draw(self, world: World, hand: Hand, canvas: HTMLCanvasElement) {
