@@ -9,7 +9,7 @@ import ./cards { Card }
 import ./cursor
 import ./glow
 import ./land { Land, extents }
-import ./ranches { House }
+import ./ranches
 import ./relays
 import ./shapes { Scene }
 import ./sky { Sky }
@@ -56,8 +56,9 @@ pub fn Painter.draw(self, world: World, hand: Hand, canvas: HTMLCanvasElement) {
   frame.render_to_screen(black, (edit pass) => {
     pass.camera = @view
     @land.draw(edit pass, shadows, lamps, scene)
+    ranches.draw(edit pass, houses, scene)
     weather.draw_clouds(edit pass, world.storms, scene)
-    draw_network(edit pass, world, houses, flying, scene)
+    draw_network(edit pass, world, flying, scene)
     weather.draw_bolts(edit pass, world.storms, scene)
     cursor.draw(edit pass, hand, world.network.chart, scene)
   })
@@ -73,17 +74,10 @@ fn Painter.draw_soft(self, edit frame: Frame, shrink: F32, draw: fn(edit RenderP
   })
 }
 
-fn draw_network(
-  edit pass: RenderPass,
-  world: World,
-  houses: [House],
-  flying: [Streak],
-  scene: Scene,
-) {
+fn draw_network(edit pass: RenderPass, world: World, flying: [Streak], scene: Scene) {
   (network, chart) = (world.network, world.network.chart)
   wires.draw(edit pass, wires.of(chart), scene)
   trails.draw(edit pass, network, scene)
-  ranches.draw(edit pass, houses, scene)
   streaks.draw(edit pass, flying, scene)
   sparks.draw(edit pass, flying, scene)
   relays.draw(edit pass, chart, scene)

@@ -92,9 +92,11 @@ fn Streak.dart(self, distance: F32, age: F32, scene: Scene) -> Rgba {
 fn Streak.ribbon(self, distance: F32, age: F32, run: F32, scene: Scene) -> Rgba {
   half_width = @half_width * (0.55 + 0.45 * exp(-age / 90))
   across = distance / half_width
+
+  // Chevrons run along it, the way that the echo went.
   ripple = sin(run * 0.22 + across * across * 2.2 - scene.seconds * 14) * 0.5 + 0.5
-  core = saturate(1 - across * across) * (exp(-age / 22) * 0.55 + ripple * 0.1)
-  color = (@color * (1 - across.powi(4) * 0.3).clamp(0, 1)).mix(white, core * core + core * 0.12)
+  core = saturate(1 - across * across) * (exp(-age / 22) * 0.45 + ripple.powi(3) * 0.36)
+  color = (@color * saturate(1 - across.powi(3) * 0.4)).mix(white, core * core + core * 0.12)
   edged = coat(transparent, @color * 0.12, scene.cover(distance - half_width * 1.15 - 0.3) * 0.5)
   coat(edged, color, scene.cover(distance - half_width)) * smoothstep(200, 70, age)
 }

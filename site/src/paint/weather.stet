@@ -46,7 +46,7 @@ fn Cloud.color_at(self, at: Vec2, scene: Scene) -> Rgba {
     noise(vec2((at.x + at.y * 0.25) * 0.55, at.y * 0.045 - scene.seconds * 9)),
   )
   ground = coat(
-    coat(transparent, ink, gloom * 0.78),
+    coat(transparent, ink, gloom * 0.7),
     scene.daylight() * 0.3 + lightning * 0.2,
     rain * gloom * 0.55,
   )
@@ -54,11 +54,11 @@ fn Cloud.color_at(self, at: Vec2, scene: Scene) -> Rgba {
   // A billow is lit where the cloud thins toward the light.
   thickness = @thickness(at - altitude, scene.seconds)
   sunward = @thickness(at - altitude + scene.sky.toward * 7, scene.seconds)
-  lit = smoothstep(-0.1, 0.2, thickness - sunward)
+  lit = smoothstep(-0.22, 0.4, thickness - sunward)
   color = (scene.sky.glow * 0.2 + 0.008) * (0.6 + thickness)
     + (scene.sky.beam * 0.16 + rgb(0.03, 0.04, 0.08)) * lit
     + lightning * (@flash * saturate(thickness) * (1 - lit) * 0.7)
-  coat(ground, color, smoothstep(0, 0.1, thickness) * 0.94)
+  coat(ground, color, smoothstep(-0.02, 0.22, thickness) * 0.86)
 }
 
 fn Cloud.thickness(self, at: Vec2, seconds: F32) -> F32 {
