@@ -89,6 +89,22 @@ main > footer {
   pointer-events: none;
 }
 
+.memo {
+  position: fixed;
+  left: clamp(7rem, var(--x), 100% - 7rem);
+  top: max(var(--y), 7rem);
+  translate: -50% calc(-100% - 22px);
+  padding: 6px 11px;
+  border-radius: 9px;
+  background: #170f1cf0;
+  font-size: 0.78rem;
+  white-space: nowrap;
+  pointer-events: none;
+}
+
+.memo p { margin: 0; }
+.memo p + p { font-weight: 600; }
+
 @media (max-width: 820px) {
   main > header { justify-content: center; padding: 6px 8px 20px; }
   h1 { font-size: 1.05rem; }

@@ -1,7 +1,7 @@
 // The page: a canvas that fills the window, with words and controls over it.
 import browser
 import ./page/pointer
-import ./page/readout { Caption, Tally }
+import ./page/readout { Caption, Memo, Tally }
 import ./page/stage
 import ./page/toolbar { Toolbar }
 
@@ -20,6 +20,7 @@ view Page() {
       on.pointerleave={stage.order(:withdraw)}
     ></canvas>
     <Captions captions={stage.captions}/>
+    if stage.memo is some(memo) { <RelayMemo memo={memo}/> }
     <header>
       <hgroup>
         <h1>"One Call, Many Echoes"</h1>
@@ -43,6 +44,13 @@ view Captions(captions: [Caption]) {
       {caption.text}
     </p>
   }
+}
+
+view RelayMemo(memo: Memo) {
+  <aside class="memo" style.--x="{F64(memo.at.x)}px" style.--y="{F64(memo.at.y)}px">
+    <p>{memo.heading}</p>
+    for row in memo.rows { <p style.color={row.picture.css}>{row.text}</p> }
+  </aside>
 }
 
 // The style sheet puts an equals sign and plus signs between the first four.

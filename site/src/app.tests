@@ -298,3 +298,25 @@ test "two fingers zoom in on the place between them" {
   visit.wait_for(4)
   expect has_hue(visit.color_at(fish + vec2(-44, 22)), :fish)
 }
+
+test "pointing at a relay shows who it remembers" {
+  set_time_limit(8m)
+  var visit = Visit()
+  visit.tab.press("3")
+  visit.tab.press("e")
+  visit.twin.call_everyone(:fish)
+  visit.wait_for(150)
+  network = copy visit.twin.network
+  junction = network.relays.keys()
+      .first_where(at => network.askers(at, :fish).count(asker => asker is :relay(_)) == 2)
+    else panic("no junction")
+  visit.point_at(network.chart.relays[junction])
+  visit.wait_for(2)
+  homed = network.chart.ranches.count(ranch => ranch.home == junction)
+  expect visit.tab.texts(css(".memo p"))
+    == ["This relay awaits", "Fish, for {homed} ranches and 2 lines"]
+
+  visit.point_at(visit.twin.country.frontier)
+  visit.wait_for(2)
+  expect visit.tab.count(css(".memo")) == 0
+}

@@ -62,4 +62,32 @@ fn source_news(world: World, picture: Picture, source: Size) -> Text? {
   "1 answer for {ranches(served)}"
 }
 
-pub fn ranches(count: Int) -> Text { count.with_noun("ranch", "ranches") }
+fn ranches(count: Int) -> Text { count.with_noun("ranch", "ranches") }
+
+// What one relay remembers, to show above it while it's pointed at.
+pub data Memo { at: Vec2, heading: Text, rows: List<MemoRow> }
+pub data MemoRow { key picture: Picture, text: Text }
+
+pub fn memo(world: World, lens: Lens, pointer: Vec2) -> Memo? {
+  network = world.network
+  number =
+    try network.chart.relays.find_where(at => (at - pointer).length() < 16 * max(lens.pixel(), 1))
+  rows = Picture.all.filter_map(picture => {
+    askers = network.askers(number, picture)
+    if askers.is_empty() { return none }
+    lines = askers.count(asker => asker is :relay(_))
+    MemoRow { picture, text: "{picture.title}, for {who(askers.size - lines, lines)}" }
+  })
+
+  heading = if rows.is_empty() { "This relay awaits nothing" } else { "This relay awaits" }
+  Memo { at: lens.to_screen(network.chart.relays[number]), heading, rows }
+}
+
+fn who(ranch_count: Int, line_count: Int) -> Text {
+  lines = line_count.with_noun("line", "lines")
+  match (ranch_count, line_count) {
+    (_, 0) => ranches(ranch_count)
+    (0, _) => lines
+    else => "{ranches(ranch_count)} and {lines}"
+  }
+}

@@ -8,7 +8,7 @@ import ../paint/painter { Painter }
 import ../rules/pictures { Picture }
 import ../world/hand { Tool }
 import ../world/world { ticks_per_second }
-import ./readout { Caption, Tally }
+import ./readout { Caption, Memo, Tally }
 import ./session { Order, Session }
 
 const tick_ms = 1000.0 / ticks_per_second
@@ -18,6 +18,7 @@ pub var tool = Tool.brush(first_picture)
 pub var has_gpu: Bool? = none
 pub var tally = Tally {}
 pub var captions: List<Caption> = []
+pub var memo: Memo? = none
 var painter: Painter? = none
 var orders: List<Order> = []
 
@@ -77,6 +78,7 @@ fn show(session: Session, canvas: HTMLCanvasElement) {
 
   @tally = Tally.of(world)
   @captions = readout.captions(world, lens)
+  @memo = if session.hand.at is some(at) { readout.memo(world, lens, at) } else { none }
 }
 
 fn size_of(canvas: HTMLCanvasElement) -> Vec2 {
