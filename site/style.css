@@ -105,7 +105,19 @@ main > footer {
 .memo p { margin: 0; }
 .memo p + p { font-weight: 600; }
 
+/* The help dialog. */
+
+.help h2 { font-family: var(--font-heading); font-weight: 500; outline: none; }
+.help p, .help li, .help dl { font-size: 0.88rem; }
+.help dl { display: grid; grid-template-columns: 1fr 1fr 1fr; gap: 0 1.4rem; }
+.legend { display: grid; gap: 0.7rem; padding: 0; list-style: none; }
+.legend li { display: grid; grid-template-columns: 3rem 1fr; gap: 0.9rem; align-items: center; margin: 0; }
+.legend .call { border-top: 2px dashed #2fd0ff; }
+.legend .echo { height: 14px; border-radius: 7px; background: #ffc933; box-shadow: 0 0 12px #ffc93399; }
+.legend .ash { border-top: 4px dotted #bcbcc0; }
+
 @media (max-width: 820px) {
+  .hint { font-size: 0.7rem; }
   main > header { justify-content: center; padding: 6px 8px 20px; }
   h1 { font-size: 1.05rem; }
   hgroup p { display: none; }

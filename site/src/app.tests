@@ -1,6 +1,6 @@
 import shading { Vec2, direction, vec2 }
 import test_tabs { css, open_tab, wait }
-import ./looking { Visit, brightness, has_hue, is_ashen }
+import ./looking { Visit, brightness, has_hue, is_ashen, open_page }
 import ./paint/streaks { Streak }
 import ./rules/ledger { Outcome }
 import ./rules/network { Kind }
@@ -24,7 +24,7 @@ fn mid_river(world: World) -> Vec2 {
     else panic("no river")
 }
 
-test "the first screen has the land, the river, the sources, the lines, the relays and the ranches" {
+test "a new country has the land, the river, the sources, the lines, the relays and the ranches" {
   set_time_limit(8m)
   visit = Visit()
   (country, chart) = (visit.twin.country, visit.twin.network.chart)
@@ -319,4 +319,28 @@ test "pointing at a relay shows who it remembers" {
   visit.point_at(visit.twin.country.frontier)
   visit.wait_for(2)
   expect visit.tab.count(css(".memo")) == 0
+}
+
+test "the page opens on one answer for nearly a thousand ranches, and can be paused there" {
+  set_time_limit(8m)
+  tab = open_page()
+  tab.set_gpu_drawing(false)
+  wait(50ms)
+  expect tab.is_visible("1 answer for 970 ranches")
+  tab.click("Pause")
+  totals = tab.texts(css(".totals dd"))
+  wait(500ms)
+  expect tab.texts(css(".totals dd")) == totals
+  tab.click("Play")
+  wait(500ms)
+  expect tab.texts(css(".totals dd")) != totals
+}
+
+test "help explains the picture, and lists the keys" {
+  tab = open_tab("/")
+  tab.press("?")
+  expect tab.has_text(css("dialog"), "Echoes are broad.")
+    and tab.has_text(css("dialog"), "Cut lines")
+  tab.click("Close")
+  expect tab.count(css("dialog")) == 0
 }

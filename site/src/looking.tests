@@ -11,13 +11,24 @@ const window = vec2(1200, 720)
 
 pub data Visit { tab: BrowserTab, twin: World, lens: Lens }
 
-pub fn Visit.new() -> Visit {
+// A tab that has a GPU, and is about to draw its first frame.
+pub fn open_page() -> BrowserTab {
   tab = open_blank_tab()
   tab.add_gpu()
   tab.resize(window.x.to_int_clamped(), window.y.to_int_clamped())
   tab.visit("/")
+  tab
+}
+
+// The page opens on a busy scene, so this asks for a new country, where nothing has happened yet.
+pub fn Visit.new() -> Visit {
+  tab = open_page()
+  tab.set_gpu_drawing(false)
   wait(50ms)
-  var twin = World(1, room_in(window))
+  tab.set_gpu_drawing(true)
+  tab.click("New country")
+  wait(34ms)
+  var twin = World(2, room_in(window))
   for _ in 0..2 { twin.tick() }
   Visit { tab, lens: Lens { window, country: twin.country.size }, twin }
 }

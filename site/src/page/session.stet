@@ -14,12 +14,29 @@ pub type Order =
   | withdraw
   | steer(from: Vec2, to: Vec2, scale: F32)
   | call_everyone(Picture)
+  | new_country
 
-pub type Session { pub readonly world: World, pub readonly lens: Lens, pub readonly hand: Hand }
+// The page opens this long after every ranch has called, when the echo is on its way.
+const opening_ticks = 305
 
-pub fn Session.new(window: Vec2, tool: Tool) -> Session {
-  world = World(1, room_in(window))
-  Session { lens: Lens { window, country: world.country.size }, world, hand: Hand(tool) }
+pub type Session {
+  pub readonly world: World,
+  pub readonly lens: Lens,
+  pub readonly hand: Hand,
+  seed: Int,
+}
+
+pub fn Session.new(seed: Int, window: Vec2, tool: Tool) -> Session {
+  world = World(seed, room_in(window))
+  Session { lens: Lens { window, country: world.country.size }, world, hand: Hand(tool), seed }
+}
+
+// The first thing that a viewer sees is the whole idea: one answer, fanning out to everyone.
+pub fn Session.opening(window: Vec2, tool: Tool) -> Session {
+  var session = Session(1, window, tool)
+  session.world.call_everyone(:sun)
+  for _ in 0..opening_ticks { session.tick() }
+  session
 }
 
 pub fn Session.resize(edit self, window: Vec2) { @lens.window = window }
@@ -35,5 +52,6 @@ pub fn Session.obey(edit self, order: Order) {
     :withdraw => @hand.withdraw()
     :steer(from, to, scale) => @lens.steer(from, to, scale)
     :call_everyone(picture) => @world.call_everyone(picture)
+    :new_country => self = Session(@seed + 1, @lens.window, @hand.tool)
   }
 }

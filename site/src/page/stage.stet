@@ -15,6 +15,7 @@ const tick_ms = 1000.0 / ticks_per_second
 pub const first_picture = Picture.sun
 
 pub var tool = Tool.brush(first_picture)
+pub var is_paused = false
 pub var has_gpu: Bool? = none
 pub var tally = Tally {}
 pub var captions: List<Caption> = []
@@ -32,6 +33,8 @@ pub fn take_up(chosen: Tool) {
   @orders.push(:take_up(chosen))
 }
 
+pub fn toggle_pause() { @is_paused = not @is_paused }
+
 // A browser may take its GPU away, as after a long sleep, and then have none for a while.
 task find_gpu {
   loop {
@@ -47,7 +50,7 @@ task find_gpu {
 
 pub fn play(canvas: HTMLCanvasElement) {
   while @has_gpu != true { _ = await Window.next_frame() }
-  var session = Session(size_of(canvas), @tool)
+  var session = Session.opening(size_of(canvas), @tool)
   var last_frame = await Window.next_frame(), unspent = tick_ms / 4.0
   loop {
     now = await Window.next_frame()
@@ -57,9 +60,13 @@ pub fn play(canvas: HTMLCanvasElement) {
     last_frame = now
     if @has_gpu != true { continue }
     session.resize(size_of(canvas))
-    for wanted in replace(edit @orders, []) { session.obey(wanted) }
+    for wanted in replace(edit @orders, []) {
+      session.obey(wanted)
+      if wanted is :new_country { @painter = none }
+    }
+
     while unspent >= tick_ms {
-      session.tick()
+      if not @is_paused { session.tick() }
       unspent -= tick_ms
     }
 

@@ -3,16 +3,18 @@ import icons { Drawing, Icon }
 import widgets/shortcuts { Command }
 import ../rules/pictures { Picture }
 import ../world/hand { Tool }
+import ./help { Help }
 import ./stage
 
-type Choice = tool(Tool) | call_everyone
+type Choice = tool(Tool) | call_everyone | pause | new_country | help
 
 var listener = shortcuts.Listener()
+var shows_help = false
 
 // The picture that was last on the brush.
 var favorite = stage.first_picture
 
-pub live commands = Picture.all.map(picture => Command {
+live commands = Picture.all.map(picture => Command {
   id: Choice.tool(:brush(picture)),
   label: picture.title,
   keys: "{Int(picture) + 1}",
@@ -22,6 +24,9 @@ pub live commands = Picture.all.map(picture => Command {
     Command { id: Choice.tool(:line), label: "Draw lines", keys: "d" },
     Command { id: Choice.tool(:shears), label: "Cut lines", keys: "c" },
     Command { id: Choice.tool(:storm), label: "Storm", keys: "s" },
+    Command { id: Choice.pause, label: if stage.is_paused { "Play" } else { "Pause" }, keys: "p" },
+    Command { id: Choice.new_country, label: "New country", keys: "n" },
+    Command { id: Choice.help, label: "Help", keys: "?" },
   ]
 
 live hint = match stage.tool {
@@ -42,6 +47,9 @@ fn choose(choice: Choice) {
       stage.take_up(tool)
     }
     :call_everyone => stage.order(:call_everyone(@favorite))
+    :pause => stage.toggle_pause()
+    :new_country => stage.order(:new_country)
+    :help => @shows_help = true
   }
 }
 
@@ -74,8 +82,16 @@ pub view Toolbar() {
         <Button choice={:tool(:shears)} icon={icons.scissors}/>
         <Button choice={:tool(:storm)} icon={icons.cloud_lightning}/>
       </div>
+      <div role="group" aria-label="World">
+        <Button choice={:pause} icon={if stage.is_paused { icons.play } else { icons.pause }}/>
+        <Button choice={:new_country} icon={icons.map}/>
+        <Button choice={:help} icon={icons.circle_question_mark}/>
+      </div>
     </div>
   </footer>
+  if @shows_help {
+    <Help commands={@commands} on.close={@shows_help = false}/>
+  }
 }
 
 view Button(choice: Choice, icon: Drawing, ...button) {

@@ -90,7 +90,7 @@ pub fn World.dab(edit self, at: Vec2, radius: F32, picture: Picture) {
 pub fn World.call_everyone(edit self, picture: Picture) {
   radius = @country.size.length() * 0.6
   @crazes.push(Craze { picture, at: Vec2.zero(), radius, spreading_ticks: 36 })
-  @hold_back(16)
+  @hold_back(10)
 }
 
 // If the sky is full, the oldest storm makes way.

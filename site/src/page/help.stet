@@ -1,0 +1,29 @@
+// The dialog that explains what's on the screen.
+import widgets/dialog
+import widgets/shortcuts { Command }
+
+pub view Help<T: Copy + Equal + Owned>(commands: [Command<T>], on.close) {
+  <dialog.Dialog aria-label="How it works" class="help" on.close={on.close()}>
+    <h2 tabindex="-1" autofocus>"How it works"</h2>
+    <ul class="legend">
+      <Entry kind="call" title="Calls are thin.">
+        "A relay forwards only the first call for a picture, and remembers everyone who asks. Point at one to see."
+      </Entry>
+      <Entry kind="echo" title="Echoes are broad.">
+        "One answer retraces the calls, and divides wherever they joined. The more ranches it's bound for, the broader it is."
+      </Entry>
+      <Entry kind="ash" title="Unanswered trails turn to ash.">
+        "A ranch tries three times, and the relays route around a break once they've found it."
+      </Entry>
+    </ul>
+    <p>
+      "Scroll or pinch to zoom. Drag with the right button, or with two fingers, to look around."
+    </p>
+    <shortcuts.Sheet commands={commands} class="wide-only"/>
+    <footer><button class="primary" on.click={on.close()}>"Close"</button></footer>
+  </dialog.Dialog>
+}
+
+view Entry(kind: Literal, title: Str, children: view()) {
+  <li><i class={kind}></i><span><strong>"{title} "</strong> children()</span></li>
+}
