@@ -33,7 +33,7 @@ h1 { margin: 0; font: 500 1.5rem/1.2 var(--font-heading); }
 hgroup p { margin: 0; font-size: 0.8rem; color: var(--dim); }
 
 .totals { display: flex; align-items: start; gap: 0; margin: 0; font-variant-numeric: tabular-nums; }
-.totals div { position: relative; display: flex; flex-direction: column-reverse; min-width: 5.4rem; text-align: center; }
+.totals div { position: relative; display: flex; flex-direction: column-reverse; min-width: 5.4rem; padding: 0 0.7rem; text-align: center; }
 .totals dt { font-size: 0.72rem; color: var(--dim); }
 .totals dd { margin: 0; font-size: 1.2rem; line-height: 1.45; font-weight: 600; }
 .totals div::before { position: absolute; top: 0.2rem; left: -0.3rem; color: var(--dim); }
@@ -78,6 +78,7 @@ main > footer {
 
 .caption {
   position: fixed;
+  left: clamp(7em, var(--x), 100% - 7em);
   translate: -50% 0;
   margin: 0;
   padding: 1px 9px;
@@ -107,6 +108,7 @@ main > footer {
 
 /* The help dialog. */
 
+.help { width: min(34rem, 100% - 2rem); max-width: none; }
 .help h2 { font-family: var(--font-heading); font-weight: 500; outline: none; }
 .help p, .help li, .help dl { font-size: 0.88rem; }
 .help dl { display: grid; grid-template-columns: 1fr 1fr 1fr; gap: 0 1.4rem; }
@@ -122,7 +124,7 @@ main > footer {
   h1 { font-size: 1.05rem; }
   hgroup p { display: none; }
   .totals { width: 100%; justify-content: center; }
-  .totals div { min-width: 4.1rem; }
+  .totals div { min-width: 4.1rem; padding: 0 0.45rem; }
   .totals dd { font-size: 0.95rem; }
   .totals dt { font-size: 0.64rem; }
   .totals div::before { top: 0; }

@@ -37,7 +37,7 @@ view Captions(captions: [Caption]) {
   for caption in captions {
     <p
       class="caption"
-      style.left="{F64(caption.at.x)}px"
+      style.--x="{F64(caption.at.x)}px"
       style.top="{F64(caption.at.y)}px"
       style.color={caption.picture?.css}
     >

@@ -8,7 +8,11 @@ const closest_zoom: F32 = 5
 pub data Lens { window: Vec2, country: Vec2, center: Vec2 = Vec2.zero(), zoom: F32 = 1 }
 
 // The part of a window that's clear of the bars along its top and bottom.
-pub fn room_in(window: Vec2) -> Vec2 { (window - vec2(24, 150)).max(window / 2) }
+pub fn room_in(window: Vec2) -> Vec2 {
+  // On a phone, the tools take two rows.
+  bars = vec2(24, if window.x < 600 { 220 } else { 150 })
+  (window - bars).max(window / 2)
+}
 
 // The width of a CSS pixel, in the world's units.
 pub fn Lens.pixel(self) -> F32 { (@country / room_in(@window)).max_abs_component() / @zoom }
@@ -22,6 +26,10 @@ pub fn Lens.to_world(self, on_screen: Vec2) -> Vec2 {
 }
 
 pub fn Lens.to_screen(self, at: Vec2) -> Vec2 { (at - @center) / @pixel() + @window / 2 }
+
+pub fn Lens.shows(self, on_screen: Vec2) -> Bool {
+  (on_screen / @window - 0.5).max_abs_component() < 0.5
+}
 
 // Zooms, and brings what was at one place on the screen to another. It stops at the country's edge.
 pub fn Lens.steer(edit self, from: Vec2, to: Vec2, scale: F32) {

@@ -42,7 +42,7 @@ pub fn captions(world: World, lens: Lens) -> List<Caption> {
     found.push(Caption { name: "frontier", at, text: "No line reaches here" })
   }
 
-  found
+  found.filter(caption => lens.shows(caption.at))
 }
 
 // What a source is working on, or else what it has just sent.

@@ -2,7 +2,7 @@ import ./lens { room_in }
 
 test "a source says how many ranches its one call is for, and then that it has answered them" {
   window = vec2(1200, 720)
-  var world = World(1, room_in(window)), said = List<Text>()
+  var world = World(2, room_in(window)), said = List<Text>()
   lens = Lens { window, country: world.country.size }
   for _ in 0..60 { world.tick() }
   while world.network.errand(2, :fish) is none { world.tick() }

@@ -34,7 +34,7 @@ pub fn Session.new(seed: Int, window: Vec2, tool: Tool) -> Session {
 // The first thing that a viewer sees is the whole idea: one answer, fanning out to everyone.
 pub fn Session.opening(window: Vec2, tool: Tool) -> Session {
   var session = Session(1, window, tool)
-  session.world.call_everyone(:sun)
+  session.world.call_everyone(:fish)
   for _ in 0..opening_ticks { session.tick() }
   session
 }

@@ -25,7 +25,7 @@ pub type World {
   pub readonly flights: List<Flight> = [],
   pub readonly storms: List<Storm> = [],
   rng: Rng,
-  fashions: Int = 0,
+  fashion: Int,
   next_fashion: Int = 0,
   next_storm: Int = 40 * ticks_per_second,
 }
@@ -37,7 +37,7 @@ pub fn World.new(seed: Int, room: Vec2) -> World {
   country = Country(edit rng, vec2(stretch, 1 / stretch) * sqrt(area))
   chart = country.settle(edit rng)
   households = List.filled(chart.ranches.size, Household {})
-  World { country, network: Network(chart), households, rng }
+  World { country, network: Network(chart), households, rng, fashion: seed }
 }
 
 pub fn World.now(self) -> Int { @network.now() }
@@ -62,10 +62,9 @@ pub fn World.tick(edit self) {
 }
 
 fn World.start_fashion(edit self) {
-  // Stepping by two keeps neighboring colors from following each other.
-  picture = Picture.all[(@fashions * 2 + 2) % Picture.all.size]
+  picture = Picture.all[@fashion.floor_mod(Picture.all.size)]
   @crazes.push(Craze.spontaneous(edit @rng, @network.chart, picture))
-  @fashions += 1
+  @fashion += 2  // Stepping by two keeps neighboring colors from following each other.
   @next_fashion = @now() + @rng.between(4 * ticks_per_second, 6 * ticks_per_second)
 }
 

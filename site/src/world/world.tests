@@ -36,7 +36,7 @@ test "no craze starts by itself just after the viewer has brushed" {
   var world = World(1, room)
   world.dab(Vec2.zero(), 50, :sun)
   run_for(edit world, 11)
-  expect world.fashions == 0
+  expect world.crazes.is_empty()
   run_for(edit world, 2)
-  expect world.fashions == 1
+  expect world.crazes.size == 1
 }
