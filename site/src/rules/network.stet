@@ -61,6 +61,12 @@ fn plan(chart: Chart, relay: Size, picture: Picture) -> (Onward, Int) {
 }
 
 pub fn Network.tick(edit self) {
+  // Nothing goes on a line but what a relay has just decided to send.
+  claim before Network.send(_, messages) {
+    (last Network.deliver returned replies and replies == messages)
+      or (last Network.meet_deadline returned notices and notices == messages)
+  }
+
   @ledger.tick()
   @chart.tick()
   for signal in @carry() { @send(@deliver(signal.message)) }
@@ -68,6 +74,9 @@ pub fn Network.tick(edit self) {
 }
 
 fn Network.send(edit self, messages: [Message]) {
+  claim @signals.map(signal => signal.message)
+    == old @signals.map(signal => signal.message) + messages
+
   for message in messages {
     ticks = @chart.travel_ticks(message.from, message.to)
     @signals.push(Signal { message, sent: @now(), ticks })
@@ -77,6 +86,9 @@ fn Network.send(edit self, messages: [Message]) {
 // Takes the signals that have arrived off their lines, and returns them. A line breaks in the
 // middle, so that's where a signal is lost.
 fn Network.carry(edit self) -> List<Signal> {
+  // No signal is duplicated, and none vanishes without being reported lost.
+  claim is_permutation(result + @lost + @signals, old @signals)
+
   var arrived = List<Signal>()
   @lost.clear()
   for signal in replace(edit @signals, []) {
@@ -113,6 +125,17 @@ fn Network.deliver(edit self, message: Message) -> List<Message> {
 
   claim message.kind == :echo or result.all(reply => reply.kind != :echo)
 
+  // Nobody is remembered who didn't ask, and no request is answered but by its echo.
+  claim every at: Size, wanted: Picture {
+    every asker in @askers(at, wanted) {
+      old @askers(at, wanted).has(asker)
+        or message == Message { kind: :call, picture: wanted, from: asker, to: :relay(at) }
+    }
+  }
+
+  claim @ledger.answered == old @ledger.answered
+    or (message.kind == :echo and message.to is :ranch(_))
+
   Message { kind, picture, from, to } = message
   match (kind, to) {
     (:call, :relay(at)) => return @hear(at, picture, from)
@@ -132,9 +155,10 @@ fn Network.is_waiting_on(self, at: Size, picture: Picture, other: Stop) -> Bool 
 }
 
 fn Network.hear(edit self, at: Size, picture: Picture, asker: Stop) -> List<Message> {
+  // Everyone is remembered, and a first request that has a line to take is always forwarded.
   claim @askers(at, picture).has(asker)
-  claim every other in @askers(at, picture) {
-    other == asker or old @askers(at, picture).has(other)
+  claim if old @errand(at, picture) is none and @errand(at, picture)?.onward is some(:line(next)) {
+    result == [Message { kind: :call, picture, from: :relay(at), to: :relay(next) }]
   }
 
   (onward, patience) = plan(@chart, at, picture)
