@@ -1,6 +1,7 @@
-import shading { Vec2, direction, vec2 }
+import shading { Vec2, direction, random, vec2 }
 import test_tabs { css, open_tab, wait }
 import ./looking { Visit, brightness, has_hue, is_ashen, open_page }
+import ./paint/sky { Sky }
 import ./paint/streaks { Streak }
 import ./rules/ledger { Outcome }
 import ./rules/network { Kind }
@@ -343,4 +344,26 @@ test "help explains the picture, and lists the keys" {
     and tab.has_text(css("dialog"), "Cut lines")
   tab.click("Close")
   expect tab.count(css("dialog")) == 0
+}
+
+fn height_at(world: World, at: Vec2) -> F32 {
+  canyons.height(at, canyons.inset(world.country.canyons, at))
+}
+
+test "level ground is darker where a cliff stands between it and the sun" {
+  set_time_limit(8m)
+  visit = Visit()
+  (world, sky) = (visit.twin, Sky.at(0.0))
+  level = List
+    .filled_by(3000, k => vec2(random(k) - 0.5, random(k + 9000) - 0.5) * world.country.size * 0.8)
+    .filter(at => canyons.inset(world.country.canyons, at) < 100)
+    .filter(at => (height_at(world, at + sky.toward * 3) - height_at(world, at)).abs() < 0.3)
+  shaded = level.filter(at => height_at(world, at + sky.toward * 20) > height_at(world, at) + 14)
+  sunlit = level.filter(
+    at => [10, 25, 50, 90].all(
+      far => height_at(world, at + sky.toward * F32(far)) < height_at(world, at) + 2
+    )
+  )
+  expect shaded[..5].sum(at => Int(visit.color_at(at).r))
+    < sunlit[..5].sum(at => Int(visit.color_at(at).r)) * 3 / 4
 }
