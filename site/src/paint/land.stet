@@ -2,10 +2,11 @@
 import gpu
 import graphics { Extent, Fragment, RenderPass, Sampler, Texture }
 import shading {
-  Camera2d, Quad, Rgb, Rgba, Vec2, exp, gray, noise, rgb, rgba, saturate, sin, smoothstep,
-  transparent, vec2, vec3,
+  Camera2d, Quad, Rgb, Vec2, exp, gray, noise, rgb, rgba, saturate, smoothstep, transparent, vec2,
+  vec3,
 }
-import ../world/canyons { Reach, farthest_outside, river_radius }
+import ../world/canyons { Reach, farthest_outside }
+import ./ground
 import ./shapes { Scene }
 import ./sky { Sky }
 
@@ -23,24 +24,7 @@ pub data Land { area: Camera2d, form: Texture, colors: Texture }
 pub fn Land.paint(reaches: [Reach], view: Camera2d, pixel_size: F32) -> Land {
   area = Camera2d { top_left: view.top_left - shadow_reach, size: view.size + shadow_reach * 2 }
   (width, height) = extents(area.size / pixel_size)
-  insets = paint_insets(reaches, area)
-
-  // Slopes are small differences between heights, so they're taken from 32-bit ones.
-  survey = graphics.create_texture_by_drawing(
-    width,
-    height,
-    transparent,
-    format: :rg32_float,
-    sampler: plain,
-    (edit pass) => {
-      pass.camera = area
-      pass.fill(pixel => {
-        inset = pixel.sample(insets, pixel.uv).r - farthest_outside
-        rgb(canyons.height(pixel.position_2d(), inset), inset, 0)
-      })
-    },
-  )
-
+  survey = paint_survey(paint_insets(reaches, area), area, width, height)
   spacing = area.size.x / F32(width)
   form = graphics.create_texture_by_drawing(
     width,
@@ -64,7 +48,7 @@ pub fn Land.paint(reaches: [Reach], view: Camera2d, pixel_size: F32) -> Land {
       pass.camera = area
       pass.fill_with_alpha(:replace, pixel => {
         here = survey.load(pixel.column(), pixel.row())
-        ground_color(
+        ground.color_at(
           pixel.position_2d(),
           here.r,
           here.g,
@@ -102,6 +86,25 @@ fn paint_insets(reaches: [Reach], area: Camera2d) -> Texture {
   )
 }
 
+// The height and the inset of every pixel. Slopes are small differences between heights, so these
+// have 32 bits.
+fn paint_survey(insets: Texture, area: Camera2d, width: Extent, height: Extent) -> Texture {
+  graphics.create_texture_by_drawing(
+    width,
+    height,
+    transparent,
+    format: :rg32_float,
+    sampler: plain,
+    (edit pass) => {
+      pass.camera = area
+      pass.fill(pixel => {
+        inset = pixel.sample(insets, pixel.uv).r - farthest_outside
+        rgb(canyons.height(pixel.position_2d(), inset), inset, 0)
+      })
+    },
+  )
+}
+
 // How much the ground rises across one pixel.
 fn slope_at(survey: Texture, pixel: Fragment) -> Vec2 {
   (x, y) = (Int(pixel.column()), Int(pixel.row()))
@@ -109,35 +112,6 @@ fn slope_at(survey: Texture, pixel: Fragment) -> Vec2 {
     survey.load(x + 1, y).r - survey.load(x - 1, y).r,
     survey.load(x, y + 1).r - survey.load(x, y - 1).r,
   ) / 2
-}
-
-fn ground_color(at: Vec2, height: F32, inset: F32, steepness: F32) -> Rgba {
-  patches = noise(at / 90 + 7) * 0.6 + noise(at.rotate(vec2(0.03, 0.04))) * 0.4
-  grain = noise(at.rotate(vec2(0.5, 0.3)))
-  is_level = smoothstep(0.55, 0.15, steepness)
-  sage = rgb(0.3, 0.15, 0.085).mix(rgb(0.15, 0.135, 0.08), smoothstep(0.35, 0.7, patches))
-  soil = strata(height).mix(sage, is_level * smoothstep(-9, -1, height) * 0.9)
-  junipers = smoothstep(0.78, 0.88, grain + (patches - 0.62) * 0.45) * is_level
-  willows = smoothstep(river_radius - 17, river_radius - 10, inset + (grain - 0.5) * 12)
-  land = (soil * (0.92 + grain * 0.16))
-    .mix(rgb(0.06, 0.09, 0.05), junipers * 0.6)
-    .mix(rgb(0.08, 0.17, 0.06), willows * 0.85)
-
-  water = smoothstep(river_radius - 7.5, river_radius - 6.3, inset)
-  river = rgb(0.09, 0.22, 0.17)
-    .mix(rgb(0.02, 0.12, 0.14), smoothstep(river_radius - 7, river_radius - 2, inset))
-  land.mix(river, water).with_alpha(water)
-}
-
-// The beds of rock, from dark schist at the river, up through the red walls, to the pale rim.
-fn strata(height: F32) -> Rgb {
-  bed = rgb(0.2, 0.11, 0.13)
-    .mix(rgb(0.4, 0.17, 0.1), smoothstep(-68, -56, height))
-    .mix(rgb(0.46, 0.11, 0.055), smoothstep(-46, -38, height))
-    .mix(rgb(0.56, 0.22, 0.09), smoothstep(-27, -19, height))
-    .mix(rgb(0.6, 0.38, 0.22), smoothstep(-13, -6, height))
-    .mix(rgb(0.5, 0.16, 0.07), smoothstep(2, 8, height))
-  bed * (0.78 + noise(vec2(height * 0.8, 0.5)) * 0.44)
 }
 
 pub fn Land.covers(self, view: Camera2d) -> Bool {
