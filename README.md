@@ -29,7 +29,8 @@ only if it's an echo. Turning the news into a picture or a gray cross is only te
 
 Those proofs are about one step at a time. It's also proved that a tick sends only what a relay has
 just decided to send, and that carrying signals along their lines never copies one, or drops one
-without reporting it lost.
+without reporting it lost. The prover makes the first of those conditional on the code that the
+page's runtime hands over.
 
 ## What's only tested
 

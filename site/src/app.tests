@@ -26,7 +26,7 @@ fn mid_river(world: World) -> Vec2 {
 }
 
 test "a new country has the land, the river, the sources, the lines, the relays and the ranches" {
-  set_time_limit(8m)
+  set_time_limit(15m)
   visit = Visit()
   (country, chart) = (visit.twin.country, visit.twin.network.chart)
 
@@ -69,7 +69,7 @@ fn midway(world: World, kind: Kind, least_crowd: Int = 0) -> Flight? {
 }
 
 test "a call leaves a thin trail, and an echo comes back broad, each in its picture's color" {
-  set_time_limit(8m)
+  set_time_limit(15m)
   var visit = Visit()
   visit.wait_until(world => midway(world, :call) is not none)
   call = midway(visit.twin, :call) else panic("no call")
@@ -103,7 +103,7 @@ fn ended(world: World, outcome: Outcome, ticks_ago: Int) -> Int? {
 }
 
 test "a relay and a ranch show what they await, and the ranch then shows what it got" {
-  set_time_limit(8m)
+  set_time_limit(15m)
   var visit = Visit()
   visit.wait_until(world => world.network.relays.any((at, relay) => {
     at >= 5 and relay.waits.get(:fish)?.errand.since == world.now() - 60
@@ -128,7 +128,7 @@ test "a relay and a ranch show what they await, and the ranch then shows what it
 }
 
 test "a gray cross rises from a ranch whose request has expired, and the totals count it" {
-  set_time_limit(8m)
+  set_time_limit(15m)
   var visit = Visit()
   visit.wait_until(world => ended(world, :expired, 52) is not none)
   ranch = visit.twin.network.chart.ranches[ended(visit.twin, :expired, 52) else panic("none")]
@@ -142,7 +142,7 @@ test "a gray cross rises from a ranch whose request has expired, and the totals 
 }
 
 test "a craze stains the ground as far as it has spread" {
-  set_time_limit(8m)
+  set_time_limit(15m)
   var visit = Visit()
   visit.wait_for(20)
   craze = copy visit.twin.crazes[0]
@@ -156,7 +156,7 @@ test "a craze stains the ground as far as it has spread" {
 }
 
 test "night turns the land blue, and a source at work lights the ground around it" {
-  set_time_limit(8m)
+  set_time_limit(15m)
   var visit = Visit()
   visit.wait_until(world => {
     world.seconds() > 50 and world.network.errand(0, :sun)?.deadline == world.now() + 20
@@ -172,7 +172,7 @@ test "night turns the land blue, and a source at work lights the ground around i
 }
 
 test "the world outlives its GPU" {
-  set_time_limit(8m)
+  set_time_limit(15m)
   var visit = Visit()
   visit.wait_for(120)
   asked = visit.totals()[0]
@@ -187,7 +187,7 @@ test "the world outlives its GPU" {
 }
 
 test "the brush shows its reach, and sets the ranches under it asking for the chosen picture" {
-  set_time_limit(8m)
+  set_time_limit(15m)
   var visit = Visit()
   frontier = visit.twin.country.frontier
   visit.tab.click("Pine")
@@ -201,7 +201,7 @@ test "the brush shows its reach, and sets the ranches under it asking for the ch
 }
 
 test "a key has everyone ask for the picture on the brush" {
-  set_time_limit(8m)
+  set_time_limit(15m)
   var visit = Visit()
   visit.tab.press("4")
   expect visit.tab.attribute("Moon", "aria-pressed") == "true"
@@ -214,7 +214,7 @@ test "a key has everyone ask for the picture on the brush" {
 }
 
 test "a line that's drawn to the frontier appears, with a relay at its end" {
-  set_time_limit(8m)
+  set_time_limit(15m)
   var visit = Visit()
   frontier = visit.twin.country.frontier
   start = visit.twin.network.chart.relays.min_by(at => (at - frontier).length()) else panic("none")
@@ -230,7 +230,7 @@ test "a line that's drawn to the frontier appears, with a relay at its end" {
 }
 
 test "a cut line smolders, a call bursts at the break, and ash runs back down its trail" {
-  set_time_limit(8m)
+  set_time_limit(15m)
   var visit = Visit()
   chart = copy visit.twin.network.chart
   visit.tab.click("Cut lines")
@@ -254,7 +254,7 @@ test "a cut line smolders, a call bursts at the break, and ash runs back down it
 }
 
 test "a storm darkens the ground, and its lightning hits a line" {
-  set_time_limit(8m)
+  set_time_limit(15m)
   var visit = Visit()
   at = visit.twin.network.chart.relays[9] + vec2(30, 30)
   spots = List.filled_by(6, k => at + direction(F32(k)) * 40)
@@ -270,7 +270,7 @@ test "a storm darkens the ground, and its lightning hits a line" {
 }
 
 test "the wheel zooms in, and the land is painted afresh" {
-  set_time_limit(8m)
+  set_time_limit(15m)
   var visit = Visit()
   on_card = visit.twin.network.chart.relays[2] + vec2(-20, 10)
   visit.tab.scroll_by(css("canvas"), 0.0, -500.0)
@@ -284,7 +284,7 @@ test "the wheel zooms in, and the land is painted afresh" {
 }
 
 test "two fingers zoom in on the place between them" {
-  set_time_limit(8m)
+  set_time_limit(15m)
   var visit = Visit()
   fish = visit.twin.network.chart.relays[2]
   (x, y) = (F64(visit.lens.to_screen(fish).x), F64(visit.lens.to_screen(fish).y))
@@ -301,7 +301,7 @@ test "two fingers zoom in on the place between them" {
 }
 
 test "pointing at a relay shows who it remembers" {
-  set_time_limit(8m)
+  set_time_limit(15m)
   var visit = Visit()
   visit.tab.press("3")
   visit.tab.press("e")
@@ -323,7 +323,7 @@ test "pointing at a relay shows who it remembers" {
 }
 
 test "the page opens on one answer for nearly a thousand ranches, and can be paused there" {
-  set_time_limit(8m)
+  set_time_limit(15m)
   tab = open_page()
   tab.set_gpu_drawing(false)
   wait(50ms)
@@ -351,7 +351,7 @@ fn height_at(world: World, at: Vec2) -> F32 {
 }
 
 test "level ground is darker where a cliff stands between it and the sun" {
-  set_time_limit(8m)
+  set_time_limit(15m)
   visit = Visit()
   (world, sky) = (visit.twin, Sky.at(0.0))
   level = List

@@ -118,9 +118,19 @@ fn Network.deliver(edit self, message: Message) -> List<Message> {
     }
   }
 
-  // An echo is copied to exactly those who asked.
+  // Every caller is remembered, and a first call that has a line to take is always passed on.
+  claim if message.kind == :call and message.to is :relay(at) {
+    @askers(at, message.picture).has(message.from)
+      and if old @errand(at, message.picture) is none
+          and @errand(at, message.picture)?.onward is some(:line(next)) {
+            result == [Message { ..message, from: :relay(at), to: :relay(next) }]
+          }
+  }
+
+  // An echo is copied to exactly those who asked, and then they're forgotten.
   claim if message.kind == :echo and message.to is :relay(at) {
     result == copies(:echo, message.picture, at, old @askers(at, message.picture))
+      and @errand(at, message.picture) is none
   }
 
   claim message.kind == :echo or result.all(reply => reply.kind != :echo)
@@ -155,12 +165,6 @@ fn Network.is_waiting_on(self, at: Size, picture: Picture, other: Stop) -> Bool 
 }
 
 fn Network.hear(edit self, at: Size, picture: Picture, asker: Stop) -> List<Message> {
-  // Everyone is remembered, and a first request that has a line to take is always forwarded.
-  claim @askers(at, picture).has(asker)
-  claim if old @errand(at, picture) is none and @errand(at, picture)?.onward is some(:line(next)) {
-    result == [Message { kind: :call, picture, from: :relay(at), to: :relay(next) }]
-  }
-
   (onward, patience) = plan(@chart, at, picture)
   errand = Errand { onward, since: @now(), deadline: @now() + patience }
   if not @relays.get_or_insert(at, Relay()).hear(picture, asker, errand) { return [] }
