@@ -1,57 +1,110 @@
 // An auditor who holds a network to the three rules. It never looks inside a relay, and knows only
-// what it sees on the lines and in the news.
+// what it sees on the chart, on the lines and in the news.
+import ./chart { Chart }
 import ./ledger { Outcome }
-import ./network { Message, Network, Signal }
+import ./network { Kind, Message, Network, Signal }
 import ./pictures { Picture }
 import ./relay { Stop }
 
-// A call that has arrived: who asked, whom, and for what.
-type Debt = (Stop, Stop, Picture)
+// The auditor has its own figures, so that a slip in the network's doesn't pass.
+const developing_ticks = 170
+const grace_ticks = 120
+const longest_wait = 60 * 60
+
+// The calls for one picture that have reached a relay, and have had no reply. `forwarded` is the
+// call that the relay sent on hearing the first of them.
+type Debt { askers: Set<Stop> = Set(), since: Int, forwarded: Signal? }
 
 pub type Auditor {
+  now: Int = 0,
   in_flight: List<Signal> = [],
-  debts: Set<Debt> = Set(),
-  awaiting: Set<(Stop, Picture)> = Set(),
+  unexplained: List<Signal> = [],
+  debts: Map<(Stop, Picture), Debt> = Map(),
   open: Map<Size, Picture> = Map(),
   endings: Map<Outcome, Int> = Map(),
 }
 
 pub fn Auditor.new() -> Auditor { Auditor {} }
 
+// Whether every call and every request that it has seen is over.
+pub fn Auditor.is_content(self) -> Bool {
+  @in_flight.is_empty() and @debts.is_empty() and @open.is_empty()
+}
+
 // Call this once for each tick, after any ranches have asked.
 pub fn Auditor.watch(edit self, network: Network) {
-  arrived = @in_flight
-    .filter(signal => signal.sent + signal.ticks == network.now())
-    .map(signal => signal.message)
-  @watch_lines(arrived, network.signals.filter(signal => signal.sent == network.now()))
-  @watch_ranches(arrived, network)
+  @now += 1
+  expect network.now() == @now
+  arrived = @in_flight.filter(it => it.sent + it.ticks == @now).map(it => it.message)
+  expect network.signals.filter(it => it.sent < @now)
+    == @in_flight.filter(it => it.sent + it.ticks > @now and not network.lost.has(it))
+
+  // Each signal that has just been sent has to be explained by something.
+  @unexplained = network.signals.filter(it => it.sent == @now)
+  for message in arrived.filter(it => it.to is :relay(_)) { @watch_arrival(message) }
+  @watch_endings(arrived, network)
+  @watch_requests(network)
+  while @unexplained.first() is some(signal) { @watch_deadline(signal.message, network.chart) }
+
+  expect @debts.all((_, debt) => @now < debt.since + longest_wait)
   @in_flight = network.signals
 }
 
-fn Auditor.watch_lines(edit self, arrived: [Message], sent: [Signal]) {
-  var new_debts = arrived.filter(it => it.kind == :call).map(it => (it.from, it.to, it.picture))
-  for signal in sent {
-    Message { kind, picture, from, to } = signal.message
-    if kind == :call {
-      // No relay forwards a second request before it has replied to the first.
-      expect from is :ranch(_) or not @awaiting.has((from, picture))
-      @awaiting.add((from, picture))
-      continue
-    }
+// Takes the first signal that fits off the list of those to be explained.
+fn Auditor.explain(edit self, fits: fn(Message) -> Bool) -> Signal? {
+  @unexplained.remove(try @unexplained.find_where(signal => fits(signal.message)))
+}
 
-    // Each reply pays off a call that came up the same line.
-    _ = @awaiting.swap_remove((from, picture))
-    if @debts.has((to, from, picture)) {
-      _ = @debts.swap_remove((to, from, picture))
-    } else {
-      _ = new_debts.remove(new_debts.find((to, from, picture)) else panic("nobody asked"))
+// ## The relays
+
+// Only a first call explains a forwarded one, so a relay that forwards a second is caught.
+fn Auditor.watch_arrival(edit self, message: Message) {
+  Message { kind, picture, from, to } = message
+  match kind {
+    :call => {
+      if not @debts.has((to, picture)) {
+        forwarded = @explain(it => (it.kind, it.picture, it.from) == (:call, picture, to))
+        @debts[(to, picture)] = Debt { since: @now, forwarded }
+      }
+
+      @debts[(to, picture)].askers.add(from)
+    }
+    :echo => @collect(to, picture, :echo)
+    :regret => if @debts.get((to, picture))?.forwarded?.message.to == from {
+      @collect(to, picture, :regret)
+    }
+  }
+}
+
+// Everyone who asked gets a reply in this tick. A second, or one to anyone else, stays unexplained.
+fn Auditor.collect(edit self, relay: Stop, picture: Picture, kind: Kind) {
+  debt = @debts.swap_remove((relay, picture)) else return
+  for asker in debt.askers {
+    reply = @explain(it => it == Message { kind, picture, from: relay, to: asker })
+    expect reply is not none
+  }
+}
+
+// A signal that nothing has prompted is a source's answer, or else a relay giving up. None gives up
+// on its call before even the next relay could have answered, with time to spare.
+fn Auditor.watch_deadline(edit self, message: Message, chart: Chart) {
+  Message { kind, picture, from, .. } = message
+  debt = @debts.get((from, picture)) else panic("nobody asked")
+  if chart.sources.get(picture) is some(source) and from == :relay(source) {
+    expect (kind, @now) == (:echo, debt.since + developing_ticks)
+  } else {
+    expect kind == :regret
+    if debt.forwarded is some(call) {
+      expect @now >= debt.since + 2 * call.ticks + developing_ticks + grace_ticks
     }
   }
 
-  for debt in new_debts { @debts.add(debt) }
+  @collect(from, picture, kind)
 }
 
-fn Auditor.watch_ranches(edit self, arrived: [Message], network: Network) {
+// ## The ranches
+
+fn Auditor.watch_endings(edit self, arrived: [Message], network: Network) {
   ledger = network.ledger
   for ending in ledger.news {
     expect @open.swap_remove(ending.ranch) == ending.picture
@@ -62,14 +115,26 @@ fn Auditor.watch_ranches(edit self, arrived: [Message], network: Network) {
     @endings.get_or_insert(ending.outcome, 0) += 1
   }
 
-  for ranch, request in ledger.open {
-    if request.since == ledger.now {
-      expect not @open.has(ranch)
-      @open[ranch] = request.picture
-    }
+  // No ranch goes on waiting once it has had its reply.
+  for message in arrived {
+    if message.to is :ranch(ranch) { expect @open.get(ranch) != message.picture }
   }
 
   expect (ledger.answered, ledger.expired)
     == (@endings.get(:answered) else 0, @endings.get(:expired) else 0)
+}
+
+fn Auditor.watch_requests(edit self, network: Network) {
+  ledger = network.ledger
+  for ranch, request in ledger.open {
+    if request.since != @now { continue }
+    expect not @open.has(ranch)
+    @open[ranch] = request.picture
+    home = network.chart.ranches[ranch].home else continue
+    call = Message { kind: :call, picture: request.picture, from: :ranch(ranch), to: :relay(home) }
+    sent = @explain(it => it == call)
+    expect sent is not none
+  }
+
   expect ledger.asked == ledger.answered + ledger.expired + @open.size
 }

@@ -88,6 +88,34 @@ test "a request expires if its ranch has no relay, or its picture has no source"
   expect network.ledger.expired == 2
 }
 
+test "a relay heeds a regret only from the relay that it called" {
+  var network = three_ranches()
+  network.ask(1, :moon)
+  while network.errand(3, :moon) is none { network.tick() }
+  regret = Message { kind: :regret, picture: :moon, from: :relay(1), to: :relay(3) }
+  for other in [Stop.relay(2), :relay(4), :ranch(1)] {
+    expect network.deliver(Message { ..regret, from: other }).is_empty()
+    expect network.askers(3, :moon) == [:ranch(1)]
+  }
+
+  expect ways(network.deliver(regret), :regret) == [(:relay(3), :ranch(1))]
+}
+
+test "a relay gives up at its deadline, and its ranch when the regret reaches it" {
+  var network = three_ranches()
+  network.chart.damage(1, 3, :cut)
+  network.ask(1, :moon)
+  while network.errand(3, :moon) is none { network.tick() }
+
+  // The spur takes 17 ticks, and the two lines to the source take 39 each.
+  deadline = 17 + 78 * 9 / 4 + 170 + 120
+  expect network.errand(3, :moon) == Errand { onward: :line(1), since: 17, deadline }
+  while network.errand(3, :moon) is not none { network.tick() }
+  expect network.now() == deadline
+  _ = settle(edit network)
+  expect (network.now(), network.ledger.expired) == (deadline + 17, 1)
+}
+
 test "a ranch that's waiting sends no second call" {
   var network = three_ranches()
   expect network.ask(0, :moon)
@@ -136,6 +164,7 @@ test "whatever is asked, broken or built, the rules hold and everything ends" (
     auditor.watch(network)
   }
 
+  expect auditor.is_content()
   expect network.ledger.asked == network.ledger.answered + network.ledger.expired
 }
 
