@@ -1,0 +1,70 @@
+// The auditor watches the real world while a viewer does all that they can to it.
+import random
+import shading { Vec2, vec2 }
+import ../rules/audit { Auditor }
+import ../rules/pictures { Picture }
+import ./hand { Hand, Tool }
+import ./trials { room }
+import ./world { World, ticks_per_second }
+
+type Inspection { world: World, auditor: Auditor = Auditor() }
+
+// Each ending also has to reach its household, whose memory is what the painter draws.
+fn Inspection.tick(edit self) {
+  @world.tick()
+  @auditor.watch(@world.network)
+  for ending in @world.network.ledger.news {
+    memory = @world.households[ending.ranch].memory else panic("it ended unseen")
+    expect (memory.picture, memory.outcome, memory.at)
+      == (ending.picture, ending.outcome, @world.now())
+  }
+}
+
+// The world goes on while the hand moves.
+fn Inspection.stroke(edit self, tool: Tool, from: Vec2, to: Vec2) {
+  var hand = Hand(tool)
+  hand.press(edit @world, from)
+  for step in 1..=20 {
+    @tick()
+    hand.move(edit @world, from.mix(to, F32(step) / 20))
+  }
+
+  hand.lift(edit @world)
+}
+
+// Leaves the world alone until every call and request is over.
+fn Inspection.finish(edit self) {
+  @world.hold_back(1_000_000)
+  last_tick = @world.now() + 180 * ticks_per_second
+  while not (@auditor.is_content() and @world.households.all(it => it.wish is none)) {
+    expect @world.now() < last_tick
+    @tick()
+  }
+}
+
+// Anywhere in the country, or a little outside it.
+fn any_place(edit rng: random.Rng, world: World) -> Vec2 {
+  vec2(F32(rng.float()) - 0.5, F32(rng.float()) - 0.5) * world.country.size * 1.1
+}
+
+test "whatever the viewer brushes, draws, cuts or storms, the rules hold and everything ends" (
+  seed: u16,
+) {
+  set_time_limit(3m)
+  var rng = random.new(seed), inspection = Inspection { world: World(seed, room) }
+  for _ in 0..4 {
+    picture = Picture.all[rng.below(Picture.all.size)]
+    if rng.chance(0.5) { inspection.world.call_everyone(picture) }
+    var tools: List<Tool> = [:brush(picture), :line, :line, :shears, :storm]
+    rng.shuffle(edit tools)
+    for tool in tools {
+      from = any_place(edit rng, inspection.world)
+      inspection.stroke(tool, from, from.mix(any_place(edit rng, inspection.world), 0.6))
+      for _ in 0..rng.below(60) { inspection.tick() }
+    }
+  }
+
+  inspection.finish()
+  ledger = inspection.world.network.ledger
+  expect ledger.answered > 0 and ledger.asked == ledger.answered + ledger.expired
+}
