@@ -15,13 +15,20 @@ const longest_wait = 60 * 60
 // call that the relay sent on hearing the first of them.
 type Debt { askers: Set<Stop> = Set(), since: Int, forwarded: Signal? }
 
+// `had_way` is whether sound lines led from the ranch to the source when it asked.
+type Asking { picture: Picture, had_way: Bool }
+
+// `troubled` has the pictures whose requests a break may have upset, and `trusted_lines` has the
+// lines that aren't known to be broken.
 pub type Auditor {
   now: Int = 0,
   in_flight: List<Signal> = [],
   unexplained: List<Signal> = [],
   debts: Map<(Stop, Picture), Debt> = Map(),
-  open: Map<Size, Picture> = Map(),
+  open: Map<Size, Asking> = Map(),
   endings: Map<Outcome, Int> = Map(),
+  troubled: Set<Picture> = Set(),
+  trusted_lines: List<(Size, Size)> = [],
 }
 
 pub fn Auditor.new() -> Auditor { Auditor {} }
@@ -38,6 +45,7 @@ pub fn Auditor.watch(edit self, network: Network) {
   arrived = @in_flight.filter(it => it.sent + it.ticks == @now).map(it => it.message)
   expect network.signals.filter(it => it.sent < @now)
     == @in_flight.filter(it => it.sent + it.ticks > @now and not network.lost.has(it))
+  @watch_breaks(network)
 
   // Each signal that has just been sent has to be explained by something.
   @unexplained = network.signals.filter(it => it.sent == @now)
@@ -48,11 +56,51 @@ pub fn Auditor.watch(edit self, network: Network) {
 
   expect @debts.all((_, debt) => @now < debt.since + longest_wait)
   @in_flight = network.signals
+  for picture in Picture.all {
+    if @is_idle(picture) { _ = @troubled.swap_remove(picture) }
+  }
 }
 
 // Takes the first signal that fits off the list of those to be explained.
 fn Auditor.explain(edit self, fits: fn(Message) -> Bool) -> Signal? {
   @unexplained.remove(try @unexplained.find_where(signal => fits(signal.message)))
+}
+
+// ## The lines
+
+// A lost signal upsets its own picture, and a line that's given up on can lengthen any route.
+fn Auditor.watch_breaks(edit self, network: Network) {
+  for signal in network.lost { @troubled.add(signal.message.picture) }
+
+  trusted = network.chart.lines.filter(it => it.fault?.is_known != true).map(it => (it.a, it.b))
+  if trusted != @trusted_lines and not @trusted_lines.all(line => trusted.has(line)) {
+    @troubled = Set.of(Picture.all)
+  }
+
+  @trusted_lines = trusted
+}
+
+fn Auditor.is_idle(self, picture: Picture) -> Bool {
+  @open.all((_, asking) => asking.picture != picture)
+    and @debts.all((key, _) => key.1 != picture)
+    and @in_flight.all(signal => signal.message.picture != picture)
+}
+
+fn has_way(chart: Chart, ranch: Size, picture: Picture) -> Bool {
+  home = chart.ranches[ranch].home else return false
+  var reached: List<Size> = [chart.sources.get(picture) else return false], done = 0
+  while done < reached.size and not reached.has(home) {
+    for line in chart.lines {
+      if line.fault is none and (line.a == reached[done] or line.b == reached[done]) {
+        other = line.a + line.b - reached[done]
+        if not reached.has(other) { reached.push(other) }
+      }
+    }
+
+    done += 1
+  }
+
+  reached.has(home)
 }
 
 // ## The relays
@@ -104,20 +152,25 @@ fn Auditor.watch_deadline(edit self, message: Message, chart: Chart) {
 
 // ## The ranches
 
+// An answer needs an echo, and an expiry needs a cause.
 fn Auditor.watch_endings(edit self, arrived: [Message], network: Network) {
   ledger = network.ledger
   for ending in ledger.news {
-    expect @open.swap_remove(ending.ranch) == ending.picture
-    expect ending.outcome == :expired
-      or arrived.any(
+    asking = @open.swap_remove(ending.ranch) else panic("nobody asked")
+    expect asking.picture == ending.picture
+    match ending.outcome {
+      :answered => expect arrived.any(
         it => (it.kind, it.picture, it.to) == (:echo, ending.picture, :ranch(ending.ranch))
       )
+      :expired => expect not asking.had_way or @troubled.has(ending.picture)
+    }
+
     @endings.get_or_insert(ending.outcome, 0) += 1
   }
 
   // No ranch goes on waiting once it has had its reply.
   for message in arrived {
-    if message.to is :ranch(ranch) { expect @open.get(ranch) != message.picture }
+    if message.to is :ranch(ranch) { expect @open.get(ranch)?.picture != message.picture }
   }
 
   expect (ledger.answered, ledger.expired)
@@ -129,7 +182,11 @@ fn Auditor.watch_requests(edit self, network: Network) {
   for ranch, request in ledger.open {
     if request.since != @now { continue }
     expect not @open.has(ranch)
-    @open[ranch] = request.picture
+    @open[ranch] = Asking {
+      picture: request.picture,
+      had_way: has_way(network.chart, ranch, request.picture),
+    }
+
     home = network.chart.ranches[ranch].home else continue
     call = Message { kind: :call, picture: request.picture, from: :ranch(ranch), to: :relay(home) }
     sent = @explain(it => it == call)

@@ -113,10 +113,14 @@ pub fn Chart.tick(edit self) {
 }
 
 fn Chart.reroute(edit self) {
-  hops = @lines
+  hops = @hops()
+  for picture, source in @sources { @routes[picture] = routes.toward(source, @relays.size, hops) }
+}
+
+fn Chart.hops(self) -> List<Hop> {
+  @lines
     .filter(line => line.fault?.is_known != true)
     .map(line => Hop { a: line.a, b: line.b, ticks: @travel_ticks(:relay(line.a), :relay(line.b)) })
-  for picture, source in @sources { @routes[picture] = routes.toward(source, @relays.size, hops) }
 }
 
 // ## Questions
@@ -130,6 +134,11 @@ pub fn Chart.place(self, stop: Stop) -> Vec2 {
 
 pub fn Chart.route(self, relay: Size, picture: Picture) -> Route? {
   (try @routes.get(picture))[relay]
+}
+
+// The quickest route on which each relay that's in `bound` sends to the neighbor given there.
+pub fn Chart.bound_route(self, relay: Size, picture: Picture, bound: Map<Size, Size>) -> Route? {
+  routes.toward(try @sources.get(picture), @relays.size, @hops(), bound: bound)[relay]
 }
 
 // It's at least 2, so that every signal is seen before its halfway mark.

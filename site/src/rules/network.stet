@@ -3,6 +3,7 @@ import ./chart { Chart }
 import ./ledger { Ledger }
 import ./pictures { Picture }
 import ./relay { Errand, Onward, Relay, Stop, are_distinct }
+import ./routes { Route }
 
 // How long a source takes to make its picture. It's longer than a call takes to cross a spur and
 // one line, so when all the ranches ask at once, the source hears once.
@@ -46,7 +47,7 @@ pub fn Network.askers(self, relay: Size, picture: Picture) -> List<Stop> {
 pub fn Network.ask(edit self, ranch: Size, picture: Picture) -> ignorable Bool {
   home = @chart.ranches[ranch].home else return @ledger.ask(ranch, picture, grace_ticks)
   spur_ticks = @chart.travel_ticks(:ranch(ranch), :relay(home))
-  (_, relay_ticks) = plan(@chart, home, picture)
+  (_, relay_ticks) = @plan(home, picture)
   if not @ledger.ask(ranch, picture, 2 * spur_ticks + relay_ticks + grace_ticks) { return false }
   @send([Message { kind: :call, picture, from: :ranch(ranch), to: :relay(home) }])
   true
@@ -54,10 +55,37 @@ pub fn Network.ask(edit self, ranch: Size, picture: Picture) -> ignorable Bool {
 
 // Where a relay would send a request, and for how many ticks it would then wait. Patience grows
 // faster than the round trip does, so the relay nearest to a break is the first to give up.
-fn plan(chart: Chart, relay: Size, picture: Picture) -> (Onward, Int) {
-  route = chart.route(relay, picture) else return (:nowhere, grace_ticks)
+fn Network.plan(self, relay: Size, picture: Picture) -> (Onward, Int) {
+  route = @route(relay, picture) else return (:nowhere, grace_ticks)
   if route.next == relay { return (:source, developing_ticks) }
   (:line(route.next), route.ticks * 9 / 4 + developing_ticks + grace_ticks)
+}
+
+// A relay can't take back a call that it has sent, so a route has to follow the calls that are
+// already out. Otherwise a new shortcut could turn a call back to the relay that's waiting on it,
+// or lead one into a wait that's longer than its sender has allowed for. If a break has left no
+// such route, the call joins those that are held up, and its next try goes around.
+fn Network.route(self, relay: Size, picture: Picture) -> Route? {
+  quickest = try @chart.route(relay, picture)
+  if @follows_calls(relay, picture) { return quickest }
+
+  var called = Map<Size, Size>()
+  for at, _ in @relays {
+    if @errand(at, picture)?.onward is some(:line(next)) { called[at] = next }
+  }
+
+  @chart.bound_route(relay, picture, called) else quickest
+}
+
+// Whether the chart's own route already does, as it will unless the lines have just changed.
+fn Network.follows_calls(self, relay: Size, picture: Picture) -> Bool {
+  var at = relay
+  while @chart.route(at, picture) is some(route) and route.next != at {
+    if @errand(at, picture)?.onward is some(:line(next)) and next != route.next { return false }
+    at = route.next
+  }
+
+  true
 }
 
 pub fn Network.tick(edit self) {
@@ -165,7 +193,7 @@ fn Network.is_waiting_on(self, at: Size, picture: Picture, other: Stop) -> Bool 
 }
 
 fn Network.hear(edit self, at: Size, picture: Picture, asker: Stop) -> List<Message> {
-  (onward, patience) = plan(@chart, at, picture)
+  (onward, patience) = @plan(at, picture)
   errand = Errand { onward, since: @now(), deadline: @now() + patience }
   if not @relays.get_or_insert(at, Relay()).hear(picture, asker, errand) { return [] }
   if onward == :source { @heard += 1 }
