@@ -54,9 +54,10 @@ pub fn Network.ask(edit self, ranch: Size, picture: Picture) -> ignorable Bool {
 }
 
 // Where a relay would send a request, and for how many ticks it would then wait. Patience grows
-// faster than the round trip does, so the relay nearest to a break is the first to give up.
+// faster than the round trip does, so the relay nearest to a break is the first to give up. One
+// that knows of no way gives up at once, or it would go on refusing calls after a line reached it.
 fn Network.plan(self, relay: Size, picture: Picture) -> (Onward, Int) {
-  route = @route(relay, picture) else return (:nowhere, grace_ticks)
+  route = @route(relay, picture) else return (:nowhere, 0)
   if route.next == relay { return (:source, developing_ticks) }
   (:line(route.next), route.ticks * 9 / 4 + developing_ticks + grace_ticks)
 }

@@ -50,6 +50,10 @@ fn perform(edit network: Network, deed: Deed) {
   }
 }
 
+test "a relay that has just been connected doesn't refuse a new call for an earlier one's sake" {
+  expect play(7, [(:ask(9), 20), (:join(9, 0), 1), (:join(8, 9), 1), (:ask(8), 1)]) == (1, 1)
+}
+
 test "a shortcut that's drawn behind a call doesn't turn it back" {
   expect play(9, [(:ask(9), 30), (:join(9, 0), 1)]) == (1, 0)
 }
@@ -60,4 +64,11 @@ test "a call that joins a wait on the long way round isn't given up on too soon"
 
 test "every ranch is answered, whatever shortcuts are drawn" (deeds: [(Deed, Pause); 16]) {
   expect play(9, deeds).1 == 0
+}
+
+test "a ranch that has a way is answered, while others are still being connected" (
+  last_joined: Place,
+  deeds: [(Deed, Pause); 16],
+) {
+  _ = play(last_joined, deeds)
 }

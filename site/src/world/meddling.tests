@@ -3,11 +3,12 @@ import random
 import shading { Vec2, vec2 }
 import ../rules/audit { Auditor }
 import ../rules/pictures { Picture }
+import ./country { frontier_ranch_count, ranch_count }
 import ./hand { Hand, Tool }
-import ./trials { room }
+import ./trials { quiet_world, room }
 import ./world { World, ticks_per_second }
 
-type Inspection { world: World, auditor: Auditor = Auditor() }
+type Inspection { world: World, auditor: Auditor = Auditor(), expired_ranches: List<Size> = [] }
 
 // Each ending also has to reach its household, whose memory is what the painter draws.
 fn Inspection.tick(edit self) {
@@ -17,6 +18,7 @@ fn Inspection.tick(edit self) {
     memory = @world.households[ending.ranch].memory else panic("it ended unseen")
     expect (memory.picture, memory.outcome, memory.at)
       == (ending.picture, ending.outcome, @world.now())
+    if ending.outcome == :expired { @expired_ranches.push(ending.ranch) }
   }
 }
 
@@ -67,4 +69,24 @@ test "whatever the viewer brushes, draws, cuts or storms, the rules hold and eve
   inspection.finish()
   ledger = inspection.world.network.ledger
   expect ledger.answered > 0 and ledger.asked == ledger.answered + ledger.expired
+}
+
+test "while the viewer only brushes and draws, no ranch that had a line goes without" (seed: u16) {
+  set_time_limit(3m)
+  var rng = random.new(seed), inspection = Inspection { world: quiet_world() }
+  picture = Picture.all[rng.below(Picture.all.size)]
+  for round in 0..12 {
+    tool = if round % 2 == 0 { Tool.brush(picture) } else { :line }
+    inspection.stroke(
+      tool,
+      any_place(edit rng, inspection.world),
+      any_place(edit rng, inspection.world),
+    )
+    for _ in 0..rng.below(40) { inspection.tick() }
+  }
+
+  inspection.finish()
+  wired = inspection.world.households[..ranch_count - frontier_ranch_count]
+  expect wired.any(household => household.memory is not none)
+  expect inspection.expired_ranches.all(ranch => ranch >= wired.size)
 }
