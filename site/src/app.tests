@@ -4,7 +4,7 @@ import ./looking { Visit, brightness, has_hue, is_ashen, open_page }
 import ./paint/sky { Sky }
 import ./paint/streaks { Streak }
 import ./rules/ledger { Outcome }
-import ./rules/network { Kind }
+import ./rules/traffic { Kind }
 import ./world/canyons { river_radius }
 import ./world/flights { Flight }
 import ./world/span { Span }
@@ -239,8 +239,8 @@ test "a cut line smolders, a call bursts at the break, and ash runs back down it
     visit.drag(:shears, middle, middle)
   }
 
-  visit.wait_until(world => not world.network.lost.is_empty())
-  lost = visit.twin.network.lost[0].message
+  visit.wait_until(world => not world.network.traffic.lost.is_empty())
+  lost = visit.twin.network.traffic.lost[0].message
   visit.wait_for(8)
   span = Span(chart.place(lost.from), chart.place(lost.to))
   expect visit.colors_near(span.point(0.61)).any(color => color.r > 220 and color.b < 120)

@@ -5,8 +5,9 @@ import shading {
   Rgb, Rgba, Vec2, exp, fract, mix, noise, saturate, sin, smoothstep, sqrt, transparent, vec2,
   white,
 }
-import ../rules/network { Kind, Network }
+import ../rules/network { Network }
 import ../rules/pictures { Picture }
+import ../rules/traffic { Kind }
 import ./cards { Card }
 import ../world/flights { Flight }
 import ../world/span { Span }

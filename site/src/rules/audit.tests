@@ -2,9 +2,10 @@
 // what it sees on the chart, on the lines and in the news.
 import ./chart { Chart }
 import ./ledger { Outcome }
-import ./network { Kind, Message, Network, Signal }
+import ./network { Network }
 import ./pictures { Picture }
 import ./relay { Stop }
+import ./traffic { Kind, Message, Signal }
 
 // The auditor has its own figures, so that a slip in the network's doesn't pass.
 const developing_ticks = 170
@@ -43,19 +44,19 @@ pub fn Auditor.watch(edit self, network: Network) {
   @now += 1
   expect network.now() == @now
   arrived = @in_flight.filter(it => it.sent + it.ticks == @now).map(it => it.message)
-  expect network.signals.filter(it => it.sent < @now)
-    == @in_flight.filter(it => it.sent + it.ticks > @now and not network.lost.has(it))
+  expect network.traffic.signals.filter(it => it.sent < @now)
+    == @in_flight.filter(it => it.sent + it.ticks > @now and not network.traffic.lost.has(it))
   @watch_breaks(network)
 
   // Each signal that has just been sent has to be explained by something.
-  @unexplained = network.signals.filter(it => it.sent == @now)
+  @unexplained = network.traffic.signals.filter(it => it.sent == @now)
   for message in arrived.filter(it => it.to is :relay(_)) { @watch_arrival(message) }
   @watch_endings(arrived, network)
   @watch_requests(network)
   while @unexplained.first() is some(signal) { @watch_deadline(signal.message, network.chart) }
 
   expect @debts.all((_, debt) => @now < debt.since + longest_wait)
-  @in_flight = network.signals
+  @in_flight = network.traffic.signals
   for picture in Picture.all {
     if @is_idle(picture) { _ = @troubled.swap_remove(picture) }
   }
@@ -70,7 +71,7 @@ fn Auditor.explain(edit self, fits: fn(Message) -> Bool) -> Signal? {
 
 // A lost signal upsets its own picture, and a line that's given up on can lengthen any route.
 fn Auditor.watch_breaks(edit self, network: Network) {
-  for signal in network.lost { @troubled.add(signal.message.picture) }
+  for signal in network.traffic.lost { @troubled.add(signal.message.picture) }
 
   trusted = network.chart.lines.filter(it => it.fault?.is_known != true).map(it => (it.a, it.b))
   if trusted != @trusted_lines and not @trusted_lines.all(line => trusted.has(line)) {

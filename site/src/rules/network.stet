@@ -1,9 +1,10 @@
-// The signals that travel between ranches, relays and sources.
+// The ranches, the relays and the traffic between them, a tick at a time.
 import ./chart { Chart }
 import ./ledger { Ledger }
 import ./pictures { Picture }
 import ./relay { Errand, Onward, Relay, Stop, are_distinct }
 import ./routes { Route }
+import ./traffic { Kind, Message, Traffic }
 
 // How long a source takes to make its picture. It's longer than a call takes to cross a spur and
 // one line, so when all the ranches ask at once, the source hears once.
@@ -12,22 +13,13 @@ pub const developing_ticks = 170
 // How long past the time that an answer is due anyone goes on waiting.
 const grace_ticks = 120
 
-// A call asks for a picture, and an echo brings it. A regret says that a relay has given up.
-pub type Kind = call | echo | regret
-
-pub data Message { kind: Kind, picture: Picture, from: Stop, to: Stop }
-
-// A message on its way. It was `sent` at one tick, and arrives so many `ticks` later.
-pub data Signal { message: Message, sent: Int, ticks: Int }
-
 // The rules don't depend on the chart, so other modules may redraw it as they like. `heard` counts
-// the calls that the sources have heard, and `lost` has the signals that this tick lost.
+// the calls that the sources have heard.
 pub type Network {
   pub chart: Chart,
   pub readonly ledger: Ledger = Ledger(),
   pub readonly relays: Map<Size, Relay> = Map(),
-  pub readonly signals: List<Signal> = [],
-  pub readonly lost: List<Signal> = [],
+  pub readonly traffic: Traffic = Traffic(),
   pub readonly heard: Int = 0,
 }
 
@@ -49,7 +41,8 @@ pub fn Network.ask(edit self, ranch: Size, picture: Picture) -> ignorable Bool {
   spur_ticks = @chart.travel_ticks(:ranch(ranch), :relay(home))
   (_, relay_ticks) = @plan(home, picture)
   if not @ledger.ask(ranch, picture, 2 * spur_ticks + relay_ticks + grace_ticks) { return false }
-  @send([Message { kind: :call, picture, from: :ranch(ranch), to: :relay(home) }])
+  call = Message { kind: :call, picture, from: :ranch(ranch), to: :relay(home) }
+  @traffic.send([call], @chart, @now())
   true
 }
 
@@ -91,47 +84,24 @@ fn Network.follows_calls(self, relay: Size, picture: Picture) -> Bool {
 
 pub fn Network.tick(edit self) {
   // Nothing goes on a line but what a relay has just decided to send.
-  claim before Network.send(_, messages) {
+  claim before Traffic.send(_, messages, _, _) {
     (last Network.deliver returned replies and replies == messages)
       or (last Network.meet_deadline returned notices and notices == messages)
   }
 
   @ledger.tick()
   @chart.tick()
-  for signal in @carry() { @send(@deliver(signal.message)) }
-  for due in @due_waits() { @send(@meet_deadline(due.0, due.1)) }
-}
-
-fn Network.send(edit self, messages: [Message]) {
-  claim @signals.map(signal => signal.message)
-    == old @signals.map(signal => signal.message) + messages
-
-  for message in messages {
-    ticks = @chart.travel_ticks(message.from, message.to)
-    @signals.push(Signal { message, sent: @now(), ticks })
-  }
-}
-
-// Takes the signals that have arrived off their lines, and returns them. A line breaks in the
-// middle, so that's where a signal is lost.
-fn Network.carry(edit self) -> List<Signal> {
-  // No signal is duplicated, and none vanishes without being reported lost.
-  claim is_permutation(result + @lost + @signals, old @signals)
-
-  var arrived = List<Signal>()
-  @lost.clear()
-  for signal in replace(edit @signals, []) {
-    age = @now() - signal.sent
-    if age == signal.ticks / 2 and not @chart.carries(signal.message.from, signal.message.to) {
-      @lost.push(signal)
-    } else if age >= signal.ticks {
-      arrived.push(signal)
-    } else {
-      @signals.push(signal)
-    }
+  now = @now()
+  @traffic.carry(@chart, now)
+  while not @traffic.is_all_received() {
+    replies = @deliver(@traffic.receive())
+    @traffic.send(replies, @chart, now)
   }
 
-  arrived
+  for due in @due_waits() {
+    notices = @meet_deadline(due.0, due.1)
+    @traffic.send(notices, @chart, now)
+  }
 }
 
 // Hands a message to whoever it's for, and returns all that they send because of it.

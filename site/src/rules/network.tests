@@ -15,7 +15,9 @@ fn settle(edit network: Network) -> List<Message> {
   var sent = List<Message>()
   while not network.ledger.open.is_empty() {
     network.tick()
-    sent.append(network.signals.filter(it => it.sent == network.now()).map(it => it.message))
+    sent.append(
+      network.traffic.signals.filter(it => it.sent == network.now()).map(it => it.message)
+    )
   }
 
   sent
@@ -120,7 +122,7 @@ test "a ranch that's waiting sends no second call" {
   var network = three_ranches()
   expect network.ask(0, :moon)
   expect not network.ask(0, :moon)
-  expect network.signals.size == 1
+  expect network.traffic.signals.size == 1
 }
 
 type AnyRelay = Int where 0 <= it < 5
@@ -169,7 +171,7 @@ test "whatever is asked, broken or built, the rules hold and everything ends" (
 }
 
 fn is_quiet(network: Network) -> Bool {
-  network.signals.is_empty()
+  network.traffic.signals.is_empty()
     and network.ledger.open.is_empty()
     and network.relays.all((_, relay) => relay.waits.is_empty())
 }

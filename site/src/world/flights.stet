@@ -1,7 +1,8 @@
 // The signals as the viewer sees them. A flight outlasts its signal, so that it can fade away.
-import ../rules/network { Network, Signal }
+import ../rules/network { Network }
 import ../rules/pictures { Picture }
 import ../rules/relay { Stop }
+import ../rules/traffic { Signal }
 
 // `crowd` is how many ranches an echo was bound for when it set out.
 pub data Flight { signal: Signal, crowd: Int, is_lost: Bool = false }
@@ -17,11 +18,11 @@ pub fn follow(edit flights: List<Flight>, network: Network) {
   flights.retain(
     flight => now < flight.signal.sent + flight.signal.ticks + flight.afterglow_ticks()
   )
-  for lost in network.lost {
+  for lost in network.traffic.lost {
     for edit flight in flights { flight.is_lost = flight.is_lost or flight.signal == lost }
   }
 
-  for signal in network.signals {
+  for signal in network.traffic.signals {
     if signal.sent != now { continue }
     message = signal.message
     served = if message.kind == :echo { crowd(network, message.to, message.picture) } else { 0 }
