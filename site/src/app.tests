@@ -105,12 +105,13 @@ fn ended(world: World, outcome: Outcome, ticks_ago: Int) -> Int? {
 test "a relay and a ranch show what they await, and the ranch then shows what it got" {
   set_time_limit(15m)
   var visit = Visit()
-  visit.wait_until(world => world.network.relays.any((at, relay) => {
+  visit.wait_until(world => world.network.relays.by_number.any((at, relay) => {
     at >= 5 and relay.waits.get(:fish)?.errand.since == world.now() - 60
   }))
 
   network = copy visit.twin.network
-  tower = network.relays.keys().first_where(at => at >= 5 and network.errand(at, :fish) is not none)
+  tower = network.relays.by_number.keys()
+    .first_where(at => at >= 5 and network.relays.errand(at, :fish) is not none)
   arc = network.chart.relays[tower else panic("no tower")] + direction(0.94) * 9
   expect has_hue(visit.color_at(arc), :fish)
   waiting = network.ledger.open.keys()[0]
@@ -134,7 +135,7 @@ test "a gray cross rises from a ranch whose request has expired, and the totals 
   ranch = visit.twin.network.chart.ranches[ended(visit.twin, :expired, 52) else panic("none")]
   expect visit.colors_near(ranch.at - vec2(0, 8)).any(is_ashen)
 
-  (ledger, heard) = (visit.twin.network.ledger, visit.twin.network.heard)
+  (ledger, heard) = (visit.twin.network.ledger, visit.twin.network.relays.heard)
   expect visit.totals() == [ledger.asked, ledger.answered, ledger.expired, ledger.open.size, heard]
   expect visit.tab.texts(css(".totals dt"))
     == ["asked", "answered", "expired", "waiting", "sources heard"]
@@ -159,7 +160,7 @@ test "night turns the land blue, and a source at work lights the ground around i
   set_time_limit(15m)
   var visit = Visit()
   visit.wait_until(world => {
-    world.seconds() > 50 and world.network.errand(0, :sun)?.deadline == world.now() + 20
+    world.seconds() > 50 and world.network.relays.errand(0, :sun)?.deadline == world.now() + 20
   })
 
   corner = visit.color_at(visit.lens.to_world(vec2(30, 690)))
@@ -308,8 +309,8 @@ test "pointing at a relay shows who it remembers" {
   visit.twin.call_everyone(:fish)
   visit.wait_for(150)
   network = copy visit.twin.network
-  junction = network.relays.keys()
-      .first_where(at => network.askers(at, :fish).count(asker => asker is :relay(_)) == 2)
+  junction = network.relays.by_number.keys()
+      .first_where(at => network.relays.askers(at, :fish).count(asker => asker is :relay(_)) == 2)
     else panic("no junction")
   visit.point_at(network.chart.relays[junction])
   visit.wait_for(2)

@@ -21,7 +21,7 @@ pub fn Tally.of(world: World) -> Tally {
     answered: ledger.answered,
     expired: ledger.expired,
     waiting: ledger.open.size,
-    heard: world.network.heard,
+    heard: world.network.relays.heard,
   }
 }
 
@@ -47,7 +47,7 @@ pub fn captions(world: World, lens: Lens) -> List<Caption> {
 
 // What a source is working on, or else what it has just sent.
 fn source_news(world: World, picture: Picture, source: Size) -> Text? {
-  if world.network.errand(source, picture) is not none {
+  if world.network.relays.errand(source, picture) is not none {
     return "1 call for {ranches(crowd(world.network, :relay(source), picture))}"
   }
 
@@ -73,7 +73,7 @@ pub fn memo(world: World, lens: Lens, pointer: Vec2) -> Memo? {
   number =
     try network.chart.relays.find_where(at => (at - pointer).length() < 16 * max(lens.pixel(), 1))
   rows = Picture.all.filter_map(picture => {
-    askers = network.askers(number, picture)
+    askers = network.relays.askers(number, picture)
     if askers.is_empty() { return none }
     lines = askers.count(asker => asker is :relay(_))
     MemoRow { picture, text: "{picture.title}, for {who(askers.size - lines, lines)}" }

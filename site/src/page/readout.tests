@@ -5,7 +5,7 @@ test "a source says how many ranches its one call is for, and then that it has a
   var world = World(2, room_in(window)), said = List<Text>()
   lens = Lens { window, country: world.country.size }
   for _ in 0..60 { world.tick() }
-  while world.network.errand(2, :fish) is none { world.tick() }
+  while world.network.relays.errand(2, :fish) is none { world.tick() }
   wired = world.network.ledger.open.count((ranch, request) => {
     request.picture == :fish and world.network.chart.ranches[ranch].home is not none
   })

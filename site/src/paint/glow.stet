@@ -69,7 +69,8 @@ fn window_lamp(house: House, scene: Scene) -> Lamp {
 fn source_lamps(world: World) -> List<Lamp> {
   chart = world.network.chart
   chart.sources.map((picture, source) => {
-    developing = F32(world.now() - (world.network.errand(source, picture)?.since else world.now()))
+    developing =
+      F32(world.now() - (world.network.relays.errand(source, picture)?.since else world.now()))
     color = color_of(picture) * (0.7 + developing / 60)
     Lamp { at: chart.relays[source], radius: 105 + developing / 3, color }
   })

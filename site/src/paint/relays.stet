@@ -4,7 +4,8 @@ import graphics { RenderPass }
 import math { tau }
 import shading { Quad, Rgb, Rgba, Vec2, direction, saturate, transparent, vec2 }
 import ../rules/chart { Chart }
-import ../rules/network { Network, developing_ticks }
+import ../rules/network { Network }
+import ../rules/relays { developing_ticks }
 import ../world/country { source_radius }
 import ./shapes { Scene, coat, color_of, cream, ink, ring, stick }
 
@@ -52,7 +53,7 @@ pub fn draw_waits(edit pass: RenderPass, network: Network, scene: Scene) {
 
 fn arcs(network: Network) -> List<Arc> {
   var found = List<Arc>()
-  for number, relay in network.relays {
+  for number, relay in network.relays.by_number {
     at = network.chart.relays[number]
     is_source = network.chart.sources.any((_, source) => source == number)
     for picture, wait in relay.waits {

@@ -46,7 +46,7 @@ fn trails(network: Network) -> List<Trail> {
     )
   }
 
-  for at, relay in network.relays {
+  for at, relay in network.relays.by_number {
     for picture, wait in relay.waits {
       :line(next) = wait.errand.onward else continue
       found.push(

@@ -1,7 +1,9 @@
 import shading { direction, vec2 }
 import ./audit { Auditor }
 import ./chart { Damage }
+import ./relay { Errand, Stop }
 import ./samples { diamond }
+import ./traffic { Kind }
 
 // Ranch 0 is beside relay 4, ranch 1 is beside relay 3, and ranch 2 is out of reach.
 fn three_ranches() -> Network {
@@ -41,7 +43,7 @@ test "two calls merge, and one answer divides where they joined" {
     (:relay(3), :relay(4)),
     (:relay(4), :ranch(0)),
   ]
-  expect (network.heard, network.ledger.answered, network.ledger.expired) == (1, 2, 0)
+  expect (network.relays.heard, network.ledger.answered, network.ledger.expired) == (1, 2, 0)
 }
 
 test "when a thousand ranches ask, the source hears once" {
@@ -53,7 +55,7 @@ test "when a thousand ranches ask, the source hears once" {
   var network = Network(chart)
   for ranch in 0..1000 { network.ask(ranch, :moon) }
   _ = settle(edit network)
-  expect (network.heard, network.ledger.answered) == (1, 1000)
+  expect (network.relays.heard, network.ledger.answered) == (1, 1000)
 }
 
 test "a call that's lost expires, and the next one goes along another line" {
@@ -63,20 +65,20 @@ test "a call that's lost expires, and the next one goes along another line" {
   first_try = settle(edit network)
   expect ways(first_try, :regret)
     == [(:relay(1), :relay(3)), (:relay(3), :relay(4)), (:relay(4), :ranch(0))]
-  expect (network.heard, network.ledger.answered, network.ledger.expired) == (0, 0, 1)
+  expect (network.relays.heard, network.ledger.answered, network.ledger.expired) == (0, 0, 1)
 
   network.ask(0, :moon)
   second_try = settle(edit network)
   expect ways(second_try, :call)
     == [(:relay(4), :relay(3)), (:relay(3), :relay(2)), (:relay(2), :relay(0))]
-  expect (network.heard, network.ledger.answered, network.ledger.expired) == (1, 1, 1)
+  expect (network.relays.heard, network.ledger.answered, network.ledger.expired) == (1, 1, 1)
 }
 
 test "an echo that's lost leaves the ranches beyond the break to expire" {
   var network = three_ranches()
   network.ask(0, :moon)
   network.ask(1, :moon)
-  while network.heard == 0 { network.tick() }
+  while network.relays.heard == 0 { network.tick() }
   network.chart.damage(3, 4, :struck)
   _ = settle(edit network)
   expect (network.ledger.answered, network.ledger.expired) == (1, 1)
@@ -90,29 +92,16 @@ test "a request expires if its ranch has no relay, or its picture has no source"
   expect network.ledger.expired == 2
 }
 
-test "a relay heeds a regret only from the relay that it called" {
-  var network = three_ranches()
-  network.ask(1, :moon)
-  while network.errand(3, :moon) is none { network.tick() }
-  regret = Message { kind: :regret, picture: :moon, from: :relay(1), to: :relay(3) }
-  for other in [Stop.relay(2), :relay(4), :ranch(1)] {
-    expect network.deliver(Message { ..regret, from: other }).is_empty()
-    expect network.askers(3, :moon) == [:ranch(1)]
-  }
-
-  expect ways(network.deliver(regret), :regret) == [(:relay(3), :ranch(1))]
-}
-
 test "a relay gives up at its deadline, and its ranch when the regret reaches it" {
   var network = three_ranches()
   network.chart.damage(1, 3, :cut)
   network.ask(1, :moon)
-  while network.errand(3, :moon) is none { network.tick() }
+  while network.relays.errand(3, :moon) is none { network.tick() }
 
   // The spur takes 17 ticks, and the two lines to the source take 39 each.
   deadline = 17 + 78 * 9 / 4 + 170 + 120
-  expect network.errand(3, :moon) == Errand { onward: :line(1), since: 17, deadline }
-  while network.errand(3, :moon) is not none { network.tick() }
+  expect network.relays.errand(3, :moon) == Errand { onward: :line(1), since: 17, deadline }
+  while network.relays.errand(3, :moon) is not none { network.tick() }
   expect network.now() == deadline
   _ = settle(edit network)
   expect (network.now(), network.ledger.expired) == (deadline + 17, 1)
@@ -173,5 +162,5 @@ test "whatever is asked, broken or built, the rules hold and everything ends" (
 fn is_quiet(network: Network) -> Bool {
   network.traffic.signals.is_empty()
     and network.ledger.open.is_empty()
-    and network.relays.all((_, relay) => relay.waits.is_empty())
+    and network.relays.by_number.all((_, relay) => relay.waits.is_empty())
 }

@@ -41,7 +41,7 @@ pub fn crowd(network: Network, start: Stop, picture: Picture) -> Int {
     }
 
     // Calls that cross as routes change can leave two relays waiting on each other.
-    for asker in network.askers(relay, picture) {
+    for asker in network.relays.askers(relay, picture) {
       if not seen.has(asker) { unvisited.push(asker) }
       seen.add(asker)
     }

@@ -20,7 +20,7 @@ test "left alone, the world keeps busy and keeps its rules" {
   }
 
   ledger = world.network.ledger
-  expect ledger.answered > 2000 and ledger.answered > 10 * world.network.heard
+  expect ledger.answered > 2000 and ledger.answered > 10 * world.network.relays.heard
   expect ledger.expired < ledger.answered / 3
 }
 
@@ -29,7 +29,7 @@ test "when everyone asks, the source hears once, and only the frontier goes with
   world.call_everyone(each(Picture.sun, Picture.pine, Picture.moon))
   run_for(edit world, 20)
   ledger = world.network.ledger
-  expect (world.network.heard, ledger.answered, ledger.expired) == (1, 970, 30 * 3)
+  expect (world.network.relays.heard, ledger.answered, ledger.expired) == (1, 970, 30 * 3)
 }
 
 test "no craze starts by itself just after the viewer has brushed" {

@@ -1,0 +1,188 @@
+// All the relays, and what each one sends when a message reaches it or its time is up.
+import ./chart { Chart }
+import ./pictures { Picture }
+import ./relay { Errand, Onward, Relay, Stop, are_distinct }
+import ./routes { Route }
+import ./traffic { Kind, Message }
+
+// How long a source takes to make its picture. It's longer than a call takes to cross a spur and
+// one line, so when all the ranches ask at once, the source hears once.
+pub const developing_ticks = 170
+
+// How long past the time that an answer is due anyone goes on waiting.
+pub const grace_ticks = 120
+
+// `heard` counts the calls that the sources have heard.
+pub type Relays { pub readonly by_number: Map<Size, Relay> = Map(), pub readonly heard: Int = 0 }
+
+pub fn Relays.new() -> Relays { Relays {} }
+
+pub fn Relays.errand(self, at: Size, picture: Picture) -> Errand? {
+  (try @by_number.get(at)).waits.get(picture)?.errand
+}
+
+pub fn Relays.askers(self, at: Size, picture: Picture) -> List<Stop> {
+  (@by_number.get(at) else return []).askers(picture)
+}
+
+// ## Messages
+
+// Hands a message to the relay that it's for, and returns all that the relay sends because of it.
+pub fn Relays.deliver(
+  edit self,
+  at: Size,
+  message: Message,
+  chart: Chart,
+  now: Int,
+) -> List<Message> {
+  proved require message.to == :relay(at)
+
+  // A call is passed on only by a relay that wasn't awaiting the picture, and is from then on.
+  claim every reply in result {
+    if reply.kind == :call {
+      result.size == 1
+        and reply.from == message.to
+        and old @errand(at, reply.picture) is none
+        and @errand(at, reply.picture) is not none
+    }
+  }
+
+  // Every caller is remembered, and a first call that has a line to take is always passed on.
+  claim if message.kind == :call {
+    @askers(at, message.picture).has(message.from)
+      and if old @errand(at, message.picture) is none
+          and @errand(at, message.picture)?.onward is some(:line(next)) {
+            result == [Message { ..message, from: :relay(at), to: :relay(next) }]
+          }
+  }
+
+  // An echo is copied to exactly those who asked, and then they're forgotten.
+  claim if message.kind == :echo {
+    result == copies(:echo, message.picture, at, old @askers(at, message.picture))
+      and @errand(at, message.picture) is none
+  }
+
+  claim message.kind == :echo or result.all(reply => reply.kind != :echo)
+
+  // Nobody is remembered who didn't ask.
+  claim every relay: Size, wanted: Picture {
+    every asker in @askers(relay, wanted) {
+      old @askers(relay, wanted).has(asker)
+        or message == Message { kind: :call, picture: wanted, from: asker, to: :relay(relay) }
+    }
+  }
+
+  Message { kind, picture, from, .. } = message
+  match kind {
+    :call => @hear(at, picture, from, chart, now)
+    :echo => @release(at, picture, :echo)
+    :regret if @is_waiting_on(at, picture, from) => @release(at, picture, :regret)
+    :regret => []
+  }
+}
+
+fn Relays.is_waiting_on(self, at: Size, picture: Picture, other: Stop) -> Bool {
+  other is :relay(next) and @errand(at, picture)?.onward == :line(next)
+}
+
+fn Relays.hear(
+  edit self,
+  at: Size,
+  picture: Picture,
+  asker: Stop,
+  chart: Chart,
+  now: Int,
+) -> List<Message> {
+  (onward, patience) = @plan(at, picture, chart)
+  errand = Errand { onward, since: now, deadline: now + patience }
+  if not @by_number.get_or_insert(at, Relay()).hear(picture, asker, errand) { return [] }
+  if onward == :source { @heard += 1 }
+  :line(next) = onward else return []
+  [Message { kind: :call, picture, from: :relay(at), to: :relay(next) }]
+}
+
+// Ends a relay's wait, and returns an echo or a regret for each of its askers.
+fn Relays.release(edit self, at: Size, picture: Picture, kind: Kind) -> List<Message> {
+  claim result == copies(kind, picture, at, old @askers(at, picture))
+  claim every later in 0..result.size {
+    every earlier in 0..later { result[earlier].to != result[later].to }
+  }
+
+  claim @errand(at, picture) is none
+
+  askers = @by_number.get_or_insert(at, Relay()).release(picture)
+  askers.map(to => Message { kind, picture, from: :relay(at), to })
+}
+
+spec fn copies(kind: Kind, picture: Picture, at: Size, askers: [Stop]) -> [Message] {
+  askers.map(to => Message { kind, picture, from: :relay(at), to })
+}
+
+// ## Deadlines
+
+pub fn Relays.due_waits(self, now: Int) -> List<(Size, Picture)> {
+  var due = List<(Size, Picture)>()
+  for at, relay in @by_number {
+    for picture, wait in relay.waits {
+      if wait.errand.deadline <= now { due.push((at, picture)) }
+    }
+  }
+
+  due
+}
+
+// At a source, the deadline is when the picture is ready. Anywhere else, the relay gives up, and
+// tests the line that let it down, so that the next try can go another way.
+pub fn Relays.meet_deadline(
+  edit self,
+  at: Size,
+  picture: Picture,
+  edit chart: Chart,
+) -> List<Message> {
+  spec is_source = old @errand(at, picture)?.onward == :source
+
+  claim result
+    == copies(if is_source { :echo } else { :regret }, picture, at, old @askers(at, picture))
+
+  onward = @errand(at, picture)?.onward
+  if onward is some(:line(next)) { chart.inspect(at, next) }
+  @release(at, picture, if onward == :source { :echo } else { :regret })
+}
+
+// ## Plans
+
+// Where a relay would send a request, and for how many ticks it would then wait. Patience grows
+// faster than the round trip does, so the relay nearest to a break is the first to give up. One
+// that knows of no way gives up at once, or it would go on refusing calls after a line reached it.
+pub fn Relays.plan(self, relay: Size, picture: Picture, chart: Chart) -> (Onward, Int) {
+  route = @route(relay, picture, chart) else return (:nowhere, 0)
+  if route.next == relay { return (:source, developing_ticks) }
+  (:line(route.next), route.ticks * 9 / 4 + developing_ticks + grace_ticks)
+}
+
+// A relay can't take back a call that it has sent, so a route has to follow the calls that are
+// already out. Otherwise a new shortcut could turn a call back to the relay that's waiting on it,
+// or lead one into a wait that's longer than its sender has allowed for. If a break has left no
+// such route, the call joins those that are held up, and its next try goes around.
+fn Relays.route(self, relay: Size, picture: Picture, chart: Chart) -> Route? {
+  quickest = try chart.route(relay, picture)
+  if @follows_calls(relay, picture, chart) { return quickest }
+
+  var called = Map<Size, Size>()
+  for at, _ in @by_number {
+    if @errand(at, picture)?.onward is some(:line(next)) { called[at] = next }
+  }
+
+  chart.bound_route(relay, picture, called) else quickest
+}
+
+// Whether the chart's own route already does, as it will unless the lines have just changed.
+fn Relays.follows_calls(self, relay: Size, picture: Picture, chart: Chart) -> Bool {
+  var at = relay
+  while chart.route(at, picture) is some(route) and route.next != at {
+    if @errand(at, picture)?.onward is some(:line(next)) and next != route.next { return false }
+    at = route.next
+  }
+
+  true
+}

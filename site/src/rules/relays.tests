@@ -1,0 +1,17 @@
+import ./samples { diamond }
+
+test "a relay heeds a regret only from the relay that it called" {
+  var relays = Relays()
+  call = Message { kind: :call, picture: :moon, from: :ranch(1), to: :relay(3) }
+  expect relays.deliver(3, call, diamond(), 0)
+    == [Message { ..call, from: :relay(3), to: :relay(1) }]
+
+  regret = Message { kind: :regret, picture: :moon, from: :relay(1), to: :relay(3) }
+  for other in [Stop.relay(2), :relay(4), :ranch(1)] {
+    expect relays.deliver(3, Message { ..regret, from: other }, diamond(), 1).is_empty()
+    expect relays.askers(3, :moon) == [:ranch(1)]
+  }
+
+  expect relays.deliver(3, regret, diamond(), 2)
+    == [Message { ..regret, from: :relay(3), to: :ranch(1) }]
+}
