@@ -2,7 +2,7 @@
 import ./chart { Chart }
 import ./ledger { Ledger }
 import ./pictures { Picture }
-import ./relays { Relays, grace_ticks }
+import ./relays { Relays, ends_wait, grace_ticks, leaves_others }
 import ./traffic { Message, Traffic }
 
 // The rules don't depend on the chart, so other modules may redraw it as they like.
@@ -35,11 +35,34 @@ pub fn Network.tick(edit self) {
       or (last Relays.meet_deadline returned notices and notices == messages)
   }
 
+  claim @now() == old @now() + 1
+
+  // A relay goes on waiting until its deadline, unless a message arrives that ends the wait.
+  claim every at: Size, picture: Picture {
+    if old @relays.errand(at, picture) is some(errand)
+        and @now() < errand.deadline
+        and not @traffic.arrived.any(signal => ends_wait(signal.message, at, picture, errand)) {
+      @relays.errand(at, picture) == errand
+    }
+  }
+
+  // None is still waiting at its deadline.
+  claim every at: Size, picture: Picture {
+    if @relays.errand(at, picture) is some(errand) { @now() < errand.deadline }
+  }
+
   @ledger.tick()
   @chart.tick()
   @traffic.carry(@chart, @now())
   while not @traffic.is_all_received() { @deliver_next() }
-  for due in @relays.due_waits(@now()) { @meet_deadline(due.0, due.1) }
+  due = @relays.due_waits(@now())
+  for k, wait in due {
+    invariant every at: Size, picture: Picture {
+      if @relays.is_due(at, picture, @now()) { due[k..].has((at, picture)) }
+    }
+
+    @meet_deadline(wait.0, wait.1)
+  }
 }
 
 // Hands the next message that has arrived to whoever it's for, and sends their replies.
@@ -63,6 +86,9 @@ fn Network.deliver_next(edit self) {
 }
 
 fn Network.meet_deadline(edit self, at: Size, picture: Picture) {
+  claim @relays.errand(at, picture) is none and leaves_others(old @relays, @relays, at, picture)
+  claim identical(@ledger, old @ledger)
+
   notices = @relays.meet_deadline(at, picture, edit @chart)
   @traffic.send(notices, @chart, @now())
 }

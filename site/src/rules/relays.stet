@@ -1,7 +1,7 @@
 // All the relays, and what each one sends when a message reaches it or its time is up.
 import ./chart { Chart }
 import ./pictures { Picture }
-import ./relay { Errand, Onward, Relay, Stop, are_distinct }
+import ./relay { Errand, Onward, Relay, Stop, Wait, are_distinct }
 import ./routes { Route }
 import ./traffic { Kind, Message }
 
@@ -25,7 +25,28 @@ pub fn Relays.askers(self, at: Size, picture: Picture) -> List<Stop> {
   (@by_number.get(at) else return []).askers(picture)
 }
 
+pub spec fn Relays.wait(self, at: Size, picture: Picture) -> Wait? {
+  (try @by_number.get(at)).waits.get(picture)
+}
+
+// Whether all but one of the waits are as they were.
+pub spec fn leaves_others(before: Relays, after: Relays, at: Size, picture: Picture) -> Bool {
+  every relay: Size, wanted: Picture {
+    (relay, wanted) == (at, picture) or after.wait(relay, wanted) == before.wait(relay, wanted)
+  }
+}
+
 // ## Messages
+
+// The only messages that end a wait are its picture's echo, and a regret from the relay that was
+// called.
+pub spec fn ends_wait(message: Message, at: Size, picture: Picture, errand: Errand) -> Bool {
+  message.to == :relay(at) and message.picture == picture and match message.kind {
+    :call => false
+    :echo => true
+    :regret => errand.onward is :line(next) and message.from == :relay(next)
+  }
+}
 
 // Hands a message to the relay that it's for, and returns all that the relay sends because of it.
 pub fn Relays.deliver(
@@ -55,6 +76,36 @@ pub fn Relays.deliver(
             result == [Message { ..message, from: :relay(at), to: :relay(next) }]
           }
   }
+
+  // A first call begins a wait, which is for nothing only if the chart has no route.
+  claim if message.kind == :call and old @errand(at, message.picture) is none {
+    @errand(at, message.picture) is some(errand)
+      and errand.since == now
+      and (errand.onward is :line(_) or result.is_empty())
+      and if chart.route(at, message.picture) returns route {
+        (errand.onward == :nowhere) == (route is none)
+      }
+  }
+
+  // A wait lasts until a message ends it, and then all who asked are told. Till then the relay
+  // sends nothing, forgets nobody, and doesn't move its deadline.
+  claim if old @errand(at, message.picture) is some(errand) {
+    if ends_wait(message, at, message.picture, errand) {
+      result == copies(message.kind, message.picture, at, old @askers(at, message.picture))
+        and @errand(at, message.picture) is none
+    } else {
+      result.is_empty()
+        and @errand(at, message.picture) == errand
+        and (old @askers(at, message.picture)).is_prefix_of(@askers(at, message.picture))
+    }
+  }
+
+  // A reply that wasn't awaited does nothing.
+  claim if message.kind != :call and old @errand(at, message.picture) is none {
+    result.is_empty() and @errand(at, message.picture) is none
+  }
+
+  claim leaves_others(old self, self, at, message.picture)
 
   // An echo is copied to exactly those who asked, and then they're forgotten.
   claim if message.kind == :echo {
@@ -120,10 +171,28 @@ spec fn copies(kind: Kind, picture: Picture, at: Size, askers: [Stop]) -> [Messa
 
 // ## Deadlines
 
+pub spec fn Relays.is_due(self, at: Size, picture: Picture, now: Int) -> Bool {
+  @errand(at, picture) is some(errand) and errand.deadline <= now
+}
+
 pub fn Relays.due_waits(self, now: Int) -> List<(Size, Picture)> {
+  // It finds every wait that has reached its deadline, and no other.
+  claim every at: Size, picture: Picture { result.has((at, picture)) == @is_due(at, picture, now) }
+
   var due = List<(Size, Picture)>()
   for at, relay in @by_number {
+    invariant every seen: Size, wanted: Picture {
+      due.has((seen, wanted)) == (not _rest.has(seen) and @is_due(seen, wanted, now))
+    }
+
+    spec earlier = due
     for picture, wait in relay.waits {
+      invariant every seen: Size, wanted: Picture {
+        due.has((seen, wanted))
+          == (earlier.has((seen, wanted))
+            or (seen == at and not _rest.has(wanted) and @is_due(at, wanted, now)))
+      }
+
       if wait.errand.deadline <= now { due.push((at, picture)) }
     }
   }
@@ -143,6 +212,7 @@ pub fn Relays.meet_deadline(
 
   claim result
     == copies(if is_source { :echo } else { :regret }, picture, at, old @askers(at, picture))
+  claim @errand(at, picture) is none and leaves_others(old self, self, at, picture)
 
   onward = @errand(at, picture)?.onward
   if onward is some(:line(next)) { chart.inspect(at, next) }
