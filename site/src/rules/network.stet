@@ -1,9 +1,9 @@
 // The ranches, the relays and the traffic between them, a tick at a time.
 import ./chart { Chart }
-import ./ledger { Ledger }
+import ./ledger { Ending, Ledger, Outcome, Request }
 import ./pictures { Picture }
 import ./relays { Relays, ends_wait, grace_ticks, leaves_others }
-import ./traffic { Message, Traffic }
+import ./traffic { Message, Signal, Traffic }
 
 // The rules don't depend on the chart, so other modules may redraw it as they like.
 pub type Network {
@@ -19,6 +19,27 @@ pub fn Network.now(self) -> Int { @ledger.now }
 
 // Has a ranch call for a picture. Returns false if it's still waiting for one.
 pub fn Network.ask(edit self, ranch: Size, picture: Picture) -> ignorable Bool {
+  claim result == not old @ledger.open.has(ranch)
+  claim if result {
+    @ledger.asked == old @ledger.asked + 1 and @ledger.open.get(ranch)?.picture == picture
+  } else {
+    identical(self, old self)
+  }
+
+  // A ranch that has a spur sends one call along it, and nothing else happens.
+  claim @traffic.messages()
+    == old @traffic.messages() + match @chart.ranches[ranch].home {
+      some(home) if result => [
+        Message { kind: :call, picture, from: :ranch(ranch), to: :relay(home) },
+      ]
+      else => []
+    }
+
+  claim every other, request in old @ledger.open { @ledger.open.get(other) == request }
+  claim identical(@relays, old @relays)
+    and @ledger.news == old @ledger.news
+    and @now() == old @now()
+
   home = @chart.ranches[ranch].home else return @ledger.ask(ranch, picture, grace_ticks)
   spur_ticks = @chart.travel_ticks(:ranch(ranch), :relay(home))
   (_, relay_ticks) = @relays.plan(home, picture, @chart)
@@ -26,6 +47,30 @@ pub fn Network.ask(edit self, ranch: Size, picture: Picture) -> ignorable Bool {
   call = Message { kind: :call, picture, from: :ranch(ranch), to: :relay(home) }
   @traffic.send([call], @chart, @now())
   true
+}
+
+spec fn is_reply(message: Message, ranch: Size, picture: Picture) -> Bool {
+  message.kind != :call and message.to == :ranch(ranch) and message.picture == picture
+}
+
+spec fn has_reply(signals: [Signal], ranch: Size, picture: Picture) -> Bool {
+  signals.any(signal => is_reply(signal.message, ranch, picture))
+}
+
+spec fn has_echo(signals: [Signal], ranch: Size, picture: Picture) -> Bool {
+  signals.any(signal => is_reply(signal.message, ranch, picture) and signal.message.kind == :echo)
+}
+
+// A request stays open until its deadline comes or a reply arrives, and then it's in the news.
+spec fn is_accounted_for(ranch: Size, request: Request, arrived: [Signal], ledger: Ledger) -> Bool {
+  picture = request.picture
+  if ledger.now < request.deadline and not has_reply(arrived, ranch, picture) {
+    ledger.open.get(ranch) == request
+  } else {
+    not ledger.open.has(ranch)
+      and (ledger.news.has(Ending { ranch, picture, outcome: :answered })
+        or ledger.news.has(Ending { ranch, picture, outcome: :expired }))
+  }
 }
 
 pub fn Network.tick(edit self) {
@@ -51,10 +96,26 @@ pub fn Network.tick(edit self) {
     if @relays.errand(at, picture) is some(errand) { @now() < errand.deadline }
   }
 
+  claim every ranch, request in old @ledger.open {
+    is_accounted_for(ranch, request, @traffic.arrived, @ledger)
+  }
+
+  // No ranch is said to be answered unless its picture has reached it.
+  claim every ending in @ledger.news {
+    if ending.outcome == :answered { has_echo(@traffic.arrived, ending.ranch, ending.picture) }
+  }
+
   @ledger.tick()
   @chart.tick()
   @traffic.carry(@chart, @now())
-  while not @traffic.is_all_received() { @deliver_next() }
+  while not @traffic.is_all_received() {
+    invariant every ranch, request in old @ledger.open {
+      is_accounted_for(ranch, request, @traffic.arrived[..@traffic.received], @ledger)
+    }
+
+    @deliver_next()
+  }
+
   due = @relays.due_waits(@now())
   for k, wait in due {
     invariant every at: Size, picture: Picture {
@@ -74,6 +135,26 @@ fn Network.deliver_next(edit self) {
   // No request is answered but by its echo.
   claim @ledger.answered == old @ledger.answered
     or (message.kind == :echo and message.to is :ranch(_))
+
+  // An echo answers a ranch's request for its picture, and a regret makes it expire. Any other
+  // message leaves the ledger alone.
+  claim if message.kind != :call
+      and message.to is :ranch(ranch)
+      and old @ledger.open.get(ranch)?.picture == message.picture {
+    outcome = if message.kind == :echo { Outcome.answered } else { :expired }
+    not @ledger.open.has(ranch)
+      and @ledger.news == old @ledger.news + [Ending { ranch, picture: message.picture, outcome }]
+  } else {
+    identical(@ledger, old @ledger)
+  }
+
+  claim every ranch, request in old @ledger.open {
+    message.to == :ranch(ranch) or @ledger.open.get(ranch) == request
+  }
+
+  claim every ranch, _ in @ledger.open { old @ledger.open.has(ranch) }
+  claim @now() == old @now()
+  claim @traffic.arrived == old @traffic.arrived and @traffic.received == old @traffic.received + 1
 
   arrival = @traffic.receive()
   now = @now()

@@ -23,9 +23,10 @@ pub type Traffic {
 
 pub fn Traffic.new() -> Traffic { Traffic {} }
 
+pub spec fn Traffic.messages(self) -> [Message] { @signals.map(signal => signal.message) }
+
 pub fn Traffic.send(edit self, messages: [Message], chart: Chart, now: Int) {
-  claim @signals.map(signal => signal.message)
-    == old @signals.map(signal => signal.message) + messages
+  claim @messages() == old @messages() + messages
 
   for message in messages {
     ticks = chart.travel_ticks(message.from, message.to)
