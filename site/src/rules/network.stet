@@ -2,6 +2,7 @@
 import ./chart { Chart }
 import ./ledger { Ending, Ledger, Outcome, Request }
 import ./pictures { Picture }
+import ./relay { Stop }
 import ./relays { Relays, ends_wait, grace_ticks, leaves_others }
 import ./traffic { Message, Signal, Traffic }
 
@@ -12,6 +13,16 @@ pub type Network {
   pub readonly relays: Relays = Relays(),
   pub readonly traffic: Traffic = Traffic(),
 }
+  // The relays remember exactly those whose calls have arrived, and have had no reply.
+  claim every at: Size, picture: Picture, asker: Stop {
+    @relays.askers(at, picture).has(asker)
+      == @traffic.unanswered.has(Message { kind: :call, picture, from: asker, to: :relay(at) })
+  }
+  // A relay is waiting on a line exactly when it has a call out.
+  claim every stop: Stop, picture: Picture {
+    @traffic.awaiting.has((stop, picture))
+      == (stop is :relay(at) and @relays.errand(at, picture)?.onward is some(:line(_)))
+  }
 
 pub fn Network.new(take chart: Chart) -> Network { Network { chart } }
 
@@ -49,52 +60,20 @@ pub fn Network.ask(edit self, ranch: Size, picture: Picture) -> ignorable Bool {
   true
 }
 
-spec fn is_reply(message: Message, ranch: Size, picture: Picture) -> Bool {
-  message.kind != :call and message.to == :ranch(ranch) and message.picture == picture
-}
-
-spec fn has_reply(signals: [Signal], ranch: Size, picture: Picture) -> Bool {
-  signals.any(signal => is_reply(signal.message, ranch, picture))
-}
-
-spec fn has_echo(signals: [Signal], ranch: Size, picture: Picture) -> Bool {
-  signals.any(signal => is_reply(signal.message, ranch, picture) and signal.message.kind == :echo)
-}
-
-// A request stays open until its deadline comes or a reply arrives, and then it's in the news.
-spec fn is_accounted_for(ranch: Size, request: Request, arrived: [Signal], ledger: Ledger) -> Bool {
-  picture = request.picture
-  if ledger.now < request.deadline and not has_reply(arrived, ranch, picture) {
-    ledger.open.get(ranch) == request
-  } else {
-    not ledger.open.has(ranch)
-      and (ledger.news.has(Ending { ranch, picture, outcome: :answered })
-        or ledger.news.has(Ending { ranch, picture, outcome: :expired }))
-  }
-}
-
 pub fn Network.tick(edit self) {
   // Nothing goes on a line but what a relay has just decided to send.
-  claim before Traffic.send(_, messages, _, _) {
-    (last Relays.deliver returned replies and replies == messages)
-      or (last Relays.meet_deadline returned notices and notices == messages)
-  }
+  claim never uses Traffic.send except [Network.deliver_next, Network.meet_deadline]
 
   claim @now() == old @now() + 1
 
   // A relay goes on waiting until its deadline, unless a message arrives that ends the wait.
   claim every at: Size, picture: Picture {
-    if old @relays.errand(at, picture) is some(errand)
-        and @now() < errand.deadline
-        and not @traffic.arrived.any(signal => ends_wait(signal.message, at, picture, errand)) {
-      @relays.errand(at, picture) == errand
-    }
+    (old @relays).is_due(at, picture, @now())
+      or keeps_waiting(at, picture, old @relays, @traffic.arrived, @relays)
   }
 
   // None is still waiting at its deadline.
-  claim every at: Size, picture: Picture {
-    if @relays.errand(at, picture) is some(errand) { @now() < errand.deadline }
-  }
+  claim every at: Size, picture: Picture { not @relays.is_due(at, picture, @now()) }
 
   claim every ranch, request in old @ledger.open {
     is_accounted_for(ranch, request, @traffic.arrived, @ledger)
@@ -109,21 +88,20 @@ pub fn Network.tick(edit self) {
   @chart.tick()
   @traffic.carry(@chart, @now())
   while not @traffic.is_all_received() {
+    spec received = @traffic.arrived[..@traffic.received]
+
     invariant every ranch, request in old @ledger.open {
-      is_accounted_for(ranch, request, @traffic.arrived[..@traffic.received], @ledger)
+      is_accounted_for(ranch, request, received, @ledger)
+    }
+
+    invariant every at: Size, picture: Picture {
+      keeps_waiting(at, picture, old @relays, received, @relays)
     }
 
     @deliver_next()
   }
 
-  due = @relays.due_waits(@now())
-  for k, wait in due {
-    invariant every at: Size, picture: Picture {
-      if @relays.is_due(at, picture, @now()) { due[k..].has((at, picture)) }
-    }
-
-    @meet_deadline(wait.0, wait.1)
-  }
+  @meet_deadlines()
 }
 
 // Hands the next message that has arrived to whoever it's for, and sends their replies.
@@ -131,6 +109,9 @@ fn Network.deliver_next(edit self) {
   spec message = (old @traffic.arrived)[old @traffic.received].message
 
   proved require not @traffic.is_all_received()
+  claim before Traffic.send(_, messages, _, _) {
+    last Relays.deliver returned replies and replies == messages
+  }
 
   // No request is answered but by its echo.
   claim @ledger.answered == old @ledger.answered
@@ -153,11 +134,18 @@ fn Network.deliver_next(edit self) {
   }
 
   claim every ranch, _ in @ledger.open { old @ledger.open.has(ranch) }
+  claim every at: Size, picture: Picture {
+    if old @relays.errand(at, picture) is some(errand)
+        and not ends_wait(message, at, picture, errand) {
+      @relays.errand(at, picture) == errand
+    }
+  }
+
   claim @now() == old @now()
   claim @traffic.arrived == old @traffic.arrived and @traffic.received == old @traffic.received + 1
 
-  arrival = @traffic.receive()
   now = @now()
+  arrival = @traffic.receive()
   match (arrival.kind, arrival.to) {
     (_, :relay(at)) => @traffic.send(@relays.deliver(at, arrival, @chart, now), @chart, now)
     (:echo, :ranch(ranch)) => @ledger.close(ranch, arrival.picture, :answered)
@@ -166,10 +154,79 @@ fn Network.deliver_next(edit self) {
   }
 }
 
+// Ends the waits that have reached their deadlines, and no others.
+fn Network.meet_deadlines(edit self) {
+  claim every at: Size, picture: Picture {
+    @relays.errand(at, picture)
+      == if old @relays.is_due(at, picture, @now()) {
+        none
+      } else {
+        old @relays.errand(at, picture)
+      }
+  }
+
+  claim identical(@ledger, old @ledger)
+  claim @traffic.arrived == old @traffic.arrived and @traffic.received == old @traffic.received
+
+  due = @relays.due_waits(@now())
+  for k, wait in due {
+    invariant every at: Size, picture: Picture {
+      @relays.errand(at, picture)
+        == if due[..k].has((at, picture)) { none } else { old @relays.errand(at, picture) }
+    }
+
+    @meet_deadline(wait.0, wait.1)
+  }
+}
+
 fn Network.meet_deadline(edit self, at: Size, picture: Picture) {
+  claim before Traffic.send(_, messages, _, _) {
+    last Relays.meet_deadline returned notices and notices == messages
+  }
+
   claim @relays.errand(at, picture) is none and leaves_others(old @relays, @relays, at, picture)
   claim identical(@ledger, old @ledger)
 
+  now = @now()
   notices = @relays.meet_deadline(at, picture, edit @chart)
-  @traffic.send(notices, @chart, @now())
+  @traffic.send(notices, @chart, now)
+}
+
+// ## The claims' terms
+
+// A wait is as it was, unless one of the signals that have arrived since then ends it.
+spec fn keeps_waiting(
+  at: Size,
+  picture: Picture,
+  before: Relays,
+  arrived: [Signal],
+  after: Relays,
+) -> Bool {
+  errand = before.errand(at, picture) else return true
+  after.errand(at, picture) == errand
+    or arrived.any(signal => ends_wait(signal.message, at, picture, errand))
+}
+
+spec fn is_reply(message: Message, ranch: Size, picture: Picture) -> Bool {
+  message.kind != :call and message.to == :ranch(ranch) and message.picture == picture
+}
+
+spec fn has_reply(signals: [Signal], ranch: Size, picture: Picture) -> Bool {
+  signals.any(signal => is_reply(signal.message, ranch, picture))
+}
+
+spec fn has_echo(signals: [Signal], ranch: Size, picture: Picture) -> Bool {
+  signals.any(signal => is_reply(signal.message, ranch, picture) and signal.message.kind == :echo)
+}
+
+// A request stays open until its deadline comes or a reply arrives, and then it's in the news.
+spec fn is_accounted_for(ranch: Size, request: Request, arrived: [Signal], ledger: Ledger) -> Bool {
+  picture = request.picture
+  if ledger.now < request.deadline and not has_reply(arrived, ranch, picture) {
+    ledger.open.get(ranch) == request
+  } else {
+    not ledger.open.has(ranch)
+      and (ledger.news.has(Ending { ranch, picture, outcome: :answered })
+        or ledger.news.has(Ending { ranch, picture, outcome: :expired }))
+  }
 }

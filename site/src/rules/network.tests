@@ -1,7 +1,7 @@
 import shading { direction, vec2 }
 import ./audit { Auditor }
 import ./chart { Damage }
-import ./relay { Errand, Stop }
+import ./relay { Errand }
 import ./samples { diamond }
 import ./traffic { Kind }
 

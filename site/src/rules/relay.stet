@@ -15,6 +15,7 @@ pub data Errand { onward: Onward, since: Int, deadline: Int }
 pub type Wait { pub readonly errand: Errand, pub readonly askers: List<Stop> }
   // Nobody is remembered twice, so nobody can be answered twice.
   claim are_distinct(@askers)
+  claim not @askers.is_empty()
 
 pub spec fn are_distinct(stops: [Stop]) -> Bool {
   every later in 0..stops.size {

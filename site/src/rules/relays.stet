@@ -115,6 +115,23 @@ pub fn Relays.deliver(
 
   claim message.kind == :echo or result.all(reply => reply.kind != :echo)
 
+  // Nobody gets a reply who didn't ask.
+  claim every reply in result {
+    reply.from == message.to
+      and reply.picture == message.picture
+      and (reply.kind == :call
+        or (message.kind != :call and old @askers(at, reply.picture).has(reply.to)))
+  }
+
+  // Nobody is forgotten without being told.
+  claim every asker in old @askers(at, message.picture) {
+    @askers(at, message.picture).has(asker)
+      or result.any(
+        reply => reply.kind != :call
+          and reply.call() == Message { ..message, kind: :call, from: asker }
+      )
+  }
+
   // Nobody is remembered who didn't ask.
   claim every relay: Size, wanted: Picture {
     every asker in @askers(relay, wanted) {
