@@ -3,8 +3,8 @@ import ./chart { Chart }
 import ./ledger { Ending, Ledger, Outcome, Request }
 import ./pictures { Picture }
 import ./relay { Stop }
-import ./relays { Relays, ends_wait, grace_ticks, leaves_others }
-import ./traffic { Message, Signal, Traffic }
+import ./relays { Relays, copies, ends_wait, grace_ticks, leaves_others }
+import ./traffic { Message, Signal, Traffic, adds_only }
 
 // The rules don't depend on the chart, so other modules may redraw it as they like.
 pub type Network {
@@ -22,6 +22,10 @@ pub type Network {
   claim every stop: Stop, picture: Picture {
     @traffic.awaiting.has((stop, picture))
       == (stop is :relay(at) and @relays.errand(at, picture)?.onward is some(:line(_)))
+  }
+  // Only a tick changes what they remember.
+  claim every method except [tick, deliver_next, meet_deadlines, meet_deadline] {
+    identical(@relays, old @relays)
   }
 
 pub fn Network.new(take chart: Chart) -> Network { Network { chart } }
@@ -66,6 +70,17 @@ pub fn Network.tick(edit self) {
 
   claim @now() == old @now() + 1
 
+  // Each signal that was on its way is still on it, once, or has been lost or delivered.
+  claim every signal: Signal {
+    signal.sent == @now()
+      or @traffic.signals.count_of(signal)
+          + @traffic.lost.count_of(signal)
+          + @traffic.arrived.count_of(signal)
+        == old @traffic.signals.count_of(signal)
+  }
+
+  claim @traffic.is_all_received() and not @traffic.signals.any(signal => signal.is_due(@now()))
+
   // A relay goes on waiting until its deadline, unless a message arrives that ends the wait.
   claim every at: Size, picture: Picture {
     (old @relays).is_due(at, picture, @now())
@@ -87,9 +102,11 @@ pub fn Network.tick(edit self) {
   @ledger.tick()
   @chart.tick()
   @traffic.carry(@chart, @now())
+  spec carried = @traffic
   while not @traffic.is_all_received() {
     spec received = @traffic.arrived[..@traffic.received]
 
+    invariant adds_only(carried, @traffic, @now())
     invariant every ranch, request in old @ledger.open {
       is_accounted_for(ranch, request, received, @ledger)
     }
@@ -134,15 +151,22 @@ fn Network.deliver_next(edit self) {
   }
 
   claim every ranch, _ in @ledger.open { old @ledger.open.has(ranch) }
+
+  // A message that ends a relay's wait goes on to all who asked. Any other leaves the wait alone.
   claim every at: Size, picture: Picture {
-    if old @relays.errand(at, picture) is some(errand)
-        and not ends_wait(message, at, picture, errand) {
-      @relays.errand(at, picture) == errand
+    if old @relays.errand(at, picture) is some(errand) {
+      if ends_wait(message, at, picture, errand) {
+        @traffic.messages()
+          == old @traffic.messages()
+            + copies(message.kind, picture, at, old @relays.askers(at, picture))
+      } else {
+        @relays.errand(at, picture) == errand
+      }
     }
   }
 
   claim @now() == old @now()
-  claim @traffic.arrived == old @traffic.arrived and @traffic.received == old @traffic.received + 1
+  claim adds_only(old @traffic, @traffic, @now()) and @traffic.received == old @traffic.received + 1
 
   now = @now()
   arrival = @traffic.receive()
@@ -166,10 +190,11 @@ fn Network.meet_deadlines(edit self) {
   }
 
   claim identical(@ledger, old @ledger)
-  claim @traffic.arrived == old @traffic.arrived and @traffic.received == old @traffic.received
+  claim adds_only(old @traffic, @traffic, @now()) and @traffic.received == old @traffic.received
 
   due = @relays.due_waits(@now())
   for k, wait in due {
+    invariant adds_only(old @traffic, @traffic, @now())
     invariant every at: Size, picture: Picture {
       @relays.errand(at, picture)
         == if due[..k].has((at, picture)) { none } else { old @relays.errand(at, picture) }
@@ -185,7 +210,7 @@ fn Network.meet_deadline(edit self, at: Size, picture: Picture) {
   }
 
   claim @relays.errand(at, picture) is none and leaves_others(old @relays, @relays, at, picture)
-  claim identical(@ledger, old @ledger)
+  claim identical(@ledger, old @ledger) and adds_only(old @traffic, @traffic, @now())
 
   now = @now()
   notices = @relays.meet_deadline(at, picture, edit @chart)

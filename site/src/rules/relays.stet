@@ -182,7 +182,7 @@ fn Relays.release(edit self, at: Size, picture: Picture, kind: Kind) -> List<Mes
   askers.map(to => Message { kind, picture, from: :relay(at), to })
 }
 
-spec fn copies(kind: Kind, picture: Picture, at: Size, askers: [Stop]) -> [Message] {
+pub spec fn copies(kind: Kind, picture: Picture, at: Size, askers: [Stop]) -> [Message] {
   askers.map(to => Message { kind, picture, from: :relay(at), to })
 }
 

@@ -11,6 +11,8 @@ pub data Message { kind: Kind, picture: Picture, from: Stop, to: Stop }
 // A message on its way. It was `sent` at one tick, and arrives so many `ticks` later.
 pub data Signal { message: Message, sent: Int, ticks: Int }
 
+pub spec fn Signal.is_due(self, now: Int) -> Bool { now >= @sent + @ticks }
+
 // `lost` and `arrived` have the signals that this tick took off the lines. Of those that arrived,
 // the first `received` have been handed over.
 //
@@ -79,12 +81,23 @@ pub fn Traffic.send(edit self, messages: [Message], chart: Chart, now: Int) {
 
   claim @messages() == old @messages() + messages
   claim has_seen(old self, self, messages)
+  claim adds_only(old self, self, now)
 
   for k, message in messages {
     invariant has_seen(old self, self, messages[..k])
 
     @put(message, chart.travel_ticks(message.from, message.to), now)
   }
+}
+
+// Whether all that has changed on the lines is that some signals have set out.
+pub spec fn adds_only(before: Traffic, after: Traffic, now: Int) -> Bool {
+  before.signals.is_prefix_of(after.signals)
+    and after.signals[before.signals.size..].all(
+      signal => signal.sent == now and not signal.is_due(now)
+    )
+    and after.arrived == before.arrived
+    and after.lost == before.lost
 }
 
 // Whether the watcher has seen just these messages sent between one time and another.
@@ -112,6 +125,14 @@ pub fn Traffic.carry(edit self, chart: Chart, now: Int) {
   // No signal is duplicated, and none vanishes without being reported lost.
   claim is_permutation(@arrived + @lost + @signals, old @signals)
   claim @received == 0
+
+  // A signal arrives as soon as it's due, and is lost just if it's halfway along a broken line.
+  claim @arrived.all(signal => signal.is_due(now))
+    and not @signals.any(signal => signal.is_due(now))
+  claim @lost == old @signals.filter(
+    signal => now - signal.sent == signal.ticks / 2
+      and not chart.carries(signal.message.from, signal.message.to)
+  )
 
   @lost.clear()
   @arrived.clear()
