@@ -1,21 +1,23 @@
 // The page: a canvas that fills the window, with words and controls over it.
 import browser
-import ./page/pointer
+import ./page/pointer { Pointer, turn_wheel }
 import ./page/readout { Caption, Memo, Tally }
 import ./page/stage
 import ./page/toolbar { Toolbar }
 
 view Page() {
+  var pointer = Pointer()
+
   <main class="dark" on.keydown={toolbar.hear_key(event)}>
     <canvas
       role="img"
       aria-label="Canyon country, where calls for pictures merge along relay lines and echoes fan back out."
       on.mount={await stage.play(element)}
-      on.pointerdown={pointer.press(event)}
-      on.pointermove={pointer.move(event)}
-      on.pointerup={pointer.lift(event)}
-      on.pointercancel={pointer.cancel(event)}
-      on.wheel.prevent={pointer.turn_wheel(event)}
+      on.pointerdown={stage.order(@pointer.press(event))}
+      on.pointermove={if @pointer.move(event) is some(order) { stage.order(order) }}
+      on.pointerup={stage.order(@pointer.lift(event))}
+      on.pointercancel={stage.order(@pointer.cancel(event))}
+      on.wheel.prevent={stage.order(turn_wheel(event))}
       on.contextmenu.prevent={}
       on.pointerleave={stage.order(:withdraw)}
     ></canvas>

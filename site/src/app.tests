@@ -301,6 +301,22 @@ test "two fingers zoom in on the place between them" {
   expect has_hue(visit.color_at(fish + vec2(-44, 22)), :fish)
 }
 
+test "the right button doesn't use the tool, where the main button does" {
+  set_time_limit(15m)
+  var visit = Visit()
+  frontier = visit.twin.country.frontier
+  visit.tab.click("Pine")
+  visit.point_at(frontier)
+  visit.tab.right_click(css("canvas"))
+  visit.wait_for(50)
+  around = visit.twin.network.chart.ranches[999].at + vec2(0, 6.2)
+  expect not visit.colors_near(around).any(color => color.g > color.r + 10)
+
+  visit.drag(:brush(:pine), frontier, frontier)
+  visit.wait_for(50)
+  expect visit.colors_near(around).any(color => color.g > color.r + 10)
+}
+
 test "pointing at a relay shows who it remembers" {
   set_time_limit(15m)
   var visit = Visit()

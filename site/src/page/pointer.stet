@@ -1,44 +1,41 @@
 // Turns the pointer's events into orders. The main button or one finger uses the tool, and the
 // wheel, another button or two fingers move the view.
 import shading { Vec2, vec2 }
-import extra/gestures { Motion }
-import ./stage
+import extra/gestures { Motion, Pointers }
+import ./session { Order }
 
-var pointers = gestures.Pointers.new()
-var is_steering = false
+pub type Pointer { pointers: Pointers, is_steering: Bool = false }
+
+pub fn Pointer.new() -> Pointer { Pointer { pointers: Pointers.new() } }
 
 fn place_of(event: PointerEvent) -> Vec2 { vec2(F32(event.x), F32(event.y)) }
 
-pub fn press(event: PointerEvent) {
+pub fn Pointer.press(edit self, event: PointerEvent) -> Order {
   @pointers.press(PointerEvent { ..event, button: 0 })
   @is_steering = event.button != 0 or @pointers.count() > 1
-  stage.order(if @is_steering { :withdraw } else { :press(place_of(event)) })
+  if @is_steering { :withdraw } else { :press(place_of(event)) }
 }
 
-pub fn move(event: PointerEvent) {
+pub fn Pointer.move(edit self, event: PointerEvent) -> Order? {
   motion = @pointers.move(event)
-  if not @is_steering {
-    stage.order(:move(place_of(event)))
-  } else if motion is some(step) {
-    steer(step)
-  }
+  if @is_steering { steer(try motion) } else { :move(place_of(event)) }
 }
 
-pub fn lift(event: PointerEvent) {
+pub fn Pointer.lift(edit self, event: PointerEvent) -> Order {
   @pointers.lift(event)
   @is_steering = @is_steering and @pointers.count() > 0
-  stage.order(:lift)
+  :lift
 }
 
-pub fn cancel(event: PointerEvent) {
+pub fn Pointer.cancel(edit self, event: PointerEvent) -> Order {
   @pointers.cancel(event)
   @is_steering = @is_steering and @pointers.count() > 0
-  stage.order(:withdraw)
+  :withdraw
 }
 
-pub fn turn_wheel(event: PointerEvent) { steer(gestures.wheel(event, always_zooms: true)) }
+pub fn turn_wheel(event: PointerEvent) -> Order { steer(gestures.wheel(event, always_zooms: true)) }
 
-fn steer(motion: Motion) {
+fn steer(motion: Motion) -> Order {
   to = vec2(F32(motion.x), F32(motion.y))
-  stage.order(:steer(to - vec2(F32(motion.dx), F32(motion.dy)), to, F32(motion.scale)))
+  :steer(to - vec2(F32(motion.dx), F32(motion.dy)), to, F32(motion.scale))
 }
