@@ -14,32 +14,42 @@ night. A trail that gets no answer turns to ash, and its ranches try again along
 
 ## The rules, and what's proved
 
-**A relay never forwards a second request for something it's still awaiting.** It's proved that a
-relay passes a call on only if it wasn't awaiting that picture, and that it's awaiting it from then
-on. A first call that has a line to take is always passed on. Finding that line is only tested.
+The proofs hold for any run, however the lines are drawn, cut or struck.
 
-**Answers go only down lines that asked, once each.** It's proved that a call's sender is remembered,
-that delivering a message makes a relay remember nobody else, and that nobody is remembered twice.
-An answer is copied to exactly those who are remembered, and then they're forgotten.
+**A relay never forwards a second request for something it's still awaiting.** It's proved that once
+a relay has put a call on a line, it sends no other for that picture until its wait is over. A wait
+ends only when the picture's echo arrives, when the relay that was called sends its regret, or at a
+deadline that never moves. A first call that has a line to take is always passed on. Finding that
+line, and setting a deadline that leaves time for the answer, are only tested.
+
+**Answers go only down lines that asked, once each.** It's proved that every echo or regret that goes
+on a line is the reply to a call that came up that line, and has had no reply yet. A relay remembers
+every caller until it has sent them a reply, which it does by its deadline. An echo is copied to
+exactly those who are remembered. No signal is duplicated on the way, and each one arrives when it's
+due, unless it's reported lost at a broken line. Which lines count as broken is only tested.
 
 **Every request ends up answered or visibly expired, and the totals match.** It's proved that
-asked = answered + expired + waiting, and that no ranch's request is still open at its deadline,
-which is never put off. Each one that ends is in that tick's news, and a message counts as an answer
-only if it's an echo. Turning the news into a picture or a gray cross is only tested.
+asked = answered + expired + waiting. A ranch's request stays open until its echo or a regret arrives
+or its deadline comes, and is then in that tick's news. It counts as answered only if the echo
+arrived. Turning the news into a picture or a gray cross, and showing the totals, are only tested.
 
-Those proofs are about one step at a time. It's also proved that a tick sends only what a relay has
-just decided to send, and that carrying signals along their lines never copies one, or drops one
-without reporting it lost. The prover makes the first of those conditional on the code that the
-page's runtime hands over.
+It's also proved that a tick sends only what a relay has just decided to send. The prover makes that
+one conditional on the code that the page's runtime hands over. The proofs stop at rules/: they
+don't say that the page keeps ticking, or that nothing panics. An index or a sum that's out of range
+is caught at run time.
 
 ## What's only tested
 
-- That the three rules hold over a whole run. An auditor, who sees the lines and the ledger but never
-  inside a relay, watches small networks under generated asks, breaks and building, and two minutes
-  of the real world.
-- That routes are the quickest, that a retry avoids the break, that every relay's wait ends, and that
-  when all the ranches ask in a quiet country the source hears once.
-- The country, the crazes, the storms and the tools.
+- That an expiry has a cause. A ranch that has a way to the source is always answered, even while
+  shortcuts are being drawn, unless a break has lost a signal or changed the routes since that
+  picture was last quiet. An auditor checks this, along with the three rules. It sees the chart, the
+  lines and the ledger, but never inside a relay. It watches small networks under generated asks,
+  breaks and building, and the real world, both left alone and while a viewer brushes, draws, cuts
+  and raises storms at random.
+- That routes are the quickest, that a retry avoids the break, and that when all the ranches ask in a
+  quiet country the source hears once.
+- The country, the crazes, the storms and the tools. A test's browser can't drag with the right
+  button, so panning is tested on events that are made by hand, and only the click on the real page.
 - All that's drawn. The page's tests open it on a software GPU, look for each kind of thing in the
   picture, and read the totals and the captions. It hasn't been tried on a real GPU.
 
@@ -49,6 +59,9 @@ page's runtime hands over.
 - A ranch waits for one picture at a time, and tries three times. Each try counts as a request.
 - Nobody knows that a line is broken until a relay has waited on it in vain. That relay tells its
   askers that it has given up, and from then on every route avoids the line.
+- A relay that knows of no way to the source tells its askers so at once.
+- A call can't be taken back, so routes follow the calls that are already out. A new shortcut isn't
+  used where it would turn a call back, until that wait is over.
 - A line that's struck by lightning is mended in 30 seconds. One that's cut is gone until it's redrawn.
 - The countries come in the same order on each visit, and are shaped to fit the window.
 
@@ -58,7 +71,7 @@ It's all in site/src.
 
 | | |
 |-|-|
-| rules/ | The network, with every claim. Start with relay.stet, ledger.stet and network.stet. |
+| rules/ | The network, with every claim. Start with network.stet, which joins relays.stet, traffic.stet and ledger.stet. |
 | world/ | The country and what happens in it. Nothing here touches the GPU. |
 | paint/ | The shaders. painter.stet draws a frame from the ground up. There are no image files. |
 | page/ | The frame loop, the controls and the words on the screen. |
