@@ -1,0 +1,63 @@
+// One line breaks in a ring of relays, so every ranch still has a way to the source.
+import math { tau }
+import random { Rng }
+import shading { direction }
+import ../rules/audit { Auditor }
+import ../rules/chart { Chart }
+import ../rules/network { Network }
+import ./households { Household }
+
+// `failures` has how many times in a row each ranch's request has expired.
+type Ring {
+  network: Network,
+  households: List<Household>,
+  failures: List<Int>,
+  auditor: Auditor = Auditor(),
+  rng: Rng = random.new(1),
+}
+
+// The Moon's source is relay 0, and each relay has the ranch of the same number beside it.
+fn Ring.new(size: Size) -> Ring {
+  radius = F32(size) * 26.7
+  headings = List.filled_by(size, k => direction(F32(k) / F32(size) * tau))
+  var chart = Chart()
+  chart.add_source(headings[0] * radius, :moon)
+  for heading in headings[1..] { chart.add_relay(heading * radius) }
+  for relay in 0..size { chart.join(relay, (relay + 1) % size) }
+  for heading in headings { chart.add_ranch(heading * (radius + 20)) }
+  Ring {
+    network: Network(chart),
+    households: List.filled(size, Household {}),
+    failures: List.filled(size, 0),
+  }
+}
+
+fn Ring.tick(edit self) {
+  @network.tick()
+  households.tick(edit @households, edit @network, edit @rng)
+  @auditor.watch(@network)
+  for ending in @network.ledger.news {
+    @failures[ending.ranch] = if ending.outcome == :expired {
+      @failures[ending.ranch] + 1
+    } else {
+      0
+    }
+
+    expect @failures[ending.ranch] < households.most_tries
+  }
+}
+
+fn Ring.finish(edit self) {
+  while not (@auditor.is_content() and @households.all(it => it.wish is none)) { @tick() }
+}
+
+test "calls that are heading for a break as it's found don't hold up those that go around" {
+  var ring = Ring(12)
+  ring.network.chart.damage(0, 1, :cut)
+
+  // Relay 1 finds the break at tick 389, while the calls of relays 2 and 5 are on their lines.
+  ring.households[1].fancy(:moon, 1)
+  for ranch in [2, 5] { ring.households[ranch].fancy(:moon, 370) }
+  ring.finish()
+  expect (ring.network.ledger.answered, ring.network.ledger.expired) == (3, 3)
+}
