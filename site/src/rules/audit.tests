@@ -56,6 +56,7 @@ pub fn Auditor.watch(edit self, network: Network) {
   while @unexplained.first() is some(signal) { @watch_deadline(signal.message, network.chart) }
 
   expect @debts.all((_, debt) => @now < debt.since + longest_wait)
+  expect not @debts.any((key, debt) => debt.since == @now and @is_deadlocked(key.0, key.1))
   @in_flight = network.traffic.signals
   for picture in Picture.all {
     if @is_idle(picture) { _ = @troubled.swap_remove(picture) }
@@ -132,6 +133,20 @@ fn Auditor.collect(edit self, relay: Stop, picture: Picture, kind: Kind) {
     reply = @explain(it => it == Message { kind, picture, from: relay, to: asker })
     expect reply is not none
   }
+}
+
+// Whether a relay's call leads to relays that are waiting on each other. No break excuses that.
+fn Auditor.is_deadlocked(self, relay: Stop, picture: Picture) -> Bool {
+  var at = relay, passed = Set<Stop>()
+  while not passed.has(at) {
+    passed.add(at)
+    call = @debts.get((at, picture))?.forwarded else return false
+    is_remembered = @debts.get((call.message.to, picture))?.askers.has(at) == true
+    if call.sent + call.ticks <= @now and not is_remembered { return false }
+    at = call.message.to
+  }
+
+  true
 }
 
 // A signal that nothing has prompted is a source's answer, or else a relay giving up. None gives up

@@ -61,3 +61,27 @@ test "calls that are heading for a break as it's found don't hold up those that 
   ring.finish()
   expect (ring.network.ledger.answered, ring.network.ledger.expired) == (3, 3)
 }
+
+test "one break never uses up a ranch's tries, wherever and whenever it comes" (seed: u16) {
+  var rng = random.new(seed)
+  for _ in 0..20 { break_one_line(edit rng) }
+}
+
+fn break_one_line(edit rng: Rng) {
+  size = rng.between(4, 16)
+  var ring = Ring(size)
+  for _ in 0..rng.below(3) {
+    from = rng.below(size)
+    ring.network.chart.join(from, (from + rng.between(1, size - 1)) % size)
+  }
+
+  // A relay that's already waiting sends nothing, so few ranches make for the most calls.
+  for ranch in 0..size {
+    if rng.chance(0.6) { ring.households[ranch].fancy(:moon, rng.between(1, 700)) }
+  }
+
+  for _ in 0..rng.below(200) { ring.tick() }
+  line = copy ring.network.chart.lines[rng.below(size / 2)]
+  ring.network.chart.damage(line.a, line.b, if rng.chance(0.5) { :cut } else { :struck })
+  ring.finish()
+}
