@@ -19,8 +19,9 @@ The proofs hold for any run, however the lines are drawn, cut or struck.
 **A relay never forwards a second request for something it's still awaiting.** It's proved that once
 a relay has put a call on a line, it sends no other for that picture until its wait is over. A wait
 ends only when the picture's echo arrives, when the relay that was called sends its regret, or at a
-deadline that never moves. A first call that has a line to take is always passed on. Finding that
-line, and setting a deadline that leaves time for the answer, are only tested.
+deadline that never moves. A first call that has a route is always passed on, unless that route goes
+to a relay that's itself waiting on this one. Finding the route, and setting a deadline that leaves
+time for the answer, are only tested.
 
 **Answers go only down lines that asked, once each.** It's proved that every echo or regret that goes
 on a line is the reply to a call that came up that line, and has had no reply yet. A relay remembers
@@ -46,6 +47,8 @@ is caught at run time.
   lines and the ledger, but never inside a relay. It watches small networks under generated asks,
   breaks and building, and the real world, both left alone and while a viewer brushes, draws, cuts
   and raises storms at random.
+- That relays never wait on each other, and that one break never uses up a ranch's three tries while
+  it has a way around. Breaks are found one at a time, so several can.
 - That routes are the quickest, that a retry avoids the break, and that when all the ranches ask in a
   quiet country the source hears once.
 - The country, the crazes, the storms and the tools. A test's browser can't drag with the right
@@ -59,7 +62,8 @@ is caught at run time.
 - A ranch waits for one picture at a time, and tries three times. Each try counts as a request.
 - Nobody knows that a line is broken until a relay has waited on it in vain. That relay tells its
   askers that it has given up, and from then on every route avoids the line.
-- A relay that knows of no way to the source tells its askers so at once.
+- A relay that knows of no way to the source tells its askers so at once. So does one whose only way
+  is back through those who are waiting on it.
 - A call can't be taken back, so routes follow the calls that are already out. A new shortcut isn't
   used where it would turn a call back, until that wait is over.
 - A line that's struck by lightning is mended in 30 seconds. One that's cut is gone until it's redrawn.

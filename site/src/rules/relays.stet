@@ -36,6 +36,14 @@ pub spec fn leaves_others(before: Relays, after: Relays, at: Size, picture: Pict
   }
 }
 
+// The relay that's found by following so many of the calls that are out.
+spec fn Relays.reached(self, start: Size, picture: Picture, calls: Int) -> Size? {
+  if calls <= 0 { return start }
+  some(:line(next)) =
+    @errand(try @reached(start, picture, calls - 1), picture)?.onward else return none
+  next
+}
+
 // ## Messages
 
 // The only messages that end a wait are its picture's echo, and a regret from the relay that was
@@ -77,13 +85,20 @@ pub fn Relays.deliver(
           }
   }
 
-  // A first call begins a wait, which is for nothing only if the chart has no route.
+  // A first call begins a wait. That's for nothing only if the chart has no route, or if its route
+  // goes to a relay that's itself waiting on this one.
   claim if message.kind == :call and old @errand(at, message.picture) is none {
     @errand(at, message.picture) is some(errand)
       and errand.since == now
       and (errand.onward is :line(_) or result.is_empty())
       and if chart.route(at, message.picture) returns route {
-        (errand.onward == :nowhere) == (route is none)
+        if route is some(way) {
+          errand.onward != :nowhere or any calls: Size {
+            calls > 0 and old @reached(way.next, message.picture, calls) == at
+          }
+        } else {
+          errand.onward == :nowhere
+        }
       }
   }
 
@@ -161,7 +176,12 @@ fn Relays.hear(
   chart: Chart,
   now: Int,
 ) -> List<Message> {
-  (onward, patience) = @plan(at, picture, chart)
+  (onward, patience) = if @would_deadlock(at, picture, chart, now) {
+    (Onward.nowhere, 0)
+  } else {
+    @plan(at, picture, chart)
+  }
+
   errand = Errand { onward, since: now, deadline: now + patience }
   if not @by_number.get_or_insert(at, Relay()).hear(picture, asker, errand) { return [] }
   if onward == :source { @heard += 1 }
@@ -250,17 +270,20 @@ pub fn Relays.plan(self, relay: Size, picture: Picture, chart: Chart) -> (Onward
 // A relay can't take back a call that it has sent, so a route has to follow the calls that are
 // already out. Otherwise a new shortcut could turn a call back to the relay that's waiting on it,
 // or lead one into a wait that's longer than its sender has allowed for. If a break has left no
-// such route, the call joins those that are held up, and its next try goes around.
+// such route, the call takes the quickest, where regrets may have cleared the way by then.
 fn Relays.route(self, relay: Size, picture: Picture, chart: Chart) -> Route? {
   quickest = try chart.route(relay, picture)
   if @follows_calls(relay, picture, chart) { return quickest }
+  @bound_route(relay, picture, chart) else quickest
+}
 
+fn Relays.bound_route(self, relay: Size, picture: Picture, chart: Chart) -> Route? {
   var called = Map<Size, Size>()
   for at, _ in @by_number {
     if @errand(at, picture)?.onward is some(:line(next)) { called[at] = next }
   }
 
-  chart.bound_route(relay, picture, called) else quickest
+  chart.bound_route(relay, picture, called)
 }
 
 // Whether the chart's own route already does, as it will unless the lines have just changed.
@@ -272,4 +295,33 @@ fn Relays.follows_calls(self, relay: Size, picture: Picture, chart: Chart) -> Bo
   }
 
   true
+}
+
+// A break can leave a relay no way but back through those who are waiting on it. If it called them,
+// they'd all wait until their deadlines, so it gives up at once and their next try goes around.
+fn Relays.would_deadlock(self, relay: Size, picture: Picture, chart: Chart, now: Int) -> Bool {
+  claim if result and chart.route(relay, picture) returns route {
+    route is some(way)
+      and any calls: Size { calls > 0 and @reached(way.next, picture, calls) == relay }
+  }
+
+  quickest = chart.route(relay, picture) else return false
+  if quickest.next == relay { return false }
+  var at = quickest.next
+  for calls in 0..=@by_number.size {
+    invariant @reached(quickest.next, picture, calls) == at
+
+    if at == relay { return @bound_route(relay, picture, chart) is none }
+    at = @counting_on(at, picture, chart, now) else return false
+  }
+
+  panic("some relays are already waiting on each other")
+}
+
+// The relay that this one has called, unless a reply is already on its way or the call was lost.
+fn Relays.counting_on(self, at: Size, picture: Picture, chart: Chart, now: Int) -> Size? {
+  errand = try @errand(at, picture)
+  :line(next) = errand.onward else return none
+  is_in_flight = now <= errand.since + chart.travel_ticks(:relay(at), :relay(next))
+  if is_in_flight or @askers(next, picture).has(:relay(at)) { next } else { none }
 }
