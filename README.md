@@ -25,8 +25,9 @@ time for the answer, are only tested.
 
 **Answers go only down lines that asked, once each.** It's proved that every echo or regret that goes
 on a line is the reply to a call that came up that line, and has had no reply yet. A relay remembers
-every caller until it has sent them a reply, which it does by its deadline. An echo is copied to
-exactly those who are remembered. No signal is duplicated on the way, and each one arrives when it's
+every caller until it has sent them a reply, which it does by its deadline. Only a picture's own
+source can start an echo, and "sources heard" counts one call for each that it makes. An echo is copied
+to exactly those who are remembered. No signal is duplicated on the way, and each one arrives when it's
 due, unless it's reported lost at a broken line. Which lines count as broken is only tested.
 
 **Every request ends up answered or visibly expired, and the totals match.** It's proved that

@@ -64,6 +64,9 @@ pub fn Relays.deliver(
   chart: Chart,
   now: Int,
 ) -> List<Message> {
+  spec is_first = message.kind == :call and old @errand(at, message.picture) is none
+  spec is_source = chart.sources.get(message.picture) == at
+
   proved require message.to == :relay(at)
 
   // A call is passed on only by a relay that wasn't awaiting the picture, and is from then on.
@@ -85,22 +88,25 @@ pub fn Relays.deliver(
           }
   }
 
-  // A first call begins a wait. That's for nothing only if the chart has no route, or if its route
-  // goes to a relay that's itself waiting on this one.
-  claim if message.kind == :call and old @errand(at, message.picture) is none {
+  // A first call begins a wait. Only the picture's source then makes the picture. Any other relay
+  // calls on, unless the chart has no route, or its route goes to one that's waiting on this one.
+  claim if is_first {
     @errand(at, message.picture) is some(errand)
       and errand.since == now
       and (errand.onward is :line(_) or result.is_empty())
-      and if chart.route(at, message.picture) returns route {
+      and (errand.onward == :source) == is_source
+      and if not is_source and chart.route(at, message.picture) returns route {
         if route is some(way) {
-          errand.onward != :nowhere or any calls: Size {
-            calls > 0 and old @reached(way.next, message.picture, calls) == at
-          }
+          errand.onward is :line(_)
+            or any calls: Size { old @reached(way.next, message.picture, calls) == at }
         } else {
           errand.onward == :nowhere
         }
       }
   }
+
+  // A source hears one call for each picture that it makes.
+  claim @heard == old @heard + (if is_first and is_source { 1 } else { 0 })
 
   // A wait lasts until a message ends it, and then all who asked are told. Till then the relay
   // sends nothing, forgets nobody, and doesn't move its deadline.
@@ -250,6 +256,7 @@ pub fn Relays.meet_deadline(
   claim result
     == copies(if is_source { :echo } else { :regret }, picture, at, old @askers(at, picture))
   claim @errand(at, picture) is none and leaves_others(old self, self, at, picture)
+  claim @heard == old @heard
 
   onward = @errand(at, picture)?.onward
   if onward is some(:line(next)) { chart.inspect(at, next) }
@@ -262,8 +269,8 @@ pub fn Relays.meet_deadline(
 // faster than the round trip does, so the relay nearest to a break is the first to give up. One
 // that knows of no way gives up at once, or it would go on refusing calls after a line reached it.
 pub fn Relays.plan(self, relay: Size, picture: Picture, chart: Chart) -> (Onward, Int) {
+  if chart.sources.get(picture) == relay { return (:source, developing_ticks) }
   route = @route(relay, picture, chart) else return (:nowhere, 0)
-  if route.next == relay { return (:source, developing_ticks) }
   (:line(route.next), route.ticks * 9 / 4 + developing_ticks + grace_ticks)
 }
 
@@ -301,12 +308,11 @@ fn Relays.follows_calls(self, relay: Size, picture: Picture, chart: Chart) -> Bo
 // they'd all wait until their deadlines, so it gives up at once and their next try goes around.
 fn Relays.would_deadlock(self, relay: Size, picture: Picture, chart: Chart, now: Int) -> Bool {
   claim if result and chart.route(relay, picture) returns route {
-    route is some(way)
-      and any calls: Size { calls > 0 and @reached(way.next, picture, calls) == relay }
+    route is some(way) and any calls: Size { @reached(way.next, picture, calls) == relay }
   }
 
+  if chart.sources.get(picture) == relay { return false }
   quickest = chart.route(relay, picture) else return false
-  if quickest.next == relay { return false }
   var at = quickest.next
   for calls in 0..=@by_number.size {
     invariant @reached(quickest.next, picture, calls) == at
