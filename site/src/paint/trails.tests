@@ -1,4 +1,7 @@
+import random
 import shading { vec2 }
+import ../rules/traffic { Signal }
+import ../world/hand { Hand }
 import ../world/linework
 import ../world/trials { quiet_world, run_for }
 import ../world/world { World }
@@ -41,4 +44,52 @@ test "a lost call's trail ends at the break, even once the line is redrawn" {
   for line in lines { world.network.chart.join(line.a, line.b) }
   run_for(edit world, 1)
   expect trail_from(world, sender)?.extent == 0.5
+}
+
+// Keeps each stop's latest call, and how far along its line that was last seen.
+fn watch_calls(edit seen: Map<Stop, (Signal, F32)>, network: Network) {
+  traffic = network.traffic
+  for signal in traffic.arrived + traffic.lost + traffic.signals {
+    if signal.message.kind != :call { continue }
+    seen[signal.message.from] = (signal, F32(network.now() - signal.sent) / F32(signal.ticks))
+  }
+}
+
+fn waiting_since(network: Network, stop: Stop) -> Int? {
+  match stop {
+    :ranch(ranch) => network.ledger.open.get(ranch)?.since
+    :relay(relay) => network.relays.errand(relay, :moon)?.since
+  }
+}
+
+test "whatever is drawn or cut, each waiting call has one trail, which goes as far as it did" (
+  seed: u16,
+) {
+  set_time_limit(3m)
+  var world = quiet_world(), rng = random.new(seed), seen = Map<Stop, (Signal, F32)>()
+  world.call_everyone(:moon)
+  for _ in 0..12 {
+    for _ in 0..rng.below(80) {
+      world.tick()
+      watch_calls(edit seen, world.network)
+    }
+
+    var hand = Hand(if rng.chance(0.5) { :line } else { :shears })
+    hand.press(edit world, vec2(F32(rng.between(-800, 800)), F32(rng.between(-400, 400))))
+    hand.move(edit world, vec2(F32(rng.between(-800, 800)), F32(rng.between(-400, 400))))
+
+    (network, chart) = (world.network, world.network.chart)
+    drawn = trails(network)
+    calls =
+      seen.values().filter(((call, _)) => waiting_since(network, call.message.from) == call.sent)
+    expect drawn.size == calls.size
+    for entry in calls {
+      (call, reached) = entry
+      (from, to) = (chart.place(call.message.from), chart.place(call.message.to))
+      trail = drawn.first_where(it => it.span.from == from) else panic("a call has no trail")
+
+      // A call is lost at the last whole tick before the middle of its line.
+      expect trail.span.to == to and (trail.extent - reached).abs() < 1 / F32(call.ticks)
+    }
+  }
 }
