@@ -77,7 +77,7 @@ fn Painter.draw_soft(self, edit frame: Frame, shrink: F32, draw: fn(edit RenderP
 fn draw_network(edit pass: RenderPass, world: World, flying: [Streak], scene: Scene) {
   (network, chart) = (world.network, world.network.chart)
   wires.draw(edit pass, wires.of(chart), scene)
-  trails.draw(edit pass, network, scene)
+  trails.draw(edit pass, world, scene)
   streaks.draw(edit pass, flying, scene)
   sparks.draw(edit pass, flying, scene)
   relays.draw(edit pass, chart, scene)

@@ -5,7 +5,9 @@ import shading { Rgb, Rgba, Vec2, fract, mix, smoothstep, transparent }
 import ../rules/network { Network }
 import ../rules/pictures { Picture }
 import ../rules/relay { Stop }
+import ../world/calls { Call }
 import ../world/span { Span }
+import ../world/world { World }
 import ./shapes { Scene, coat, color_of, ink }
 
 // A trail fades over the last of its sender's patience, which is about when an answer is overdue.
@@ -21,66 +23,26 @@ pub fn lane(network: Network, picture: Picture, from: Stop, to: Stop) -> Span {
   Span(network.chart.place(from), network.chart.place(to), lane: sag)
 }
 
-pub fn draw(edit pass: RenderPass, network: Network, scene: Scene) {
+pub fn draw(edit pass: RenderPass, world: World, scene: Scene) {
   pass.draw_quads(
-    gpu.Buffer.of(trails(network)),
+    gpu.Buffer.of(trails(world)),
     :premultiplied,
     trail => trail.span.quad(2.5 + scene.pixel),
     (pixel, trail) => trail.color_at(pixel.position_2d(), scene),
   )
 }
 
-fn trails(network: Network) -> List<Trail> {
-  var found = List<Trail>()
-  for ranch, request in network.ledger.open {
-    home = network.chart.ranches[ranch].home else continue
-    found.push(
-      Trail.of(
-        network,
-        request.picture,
-        :ranch(ranch),
-        :relay(home),
-        request.since,
-        request.deadline,
-      )
-    )
-  }
+fn trails(world: World) -> List<Trail> { world.calls.map(call => Trail.of(call, world.network)) }
 
-  for at, relay in network.relays.by_number {
-    for picture, wait in relay.waits {
-      :line(next) = wait.errand.onward else continue
-      found.push(
-        Trail.of(
-          network,
-          picture,
-          :relay(at),
-          :relay(next),
-          wait.errand.since,
-          wait.errand.deadline,
-        )
-      )
-    }
-  }
-
-  found
-}
-
-fn Trail.of(
-  network: Network,
-  picture: Picture,
-  from: Stop,
-  to: Stop,
-  since: Int,
-  deadline: Int,
-) -> Trail {
-  age = F32(network.now() - since)
-  farthest: F32 = if network.chart.carries(from, to) { 1 } else { 0.5 }
+fn Trail.of(call: Call, network: Network) -> Trail {
+  (signal, message) = (call.signal, call.signal.message)
+  progress = F32(network.now() - signal.sent) / F32(signal.ticks)
   Trail {
-    span: lane(network, picture, from, to),
-    color: color_of(picture),
-    half_width: if from is :ranch(_) { 0.34 } else { 1 },
-    extent: min(age / F32(network.chart.travel_ticks(from, to)), farthest),
-    hope: min(F32(deadline - network.now()) / fading_ticks, 1),
+    span: lane(network, message.picture, message.from, message.to),
+    color: color_of(message.picture),
+    half_width: if message.from is :ranch(_) { 0.34 } else { 1 },
+    extent: min(progress, if call.is_lost { 0.5 } else { 1 }),
+    hope: min(F32(call.deadline - network.now()) / fading_ticks, 1),
   }
 }
 

@@ -4,10 +4,9 @@ import ../rules/traffic { Signal }
 import ../world/hand { Hand }
 import ../world/linework
 import ../world/trials { quiet_world, run_for }
-import ../world/world { World }
 
 fn trail_from(world: World, sender: Stop) -> Trail? {
-  trails(world.network).first_where(trail => trail.span.from == world.network.chart.place(sender))
+  trails(world).first_where(trail => trail.span.from == world.network.chart.place(sender))
 }
 
 test "a ranch's trail stays with its call when a nearer relay goes up" {
@@ -79,7 +78,7 @@ test "whatever is drawn or cut, each waiting call has one trail, which goes as f
     hand.move(edit world, vec2(F32(rng.between(-800, 800)), F32(rng.between(-400, 400))))
 
     (network, chart) = (world.network, world.network.chart)
-    drawn = trails(network)
+    drawn = trails(world)
     calls =
       seen.values().filter(((call, _)) => waiting_since(network, call.message.from) == call.sent)
     expect drawn.size == calls.size

@@ -3,6 +3,7 @@ import random { Rng }
 import shading { Vec2, clamp, sqrt, vec2 }
 import ../rules/network { Network }
 import ../rules/pictures { Picture }
+import ./calls { Call }
 import ./country { Country }
 import ./crazes { Craze }
 import ./flights { Flight }
@@ -22,6 +23,7 @@ pub type World {
   pub network: Network,
   pub readonly households: List<Household>,
   pub readonly crazes: List<Craze> = [],
+  pub readonly calls: List<Call> = [],
   pub readonly flights: List<Flight> = [],
   pub readonly storms: List<Storm> = [],
   rng: Rng,
@@ -58,6 +60,7 @@ pub fn World.tick(edit self) {
 
   @crazes.retain(craze => not craze.is_over())
   households.tick(edit @households, edit @network, edit @rng)
+  calls.follow(edit @calls, @network)
   flights.follow(edit @flights, @network)
 }
 
