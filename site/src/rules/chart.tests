@@ -58,3 +58,23 @@ test "a line that leads nowhere doesn't take ranches from one that works" {
   chart.join(4, 5)
   expect chart.ranches[0].home == 5
 }
+
+test "a ranch goes back to its old relay when the line that took it is found to be cut" {
+  var chart = diamond()
+  chart.add_ranch(vec2(560, 0))
+  chart.join(4, chart.add_relay(vec2(570, 0)))
+  chart.damage(4, 5, :cut)
+  expect chart.ranches[0].home == 5
+  chart.inspect(5, 4)
+  expect chart.ranches[0].home == 4
+}
+
+test "a line that leads nowhere doesn't keep the ranches that it took during a storm" {
+  var chart = diamond()
+  chart.add_ranch(vec2(560, 0))
+  chart.damage(3, 4, :struck)
+  chart.inspect(4, 3)
+  chart.join(chart.add_relay(vec2(570, 0)), chart.add_relay(vec2(700, 0)))
+  for _ in 0..fault_ticks { chart.tick() }
+  expect chart.ranches[0].home == 4
+}
