@@ -78,3 +78,41 @@ test "a line that leads nowhere doesn't keep the ranches that it took during a s
   for _ in 0..fault_ticks { chart.tick() }
   expect chart.ranches[0].home == 4
 }
+
+type Deed = build(x: u8, y: u8) | join(u8, u8) | damage(u8, Damage, is_found: Bool) | wait
+
+fn perform(edit chart: Chart, deed: Deed) {
+  match deed {
+    :build(x, y) => chart.add_relay(vec2(F32(x) * 2, F32(y) - 90))
+    :join(a, b) => {
+      (from, to) = (Int(a) % chart.relays.size, Int(b) % chart.relays.size)
+      if from != to { chart.join(from, to) }
+    }
+    :damage(k, damage, is_found) => {
+      if chart.lines.is_empty() { return }
+      line = copy chart.lines[Int(k) % chart.lines.size]
+      chart.damage(line.a, line.b, damage)
+      if is_found { chart.inspect(line.a, line.b) }
+    }
+    :wait => for _ in 0..fault_ticks / 2 { chart.tick() }
+  }
+}
+
+test "whatever is built, broken or mended, a ranch's relay is the nearest in reach that works" (
+  deeds: [Deed; 12],
+) {
+  var chart = diamond()
+  for k in 0..16 { chart.add_ranch(vec2(F32(k) * 37, 41)) }
+  for deed in deeds {
+    perform(edit chart, deed)
+    working =
+      List.filled_by(chart.relays.size, k => k).filter(k => chart.route(k, :moon) is not none)
+    for ranch in chart.ranches {
+      nearest =
+        working.map(k => (chart.relays[k] - ranch.at).length()).min() else panic("no source")
+      if nearest > reach { continue }
+      home = ranch.home else panic("a relay is in reach")
+      expect working.has(home) and (chart.relays[home] - ranch.at).length() == nearest
+    }
+  }
+}
