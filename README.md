@@ -60,6 +60,8 @@ is caught at run time.
 ## Where the brief was silent
 
 - Relays keep no copies, so a call that comes after the echo has passed goes to the source again.
+- A ranch is wired to the nearest relay in reach that leads to a source. If that relay is found to be
+  cut off, the ranch moves to the next.
 - A ranch waits for one picture at a time, and tries three times. Each try counts as a request.
 - Nobody knows that a line is broken until a relay has waited on it in vain. That relay tells its
   askers that it has given up, and from then on every route avoids the line.

@@ -62,7 +62,6 @@ pub fn Chart.join(edit self, a: Size, b: Size) {
   }
 
   @reroute()
-  for ranch in 0..@ranches.size { @ranches[ranch].home = @home_for(@ranches[ranch].at) }
 }
 
 // The nearest relay in reach, except that one which leads somewhere beats one which doesn't.
@@ -92,7 +91,8 @@ pub fn Chart.damage(edit self, a: Size, b: Size, damage: Damage) -> ignorable Bo
 // Tests a line that has gone quiet. If it's broken, every route avoids it from now on.
 pub fn Chart.inspect(edit self, a: Size, b: Size) {
   line = @find_line(a, b) else return
-  if edit @lines[line].fault is some(fault) { fault.is_known = true }
+  edit fault = @lines[line].fault else return
+  fault.is_known = true
   @reroute()
 }
 
@@ -112,9 +112,11 @@ pub fn Chart.tick(edit self) {
   }
 }
 
+// A ranch's home depends on the routes, so both are found afresh.
 fn Chart.reroute(edit self) {
   hops = @hops()
   for picture, source in @sources { @routes[picture] = routes.toward(source, @relays.size, hops) }
+  for ranch in 0..@ranches.size { @ranches[ranch].home = @home_for(@ranches[ranch].at) }
 }
 
 fn Chart.hops(self) -> List<Hop> {
