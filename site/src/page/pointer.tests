@@ -1,4 +1,5 @@
 // A test's tab can only drag with the main button, so these give the events to a Pointer by hand.
+import ../world/span { Span }
 import ./session { Session }
 
 const main_button = 0
@@ -56,4 +57,25 @@ test "once the right button is let go, the view stays put and the main button us
 
   drag(edit pointer, edit session, main_button)
   expect session.lens == lens and session.world.crazes.size > 1
+}
+
+fn finger(id: Int, at: Vec2) -> PointerEvent {
+  PointerEvent { ..mouse(at, button: main_button), touch: true, id }
+}
+
+// Where the middle of a line is on the screen.
+fn on_a_line(session: Session) -> Vec2 {
+  chart = session.world.network.chart
+  line = chart.lines[7]
+  session.lens.to_screen(Span(chart.relays[line.a], chart.relays[line.b]).point(0.5))
+}
+
+test "a pinch that begins on a line doesn't cut it" {
+  var pointer = Pointer(), session = Session(1, vec2(1200, 720), :shears)
+  at = on_a_line(session)
+  session.obey(pointer.press(finger(1, at)))
+  session.obey(pointer.press(finger(2, at + vec2(50, 0))))
+  if pointer.move(finger(2, at + vec2(100, 0))) is some(order) { session.obey(order) }
+  expect session.lens.zoom > 1.5
+  expect session.world.network.chart.lines.all(line => line.fault is none)
 }
