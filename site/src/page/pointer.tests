@@ -1,4 +1,5 @@
 // A test's tab can only drag with the main button, so these give the events to a Pointer by hand.
+import ../world/hand { Tool }
 import ../world/span { Span }
 import ./session { Session }
 
@@ -78,4 +79,58 @@ test "a pinch that begins on a line doesn't cut it" {
   if pointer.move(finger(2, at + vec2(100, 0))) is some(order) { session.obey(order) }
   expect session.lens.zoom > 1.5
   expect session.world.network.chart.lines.all(line => line.fault is none)
+}
+
+const tools: List<Tool> = [:brush(:sun), :line, :shears, :storm]
+
+// All that a tool can change.
+fn has_same_marks(one: Session, other: Session) -> Bool {
+  one.world.network.chart == other.world.network.chart
+    and one.world.crazes == other.world.crazes
+    and one.world.storms == other.world.storms
+}
+
+test "two fingers leave the world alone, whatever the tool and wherever they go" (
+  moves: [(Bool, i8, i8); 6],
+  lifts_first_first: Bool,
+) {
+  untouched = Session(1, vec2(1200, 720), :line)
+  for tool in tools {
+    var pointer = Pointer(), session = copy untouched
+    session.obey(:take_up(tool))
+    at = on_a_line(session)
+
+    // The first finger wobbles as it lands.
+    var places = [at + vec2(1, 1), at + vec2(50, 0)]
+    session.obey(pointer.press(finger(0, at)))
+    if pointer.move(finger(0, places[0])) is some(order) { session.obey(order) }
+    session.obey(pointer.press(finger(1, places[1])))
+    var down: List<Int> = if lifts_first_first { [1, 0] } else { [0, 1] }
+    while not down.is_empty() {
+      for step in moves {
+        id = down[if step.0 { 0 } else { down.size - 1 }]
+        places[id] += vec2(F32(step.1), F32(step.2))
+        if pointer.move(finger(id, places[id])) is some(order) { session.obey(order) }
+      }
+
+      id = down.pop() else break
+      session.obey(pointer.lift(finger(id, places[id])))
+    }
+
+    expect has_same_marks(session, untouched)
+  }
+}
+
+test "one finger does what the mouse does, whether it taps or drags" {
+  untouched = Session(1, vec2(1200, 720), each(tools))
+  from = on_a_line(untouched)
+  to = from + each(vec2(0, 0), vec2(200, 60))
+  var pointer = Pointer(), clicked = copy untouched, touched = copy untouched
+  clicked.obey(pointer.press(mouse(from, button: main_button)))
+  if pointer.move(mouse(to)) is some(order) { clicked.obey(order) }
+  clicked.obey(pointer.lift(mouse(to, button: main_button)))
+  touched.obey(pointer.press(finger(1, from)))
+  if pointer.move(finger(1, to)) is some(order) { touched.obey(order) }
+  touched.obey(pointer.lift(finger(1, to)))
+  expect has_same_marks(touched, clicked)
 }
