@@ -13,9 +13,9 @@ view Page() {
       role="img"
       aria-label="Canyon country, where calls for pictures merge along relay lines and echoes fan back out."
       on.mount={await stage.play(element)}
-      on.pointerdown={stage.order(@pointer.press(event))}
-      on.pointermove={if @pointer.move(event) is some(order) { stage.order(order) }}
-      on.pointerup={stage.order(@pointer.lift(event))}
+      on.pointerdown={stage.order_each(@pointer.press(event))}
+      on.pointermove={stage.order_each(@pointer.move(event))}
+      on.pointerup={stage.order_each(@pointer.lift(event))}
       on.pointercancel={stage.order(@pointer.cancel(event))}
       on.wheel.prevent={stage.order(turn_wheel(event))}
       on.contextmenu.prevent={}

@@ -284,7 +284,7 @@ test "the wheel zooms in, and the land is painted afresh" {
   expect visit.color_at(river * 1.35).b > visit.color_at(river * 1.35).r
 }
 
-test "two fingers zoom in on the place between them" {
+test "two fingers zoom in on the place between them, and only one uses the tool" {
   set_time_limit(15m)
   var visit = Visit()
   fish = visit.twin.network.chart.relays[2]
@@ -299,6 +299,13 @@ test "two fingers zoom in on the place between them" {
   visit.tab.finger_up(finger: 2)
   visit.wait_for(4)
   expect has_hue(visit.color_at(fish + vec2(-44, 22)), :fish)
+
+  visit.wait_for(40)
+  expect visit.totals()[0] == visit.twin.network.ledger.asked
+  visit.tab.finger_down(css("canvas"), x, y)
+  visit.tab.finger_up()
+  visit.wait_for(40)
+  expect visit.totals()[0] > visit.twin.network.ledger.asked + 5
 }
 
 test "the right button doesn't use the tool, where the main button does" {

@@ -29,16 +29,20 @@ fn mouse(at: Vec2, button: Int = -1) -> PointerEvent {
   }
 }
 
+fn obey(edit session: Session, orders: [Order]) {
+  for order in orders { session.obey(order) }
+}
+
 fn slide(edit pointer: Pointer, edit session: Session, from: Vec2, to: Vec2) {
   for step in 1..=10 {
-    if pointer.move(mouse(from.mix(to, F32(step) / 10))) is some(order) { session.obey(order) }
+    obey(edit session, pointer.move(mouse(from.mix(to, F32(step) / 10))))
   }
 }
 
 fn drag(edit pointer: Pointer, edit session: Session, button: Int) {
-  session.obey(pointer.press(mouse(start, button: button)))
+  obey(edit session, pointer.press(mouse(start, button: button)))
   slide(edit pointer, edit session, start, end)
-  session.obey(pointer.lift(mouse(end, button: button)))
+  obey(edit session, pointer.lift(mouse(end, button: button)))
 }
 
 test "the right button drags the country along, and doesn't use the tool" {
@@ -74,9 +78,9 @@ fn on_a_line(session: Session) -> Vec2 {
 test "a pinch that begins on a line doesn't cut it" {
   var pointer = Pointer(), session = Session(1, vec2(1200, 720), :shears)
   at = on_a_line(session)
-  session.obey(pointer.press(finger(1, at)))
-  session.obey(pointer.press(finger(2, at + vec2(50, 0))))
-  if pointer.move(finger(2, at + vec2(100, 0))) is some(order) { session.obey(order) }
+  obey(edit session, pointer.press(finger(1, at)))
+  obey(edit session, pointer.press(finger(2, at + vec2(50, 0))))
+  obey(edit session, pointer.move(finger(2, at + vec2(100, 0))))
   expect session.lens.zoom > 1.5
   expect session.world.network.chart.lines.all(line => line.fault is none)
 }
@@ -102,19 +106,19 @@ test "two fingers leave the world alone, whatever the tool and wherever they go"
 
     // The first finger wobbles as it lands.
     var places = [at + vec2(1, 1), at + vec2(50, 0)]
-    session.obey(pointer.press(finger(0, at)))
-    if pointer.move(finger(0, places[0])) is some(order) { session.obey(order) }
-    session.obey(pointer.press(finger(1, places[1])))
+    obey(edit session, pointer.press(finger(0, at)))
+    obey(edit session, pointer.move(finger(0, places[0])))
+    obey(edit session, pointer.press(finger(1, places[1])))
     var down: List<Int> = if lifts_first_first { [1, 0] } else { [0, 1] }
     while not down.is_empty() {
       for step in moves {
         id = down[if step.0 { 0 } else { down.size - 1 }]
         places[id] += vec2(F32(step.1), F32(step.2))
-        if pointer.move(finger(id, places[id])) is some(order) { session.obey(order) }
+        obey(edit session, pointer.move(finger(id, places[id])))
       }
 
       id = down.pop() else break
-      session.obey(pointer.lift(finger(id, places[id])))
+      obey(edit session, pointer.lift(finger(id, places[id])))
     }
 
     expect has_same_marks(session, untouched)
@@ -126,11 +130,11 @@ test "one finger does what the mouse does, whether it taps or drags" {
   from = on_a_line(untouched)
   to = from + each(vec2(0, 0), vec2(200, 60))
   var pointer = Pointer(), clicked = copy untouched, touched = copy untouched
-  clicked.obey(pointer.press(mouse(from, button: main_button)))
-  if pointer.move(mouse(to)) is some(order) { clicked.obey(order) }
-  clicked.obey(pointer.lift(mouse(to, button: main_button)))
-  touched.obey(pointer.press(finger(1, from)))
-  if pointer.move(finger(1, to)) is some(order) { touched.obey(order) }
-  touched.obey(pointer.lift(finger(1, to)))
+  obey(edit clicked, pointer.press(mouse(from, button: main_button)))
+  obey(edit clicked, pointer.move(mouse(to)))
+  obey(edit clicked, pointer.lift(mouse(to, button: main_button)))
+  obey(edit touched, pointer.press(finger(1, from)))
+  obey(edit touched, pointer.move(finger(1, to)))
+  obey(edit touched, pointer.lift(finger(1, to)))
   expect has_same_marks(touched, clicked)
 }

@@ -28,6 +28,10 @@ pub fn order(wanted: Order) {
   if @has_gpu == true { @orders.push(wanted) }
 }
 
+pub fn order_each(wanted: [Order]) {
+  for one in wanted { order(one) }
+}
+
 pub fn take_up(chosen: Tool) {
   @tool = chosen
   @orders.push(:take_up(chosen))
