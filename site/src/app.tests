@@ -187,6 +187,22 @@ test "the world outlives its GPU" {
   expect ground.r > 50 and ground.r > ground.b
 }
 
+test "a button that's let go while the GPU is away doesn't go on using the tool" {
+  set_time_limit(15m)
+  visit = Visit(is_drawn: false)
+  visit.tab.click("Draw lines")
+  visit.point_at(Vec2.zero())
+  visit.tab.pointer_down()
+  wait(50ms)
+  visit.tab.lose_gpu(missing_for: 1s)
+  wait(50ms)
+  visit.tab.pointer_up()
+  wait(2100ms)
+  visit.point_at(visit.twin.country.frontier)
+  wait(50ms)
+  expect visit.tab.is_visible("No line reaches here")
+}
+
 test "the brush shows its reach, and sets the ranches under it asking for the chosen picture" {
   set_time_limit(15m)
   var visit = Visit()

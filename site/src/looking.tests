@@ -21,11 +21,12 @@ pub fn open_page() -> BrowserTab {
 }
 
 // The page opens on a busy scene, so this asks for a new country, where nothing has happened yet.
-pub fn Visit.new() -> Visit {
+// A test that only reads the page's words is quicker if it isn't drawn.
+pub fn Visit.new(is_drawn: Bool = true) -> Visit {
   tab = open_page()
   tab.set_gpu_drawing(false)
   wait(50ms)
-  tab.set_gpu_drawing(true)
+  tab.set_gpu_drawing(is_drawn)
   tab.click("New country")
   wait(34ms)
   var twin = World(2, room_in(window))
