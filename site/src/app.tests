@@ -187,20 +187,38 @@ test "the world outlives its GPU" {
   expect ground.r > 50 and ground.r > ground.b
 }
 
-test "a button that's let go while the GPU is away doesn't go on using the tool" {
+test "however a drag and the GPU's absence overlap, only a button that's down uses the tool" {
   set_time_limit(15m)
+  steps = each(
+    ["press", "lose", "lift", "regain"],
+    ["press", "lift", "lose", "regain"],
+    ["press", "lose", "regain", "lift"],
+    ["lose", "press", "regain", "lift"],
+  )
+
   visit = Visit(is_drawn: false)
   visit.tab.click("Draw lines")
   visit.point_at(Vec2.zero())
-  visit.tab.pointer_down()
-  wait(50ms)
-  visit.tab.lose_gpu(missing_for: 1s)
-  wait(50ms)
-  visit.tab.pointer_up()
-  wait(2100ms)
+  for step in steps {
+    match step {
+      "press" => visit.tab.pointer_down()
+      "lift" => visit.tab.pointer_up()
+      "lose" => visit.tab.lose_gpu(missing_for: 1s)
+      else => wait(2100ms)
+    }
+
+    wait(50ms)
+  }
+
   visit.point_at(visit.twin.country.frontier)
   wait(50ms)
   expect visit.tab.is_visible("No line reaches here")
+
+  visit.tab.pointer_down()
+  visit.point_at(visit.twin.country.frontier * 0.8)
+  visit.tab.pointer_up()
+  wait(50ms)
+  expect not visit.tab.is_visible("No line reaches here")
 }
 
 test "the brush shows its reach, and sets the ranches under it asking for the chosen picture" {
