@@ -46,6 +46,9 @@ task find_gpu {
     if @has_gpu == true {
       await gpu.lost()
       (@has_gpu, @painter) = (none, none)
+
+      // No orders are taken till it's back, so a drag would never hear that it had ended.
+      @orders.push(:withdraw)
     }
 
     await sleep(2s)
