@@ -1,3 +1,4 @@
+import ../world/linework
 import ./lens { room_in }
 
 test "a source says how many ranches its one call is for, and then that it has answered them" {
@@ -17,4 +18,16 @@ test "a source says how many ranches its one call is for, and then that it has a
   }
 
   expect said[said.size - 3..] == ["1 call for {wired} ranches", "1 answer for {wired} ranches", ""]
+}
+
+const phone = vec2(375, 667)
+
+test "pointing at a relay shows its own note, however close its neighbor is on the screen" {
+  var world = World(1, room_in(phone))
+  lens = Lens { window: phone, country: world.country.size }
+  for at in copy world.network.chart.relays {
+    linework.string(edit world.network.chart, at, at + vec2(40, 0))
+  }
+
+  for at in world.network.chart.relays { expect memo(world, lens, at)?.at == lens.to_screen(at) }
 }
