@@ -2,6 +2,7 @@
 import shading { Vec2, vec2 }
 import ../rules/pictures { Picture }
 import ../world/flights { crowd }
+import ../world/linework { relay_near }
 import ../world/world { World }
 import ./lens { Lens }
 
@@ -70,8 +71,7 @@ pub data MemoRow { key picture: Picture, text: Text }
 
 pub fn memo(world: World, lens: Lens, pointer: Vec2) -> Memo? {
   network = world.network
-  number =
-    try network.chart.relays.find_where(at => (at - pointer).length() < 16 * max(lens.pixel(), 1))
+  number = try relay_near(network.chart, pointer, radius: 16 * max(lens.pixel(), 1))
   rows = Picture.all.filter_map(picture => {
     askers = network.relays.askers(number, picture)
     if askers.is_empty() { return none }

@@ -11,9 +11,9 @@ const longest_span: F32 = 135
 
 pub const shears_radius: F32 = 12
 
-fn relay_near(chart: Chart, at: Vec2) -> Size? {
+pub fn relay_near(chart: Chart, at: Vec2, radius: F32 = snap_radius) -> Size? {
   nearest = try chart.relays.min_by(place => (place - at).length())
-  if (nearest - at).length() > snap_radius { return none }
+  if (nearest - at).length() > radius { return none }
   try chart.relays.find(nearest)
 }
 
