@@ -425,3 +425,12 @@ test "level ground is darker where a cliff stands between it and the sun" {
   expect shaded[..5].sum(at => Int(visit.color_at(at).r))
     < sunlit[..5].sum(at => Int(visit.color_at(at).r)) * 3 / 4
 }
+
+test "on a phone, the frontier's caption is clear of the hint" {
+  set_time_limit(15m)
+  tab = open_page(size: vec2(375, 667))
+  tab.set_gpu_drawing(false)
+  wait(50ms)
+  caption = tab.bounding_box(css(".caption", text: "No line reaches here"))
+  expect not caption.overlaps(tab.bounding_box(css(".hint")))
+}

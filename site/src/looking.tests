@@ -12,10 +12,10 @@ const window = vec2(1200, 720)
 pub data Visit { tab: BrowserTab, twin: World, lens: Lens }
 
 // A tab that has a GPU, and is about to draw its first frame.
-pub fn open_page() -> BrowserTab {
+pub fn open_page(size: Vec2 = window) -> BrowserTab {
   tab = open_blank_tab()
   tab.add_gpu()
-  tab.resize(window.x.to_int_clamped(), window.y.to_int_clamped())
+  tab.resize(size.x.to_int_clamped(), size.y.to_int_clamped())
   tab.visit("/")
   tab
 }
