@@ -31,3 +31,22 @@ test "pointing at a relay shows its own note, however close its neighbor is on t
 
   for at in world.network.chart.relays { expect memo(world, lens, at)?.at == lens.to_screen(at) }
 }
+
+test "in any country and window, the captions are clear of the bars" {
+  set_time_limit(2m)
+  window = each(phone, vec2(667, 375), vec2(820, 1100), vec2(1200, 720))
+  var world = World(each(1..=6), room_in(window))
+  lens = Lens { window, country: world.country.size }
+  for picture, source in copy world.network.chart.sources {
+    world.dab(world.network.chart.relays[source], 90, picture)
+  }
+
+  for _ in 0..100 { world.tick() }
+  shown = captions(world, lens)
+  expect shown.size == Picture.all.size + 1
+  for caption in shown {
+    for edge in [caption.at.y, caption.at.y + 20] {
+      expect (edge - window.y / 2).abs() < room_in(window).y / 2
+    }
+  }
+}
