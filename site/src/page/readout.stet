@@ -26,6 +26,9 @@ pub fn Tally.of(world: World) -> Tally {
   }
 }
 
+// In CSS pixels.
+const caption_height: F32 = 22
+
 // Words that hang below a place on the screen.
 pub data Caption { key name: Text, at: Vec2, text: Text, picture: Picture? = none }
 
@@ -34,16 +37,24 @@ pub fn captions(world: World, lens: Lens) -> List<Caption> {
   var found = List<Caption>()
   for picture, source in chart.sources {
     text = source_news(world, picture, source) else continue
-    at = lens.to_screen(chart.relays[source] + vec2(0, 44))
+    at = beside(chart.relays[source], 44, world, lens)
     found.push(Caption { name: picture.name, at, text, picture })
   }
 
   if chart.ranches.count(ranch => ranch.home is none) > 5 {
-    at = lens.to_screen(world.country.frontier + vec2(0, 70))
+    at = beside(world.country.frontier, 70, world, lens)
     found.push(Caption { name: "frontier", at, text: "No line reaches here" })
   }
 
   found.filter(caption => lens.shows(caption.at))
+}
+
+// A caption hangs below its place. If it would run off the country, and so under the tools, it
+// stands above.
+fn beside(place: Vec2, gap: F32, world: World, lens: Lens) -> Vec2 {
+  height = caption_height * lens.pixel()
+  has_room = place.y + gap + height < world.country.size.y / 2
+  lens.to_screen(place + vec2(0, if has_room { gap } else { -gap - height }))
 }
 
 // What a source is working on, or else what it has just sent.
