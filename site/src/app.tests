@@ -434,3 +434,11 @@ test "on a phone, the frontier's caption is clear of the hint" {
   caption = tab.bounding_box(css(".caption", text: "No line reaches here"))
   expect not caption.overlaps(tab.bounding_box(css(".hint")))
 }
+
+test "holding the key down pauses once" {
+  tab = open_tab("/")
+  tab.key_down("p")
+  tab.key_repeat("p")
+  tab.key_up("p")
+  expect tab.is_visible("Play")
+}
