@@ -37,7 +37,8 @@ live hint = match stage.tool {
 }
 
 pub fn hear_key(event: KeyEvent) {
-  if @listener.press(event, @commands) is some(choice) { choose(choice) }
+  choice = @listener.press(event, @commands) else return
+  if not event.repeat { choose(choice) }
 }
 
 fn choose(choice: Choice) {
