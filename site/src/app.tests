@@ -442,3 +442,43 @@ test "holding the key down pauses once" {
   tab.key_up("p")
   expect tab.is_visible("Play")
 }
+
+// Presses the arrows that take the tool from one place to another, 20 pixels at a time.
+fn steer_by_keys(visit: Visit, from: Vec2, to: Vec2) {
+  steps = (visit.lens.to_screen(to) - visit.lens.to_screen(from)) / 20
+  for _ in 0..steps.x.abs().round().to_int_clamped() {
+    visit.tab.press(if steps.x > 0 { "right" } else { "left" })
+  }
+
+  for _ in 0..steps.y.abs().round().to_int_clamped() {
+    visit.tab.press(if steps.y > 0 { "down" } else { "up" })
+  }
+
+  wait(50ms)
+}
+
+test "with only a keyboard, a viewer can zoom, read a relay's note and draw a line" {
+  set_time_limit(15m)
+  visit = Visit(is_drawn: false)
+  for _ in 0..3 { visit.tab.press("+") }
+  wait(50ms)
+  expect not visit.tab.is_visible("No line reaches here")
+  for _ in 0..3 { visit.tab.press("-") }
+  wait(50ms)
+  expect visit.tab.is_visible("No line reaches here")
+
+  frontier = visit.twin.country.frontier
+  start = visit.twin.network.chart.relays.min_by(at => (at - frontier).length()) else panic("none")
+  steer_by_keys(visit, Vec2.zero(), start)
+  expect visit.tab.count(css(".memo")) == 1
+
+  visit.tab.press("d")
+  visit.tab.key_down("x")
+  steer_by_keys(visit, start, frontier)
+  visit.tab.key_up("x")
+  wait(50ms)
+  expect not visit.tab.is_visible("No line reaches here")
+
+  // Letting go of the key ends the line in a relay.
+  expect visit.tab.count(css(".memo")) == 1
+}
