@@ -10,7 +10,8 @@ night. A trail that gets no answer turns to ash, and its ranches try again along
 - **Brush** a craze for a picture over the ranches, or have **everyone ask** at once.
 - **Draw lines,** for a shortcut or out to the thirty ranches that no line reaches.
 - **Cut lines,** or raise a **storm,** and watch the calls find another way.
-- **Point at a relay** to see who it remembers. Scroll or pinch to zoom, and press `?` for the keys.
+- **Point at a relay** to see who it remembers. Scroll or pinch to zoom.
+- **Without a mouse,** move the tool with the arrows, and hold `X` to use it. `?` lists the keys.
 
 ## The rules, and what's proved
 

@@ -8,7 +8,7 @@ import ./page/toolbar { Toolbar }
 view Page() {
   var pointer = Pointer()
 
-  <main class="dark" on.keydown={toolbar.hear_key(event)}>
+  <main class="dark" on.keydown={toolbar.hear_key(event)} on.keyup={toolbar.hear_release(event)}>
     <canvas
       role="img"
       aria-label="Canyon country, where calls for pictures merge along relay lines and echoes fan back out."

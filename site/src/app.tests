@@ -460,10 +460,10 @@ fn steer_by_keys(visit: Visit, from: Vec2, to: Vec2) {
 test "with only a keyboard, a viewer can zoom, read a relay's note and draw a line" {
   set_time_limit(15m)
   visit = Visit(is_drawn: false)
-  for _ in 0..3 { visit.tab.press("+") }
+  for _ in 0..3 { visit.tab.press("i") }
   wait(50ms)
   expect not visit.tab.is_visible("No line reaches here")
-  for _ in 0..3 { visit.tab.press("-") }
+  for _ in 0..3 { visit.tab.press("o") }
   wait(50ms)
   expect visit.tab.is_visible("No line reaches here")
 
@@ -475,10 +475,12 @@ test "with only a keyboard, a viewer can zoom, read a relay's note and draw a li
   visit.tab.press("d")
   visit.tab.key_down("x")
   steer_by_keys(visit, start, frontier)
-  visit.tab.key_up("x")
-  wait(50ms)
   expect not visit.tab.is_visible("No line reaches here")
 
-  // Letting go of the key ends the line in a relay.
+  // Letting go of the key ends the line in a relay, if that isn't too near the last.
+  steer_by_keys(visit, frontier, frontier + vec2(56, 0))
+  expect visit.tab.count(css(".memo")) == 0
+  visit.tab.key_up("x")
+  wait(50ms)
   expect visit.tab.count(css(".memo")) == 1
 }

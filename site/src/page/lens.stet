@@ -38,3 +38,9 @@ pub fn Lens.steer(edit self, from: Vec2, to: Vec2, scale: F32) {
   farthest = @country / 2 * (1 - 1 / @zoom)
   @center = (@center + held - @to_world(to)).min(farthest).max(farthest * -1)
 }
+
+// Pans just far enough that a place is clear of the bars.
+pub fn Lens.bring_into_view(edit self, at: Vec2) {
+  (on_screen, margin) = (@to_screen(at), (@window - room_in(@window)) / 2)
+  @steer(on_screen, on_screen.max(margin).min(@window - margin), 1)
+}

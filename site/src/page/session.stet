@@ -5,7 +5,8 @@ import ../world/hand { Hand, Tool }
 import ../world/world { World }
 import ./lens { Lens, room_in }
 
-// What the page's controls can ask for. Places are on the screen.
+// What the page's controls can ask for. Places are on the screen. The keys have no place of their
+// own, so `nudge`, `press_here` and `zoom` start from wherever the hand is.
 pub type Order =
   | take_up(Tool)
   | press(Vec2)
@@ -13,11 +14,17 @@ pub type Order =
   | lift
   | withdraw
   | steer(from: Vec2, to: Vec2, scale: F32)
+  | nudge(heading: Vec2)
+  | press_here
+  | zoom(scale: F32)
   | call_everyone(Picture)
   | new_country
 
 // The page opens this long after every ranch has called, when the echo is on its way.
 const opening_ticks = 305
+
+// In CSS pixels. It's short enough that the hand can't step over a relay's note.
+const nudge_length: F32 = 20
 
 pub type Session {
   pub readonly world: World,
@@ -51,7 +58,20 @@ pub fn Session.obey(edit self, order: Order) {
     :lift => @hand.lift(edit @world)
     :withdraw => @hand.withdraw()
     :steer(from, to, scale) => @lens.steer(from, to, scale)
+    :nudge(heading) => @nudge(heading)
+    :press_here => @hand.press(edit @world, @here())
+    :zoom(scale) => @lens.steer(@lens.to_screen(@here()), @lens.to_screen(@here()), scale)
     :call_everyone(picture) => @world.call_everyone(picture)
     :new_country => self = Session(@seed + 1, @lens.window, @hand.tool)
   }
+}
+
+fn Session.here(self) -> Vec2 { @hand.at else @lens.center }
+
+// The hand stays in the country, and the view goes along with it.
+fn Session.nudge(edit self, heading: Vec2) {
+  edge = @world.country.size / 2
+  to = (@here() + heading * (nudge_length * @lens.pixel())).min(edge).max(edge * -1)
+  @hand.move(edit @world, to)
+  @lens.bring_into_view(to)
 }

@@ -1,12 +1,18 @@
 // The buttons along the bottom, and the keys that do the same.
 import icons { Drawing, Icon }
+import shading { vec2 }
 import widgets/shortcuts { Command }
 import ../rules/pictures { Picture }
 import ../world/hand { Tool }
 import ./help { Help }
+import ./session { Order }
 import ./stage
 
-type Choice = tool(Tool) | call_everyone | pause | new_country | help
+// A `motion` goes on for as long as its key is held.
+type Choice = tool(Tool) | use_tool | motion(Order) | call_everyone | pause | new_country | help
+
+// Space and Enter belong to whichever button has the focus.
+const tool_key = "x"
 
 var listener = shortcuts.Listener()
 var shows_help = false
@@ -24,6 +30,13 @@ live commands = Picture.all.map(picture => Command {
     Command { id: Choice.tool(:line), label: "Draw lines", keys: "d" },
     Command { id: Choice.tool(:shears), label: "Cut lines", keys: "c" },
     Command { id: Choice.tool(:storm), label: "Storm", keys: "s" },
+    Command { id: Choice.use_tool, label: "Use the tool", keys: tool_key },
+    Command { id: Choice.motion(:nudge(vec2(-1, 0))), label: "Move left", keys: "left" },
+    Command { id: Choice.motion(:nudge(vec2(1, 0))), label: "Move right", keys: "right" },
+    Command { id: Choice.motion(:nudge(vec2(0, -1))), label: "Move up", keys: "up" },
+    Command { id: Choice.motion(:nudge(vec2(0, 1))), label: "Move down", keys: "down" },
+    Command { id: Choice.motion(:zoom(1.25)), label: "Zoom in", keys: "i" },
+    Command { id: Choice.motion(:zoom(0.8)), label: "Zoom out", keys: "o" },
     Command { id: Choice.pause, label: if stage.is_paused { "Play" } else { "Pause" }, keys: "p" },
     Command { id: Choice.new_country, label: "New country", keys: "n" },
     Command { id: Choice.help, label: "Help", keys: "?" },
@@ -38,7 +51,19 @@ live hint = match stage.tool {
 
 pub fn hear_key(event: KeyEvent) {
   choice = @listener.press(event, @commands) else return
-  if not event.repeat { choose(choice) }
+  if not event.repeat or choice is :motion(_) { choose(choice) }
+}
+
+pub fn hear_release(event: KeyEvent) {
+  if event.key.lower_ascii() == tool_key { stage.order(:lift) }
+}
+
+// A key that's let go in another window is never reported.
+task drop_tool {
+  loop {
+    await Window.wait_for(["blur"])
+    stage.order(:withdraw)
+  }
 }
 
 fn choose(choice: Choice) {
@@ -47,6 +72,8 @@ fn choose(choice: Choice) {
       if tool is :brush(picture) { @favorite = picture }
       stage.take_up(tool)
     }
+    :use_tool => stage.order(:press_here)
+    :motion(order) => stage.order(order)
     :call_everyone => stage.order(:call_everyone(@favorite))
     :pause => stage.toggle_pause()
     :new_country => stage.order(:new_country)
