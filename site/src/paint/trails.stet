@@ -32,7 +32,9 @@ pub fn draw(edit pass: RenderPass, world: World, scene: Scene) {
   )
 }
 
-fn trails(world: World) -> List<Trail> { world.calls.map(call => Trail.of(call, world.network)) }
+fn trails(world: World) -> List<Trail> {
+  world.calls.map((_, call) => Trail.of(call, world.network))
+}
 
 fn Trail.of(call: Call, network: Network) -> Trail {
   (signal, message) = (call.signal, call.signal.message)

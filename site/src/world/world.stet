@@ -3,6 +3,7 @@ import random { Rng }
 import shading { Vec2, clamp, sqrt, vec2 }
 import ../rules/network { Network }
 import ../rules/pictures { Picture }
+import ../rules/relay { Stop }
 import ./calls { Call }
 import ./country { Country }
 import ./crazes { Craze }
@@ -23,7 +24,7 @@ pub type World {
   pub network: Network,
   pub readonly households: List<Household>,
   pub readonly crazes: List<Craze> = [],
-  pub readonly calls: List<Call> = [],
+  pub readonly calls: Map<(Stop, Picture), Call> = Map(),
   pub readonly flights: List<Flight> = [],
   pub readonly storms: List<Storm> = [],
   rng: Rng,
