@@ -24,12 +24,13 @@ deadline that never moves. A first call that has a route is always passed on, un
 to a relay that's itself waiting on this one. Finding the route, and setting a deadline that leaves
 time for the answer, are only tested.
 
-**Answers go only down lines that asked, once each.** It's proved that every echo or regret that goes
-on a line is the reply to a call that came up that line, and has had no reply yet. A relay remembers
-every caller until it has sent them a reply, which it does by its deadline. Only a picture's own
-source can start an echo, and "sources heard" counts one call for each that it makes. An echo is copied
-to exactly those who are remembered. No signal is duplicated on the way, and each one arrives when it's
-due, unless it's reported lost at a broken line. Which lines count as broken is only tested.
+**Answers go only down lines that asked, once each.** It's proved that every echo or regret that
+goes on a line is the reply to a call that came up that line, and has had no reply yet. A relay
+remembers every caller until it has sent them a reply, which it does by its deadline. Only a
+picture's own source can start an echo, and "sources heard" counts one call for each that it makes.
+An echo is copied to exactly those who are remembered. No signal is duplicated on the way, and each
+one arrives when it's due, unless it's reported lost at a broken line. Which lines count as broken
+is only tested.
 
 **Every request ends up answered or visibly expired, and the totals match.** It's proved that
 asked = answered + expired + waiting. A ranch's request stays open until its echo or a regret arrives
@@ -53,8 +54,10 @@ is caught at run time.
   it has a way around. Breaks are found one at a time, so several can.
 - That routes are the quickest, that a retry avoids the break, and that when all the ranches ask in a
   quiet country the source hears once.
-- The country, the crazes, the storms and the tools. A test's browser can't drag with the right
-  button, so panning is tested on events that are made by hand, and only the click on the real page.
+- The country, the crazes, the storms and the tools, by mouse, fingers and keys. A test's browser
+  can't drag with the right button, so panning is tested on events that are made by hand, and only
+  the click on the real page.
+- That each call that's awaited has one trail, which goes where the call went and no farther.
 - All that's drawn. The page's tests open it on a software GPU, look for each kind of thing in the
   picture, and read the totals and the captions. It hasn't been tried on a real GPU.
 
@@ -71,7 +74,9 @@ is caught at run time.
 - A call can't be taken back, so routes follow the calls that are already out. A new shortcut isn't
   used where it would turn a call back, until that wait is over.
 - A line that's struck by lightning is mended in 30 seconds. One that's cut is gone until it's redrawn.
-- The countries come in the same order on each visit, and are shaped to fit the window.
+- The countries come in the same order on each visit, and are shaped to fit the window. Nothing is
+  saved, so a reload or a new country loses the lines that were drawn.
+- A finger uses the tool only once it drags or lifts, since it may be the start of a pinch.
 
 ## The code
 

@@ -41,7 +41,7 @@ test "a line that's drawn to the frontier brings its ranches their pictures" {
   expect world.network.ledger.answered >= 30 and world.network.ledger.expired == 0
 }
 
-test "a tap builds nothing, and nor does tracing a line that's there" {
+test "a tap builds nothing, and nor does tracing a short line that's there" {
   var world = quiet_world()
   before = copy world.network.chart
   stroke(edit world, :line, world.country.frontier, world.country.frontier + vec2(5, 5))
