@@ -19,7 +19,9 @@ pub view Help<T: Copy + Equal + Owned>(commands: [Command<T>], on.close) {
     <p>
       "Scroll or pinch to zoom. Drag with the right button, or with two fingers, to look around."
     </p>
-    <p class="wide-only">"Without a mouse, move the tool with the arrows, and hold X to drag it."</p>
+    <p class="wide-only">
+      "Without a mouse, move the tool with the arrows, and hold X to drag it."
+    </p>
     <shortcuts.Sheet commands={commands} class="wide-only"/>
     <footer><button class="primary" on.click={on.close()}>"Close"</button></footer>
   </dialog.Dialog>

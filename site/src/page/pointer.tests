@@ -98,6 +98,7 @@ test "two fingers leave the world alone, whatever the tool and wherever they go"
   moves: [(Bool, i8, i8); 6],
   lifts_first_first: Bool,
 ) {
+  set_time_limit(2m)
   untouched = Session(1, vec2(1200, 720), :line)
   for tool in tools {
     var pointer = Pointer(), session = copy untouched

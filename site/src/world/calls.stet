@@ -1,5 +1,5 @@
-// The calls that have gone out, for as long as their senders are waiting. The chart can change under
-// a call, so only this says where it went and how far it got.
+// The calls that have gone out, for as long as their senders are waiting. The chart can change
+// under a call, so only this says where it went and how far it got.
 import ../rules/network { Network }
 import ../rules/pictures { Picture }
 import ../rules/relay { Stop }
