@@ -1,7 +1,8 @@
 import random
 import shading { vec2 }
+import ../page/lens { room_in }
 import ./span { Span }
-import ./trials { quiet_world, run_for }
+import ./trials { quiet_world, run_for, totals }
 
 fn stroke(edit world: World, tool: Tool, from: Vec2, to: Vec2) {
   var hand = Hand(tool)
@@ -39,6 +40,34 @@ test "a line that's drawn to the frontier brings its ranches their pictures" {
   stroke(edit world, :brush(:fish), frontier, frontier)
   run_for(edit world, 30)
   expect world.network.ledger.answered >= 30 and world.network.ledger.expired == 0
+}
+
+test "a ranch that a new line reaches during its third try gets a fourth" {
+  var world = quiet_world()
+  at = world.network.chart.ranches[999].at
+  world.dab(at, 1, :fish)
+  while world.network.ledger.asked < 3 { world.tick() }
+  stroke(edit world, :line, nearest_relay(world, at), at)
+  run_for(edit world, 60)
+  expect totals(world.network) == (4, 3, 1)
+}
+
+test "after a slash across five lines, every wired ranch still gets its picture" {
+  var world = World(1, room_in(vec2(1440, 860)))
+  world.hold_back(1_000_000)
+  stroke(edit world, :shears, vec2(300, -400), vec2(300, 150))
+  expect world.network.chart.lines.count(line => line.fault is not none) == 5
+
+  world.call_everyone(:fish)
+  var tries = List.filled(1000, 0)
+  for _ in 0..120 * 60 {
+    world.tick()
+    for ending in world.network.ledger.news { tries[ending.ranch] += 1 }
+  }
+
+  expect (world.network.ledger.answered, world.network.ledger.open.size) == (970, 0)
+  expect world.households[..970].all(household => household.memory?.outcome == :answered)
+  expect tries[970..].all(count => count == 3)
 }
 
 test "a tap builds nothing, and nor does tracing a short line that's there" {

@@ -1,5 +1,7 @@
 import shading { vec2 }
+import ../rules/chart { Chart }
 import ../rules/samples { diamond }
+import ./trials { totals }
 
 // One ranch, beside the relay that's farthest from the source.
 fn lone_ranch() -> Network {
@@ -31,6 +33,32 @@ test "a ranch gives up after three tries" {
   live_for(3000, edit households, edit network)
   expect (network.ledger.asked, network.ledger.expired) == (3, 3)
   expect households[0].wish is none
+}
+
+test "a ranch that has four ways, of which three are cut, tries all four" {
+  var chart = Chart()
+  source = chart.add_source(vec2(0, 0), :moon)
+  home = chart.add_relay(vec2(300, 0))
+  chart.add_ranch(vec2(320, 0))
+  for k in 0..4 {
+    between = chart.add_relay(vec2(150, F32(k) * 50))
+    chart.join(source, between)
+    chart.join(home, between)
+    if k < 3 { chart.damage(home, between, :cut) }
+  }
+
+  var network = Network(chart), households = [Household {}]
+  households[0].fancy(:moon, 1)
+  live_for(6000, edit households, edit network)
+  expect totals(network) == (4, 3, 1) and network.relays.heard == 1
+}
+
+test "a ranch whose only line is cut stops after three tries" {
+  var network = lone_ranch(), households = [Household {}]
+  network.chart.damage(3, 4, :cut)
+  households[0].fancy(:moon, 1)
+  live_for(6000, edit households, edit network)
+  expect totals(network) == (3, 3, 0) and households[0].wish is none
 }
 
 test "a wish that comes while a ranch is waiting is asked for afterward" {

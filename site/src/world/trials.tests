@@ -1,5 +1,6 @@
 // What the world's tests share.
 import shading { vec2 }
+import ../rules/network { Network }
 import ./world { World, ticks_per_second }
 
 pub const room = vec2(1400, 700)
@@ -13,4 +14,9 @@ pub fn quiet_world() -> World {
 
 pub fn run_for(edit running: World, seconds: Int) {
   for _ in 0..seconds * ticks_per_second { running.tick() }
+}
+
+// How many requests have been asked, have expired and have been answered.
+pub fn totals(network: Network) -> (Int, Int, Int) {
+  (network.ledger.asked, network.ledger.expired, network.ledger.answered)
 }
