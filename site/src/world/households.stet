@@ -38,6 +38,11 @@ fn Household.learn(edit self, ending: Ending, now: Int, delay: Int) {
 
 // Gives the households this tick's news, and has those who are ready ask.
 pub fn tick(edit households: [Household], edit network: Network, edit rng: Rng) {
+  // No ranch gives up on a picture while its relay has a way to the source.
+  claim every ranch in 0..households.size {
+    keeps_wishing(ranch, (old households)[ranch], households[ranch], old network)
+  }
+
   now = network.now()
   for ending in network.ledger.news { households[ending.ranch].learn(ending, now, rng.below(30)) }
   for ranch in 0..households.size {
@@ -45,4 +50,15 @@ pub fn tick(edit households: [Household], edit network: Network, edit rng: Rng) 
       if network.ask(ranch, wish.picture) { wish.tries_left -= 1 }
     }
   }
+}
+
+// A wish is only dropped if its picture has just come, or there's no known way to the source.
+spec fn keeps_wishing(ranch: Size, before: Household, after: Household, network: Network) -> Bool {
+  picture = before.wish?.picture else return true
+  after.wish?.picture == picture
+    or network.ledger.news.has(Ending { ranch, picture, outcome: :answered })
+    or if network.chart.ranches.get(ranch)?.home is some(home)
+        and network.chart.route(home, picture) returns route {
+          route is none
+        }
 }
