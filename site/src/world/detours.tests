@@ -43,7 +43,7 @@ fn Ring.tick(edit self) {
       0
     }
 
-    expect @failures[ending.ranch] < households.most_tries
+    expect @failures[ending.ranch] < 3
   }
 }
 
@@ -62,7 +62,7 @@ test "calls that are heading for a break as it's found don't hold up those that 
   expect (ring.network.ledger.answered, ring.network.ledger.expired) == (3, 3)
 }
 
-test "one break never uses up a ranch's tries, wherever and whenever it comes" (seed: u16) {
+test "one break never costs a ranch three tries, wherever and whenever it comes" (seed: u16) {
   var rng = random.new(seed)
   for _ in 0..20 { break_one_line(edit rng) }
 }

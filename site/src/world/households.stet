@@ -1,16 +1,18 @@
 // What each ranch wants, when it asks, and what last came of it.
 import random { Rng }
+import ../rules/chart { Chart }
 import ../rules/ledger { Ending, Outcome }
 import ../rules/network { Network }
 import ../rules/pictures { Picture }
 
-pub const most_tries = 3
+// A ranch tries this many times even if it has no way to the source.
+const fewest_tries = 3
 
 // How long a ranch admires a picture, or mourns a request, before it will ask again.
 pub const admiring_ticks = 200
 const mourning_ticks = 80
 
-pub data Wish { picture: Picture, ask_at: Int, tries_left: Int = most_tries }
+pub data Wish { picture: Picture, ask_at: Int, tries: Int = 0 }
 
 // How a ranch's last request ended, and at which tick.
 pub data Memory { picture: Picture, outcome: Outcome, at: Int }
@@ -25,15 +27,21 @@ pub fn Household.fancy(edit self, picture: Picture, ask_at: Int) {
   if not is_admiring and @wish?.picture != picture { @wish = Wish { picture, ask_at } }
 }
 
-fn Household.learn(edit self, ending: Ending, now: Int, delay: Int) {
+fn Household.learn(edit self, ending: Ending, chart: Chart, now: Int, delay: Int) {
   @memory = Memory { picture: ending.picture, outcome: ending.outcome, at: now }
   wish = @wish else return
   is_same = wish.picture == ending.picture
-  @wish = if is_same and (ending.outcome == :answered or wish.tries_left == 0) {
+  gives_up = wish.tries >= fewest_tries and not has_way(chart, ending.ranch, wish.picture)
+  @wish = if is_same and (ending.outcome == :answered or gives_up) {
     none
   } else {
     Wish { ..wish, ask_at: now + mourning_ticks + delay }
   }
+}
+
+// Whether a ranch's relay has a way to the source, counting only the breaks that are known.
+fn has_way(chart: Chart, ranch: Size, picture: Picture) -> Bool {
+  chart.ranches[ranch].home is some(home) and chart.route(home, picture) is not none
 }
 
 // Gives the households this tick's news, and has those who are ready ask.
@@ -44,10 +52,13 @@ pub fn tick(edit households: [Household], edit network: Network, edit rng: Rng) 
   }
 
   now = network.now()
-  for ending in network.ledger.news { households[ending.ranch].learn(ending, now, rng.below(30)) }
+  for ending in network.ledger.news {
+    households[ending.ranch].learn(ending, network.chart, now, rng.below(30))
+  }
+
   for ranch in 0..households.size {
     if edit households[ranch].wish is some(wish) and wish.ask_at == now {
-      if network.ask(ranch, wish.picture) { wish.tries_left -= 1 }
+      if network.ask(ranch, wish.picture) { wish.tries += 1 }
     }
   }
 }
