@@ -61,6 +61,34 @@ test "a ranch whose only line is cut stops after three tries" {
   expect totals(network) == (3, 3, 0) and households[0].wish is none
 }
 
+test "a craze that comes during a ranch's third try gives it three more" {
+  var chart = diamond()
+  chart.add_source(vec2(0, 200), :fish)
+  chart.add_ranch(vec2(900, 0))
+  var network = Network(chart), households = [Household {}]
+  households[0].fancy(:fish, 1)
+  while network.ledger.asked < 3 { live_for(1, edit households, edit network) }
+  households[0].fancy(:fish, network.now() + 1)
+  for _ in 0..3000 {
+    live_for(1, edit households, edit network)
+    expect network.ledger.asked <= network.ledger.expired + 1
+  }
+
+  expect totals(network) == (6, 6, 0)
+}
+
+test "a craze that comes during a try that's answered is satisfied by that answer" {
+  var chart = diamond()
+  chart.join(4, chart.add_source(vec2(480, 150), :fish))
+  chart.add_ranch(vec2(520, 20))
+  var network = Network(chart), households = [Household {}]
+  households[0].fancy(:fish, 1)
+  live_for(10, edit households, edit network)
+  households[0].fancy(:fish, 11)
+  live_for(3000, edit households, edit network)
+  expect totals(network) == (1, 0, 1) and households[0].wish is none
+}
+
 test "a wish that comes while a ranch is waiting is asked for afterward" {
   var network = lone_ranch(), households = [Household {}]
   households[0].fancy(:moon, 1)
