@@ -21,6 +21,15 @@ pub data Household { wish: Wish? = none, memory: Memory? = none }
 
 // Makes a household want a picture, unless it already does or is still admiring it.
 pub fn Household.fancy(edit self, picture: Picture, ask_at: Int) {
+  // Whatever it wanted before, it has all its tries ahead of it, unless it has just had the picture.
+  claim (@wish?.picture == picture and @wish?.tries == 0)
+    or (@memory?.picture == picture and @memory?.outcome == :answered and @wish == old @wish)
+
+  // A try that's already planned comes no sooner, and no later.
+  claim if old @wish is some(wish) and wish.picture == picture {
+    @wish == Wish { ..wish, tries: 0 }
+  }
+
   is_admiring = @memory is some(last)
     and (last.picture, last.outcome) == (picture, :answered)
     and ask_at < last.at + admiring_ticks

@@ -44,8 +44,12 @@ fn Valley.new(seed: Int) -> Valley {
 
 fn Valley.craze(edit self, ranch: Size, picture: Picture) {
   ask_at = @network.now() + @rng.between(1, 20)
-  if @wants.get(ranch)?.picture == picture { return }
   @households[ranch].fancy(picture, ask_at)
+  if edit @wants.get(ranch) is some(want) and want.picture == picture {
+    want.tries = 0
+    return
+  }
+
   if @admiring.get(ranch) is some((admired, at)) and admired == picture and ask_at < at + 200 {
     return
   }
