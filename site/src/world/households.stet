@@ -12,6 +12,7 @@ const fewest_tries = 3
 pub const admiring_ticks = 200
 const mourning_ticks = 80
 
+// `tries` counts those that it has begun since the last craze for the picture came.
 pub data Wish { picture: Picture, ask_at: Int, tries: Int = 0 }
 
 // How a ranch's last request ended, and at which tick.
@@ -19,21 +20,29 @@ pub data Memory { picture: Picture, outcome: Outcome, at: Int }
 
 pub data Household { wish: Wish? = none, memory: Memory? = none }
 
-// Makes a household want a picture, unless it already does or is still admiring it.
+// Makes a household want a picture, unless it's still admiring it.
 pub fn Household.fancy(edit self, picture: Picture, ask_at: Int) {
-  // Whatever it wanted before, it has all its tries ahead of it, unless it has just had the picture.
+  // Whatever it wanted before, it now has all its tries ahead of it.
   claim (@wish?.picture == picture and @wish?.tries == 0)
-    or (@memory?.picture == picture and @memory?.outcome == :answered and @wish == old @wish)
+    or (@memory is some(last)
+      and (last.picture, last.outcome) == (picture, :answered)
+      and ask_at < last.at + admiring_ticks
+      and @wish == old @wish)
 
   // A try that's already planned comes no sooner, and no later.
   claim if old @wish is some(wish) and wish.picture == picture {
     @wish == Wish { ..wish, tries: 0 }
   }
 
+  if edit @wish is some(wish) and wish.picture == picture {
+    wish.tries = 0
+    return
+  }
+
   is_admiring = @memory is some(last)
     and (last.picture, last.outcome) == (picture, :answered)
     and ask_at < last.at + admiring_ticks
-  if not is_admiring and @wish?.picture != picture { @wish = Wish { picture, ask_at } }
+  if not is_admiring { @wish = Wish { picture, ask_at } }
 }
 
 fn Household.learn(edit self, ending: Ending, chart: Chart, now: Int, delay: Int) {
