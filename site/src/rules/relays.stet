@@ -36,12 +36,24 @@ pub spec fn leaves_others(before: Relays, after: Relays, at: Size, picture: Pict
   }
 }
 
-// The relay that's found by following so many of the calls that are out.
-spec fn Relays.reached(self, start: Size, picture: Picture, calls: Int) -> Size? {
+// The relay that's found by following so many of the calls that are out. A call that's past due
+// counts only while its sender is remembered, and so not once a reply has been sent.
+spec fn Relays.reached(
+  self,
+  start: Size,
+  picture: Picture,
+  calls: Int,
+  chart: Chart,
+  now: Int,
+) -> Size? {
   if calls <= 0 { return start }
-  some(:line(next)) =
-    @errand(try @reached(start, picture, calls - 1), picture)?.onward else return none
-  next
+  caller = try @reached(start, picture, calls - 1, chart, now)
+  some(Errand { onward: :line(next), since, .. }) = @errand(caller, picture) else return none
+  is_on_line = if chart.travel_ticks(:relay(caller), :relay(next)) returns ticks {
+    now <= since + ticks
+  }
+
+  if is_on_line or @askers(next, picture).has(:relay(caller)) { next } else { none }
 }
 
 // ## Messages
@@ -98,7 +110,7 @@ pub fn Relays.deliver(
       and if not is_source and chart.route(at, message.picture) returns route {
         if route is some(way) {
           errand.onward is :line(_)
-            or any calls: Size { old @reached(way.next, message.picture, calls) == at }
+            or any calls: Size { old @reached(way.next, message.picture, calls, chart, now) == at }
         } else {
           errand.onward == :nowhere
         }
@@ -308,14 +320,14 @@ fn Relays.follows_calls(self, relay: Size, picture: Picture, chart: Chart) -> Bo
 // they'd all wait until their deadlines, so it gives up at once and their next try goes around.
 fn Relays.would_deadlock(self, relay: Size, picture: Picture, chart: Chart, now: Int) -> Bool {
   claim if result and chart.route(relay, picture) returns route {
-    route is some(way) and any calls: Size { @reached(way.next, picture, calls) == relay }
+    route is some(way) and any calls: Size { @reached(way.next, picture, calls, chart, now) == relay }
   }
 
   if chart.sources.get(picture) == relay { return false }
   quickest = chart.route(relay, picture) else return false
   var at = quickest.next
   for calls in 0..=@by_number.size {
-    invariant @reached(quickest.next, picture, calls) == at
+    invariant @reached(quickest.next, picture, calls, chart, now) == at
 
     if at == relay { return @bound_route(relay, picture, chart) is none }
     at = @counting_on(at, picture, chart, now) else return false

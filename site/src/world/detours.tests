@@ -62,6 +62,19 @@ test "calls that are heading for a break as it's found don't hold up those that 
   expect (ring.network.ledger.answered, ring.network.ledger.expired) == (3, 3)
 }
 
+test "a relay doesn't refuse a call for the sake of one that it has already sent its regret to" {
+  var ring = Ring(12)
+  ring.network.chart.damage(0, 1, :cut)
+
+  // The second call reaches relay 1 while its regret is on the way to relay 2.
+  ring.households[2].fancy(:moon, 1)
+  ring.households[1].fancy(:moon, 430)
+  while ring.households[1].memory is none { ring.tick() }
+  expect ring.households[1].memory?.outcome == :answered
+  ring.finish()
+  expect (ring.network.ledger.answered, ring.network.ledger.expired) == (2, 1)
+}
+
 test "one break never costs a ranch three tries, wherever and whenever it comes" (seed: u16) {
   var rng = random.new(seed)
   for _ in 0..20 { break_one_line(edit rng) }
