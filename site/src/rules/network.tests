@@ -107,6 +107,43 @@ test "a relay gives up at its deadline, and its ranch when the regret reaches it
   expect (network.now(), network.ledger.expired) == (deadline + 17, 1)
 }
 
+// Relays 2 and 3 reach the source by way of relay 1, and each has a long way of its own. Ranches 0,
+// 1 and 2 are beside relays 1, 2 and 3.
+//
+//        4
+//             2
+//     0  1
+//             3
+//        5
+fn two_detours() -> Network {
+  var chart = Chart()
+  chart.add_source(vec2(0, 0), :moon)
+  for at in [vec2(160, 0), vec2(300, -80), vec2(300, 90), vec2(150, -260), vec2(150, 300)] {
+    chart.add_relay(at)
+  }
+
+  for pair in [(0, 1), (1, 2), (1, 3), (2, 4), (4, 0), (3, 5), (5, 0)] {
+    chart.join(pair.0, pair.1)
+  }
+
+  for relay in 1..=3 { chart.add_ranch(chart.relays[relay] + vec2(20, 0)) }
+  Network(chart)
+}
+
+test "a relay whose quickest way is waiting on it calls one that it has sent its regret to" {
+  var network = two_detours()
+  network.chart.damage(0, 1, :cut)
+  network.ask(2, :moon)
+  while network.relays.errand(1, :moon)?.deadline != network.now() + 15 { network.tick() }
+
+  // Relay 2's call sets out just before relay 1 finds the break, and sends its regret to relay 3.
+  network.ask(1, :moon)
+  while network.relays.errand(1, :moon) is not none { network.tick() }
+  network.ask(0, :moon)
+  while network.ledger.open.has(0) { network.tick() }
+  expect network.ledger.news.has(Ending { ranch: 0, picture: :moon, outcome: :answered })
+}
+
 test "a ranch that's waiting sends no second call" {
   var network = three_ranches()
   expect network.ask(0, :moon)

@@ -109,8 +109,9 @@ pub fn Relays.deliver(
       and (errand.onward == :source) == is_source
       and if not is_source and chart.route(at, message.picture) returns route {
         if route is some(way) {
-          errand.onward is :line(_)
-            or any calls: Size { old @reached(way.next, message.picture, calls, chart, now) == at }
+          errand.onward is :line(_) or any calls: Size {
+            old @reached(way.next, message.picture, calls, chart, now) == at
+          }
         } else {
           errand.onward == :nowhere
         }
@@ -320,7 +321,8 @@ fn Relays.follows_calls(self, relay: Size, picture: Picture, chart: Chart) -> Bo
 // they'd all wait until their deadlines, so it gives up at once and their next try goes around.
 fn Relays.would_deadlock(self, relay: Size, picture: Picture, chart: Chart, now: Int) -> Bool {
   claim if result and chart.route(relay, picture) returns route {
-    route is some(way) and any calls: Size { @reached(way.next, picture, calls, chart, now) == relay }
+    route is some(way)
+      and any calls: Size { @reached(way.next, picture, calls, chart, now) == relay }
   }
 
   if chart.sources.get(picture) == relay { return false }
