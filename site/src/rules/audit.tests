@@ -20,7 +20,7 @@ type Debt { askers: Set<Stop> = Set(), since: Int, forwarded: Signal? }
 type Asking { picture: Picture, had_way: Bool }
 
 // `troubled` has the pictures whose requests a break may have upset, and `trusted_lines` has the
-// lines that aren't known to be broken.
+// lines that aren't known to be broken. Of those, `steady_lines` has the ones that aren't new.
 pub type Auditor {
   now: Int = 0,
   in_flight: List<Signal> = [],
@@ -30,6 +30,7 @@ pub type Auditor {
   endings: Map<Outcome, Int> = Map(),
   troubled: Set<Picture> = Set(),
   trusted_lines: List<(Size, Size)> = [],
+  steady_lines: List<(Size, Size)> = [],
 }
 
 pub fn Auditor.new() -> Auditor { Auditor {} }
@@ -50,7 +51,7 @@ pub fn Auditor.watch(edit self, network: Network) {
 
   // Each signal that has just been sent has to be explained by something.
   @unexplained = network.traffic.signals.filter(it => it.sent == @now)
-  for message in arrived.filter(it => it.to is :relay(_)) { @watch_arrival(message) }
+  for message in arrived.filter(it => it.to is :relay(_)) { @watch_arrival(message, network.chart) }
   @watch_endings(arrived, network)
   @watch_requests(network)
   while @unexplained.first() is some(signal) { @watch_deadline(signal.message, network.chart) }
@@ -75,10 +76,13 @@ fn Auditor.watch_breaks(edit self, network: Network) {
   for signal in network.traffic.lost { @troubled.add(signal.message.picture) }
 
   trusted = network.chart.lines.filter(it => it.fault?.is_known != true).map(it => (it.a, it.b))
-  if trusted != @trusted_lines and not @trusted_lines.all(line => trusted.has(line)) {
-    @troubled = Set.of(Picture.all)
+  @steady_lines = if trusted == @trusted_lines {
+    trusted
+  } else {
+    trusted.filter(line => @trusted_lines.has(line))
   }
 
+  if @steady_lines.size < @trusted_lines.size { @troubled = Set.of(Picture.all) }
   @trusted_lines = trusted
 }
 
@@ -108,12 +112,13 @@ fn has_way(chart: Chart, ranch: Size, picture: Picture) -> Bool {
 // ## The relays
 
 // Only a first call explains a forwarded one, so a relay that forwards a second is caught.
-fn Auditor.watch_arrival(edit self, message: Message) {
+fn Auditor.watch_arrival(edit self, message: Message, chart: Chart) {
   Message { kind, picture, from, to } = message
   match kind {
     :call => {
       if not @debts.has((to, picture)) {
         forwarded = @explain(it => (it.kind, it.picture, it.from) == (:call, picture, to))
+        expect forwarded is not none or not @has_free_way(to, picture, chart)
         @debts[(to, picture)] = Debt { since: @now, forwarded }
       }
 
@@ -124,6 +129,35 @@ fn Auditor.watch_arrival(edit self, message: Message) {
       @collect(to, picture, :regret)
     }
   }
+}
+
+// Whether a relay knows of a way to the source that avoids all who are waiting on it. If so, it has
+// no cause to refuse a call.
+fn Auditor.has_free_way(self, relay: Stop, picture: Picture, chart: Chart) -> Bool {
+  source = Stop.relay(chart.sources.get(picture) else return false)
+  if relay == source { return false }
+  var reached: List<Stop> = [source], done = 0
+  while done < reached.size {
+    for line in @steady_lines {
+      if reached[done] is :relay(at) and (line.0 == at or line.1 == at) {
+        other = Stop.relay(line.0 + line.1 - at)
+        if other == relay { return true }
+        if not reached.has(other) and not @waits_on(other, relay, picture) { reached.push(other) }
+      }
+    }
+
+    done += 1
+  }
+
+  false
+}
+
+// A call counts through the tick when it's due, and after that only until it has been replied to.
+fn Auditor.waits_on(self, waiter: Stop, relay: Stop, picture: Picture) -> Bool {
+  call = @debts.get((waiter, picture))?.forwarded else return false
+  called = call.message.to
+  (call.sent + call.ticks >= @now or @debts.get((called, picture))?.askers.has(waiter) == true)
+    and (called == relay or @waits_on(called, relay, picture))
 }
 
 // Everyone who asked gets a reply in this tick. A second, or one to anyone else, stays unexplained.
