@@ -57,7 +57,7 @@ pub fn Network.ask(edit self, ranch: Size, picture: Picture) -> ignorable Bool {
 
   home = @chart.ranches[ranch].home else return @ledger.ask(ranch, picture, grace_ticks)
   spur_ticks = @chart.travel_ticks(:ranch(ranch), :relay(home))
-  (_, relay_ticks) = @relays.plan(home, picture, @chart)
+  (_, relay_ticks) = @relays.plan(home, picture, @chart, @now())
   if not @ledger.ask(ranch, picture, 2 * spur_ticks + relay_ticks + grace_ticks) { return false }
   call = Message { kind: :call, picture, from: :ranch(ranch), to: :relay(home) }
   @traffic.send([call], @chart, @now())

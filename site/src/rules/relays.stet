@@ -198,7 +198,7 @@ fn Relays.hear(
   (onward, patience) = if @would_deadlock(at, picture, chart, now) {
     (Onward.nowhere, 0)
   } else {
-    @plan(at, picture, chart)
+    @plan(at, picture, chart, now)
   }
 
   errand = Errand { onward, since: now, deadline: now + patience }
@@ -281,29 +281,40 @@ pub fn Relays.meet_deadline(
 // Where a relay would send a request, and for how many ticks it would then wait. Patience grows
 // faster than the round trip does, so the relay nearest to a break is the first to give up. One
 // that knows of no way gives up at once, or it would go on refusing calls after a line reached it.
-pub fn Relays.plan(self, relay: Size, picture: Picture, chart: Chart) -> (Onward, Int) {
+pub fn Relays.plan(self, relay: Size, picture: Picture, chart: Chart, now: Int) -> (Onward, Int) {
   if chart.sources.get(picture) == relay { return (:source, developing_ticks) }
-  route = @route(relay, picture, chart) else return (:nowhere, 0)
+  route = @route(relay, picture, chart, now) else return (:nowhere, 0)
   (:line(route.next), route.ticks * 9 / 4 + developing_ticks + grace_ticks)
 }
 
 // A relay can't take back a call that it has sent, so a route has to follow the calls that are
 // already out. Otherwise a new shortcut could turn a call back to the relay that's waiting on it,
 // or lead one into a wait that's longer than its sender has allowed for. If a break has left no
-// such route, the call takes the quickest, where regrets may have cleared the way by then.
-fn Relays.route(self, relay: Size, picture: Picture, chart: Chart) -> Route? {
+// such route, the call takes a free one or else the quickest, where regrets may have cleared the
+// way by then.
+fn Relays.route(self, relay: Size, picture: Picture, chart: Chart, now: Int) -> Route? {
   quickest = try chart.route(relay, picture)
   if @follows_calls(relay, picture, chart) { return quickest }
-  @bound_route(relay, picture, chart) else quickest
+  chart.bound_route(relay, picture, @calls_out(picture))
+    else @free_route(relay, picture, chart, now)
+    else quickest
 }
 
-fn Relays.bound_route(self, relay: Size, picture: Picture, chart: Chart) -> Route? {
+// The quickest route that avoids all who are waiting on the relay.
+fn Relays.free_route(self, relay: Size, picture: Picture, chart: Chart, now: Int) -> Route? {
+  var called = @calls_out(picture)
+  called.retain((at, _) => @leads_back(at, relay, picture, chart, now))
+  chart.bound_route(relay, picture, called)
+}
+
+// Each relay that has a call out, and the one that it called.
+fn Relays.calls_out(self, picture: Picture) -> Map<Size, Size> {
   var called = Map<Size, Size>()
   for at, _ in @by_number {
     if @errand(at, picture)?.onward is some(:line(next)) { called[at] = next }
   }
 
-  chart.bound_route(relay, picture, called)
+  called
 }
 
 // Whether the chart's own route already does, as it will unless the lines have just changed.
@@ -320,18 +331,30 @@ fn Relays.follows_calls(self, relay: Size, picture: Picture, chart: Chart) -> Bo
 // A break can leave a relay no way but back through those who are waiting on it. If it called them,
 // they'd all wait until their deadlines, so it gives up at once and their next try goes around.
 fn Relays.would_deadlock(self, relay: Size, picture: Picture, chart: Chart, now: Int) -> Bool {
-  claim if result and chart.route(relay, picture) returns route {
-    route is some(way)
-      and any calls: Size { @reached(way.next, picture, calls, chart, now) == relay }
-  }
-
   if chart.sources.get(picture) == relay { return false }
   quickest = chart.route(relay, picture) else return false
-  var at = quickest.next
-  for calls in 0..=@by_number.size {
-    invariant @reached(quickest.next, picture, calls, chart, now) == at
+  @leads_back(quickest.next, relay, picture, chart, now)
+    and @free_route(relay, picture, chart, now) is none
+}
 
-    if at == relay { return @bound_route(relay, picture, chart) is none }
+// Whether one relay is waiting on another, directly or by way of others.
+fn Relays.leads_back(
+  self,
+  start: Size,
+  relay: Size,
+  picture: Picture,
+  chart: Chart,
+  now: Int,
+) -> Bool {
+  claim if result {
+    any calls: Size { @reached(start, picture, calls, chart, now) == relay }
+  }
+
+  var at = start
+  for calls in 0..=@by_number.size {
+    invariant @reached(start, picture, calls, chart, now) == at
+
+    if at == relay { return true }
     at = @counting_on(at, picture, chart, now) else return false
   }
 
