@@ -1,6 +1,8 @@
 import shading { Vec2, direction, random, vec2 }
 import test_tabs { css, open_tab, wait }
 import ./looking { Visit, brightness, has_hue, is_ashen, open_page }
+import ./page/lens { room_in }
+import ./page/readout
 import ./paint/sky { Sky }
 import ./paint/streaks { Streak }
 import ./rules/ledger { Outcome }
@@ -483,4 +485,66 @@ test "with only a keyboard, a viewer can zoom, read a relay's note and draw a li
   visit.tab.key_up("x")
   wait(50ms)
   expect visit.tab.count(css(".memo")) == 1
+}
+
+const question = "Leave this country?"
+
+// Draws a line from the nearest relay to the frontier, whose caption then goes.
+fn wire_frontier(edit visit: Visit) {
+  frontier = visit.twin.country.frontier
+  start = visit.twin.network.chart.relays.min_by(at => (at - frontier).length()) else panic("none")
+  visit.tab.click("Draw lines")
+  visit.drag(:line, start, frontier)
+}
+
+// Waits for the page to show the country with this number, and makes that the twin. Where the
+// frontier's caption stands tells one from another.
+fn expect_country(edit visit: Visit, seed: Int) {
+  wait(50ms)
+  visit.twin = World(seed, room_in(visit.lens.window))
+  expect not visit.tab.is_visible(question) and visit.totals()[1] == 0
+  caption = readout.captions(visit.twin, visit.lens)[0]
+  box = visit.tab.bounding_box(css(".caption", text: "No line reaches here"))
+  expect (box.y - F64(caption.at.y)).abs() < 1
+}
+
+test "New country asks first just if the viewer has drawn or cut a line" {
+  set_time_limit(15m)
+  var visit = Visit(is_drawn: false)
+  visit.drag(:brush(:sun), Vec2.zero(), vec2(100, 0))
+  visit.tab.click("Storm")
+  visit.drag(:storm, Vec2.zero(), Vec2.zero())
+  visit.wait_until(world => world.network.chart.lines.any(line => line.fault is not none))
+  visit.tab.set_gpu_drawing(false)
+  visit.tab.press("n")
+  expect_country(edit visit, 3)
+
+  wire_frontier(edit visit)
+  for _ in 0..2 {
+    visit.tab.press("n")
+    wait(50ms)
+    expect visit.tab.is_visible(question)
+  }
+
+  expect visit.tab.is_visible("The lines that you drew or cut will be lost.")
+  expect visit.tab.is_focused("Stay")
+  visit.tab.press("escape")
+  wait(50ms)
+  expect not visit.tab.is_visible(question) and not visit.tab.is_visible("No line reaches here")
+
+  visit.tab.click("New country")
+  wait(50ms)
+  visit.tab.click(css("dialog button", text: "New country"))
+  expect_country(edit visit, 4)
+  visit.tab.press("n")
+  expect_country(edit visit, 5)
+
+  chart = copy visit.twin.network.chart
+  middle = Span(chart.relays[chart.lines[7].a], chart.relays[chart.lines[7].b]).point(0.5)
+  visit.tab.click("Cut lines")
+  visit.drag(:shears, middle, middle)
+  visit.tab.press("n")
+  wait(50ms)
+  visit.tab.click("Stay")
+  expect_country(edit visit, 5)
 }
