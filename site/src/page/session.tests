@@ -25,3 +25,35 @@ test "the keys zoom in on the hand" {
   expect session.lens.zoom == 2
   expect (session.lens.to_screen(session.here()) - vec2(800, 250)).length() < 0.1
 }
+
+type Deed = take_up(Tool) | drag(i8, i8) | lift | wait | new_country
+
+fn perform(edit session: Session, deed: Deed) {
+  match deed {
+    :take_up(tool) => session.obey(:take_up(tool))
+    :drag(x, y) => {
+      if session.hand.anchor is none { session.obey(:press_here) }
+      session.obey(:move(vec2(600 + F32(x) * 4, 360 + F32(y) * 2)))
+    }
+    :lift => session.obey(:lift)
+    :wait => for _ in 0..100 { session.tick() }
+    :new_country => session.obey(:new_country)
+  }
+}
+
+test "whatever the viewer does, New country leaves at once just if they've changed no line" (
+  cuts: Bool,
+  deeds: [Deed; 12],
+) {
+  set_time_limit(3m)
+  var session = Session(1, vec2(1200, 720), if cuts { :shears } else { :line })
+  var has_work = false
+  for deed in deeds {
+    (country, lines) = (copy session.world.country, copy session.world.network.chart.lines)
+    perform(edit session, deed)
+    leaves = deed == :new_country and not has_work
+    expect (session.world.country != country) == leaves
+    has_work =
+      not leaves and (has_work or (deed != :wait and session.world.network.chart.lines != lines))
+  }
+}
