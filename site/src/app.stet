@@ -1,5 +1,6 @@
 // The page: a canvas that fills the window, with words and controls over it.
 import browser
+import widgets/dialog
 import ./page/pointer { Pointer, turn_wheel }
 import ./page/readout { Caption, Memo, Tally }
 import ./page/stage
@@ -31,6 +32,7 @@ view Page() {
       <Totals tally={stage.tally}/>
     </header>
     <Toolbar/>
+    <dialog.ConfirmDialog/>
     if stage.has_gpu == false { <p class="notice">"This page needs WebGPU."</p> }
   </main>
 }

@@ -1,12 +1,14 @@
 // One viewer's visit: the world, their view of it, and their hand in it.
 import shading { Vec2 }
+import ../rules/chart { Line }
 import ../rules/pictures { Picture }
 import ../world/hand { Hand, Tool }
 import ../world/world { World }
 import ./lens { Lens, room_in }
 
 // What the page's controls can ask for. Places are on the screen. The keys have no place of their
-// own, so `nudge`, `press_here` and `zoom` start from wherever the hand is.
+// own, so `nudge`, `press_here` and `zoom` start from wherever the hand is. `stay` and `leave` are
+// the answers, if `new_country` has had to ask.
 pub type Order =
   | take_up(Tool)
   | press(Vec2)
@@ -19,6 +21,8 @@ pub type Order =
   | zoom(scale: F32)
   | call_everyone(Picture)
   | new_country
+  | stay
+  | leave
 
 // The page opens this long after every ranch has called, when the echo is on its way.
 const opening_ticks = 305
@@ -26,12 +30,19 @@ const opening_ticks = 305
 // In CSS pixels. It's short enough that the hand can't step over a relay's note.
 const nudge_length: F32 = 20
 
+// `has_own_lines` is whether the viewer has strung or cut any line in this country.
 pub type Session {
   pub readonly world: World,
   pub readonly lens: Lens,
   pub readonly hand: Hand,
-  seed: Int,
+  pub readonly seed: Int,
+  pub readonly is_asking: Bool = false,
+  has_own_lines: Bool = false,
 }
+  // Only an order changes the country, or what's known of the viewer's work in it.
+  claim every method except [obey, move_on] {
+    @seed == old @seed and if old @has_own_lines { @has_own_lines }
+  }
 
 pub fn Session.new(seed: Int, window: Vec2, tool: Tool) -> Session {
   world = World(seed, room_in(window))
@@ -51,20 +62,58 @@ pub fn Session.resize(edit self, window: Vec2) { @lens.window = window }
 pub fn Session.tick(edit self) { @world.tick() }
 
 pub fn Session.obey(edit self, order: Order) {
+  spec leaves = if old @is_asking {
+    order is :leave
+  } else {
+    order is :new_country and not old @has_own_lines
+  }
+
+  // The viewer's lines are never lost unless they've been asked, and have said yes.
+  claim @seed == old @seed + (if leaves { 1 } else { 0 })
+  claim if not leaves and (old @is_asking or order is :new_country | :stay | :leave) {
+    identical(@world, old @world)
+  }
+
+  // It asks just when there are lines to lose, and goes on asking until it's answered.
+  claim @has_own_lines == (not leaves and (old @has_own_lines or @lines() != old @lines()))
+  claim @is_asking
+    == if old @is_asking {
+      order is not (:stay | :leave)
+    } else {
+      order is :new_country and old @has_own_lines
+    }
+
+  lines = @lines()
   match order {
     :take_up(tool) => @hand.take_up(tool)
+    :withdraw => @hand.withdraw()
+    :stay => @is_asking = false
+    :leave => if @is_asking { return @move_on() }
+
+    // The rest do nothing while it's asking, even if they were given before the question showed.
+    _ if @is_asking => {}
     :press(at) => @hand.press(edit @world, @lens.to_world(at))
     :move(to) => @hand.move(edit @world, @lens.to_world(to))
     :lift => @hand.lift(edit @world)
-    :withdraw => @hand.withdraw()
     :steer(from, to, scale) => @lens.steer(from, to, scale)
     :nudge(heading) => @nudge(heading)
     :press_here => @hand.press(edit @world, @here())
     :zoom(scale) => @lens.steer(@lens.to_screen(@here()), @lens.to_screen(@here()), scale)
     :call_everyone(picture) => @world.call_everyone(picture)
-    :new_country => self = Session(@seed + 1, @lens.window, @hand.tool)
+    :new_country if @has_own_lines => {
+      @hand.let_go()
+      @is_asking = true
+    }
+    :new_country => return @move_on()
   }
+
+  // No time passes during an order, so a line that has changed wasn't struck, mended or cleared.
+  if @lines() != lines { @has_own_lines = true }
 }
+
+fn Session.move_on(edit self) { self = Session(@seed + 1, @lens.window, @hand.tool) }
+
+fn Session.lines(self) -> List<Line> { @world.network.chart.lines }
 
 fn Session.here(self) -> Vec2 { @hand.at else @lens.center }
 

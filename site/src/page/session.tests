@@ -26,7 +26,7 @@ test "the keys zoom in on the hand" {
   expect (session.lens.to_screen(session.here()) - vec2(800, 250)).length() < 0.1
 }
 
-type Deed = take_up(Tool) | drag(i8, i8) | lift | wait | new_country
+type Deed = take_up(Tool) | drag(i8, i8) | lift | wait | new_country | stay | leave
 
 fn perform(edit session: Session, deed: Deed) {
   match deed {
@@ -38,22 +38,46 @@ fn perform(edit session: Session, deed: Deed) {
     :lift => session.obey(:lift)
     :wait => for _ in 0..100 { session.tick() }
     :new_country => session.obey(:new_country)
+    :stay => session.obey(:stay)
+    :leave => session.obey(:leave)
   }
 }
 
-test "whatever the viewer does, New country leaves at once just if they've changed no line" (
+test "whatever the viewer does, New country leaves just if they've changed no line or said yes" (
   cuts: Bool,
   deeds: [Deed; 12],
 ) {
   set_time_limit(3m)
   var session = Session(1, vec2(1200, 720), if cuts { :shears } else { :line })
-  var has_work = false
+  var has_work = false, was_asked = false
   for deed in deeds {
     (country, lines) = (copy session.world.country, copy session.world.network.chart.lines)
     perform(edit session, deed)
-    leaves = deed == :new_country and not has_work
+    leaves = (deed == :new_country and not has_work) or (deed == :leave and was_asked)
     expect (session.world.country != country) == leaves
+    was_asked = has_work and (deed == :new_country or (was_asked and deed is not (:stay | :leave)))
+    expect session.is_asking == was_asked
     has_work =
       not leaves and (has_work or (deed != :wait and session.world.network.chart.lines != lines))
   }
+}
+
+test "a drag that the question interrupts does no more, even after the viewer stays" {
+  var session = Session(1, vec2(1200, 720), each(Tool.line, Tool.shears))
+  perform(edit session, :drag(60, 0))
+  chart = copy session.world.network.chart
+  session.obey(:new_country)
+  session.obey(:move(vec2(300, 200)))
+  session.obey(:stay)
+  session.obey(:move(vec2(900, 500)))
+  session.obey(:lift)
+  expect session.seed == 1 and session.world.network.chart == chart
+}
+
+test "a cut still counts once the line has been cleared away" {
+  var session = Session(1, vec2(1200, 720), :shears)
+  perform(edit session, :drag(60, 0))
+  while session.lines().any(line => line.fault?.damage == :cut) { session.tick() }
+  session.obey(:new_country)
+  expect session.is_asking
 }

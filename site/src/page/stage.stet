@@ -4,6 +4,7 @@ import browser
 import gpu
 import graphics
 import shading { Vec2, vec2 }
+import widgets/dialog
 import ../paint/painter { Painter }
 import ../rules/pictures { Picture }
 import ../world/hand { Tool }
@@ -39,6 +40,20 @@ pub fn take_up(chosen: Tool) {
 
 pub fn toggle_pause() { @is_paused = not @is_paused }
 
+// The answer is kept even if the GPU is away, or the session would ask again when it came back.
+action ask_to_leave() {
+  skip if running
+
+  leaves = await dialog.confirm(
+    "Leave this country?",
+    detail: "The lines that you drew or cut will be lost.",
+    accept: "New country",
+    decline: "Stay",
+    is_destructive: true,
+  )
+  @orders.push(if leaves { :leave } else { :stay })
+}
+
 // A browser may take its GPU away, as after a long sleep, and then have none for a while.
 task find_gpu {
   loop {
@@ -67,10 +82,10 @@ pub fn play(canvas: HTMLCanvasElement) {
     last_frame = now
     if @has_gpu != true { continue }
     session.resize(size_of(canvas))
-    for wanted in replace(edit @orders, []) {
-      session.obey(wanted)
-      if wanted is :new_country { @painter = none }
-    }
+    seed = session.seed
+    for wanted in replace(edit @orders, []) { session.obey(wanted) }
+    if session.seed != seed { @painter = none }
+    if session.is_asking { ask_to_leave() }
 
     while unspent >= tick_ms {
       if not @is_paused { session.tick() }

@@ -66,4 +66,7 @@ pub fn Hand.lift(edit self, edit world: World) {
 }
 
 // Gives up any drag, without finishing it.
+pub fn Hand.let_go(edit self) { @anchor = none }
+
+// Does the same, and leaves the canvas.
 pub fn Hand.withdraw(edit self) { (@at, @anchor) = (none, none) }
