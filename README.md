@@ -21,8 +21,9 @@ The proofs hold for any run, however the lines are drawn, cut or struck.
 a relay has put a call on a line, it sends no other for that picture until its wait is over. A wait
 ends only when the picture's echo arrives, when the relay that was called sends its regret, or at a
 deadline that never moves. A first call that has a route is always passed on, unless that route goes
-to a relay that's itself waiting on this one. Finding the route, and setting a deadline that leaves
-time for the answer, are only tested.
+to a relay that's itself waiting on this one. One that has been sent its regret doesn't count, once
+its call is past due. Finding the route, taking another if that one is waiting, and setting a
+deadline that leaves time for the answer, are only tested.
 
 **Answers go only down lines that asked, once each.** It's proved that every echo or regret that
 goes on a line is the reply to a call that came up that line, and has had no reply yet. A relay
@@ -37,10 +38,21 @@ asked = answered + expired + waiting. A ranch's request stays open until its ech
 or its deadline comes, and is then in that tick's news. It counts as answered only if the echo
 arrived. Turning the news into a picture or a gray cross, and showing the totals, are only tested.
 
+**A ranch never gives up while its relay has a way to the source.** It's proved that, as the ranches
+take in a tick's news, one drops its wish only if the picture has come or the chart has no route
+from its relay. It's also proved that a craze for the picture that a ranch already wants starts its
+count afresh, and doesn't move its next try. That the chart has a route whenever there's a way, and
+that a ranch which keeps its wish does ask again, are only tested.
+
+**The viewer's lines are never lost to New country without their saying yes.** It's proved that once
+any order has changed a line, the session moves to the next country only if it has asked and is told
+to leave. With no line changed, it moves on at once. While it's asking, no other order changes the
+world. Showing the question, and passing on the answer that was chosen, are only tested.
+
 It's also proved that a tick sends only what a relay has just decided to send. The prover makes that
-one conditional on the code that the page's runtime hands over. The proofs stop at rules/: they
-don't say that the page keeps ticking, or that nothing panics. An index or a sum that's out of range
-is caught at run time.
+one conditional on the code that the page's runtime hands over. The proofs don't say that the
+page keeps ticking, or that nothing panics. An index or a sum that's out of range is caught at run
+time.
 
 ## What's only tested
 
@@ -50,8 +62,10 @@ is caught at run time.
   lines and the ledger, but never inside a relay. It watches small networks under generated asks,
   breaks and building, and the real world, both left alone and while a viewer brushes, draws, cuts
   and raises storms at random.
-- That relays never wait on each other, and that one break never uses up a ranch's three tries while
-  it has a way around. Breaks are found one at a time, so several can.
+- That relays never wait on each other, and that none refuses a call while it knows of a way that
+  avoids those who are waiting on it.
+- That a ranch tries again just when it should, and that once things are quiet every ranch has its
+  picture or gives up. One break never costs three tries to a ranch that has a way around.
 - That routes are the quickest, that a retry avoids the break, and that when all the ranches ask in a
   quiet country the source hears once.
 - The country, the crazes, the storms and the tools, by mouse, fingers and keys. A test's browser
@@ -66,16 +80,25 @@ is caught at run time.
 - Relays keep no copies, so a call that comes after the echo has passed goes to the source again.
 - A ranch is wired to the nearest relay in reach that leads to a source. If that relay is found to be
   cut off, the ranch moves to the next.
-- A ranch waits for one picture at a time, and tries three times. Each try counts as a request.
-- Nobody knows that a line is broken until a relay has waited on it in vain. That relay tells its
-  askers that it has given up, and from then on every route avoids the line.
+- A ranch waits for one picture at a time, and each try counts as a request. When a try expires, it
+  tries again if it has had fewer than three, or if its relay then has a way to the source, counting
+  only the breaks that are known. Otherwise it gives up.
+- A craze for the picture that a ranch already wants gives it three more tries, not counting one
+  that's out, and doesn't bring the next one forward. A craze for another picture replaces its wish.
+- A break becomes known when a relay has waited on the line in vain. That relay tells its askers that
+  it has given up, and from then on every route avoids the line. Routes also drop a cut line when
+  it's cleared away, after 30 seconds, even if no relay has waited on it.
 - A relay that knows of no way to the source tells its askers so at once. So does one whose only way
-  is back through those who are waiting on it.
+  is back through those who are waiting on it. One to whom it has sent its regret no longer counts,
+  except in the very tick when that one's call arrived.
 - A call can't be taken back, so routes follow the calls that are already out. A new shortcut isn't
   used where it would turn a call back, until that wait is over.
 - A line that's struck by lightning is mended in 30 seconds. One that's cut is gone until it's redrawn.
 - The countries come in the same order on each visit, and are shaped to fit the window. Nothing is
-  saved, so a reload or a new country loses the lines that were drawn.
+  saved, so a reload loses the lines that were drawn or cut.
+- New country asks first if the viewer has strung or cut any line in this country, even one that has
+  since been cleared away or redrawn. Tracing a sound line changes nothing, so it doesn't count. The
+  question ends any drag, and the world runs on behind it.
 - A finger uses the tool only once it drags or lifts, since it may be the start of a pinch.
 
 ## The code
@@ -84,10 +107,10 @@ It's all in site/src.
 
 | | |
 |-|-|
-| rules/ | The network, with every claim. Start with network.stet, which joins relays.stet, traffic.stet and ledger.stet. |
-| world/ | The country and what happens in it. Nothing here touches the GPU. |
+| rules/ | The network, with most of the claims. Start with network.stet, which joins relays.stet, traffic.stet and ledger.stet. |
+| world/ | The country and what happens in it. Nothing here touches the GPU. households.stet has the claims about tries. |
 | paint/ | The shaders. painter.stet draws a frame from the ground up. There are no image files. |
-| page/ | The frame loop, the controls and the words on the screen. |
+| page/ | The frame loop, the controls and the words on the screen. session.stet has the claims about New country. |
 
 The page uses Stet's look, icons, dialog, shortcuts and extra/gestures. It leaves out tooltips, since
 the buttons are labeled wherever there's room for a mouse, and a relay's note is pinned to a place in

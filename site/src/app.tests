@@ -402,6 +402,7 @@ test "help explains the picture, and lists the keys" {
   tab.press("?")
   expect tab.has_text(css("dialog"), "Echoes are broad.")
     and tab.has_text(css("dialog"), "Cut lines")
+  expect tab.has_text(css("dialog"), "three times, and more while its relay knows of a way")
   tab.click("Close")
   expect tab.count(css("dialog")) == 0
 }

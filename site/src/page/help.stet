@@ -13,7 +13,7 @@ pub view Help<T: Copy + Equal + Owned>(commands: [Command<T>], on.close) {
         "One answer retraces the calls, and divides wherever they joined. The more ranches it's bound for, the broader it is."
       </Entry>
       <Entry kind="ash" title="Unanswered trails turn to ash.">
-        "A ranch tries three times, and the relays route around a break once they've found it."
+        "Relays route around a break once they've found it. A ranch tries three times, and more while its relay knows of a way. Another craze starts its count afresh."
       </Entry>
     </ul>
     <p>

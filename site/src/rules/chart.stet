@@ -20,7 +20,8 @@ pub data Ranch { at: Vec2, home: Size? = none }
 // A line that's struck by lightning is mended, and one that's cut is cleared away.
 pub type Damage = struck | cut
 
-// Routes go on using a broken line until a relay has waited on it in vain, and so knows.
+// Routes go on using a broken line until a relay has waited on it in vain, and so knows, or until
+// it's cleared away.
 pub data Fault { damage: Damage, ticks_left: Int = fault_ticks, is_known: Bool = false }
 
 // `a` is the lower of the two relays' numbers.
