@@ -85,9 +85,9 @@ time.
   only the breaks that are known. Otherwise it gives up.
 - A craze for the picture that a ranch already wants gives it three more tries, not counting one
   that's out, and doesn't bring the next one forward. A craze for another picture replaces its wish.
-- A break becomes known when a relay has waited on the line in vain. That relay tells its askers that
-  it has given up, and from then on every route avoids the line. Routes also drop a cut line when
-  it's cleared away, after 30 seconds, even if no relay has waited on it.
+- A break becomes known when a relay has waited on the line in vain. That relay tells its askers
+  that it has given up, and from then on every route avoids the line. Routes also drop a cut line
+  when it's cleared away, after 30 seconds, even if no relay has waited on it.
 - A relay that knows of no way to the source tells its askers so at once. So does one whose only way
   is back through those who are waiting on it. One to whom it has sent its regret no longer counts,
   except in the very tick when that one's call arrived.
@@ -97,8 +97,8 @@ time.
 - The countries come in the same order on each visit, and are shaped to fit the window. Nothing is
   saved, so a reload loses the lines that were drawn or cut.
 - New country asks first if the viewer has strung or cut any line in this country, even one that has
-  since been cleared away or redrawn. Tracing a sound line changes nothing, so it doesn't count. The
-  question ends any drag, and the world runs on behind it.
+  since been cleared away or redrawn. A stroke that changed no line doesn't count. The question ends
+  any drag, and the world runs on behind it.
 - A finger uses the tool only once it drags or lifts, since it may be the start of a pinch.
 
 ## The code
