@@ -10,8 +10,26 @@ night. A trail that gets no answer turns to ash, and its ranches try again along
 - **Brush** a craze for a picture over the ranches, or have **everyone ask** at once.
 - **Draw lines,** for a shortcut or out to the thirty ranches that no line reaches.
 - **Cut lines,** or raise a **storm,** and watch the calls find another way.
+- **Build storehouses,** which keep the pictures that pass, and answer calls for them.
 - **Point at a relay** to see who it remembers. Scroll or pinch to zoom.
 - **Without a mouse,** move the tool with the arrows, and hold `X` to use it. `?` lists the keys.
+
+## Storehouses
+
+With the Storehouse tool (`H`), press a relay to build one there, and press a storehouse to take it
+down, with its copies. A country may have five, and none at a source.
+
+- **Keeping.** It keeps a copy of each echo that it was awaiting, until 60 seconds after the source
+  sent it, however many storehouses it has been through. There's room for three. Of four, the one
+  that would fade first goes, and in a tie the one that's first on the toolbar.
+- **Answering.** With a copy, it answers a call at once, down that line alone, and forwards nothing.
+  Without one, it's an ordinary relay.
+- **Routes.** A relay that knows of a way to the source takes it, and meets only the storehouses on
+  that way. One that knows of none calls toward the quickest storehouse that has a copy, and that
+  counts as a way when its ranches decide whether to try again.
+- **Totals.** "From copies" counts the answered requests whose echo a storehouse started, and "heard
+  at sources" counts sources only. "Mean wait" covers the latest 1,000 answered requests, each from
+  the start of the try that was answered.
 
 ## The rules, and what's proved
 
@@ -77,28 +95,30 @@ time.
 
 ## Where the brief was silent
 
-- Relays keep no copies, so a call that comes after the echo has passed goes to the source again.
+- Only storehouses keep copies, so a call that meets none after the echo has passed goes to the
+  source again.
 - A ranch is wired to the nearest relay in reach that leads to a source. If that relay is found to be
   cut off, the ranch moves to the next.
 - A ranch waits for one picture at a time, and each try counts as a request. When a try expires, it
-  tries again if it has had fewer than three, or if its relay then has a way to the source, counting
-  only the breaks that are known. Otherwise it gives up.
+  tries again if it has had fewer than three, or if its relay then has a way to the source or to a
+  copy, counting only the breaks that are known. Otherwise it gives up.
 - A craze for the picture that a ranch already wants gives it three more tries, not counting one
   that's out, and doesn't bring the next one forward. A craze for another picture replaces its wish.
 - A break becomes known when a relay has waited on the line in vain. That relay tells its askers
   that it has given up, and from then on every route avoids the line. Routes also drop a cut line
   when it's cleared away, after 30 seconds, even if no relay has waited on it.
-- A relay that knows of no way to the source tells its askers so at once. So does one whose only way
-  is back through those who are waiting on it. One to whom it has sent its regret no longer counts,
-  except in the very tick when that one's call arrived.
+- A relay that knows of no way to the source or to a copy tells its askers so at once. So does one
+  whose only way is back through those who are waiting on it. One to whom it has sent its regret no
+  longer counts, except in the very tick when that one's call arrived.
 - A call can't be taken back, so routes follow the calls that are already out. A new shortcut isn't
   used where it would turn a call back, until that wait is over.
 - A line that's struck by lightning is mended in 30 seconds. One that's cut is gone until it's redrawn.
 - The countries come in the same order on each visit, and are shaped to fit the window. Nothing is
-  saved, so a reload loses the lines that were drawn or cut.
-- New country asks first if the viewer has strung or cut any line in this country, even one that has
-  since been cleared away or redrawn. A stroke that changed no line doesn't count. The question ends
-  any drag, and the world runs on behind it.
+  saved, so a reload loses all that was drawn, built or cut.
+- New country asks first if the viewer has strung or cut any line in this country, or built any
+  storehouse, even one that has since been cleared away, redrawn or taken down. A stroke that changed
+  no line doesn't count, and nor does a press that was refused. The question ends any drag, and the
+  world runs on behind it.
 - A finger uses the tool only once it drags or lifts, since it may be the start of a pinch.
 
 ## The code
