@@ -57,10 +57,10 @@ test "a new country has the land, the river, the sources, the lines, the relays 
 }
 
 // A signal of this kind that's about two thirds of the way along a line.
-fn midway(world: World, kind: Kind, least_crowd: Int = 0) -> Flight? {
+fn midway(world: World, is_kind: fn(Kind) -> Bool, least_crowd: Int = 0) -> Flight? {
   world.flights.first_where(flight => {
     (signal, message) = (flight.signal, flight.signal.message)
-    message.kind == kind
+    is_kind(message.kind)
       and message.from is :relay(_)
       and message.to is :relay(_)
       and flight.crowd >= least_crowd
@@ -73,16 +73,16 @@ fn midway(world: World, kind: Kind, least_crowd: Int = 0) -> Flight? {
 test "a call leaves a thin trail, and an echo comes back broad, each in its picture's color" {
   set_time_limit(15m)
   var visit = Visit()
-  visit.wait_until(world => midway(world, :call) is not none)
-  call = midway(visit.twin, :call) else panic("no call")
+  visit.wait_until(world => midway(world, kind => kind == :call) is not none)
+  call = midway(visit.twin, kind => kind == :call) else panic("no call")
   dart = Streak.of(call, visit.twin.network)
   expect visit.colors_near(dart.head()).any(color => brightness(color) > 190)
   trail = dart.span.point(0.25)
   expect visit.colors_near(trail).any(color => has_hue(color, call.signal.message.picture))
   expect not has_hue(visit.color_at(beside(dart.span, 0.25)), call.signal.message.picture)
 
-  visit.wait_until(world => midway(world, :echo, least_crowd: 60) is not none)
-  echo = midway(visit.twin, :echo, least_crowd: 60) else panic("no echo")
+  visit.wait_until(world => midway(world, kind => kind is :echo(_), least_crowd: 60) is not none)
+  echo = midway(visit.twin, kind => kind is :echo(_), least_crowd: 60) else panic("no echo")
   ribbon = Streak.of(echo, visit.twin.network)
   expect has_hue(visit.color_at(beside(ribbon.span, 0.35)), echo.signal.message.picture)
   expect not has_hue(visit.color_at(beside(ribbon.span, 0.92)), echo.signal.message.picture)
@@ -285,8 +285,11 @@ test "a cut line smolders, a call bursts at the break, and ash runs back down it
     .filled_by(8, k => k)
     .any(k => brightness(visit.color_at(span.point(0.5) + direction(F32(k)) * 7)) > 170)
 
-  visit.wait_until(world => midway(world, :regret) is not none)
-  regret = Streak.of(midway(visit.twin, :regret) else panic("no regret"), visit.twin.network)
+  visit.wait_until(world => midway(world, kind => kind == :regret) is not none)
+  regret = Streak.of(
+    midway(visit.twin, kind => kind == :regret) else panic("no regret"),
+    visit.twin.network,
+  )
   expect visit.colors_near(regret.span.point(0.45)).any(is_ashen)
 }
 

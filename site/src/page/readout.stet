@@ -65,7 +65,7 @@ fn source_news(world: World, picture: Picture, source: Size) -> Text? {
 
   echoes = world.flights.filter(flight => {
     message = flight.signal.message
-    (message.kind, message.picture, message.from) == (:echo, picture, :relay(source))
+    message.kind is :echo(_) and (message.picture, message.from) == (picture, :relay(source))
   })
 
   latest = try echoes.last()

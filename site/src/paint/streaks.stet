@@ -38,7 +38,7 @@ pub fn Streak.of(flight: Flight, network: Network) -> Streak {
     span: lane(network, message.picture, message.from, message.to),
     color: if message.kind == :regret { ash } else { color_of(message.picture) },
     half_width: match message.kind {
-      :echo => if is_spur { 1.7 } else { slimmest_echo + sqrt(F32(flight.crowd)) * 0.62 }
+      :echo(_) => if is_spur { 1.7 } else { slimmest_echo + sqrt(F32(flight.crowd)) * 0.62 }
       else => if is_spur { 0.7 } else { 1.7 }
     },
     progress: F32(network.now() - signal.sent) / F32(signal.ticks),
@@ -54,7 +54,7 @@ pub fn Streak.ticks_over(self) -> F32 { (@progress - @end) * @ticks }
 
 // An echo on a line carries its picture at its head.
 pub fn Streak.cargo(self) -> Card? {
-  if @kind != :echo or @half_width < slimmest_echo or @progress >= @end { return none }
+  if @kind is not :echo(_) or @half_width < slimmest_echo or @progress >= @end { return none }
   Card { picture: @picture, at: @head(), radius: @half_width + 5 }
 }
 
@@ -79,7 +79,7 @@ fn Streak.color_at(self, at: Vec2, scene: Scene) -> Rgba {
   (distance, age) = @passage(at)
   match @kind {
     :call => @dart(distance, age, scene)
-    :echo => @ribbon(distance, age, (at - @span.from).length(), scene)
+    :echo(_) => @ribbon(distance, age, (at - @span.from).length(), scene)
     :regret => @cinders(distance, age, at, scene)
   }
 }

@@ -5,7 +5,7 @@ import ./ledger { Outcome }
 import ./network { Network }
 import ./pictures { Picture }
 import ./relay { Stop }
-import ./traffic { Kind, Message, Signal }
+import ./traffic { Kind, Message, Origin, Signal }
 
 // The auditor has its own figures, so that a slip in the network's doesn't pass.
 const developing_ticks = 170
@@ -124,7 +124,7 @@ fn Auditor.watch_arrival(edit self, message: Message, chart: Chart) {
 
       @debts[(to, picture)].askers.add(from)
     }
-    :echo => @collect(to, picture, :echo)
+    :echo(_) => @collect(to, picture, kind)
     :regret => if @debts.get((to, picture))?.forwarded?.message.to == from {
       @collect(to, picture, :regret)
     }
@@ -189,7 +189,7 @@ fn Auditor.watch_deadline(edit self, message: Message, chart: Chart) {
   Message { kind, picture, from, .. } = message
   debt = @debts.get((from, picture)) else panic("nobody asked")
   if chart.sources.get(picture) is some(source) and from == :relay(source) {
-    expect (kind, @now) == (:echo, debt.since + developing_ticks)
+    expect (kind, @now) == (:echo(Origin { made: @now }), debt.since + developing_ticks)
   } else {
     expect kind == :regret
     if debt.forwarded is some(call) {
@@ -210,7 +210,7 @@ fn Auditor.watch_endings(edit self, arrived: [Message], network: Network) {
     expect asking.picture == ending.picture
     match ending.outcome {
       :answered => expect arrived.any(
-        it => (it.kind, it.picture, it.to) == (:echo, ending.picture, :ranch(ending.ranch))
+        it => it.kind is :echo(_) and (it.picture, it.to) == (ending.picture, :ranch(ending.ranch))
       )
       :expired => expect not asking.had_way or @troubled.has(ending.picture)
     }

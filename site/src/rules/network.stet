@@ -132,14 +132,14 @@ fn Network.deliver_next(edit self) {
 
   // No request is answered but by its echo.
   claim @ledger.answered == old @ledger.answered
-    or (message.kind == :echo and message.to is :ranch(_))
+    or (message.kind is :echo(_) and message.to is :ranch(_))
 
   // An echo answers a ranch's request for its picture, and a regret makes it expire. Any other
   // message leaves the ledger alone.
   claim if message.kind != :call
       and message.to is :ranch(ranch)
       and old @ledger.open.get(ranch)?.picture == message.picture {
-    outcome = if message.kind == :echo { Outcome.answered } else { :expired }
+    outcome = if message.kind is :echo(_) { Outcome.answered } else { :expired }
     not @ledger.open.has(ranch)
       and @ledger.news == old @ledger.news + [Ending { ranch, picture: message.picture, outcome }]
   } else {
@@ -172,7 +172,7 @@ fn Network.deliver_next(edit self) {
   arrival = @traffic.receive()
   match (arrival.kind, arrival.to) {
     (_, :relay(at)) => @traffic.send(@relays.deliver(at, arrival, @chart, now), @chart, now)
-    (:echo, :ranch(ranch)) => @ledger.close(ranch, arrival.picture, :answered)
+    (:echo(_), :ranch(ranch)) => @ledger.close(ranch, arrival.picture, :answered)
     (:regret, :ranch(ranch)) => @ledger.close(ranch, arrival.picture, :expired)
     (:call, :ranch(_)) => {}
   }
@@ -213,7 +213,7 @@ fn Network.meet_deadline(edit self, at: Size, picture: Picture) {
   claim identical(@ledger, old @ledger) and adds_only(old @traffic, @traffic, @now())
 
   now = @now()
-  notices = @relays.meet_deadline(at, picture, edit @chart)
+  notices = @relays.meet_deadline(at, picture, edit @chart, now)
   @traffic.send(notices, @chart, now)
 }
 
@@ -241,7 +241,9 @@ spec fn has_reply(signals: [Signal], ranch: Size, picture: Picture) -> Bool {
 }
 
 spec fn has_echo(signals: [Signal], ranch: Size, picture: Picture) -> Bool {
-  signals.any(signal => is_reply(signal.message, ranch, picture) and signal.message.kind == :echo)
+  signals.any(
+    signal => is_reply(signal.message, ranch, picture) and signal.message.kind is :echo(_)
+  )
 }
 
 // A request stays open until its deadline comes or a reply arrives, and then it's in the news.

@@ -3,7 +3,7 @@ import ./audit { Auditor }
 import ./chart { Damage }
 import ./relay { Errand }
 import ./samples { diamond }
-import ./traffic { Kind }
+import ./traffic { Kind, Origin }
 
 // Ranch 0 is beside relay 4, ranch 1 is beside relay 3, and ranch 2 is out of reach.
 fn three_ranches() -> Network {
@@ -36,7 +36,9 @@ test "two calls merge, and one answer divides where they joined" {
   sent = settle(edit network)
   expect ways(sent, :call)
     == [(:relay(3), :relay(1)), (:relay(4), :relay(3)), (:relay(1), :relay(0))]
-  expect ways(sent, :echo) == [
+
+  // The call takes 17 ticks on the spur and 39 on each line, and the picture takes 170 to make.
+  expect ways(sent, :echo(Origin { made: 17 + 78 + 170 })) == [
     (:relay(0), :relay(1)),
     (:relay(1), :relay(3)),
     (:relay(3), :ranch(1)),

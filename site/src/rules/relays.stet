@@ -3,7 +3,7 @@ import ./chart { Chart }
 import ./pictures { Picture }
 import ./relay { Errand, Onward, Relay, Stop, Wait, are_distinct }
 import ./routes { Route }
-import ./traffic { Kind, Message }
+import ./traffic { Kind, Message, Origin }
 
 // How long a source takes to make its picture. It's longer than a call takes to cross a spur and
 // one line, so when all the ranches ask at once, the source hears once.
@@ -63,7 +63,7 @@ spec fn Relays.reached(
 pub spec fn ends_wait(message: Message, at: Size, picture: Picture, errand: Errand) -> Bool {
   message.to == :relay(at) and message.picture == picture and match message.kind {
     :call => false
-    :echo => true
+    :echo(_) => true
     :regret => errand.onward is :line(next) and message.from == :relay(next)
   }
 }
@@ -141,13 +141,13 @@ pub fn Relays.deliver(
 
   claim leaves_others(old self, self, at, message.picture)
 
-  // An echo is copied to exactly those who asked, and then they're forgotten.
-  claim if message.kind == :echo {
-    result == copies(:echo, message.picture, at, old @askers(at, message.picture))
+  // An echo is copied as it is to exactly those who asked, and then they're forgotten.
+  claim if message.kind is :echo(_) {
+    result == copies(message.kind, message.picture, at, old @askers(at, message.picture))
       and @errand(at, message.picture) is none
   }
 
-  claim message.kind == :echo or result.all(reply => reply.kind != :echo)
+  claim message.kind is :echo(_) or result.all(reply => reply.kind is not :echo(_))
 
   // Nobody gets a reply who didn't ask.
   claim every reply in result {
@@ -177,7 +177,7 @@ pub fn Relays.deliver(
   Message { kind, picture, from, .. } = message
   match kind {
     :call => @hear(at, picture, from, chart, now)
-    :echo => @release(at, picture, :echo)
+    :echo(_) => @release(at, picture, kind)
     :regret if @is_waiting_on(at, picture, from) => @release(at, picture, :regret)
     :regret => []
   }
@@ -263,17 +263,18 @@ pub fn Relays.meet_deadline(
   at: Size,
   picture: Picture,
   edit chart: Chart,
+  now: Int,
 ) -> List<Message> {
   spec is_source = old @errand(at, picture)?.onward == :source
+  spec kind = if is_source { Kind.echo(Origin { made: now }) } else { :regret }
 
-  claim result
-    == copies(if is_source { :echo } else { :regret }, picture, at, old @askers(at, picture))
+  claim result == copies(kind, picture, at, old @askers(at, picture))
   claim @errand(at, picture) is none and leaves_others(old self, self, at, picture)
   claim @heard == old @heard
 
   onward = @errand(at, picture)?.onward
   if onward is some(:line(next)) { chart.inspect(at, next) }
-  @release(at, picture, if onward == :source { :echo } else { :regret })
+  @release(at, picture, if onward == :source { :echo(Origin { made: now }) } else { :regret })
 }
 
 // ## Plans

@@ -3,8 +3,12 @@ import ./chart { Chart }
 import ./pictures { Picture }
 import ./relay { Stop }
 
+// Where an echo comes from. `made` is the tick when the source sent its picture, and `storehouse`
+// is the one that started it from a copy, if the source didn't.
+pub data Origin { made: Int, storehouse: Size? = none }
+
 // A call asks for a picture, and an echo brings it. A regret says that a relay has given up.
-pub type Kind = call | echo | regret
+pub type Kind = call | echo(Origin) | regret
 
 pub data Message { kind: Kind, picture: Picture, from: Stop, to: Stop }
 
@@ -50,7 +54,7 @@ pub spec fn Message.call(self) -> Message {
 pub spec fn Traffic.allows(self, message: Message) -> Bool {
   match message.kind {
     :call => not @awaiting.has((message.from, message.picture))
-    :echo | :regret => @unanswered.has(message.call())
+    :echo(_) | :regret => @unanswered.has(message.call())
   }
 }
 

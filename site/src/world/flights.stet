@@ -25,7 +25,7 @@ pub fn follow(edit flights: List<Flight>, network: Network) {
   for signal in network.traffic.signals {
     if signal.sent != now { continue }
     message = signal.message
-    served = if message.kind == :echo { crowd(network, message.to, message.picture) } else { 0 }
+    served = if message.kind is :echo(_) { crowd(network, message.to, message.picture) } else { 0 }
     flights.push(Flight { signal, crowd: served })
   }
 }

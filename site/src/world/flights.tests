@@ -25,7 +25,7 @@ fn watch(edit network: Network) -> List<Flight> {
 
 test "an echo's crowd divides as the echo does" {
   var network = three_askers()
-  echoes = watch(edit network).filter(flight => flight.signal.message.kind == :echo)
+  echoes = watch(edit network).filter(flight => flight.signal.message.kind is :echo(_))
   expect echoes.map(flight => flight.crowd) == [3, 3, 1, 2, 1, 1]
 }
 
