@@ -1,5 +1,5 @@
-// An auditor who holds a network to the three rules. It never looks inside a relay, and knows only
-// what it sees on the chart, on the lines and in the news.
+// An auditor who holds a network to its rules. It never looks inside a relay or a storehouse, and
+// knows only where they stand, and what it sees on the chart, on the lines and in the news.
 import ./chart { Chart }
 import ./ledger { Outcome }
 import ./network { Network }
@@ -11,6 +11,7 @@ import ./traffic { Kind, Message, Origin, Signal }
 const developing_ticks = 170
 const grace_ticks = 120
 const longest_wait = 60 * 60
+const keeping_ticks = 60 * 60
 
 // The calls for one picture that have reached a relay, and have had no reply. `forwarded` is the
 // call that the relay sent on hearing the first of them.
@@ -21,6 +22,7 @@ type Asking { picture: Picture, had_way: Bool }
 
 // `troubled` has the pictures whose requests a break may have upset, and `trusted_lines` has the
 // lines that aren't known to be broken. Of those, `steady_lines` has the ones that aren't new.
+// `shelves` has the copies that each storehouse should have, with the ticks when they will fade.
 pub type Auditor {
   now: Int = 0,
   in_flight: List<Signal> = [],
@@ -31,6 +33,7 @@ pub type Auditor {
   troubled: Set<Picture> = Set(),
   trusted_lines: List<(Size, Size)> = [],
   steady_lines: List<(Size, Size)> = [],
+  shelves: Map<Stop, List<(Int, Picture)>> = Map(),
 }
 
 pub fn Auditor.new() -> Auditor { Auditor {} }
@@ -40,7 +43,8 @@ pub fn Auditor.is_content(self) -> Bool {
   @in_flight.is_empty() and @debts.is_empty() and @open.is_empty()
 }
 
-// Call this once for each tick, after any ranches have asked.
+// Call this once for each tick, after any ranches have asked and before any storehouse is built or
+// taken down.
 pub fn Auditor.watch(edit self, network: Network) {
   @now += 1
   expect network.now() == @now
@@ -48,6 +52,7 @@ pub fn Auditor.watch(edit self, network: Network) {
   expect network.traffic.signals.filter(it => it.sent < @now)
     == @in_flight.filter(it => it.sent + it.ticks > @now and not network.traffic.lost.has(it))
   @watch_breaks(network)
+  @watch_storehouses(network)
 
   // Each signal that has just been sent has to be explained by something.
   @unexplained = network.traffic.signals.filter(it => it.sent == @now)
@@ -109,12 +114,40 @@ fn has_way(chart: Chart, ranch: Size, picture: Picture) -> Bool {
   reached.has(home)
 }
 
+// ## The storehouses
+
+fn Auditor.watch_storehouses(edit self, network: Network) {
+  sites = network.relays.storehouses.keys()
+  expect sites.size <= 5 and not network.chart.sources.any((_, source) => sites.has(source))
+  @shelves = Map.of(sites, site => {
+    shelf = @shelves.get(:relay(site)) else []
+    (Stop.relay(site), shelf.filter(((fades, _)) => fades > @now))
+  })
+}
+
+// The tick when the copy that a relay should have will fade.
+pub fn Auditor.copy_at(self, relay: Stop, picture: Picture) -> Int? {
+  (try @shelves.get(relay)).first_where(((_, held)) => held == picture)?.0
+}
+
+fn Auditor.shelve(edit self, relay: Stop, picture: Picture, fades: Int) {
+  edit shelf = @shelves.get(relay) else return
+  if fades > @now { shelf.push((fades, picture)) }
+  shelf.sort_by(((when, held)) => (when, Int(held)))
+  if shelf.size == 4 { _ = shelf.remove(0) }
+}
+
 // ## The relays
 
 // Only a first call explains a forwarded one, so a relay that forwards a second is caught.
 fn Auditor.watch_arrival(edit self, message: Message, chart: Chart) {
   Message { kind, picture, from, to } = message
   match kind {
+    :call if @copy_at(to, picture) is some(fades) and to is :relay(storehouse) => {
+      echo = Kind.echo(Origin { made: fades - keeping_ticks, storehouse })
+      reply = @explain(it => it == Message { kind: echo, picture, from: to, to: from })
+      expect reply is not none
+    }
     :call => {
       if not @debts.has((to, picture)) {
         forwarded = @explain(it => (it.kind, it.picture, it.from) == (:call, picture, to))
@@ -124,7 +157,10 @@ fn Auditor.watch_arrival(edit self, message: Message, chart: Chart) {
 
       @debts[(to, picture)].askers.add(from)
     }
-    :echo(_) => @collect(to, picture, kind)
+    :echo(origin) => {
+      if @debts.has((to, picture)) { @shelve(to, picture, origin.made + keeping_ticks) }
+      @collect(to, picture, kind)
+    }
     :regret => if @debts.get((to, picture))?.forwarded?.message.to == from {
       @collect(to, picture, :regret)
     }

@@ -3,8 +3,9 @@ import ./chart { Chart }
 import ./ledger { Ending, Ledger, Outcome, Request }
 import ./pictures { Picture }
 import ./relay { Stop }
-import ./relays { Relays, copies, ends_wait, grace_ticks, leaves_others }
-import ./traffic { Message, Signal, Traffic, adds_only }
+import ./relays { Relays, copies, ends_wait, grace_ticks, leaves_other_storehouses, leaves_others }
+import ./storehouse { Refusal }
+import ./traffic { Kind, Message, Origin, Signal, Traffic, adds_only }
 
 // The rules don't depend on the chart, so other modules may redraw it as they like.
 pub type Network {
@@ -23,9 +24,17 @@ pub type Network {
     @traffic.awaiting.has((stop, picture))
       == (stop is :relay(at) and @relays.errand(at, picture)?.onward is some(:line(_)))
   }
-  // Only a tick changes what they remember.
+  // A storehouse never waits for a picture that it has.
+  claim every at: Size, picture: Picture {
+    @relays.copy_at(at, picture, @ledger.now) is none or @relays.errand(at, picture) is none
+  }
+  // Only a tick changes what they remember, so building and taking down disturb no wait.
   claim every method except [tick, deliver_next, meet_deadlines, meet_deadline] {
-    identical(@relays, old @relays)
+    identical(@relays.by_number, old @relays.by_number) and @relays.heard == old @relays.heard
+  }
+  // Only the viewer and the messages that arrive change what's kept.
+  claim every method except [toggle_storehouse, tick, deliver_next] {
+    identical(@relays.storehouses, old @relays.storehouses)
   }
 
 pub fn Network.new(take chart: Chart) -> Network { Network { chart } }
@@ -62,6 +71,18 @@ pub fn Network.ask(edit self, ranch: Size, picture: Picture) -> ignorable Bool {
   call = Message { kind: :call, picture, from: :ranch(ranch), to: :relay(home) }
   @traffic.send([call], @chart, @now())
   true
+}
+
+// Takes down the storehouse at a relay, or else builds one there or says why it can't.
+pub fn Network.toggle_storehouse(edit self, at: Size) -> ignorable Refusal? {
+  claim @relays.storehouses.has(at) == (result is none and not old @relays.storehouses.has(at))
+  claim every picture: Picture { @relays.copy_at(at, picture, @now()) is none }
+  claim leaves_other_storehouses(old @relays, @relays, at)
+  claim identical(@ledger, old @ledger) and identical(@traffic, old @traffic)
+
+  if not @relays.storehouses.has(at) { return @relays.build(at, @chart) }
+  @relays.take_down(at)
+  none
 }
 
 pub fn Network.tick(edit self) {
@@ -162,6 +183,18 @@ fn Network.deliver_next(edit self) {
       } else {
         @relays.errand(at, picture) == errand
       }
+    }
+  }
+
+  // A call is answered at once just if it finds a copy, which its source sent in the last minute.
+  claim if message.kind == :call and message.to is :relay(at) {
+    if old @relays.copy_at(at, message.picture, @now()) is some(made) {
+      echo = Kind.echo(Origin { made, storehouse: at })
+      @now() < made + 3600
+        and @traffic.messages()
+          == old @traffic.messages() + copies(echo, message.picture, at, [message.from])
+    } else {
+      @traffic.messages()[old @traffic.signals.size..].all(sent => sent.kind == :call)
     }
   }
 

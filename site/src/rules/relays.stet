@@ -3,6 +3,7 @@ import ./chart { Chart }
 import ./pictures { Picture }
 import ./relay { Errand, Onward, Relay, Stop, Wait, are_distinct }
 import ./routes { Route }
+import ./storehouse { Refusal, Storehouse, is_offered, most_storehouses }
 import ./traffic { Kind, Message, Origin }
 
 // How long a source takes to make its picture. It's longer than a call takes to cross a spur and
@@ -12,8 +13,18 @@ pub const developing_ticks = 170
 // How long past the time that an answer is due anyone goes on waiting.
 pub const grace_ticks = 120
 
-// `heard` counts the calls that the sources have heard.
-pub type Relays { pub readonly by_number: Map<Size, Relay> = Map(), pub readonly heard: Int = 0 }
+// `storehouses` goes by the relays' numbers too. `heard` counts the calls that the sources have
+// heard.
+pub type Relays {
+  pub readonly by_number: Map<Size, Relay> = Map(),
+  pub readonly storehouses: Map<Size, Storehouse> = Map(),
+  pub readonly heard: Int = 0,
+}
+  claim @storehouses.size <= 5
+  // Only the viewer and the messages that arrive change what's kept.
+  claim every method except [build, take_down, deliver] {
+    identical(@storehouses, old @storehouses)
+  }
 
 pub fn Relays.new() -> Relays { Relays {} }
 
@@ -56,6 +67,43 @@ spec fn Relays.reached(
   if is_on_line or @askers(next, picture).has(:relay(caller)) { next } else { none }
 }
 
+// ## Storehouses
+
+// The tick when the source sent the copy that a relay has, if it's a storehouse and has one.
+pub fn Relays.copy_at(self, at: Size, picture: Picture, now: Int) -> Int? {
+  claim if result is some(made) { now < made + 3600 }
+
+  (try @storehouses.get(at)).copy_of(picture, now)
+}
+
+// Builds an empty storehouse at a relay that has none, or says why it can't.
+pub fn Relays.build(edit self, at: Size, chart: Chart) -> Refusal? {
+  spec is_source = any _, source in chart.sources { source == at }
+
+  require not @storehouses.has(at)
+  claim (result is none) == (not is_source and old @storehouses.size < 5)
+  claim @storehouses.has(at) == (result is none)
+  claim every picture: Picture, now: Int { @copy_at(at, picture, now) is none }
+  claim leaves_other_storehouses(old self, self, at)
+
+  if chart.sources.any((_, source) => source == at) { return :at_source }
+  if @storehouses.size == most_storehouses { return :none_left }
+  @storehouses[at] = Storehouse()
+  none
+}
+
+pub fn Relays.take_down(edit self, at: Size) {
+  claim not @storehouses.has(at) and leaves_other_storehouses(old self, self, at)
+
+  @storehouses.swap_remove(at)
+}
+
+pub spec fn leaves_other_storehouses(before: Relays, after: Relays, at: Size) -> Bool {
+  every relay: Size {
+    relay == at or after.storehouses.get(relay) == before.storehouses.get(relay)
+  }
+}
+
 // ## Messages
 
 // The only messages that end a wait are its picture's echo, and a regret from the relay that was
@@ -76,10 +124,33 @@ pub fn Relays.deliver(
   chart: Chart,
   now: Int,
 ) -> List<Message> {
-  spec is_first = message.kind == :call and old @errand(at, message.picture) is none
+  spec kept = old @copy_at(at, message.picture, now)
+  spec is_awaited = old @errand(at, message.picture) is not none
+  spec is_first = message.kind == :call and not is_awaited and kept is none
   spec is_source = chart.sources.get(message.picture) == at
 
   proved require message.to == :relay(at)
+  proved require @copy_at(at, message.picture, now) is none or @errand(at, message.picture) is none
+
+  // A storehouse that has a copy answers the caller alone, and begins no wait. No other relay
+  // starts an echo.
+  claim if message.kind == :call and kept is some(made) {
+    result == copies(:echo(Origin { made, storehouse: at }), message.picture, at, [message.from])
+      and identical(self, old self)
+  } else {
+    message.kind is :echo(_) or result.all(reply => reply.kind is not :echo(_))
+  }
+
+  // A storehouse is offered each echo that it was awaiting, and nothing else changes what's kept.
+  claim leaves_other_storehouses(old self, self, at)
+  claim if is_awaited
+      and message.kind is :echo(origin)
+      and old @storehouses.get(at) is some(before) {
+    @storehouses.get(at) is some(after)
+      and is_offered(message.picture, origin.made, now, before, after)
+  } else {
+    @storehouses.get(at) == old @storehouses.get(at)
+  }
 
   // A call is passed on only by a relay that wasn't awaiting the picture, and is from then on.
   claim every reply in result {
@@ -91,8 +162,8 @@ pub fn Relays.deliver(
     }
   }
 
-  // Every caller is remembered, and a first call that has a line to take is always passed on.
-  claim if message.kind == :call {
+  // Any other caller is remembered, and a first call that has a line to take is always passed on.
+  claim if message.kind == :call and kept is none {
     @askers(at, message.picture).has(message.from)
       and if old @errand(at, message.picture) is none
           and @errand(at, message.picture)?.onward is some(:line(next)) {
@@ -147,14 +218,13 @@ pub fn Relays.deliver(
       and @errand(at, message.picture) is none
   }
 
-  claim message.kind is :echo(_) or result.all(reply => reply.kind is not :echo(_))
-
   // Nobody gets a reply who didn't ask.
   claim every reply in result {
     reply.from == message.to
       and reply.picture == message.picture
       and (reply.kind == :call
-        or (message.kind != :call and old @askers(at, reply.picture).has(reply.to)))
+        or (message.kind != :call and old @askers(at, reply.picture).has(reply.to))
+        or (kept is not none and reply.call() == message))
   }
 
   // Nobody is forgotten without being told.
@@ -176,8 +246,17 @@ pub fn Relays.deliver(
 
   Message { kind, picture, from, .. } = message
   match kind {
+    :call if @copy_at(at, picture, now) is some(made) => [
+      Message { kind: :echo(Origin { made, storehouse: at }), picture, from: :relay(at), to: from },
+    ]
     :call => @hear(at, picture, from, chart, now)
-    :echo(_) => @release(at, picture, kind)
+    :echo(origin) => {
+      if @errand(at, picture) is not none and edit @storehouses.get(at) is some(storehouse) {
+        storehouse.keep(picture, origin.made, now)
+      }
+
+      @release(at, picture, kind)
+    }
     :regret if @is_waiting_on(at, picture, from) => @release(at, picture, :regret)
     :regret => []
   }

@@ -15,3 +15,11 @@ test "a relay heeds a regret only from the relay that it called" {
   expect relays.deliver(3, regret, diamond(), 2)
     == [Message { ..regret, from: :relay(3), to: :ranch(1) }]
 }
+
+test "a storehouse doesn't keep an echo that it wasn't awaiting" {
+  var relays = Relays()
+  expect relays.build(3, diamond()) is none
+  echo = Message { kind: :echo(Origin { made: 0 }), picture: :moon, from: :relay(1), to: :relay(3) }
+  expect relays.deliver(3, echo, diamond(), 80).is_empty()
+  expect relays.copy_at(3, :moon, 80) is none
+}

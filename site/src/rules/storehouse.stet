@@ -5,6 +5,10 @@ import ./pictures { Picture }
 pub const keeping_ticks = 60 * 60
 
 pub const most_copies = 3
+pub const most_storehouses = 5
+
+// Why a storehouse can't be built.
+pub type Refusal = no_relay | at_source | none_left
 
 // `copies` has the tick when the source sent each. One that has faded is never seen again, but it
 // stays here until another needs its room.
@@ -21,18 +25,7 @@ pub fn Storehouse.copy_of(self, picture: Picture, now: Int) -> Int? {
 
 // Keeps a copy of a picture that its source sent at the tick `made`.
 pub fn Storehouse.keep(edit self, picture: Picture, made: Int, now: Int) {
-  // It has nothing that it didn't have before, apart from this.
-  claim every held, sent in @copies {
-    old @copies.get(held) == sent or (held, sent) == (picture, made)
-  }
-
-  claim if now >= made + 3600 { identical(self, old self) }
-
-  // Nothing is turned away or thrown out but to leave three that would outlast it.
-  claim if now < made + 3600 { is_held_or_outlasted(picture, made, @copies) }
-  claim every held, sent in old @copies {
-    held == picture or is_held_or_outlasted(held, sent, @copies)
-  }
+  claim is_offered(picture, made, now, old self, self)
 
   if made <= now - keeping_ticks { return }
   @copies[picture] = made
@@ -41,6 +34,25 @@ pub fn Storehouse.keep(edit self, picture: Picture, made: Int, now: Int) {
       @copies.keys().min_by(held => (@copies[held], Int(held))) else panic("no copies")
     @copies.swap_remove(first_to_fade)
   }
+}
+
+// One that arrives faded isn't kept. Otherwise nothing is gained but that picture, and nothing is
+// turned away or thrown out but to leave three that would outlast it.
+pub spec fn is_offered(
+  picture: Picture,
+  made: Int,
+  now: Int,
+  before: Storehouse,
+  after: Storehouse,
+) -> Bool {
+  if now >= made + 3600 { return after == before }
+  is_held_or_outlasted(picture, made, after.copies)
+    and (every held, sent in before.copies {
+      held == picture or is_held_or_outlasted(held, sent, after.copies)
+    })
+    and every held, sent in after.copies {
+      before.copies.get(held) == sent or (held, sent) == (picture, made)
+    }
 }
 
 // Of two that fade together, the one that's later on the toolbar outlasts the other.
