@@ -17,12 +17,15 @@ const keeping_ticks = 60 * 60
 // call that the relay sent on hearing the first of them.
 type Debt { askers: Set<Stop> = Set(), since: Int, forwarded: Signal? }
 
-// `had_way` is whether sound lines led from the ranch to the source when it asked.
-type Asking { picture: Picture, had_way: Bool }
+// `had_way` is whether sound lines led from the ranch to the source when it asked, and `had_copy`
+// is whether they led to a copy, with no way to the source known.
+type Asking { picture: Picture, had_way: Bool, had_copy: Bool }
 
 // `troubled` has the pictures whose requests a break may have upset, and `trusted_lines` has the
 // lines that aren't known to be broken. Of those, `steady_lines` has the ones that aren't new.
 // `shelves` has the copies that each storehouse should have, with the ticks when they will fade.
+// Since each picture was last quiet, `diverted` has those for which a call has set out toward a
+// storehouse, and `shifted` has those that have lost a copy or gained a line.
 pub type Auditor {
   now: Int = 0,
   in_flight: List<Signal> = [],
@@ -33,7 +36,10 @@ pub type Auditor {
   troubled: Set<Picture> = Set(),
   trusted_lines: List<(Size, Size)> = [],
   steady_lines: List<(Size, Size)> = [],
-  shelves: Map<Stop, List<(Int, Picture)>> = Map(),
+  are_lines_same: Bool = false,
+  shelves: Map<Size, List<(Int, Picture)>> = Map(),
+  diverted: Set<Picture> = Set(),
+  shifted: Set<Picture> = Set(),
 }
 
 pub fn Auditor.new() -> Auditor { Auditor {} }
@@ -65,7 +71,17 @@ pub fn Auditor.watch(edit self, network: Network) {
   expect not @debts.any((key, debt) => debt.since == @now and @is_deadlocked(key.0, key.1))
   @in_flight = network.traffic.signals
   for picture in Picture.all {
-    if @is_idle(picture) { _ = @troubled.swap_remove(picture) }
+    // A call to a storehouse can't be taken back, and may stand in the way of a new line's route.
+    if @steady_lines.size < @trusted_lines.size {
+      @shifted.add(picture)
+      if @diverted.has(picture) { @troubled.add(picture) }
+    }
+
+    if @is_idle(picture) {
+      _ = @troubled.swap_remove(picture)
+      _ = @diverted.swap_remove(picture)
+      _ = @shifted.swap_remove(picture)
+    }
   }
 }
 
@@ -81,7 +97,8 @@ fn Auditor.watch_breaks(edit self, network: Network) {
   for signal in network.traffic.lost { @troubled.add(signal.message.picture) }
 
   trusted = network.chart.lines.filter(it => it.fault?.is_known != true).map(it => (it.a, it.b))
-  @steady_lines = if trusted == @trusted_lines {
+  @are_lines_same = trusted == @trusted_lines
+  @steady_lines = if @are_lines_same {
     trusted
   } else {
     trusted.filter(line => @trusted_lines.has(line))
@@ -97,9 +114,30 @@ fn Auditor.is_idle(self, picture: Picture) -> Bool {
     and @in_flight.all(signal => signal.message.picture != picture)
 }
 
-fn has_way(chart: Chart, ranch: Size, picture: Picture) -> Bool {
+fn source_of(chart: Chart, picture: Picture) -> List<Size> {
+  [chart.sources.get(picture) else return []]
+}
+
+// How many ticks it takes to the nearest goal, from each relay that steady lines join to one.
+fn Auditor.distances(self, goals: [Size], chart: Chart) -> Map<Stop, Int> {
+  var found = Map<Stop, Int>(), fringe = goals.map(goal => (0, goal))
+  while fringe.min() is some((ticks, at)) {
+    found[:relay(at)] = ticks
+    for line in @steady_lines.filter(it => it.0 == at or it.1 == at) {
+      fringe.push(
+        (ticks + chart.travel_ticks(:relay(line.0), :relay(line.1)), line.0 + line.1 - at)
+      )
+    }
+
+    fringe.retain(((_, other)) => not found.has(:relay(other)))
+  }
+
+  found
+}
+
+fn has_way(chart: Chart, ranch: Size, goals: [Size]) -> Bool {
   home = chart.ranches[ranch].home else return false
-  var reached: List<Size> = [chart.sources.get(picture) else return false], done = 0
+  var reached: List<Size> = goals, done = 0
   while done < reached.size and not reached.has(home) {
     for line in chart.lines {
       if line.fault is none and (line.a == reached[done] or line.b == reached[done]) {
@@ -119,22 +157,34 @@ fn has_way(chart: Chart, ranch: Size, picture: Picture) -> Bool {
 fn Auditor.watch_storehouses(edit self, network: Network) {
   sites = network.relays.storehouses.keys()
   expect sites.size <= 5 and not network.chart.sources.any((_, source) => sites.has(source))
+  before = Picture.all.map(picture => @keepers(picture))
   @shelves = Map.of(sites, site => {
-    shelf = @shelves.get(:relay(site)) else []
-    (Stop.relay(site), shelf.filter(((fades, _)) => fades > @now))
+    shelf = @shelves.get(site) else []
+    (site, shelf.filter(((fades, _)) => fades > @now))
   })
+
+  for picture in Picture.all {
+    if @keepers(picture).size < before[Int(picture)].size { @shifted.add(picture) }
+  }
+}
+
+// The storehouses that should have a copy.
+pub fn Auditor.keepers(self, picture: Picture) -> List<Size> {
+  @shelves.keys().filter(at => @copy_at(:relay(at), picture) is not none)
 }
 
 // The tick when the copy that a relay should have will fade.
-pub fn Auditor.copy_at(self, relay: Stop, picture: Picture) -> Int? {
-  (try @shelves.get(relay)).first_where(((_, held)) => held == picture)?.0
+fn Auditor.copy_at(self, relay: Stop, picture: Picture) -> Int? {
+  :relay(at) = relay else return none
+  (try @shelves.get(at)).first_where(((_, held)) => held == picture)?.0
 }
 
 fn Auditor.shelve(edit self, relay: Stop, picture: Picture, fades: Int) {
-  edit shelf = @shelves.get(relay) else return
+  :relay(at) = relay else return
+  edit shelf = @shelves.get(at) else return
   if fades > @now { shelf.push((fades, picture)) }
   shelf.sort_by(((when, held)) => (when, Int(held)))
-  if shelf.size == 4 { _ = shelf.remove(0) }
+  if shelf.size == 4 { @shifted.add(shelf.remove(0).1) }
 }
 
 // ## The relays
@@ -151,7 +201,8 @@ fn Auditor.watch_arrival(edit self, message: Message, chart: Chart) {
     :call => {
       if not @debts.has((to, picture)) {
         forwarded = @explain(it => (it.kind, it.picture, it.from) == (:call, picture, to))
-        expect forwarded is not none or not @has_free_way(to, picture, chart)
+        expect forwarded is not none or not @has_free_way(to, picture, source_of(chart, picture))
+        @watch_route(to, picture, forwarded, chart)
         @debts[(to, picture)] = Debt { since: @now, forwarded }
       }
 
@@ -167,12 +218,32 @@ fn Auditor.watch_arrival(edit self, message: Message, chart: Chart) {
   }
 }
 
-// Whether a relay knows of a way to the source that avoids all who are waiting on it. If so, it has
-// no cause to refuse a call.
-fn Auditor.has_free_way(self, relay: Stop, picture: Picture, chart: Chart) -> Bool {
-  source = Stop.relay(chart.sources.get(picture) else return false)
-  if relay == source { return false }
-  var reached: List<Stop> = [source], done = 0
+// A first call heads for the source if a way there is known, and otherwise for a copy. With no
+// other calls out to follow, it takes the quickest way.
+fn Auditor.watch_route(edit self, relay: Stop, picture: Picture, forwarded: Signal?, chart: Chart) {
+  is_cut_off = not @distances(source_of(chart, picture), chart).has(relay)
+  goals = if is_cut_off { @keepers(picture) } else { source_of(chart, picture) }
+  if is_cut_off and forwarded is not none and not goals.is_empty() { @diverted.add(picture) }
+
+  // There's no telling whether the lines changed before the call came, or after.
+  if not @are_lines_same { return }
+  call = forwarded else {
+    expect not @has_free_way(relay, picture, goals)
+    return
+  }
+
+  distances = @distances(goals, chart)
+  expect distances.has(relay)
+  if @debts.all((key, _) => key.1 != picture) {
+    expect distances[relay] == call.ticks + distances[call.message.to]
+  }
+}
+
+// Whether a relay knows of a way to a goal that avoids all who are waiting on it. If so, it has no
+// cause to refuse a call.
+fn Auditor.has_free_way(self, relay: Stop, picture: Picture, goals: [Size]) -> Bool {
+  var reached = goals.map(goal => Stop.relay(goal)), done = 0
+  if reached.has(relay) { return false }
   while done < reached.size {
     for line in @steady_lines {
       if reached[done] is :relay(at) and (line.0 == at or line.1 == at) {
@@ -248,7 +319,9 @@ fn Auditor.watch_endings(edit self, arrived: [Message], network: Network) {
       :answered => expect arrived.any(
         it => it.kind is :echo(_) and (it.picture, it.to) == (ending.picture, :ranch(ending.ranch))
       )
-      :expired => expect not asking.had_way or @troubled.has(ending.picture)
+      :expired => if not @troubled.has(ending.picture) {
+        expect not asking.had_way and (not asking.had_copy or @shifted.has(ending.picture))
+      }
     }
 
     @endings.get_or_insert(ending.outcome, 0) += 1
@@ -263,15 +336,22 @@ fn Auditor.watch_endings(edit self, arrived: [Message], network: Network) {
     == (@endings.get(:answered) else 0, @endings.get(:expired) else 0)
 }
 
+fn Auditor.asking(self, ranch: Size, picture: Picture, chart: Chart) -> Asking {
+  source = source_of(chart, picture)
+  had_way = has_way(chart, ranch, source)
+  had_copy = not had_way
+    and has_way(chart, ranch, @keepers(picture))
+    and chart.ranches[ranch].home is some(home)
+    and not @distances(source, chart).has(:relay(home))
+  Asking { picture, had_way, had_copy }
+}
+
 fn Auditor.watch_requests(edit self, network: Network) {
   ledger = network.ledger
   for ranch, request in ledger.open {
     if request.since != @now { continue }
     expect not @open.has(ranch)
-    @open[ranch] = Asking {
-      picture: request.picture,
-      had_way: has_way(network.chart, ranch, request.picture),
-    }
+    @open[ranch] = @asking(ranch, request.picture, network.chart)
 
     home = network.chart.ranches[ranch].home else continue
     call = Message { kind: :call, picture: request.picture, from: :ranch(ranch), to: :relay(home) }

@@ -116,7 +116,10 @@ pub fn Chart.tick(edit self) {
 // A ranch's home depends on the routes, so both are found afresh.
 fn Chart.reroute(edit self) {
   hops = @hops()
-  for picture, source in @sources { @routes[picture] = routes.toward(source, @relays.size, hops) }
+  for picture, source in @sources {
+    @routes[picture] = routes.toward([source], @relays.size, hops)
+  }
+
   for ranch in 0..@ranches.size { @ranches[ranch].home = @home_for(@ranches[ranch].at) }
 }
 
@@ -139,9 +142,11 @@ pub fn Chart.route(self, relay: Size, picture: Picture) -> Route? {
   (try @routes.get(picture))[relay]
 }
 
-// The quickest route on which each relay that's in `bound` sends to the neighbor given there.
-pub fn Chart.bound_route(self, relay: Size, picture: Picture, bound: Map<Size, Size>) -> Route? {
-  routes.toward(try @sources.get(picture), @relays.size, @hops(), bound: bound)[relay]
+// The quickest route to any of the goals, on which each relay that's in `bound` sends to the
+// neighbor given there.
+pub fn Chart.route_to(self, relay: Size, goals: [Size], bound: Map<Size, Size> = Map()) -> Route? {
+  if goals.is_empty() { return none }
+  routes.toward(goals, @relays.size, @hops(), bound: bound)[relay]
 }
 
 // It's at least 2, so that every signal is seen before its halfway mark.

@@ -172,13 +172,13 @@ pub fn Relays.deliver(
   }
 
   // A first call begins a wait. Only the picture's source then makes the picture. Any other relay
-  // calls on, unless the chart has no route, or its route goes to one that's waiting on this one.
+  // calls on, unless it has no route, or its route goes to one that's waiting on this one.
   claim if is_first {
     @errand(at, message.picture) is some(errand)
       and errand.since == now
       and (errand.onward is :line(_) or result.is_empty())
       and (errand.onward == :source) == is_source
-      and if not is_source and chart.route(at, message.picture) returns route {
+      and if not is_source and (old self).quickest(at, message.picture, chart, now) returns route {
         if route is some(way) {
           errand.onward is :line(_) or any calls: Size {
             old @reached(way.next, message.picture, calls, chart, now) == at
@@ -367,15 +367,43 @@ pub fn Relays.plan(self, relay: Size, picture: Picture, chart: Chart, now: Int) 
   (:line(route.next), route.ticks * 9 / 4 + developing_ticks + grace_ticks)
 }
 
+// Whether a relay has a copy, or knows of a way to the source or to one.
+pub fn Relays.has_way(self, relay: Size, picture: Picture, chart: Chart, now: Int) -> Bool {
+  @copy_at(relay, picture, now) is not none or @quickest(relay, picture, chart, now) is not none
+}
+
+// A relay's quickest route, whatever calls are out.
+pub fn Relays.quickest(self, relay: Size, picture: Picture, chart: Chart, now: Int) -> Route? {
+  // No storehouse draws a call away from the source, and an empty one draws none at all.
+  claim if chart.route(relay, picture) returns route {
+    result == route or (route is none and any at: Size { @copy_at(at, picture, now) is not none })
+  }
+
+  chart.route(relay, picture) else chart.route_to(relay, @goals(relay, picture, chart, now))
+}
+
+// The source, if the relay knows of a way there, or else the storehouses that have a copy. Its own
+// copy is left out, since that may fade while a ranch's call is on the way.
+fn Relays.goals(self, relay: Size, picture: Picture, chart: Chart, now: Int) -> List<Size> {
+  claim if chart.route(relay, picture) returns none {
+    every at: Size {
+      result.has(at) == (at != relay and @copy_at(at, picture, now) is not none)
+    }
+  }
+
+  if chart.route(relay, picture) is not none { return [chart.sources[picture]] }
+  @storehouses.keys().filter(at => at != relay and @copy_at(at, picture, now) is not none)
+}
+
 // A relay can't take back a call that it has sent, so a route has to follow the calls that are
 // already out. Otherwise a new shortcut could turn a call back to the relay that's waiting on it,
 // or lead one into a wait that's longer than its sender has allowed for. If a break has left no
 // such route, the call takes a free one or else the quickest, where regrets may have cleared the
 // way by then.
 fn Relays.route(self, relay: Size, picture: Picture, chart: Chart, now: Int) -> Route? {
-  quickest = try chart.route(relay, picture)
+  quickest = try @quickest(relay, picture, chart, now)
   if @follows_calls(relay, picture, chart) { return quickest }
-  chart.bound_route(relay, picture, @calls_out(picture))
+  chart.route_to(relay, @goals(relay, picture, chart, now), bound: @calls_out(picture))
     else @free_route(relay, picture, chart, now)
     else quickest
 }
@@ -384,7 +412,7 @@ fn Relays.route(self, relay: Size, picture: Picture, chart: Chart, now: Int) -> 
 fn Relays.free_route(self, relay: Size, picture: Picture, chart: Chart, now: Int) -> Route? {
   var called = @calls_out(picture)
   called.retain((at, _) => @leads_back(at, relay, picture, chart, now))
-  chart.bound_route(relay, picture, called)
+  chart.route_to(relay, @goals(relay, picture, chart, now), bound: called)
 }
 
 // Each relay that has a call out, and the one that it called.
@@ -397,7 +425,8 @@ fn Relays.calls_out(self, picture: Picture) -> Map<Size, Size> {
   called
 }
 
-// Whether the chart's own route already does, as it will unless the lines have just changed.
+// Whether the chart has a route to the source that already does, as it will unless the lines have
+// just changed.
 fn Relays.follows_calls(self, relay: Size, picture: Picture, chart: Chart) -> Bool {
   var at = relay
   while chart.route(at, picture) is some(route) and route.next != at {
@@ -405,14 +434,14 @@ fn Relays.follows_calls(self, relay: Size, picture: Picture, chart: Chart) -> Bo
     at = route.next
   }
 
-  true
+  chart.sources.get(picture) == at
 }
 
 // A break can leave a relay no way but back through those who are waiting on it. If it called them,
 // they'd all wait until their deadlines, so it gives up at once and their next try goes around.
 fn Relays.would_deadlock(self, relay: Size, picture: Picture, chart: Chart, now: Int) -> Bool {
   if chart.sources.get(picture) == relay { return false }
-  quickest = chart.route(relay, picture) else return false
+  quickest = @quickest(relay, picture, chart, now) else return false
   @leads_back(quickest.next, relay, picture, chart, now)
     and @free_route(relay, picture, chart, now) is none
 }

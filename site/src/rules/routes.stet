@@ -1,23 +1,23 @@
-// The quickest way from every relay to one source.
+// The quickest way from every relay to a source, or to any of several storehouses.
 
 // A line that can be used in either direction, and how many ticks a signal takes to cross it.
 pub data Hop { a: Size, b: Size, ticks: Int }
 
-// `next` is the neighbor to send to, and `ticks` is the time for the whole way. The source's own
+// `next` is the neighbor to send to, and `ticks` is the time for the whole way. A goal's own
 // route leads to itself.
 pub data Route { next: Size, ticks: Int }
 
-// Gives a route for each relay, or none for one that has no way to the source. A relay that's in
+// Gives a route for each relay, or none for one that has no way to any goal. A relay that's in
 // `bound` may send only to the neighbor given there. It shortens routes until none can be
 // shortened, which is Bellman and Ford's method.
 pub fn toward(
-  source: Size,
+  goals: [Size],
   relay_count: Size,
   hops: [Hop],
   bound: Map<Size, Size> = Map(),
 ) -> List<Route?> {
   var routes: List<Route?> = List.filled(relay_count, none)
-  routes[source] = Route { next: source, ticks: 0 }
+  for goal in goals { routes[goal] = Route { next: goal, ticks: 0 } }
   var is_settled = false
   while not is_settled {
     is_settled = true

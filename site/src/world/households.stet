@@ -1,11 +1,10 @@
 // What each ranch wants, when it asks, and what last came of it.
 import random { Rng }
-import ../rules/chart { Chart }
 import ../rules/ledger { Ending, Outcome }
 import ../rules/network { Network }
 import ../rules/pictures { Picture }
 
-// A ranch tries this many times even if it has no way to the source.
+// A ranch tries this many times even if it has no way to its picture.
 const fewest_tries = 3
 
 // How long a ranch admires a picture, or mourns a request, before it will ask again.
@@ -45,11 +44,12 @@ pub fn Household.fancy(edit self, picture: Picture, ask_at: Int) {
   if not is_admiring { @wish = Wish { picture, ask_at } }
 }
 
-fn Household.learn(edit self, ending: Ending, chart: Chart, now: Int, delay: Int) {
+fn Household.learn(edit self, ending: Ending, network: Network, delay: Int) {
+  now = network.now()
   @memory = Memory { picture: ending.picture, outcome: ending.outcome, at: now }
   wish = @wish else return
   is_same = wish.picture == ending.picture
-  gives_up = wish.tries >= fewest_tries and not has_way(chart, ending.ranch, wish.picture)
+  gives_up = wish.tries >= fewest_tries and not has_way(network, ending.ranch, wish.picture)
   @wish = if is_same and (ending.outcome == :answered or gives_up) {
     none
   } else {
@@ -57,21 +57,22 @@ fn Household.learn(edit self, ending: Ending, chart: Chart, now: Int, delay: Int
   }
 }
 
-// Whether a ranch's relay has a way to the source, counting only the breaks that are known.
-fn has_way(chart: Chart, ranch: Size, picture: Picture) -> Bool {
-  chart.ranches[ranch].home is some(home) and chart.route(home, picture) is not none
+// Whether a ranch's relay has a way to the source or a copy, counting only the known breaks.
+fn has_way(network: Network, ranch: Size, picture: Picture) -> Bool {
+  home = network.chart.ranches[ranch].home else return false
+  network.relays.has_way(home, picture, network.chart, network.now())
 }
 
 // Gives the households this tick's news, and has those who are ready ask.
 pub fn tick(edit households: [Household], edit network: Network, edit rng: Rng) {
-  // No ranch gives up on a picture while its relay has a way to the source.
+  // No ranch gives up on a picture while its relay has a way to the source or to a copy.
   claim every ranch in 0..households.size {
     keeps_wishing(ranch, (old households)[ranch], households[ranch], old network)
   }
 
   now = network.now()
   for ending in network.ledger.news {
-    households[ending.ranch].learn(ending, network.chart, now, rng.below(30))
+    households[ending.ranch].learn(ending, network, rng.below(30))
   }
 
   for ranch in 0..households.size {
@@ -81,13 +82,16 @@ pub fn tick(edit households: [Household], edit network: Network, edit rng: Rng) 
   }
 }
 
-// A wish is only dropped if its picture has just come, or there's no known way to the source.
+// A wish is only dropped if its picture has just come, or there's no known way to the source or to
+// a copy.
 spec fn keeps_wishing(ranch: Size, before: Household, after: Household, network: Network) -> Bool {
   picture = before.wish?.picture else return true
   after.wish?.picture == picture
     or network.ledger.news.has(Ending { ranch, picture, outcome: :answered })
-    or if network.chart.ranches.get(ranch)?.home is some(home)
-        and network.chart.route(home, picture) returns route {
-          route is none
-        }
+    or if network.chart.ranches.get(ranch)?.home is some(home) {
+      (chart, relays, now) = (network.chart, network.relays, network.now())
+      (if chart.route(home, picture) returns route { route is none })
+        and (if relays.quickest(home, picture, chart, now) returns route { route is none })
+        and relays.copy_at(home, picture, now) is none
+    }
 }

@@ -1,5 +1,6 @@
 import shading { vec2 }
 import ../rules/chart { Chart }
+import ../rules/keeping { a, b, c, ranch_at, row_chart }
 import ../rules/samples { diamond }
 import ./trials { totals }
 
@@ -104,4 +105,52 @@ test "a ranch doesn't ask for the picture that it's admiring" {
   expect household.wish is none
   household.fancy(:moon, admiring_ticks)
   expect household.wish?.picture == :moon
+}
+
+// Returns the tick of the next ending, and what it was.
+fn live_to_ending(edit households: [Household], edit network: Network) -> (Int, Outcome) {
+  live_for(1, edit households, edit network)
+  while network.ledger.news.is_empty() { live_for(1, edit households, edit network) }
+  (network.now(), network.ledger.news[0].outcome)
+}
+
+test "a district that's cut off lives on its storehouse until the copy fades" {
+  var network = Network(row_chart()), households = List.filled(3, Household {})
+  network.toggle_storehouse(c)
+  households[ranch_at(c)].fancy(:moon, 1)
+  live_for(600, edit households, edit network)
+  network.chart.damage(0, a, :cut)
+  households[ranch_at(a)].fancy(:moon, 601)
+  expect live_to_ending(edit households, edit network) == (1043, :expired)
+  second_try = households[ranch_at(a)].wish?.ask_at else panic("it gave up")
+  expect live_to_ending(edit households, edit network) == (second_try + 240, :answered)
+  expect totals(network) == (3, 1, 2) and network.relays.heard == 1
+
+  households[ranch_at(b)].fancy(:moon, 4101)
+  live_for(6000, edit households, edit network)
+  expect totals(network) == (6, 4, 2) and households.all(household => household.wish is none)
+}
+
+test "a ranch that has four ways to a copy, of which three are cut, tries all four" {
+  var chart = Chart()
+  source = chart.add_source(vec2(-200, 0), :moon)
+  (storehouse, home) = (chart.add_relay(vec2(0, 0)), chart.add_relay(vec2(300, 0)))
+  chart.join(source, storehouse)
+  for at in [vec2(0, 20), vec2(320, 0)] { chart.add_ranch(at) }
+  between = List.filled_by(4, k => chart.add_relay(vec2(150, F32(k) * 50)))
+  for relay in between {
+    chart.join(storehouse, relay)
+    chart.join(home, relay)
+  }
+
+  var network = Network(chart), households = List.filled(2, Household {})
+  network.toggle_storehouse(storehouse)
+  households[0].fancy(:moon, 1)
+  live_for(400, edit households, edit network)
+  network.chart.damage(source, storehouse, :cut)
+  network.chart.inspect(source, storehouse)
+  for relay in between[..3] { network.chart.damage(home, relay, :cut) }
+  households[1].fancy(:moon, 401)
+  live_for(6000, edit households, edit network)
+  expect totals(network) == (5, 3, 2) and network.relays.heard == 1
 }

@@ -82,13 +82,14 @@ fn Valley.watch_ending(edit self, ending: Ending) {
   if outcome == :answered { @admiring[ranch] = (picture, now) }
 
   want = @wants.swap_remove(ranch) else return
-  tries_again = want.tries < 3 or has_known_way(@network.chart, ranch, picture)
+  tries_again = want.tries < 3 or @has_known_way(ranch, picture)
   if want.picture != picture or (outcome == :expired and tries_again) {
     @wants[ranch] = Want { ..want, earliest: now + 80, latest: now + 109 }
   }
 }
 
-fn has_known_way(chart: Chart, ranch: Size, picture: Picture) -> Bool {
+fn Valley.has_known_way(self, ranch: Size, picture: Picture) -> Bool {
+  chart = @network.chart
   var reached = Set.of([chart.ranches[ranch].home else return false])
   for _ in chart.relays {
     for line in chart.lines.filter(it => it.fault?.is_known != true) {
@@ -97,7 +98,7 @@ fn has_known_way(chart: Chart, ranch: Size, picture: Picture) -> Bool {
     }
   }
 
-  reached.has(chart.sources[picture])
+  reached.has(chart.sources[picture]) or @auditor.keepers(picture).any(at => reached.has(at))
 }
 
 fn Valley.meddle(edit self) {
@@ -114,13 +115,26 @@ fn Valley.meddle(edit self) {
   if a != b and @rng.chance(0.5) { @network.chart.join(a, b) }
 }
 
+fn Valley.cut_off(edit self, picture: Picture) {
+  for relay in 0..relay_count {
+    @network.chart.damage(@network.chart.sources[picture], relay, :cut)
+  }
+}
+
 test "a ranch tries again just when it should, and in the end has its picture or gives up" (
   seed: u16,
 ) {
   set_time_limit(3m)
   var valley = Valley(seed)
-  for _ in 0..20 {
+  has_storehouses = each(false, true)
+  for round in 0..20 {
     valley.meddle()
+    if has_storehouses {
+      valley.network.toggle_storehouse(valley.rng.below(relay_count))
+      if round % 5 == 4 { valley.cut_off(:moon) }
+      valley.tick()
+    }
+
     for _ in 0..valley.rng.below(200) { valley.tick() }
   }
 
