@@ -19,7 +19,7 @@ type Debt { askers: Set<Stop> = Set(), since: Int, forwarded: Signal? }
 
 // `had_way` is whether sound lines led from the ranch to the source when it asked, and `had_copy`
 // is whether they led to a copy, with no way to the source known.
-type Asking { picture: Picture, had_way: Bool, had_copy: Bool }
+type Asking { picture: Picture, since: Int, had_way: Bool, had_copy: Bool }
 
 // `troubled` has the pictures whose requests a break may have upset, and `trusted_lines` has the
 // lines that aren't known to be broken. Of those, `steady_lines` has the ones that aren't new.
@@ -33,6 +33,8 @@ pub type Auditor {
   debts: Map<(Stop, Picture), Debt> = Map(),
   open: Map<Size, Asking> = Map(),
   endings: Map<Outcome, Int> = Map(),
+  from_copies: Int = 0,
+  waits: List<Int> = [],
   troubled: Set<Picture> = Set(),
   trusted_lines: List<(Size, Size)> = [],
   steady_lines: List<(Size, Size)> = [],
@@ -316,9 +318,15 @@ fn Auditor.watch_endings(edit self, arrived: [Message], network: Network) {
     asking = @open.swap_remove(ending.ranch) else panic("nobody asked")
     expect asking.picture == ending.picture
     match ending.outcome {
-      :answered => expect arrived.any(
-        it => it.kind is :echo(_) and (it.picture, it.to) == (ending.picture, :ranch(ending.ranch))
-      )
+      :answered => {
+        reply = arrived.first_where(
+          it => it.kind is :echo(_)
+            and (it.picture, it.to) == (ending.picture, :ranch(ending.ranch))
+        )
+        some(:echo(origin)) = reply?.kind else panic("no echo came")
+        if origin.storehouse is not none { @from_copies += 1 }
+        @waits.push(@now - asking.since)
+      }
       :expired => if not @troubled.has(ending.picture) {
         expect not asking.had_way and (not asking.had_copy or @shifted.has(ending.picture))
       }
@@ -334,6 +342,7 @@ fn Auditor.watch_endings(edit self, arrived: [Message], network: Network) {
 
   expect (ledger.answered, ledger.expired)
     == (@endings.get(:answered) else 0, @endings.get(:expired) else 0)
+  expect ledger.from_copies == @from_copies and ledger.waits == @waits[max(@waits.size - 1000, 0)..]
 }
 
 fn Auditor.asking(self, ranch: Size, picture: Picture, chart: Chart) -> Asking {
@@ -343,7 +352,7 @@ fn Auditor.asking(self, ranch: Size, picture: Picture, chart: Chart) -> Asking {
     and has_way(chart, ranch, @keepers(picture))
     and chart.ranches[ranch].home is some(home)
     and not @distances(source, chart).has(:relay(home))
-  Asking { picture, had_way, had_copy }
+  Asking { picture, since: @now, had_way, had_copy }
 }
 
 fn Auditor.watch_requests(edit self, network: Network) {

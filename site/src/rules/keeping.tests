@@ -73,6 +73,11 @@ pub fn Row.answers(edit self) -> List<Int> {
   @endings.map(ending => ending.0)
 }
 
+// Heard at sources, from copies, and the mean wait in ticks.
+fn Row.figures(self) -> (Int, Int, F64?) {
+  (@network.relays.heard, @network.ledger.from_copies, @network.ledger.mean_wait())
+}
+
 // The ticks when one relay called another.
 pub fn Row.calls(self, from: Size, to: Size) -> List<Int> {
   @sent
@@ -92,7 +97,7 @@ test "a storehouse answers the second call, whether it was built before the firs
   expect row.answers() == [511, 940]
   expect row.network.relays.copy_at(b, :moon, 940) == 341
   expect row.calls(b, a) == [71]
-  expect (row.network.ledger.asked, row.network.relays.heard) == (2, 1)
+  expect row.network.ledger.asked == 2 and row.figures() == (1, 1, 325.0)
 }
 
 test "with no storehouse, or one that's taken down before the call comes, the source hears again" {
@@ -101,7 +106,7 @@ test "with no storehouse, or one that's taken down before the call comes, the so
   row.ask(c, 1)
   row.ask(c, 800)
   if has_one { row.toggle(b, 850) }
-  expect row.answers() == [511, 1310] and row.network.relays.heard == 2
+  expect row.answers() == [511, 1310] and row.figures() == (2, 0, 510.0)
 }
 
 test "a storehouse that's taken down and built again is empty" {
@@ -136,7 +141,7 @@ test "a copy of a copy fades when the first does" {
   row.run_to(3820)
   expect [a, c].map(at => row.network.relays.copy_at(at, :moon, 3840)) == [241, 241]
   row.ask(c, 3821)
-  expect row.answers() == [311, 2040, 4331] and row.network.relays.heard == 2
+  expect row.answers() == [311, 2040, 4331] and row.figures() == (2, 1, 1060.0 / 3.0)
 }
 
 test "an echo that fades on its way is passed on, and isn't kept" {
@@ -153,6 +158,7 @@ test "a storehouse's echo divides like any other" {
   row.ask(c, 800)
   row.ask(b, 860)
   expect row.answers() == [311, 990, 1040] and row.calls(b, a) == [870]
+  expect row.network.ledger.from_copies == 2
 }
 
 test "answering from a copy doesn't save it from being the first to go" {

@@ -10,7 +10,12 @@ pub data Request { picture: Picture, since: Int, deadline: Int }
 // The news that a request is over, for the page to show.
 pub data Ending { ranch: Size, picture: Picture, outcome: Outcome }
 
-// A ranch has at most one request open. `news` has the endings of the current tick.
+// The mean wait covers so many of the latest answers.
+const most_waits = 1000
+
+// A ranch has at most one request open. `news` has the endings of the current tick. Of the requests
+// that were answered, `from_copies` counts those whose echo a storehouse started, and `waits` has
+// how many ticks the latest ones took.
 pub type Ledger {
   pub readonly now: Int = 0,
   pub readonly open: Map<Size, Request> = Map(),
@@ -18,11 +23,14 @@ pub type Ledger {
   pub readonly answered: Int = 0,
   pub readonly expired: Int = 0,
   pub readonly news: List<Ending> = [],
+  pub readonly from_copies: Int = 0,
+  pub readonly waits: List<Int> = [],
   answered_earlier: Int = 0,
   expired_earlier: Int = 0,
 }
   // The totals match.
   claim @asked == @answered + @expired + @open.size
+  claim 0 <= @from_copies <= @answered and @waits.size == min(@answered, 1000)
   // No request is open at its deadline.
   claim every _, request in @open { @now < request.deadline }
   // None ends without being in the news.
@@ -50,7 +58,13 @@ pub fn Ledger.ask(edit self, ranch: Size, picture: Picture, patience: Patience) 
 }
 
 // Ends the ranch's request, if it has one open for this picture.
-pub fn Ledger.close(edit self, ranch: Size, picture: Picture, outcome: Outcome) {
+pub fn Ledger.close(
+  edit self,
+  ranch: Size,
+  picture: Picture,
+  outcome: Outcome,
+  is_copy: Bool = false,
+) {
   claim if old @open.get(ranch)?.picture == picture {
     not @open.has(ranch) and @news == old @news + [Ending { ranch, picture, outcome }]
   } else {
@@ -59,13 +73,36 @@ pub fn Ledger.close(edit self, ranch: Size, picture: Picture, outcome: Outcome) 
 
   claim every other, request in old @open { other == ranch or @open.get(other) == request }
 
-  if @open.get(ranch)?.picture != picture { return }
+  // Only an answer counts as from a copy, or toward the mean wait.
+  claim if outcome == :answered
+      and old @open.get(ranch) is some(request)
+      and request.picture == picture {
+    all_waits = old @waits + [@now - request.since]
+    @from_copies == old @from_copies + (if is_copy { 1 } else { 0 })
+      and @waits == all_waits[all_waits.size - @waits.size..]
+  } else {
+    @from_copies == old @from_copies and @waits == old @waits
+  }
+
+  request = @open.get(ranch) else return
+  if request.picture != picture { return }
+  waited = @now - request.since
   _ = @open.swap_remove(ranch)
   @news.push(Ending { ranch, picture, outcome })
   match outcome {
-    :answered => @answered += 1
+    :answered => {
+      @answered += 1
+      if is_copy { @from_copies += 1 }
+      if @waits.size == most_waits { _ = @waits.remove(0) }
+      @waits.push(waited)
+    }
     :expired => @expired += 1
   }
+}
+
+// It's in ticks, and is none until a request has been answered.
+pub fn Ledger.mean_wait(self) -> F64? {
+  if @waits.is_empty() { none } else { F64(@waits.sum()) / F64(@waits.size) }
 }
 
 // Begins the next tick, whose first news is of the requests that have reached their deadlines.

@@ -35,3 +35,25 @@ test "a ranch waits for one picture at a time" {
   expect not ledger.ask(4, :moon, 10)
   expect ledger.asked == 1
 }
+
+test "the mean wait covers the latest thousand answers, and no expiry" {
+  var ledger = Ledger()
+  for ranch in 0..1002 { _ = ledger.ask(ranch, :fish, 5000) }
+  ledger.close(1001, :fish, :expired)
+  expect ledger.mean_wait() is none
+
+  ledger.tick()
+  ledger.close(0, :fish, :answered)
+  for _ in 0..1000 { ledger.tick() }
+  for ranch in 1..1000 { ledger.close(ranch, :fish, :answered) }
+  expect ledger.mean_wait() == 1000.0
+  ledger.close(1000, :fish, :answered)
+  expect ledger.mean_wait() == 1001.0
+}
+
+test "a copy counts only if it answers a request" {
+  var ledger = Ledger()
+  _ = ledger.ask(4, :fish, 10)
+  for picture in [Picture.moon, :fish, :fish] { ledger.close(4, picture, :answered, is_copy: true) }
+  expect (ledger.answered, ledger.from_copies) == (1, 1)
+}

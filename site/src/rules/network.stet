@@ -155,6 +155,14 @@ fn Network.deliver_next(edit self) {
   claim @ledger.answered == old @ledger.answered
     or (message.kind is :echo(_) and message.to is :ranch(_))
 
+  // It counts as from a copy just if a storehouse started that echo.
+  claim @ledger.from_copies - old @ledger.from_copies
+    == if message.kind is :echo(Origin { storehouse: some(_), .. }) {
+      @ledger.answered - old @ledger.answered
+    } else {
+      0
+    }
+
   // An echo answers a ranch's request for its picture, and a regret makes it expire. Any other
   // message leaves the ledger alone.
   claim if message.kind != :call
@@ -205,7 +213,8 @@ fn Network.deliver_next(edit self) {
   arrival = @traffic.receive()
   match (arrival.kind, arrival.to) {
     (_, :relay(at)) => @traffic.send(@relays.deliver(at, arrival, @chart, now), @chart, now)
-    (:echo(_), :ranch(ranch)) => @ledger.close(ranch, arrival.picture, :answered)
+    (:echo(origin), :ranch(ranch)) =>
+      @ledger.close(ranch, arrival.picture, :answered, is_copy: origin.storehouse is not none)
     (:regret, :ranch(ranch)) => @ledger.close(ranch, arrival.picture, :expired)
     (:call, :ranch(_)) => {}
   }

@@ -125,6 +125,7 @@ test "a district that's cut off lives on its storehouse until the copy fades" {
   second_try = households[ranch_at(a)].wish?.ask_at else panic("it gave up")
   expect live_to_ending(edit households, edit network) == (second_try + 240, :answered)
   expect totals(network) == (3, 1, 2) and network.relays.heard == 1
+  expect network.ledger.from_copies == 1 and network.ledger.waits == [510, 240]
 
   households[ranch_at(b)].fancy(:moon, 4101)
   live_for(6000, edit households, edit network)
