@@ -530,7 +530,7 @@ test "New country asks first just if the viewer has drawn or cut a line" {
     expect visit.tab.is_visible(question)
   }
 
-  expect visit.tab.is_visible("The lines that you drew or cut will be lost.")
+  expect visit.tab.is_visible("Everything that you drew, built or cut will be lost.")
   expect visit.tab.is_focused("Stay")
   visit.tab.press("escape")
   wait(50ms)
@@ -623,4 +623,69 @@ test "an answer that's given while the GPU is away holds when it's back" {
   wait(2200ms)
   expect not visit.tab.is_visible(question)
   expect visit.tab.is_visible("No line reaches here") == (answer == "New country")
+}
+
+fn click_at(visit: Visit, at: Vec2) {
+  visit.point_at(at)
+  visit.tab.pointer_down()
+  visit.tab.pointer_up()
+  wait(50ms)
+}
+
+fn hint(visit: Visit) -> Text { visit.tab.texts(css(".hint"))[0] }
+
+fn says_left(visit: Visit, count: Int) -> Bool {
+  hint(visit) == "Tap a relay to build a storehouse, or to take one down. {count} left."
+}
+
+test "the hint counts the storehouses or says why none was built, and New country then asks" {
+  set_time_limit(15m)
+  var visit = Visit(is_drawn: false)
+  visit.tab.press("h")
+  expect visit.tab.attribute("Storehouse", "aria-pressed") == "true" and says_left(visit, 5)
+  click_at(visit, visit.twin.country.frontier)
+  expect hint(visit) == "There's no relay there. A storehouse has to stand at one."
+  click_at(visit, visit.twin.network.chart.relays[0])
+  expect hint(visit) == "A storehouse can't stand at a source. Choose another relay."
+  visit.tab.press("n")
+  expect_country(edit visit, 3)
+
+  relays = visit.twin.network.chart.relays[5..11]
+  for built, at in relays[..5] {
+    expect says_left(visit, 5 - built)
+    click_at(visit, at)
+  }
+
+  expect hint(visit) == "No storehouses are left. Tap one to take it down."
+  click_at(visit, relays[5])
+  expect hint(visit) == "All five are built. Take one down to build another."
+  click_at(visit, relays[2])
+  expect says_left(visit, 1)
+  click_at(visit, relays[5])
+  expect hint(visit) == "No storehouses are left. Tap one to take it down."
+
+  visit.tab.press("n")
+  wait(50ms)
+  visit.tab.click(css("dialog button", text: "New country"))
+  expect_country(edit visit, 4)
+  expect says_left(visit, 5)
+}
+
+test "a finger builds a storehouse, and a key that's held takes it down once" {
+  set_time_limit(15m)
+  visit = Visit(is_drawn: false)
+  relay = visit.twin.network.chart.relays[9]
+  on_screen = visit.lens.to_screen(relay)
+  visit.tab.click("Storehouse")
+  visit.tab.finger_down(css("canvas"), F64(on_screen.x), F64(on_screen.y))
+  visit.tab.finger_up()
+  wait(50ms)
+  expect says_left(visit, 4)
+
+  steer_by_keys(visit, Vec2.zero(), relay)
+  visit.tab.key_down("x")
+  visit.tab.key_repeat("x")
+  visit.tab.key_up("x")
+  wait(50ms)
+  expect says_left(visit, 5)
 }

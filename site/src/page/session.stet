@@ -30,18 +30,19 @@ const opening_ticks = 305
 // In CSS pixels. It's short enough that the hand can't step over a relay's note.
 const nudge_length: F32 = 20
 
-// `has_own_lines` is whether the viewer has strung or cut any line in this country.
+// `has_own_work` is whether the viewer has strung or cut any line in this country, or built any
+// storehouse.
 pub type Session {
   pub readonly world: World,
   pub readonly lens: Lens,
   pub readonly hand: Hand,
   pub readonly seed: Int,
   pub readonly is_asking: Bool = false,
-  has_own_lines: Bool = false,
+  has_own_work: Bool = false,
 }
   // Only an order changes the country, or what's known of the viewer's work in it.
   claim every method except [obey, move_on] {
-    @seed == old @seed and if old @has_own_lines { @has_own_lines }
+    @seed == old @seed and if old @has_own_work { @has_own_work }
   }
 
 pub fn Session.new(seed: Int, window: Vec2, tool: Tool) -> Session {
@@ -65,25 +66,29 @@ pub fn Session.obey(edit self, order: Order) {
   spec leaves = if old @is_asking {
     order is :leave
   } else {
-    order is :new_country and not old @has_own_lines
+    order is :new_country and not old @has_own_work
   }
 
-  // The viewer's lines are never lost unless they've been asked, and have said yes.
+  // The viewer's work is never lost unless they've been asked, and have said yes.
   claim @seed == old @seed + (if leaves { 1 } else { 0 })
   claim if not leaves and (old @is_asking or order is :new_country | :stay | :leave) {
     identical(@world, old @world)
   }
 
-  // It asks just when there are lines to lose, and goes on asking until it's answered.
-  claim @has_own_lines == (not leaves and (old @has_own_lines or @lines() != old @lines()))
+  // It asks just when there's work to lose, and goes on asking until it's answered.
+  claim @has_own_work
+    == (not leaves
+      and (old @has_own_work
+        or @lines() != old @lines()
+        or @storehouse_count() != old @storehouse_count()))
   claim @is_asking
     == if old @is_asking {
       order is not (:stay | :leave)
     } else {
-      order is :new_country and old @has_own_lines
+      order is :new_country and old @has_own_work
     }
 
-  lines = @lines()
+  (lines, storehouse_count) = (@lines(), @storehouse_count())
   match order {
     :take_up(tool) => @hand.take_up(tool)
     :withdraw => @hand.withdraw()
@@ -100,7 +105,7 @@ pub fn Session.obey(edit self, order: Order) {
     :press_here => @hand.press(edit @world, @here())
     :zoom(scale) => @lens.steer(@lens.to_screen(@here()), @lens.to_screen(@here()), scale)
     :call_everyone(picture) => @world.call_everyone(picture)
-    :new_country if @has_own_lines => {
+    :new_country if @has_own_work => {
       @hand.let_go()
       @is_asking = true
     }
@@ -108,12 +113,14 @@ pub fn Session.obey(edit self, order: Order) {
   }
 
   // No time passes during an order, so a line that has changed wasn't struck, mended or cleared.
-  if @lines() != lines { @has_own_lines = true }
+  if @lines() != lines or @storehouse_count() != storehouse_count { @has_own_work = true }
 }
 
 fn Session.move_on(edit self) { self = Session(@seed + 1, @lens.window, @hand.tool) }
 
 fn Session.lines(self) -> List<Line> { @world.network.chart.lines }
+
+pub fn Session.storehouse_count(self) -> Int { @world.network.relays.storehouses.size }
 
 fn Session.here(self) -> Vec2 { @hand.at else @lens.center }
 

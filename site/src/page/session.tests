@@ -43,12 +43,11 @@ fn perform(edit session: Session, deed: Deed) {
   }
 }
 
-test "whatever the viewer does, New country leaves just if they've changed no line or said yes" (
-  cuts: Bool,
+test "whatever the viewer does, New country leaves just if they've changed nothing or said yes" (
   deeds: [Deed; 12],
 ) {
   set_time_limit(3m)
-  var session = Session(1, vec2(1200, 720), if cuts { :shears } else { :line })
+  var session = Session(1, vec2(1200, 720), each(Tool.line, Tool.shears, Tool.storehouse))
   var has_work = false, was_asked = false
   for deed in deeds {
     (country, lines) = (copy session.world.country, copy session.world.network.chart.lines)
@@ -57,8 +56,9 @@ test "whatever the viewer does, New country leaves just if they've changed no li
     expect (session.world.country != country) == leaves
     was_asked = has_work and (deed == :new_country or (was_asked and deed is not (:stay | :leave)))
     expect session.is_asking == was_asked
-    has_work =
-      not leaves and (has_work or (deed != :wait and session.world.network.chart.lines != lines))
+    has_changed_line = deed != :wait and session.world.network.chart.lines != lines
+    has_storehouse = not session.world.network.relays.storehouses.is_empty()
+    has_work = not leaves and (has_work or has_changed_line or has_storehouse)
   }
 }
 
@@ -78,6 +78,18 @@ test "a cut still counts once the line has been cleared away" {
   var session = Session(1, vec2(1200, 720), :shears)
   perform(edit session, :drag(60, 0))
   while session.lines().any(line => line.fault?.damage == :cut) { session.tick() }
+  session.obey(:new_country)
+  expect session.is_asking
+}
+
+test "a storehouse still counts once it has been taken down" {
+  var session = Session(1, vec2(1200, 720), :storehouse)
+  for count in [1, 0] {
+    session.obey(:press(session.lens.to_screen(session.world.network.chart.relays[9])))
+    session.obey(:lift)
+    expect session.storehouse_count() == count
+  }
+
   session.obey(:new_country)
   expect session.is_asking
 }

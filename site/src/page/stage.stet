@@ -7,6 +7,7 @@ import shading { Vec2, vec2 }
 import widgets/dialog
 import ../paint/painter { Painter }
 import ../rules/pictures { Picture }
+import ../rules/storehouse { Refusal, most_storehouses }
 import ../world/hand { Tool }
 import ../world/world { ticks_per_second }
 import ./readout { Caption, Memo, Tally }
@@ -21,6 +22,8 @@ pub var has_gpu: Bool? = none
 pub var tally = Tally {}
 pub var captions: List<Caption> = []
 pub var memo: Memo? = none
+pub var storehouses_left = most_storehouses
+pub var refusal: Refusal? = none
 var painter: Painter? = none
 var orders: List<Order> = []
 
@@ -46,7 +49,7 @@ action ask_to_leave() {
 
   leaves = await dialog.confirm(
     "Leave this country?",
-    detail: "The lines that you drew or cut will be lost.",
+    detail: "Everything that you drew, built or cut will be lost.",
     accept: "New country",
     decline: "Stay",
     is_destructive: true,
@@ -108,6 +111,8 @@ fn show(session: Session, canvas: HTMLCanvasElement) {
   @tally = Tally.of(world)
   @captions = readout.captions(world, lens)
   @memo = if session.hand.at is some(at) { readout.memo(world, lens, at) } else { none }
+  @storehouses_left = most_storehouses - session.storehouse_count()
+  @refusal = session.hand.refusal
 }
 
 fn size_of(canvas: HTMLCanvasElement) -> Vec2 {

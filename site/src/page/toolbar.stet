@@ -3,6 +3,7 @@ import icons { Drawing, Icon }
 import shading { vec2 }
 import widgets/shortcuts { Command }
 import ../rules/pictures { Picture }
+import ../rules/storehouse { Refusal }
 import ../world/hand { Tool }
 import ./help { Help }
 import ./session { Order }
@@ -30,6 +31,7 @@ live commands = Picture.all.map(picture => Command {
     Command { id: Choice.tool(:line), label: "Draw lines", keys: "d" },
     Command { id: Choice.tool(:shears), label: "Cut lines", keys: "c" },
     Command { id: Choice.tool(:storm), label: "Storm", keys: "s" },
+    Command { id: Choice.tool(:storehouse), label: "Storehouse", keys: "h" },
     Command { id: Choice.use_tool, label: "Use the tool", keys: tool_key },
     Command { id: Choice.motion(:nudge(vec2(-1, 0))), label: "Move left", keys: "left" },
     Command { id: Choice.motion(:nudge(vec2(1, 0))), label: "Move right", keys: "right" },
@@ -47,6 +49,15 @@ live hint = match stage.tool {
   :line => "Drag from a relay to string a line. New relays go up along the way."
   :shears => "Drag across a line to cut it, and watch the calls find another way."
   :storm => "Tap to raise a storm. The lines that it strikes are mended in half a minute."
+  :storehouse => storehouse_hint(stage.refusal, stage.storehouses_left)
+}
+
+table storehouse_hint(refusal: Refusal?, left: Int) -> Text {
+  some(:no_relay)  | _ => "There's no relay there. A storehouse has to stand at one."
+  some(:at_source) | _ => "A storehouse can't stand at a source. Choose another relay."
+  some(:none_left) | _ => "All five are built. Take one down to build another."
+  none             | 0 => "No storehouses are left. Tap one to take it down."
+  none             | _ => "Tap a relay to build a storehouse, or to take one down. {left} left."
 }
 
 pub fn hear_key(event: KeyEvent) {
@@ -109,6 +120,7 @@ pub view Toolbar() {
         <Button choice={:tool(:line)} icon={icons.utility_pole}/>
         <Button choice={:tool(:shears)} icon={icons.scissors}/>
         <Button choice={:tool(:storm)} icon={icons.cloud_lightning}/>
+        <Button choice={:tool(:storehouse)} icon={icons.warehouse}/>
       </div>
       <div role="group" aria-label="World">
         <Button choice={:pause} icon={if stage.is_paused { icons.play } else { icons.pause }}/>

@@ -40,5 +40,8 @@ fn circles(hand: Hand, chart: Chart, at: Vec2) -> List<Circle> {
     })
     :shears => [Circle { at, radius: linework.shears_radius, color: ember }]
     :storm => [Circle { at, radius: storm_radius, color: ash }]
+    :storehouse => [
+      Circle { at: linework.site(chart, at), radius: linework.snap_radius, color: cream },
+    ]
   }
 }

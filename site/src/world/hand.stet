@@ -1,6 +1,7 @@
 // The viewer's hand, and what each tool does to the world as it's dragged.
 import shading { Vec2 }
 import ../rules/pictures { Picture }
+import ../rules/storehouse { Refusal }
 import ./linework
 import ./world { World }
 
@@ -9,19 +10,20 @@ pub const brush_radius: F32 = 72
 // A drag is followed in steps of this length, so that a quick one misses nothing.
 const step_length: F32 = 8
 
-pub type Tool = brush(Picture) | line | shears | storm
+pub type Tool = brush(Picture) | line | shears | storm | storehouse
 
 // `at` is none while the pointer is off the canvas. While it's pressed, `anchor` is where the tool
-// last left its mark.
+// last left its mark. `refusal` is why its last press built no storehouse.
 pub type Hand {
   pub readonly tool: Tool,
   pub readonly at: Vec2? = none,
   pub readonly anchor: Vec2? = none,
+  pub readonly refusal: Refusal? = none,
 }
 
 pub fn Hand.new(tool: Tool) -> Hand { Hand { tool } }
 
-pub fn Hand.take_up(edit self, tool: Tool) { (@tool, @anchor) = (tool, none) }
+pub fn Hand.take_up(edit self, tool: Tool) { (@tool, @anchor, @refusal) = (tool, none, none) }
 
 pub fn Hand.press(edit self, edit world: World, at: Vec2) {
   (@at, @anchor) = (at, at)
@@ -30,6 +32,10 @@ pub fn Hand.press(edit self, edit world: World, at: Vec2) {
     :line => @anchor = linework.site(world.network.chart, at)
     :shears => linework.cut(edit world.network.chart, at)
     :storm => world.summon_storm(at)
+    :storehouse => @refusal = match linework.relay_near(world.network.chart, at) {
+      some(relay) => world.network.toggle_storehouse(relay)
+      none => :no_relay
+    }
   }
 }
 

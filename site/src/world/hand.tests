@@ -105,3 +105,30 @@ test "no scribble crowds two relays together, or leaves a new one without a line
     expect chart.lines.any(line => line.a == a or line.b == a)
   }
 }
+
+fn storehouses(world: World) -> List<Size> { world.network.relays.storehouses.keys() }
+
+test "a press builds a storehouse as near as a line would snap, and dragging does nothing more" {
+  var world = quiet_world(), hand = Hand(:storehouse)
+  chart = copy world.network.chart
+  hand.press(edit world, chart.relays[9] + vec2(37, 0))
+  hand.move(edit world, chart.relays[9])
+  hand.lift(edit world)
+  expect storehouses(world).is_empty() and hand.refusal == :no_relay
+
+  hand.press(edit world, chart.relays[9] + vec2(35, 0))
+  for relay in [10, 9, 11] { hand.move(edit world, chart.relays[relay]) }
+  hand.lift(edit world)
+  expect storehouses(world) == [9] and hand.refusal is none
+
+  stroke(edit world, :storehouse, chart.relays[9] - vec2(0, 35), chart.relays[10])
+  expect storehouses(world).is_empty() and world.network.chart == chart
+}
+
+test "a refusal is forgotten when a tool is taken up" {
+  var world = quiet_world(), hand = Hand(:storehouse)
+  hand.press(edit world, world.network.chart.relays[0])
+  expect hand.refusal == :at_source
+  hand.take_up(:storehouse)
+  expect hand.refusal is none
+}

@@ -4,7 +4,7 @@ import ../rules/chart { Chart }
 import ./span { Span }
 
 // A place that's this near a relay means that relay, so no two can stand closer.
-const snap_radius: F32 = 36
+pub const snap_radius: F32 = 36
 
 // A drag puts up a new relay each time it has gone this far without meeting one.
 const longest_span: F32 = 135

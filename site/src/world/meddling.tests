@@ -90,3 +90,22 @@ test "while the viewer only brushes and draws, no ranch that had a line goes wit
   expect wired.any(household => household.memory is not none)
   expect inspection.expired_ranches.all(ranch => ranch >= wired.size)
 }
+
+test "in a country that's slashed in two, the rules hold as storehouses come and go" (seed: u8) {
+  set_time_limit(3m)
+  var rng = random.new(seed), inspection = Inspection { world: World(seed, room) }
+  for round in 0..12 {
+    at = inspection.world.network.chart.relays[rng.below(20)]
+    inspection.stroke(:storehouse, at, at)
+    if round % 3 == 0 { inspection.world.call_everyone(Picture.all[rng.below(2)]) }
+    if round == 6 {
+      inspection.stroke(:shears, vec2(at.x + 50, -600), vec2(at.x + 50, 600))
+    }
+
+    for _ in 0..rng.below(300) { inspection.tick() }
+  }
+
+  inspection.finish()
+  ledger = inspection.world.network.ledger
+  expect ledger.answered > 0 and ledger.asked == ledger.answered + ledger.expired
+}
