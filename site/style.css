@@ -32,15 +32,16 @@ main > header {
 h1 { margin: 0; font: 500 1.5rem/1.2 var(--font-heading); }
 hgroup p { margin: 0; font-size: 0.8rem; color: var(--dim); }
 
-.totals { display: flex; align-items: start; gap: 0; margin: 0; font-variant-numeric: tabular-nums; }
+.totals { display: flex; align-items: start; font-variant-numeric: tabular-nums; white-space: nowrap; }
+.totals dl { display: flex; gap: 0; margin: 0; }
 .totals div { position: relative; display: flex; flex-direction: column-reverse; min-width: 5.4rem; padding: 0 0.7rem; text-align: center; }
 .totals dt { font-size: 0.72rem; color: var(--dim); }
 .totals dd { margin: 0; font-size: 1.2rem; line-height: 1.45; font-weight: 600; }
-.totals div::before { position: absolute; top: 0.2rem; left: -0.3rem; color: var(--dim); }
-.totals div:nth-child(2)::before { content: "="; }
-.totals div:is(:nth-child(3), :nth-child(4))::before { content: "+"; }
-.totals div:last-child { padding-left: 1rem; border-left: 1px solid #fff3dd40; }
-.totals div:last-child dd { color: #ffd78a; }
+.requests div::before { position: absolute; top: 0.2rem; left: -0.3rem; color: var(--dim); }
+.requests div:nth-child(2)::before { content: "="; }
+.requests div:is(:nth-child(3), :nth-child(4))::before { content: "+"; }
+.savings { padding-left: 0.3rem; border-left: 1px solid #fff3dd40; }
+.savings dd { color: #ffd78a; }
 
 /* The bar along the bottom. */
 
@@ -118,18 +119,32 @@ main > footer {
 .legend .echo { height: 14px; border-radius: 7px; background: #ffc933; box-shadow: 0 0 12px #ffc93399; }
 .legend .ash { border-top: 4px dotted #bcbcc0; }
 
+/* Each bar has to keep to one row, or it would cover the country. */
+@media (max-width: 1100px) {
+  hgroup p { display: none; }
+  h1 { font-size: 1.25rem; }
+  .totals div { min-width: 4.1rem; padding: 0 0.45rem; }
+  .totals dd { font-size: 1.05rem; }
+  .tools button { min-width: 2.8rem; padding-inline: 5px; }
+}
+
 @media (max-width: 820px) {
   .hint { font-size: 0.7rem; }
   main > header { justify-content: center; padding: 6px 8px 20px; }
   h1 { font-size: 1.05rem; }
-  hgroup p { display: none; }
   .totals { width: 100%; justify-content: center; }
-  .totals div { min-width: 4.1rem; padding: 0 0.45rem; }
   .totals dd { font-size: 0.95rem; }
   .totals dt { font-size: 0.64rem; }
-  .totals div::before { top: 0; }
-  .totals div:last-child { padding-left: 0.5rem; }
-  .tools button { min-width: 2.6rem; padding: 7px; }
+  .requests div::before { top: 0; }
+  .tools button { min-width: min(2.5rem, 12vw); padding: 7px; }
   .tools button span { display: none; }
   .caption { padding: 0 6px; font-size: 0.64rem; }
+}
+
+/* On a phone, the last three figures take a slim row of their own. */
+@media (max-width: 540px) {
+  .totals { flex-direction: column; align-items: center; }
+  .savings { padding: 0; border: 0; }
+  .savings div { flex-direction: row-reverse; align-items: baseline; gap: 0.25rem; min-width: 0; padding: 0 0.3rem; }
+  .savings dd { font-size: 0.8rem; }
 }

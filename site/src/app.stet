@@ -59,11 +59,17 @@ view RelayMemo(memo: Memo) {
 
 // The style sheet puts an equals sign and plus signs between the first four.
 view Totals(tally: Tally) {
-  <dl class="totals">
-    <div><dt>"asked"</dt><dd>{tally.asked.with_commas()}</dd></div>
-    <div><dt>"answered"</dt><dd>{tally.answered.with_commas()}</dd></div>
-    <div><dt>"expired"</dt><dd>{tally.expired.with_commas()}</dd></div>
-    <div><dt>"waiting"</dt><dd>{tally.waiting.with_commas()}</dd></div>
-    <div><dt>"sources heard"</dt><dd>{tally.heard.with_commas()}</dd></div>
-  </dl>
+  <div class="totals">
+    <dl class="requests">
+      <div><dt>"asked"</dt><dd>{tally.asked.with_commas()}</dd></div>
+      <div><dt>"answered"</dt><dd>{tally.answered.with_commas()}</dd></div>
+      <div><dt>"expired"</dt><dd>{tally.expired.with_commas()}</dd></div>
+      <div><dt>"waiting"</dt><dd>{tally.waiting.with_commas()}</dd></div>
+    </dl>
+    <dl class="savings">
+      <div><dt>"heard at sources"</dt><dd>{tally.heard.with_commas()}</dd></div>
+      <div><dt>"from copies"</dt><dd>{tally.from_copies.with_commas()}</dd></div>
+      <div><dt>"mean wait"</dt><dd>{tally.mean_wait_text()}</dd></div>
+    </dl>
+  </div>
 }

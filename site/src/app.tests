@@ -138,9 +138,10 @@ test "a gray cross rises from a ranch whose request has expired, and the totals 
   expect visit.colors_near(ranch.at - vec2(0, 8)).any(is_ashen)
 
   (ledger, heard) = (visit.twin.network.ledger, visit.twin.network.relays.heard)
-  expect visit.totals() == [ledger.asked, ledger.answered, ledger.expired, ledger.open.size, heard]
+  expect visit.totals()
+    == [ledger.asked, ledger.answered, ledger.expired, ledger.open.size, heard, 0]
   expect visit.tab.texts(css(".totals dt"))
-    == ["asked", "answered", "expired", "waiting", "sources heard"]
+    == ["asked", "answered", "expired", "waiting", "heard at sources", "from copies", "mean wait"]
   expect visit.tab.is_visible("No line reaches here")
 }
 
@@ -668,7 +669,7 @@ test "the hint counts the storehouses or says why none was built, and New countr
   wait(50ms)
   visit.tab.click(css("dialog button", text: "New country"))
   expect_country(edit visit, 4)
-  expect says_left(visit, 5)
+  expect says_left(visit, 5) and visit.totals()[5] == 0 and visit.mean_wait() == "–"
 }
 
 test "a finger builds a storehouse, and a key that's held takes it down once" {
@@ -688,4 +689,25 @@ test "a finger builds a storehouse, and a key that's held takes it down once" {
   visit.tab.key_up("x")
   wait(50ms)
   expect says_left(visit, 5)
+}
+
+test "in any window, the figures and the tools fit, and leave the country clear" {
+  set_time_limit(15m)
+  tab = open_page()
+  tab.set_gpu_drawing(false)
+  tab.press("h")
+  wait(3s)
+  for window in [
+    vec2(320, 568), vec2(375, 667), vec2(545, 800), vec2(600, 800), vec2(667, 375), vec2(821, 700),
+    vec2(1101, 700),
+  ] {
+    tab.resize(window.x.to_int_clamped(), window.y.to_int_clamped())
+    bar = F64(window.y - room_in(window).y) / 2
+    for group in [css(".requests"), css(".savings")] {
+      box = tab.bounding_box(group)
+      expect box.x >= 0 and box.x + box.width <= F64(window.x) and box.y + box.height <= bar
+    }
+
+    expect tab.bounding_box(css(".tools")).y >= F64(window.y) - bar
+  }
 }

@@ -76,10 +76,13 @@ pub fn Visit.drag(edit self, tool: Tool, from: Vec2, to: Vec2) {
   @tab.pointer_up()
 }
 
-// The figures along the top: asked, answered, expired, waiting and heard.
+// The figures along the top: asked, answered, expired, waiting, heard and from copies.
 pub fn Visit.totals(self) -> List<Int> {
-  @tab.texts(css(".totals dd")).map(text => text.replace(",", "").to_int() else panic("no number"))
+  @tab.texts(css(".totals dd"))[..6]
+    .map(text => text.replace(",", "").to_int() else panic("no number"))
 }
+
+pub fn Visit.mean_wait(self) -> Text { @tab.texts(css(".totals dd"))[6] }
 
 pub fn Visit.color_at(self, at: Vec2) -> TestColor {
   on_screen = @lens.to_screen(at)

@@ -1,18 +1,22 @@
 // The figures and words that the page shows over the picture.
 import shading { Vec2, vec2 }
 import ../rules/pictures { Picture }
+import ../rules/storehouse { keeping_ticks }
 import ../world/flights { crowd }
 import ../world/linework { relay_near }
-import ../world/world { World }
+import ../world/world { World, ticks_per_second }
 import ./lens { Lens }
 
-// `heard` is how many calls the sources have heard. The rest count the ranches' requests.
+// `heard` is how many calls the sources have heard. The rest are about the ranches' requests, and
+// `mean_wait` is in ticks.
 pub data Tally {
   asked: Int = 0,
   answered: Int = 0,
   expired: Int = 0,
   waiting: Int = 0,
   heard: Int = 0,
+  from_copies: Int = 0,
+  mean_wait: F64? = none,
 }
 
 pub fn Tally.of(world: World) -> Tally {
@@ -23,7 +27,14 @@ pub fn Tally.of(world: World) -> Tally {
     expired: ledger.expired,
     waiting: ledger.open.size,
     heard: world.network.relays.heard,
+    from_copies: ledger.from_copies,
+    mean_wait: ledger.mean_wait(),
   }
+}
+
+pub fn Tally.mean_wait_text(self) -> Text {
+  ticks = @mean_wait else return "–"
+  "{(ticks / ticks_per_second).to_fixed(1)} s"
 }
 
 // In CSS pixels.
@@ -76,7 +87,8 @@ fn source_news(world: World, picture: Picture, source: Size) -> Text? {
 
 fn ranches(count: Int) -> Text { count.with_noun("ranch", "ranches") }
 
-// What one relay remembers, to show above it while it's pointed at.
+// What one relay remembers and keeps, to show above it while it's pointed at. It never awaits a
+// picture that it keeps, so no picture has two rows.
 pub data Memo { at: Vec2, heading: Text, rows: List<MemoRow> }
 pub data MemoRow { key picture: Picture, text: Text }
 
@@ -90,8 +102,14 @@ pub fn memo(world: World, lens: Lens, pointer: Vec2) -> Memo? {
     MemoRow { picture, text: "{picture.title}, for {who(askers.size - lines, lines)}" }
   })
 
+  copies = Picture.all.filter_map(picture => {
+    made = try network.relays.copy_at(number, picture, world.now())
+    seconds = (made + keeping_ticks - world.now()).ceil_div(ticks_per_second)
+    MemoRow { picture, text: "Keeps the {picture.title} for {seconds} s" }
+  })
+
   heading = if rows.is_empty() { "This relay awaits nothing" } else { "This relay awaits" }
-  Memo { at: lens.to_screen(network.chart.relays[number]), heading, rows }
+  Memo { at: lens.to_screen(network.chart.relays[number]), heading, rows: rows + copies }
 }
 
 fn who(ranch_count: Int, line_count: Int) -> Text {

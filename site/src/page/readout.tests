@@ -1,4 +1,6 @@
+import ../rules/keeping { Row, a, b, c }
 import ../world/linework
+import ../world/trials { quiet_world }
 import ./lens { room_in }
 
 test "a source says how many ranches its one call is for, and then that it has answered them" {
@@ -49,4 +51,45 @@ test "in any country and window, the captions are clear of the bars" {
       expect (edge - window.y / 2).abs() < room_in(window).y / 2
     }
   }
+}
+
+// The real world, but with a row's network in it.
+fn world_of(row: Row) -> World {
+  var world = quiet_world()
+  world.network = row.network
+  world
+}
+
+fn note(row: Row, relay: Size) -> List<Text> {
+  world = world_of(row)
+  lens = Lens { window: phone, country: world.country.size }
+  shown = memo(world, lens, row.network.chart.relays[relay]) else panic("no note")
+  [shown.heading] + shown.rows.map(it => it.text)
+}
+
+test "a storehouse's note says how long it keeps each copy, with the seconds rounded up" {
+  var row = Row([b])
+  row.ask(c, 1)
+  row.run_to(200)
+  expect note(row, b) == ["This relay awaits", "Moon, for 1 line"]
+  for step in [(1420, 43), (1421, 42), (3940, 1)] {
+    row.run_to(step.0)
+    expect note(row, b) == ["This relay awaits nothing", "Keeps the Moon for {step.1} s"]
+    expect note(row, a) == ["This relay awaits nothing"]
+  }
+
+  row.run_to(3941)
+  expect note(row, b) == ["This relay awaits nothing"]
+}
+
+test "the totals show what a storehouse has gained" {
+  (has_one, heard, from_copies, mean) = each((true, 1, 1, "5.4 s"), (false, 2, 0, "8.5 s"))
+  var row = Row(if has_one { [b] } else { [] })
+  row.ask(c, 1)
+  expect Tally.of(world_of(row)).mean_wait_text() == "–"
+  row.ask(c, 800)
+  row.run_to(1310)
+  tally = Tally.of(world_of(row))
+  expect (tally.asked, tally.answered, tally.heard, tally.from_copies) == (2, 2, heard, from_copies)
+  expect tally.mean_wait_text() == mean
 }
