@@ -94,8 +94,8 @@ main > footer {
 .memo {
   position: fixed;
   left: clamp(7rem, var(--x), 100% - 7rem);
-  top: max(var(--y), 7rem);
-  translate: -50% calc(-100% - 22px);
+  top: 0;
+  translate: -50% max(max(var(--y), 7rem) - 100% - 22px, 4px);
   padding: 6px 11px;
   border-radius: 9px;
   background: #170f1cf0;

@@ -4,6 +4,7 @@ import ./looking { Visit, brightness, has_hue, is_ashen, open_page }
 import ./page/lens { room_in }
 import ./page/readout
 import ./paint/sky { Sky }
+import ./paint/storehouses
 import ./paint/streaks { Streak }
 import ./rules/ledger { Outcome }
 import ./rules/traffic { Kind }
@@ -636,7 +637,7 @@ fn click_at(visit: Visit, at: Vec2) {
 fn hint(visit: Visit) -> Text { visit.tab.texts(css(".hint"))[0] }
 
 fn says_left(visit: Visit, count: Int) -> Bool {
-  hint(visit) == "Tap a relay to build a storehouse, or to take one down. {count} left."
+  hint(visit) == "Tap a relay to build or take down a storehouse. {count} left."
 }
 
 test "the hint counts the storehouses or says why none was built, and New country then asks" {
@@ -710,4 +711,50 @@ test "in any window, the figures and the tools fit, and leave the country clear"
 
     expect tab.bounding_box(css(".tools")).y >= F64(window.y) - bar
   }
+}
+
+// Whether a storehouse's turquoise roof is over a relay.
+fn has_roof(visit: Visit, relay: Vec2) -> Bool {
+  color = visit.color_at(relay + vec2(-12, -8))
+  color.g > 150 and color.b > 150 and color.r < 120
+}
+
+test "five storehouses stand where they were built, and one that's taken down is gone" {
+  set_time_limit(15m)
+  var visit = Visit(is_drawn: false)
+  relays = copy visit.twin.network.chart.relays[5..11]
+  visit.tab.press("h")
+  for at in relays { visit.drag(:storehouse, at, at) }
+  visit.wait_for(2)
+  expect relays.map(at => has_roof(visit, at)) == [true, true, true, true, true, false]
+
+  for at in [relays[2], relays[5]] { visit.drag(:storehouse, at, at) }
+  visit.wait_for(2)
+  expect relays.map(at => has_roof(visit, at)) == [true, true, false, true, true, true]
+}
+
+test "by night, a storehouse shows its copy, flashes as it answers, and is counted" {
+  set_time_limit(15m)
+  var visit = Visit(is_drawn: false)
+  relay = visit.twin.network.chart.relays[9]
+  visit.tab.press("h")
+  visit.drag(:storehouse, relay, relay)
+  visit.wait_until(world => {
+    world.seconds() > 45 and 0.5 < storehouses.buildings(world, 1)[0].flash < 0.6
+  })
+
+  building = storehouses.buildings(visit.twin, visit.lens.pixel())[0]
+  cards = building.cards(visit.twin)
+  freshest = cards.max_by(card => card.brightness) else panic("no copies")
+  around = visit.colors_near(freshest.at + vec2(-0.65, 0.3) * freshest.radius)
+  expect has_roof(visit, relay) and around.any(color => has_hue(color, freshest.picture))
+  ring = relay + vec2(0, 70 - 36 * building.flash.powi(2)) * building.scale
+  expect visit.colors_near(ring).any(color => brightness(color) > 150)
+
+  rows = visit.tab.texts(css(".memo p")).filter(text => text.starts_with("Keeps the "))
+  expect rows.size == cards.size
+  visit.wait_for(300)
+  expect visit.colors_near(ring).all(color => brightness(color) < 150)
+  expect visit.totals()[5] == visit.twin.network.ledger.from_copies > 0
+  expect visit.mean_wait() == readout.Tally.of(visit.twin).mean_wait_text()
 }

@@ -94,7 +94,15 @@ pub data MemoRow { key picture: Picture, text: Text }
 
 pub fn memo(world: World, lens: Lens, pointer: Vec2) -> Memo? {
   network = world.network
-  number = try relay_near(network.chart, pointer, radius: 16 * max(lens.pixel(), 1))
+
+  // A storehouse is bigger than a tower, so its note is found from farther off, and stands higher.
+  storehouses = network.relays.storehouses
+  number = match relay_near(network.chart, pointer) {
+    some(at) if storehouses.has(at) => at
+    else => try relay_near(network.chart, pointer, radius: 16 * max(lens.pixel(), 1))
+  }
+
+  top = network.chart.relays[number] - vec2(0, if storehouses.has(number) { 20 } else { 0 })
   rows = Picture.all.filter_map(picture => {
     askers = network.relays.askers(number, picture)
     if askers.is_empty() { return none }
@@ -109,7 +117,7 @@ pub fn memo(world: World, lens: Lens, pointer: Vec2) -> Memo? {
   })
 
   heading = if rows.is_empty() { "This relay awaits nothing" } else { "This relay awaits" }
-  Memo { at: lens.to_screen(network.chart.relays[number]), heading, rows: rows + copies }
+  Memo { at: lens.to_screen(top), heading, rows: rows + copies }
 }
 
 fn who(ranch_count: Int, line_count: Int) -> Text {

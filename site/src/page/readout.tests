@@ -93,3 +93,13 @@ test "the totals show what a storehouse has gained" {
   expect (tally.asked, tally.answered, tally.heard, tally.from_copies) == (2, 2, heard, from_copies)
   expect tally.mean_wait_text() == mean
 }
+
+test "a storehouse's note shows from anywhere on the building, and stands clear of its roof" {
+  var world = quiet_world()
+  lens = Lens { window: vec2(1200, 720), country: world.country.size, zoom: 5 }
+  relay = world.network.chart.relays[9]
+  expect memo(world, lens, relay + vec2(22, 14)) is none
+  world.network.toggle_storehouse(9)
+  shown = memo(world, lens, relay + vec2(22, 14)) else panic("no note")
+  expect shown.at.y < lens.to_screen(relay).y - 60
+}

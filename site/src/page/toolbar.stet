@@ -57,7 +57,7 @@ table storehouse_hint(refusal: Refusal?, left: Int) -> Text {
   some(:at_source) | _ => "A storehouse can't stand at a source. Choose another relay."
   some(:none_left) | _ => "All five are built. Take one down to build another."
   none             | 0 => "No storehouses are left. Tap one to take it down."
-  none             | _ => "Tap a relay to build a storehouse, or to take one down. {left} left."
+  none             | _ => "Tap a relay to build or take down a storehouse. {left} left."
 }
 
 pub fn hear_key(event: KeyEvent) {

@@ -5,7 +5,7 @@ import shading { Quad, Rgb, Rgba, Vec2, cos, saturate, sin, smoothstep, transpar
 import ../rules/pictures { Picture }
 import ./shapes { Scene, coat, color_of, cream, disc, ink, peak, rounded_box }
 
-pub data Card { picture: Picture, at: Vec2, radius: F32 }
+pub data Card { picture: Picture, at: Vec2, radius: F32, brightness: F32 = 1 }
 
 pub fn draw(edit pass: RenderPass, cards: [Card], scene: Scene) {
   pass.draw_quads(
@@ -27,8 +27,8 @@ fn Card.color_at(self, at: Vec2, scene: Scene) -> Rgba {
     .mix(tint * tint * 0.1, close_up.cover(skyline(@picture, at.x, scene.seconds) - at.y))
 
   var color = coat(transparent, ink, smoothstep(0.3, -0.05, edge) * 0.55)
-  color = coat(color, tint.mix(cream, 0.2), close_up.cover(edge))
-  coat(color, art, close_up.cover(edge + 0.07))
+  color = coat(color, tint.mix(cream, 0.2) * @brightness, close_up.cover(edge))
+  coat(color, art * @brightness, close_up.cover(edge + 0.07))
 }
 
 fn subject(picture: Picture, at: Vec2, seconds: F32) -> F32 {

@@ -1,5 +1,5 @@
-// The light that the network throws on the land: from crazes, echoes, sources, storms and windows.
-// It's soft, so it's drawn on a small texture, which the land's shader reads.
+// The light that the network throws on the land: from crazes, echoes, sources, storehouses, storms
+// and windows. It's soft, so it's drawn on a small texture, which the land's shader reads.
 import gpu
 import graphics { RenderPass }
 import shading { Quad, Rgb, Rgba, Vec2, exp, noise, rgb, saturate, smoothstep, vec2 }
@@ -7,6 +7,7 @@ import ../world/crazes { Craze, fading_ticks }
 import ../world/world { World }
 import ./ranches { House }
 import ./shapes { Scene, color_of }
+import ./storehouses { Building, lamplight }
 import ./streaks { Streak }
 import ./weather { flash_of, lightning }
 
@@ -17,7 +18,14 @@ data Lamp { at: Vec2, radius: F32, color: Rgb }
 // `front` is how far a craze has spread, and `surge` is how bright its edge still is.
 data Stain { at: Vec2, front: F32, surge: F32, color: Rgb }
 
-pub fn draw(edit pass: RenderPass, world: World, houses: [House], streaks: [Streak], scene: Scene) {
+pub fn draw(
+  edit pass: RenderPass,
+  world: World,
+  houses: [House],
+  buildings: [Building],
+  streaks: [Streak],
+  scene: Scene,
+) {
   // Overlapping dabs of the brush would add up to a glare, so stains keep only the brightest.
   pass.draw_quads(
     gpu.Buffer.of(world.crazes.map(Stain.of)),
@@ -27,7 +35,10 @@ pub fn draw(edit pass: RenderPass, world: World, houses: [House], streaks: [Stre
   )
   pass.draw_quads(
     gpu.Buffer.of(
-      houses.map(house => window_lamp(house, scene)) + source_lamps(world) + storm_lamps(world)
+      houses.map(house => window_lamp(house, scene))
+        + buildings.map(storehouse_lamp)
+        + source_lamps(world)
+        + storm_lamps(world)
     ),
     :add,
     lamp => Quad.square(lamp.at, lamp.radius),
@@ -64,6 +75,11 @@ fn window_lamp(house: House, scene: Scene) -> Lamp {
   color = candlelight * (scene.sky.night * (0.15 + house.quirk * 0.45) * (1 - house.delight))
     + house.received * (house.delight.powi(2) * 0.4 + house.delight.powi(24))
   Lamp { at: house.at, radius: 18 + house.delight * 16, color }
+}
+
+fn storehouse_lamp(building: Building) -> Lamp {
+  color = lamplight * 0.9 + building.answer * (building.flash * 4)
+  Lamp { at: building.at, radius: 120 * building.scale, color }
 }
 
 fn source_lamps(world: World) -> List<Lamp> {

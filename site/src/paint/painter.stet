@@ -9,11 +9,12 @@ import ./cards { Card }
 import ./cursor
 import ./glow
 import ./land { Land, extents }
-import ./ranches
+import ./ranches { House }
 import ./relays
 import ./shapes { Scene }
 import ./sky { Sky }
 import ./sparks
+import ./storehouses { Building }
 import ./streaks { Streak }
 import ./trails
 import ./weather
@@ -49,16 +50,21 @@ pub fn Painter.draw(self, world: World, hand: Hand, canvas: HTMLCanvasElement) {
   }
 
   houses = ranches.houses(world)
+  buildings = storehouses.buildings(world, @view.size.x / F32(max(canvas.client_width, 1)))
   flying = world.flights.map(flight => Streak.of(flight, world.network))
   shadows = @draw_soft(edit frame, 2, (edit pass) => @land.draw_exposure(edit pass, scene.sky))
-  lamps =
-    @draw_soft(edit frame, 4, (edit pass) => glow.draw(edit pass, world, houses, flying, scene))
+  lamps = @draw_soft(
+    edit frame,
+    4,
+    (edit pass) => glow.draw(edit pass, world, houses, buildings, flying, scene),
+  )
   frame.render_to_screen(black, (edit pass) => {
     pass.camera = @view
     @land.draw(edit pass, shadows, lamps, scene)
     ranches.draw(edit pass, houses, scene)
     weather.draw_clouds(edit pass, world.storms, scene)
     draw_network(edit pass, world, flying, scene)
+    draw_landmarks(edit pass, world, houses, buildings, scene)
     weather.draw_bolts(edit pass, world.storms, scene)
     cursor.draw(edit pass, hand, world.network.chart, scene)
   })
@@ -81,16 +87,35 @@ fn draw_network(edit pass: RenderPass, world: World, flying: [Streak], scene: Sc
   streaks.draw(edit pass, flying, scene)
   sparks.draw(edit pass, flying, scene)
   relays.draw(edit pass, chart, scene)
-  relays.draw_waits(edit pass, network, scene)
+  relays.draw_waits(
+    edit pass,
+    network,
+    network.relays.by_number.map((at, _) => (at, chart.relays[at])),
+    scene,
+  )
+  cards.draw(edit pass, ranches.admired_cards(world) + flying.filter_map(Streak.cargo), scene)
+}
+
+// The storehouses and the sources stand above all the traffic, so that they can always be found.
+fn draw_landmarks(
+  edit pass: RenderPass,
+  world: World,
+  houses: [House],
+  buildings: [Building],
+  scene: Scene,
+) {
+  (network, chart) = (world.network, world.network.chart)
+  storehouses.draw(edit pass, buildings, scene)
+  relays.draw_waits(edit pass, network, buildings.map(it => (it.relay, it.lantern())), scene)
   sources = chart.sources.map((picture, relay) => Card {
     picture,
     at: chart.relays[relay],
     radius: source_radius,
   })
 
-  cards.draw(
-    edit pass,
-    ranches.admired_cards(world) + flying.filter_map(Streak.cargo) + sources,
-    scene,
-  )
+  cards.draw(edit pass, buildings.flat_map(building => building.cards(world)) + sources, scene)
+
+  // A request has to be seen to expire, even where a storehouse stands over its ranch.
+  hidden = houses.filter(house => house.grief > 0 and buildings.any(it => it.covers(house.at)))
+  ranches.draw(edit pass, hidden, scene)
 }

@@ -42,19 +42,21 @@ fn lattice(at: Vec2) -> F32 {
 // circle, except at its own source, where the arc closes as the picture develops.
 data Arc { at: Vec2, radius: F32, middle: Vec2, half_angle: F32, color: Rgb }
 
-pub fn draw_waits(edit pass: RenderPass, network: Network, scene: Scene) {
+// `centers` has the relays whose waits are to be drawn, and the place to draw each around.
+pub fn draw_waits(edit pass: RenderPass, network: Network, centers: [(Size, Vec2)], scene: Scene) {
   pass.draw_quads(
-    gpu.Buffer.of(arcs(network)),
+    gpu.Buffer.of(arcs(network, centers)),
     :premultiplied,
     arc => Quad.square(arc.at, arc.radius + 4 + scene.pixel),
     (pixel, arc) => arc.color_at(pixel.position_2d() - arc.at, scene),
   )
 }
 
-fn arcs(network: Network) -> List<Arc> {
+fn arcs(network: Network, centers: [(Size, Vec2)]) -> List<Arc> {
   var found = List<Arc>()
-  for number, relay in network.relays.by_number {
-    at = network.chart.relays[number]
+  for center in centers {
+    (number, at) = center
+    relay = network.relays.by_number.get(number) else continue
     is_source = network.chart.sources.any((_, source) => source == number)
     for picture, wait in relay.waits {
       age = F32(network.now() - wait.errand.since)
