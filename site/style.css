@@ -118,6 +118,11 @@ main > footer {
 .legend .call { border-top: 2px dashed #2fd0ff; }
 .legend .echo { height: 14px; border-radius: 7px; background: #ffc933; box-shadow: 0 0 12px #ffc93399; }
 .legend .ash { border-top: 4px dotted #bcbcc0; }
+.legend .storehouse {
+  height: 2.2rem;
+  background: linear-gradient(#30c4bc 52%, #fff3dd 0);
+  clip-path: polygon(50% 0, 64% 22%, 80% 22%, 100% 52%, 90% 52%, 90% 100%, 62% 100%, 62% 66%, 38% 66%, 38% 100%, 10% 100%, 10% 52%, 0 52%, 20% 22%, 36% 22%);
+}
 
 /* Each bar has to keep to one row, or it would cover the country. */
 @media (max-width: 1100px) {

@@ -408,6 +408,7 @@ test "help explains the picture, and lists the keys" {
   expect tab.has_text(css("dialog"), "Echoes are broad.")
     and tab.has_text(css("dialog"), "Cut lines")
   expect tab.has_text(css("dialog"), "three times, and more while its relay knows of a way")
+  expect tab.has_text(css("dialog"), "Storehouses keep what passes.")
   tab.click("Close")
   expect tab.count(css("dialog")) == 0
 }

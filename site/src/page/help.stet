@@ -15,6 +15,9 @@ pub view Help<T: Copy + Equal + Owned>(commands: [Command<T>], on.close) {
       <Entry kind="ash" title="Unanswered trails turn to ash.">
         "Relays route around a break once they've found it. A ranch tries three times, and more while its relay knows of a way. Another craze starts its count afresh."
       </Entry>
+      <Entry kind="storehouse" title="Storehouses keep what passes.">
+        "Build up to five, at any relays but the sources. Each keeps three pictures, until a minute after their sources sent them, and answers calls for those at once. Calls meet only the ones on their way, unless they're cut off from the source, when they head for the quickest copy. “From copies” and “mean wait” show what you've gained."
+      </Entry>
     </ul>
     <p>
       "Scroll or pinch to zoom. Drag with the right button, or with two fingers, to look around."
