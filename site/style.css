@@ -109,10 +109,11 @@ main > footer {
 
 /* The help dialog. */
 
-.help { width: min(34rem, 100% - 2rem); max-width: none; }
+.help { width: min(44rem, 100% - 2rem); max-width: none; }
 .help h2 { font-family: var(--font-heading); font-weight: 500; outline: none; }
 .help p, .help li, .help dl { font-size: 0.88rem; }
-.help dl { display: grid; grid-template-columns: 1fr 1fr 1fr; gap: 0 1.4rem; }
+.help dl { display: grid; grid-template-columns: repeat(4, 1fr); gap: 0 1.4rem; }
+.help footer { position: sticky; bottom: 0; }
 .legend { display: grid; gap: 0.7rem; padding: 0; list-style: none; }
 .legend li { display: grid; grid-template-columns: 3rem 1fr; gap: 0.9rem; align-items: center; margin: 0; }
 .legend .call { border-top: 2px dashed #2fd0ff; }
@@ -146,10 +147,12 @@ main > footer {
   .caption { padding: 0 6px; font-size: 0.64rem; }
 }
 
-/* On a phone, the last three figures take a slim row of their own. */
+/* On a phone, the last three figures take a slim row of their own, and the help is set closer. */
 @media (max-width: 540px) {
   .totals { flex-direction: column; align-items: center; }
   .savings { padding: 0; border: 0; }
   .savings div { flex-direction: row-reverse; align-items: baseline; gap: 0.25rem; min-width: 0; padding: 0 0.3rem; }
   .savings dd { font-size: 0.8rem; }
+  .help p, .help li { font-size: 0.8rem; }
+  .legend li { grid-template-columns: 2.2rem 1fr; gap: 0.7rem; }
 }
