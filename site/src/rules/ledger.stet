@@ -31,6 +31,7 @@ pub type Ledger {
   // The totals match.
   claim @asked == @answered + @expired + @open.size
   claim 0 <= @from_copies <= @answered and @waits.size == min(@answered, 1000)
+  claim every method except [close] { @from_copies == old @from_copies and @waits == old @waits }
   // No request is open at its deadline.
   claim every _, request in @open { @now < request.deadline }
   // None ends without being in the news.

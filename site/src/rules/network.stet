@@ -121,6 +121,13 @@ pub fn Network.tick(edit self) {
   }
 
   @ledger.tick()
+
+  // Time brings no copy back.
+  prove every at: Size, picture: Picture {
+    @relays.copy_at(at, picture, @now()) is none
+      or @relays.copy_at(at, picture, old @now()) is not none
+  }
+
   @chart.tick()
   @traffic.carry(@chart, @now())
   spec carried = @traffic
@@ -249,6 +256,11 @@ fn Network.meet_deadlines(edit self) {
 fn Network.meet_deadline(edit self, at: Size, picture: Picture) {
   claim before Traffic.send(_, messages, _, _) {
     last Relays.meet_deadline returned notices and notices == messages
+  }
+
+  // A source's echo bears the tick when it was really sent.
+  claim every sent in @traffic.messages()[old @traffic.signals.size..] {
+    if sent.kind is :echo(origin) { origin == Origin { made: @now() } }
   }
 
   claim @relays.errand(at, picture) is none and leaves_others(old @relays, @relays, at, picture)

@@ -19,15 +19,21 @@ pub fn Storehouse.new() -> Storehouse { Storehouse {} }
 
 // The tick when the source sent the copy that's here, unless there's none or it has faded.
 pub fn Storehouse.copy_of(self, picture: Picture, now: Int) -> Int? {
+  claim result
+    == if @copies.get(picture) is some(sent) and now < sent + 3600 { some(sent) } else { none }
+
   made = try @copies.get(picture)
-  if made > now - keeping_ticks { made } else { none }
+  if has_faded(made, now) { none } else { made }
 }
+
+// The sum can't overflow, so the claims that ask about a copy hold at every tick.
+fn has_faded(made: Int, now: Int) -> Bool { now >= i128(made) + keeping_ticks }
 
 // Keeps a copy of a picture that its source sent at the tick `made`.
 pub fn Storehouse.keep(edit self, picture: Picture, made: Int, now: Int) {
   claim is_offered(picture, made, now, old self, self)
 
-  if made <= now - keeping_ticks { return }
+  if has_faded(made, now) { return }
   @copies[picture] = made
   if @copies.size > most_copies {
     first_to_fade =
