@@ -274,17 +274,22 @@ fn Relays.hear(
   chart: Chart,
   now: Int,
 ) -> List<Message> {
+  // A route to a storehouse has to be searched for, so only a first call is given a plan.
+  errand = @errand(at, picture) else @new_errand(at, picture, chart, now)
+  if not @by_number.get_or_insert(at, Relay()).hear(picture, asker, errand) { return [] }
+  if errand.onward == :source { @heard += 1 }
+  :line(next) = errand.onward else return []
+  [Message { kind: :call, picture, from: :relay(at), to: :relay(next) }]
+}
+
+fn Relays.new_errand(self, at: Size, picture: Picture, chart: Chart, now: Int) -> Errand {
   (onward, patience) = if @would_deadlock(at, picture, chart, now) {
     (Onward.nowhere, 0)
   } else {
     @plan(at, picture, chart, now)
   }
 
-  errand = Errand { onward, since: now, deadline: now + patience }
-  if not @by_number.get_or_insert(at, Relay()).hear(picture, asker, errand) { return [] }
-  if onward == :source { @heard += 1 }
-  :line(next) = onward else return []
-  [Message { kind: :call, picture, from: :relay(at), to: :relay(next) }]
+  Errand { onward, since: now, deadline: now + patience }
 }
 
 // Ends a relay's wait, and returns an echo or a regret for each of its askers.
