@@ -33,39 +33,51 @@ down, with its copies. A country may have five, and none at a source.
 
 ## The rules, and what's proved
 
-The proofs hold for any run, however the lines are drawn, cut or struck.
+The proofs hold for any run, however the lines are drawn, cut or struck, and whenever storehouses are
+built or taken down.
 
 **A relay never forwards a second request for something it's still awaiting.** It's proved that once
 a relay has put a call on a line, it sends no other for that picture until its wait is over. A wait
 ends only when the picture's echo arrives, when the relay that was called sends its regret, or at a
-deadline that never moves. A first call that has a route is always passed on, unless that route goes
-to a relay that's itself waiting on this one. One that has been sent its regret doesn't count, once
-its call is past due. Finding the route, taking another if that one is waiting, and setting a
-deadline that leaves time for the answer, are only tested.
+deadline that never moves. A first call that finds no copy, and has a route, is always passed on,
+unless that route goes to a relay that's itself waiting on this one. One that has been sent its
+regret doesn't count, once its call is past due. Finding the route, taking another if that one is
+waiting, and setting a deadline that leaves time for the answer, are only tested.
 
 **Answers go only down lines that asked, once each.** It's proved that every echo or regret that
 goes on a line is the reply to a call that came up that line, and has had no reply yet. A relay
 remembers every caller until it has sent them a reply, which it does by its deadline. Only a
-picture's own source can start an echo, and "sources heard" counts one call for each that it makes.
-An echo is copied to exactly those who are remembered. No signal is duplicated on the way, and each
-one arrives when it's due, unless it's reported lost at a broken line. Which lines count as broken
-is only tested.
+picture's own source or a storehouse can start an echo, and "heard at sources" counts one call for
+each that a source makes. An echo that arrives is copied to exactly those who are remembered. No
+signal is duplicated on the way, and each one arrives when it's due, unless it's reported lost at a
+broken line. Which lines count as broken is only tested.
+
+**A storehouse answers only with a picture that an echo brought it, and never once 60 seconds have
+passed since the source sent it.** It's proved that a source's echo bears the tick when it was sent,
+and that no relay or storehouse changes that. A storehouse is built empty, and gains a copy only from
+an echo that it was awaiting. It keeps three at most, and drops one only for three that would outlast
+it. A call that finds a copy under 60 seconds old is answered in that tick, down that line alone, and
+any other call gets no echo then. There are never more than five storehouses, and none is built at a
+source. Which relay a press means is only tested.
 
 **Every request ends up answered or visibly expired, and the totals match.** It's proved that
 asked = answered + expired + waiting. A ranch's request stays open until its echo or a regret arrives
 or its deadline comes, and is then in that tick's news. It counts as answered only if the echo
-arrived. Turning the news into a picture or a gray cross, and showing the totals, are only tested.
+arrived, and as from a copy just if a storehouse started that echo. The waits that are kept are those
+of the latest 1,000 answers. Taking their mean, turning the news into a picture or a gray cross, and
+showing the totals, are only tested.
 
-**A ranch never gives up while its relay has a way to the source.** It's proved that, as the ranches
-take in a tick's news, one drops its wish only if the picture has come or the chart has no route
-from its relay. It's also proved that a craze for the picture that a ranch already wants starts its
-count afresh, and doesn't move its next try. That the chart has a route whenever there's a way, and
-that a ranch which keeps its wish does ask again, are only tested.
+**A ranch never gives up while its relay has a way to the source or to a copy.** It's proved that, as
+the ranches take in a tick's news, one drops its wish only if the picture has come, or its relay has
+no copy and finds no route to the source or to one. It's also proved that a craze for the picture
+that a ranch already wants starts its count afresh, and doesn't move its next try. That a route is
+found whenever there's a way, and that a ranch which keeps its wish does ask again, are only tested.
 
-**The viewer's lines are never lost to New country without their saying yes.** It's proved that once
-any order has changed a line, the session moves to the next country only if it has asked and is told
-to leave. With no line changed, it moves on at once. While it's asking, no other order changes the
-world. Showing the question, and passing on the answer that was chosen, are only tested.
+**The viewer's work is never lost to New country without their saying yes.** It's proved that once
+any order has changed a line or the number of storehouses, the session moves to the next country only
+if it has asked and is told to leave. With neither changed, it moves on at once. While it's asking,
+no other order changes the world. Showing the question, and passing on the answer that was chosen,
+are only tested.
 
 It's also proved that a tick sends only what a relay has just decided to send. The prover makes that
 one conditional on the code that the page's runtime hands over. The proofs don't say that the
@@ -75,17 +87,21 @@ time.
 ## What's only tested
 
 - That an expiry has a cause. A ranch that has a way to the source is always answered, even while
-  shortcuts are being drawn, unless a break has lost a signal or changed the routes since that
-  picture was last quiet. An auditor checks this, along with the three rules. It sees the chart, the
-  lines and the ledger, but never inside a relay. It watches small networks under generated asks,
-  breaks and building, and the real world, both left alone and while a viewer brushes, draws, cuts
-  and raises storms at random.
+  shortcuts are being drawn, unless, since that picture was last quiet, a break has lost a signal or
+  changed the routes, or a line was drawn or mended after a call had set out toward a storehouse. So
+  is one that's cut off and has a way to a copy, unless a copy has gone or the lines have changed.
+  An auditor checks this, along with the rules for relays and storehouses. It sees the chart, the
+  lines and the ledger, but never inside a relay or a storehouse. It watches small networks under
+  generated asks, breaks and building, and the real world, both left alone and while a viewer
+  brushes, draws, cuts, raises storms and builds storehouses at random.
+- That with no storehouse, every call, echo and expiry happens just as it did before there were any.
+  Three busy minutes are compared with what that program did.
 - That relays never wait on each other, and that none refuses a call while it knows of a way that
   avoids those who are waiting on it.
 - That a ranch tries again just when it should, and that once things are quiet every ranch has its
   picture or gives up. One break never costs three tries to a ranch that has a way around.
-- That routes are the quickest, that a retry avoids the break, and that when all the ranches ask in a
-  quiet country the source hears once.
+- That routes are the quickest, to the source or else to a copy, that a retry avoids the break, and
+  that when all the ranches ask in a quiet country the source hears once.
 - The country, the crazes, the storms and the tools, by mouse, fingers and keys. A test's browser
   can't drag with the right button, so panning is tested on events that are made by hand, and only
   the click on the real page.
@@ -112,6 +128,11 @@ time.
   longer counts, except in the very tick when that one's call arrived.
 - A call can't be taken back, so routes follow the calls that are already out. A new shortcut isn't
   used where it would turn a call back, until that wait is over.
+- A call that's heading for a storehouse can cost its ranches a try, if the copy goes before it
+  arrives. So can a line to the source that's drawn or mended behind it: the next relay then knows of
+  a way to the source, so it no longer calls on a storehouse, but that way is waiting on it.
+- A storehouse is drawn larger when the view is small. It stands over the ranches next to it, though
+  not over their gray crosses.
 - A line that's struck by lightning is mended in 30 seconds. One that's cut is gone until it's redrawn.
 - The countries come in the same order on each visit, and are shaped to fit the window. Nothing is
   saved, so a reload loses all that was drawn, built or cut.
@@ -127,7 +148,7 @@ It's all in site/src.
 
 | | |
 |-|-|
-| rules/ | The network, with most of the claims. Start with network.stet, which joins relays.stet, traffic.stet and ledger.stet. |
+| rules/ | The network, with most of the claims. Start with network.stet, which joins relays.stet, traffic.stet and ledger.stet. storehouse.stet has what a storehouse keeps. |
 | world/ | The country and what happens in it. Nothing here touches the GPU. households.stet has the claims about tries. |
 | paint/ | The shaders. painter.stet draws a frame from the ground up. There are no image files. |
 | page/ | The frame loop, the controls and the words on the screen. session.stet has the claims about New country. |
