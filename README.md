@@ -11,6 +11,7 @@ night. A trail that gets no answer turns to ash, and its ranches try again along
 - **Draw lines,** for a shortcut or out to the thirty ranches that no line reaches.
 - **Cut lines,** or raise a **storm,** and watch the calls find another way.
 - **Build storehouses,** which keep the pictures that pass, and answer calls for them.
+- **Reset the totals,** to read off what a shortcut or a storehouse has gained.
 - **Point at a relay** to see who it remembers. Scroll or pinch to zoom.
 - **Without a mouse,** move the tool with the arrows, and hold `X` to use it. `?` lists the keys.
 
@@ -30,6 +31,22 @@ down, with its copies. A country may have five, and none at a source.
 - **Totals.** "From copies" counts the answered requests whose echo a storehouse started, and "heard
   at sources" counts sources only. "Mean wait" covers the latest 1,000 answered requests, each from
   the start of the try that was answered.
+
+## Resetting the totals
+
+Reset totals (`R`) sets the counts back to zero and the mean wait to a dash, at once, even while
+paused. From then on they count as usual.
+
+- **Only the figures change.** Every call, echo and expiry happens just as it would have. The lines,
+  the known breaks, the storehouses and their copies stay as they are, and so do the tool, any drag,
+  the view and the pause.
+- **Nothing that was over counts afterward.** That includes a call that a source has already heard,
+  even if it hasn't yet sent the picture.
+- **A request that's still waiting isn't over,** and the totals have to match. So it stays under
+  "asked" and "waiting", which start from zero only in a quiet country. It counts as answered or
+  expired when it ends, and its wait runs from the start of its try.
+- **It doesn't ask first,** and it isn't work that New country asks about. While New country is
+  asking, it does nothing.
 
 ## The rules, and what's proved
 
