@@ -103,3 +103,35 @@ test "a storehouse's note shows from anywhere on the building, and stands clear 
   shown = memo(world, lens, relay + vec2(22, 14)) else panic("no note")
   expect shown.at.y < lens.to_screen(relay).y - 60
 }
+
+test "after a reset the totals start from nothing, and a storehouse still has its copy" {
+  (has_one, answered, heard, from_copies, mean) =
+    each((false, 1310, 1, 0, "8.5 s"), (true, 940, 0, 1, "2.3 s"))
+  var row = Row(if has_one { [b] } else { [] })
+  row.ask(c, 1)
+  row.reset_totals(700)
+  expect Tally.of(world_of(row)) == Tally {}
+  expect note(row, b).has("Keeps the Moon for 55 s") == has_one
+
+  row.ask(c, 800)
+  expect row.answers() == [511, answered]
+  tally = Tally.of(world_of(row))
+  expect tally == Tally { asked: 1, answered: 1, heard, from_copies, mean_wait: tally.mean_wait }
+  expect tally.mean_wait_text() == mean
+
+  for _ in 0..2 {
+    row.reset_totals(max(answered, 1000))
+    expect Tally.of(world_of(row)) == Tally {}
+  }
+}
+
+// The source hears the call at 171.
+test "a request that's waiting at a reset is still counted, but not a call that was already heard" {
+  (reset, heard) = each((1, 1), (170, 1), (171, 0), (510, 0))
+  var row = Row([])
+  row.ask(c, 1)
+  row.reset_totals(reset)
+  expect Tally.of(world_of(row)) == Tally { asked: 1, waiting: 1 }
+  expect row.answers() == [511]
+  expect Tally.of(world_of(row)) == Tally { asked: 1, answered: 1, heard, mean_wait: 510.0 }
+}

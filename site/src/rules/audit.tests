@@ -33,6 +33,7 @@ pub type Auditor {
   debts: Map<(Stop, Picture), Debt> = Map(),
   open: Map<Size, Asking> = Map(),
   endings: Map<Outcome, Int> = Map(),
+  heard: Int = 0,
   from_copies: Int = 0,
   waits: List<Int> = [],
   troubled: Set<Picture> = Set(),
@@ -49,6 +50,11 @@ pub fn Auditor.new() -> Auditor { Auditor {} }
 // Whether every call and every request that it has seen is over.
 pub fn Auditor.is_content(self) -> Bool {
   @in_flight.is_empty() and @debts.is_empty() and @open.is_empty()
+}
+
+// Call this when the network's totals are reset, which has to be after that tick has been watched.
+pub fn Auditor.reset_totals(edit self) {
+  (@endings, @heard, @from_copies, @waits) = (Map(), 0, 0, [])
 }
 
 // Call this once for each tick, after any ranches have asked and before any storehouse is built or
@@ -69,6 +75,7 @@ pub fn Auditor.watch(edit self, network: Network) {
   @watch_requests(network)
   while @unexplained.first() is some(signal) { @watch_deadline(signal.message, network.chart) }
 
+  expect network.relays.heard == @heard
   expect @debts.all((_, debt) => @now < debt.since + longest_wait)
   expect not @debts.any((key, debt) => debt.since == @now and @is_deadlocked(key.0, key.1))
   @in_flight = network.traffic.signals
@@ -206,6 +213,7 @@ fn Auditor.watch_arrival(edit self, message: Message, chart: Chart) {
         expect forwarded is not none or not @has_free_way(to, picture, source_of(chart, picture))
         @watch_route(to, picture, forwarded, chart)
         @debts[(to, picture)] = Debt { since: @now, forwarded }
+        if to is :relay(at) and chart.sources.get(picture) == at { @heard += 1 }
       }
 
       @debts[(to, picture)].askers.add(from)

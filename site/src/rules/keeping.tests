@@ -66,6 +66,12 @@ pub fn Row.toggle(edit self, relay: Size, tick: Int) {
   expect @network.toggle_storehouse(relay) is none
 }
 
+pub fn Row.reset_totals(edit self, tick: Int) {
+  @run_to(tick)
+  @network.reset_totals()
+  @auditor.reset_totals()
+}
+
 // Runs until all is over, and returns the ticks when the ranches were answered. None may expire.
 pub fn Row.answers(edit self) -> List<Int> {
   while not @auditor.is_content() { @run_to(@network.now() + 1) }

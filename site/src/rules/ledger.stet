@@ -15,7 +15,7 @@ const most_waits = 1000
 
 // A ranch has at most one request open. `news` has the endings of the current tick. Of the requests
 // that were answered, `from_copies` counts those whose echo a storehouse started, and `waits` has
-// how many ticks the latest ones took.
+// how many ticks the latest ones took. The totals leave out all that ended before they were reset.
 pub type Ledger {
   pub readonly now: Int = 0,
   pub readonly open: Map<Size, Request> = Map(),
@@ -31,7 +31,9 @@ pub type Ledger {
   // The totals match.
   claim @asked == @answered + @expired + @open.size
   claim 0 <= @from_copies <= @answered and @waits.size == min(@answered, 1000)
-  claim every method except [close] { @from_copies == old @from_copies and @waits == old @waits }
+  claim every method except [close, reset_totals] {
+    @from_copies == old @from_copies and @waits == old @waits
+  }
   // No request is open at its deadline.
   claim every _, request in @open { @now < request.deadline }
   // None ends without being in the news.
@@ -104,6 +106,27 @@ pub fn Ledger.close(
 // It's in ticks, and is none until a request has been answered.
 pub fn Ledger.mean_wait(self) -> F64? {
   if @waits.is_empty() { none } else { F64(@waits.sum()) / F64(@waits.size) }
+}
+
+// Forgets the requests that are over. Those that are open still count as asked, since each will be
+// counted when it ends.
+pub fn Ledger.reset_totals(edit self) {
+  claim @is_fresh() and has_same_requests(old self, self)
+
+  // This tick's news stays, but is no longer in the totals, so these two may go below zero.
+  @answered_earlier -= @answered
+  @expired_earlier -= @expired
+  (@asked, @answered, @expired, @from_copies) = (@open.size, 0, 0, 0)
+  @waits.clear()
+}
+
+// Whether the totals count the open requests, and nothing that's over.
+pub spec fn Ledger.is_fresh(self) -> Bool {
+  @asked == @open.size and (@answered, @expired, @from_copies) == (0, 0, 0) and @waits.is_empty()
+}
+
+pub spec fn has_same_requests(before: Ledger, after: Ledger) -> Bool {
+  after.now == before.now and identical(after.open, before.open) and after.news == before.news
 }
 
 // Begins the next tick, whose first news is of the requests that have reached their deadlines.

@@ -57,3 +57,17 @@ test "a copy counts only if it answers a request" {
   for picture in [Picture.moon, :fish, :fish] { ledger.close(4, picture, :answered, is_copy: true) }
   expect (ledger.answered, ledger.from_copies) == (1, 1)
 }
+
+test "a reset forgets what ended in that very tick, but keeps the news and the open requests" {
+  var ledger = Ledger()
+  for ranch in 0..3 { _ = ledger.ask(ranch, :fish, ranch + 1) }
+  ledger.tick()
+  ledger.close(1, :fish, :answered, is_copy: true)
+  ledger.reset_totals()
+  expect (ledger.asked, ledger.answered, ledger.expired, ledger.from_copies) == (1, 0, 0, 0)
+  expect ledger.news.size == 2 and ledger.mean_wait() is none
+
+  ledger.tick()
+  ledger.close(2, :fish, :answered)
+  expect (ledger.asked, ledger.answered, ledger.expired) == (1, 1, 0) and ledger.mean_wait() == 2.0
+}

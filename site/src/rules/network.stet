@@ -1,6 +1,6 @@
 // The ranches, the relays and the traffic between them, a tick at a time.
 import ./chart { Chart }
-import ./ledger { Ending, Ledger, Outcome, Request }
+import ./ledger { Ending, Ledger, Outcome, Request, has_same_requests }
 import ./pictures { Picture }
 import ./relay { Stop }
 import ./relays { Relays, copies, ends_wait, grace_ticks, leaves_other_storehouses, leaves_others }
@@ -30,7 +30,11 @@ pub type Network {
   }
   // Only a tick changes what they remember, so building and taking down disturb no wait.
   claim every method except [tick, deliver_next, meet_deadlines, meet_deadline] {
-    identical(@relays.by_number, old @relays.by_number) and @relays.heard == old @relays.heard
+    identical(@relays.by_number, old @relays.by_number)
+  }
+  // Only a tick or a reset changes how many calls the sources have heard.
+  claim every method except [tick, deliver_next, meet_deadlines, meet_deadline, reset_totals] {
+    @relays.heard == old @relays.heard
   }
   // Only the viewer and the messages that arrive change what's kept.
   claim every method except [toggle_storehouse, tick, deliver_next] {
@@ -83,6 +87,13 @@ pub fn Network.toggle_storehouse(edit self, at: Size) -> ignorable Refusal? {
   if not @relays.storehouses.has(at) { return @relays.build(at, @chart) }
   @relays.take_down(at)
   none
+}
+
+pub fn Network.reset_totals(edit self) {
+  claim is_reset(old self, self)
+
+  @ledger.reset_totals()
+  @relays.reset_heard()
 }
 
 pub fn Network.tick(edit self) {
@@ -272,6 +283,17 @@ fn Network.meet_deadline(edit self, at: Size, picture: Picture) {
 }
 
 // ## The claims' terms
+
+// Nothing that was over counts in any figure, and all but the figures is as it was.
+pub spec fn is_reset(before: Network, after: Network) -> Bool {
+  after.ledger.is_fresh()
+    and after.relays.heard == 0
+    and has_same_requests(before.ledger, after.ledger)
+    and identical(after.relays.by_number, before.relays.by_number)
+    and identical(after.relays.storehouses, before.relays.storehouses)
+    and identical(after.chart, before.chart)
+    and identical(after.traffic, before.traffic)
+}
 
 // A wait is as it was, unless one of the signals that have arrived since then ends it.
 spec fn keeps_waiting(

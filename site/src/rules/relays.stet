@@ -14,7 +14,7 @@ pub const developing_ticks = 170
 pub const grace_ticks = 120
 
 // `storehouses` goes by the relays' numbers too. `heard` counts the calls that the sources have
-// heard.
+// heard since the totals were reset.
 pub type Relays {
   pub readonly by_number: Map<Size, Relay> = Map(),
   pub readonly storehouses: Map<Size, Storehouse> = Map(),
@@ -27,6 +27,8 @@ pub type Relays {
   }
 
 pub fn Relays.new() -> Relays { Relays {} }
+
+pub fn Relays.reset_heard(edit self) { @heard = 0 }
 
 pub fn Relays.errand(self, at: Size, picture: Picture) -> Errand? {
   (try @by_number.get(at)).waits.get(picture)?.errand

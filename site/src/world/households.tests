@@ -155,3 +155,18 @@ test "a ranch that has four ways to a copy, of which three are cut, tries all fo
   live_for(6000, edit households, edit network)
   expect totals(network) == (5, 3, 2) and network.relays.heard == 1
 }
+
+test "a break that was known before the totals were reset is still known" {
+  var network = Network(row_chart()), households = List.filled(3, Household {})
+  network.chart.damage(0, a, :cut)
+  households[ranch_at(a)].fancy(:moon, 1)
+  live_for(1200, edit households, edit network)
+  expect totals(network) == (3, 3, 0) and households[ranch_at(a)].wish is none
+
+  network.reset_totals()
+  expect totals(network) == (0, 0, 0)
+  households[ranch_at(a)].fancy(:moon, 1201)
+  expect live_to_ending(edit households, edit network) == (1241, :expired)
+  live_for(3000, edit households, edit network)
+  expect totals(network) == (3, 3, 0) and network.ledger.mean_wait() is none
+}

@@ -109,3 +109,41 @@ test "in a country that's slashed in two, the rules hold as storehouses come and
   ledger = inspection.world.network.ledger
   expect ledger.answered > 0 and ledger.asked == ledger.answered + ledger.expired
 }
+
+// Whether all but the figures is the same in two worlds.
+fn go_alike(one: World, other: World) -> Bool {
+  (left, right) = (one.network, other.network)
+  left.traffic.signals == right.traffic.signals
+    and left.chart == right.chart
+    and left.relays.by_number == right.relays.by_number
+    and left.relays.storehouses == right.relays.storehouses
+    and left.ledger.open == right.ledger.open
+    and left.ledger.news == right.ledger.news
+    and one.households == other.households
+    and one.crazes == other.crazes
+    and one.storms == other.storms
+}
+
+test "a busy world whose totals are reset goes just as its twin does, and counts afresh" {
+  set_time_limit(3m)
+  seed = each(1..=40)
+  var rng = random.new(seed), inspection = Inspection { world: World(seed, room) }
+  for at in copy inspection.world.network.chart.relays[5..10] {
+    inspection.stroke(:storehouse, at, at)
+  }
+
+  inspection.stroke(:shears, vec2(0, -600), vec2(0, 600))
+  inspection.world.call_everyone(:moon)
+  inspection.world.summon_storm(any_place(edit rng, inspection.world))
+  var twin = copy inspection.world
+  for _ in 0..30 * ticks_per_second {
+    if rng.chance(0.005) {
+      inspection.world.network.reset_totals()
+      inspection.auditor.reset_totals()
+    }
+
+    inspection.tick()
+    twin.tick()
+    expect go_alike(inspection.world, twin)
+  }
+}
