@@ -131,7 +131,7 @@ main > footer {
   h1 { font-size: 1.25rem; }
   .totals div { min-width: 4.1rem; padding: 0 0.45rem; }
   .totals dd { font-size: 1.05rem; }
-  .tools button { min-width: 2.8rem; padding-inline: 5px; }
+  .tools button { min-width: 2.5rem; padding-inline: 4px; }
 }
 
 @media (max-width: 820px) {
@@ -142,9 +142,14 @@ main > footer {
   .totals dd { font-size: 0.95rem; }
   .totals dt { font-size: 0.64rem; }
   .requests div::before { top: 0; }
-  .tools button { min-width: min(2.5rem, 12vw); padding: 7px; }
+  .tools button { min-width: min(2.5rem, (100vw - 80px) / 14); padding: 7px 0; }
   .tools button span { display: none; }
   .caption { padding: 0 6px; font-size: 0.64rem; }
+}
+
+/* Here the tools take two rows, as room_in expects, and the longer has eight buttons. */
+@media (width < 600px) {
+  .tools button { min-width: min(2.5rem, (100vw - 52px) / 8); }
 }
 
 /* On a phone, the last three figures take a slim row of their own, and the help is set closer. */

@@ -571,7 +571,7 @@ test "while the question shows, no key does anything, wherever the focus is" {
     visit.tab.pointer_up()
   }
 
-  for key in ["1", "x", "e", "c", "s", "p", "?", "n"] {
+  for key in ["1", "x", "e", "c", "s", "p", "r", "?", "n"] {
     visit.tab.press(key)
     wait(50ms)
   }
@@ -714,6 +714,29 @@ test "in any window, the figures and the tools fit, and leave the country clear"
   }
 }
 
+test "every button is wholly in view, in two rows on a phone and in one elsewhere" {
+  set_time_limit(15m)
+  tab = open_tab("/")
+  for size in [
+    (320, 568), (360, 640), (390, 780), (599, 800), (600, 800), (820, 700), (821, 700), (1101, 700),
+    (1440, 860),
+  ] {
+    (width, height) = size
+    tab.resize(width, height)
+    boxes = tab.bounding_boxes(css(".tools button"))
+    expect boxes.size == 14
+    for box in boxes {
+      expect box.x >= 0 and box.x + box.width <= F64(width) and box.width >= 32
+      expect box.y >= 0 and box.y + box.height <= F64(height)
+    }
+
+    rows = Set.of(boxes.map(box => box.y.round().to_int_clamped()))
+    expect rows.size == if width < 600 { 2 } else { 1 }
+    (pause, reset) = (tab.bounding_box("Pause"), tab.bounding_box("Reset totals"))
+    expect reset.y == pause.y and (reset.x - pause.x - pause.width).abs() < 4
+  }
+}
+
 // Whether a storehouse's turquoise roof is over a relay.
 fn has_roof(visit: Visit, relay: Vec2) -> Bool {
   color = visit.color_at(relay + vec2(-12, -8))
@@ -758,4 +781,71 @@ test "by night, a storehouse shows its copy, flashes as it answers, and is count
   expect visit.colors_near(ring).all(color => brightness(color) < 150)
   expect visit.totals()[5] == visit.twin.network.ledger.from_copies > 0
   expect visit.mean_wait() == readout.Tally.of(visit.twin).mean_wait_text()
+}
+
+// Lets every request end. Brushing holds back the crazes, even in a corner where nobody lives.
+fn fall_quiet(visit: Visit) {
+  visit.tab.press("1")
+  visit.tab.set_frame_rate(12)
+  for _ in 0..4 {
+    click_at(visit, visit.lens.to_world(vec2(2, 2)))
+    wait(7s)
+  }
+
+  visit.tab.set_frame_rate(60)
+  wait(100ms)
+  expect visit.totals()[3] == 0 and visit.totals()[1] >= 970
+}
+
+test "R clears a quiet country's totals, even while paused, but not while New country asks" {
+  set_time_limit(15m)
+  var visit = Visit.opening()
+  fall_quiet(visit)
+  for key in ["c", "p", "r"] { visit.tab.press(key) }
+  wait(34ms)
+  expect visit.totals() == [0, 0, 0, 0, 0, 0] and visit.mean_wait() == "–"
+  expect visit.tab.is_visible("Play") and visit.tab.attribute("Cut lines", "aria-pressed") == "true"
+  visit.tab.press("n")
+  expect_country(edit visit, 2)
+
+  for key in ["e", "p"] { visit.tab.press(key) }
+  fall_quiet(visit)
+  visit.tab.press("h")
+  click_at(visit, visit.twin.network.chart.relays[9])
+  before = (visit.totals(), visit.mean_wait())
+  for key in ["n", "r"] {
+    visit.tab.press(key)
+    wait(50ms)
+    expect visit.tab.is_visible(question)
+  }
+
+  visit.tab.click("Stay")
+  wait(50ms)
+  expect (visit.totals(), visit.mean_wait()) == before
+}
+
+test "in a busy country, Reset totals leaves only those who are waiting, and they're counted" {
+  set_time_limit(15m)
+  var visit = Visit(is_drawn: false)
+  visit.wait_until(world => world.network.ledger.answered > 20)
+  visit.tab.click("Pause")
+  before = visit.totals()
+  waiting = before[3]
+  expect waiting > 0 and before[1] > 0
+
+  // That's the browser's key, for reloading.
+  visit.tab.key_down("control")
+  visit.tab.press("r")
+  visit.tab.key_up("control")
+  wait(34ms)
+  expect visit.totals() == before
+
+  visit.tab.click("Reset totals")
+  wait(34ms)
+  expect visit.totals() == [waiting, 0, 0, waiting, 0, 0] and visit.mean_wait() == "–"
+
+  visit.tab.click("Play")
+  visit.wait_for(120)
+  [asked, answered, expired, still_waiting, ..] = visit.totals() else panic("no totals")
+  expect answered > 0 and asked == answered + expired + still_waiting and visit.mean_wait() != "–"
 }

@@ -34,6 +34,15 @@ pub fn Visit.new(is_drawn: Bool = true) -> Visit {
   Visit { tab, lens: Lens { window, country: twin.country.size }, twin }
 }
 
+// A visit that stays in the first country, and isn't drawn. Its twin is good only for finding places.
+pub fn Visit.opening() -> Visit {
+  tab = open_page()
+  tab.set_gpu_drawing(false)
+  wait(50ms)
+  twin = World(1, room_in(window))
+  Visit { tab, lens: Lens { window, country: twin.country.size }, twin }
+}
+
 // Lets time pass, for the page and its twin alike, until the twin is as wanted.
 pub fn Visit.wait_until(edit self, is_ready: fn(World) -> Bool) {
   start = @twin.now()

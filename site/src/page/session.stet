@@ -1,6 +1,7 @@
 // One viewer's visit: the world, their view of it, and their hand in it.
 import shading { Vec2 }
 import ../rules/chart { Line }
+import ../rules/network { is_reset }
 import ../rules/pictures { Picture }
 import ../world/hand { Hand, Tool }
 import ../world/world { World }
@@ -20,6 +21,7 @@ pub type Order =
   | press_here
   | zoom(scale: F32)
   | call_everyone(Picture)
+  | reset_totals
   | new_country
   | stay
   | leave
@@ -88,6 +90,13 @@ pub fn Session.obey(edit self, order: Order) {
       order is :new_country and old @has_own_work
     }
 
+  // Resetting the totals changes only the figures.
+  claim if order is :reset_totals and not old @is_asking {
+    is_reset(old @world.network, @world.network)
+      and @world.differs_only_in_network(old @world)
+      and identical(self, Session { ..old self, world: @world })
+  }
+
   (lines, storehouse_count) = (@lines(), @storehouse_count())
   match order {
     :take_up(tool) => @hand.take_up(tool)
@@ -105,6 +114,7 @@ pub fn Session.obey(edit self, order: Order) {
     :press_here => @hand.press(edit @world, @here())
     :zoom(scale) => @lens.steer(@lens.to_screen(@here()), @lens.to_screen(@here()), scale)
     :call_everyone(picture) => @world.call_everyone(picture)
+    :reset_totals => @world.network.reset_totals()
     :new_country if @has_own_work => {
       @hand.let_go()
       @is_asking = true

@@ -26,7 +26,7 @@ test "the keys zoom in on the hand" {
   expect (session.lens.to_screen(session.here()) - vec2(800, 250)).length() < 0.1
 }
 
-type Deed = take_up(Tool) | drag(i8, i8) | lift | wait | new_country | stay | leave
+type Deed = take_up(Tool) | drag(i8, i8) | lift | wait | reset_totals | new_country | stay | leave
 
 fn perform(edit session: Session, deed: Deed) {
   match deed {
@@ -37,6 +37,7 @@ fn perform(edit session: Session, deed: Deed) {
     }
     :lift => session.obey(:lift)
     :wait => for _ in 0..100 { session.tick() }
+    :reset_totals => session.obey(:reset_totals)
     :new_country => session.obey(:new_country)
     :stay => session.obey(:stay)
     :leave => session.obey(:leave)
@@ -92,4 +93,30 @@ test "a storehouse still counts once it has been taken down" {
 
   session.obey(:new_country)
   expect session.is_asking
+}
+
+test "a reset leaves the view alone, and a drag goes on through it" {
+  var session = Session.opening(vec2(1200, 720), each(Tool.line, Tool.shears))
+  session.obey(:zoom(2))
+  perform(edit session, :drag(60, 0))
+  var twin = copy session
+  session.obey(:reset_totals)
+  for deed in [Deed.drag(-60, 90), :lift] {
+    perform(edit session, deed)
+    perform(edit twin, deed)
+  }
+
+  expect session.world.network.ledger.asked < twin.world.network.ledger.asked
+  expect (session.lines(), session.hand, session.lens) == (twin.lines(), twin.hand, twin.lens)
+}
+
+test "a reset does nothing while New country is asking, and doesn't stop it from asking again" {
+  var session = Session.opening(vec2(1200, 720), :shears)
+  perform(edit session, :drag(60, 0))
+  ledger = copy session.world.network.ledger
+  for order in [Order.new_country, :reset_totals, :stay] { session.obey(order) }
+  expect session.world.network.ledger == ledger
+
+  for order in [Order.reset_totals, :new_country] { session.obey(order) }
+  expect session.world.network.ledger != ledger and session.is_asking
 }

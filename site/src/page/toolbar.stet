@@ -10,7 +10,7 @@ import ./session { Order }
 import ./stage
 
 // A `motion` goes on for as long as its key is held.
-type Choice = tool(Tool) | use_tool | motion(Order) | call_everyone | pause | new_country | help
+type Choice = tool(Tool) | use_tool | motion(Order) | call_everyone | pause | reset_totals | new_country | help
 
 // Space and Enter belong to whichever button has the focus.
 const tool_key = "x"
@@ -40,6 +40,7 @@ live commands = Picture.all.map(picture => Command {
     Command { id: Choice.motion(:zoom(1.25)), label: "Zoom in", keys: "i" },
     Command { id: Choice.motion(:zoom(0.8)), label: "Zoom out", keys: "o" },
     Command { id: Choice.pause, label: if stage.is_paused { "Play" } else { "Pause" }, keys: "p" },
+    Command { id: Choice.reset_totals, label: "Reset totals", keys: "r" },
     Command { id: Choice.new_country, label: "New country", keys: "n" },
     Command { id: Choice.help, label: "Help", keys: "?" },
   ]
@@ -87,6 +88,7 @@ fn choose(choice: Choice) {
     :motion(order) => stage.order(order)
     :call_everyone => stage.order(:call_everyone(@favorite))
     :pause => stage.toggle_pause()
+    :reset_totals => stage.order(:reset_totals)
     :new_country => stage.order(:new_country)
     :help => @shows_help = true
   }
@@ -124,6 +126,7 @@ pub view Toolbar() {
       </div>
       <div role="group" aria-label="World">
         <Button choice={:pause} icon={if stage.is_paused { icons.play } else { icons.pause }}/>
+        <Button choice={:reset_totals} icon={icons.rotate_ccw}/>
         <Button choice={:new_country} icon={icons.map}/>
         <Button choice={:help} icon={icons.circle_question_mark}/>
       </div>

@@ -47,6 +47,10 @@ pub fn World.now(self) -> Int { @network.now() }
 
 pub fn World.seconds(self) -> F64 { F64(@now()) / ticks_per_second }
 
+pub spec fn World.differs_only_in_network(self, other: World) -> Bool {
+  identical(self, World { ..other, network: @network })
+}
+
 pub fn World.tick(edit self) {
   @network.tick()
   now = @now()
