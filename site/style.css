@@ -107,13 +107,16 @@ main > footer {
 .memo p { margin: 0; }
 .memo p + p { font-weight: 600; }
 
-/* The help dialog. */
+/* The help dialog. Only its words scroll, so Close stays in view on a strip of its own. */
 
-.help { width: min(44rem, 100% - 2rem); max-width: none; }
+.help { width: min(44rem, 100% - 2rem); max-width: none; padding: 0; }
+.help[open] { display: flex; flex-direction: column; gap: 0; }
+.help .words { display: grid; gap: 1rem; margin: 0; padding: 1.5rem; overflow-y: auto; }
+.help .words > * { margin: 0; }
 .help h2 { font-family: var(--font-heading); font-weight: 500; outline: none; }
 .help p, .help li, .help dl { font-size: 0.88rem; }
-.help dl { display: grid; grid-template-columns: repeat(4, 1fr); gap: 0 1.4rem; }
-.help footer { position: sticky; bottom: 0; }
+.help dl { display: grid; grid-template-columns: repeat(auto-fill, minmax(8.2rem, 1fr)); gap: 0 1.4rem; }
+.help footer { margin: 0; padding: 0.75rem 1.5rem; border-top: 1px solid #fff3dd26; }
 .legend { display: grid; gap: 0.7rem; padding: 0; list-style: none; }
 .legend li { display: grid; grid-template-columns: 3rem 1fr; gap: 0.9rem; align-items: center; margin: 0; }
 .legend .call { border-top: 2px dashed #2fd0ff; }
@@ -158,6 +161,7 @@ main > footer {
   .savings { padding: 0; border: 0; }
   .savings div { flex-direction: row-reverse; align-items: baseline; gap: 0.25rem; min-width: 0; padding: 0 0.3rem; }
   .savings dd { font-size: 0.8rem; }
-  .help p, .help li { font-size: 0.8rem; }
+  .help .words, .help footer { padding-inline: 1rem; }
+  .help p, .help li, .help dl { font-size: 0.8rem; }
   .legend li { grid-template-columns: 2.2rem 1fr; gap: 0.7rem; }
 }

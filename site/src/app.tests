@@ -413,6 +413,27 @@ test "help explains the picture, and lists the keys" {
   expect tab.count(css("dialog")) == 0
 }
 
+test "in the help, nothing runs off the side, and Close stands clear of the words" {
+  set_time_limit(15m)
+  tab = open_tab("/")
+  for size in [(320, 568), (360, 640), (390, 780), (600, 800), (667, 375), (1440, 860)] {
+    tab.resize(size.0, size.1)
+    tab.press("?")
+    for scroll in [0.0, 150.0, 5000.0] {
+      tab.scroll_by(css(".words"), 0.0, scroll)
+      expect not tab.overflows_horizontally(css("dialog, .words, .words dl, .words dl > *"))
+      (words, close) = (tab.bounding_box(css(".words")), tab.bounding_box("Close"))
+      expect words.x >= 0 and words.x + words.width <= F64(size.0) and words.y >= 0
+      expect words.y + words.height < close.y and close.y + close.height <= F64(size.1)
+    }
+
+    // The last of the keys can be scrolled to, and none spills out toward Close.
+    (words, keys) = (tab.bounding_box(css(".words")), tab.bounding_box(css(".words dl")))
+    expect keys.y + keys.height <= words.y + words.height
+    tab.click("Close")
+  }
+}
+
 fn height_at(world: World, at: Vec2) -> F32 {
   canyons.height(at, canyons.inset(world.country.canyons, at))
 }
