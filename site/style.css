@@ -119,6 +119,7 @@ main > footer {
 .help footer { margin: 0; padding: 0.75rem 1.5rem; border-top: 1px solid #fff3dd26; }
 .legend { display: grid; gap: 0.7rem; padding: 0; list-style: none; }
 .legend li { display: grid; grid-template-columns: 3rem 1fr; gap: 0.9rem; align-items: center; margin: 0; }
+.legend svg { justify-self: center; width: 1.6rem; height: 1.6rem; }
 .legend .call { border-top: 2px dashed #2fd0ff; }
 .legend .echo { height: 14px; border-radius: 7px; background: #ffc933; box-shadow: 0 0 12px #ffc93399; }
 .legend .ash { border-top: 4px dotted #bcbcc0; }

@@ -409,6 +409,10 @@ test "help explains the picture, and lists the keys" {
     and tab.has_text(css("dialog"), "Cut lines")
   expect tab.has_text(css("dialog"), "three times, and more while its relay knows of a way")
   expect tab.has_text(css("dialog"), "Storehouses keep what passes.")
+  expect tab.has_text(css("dialog"), "Reset totals to measure a change.")
+  tab.resize(1440, 860)
+  keys = tab.texts(css("dialog dt, dialog dd"))
+  expect keys[(keys.find("Reset totals") else panic("not listed")) + 1] == "R"
   tab.click("Close")
   expect tab.count(css("dialog")) == 0
 }

@@ -1,4 +1,5 @@
 // The dialog that explains what's on the screen.
+import icons { Icon }
 import widgets/dialog
 import widgets/shortcuts { Command }
 
@@ -19,6 +20,14 @@ pub view Help<T: Copy + Equal + Owned>(commands: [Command<T>], on.close) {
         <Entry kind="storehouse" title="Storehouses keep what passes.">
           "Build up to five, at any relays but the sources. Each keeps three pictures, until a minute after their sources sent them, and answers calls for those at once. Calls meet only the ones on their way, unless they're cut off from the source, when they head for the quickest copy. “From copies” and “mean wait” show what you've gained."
         </Entry>
+        // On a phone the button has no label, so its icon stands here.
+        <li>
+          <Icon name={icons.rotate_ccw}/>
+          <span>
+            <strong>"Reset totals to measure a change. "</strong>
+            "The counts and the mean wait start afresh, and nothing else changes. Requests that are still waiting stay under “asked” and “waiting”, and are counted when they end."
+          </span>
+        </li>
       </ul>
       <p>
         "Scroll or pinch to zoom. Drag with the right button, or with two fingers, to look around."
