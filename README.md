@@ -51,7 +51,7 @@ paused. From then on they count as usual.
 ## The rules, and what's proved
 
 The proofs hold for any run, however the lines are drawn, cut or struck, and whenever storehouses are
-built or taken down.
+built or taken down, or the totals are reset.
 
 **A relay never forwards a second request for something it's still awaiting.** It's proved that once
 a relay has put a call on a line, it sends no other for that picture until its wait is over. A wait
@@ -81,8 +81,15 @@ source. Which relay a press means is only tested.
 asked = answered + expired + waiting. A ranch's request stays open until its echo or a regret arrives
 or its deadline comes, and is then in that tick's news. It counts as answered only if the echo
 arrived, and as from a copy just if a storehouse started that echo. The waits that are kept are those
-of the latest 1,000 answers. Taking their mean, turning the news into a picture or a gray cross, and
-showing the totals, are only tested.
+of the latest 1,000 answers since any reset. Taking their mean, turning the news into a picture or a
+gray cross, and showing the totals, are only tested.
+
+**Resetting changes only the figures, and nothing that was over counts afterward.** It's proved that
+a reset leaves no wait kept and every count at zero, except that "asked" and "waiting" are the number
+of requests that are open. It leaves all else in the world as it was, along with the tool, any drag,
+the view, and whether New country has to ask. While New country is asking, it changes nothing in the
+world. That the world then goes on just as it would have is only tested, against a twin that's never
+reset. So are the button, its key, and that the pause is left alone.
 
 **A ranch never gives up while its relay has a way to the source or to a copy.** It's proved that, as
 the ranches take in a tick's news, one drops its wish only if the picture has come, or its relay has
@@ -122,6 +129,7 @@ time.
 - The country, the crazes, the storms and the tools, by mouse, fingers and keys. A test's browser
   can't drag with the right button, so panning is tested on events that are made by hand, and only
   the click on the real page.
+- That the buttons and the help fit, in windows from 320 to 1,440 pixels wide.
 - That each call that's awaited has one trail, which goes where the call went and no farther.
 - All that's drawn. The page's tests open it on a software GPU, look for each kind of thing in the
   picture, and read the totals and the captions. It hasn't been tried on a real GPU.
@@ -168,7 +176,7 @@ It's all in site/src.
 | rules/ | The network, with most of the claims. Start with network.stet, which joins relays.stet, traffic.stet and ledger.stet. storehouse.stet has what a storehouse keeps. |
 | world/ | The country and what happens in it. Nothing here touches the GPU. households.stet has the claims about tries. |
 | paint/ | The shaders. painter.stet draws a frame from the ground up. There are no image files. |
-| page/ | The frame loop, the controls and the words on the screen. session.stet has the claims about New country. |
+| page/ | The frame loop, the controls and the words on the screen. session.stet has the claims about New country and Reset totals. |
 
 The page uses Stet's look, icons, dialog, shortcuts and extra/gestures. It leaves out tooltips, since
 the buttons are labeled wherever there's room for a mouse, and a relay's note is pinned to a place in
