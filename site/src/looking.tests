@@ -34,7 +34,8 @@ pub fn Visit.new(is_drawn: Bool = true) -> Visit {
   Visit { tab, lens: Lens { window, country: twin.country.size }, twin }
 }
 
-// A visit that stays in the first country, and isn't drawn. Its twin is good only for finding places.
+// A visit that stays in the first country, and isn't drawn. Its twin is good only for finding
+// places.
 pub fn Visit.opening() -> Visit {
   tab = open_page()
   tab.set_gpu_drawing(false)

@@ -10,7 +10,15 @@ import ./session { Order }
 import ./stage
 
 // A `motion` goes on for as long as its key is held.
-type Choice = tool(Tool) | use_tool | motion(Order) | call_everyone | pause | reset_totals | new_country | help
+type Choice =
+  | tool(Tool)
+  | use_tool
+  | motion(Order)
+  | call_everyone
+  | pause
+  | reset_totals
+  | new_country
+  | help
 
 // Space and Enter belong to whichever button has the focus.
 const tool_key = "x"
