@@ -50,63 +50,70 @@ paused. From then on they count as usual.
 
 ## The rules, and what's proved
 
-The proofs hold for any run, however the lines are drawn, cut or struck, and whenever storehouses are
-built or taken down, or the totals are reset.
+The world moves in ticks, 60 to a second, and stops while it's paused. A relay that gives up on a
+picture sends its askers a *regret*, which is drawn as ash.
+
+The proofs hold however lines are drawn, cut or struck, storehouses are built or taken down, or the
+totals are reset. These gaps apply to all the rules:
+
+- **That a request gets its picture is only tested.** The proofs would let it expire, since they
+  don't cover finding a route, or setting a deadline that leaves time for the answer.
+- **The page is only tested.** That includes all that's drawn or written on it, the buttons and
+  keys, and which relay a press means.
+- **The proofs cover each tick of the network, and not the world that runs it.** They don't say that
+  it keeps ticking, or that the network and its totals are never started afresh unless the viewer
+  asks. Nor do they rule out a panic.
 
 **A relay never forwards a second request for something it's still awaiting.** It's proved that once
-a relay has put a call on a line, it sends no other for that picture until its wait is over. A wait
-ends only when the picture's echo arrives, when the relay that was called sends its regret, or at a
-deadline that never moves. A first call that finds no copy, and has a route, is always passed on,
-unless that route goes to a relay that's itself waiting on this one. One that has been sent its
-regret doesn't count, once its call is past due. Finding the route, taking another if that one is
-waiting, and setting a deadline that leaves time for the answer, are only tested.
+a relay has sent a call, it sends no other for that picture until its wait is over. A wait ends only
+with the picture's echo, a regret from the relay that was called, or a deadline that never moves. A
+first call that finds no copy, and has a route, is always passed on, unless that route goes to a
+relay that's itself waiting on this one. Taking another route in that case is only tested.
 
-**Answers go only down lines that asked, once each.** It's proved that every echo or regret that
-goes on a line is the reply to a call that came up that line, and has had no reply yet. A relay
-remembers every caller until it has sent them a reply, which it does by its deadline. Only a
-picture's own source or a storehouse can start an echo, and "heard at sources" counts one call for
-each that a source makes. An echo that arrives is copied to exactly those who are remembered. No
-signal is duplicated on the way, and each one arrives when it's due, unless it's reported lost at a
-broken line. Which lines count as broken is only tested.
+**Answers go only down lines that asked, once each.** It's proved that every echo or regret replies
+to a call that came up that line, and has had no reply yet. A relay remembers each caller until it
+has replied, which it does by its deadline, and it copies an echo to exactly those it remembers.
+Only a picture's own source or a storehouse can start an echo. "Heard at sources" goes up by one
+when a call sets a source to work, and not for calls that join it. No signal is duplicated on the
+way, and each arrives when it's due, unless it's lost at a broken line. Which lines count as broken
+is only tested.
 
 **A storehouse answers only with a picture that an echo brought it, and never once 60 seconds have
-passed since the source sent it.** It's proved that a source's echo bears the tick when it was sent,
-and that no relay or storehouse changes that. A storehouse is built empty, and gains a copy only from
-an echo that it was awaiting. It keeps three at most, and drops one only for three that would outlast
-it. A call that finds a copy under 60 seconds old is answered in that tick, down that line alone, and
-any other call gets no echo then. There are never more than five storehouses, and none is built at a
-source. Which relay a press means is only tested.
+passed since the source sent it.** It's proved that a storehouse is built empty, and gains a copy
+only from an echo that it was awaiting. The 60 seconds run from when the source really sent it,
+wherever it has been since. A storehouse keeps three copies at most, and throws one out only for
+three that would outlast it. A call that finds a copy is answered at once, down that line alone.
+That a call always finds a copy that's there is only tested. It's also proved that there are never
+more than five storehouses, and that none is built at a source.
 
 **Every request ends up answered or visibly expired, and the totals match.** It's proved that
-asked = answered + expired + waiting. A ranch's request stays open until its echo or a regret arrives
-or its deadline comes, and is then in that tick's news. It counts as answered only if the echo
-arrived, and as from a copy just if a storehouse started that echo. The waits that are kept are those
-of the latest 1,000 answers since any reset. Taking their mean, turning the news into a picture or a
-gray cross, and showing the totals, are only tested.
+asked = answered + expired + waiting. A ranch's request waits until its echo or a regret arrives or
+its deadline comes, and then ends as answered or expired. It counts as answered only if the echo
+arrived, and under "from copies" exactly when a storehouse started that echo. The times that go into
+the mean wait are those of the latest 1,000 answers since any reset. Taking their mean is only
+tested, and so is the gray cross that shows an expiry. A storm cloud can hide that cross.
 
 **Resetting changes only the figures, and nothing that was over counts afterward.** It's proved that
-a reset leaves no wait kept and every count at zero, except that "asked" and "waiting" are the number
-of requests that are open. It leaves all else in the world as it was, along with the tool, any drag,
-the view, and whether New country has to ask. While New country is asking, it changes nothing in the
-world. That the world then goes on just as it would have is only tested, against a twin that's never
-reset. So are the button, its key, and that the pause is left alone.
+a reset clears the mean wait and sets every count to zero, except that requests which are still
+waiting stay under "asked" and "waiting". It leaves all else in the world as it was, along with the
+tool, any drag, the view, and whether New country has to ask. While New country is asking, it
+changes nothing in the world. That the world then goes on just as it would have is only tested,
+against a twin that's never reset. So is leaving the pause alone.
 
-**A ranch never gives up while its relay has a way to the source or to a copy.** It's proved that, as
-the ranches take in a tick's news, one drops its wish only if the picture has come, or its relay has
-no copy and finds no route to the source or to one. It's also proved that a craze for the picture
-that a ranch already wants starts its count afresh, and doesn't move its next try. That a route is
-found whenever there's a way, and that a ranch which keeps its wish does ask again, are only tested.
+**A ranch never gives up while its relay has a way to the source or to a copy.** It's proved that
+when a try ends, the ranch goes on wanting the picture unless it has come, or its relay finds no
+copy and no route to the source or to one. Only its own relay counts, even if another in reach has a
+way. It's also proved that when a craze catches a ranch that already wants that picture, its count
+of tries starts afresh, and its next try doesn't move. That the ranch does ask again is only tested.
 
 **The viewer's work is never lost to New country without their saying yes.** It's proved that once
-any order has changed a line or the number of storehouses, the session moves to the next country only
-if it has asked and is told to leave. With neither changed, it moves on at once. While it's asking,
-no other order changes the world. Showing the question, and passing on the answer that was chosen,
-are only tested.
+the viewer has changed a line, or built or taken down a storehouse, New country asks, and leaves
+only on a yes. Otherwise it leaves at once. While it's asking, the viewer can do nothing else to the
+world. Showing the question, and passing on the answer that was chosen, are only tested. A reload
+doesn't ask.
 
-It's also proved that a tick sends only what a relay has just decided to send. The prover makes that
-one conditional on the code that the page's runtime hands over. The proofs don't say that the
-page keeps ticking, or that nothing panics. An index or a sum that's out of range is caught at run
-time.
+It's also proved that the network's tick sends only what a relay has just decided to send. That
+proof takes Stet's own runtime for pages on trust.
 
 ## What's only tested
 
