@@ -152,12 +152,15 @@ proof takes Stet's own runtime for pages on trust.
   copy, counting only the breaks that are known. Otherwise it gives up.
 - A craze for the picture that a ranch already wants gives it three more tries, not counting one
   that's out, and doesn't bring the next one forward. A craze for another picture replaces its wish.
+- A ranch ignores a craze, even Everyone asks, for the picture that it got in the last 3.3 seconds.
 - A break becomes known when a relay has waited on the line in vain. That relay tells its askers
   that it has given up, and from then on every route avoids the line. Routes also drop a cut line
   when it's cleared away, after 30 seconds, even if no relay has waited on it.
 - A relay that knows of no way to the source or to a copy tells its askers so at once. So does one
-  whose only way is back through those who are waiting on it. One to whom it has sent its regret no
-  longer counts, except in the very tick when that one's call arrived.
+  whose only way is back through those who are waiting on it, if its route's very next relay is one
+  of them. If they're more than one line away, it passes the call on, and the regret comes later. One
+  to whom it has sent its regret no longer counts, except in the very tick when that one's call
+  arrived.
 - A call can't be taken back, so routes follow the calls that are already out. A new shortcut isn't
   used where it would turn a call back, until that wait is over.
 - A call that's heading for a storehouse can cost its ranches a try, if the copy goes before it
