@@ -120,3 +120,12 @@ test "a reset does nothing while New country is asking, and doesn't stop it from
   for order in [Order.reset_totals, :new_country] { session.obey(order) }
   expect session.world.network.ledger != ledger and session.is_asking
 }
+
+test "tracing a sound line changes nothing, so New country doesn't ask" {
+  var session = Session(1, vec2(1440, 860), :line)
+  chart = copy session.world.network.chart
+  for order in [Order.press(vec2(330, 501)), :move(vec2(421, 314)), :lift] { session.obey(order) }
+  is_unchanged = session.world.network.chart == chart
+  session.obey(:new_country)
+  expect is_unchanged and not session.is_asking and session.seed == 2
+}

@@ -2,14 +2,7 @@ import random
 import shading { vec2 }
 import ../page/lens { room_in }
 import ./span { Span }
-import ./trials { quiet_world, run_for, totals }
-
-fn stroke(edit world: World, tool: Tool, from: Vec2, to: Vec2) {
-  var hand = Hand(tool)
-  hand.press(edit world, from)
-  hand.move(edit world, to)
-  hand.lift(edit world)
-}
+import ./trials { quiet_world, run_for, stroke, totals }
 
 test "one quick stroke of the brush catches every ranch along it, and none far from it" {
   var world = quiet_world()

@@ -1,6 +1,7 @@
 // What the world's tests share.
-import shading { vec2 }
+import shading { Vec2, vec2 }
 import ../rules/network { Network }
+import ./hand { Hand, Tool }
 import ./world { World, ticks_per_second }
 
 pub const room = vec2(1400, 700)
@@ -10,6 +11,18 @@ pub fn quiet_world() -> World {
   var quiet = World(1, room)
   quiet.hold_back(1_000_000)
   quiet
+}
+
+// Presses at the first place, moves to each of the others, and lets go.
+pub fn drag_along(edit world: World, tool: Tool, path: [Vec2]) {
+  var hand = Hand(tool)
+  hand.press(edit world, path[0])
+  for at in path[1..] { hand.move(edit world, at) }
+  hand.lift(edit world)
+}
+
+pub fn stroke(edit world: World, tool: Tool, from: Vec2, to: Vec2) {
+  drag_along(edit world, tool, [from, to])
 }
 
 pub fn run_for(edit running: World, seconds: Int) {
