@@ -1,11 +1,15 @@
 // Tracing a line that's already there.
-import shading { vec2 }
+import random
+import shading { direction, vec2 }
 import ../page/lens { Lens, room_in }
+import ../rules/chart { Damage, Line }
+import ./canyons { between }
 import ./hand { Tool }
 import ./trials { drag_along, run_for, totals }
 import ./world { World }
 
 const desktop = vec2(1440, 860)
+const phone = vec2(390, 780)
 
 fn quiet_country(seed: Int, window: Vec2) -> World {
   var world = World(seed, room_in(window))
@@ -40,4 +44,92 @@ test "a drag where there's no line puts up one relay on the way, and one at its 
   var world = quiet_country(1, desktop)
   stroke_on_desktop(edit world, :line, vec2(1314, 331), vec2(1345, 135))
   expect (world.network.chart.relays.size, world.network.chart.lines.size) == (53, 81)
+}
+
+// The four ways to follow a line: from either end, and straight or along its curve.
+fn tracings(chart: Chart, line: Line) -> List<List<Vec2>> {
+  (a, b) = (chart.relays[line.a], chart.relays[line.b])
+  curve = List.filled_by(21, k => Span(a, b).point(F32(k) / 20))
+  [[a, b], [b, a], curve, curve.reversed()]
+}
+
+test "tracing any line of the first three countries leaves it sound, and changes nothing else" {
+  set_time_limit(5m)
+  var world = quiet_country(each(1..=3), each(desktop, phone))
+  damage: Damage? = each(some(Damage.cut), some(Damage.struck), none)
+  sound = copy world.network.chart
+  for line in sound.lines {
+    for path in tracings(sound, line) {
+      if damage is some(kind) { world.network.chart.damage(line.a, line.b, kind) }
+      drag_along(edit world, :line, path)
+      expect world.network.chart.lines == sound.lines
+      expect world.network.chart.relays == sound.relays
+    }
+  }
+}
+
+fn any_place(edit rng: random.Rng) -> Vec2 {
+  vec2(between(edit rng, -400, 400), between(edit rng, -300, 300))
+}
+
+test "an unsteady hand mends the line that it traces, whatever has been drawn around it" {
+  set_time_limit(5m)
+  var world = quiet_country(1, desktop), rng = random.new(each(1..=4))
+  drag_along(edit world, :line, List.filled_by(12, _ => any_place(edit rng)))
+  sound = copy world.network.chart
+  for line in sound.lines {
+    var path = copy tracings(sound, line)[rng.below(4)]
+    for edit at in path[1..path.size - 1] {
+      at += direction(between(edit rng, 0, 7)) * between(edit rng, 0, 30)
+    }
+
+    world.network.chart.damage(line.a, line.b, :cut)
+    drag_along(edit world, :line, path)
+    expect world.network.chart.lines == sound.lines
+    expect world.network.chart.relays == sound.relays
+  }
+}
+
+// What a drag does where there's no line to follow. Returns false if it may have followed one,
+// since it came to both of that line's ends.
+fn string_plainly(edit chart: Chart, path: [Vec2]) -> Bool {
+  var anchor = site(chart, path[0]), met = List<Size>()
+  for at in path {
+    if relay_near(chart, at) is some(relay) and met.last() != relay {
+      if chart.lines.any(it => met.has(it.a) and it.b == relay or met.has(it.b) and it.a == relay) {
+        return false
+      }
+    }
+
+    if relay_near(chart, at) is not none or (at - anchor).length() >= 135 {
+      anchor = string(edit chart, anchor, at)
+    }
+
+    if relay_near(chart, at) is some(relay) { met.push(relay) }
+  }
+
+  string(edit chart, anchor, path[path.size - 1])
+  true
+}
+
+test "a drag that sets out along a line, and then stops or turns off, strings what any drag does" {
+  set_time_limit(5m)
+  var world = quiet_country(1, desktop), rng = random.new(each(1..=4)), compared = 0
+  start = copy world.network.chart
+  for line in start.lines {
+    (from, to) = (start.relays[line.a], start.relays[line.b])
+    var path: List<Vec2> = [from]
+    for heading in [(to - from).normalize_or_zero(), direction(between(edit rng, 0, 7))] {
+      for _ in 0..rng.below(35) { path.push(path[path.size - 1] + heading * 7) }
+    }
+
+    var expected = copy start
+    if not string_plainly(edit expected, path) { continue }
+    world.network.chart = start
+    drag_along(edit world, :line, path)
+    expect world.network.chart == expected
+    compared += 1
+  }
+
+  expect compared >= 20
 }
