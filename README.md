@@ -8,12 +8,28 @@ night. A trail that gets no answer turns to ash, and its ranches try again along
     stet run    # serves it at http://127.0.0.1:8080, for a browser that has WebGPU
 
 - **Brush** a craze for a picture over the ranches, or have **everyone ask** at once.
-- **Draw lines,** for a shortcut or out to the thirty ranches that no line reaches.
+- **Draw lines,** for a shortcut or out to the thirty ranches that no line reaches. Trace a broken
+  line to mend it.
 - **Cut lines,** or raise a **storm,** and watch the calls find another way.
 - **Build storehouses,** which keep the pictures that pass, and answer calls for them.
 - **Reset the totals,** to read off what a shortcut or a storehouse has gained.
 - **Point at a relay** to see who it remembers. Scroll or pinch to zoom.
 - **Without a mouse,** move the tool with the arrows, and hold `X` to use it. `?` lists the keys.
+
+## Tracing a line
+
+With Draw lines (`D`), a drag that follows a line from one of its relays to the other mends it, if
+it's cut or struck, and puts up nothing new. Along a sound line it changes nothing.
+
+- **How far it may stray.** All the way, it has to keep within 36 of the country's units of the wire,
+  or of the straight way between the relays. That's as near as a drag snaps to a relay: about 32
+  pixels on a desktop and 14 on a phone, and more when zoomed in. Any other relay that it passes
+  meanwhile is left alone.
+- **One that strays farther, or stops short,** is an ordinary drag. Its relays go up then, just where
+  they would have. If it's interrupted first, as by a second finger or another tool, they don't.
+- **One drag may trace several lines,** and string new ones before, between and after them.
+- **A cut line is cleared away after 30 seconds.** There's then nothing to trace, and a drag strings
+  a new one.
 
 ## Storehouses
 

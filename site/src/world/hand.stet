@@ -3,6 +3,7 @@ import shading { Vec2 }
 import ../rules/pictures { Picture }
 import ../rules/storehouse { Refusal }
 import ./linework
+import ./tracing { Tracing }
 import ./world { World }
 
 pub const brush_radius: F32 = 72
@@ -19,6 +20,7 @@ pub type Hand {
   pub readonly at: Vec2? = none,
   pub readonly anchor: Vec2? = none,
   pub readonly refusal: Refusal? = none,
+  tracing: Tracing = Tracing(),
 }
 
 pub fn Hand.new(tool: Tool) -> Hand { Hand { tool } }
@@ -29,7 +31,10 @@ pub fn Hand.press(edit self, edit world: World, at: Vec2) {
   (@at, @anchor) = (at, at)
   match @tool {
     :brush(picture) => world.dab(at, brush_radius, picture)
-    :line => @anchor = linework.site(world.network.chart, at)
+    :line => {
+      @tracing = Tracing()
+      @anchor = @drag(edit world, linework.site(world.network.chart, at), at)
+    }
     :shears => linework.cut(edit world.network.chart, at)
     :storm => world.summon_storm(at)
     :storehouse => @refusal = match linework.relay_near(world.network.chart, at) {
@@ -50,12 +55,11 @@ pub fn Hand.move(edit self, edit world: World, to: Vec2) {
 }
 
 // Returns the new anchor.
-fn Hand.drag(self, edit world: World, anchor: Vec2, at: Vec2) -> Vec2 {
+fn Hand.drag(edit self, edit world: World, anchor: Vec2, at: Vec2) -> Vec2 {
   match @tool {
     :brush(picture) if (at - anchor).length() >= brush_radius / 3 =>
       world.dab(at, brush_radius, picture)
-    :line if linework.is_due(world.network.chart, anchor, at) =>
-      return linework.string(edit world.network.chart, anchor, at)
+    :line => return @tracing.step(edit world.network.chart, anchor, at)
     :shears => linework.cut(edit world.network.chart, at)
     else => return anchor
   }
@@ -65,7 +69,7 @@ fn Hand.drag(self, edit world: World, anchor: Vec2, at: Vec2) -> Vec2 {
 
 pub fn Hand.lift(edit self, edit world: World) {
   if @tool == :line and @anchor is some(anchor) and @at is some(at) {
-    linework.string(edit world.network.chart, anchor, at)
+    @tracing.finish(edit world.network.chart, anchor, at)
   }
 
   @anchor = none

@@ -4,8 +4,8 @@ import shading { direction, vec2 }
 import ../page/lens { Lens, room_in }
 import ../rules/chart { Damage, Line }
 import ./canyons { between }
-import ./hand { Tool }
-import ./trials { drag_along, run_for, totals }
+import ./hand { Hand, Tool }
+import ./trials { drag_along, run_for, steps_between, string_plainly, totals }
 import ./world { World }
 
 const desktop = vec2(1440, 860)
@@ -90,26 +90,10 @@ test "an unsteady hand mends the line that it traces, whatever has been drawn ar
   }
 }
 
-// What a drag does where there's no line to follow. Returns false if it may have followed one,
-// since it came to both of that line's ends.
-fn string_plainly(edit chart: Chart, path: [Vec2]) -> Bool {
-  var anchor = site(chart, path[0]), met = List<Size>()
-  for at in path {
-    if relay_near(chart, at) is some(relay) and met.last() != relay {
-      if chart.lines.any(it => met.has(it.a) and it.b == relay or met.has(it.b) and it.a == relay) {
-        return false
-      }
-    }
-
-    if relay_near(chart, at) is not none or (at - anchor).length() >= 135 {
-      anchor = string(edit chart, anchor, at)
-    }
-
-    if relay_near(chart, at) is some(relay) { met.push(relay) }
-  }
-
-  string(edit chart, anchor, path[path.size - 1])
-  true
+// A drag that doesn't come to both ends of any line can't have traced one.
+fn meets_both_ends(chart: Chart, steps: [Vec2]) -> Bool {
+  met = steps.filter_map(at => relay_near(chart, at))
+  chart.lines.any(line => met.has(line.a) and met.has(line.b))
 }
 
 test "a drag that sets out along a line, and then stops or turns off, strings what any drag does" {
@@ -123,8 +107,9 @@ test "a drag that sets out along a line, and then stops or turns off, strings wh
       for _ in 0..rng.below(35) { path.push(path[path.size - 1] + heading * 7) }
     }
 
+    if meets_both_ends(start, path) { continue }
     var expected = copy start
-    if not string_plainly(edit expected, path) { continue }
+    string_plainly(edit expected, path)
     world.network.chart = start
     drag_along(edit world, :line, path)
     expect world.network.chart == expected
@@ -132,4 +117,64 @@ test "a drag that sets out along a line, and then stops or turns off, strings wh
   }
 
   expect compared >= 20
+}
+
+test "a straight drag from anywhere to anywhere strings what it always has, unless it traces" {
+  set_time_limit(5m)
+  var world = quiet_country(each(1..=3), desktop), rng = random.new(1), compared = 0
+  start = copy world.network.chart
+  for _ in 0..150 {
+    (from, to) = (any_place(edit rng), any_place(edit rng))
+    if meets_both_ends(start, steps_between(from, to)) { continue }
+    var expected = copy start
+    string_plainly(edit expected, steps_between(from, to))
+    world.network.chart = start
+    drag_along(edit world, :line, [from, to])
+    expect world.network.chart == expected
+    compared += 1
+  }
+
+  expect compared >= 75
+}
+
+// The line that's cut in the first test. It's over 200 long, so a drag along it is due a relay.
+fn long_line(edit world: World) -> Span {
+  stroke_on_desktop(edit world, :shears, vec2(804, 655), vec2(804, 705))
+  chart = world.network.chart
+  line = chart.lines.first_where(line => line.fault is not none) else panic("nothing was cut")
+  Span(chart.relays[line.a], chart.relays[line.b])
+}
+
+fn is_whole(world: World) -> Bool { world.network.chart.lines.all(line => line.fault is none) }
+
+test "a drag may stray 36 above the straight way or below the wire, and no farther" {
+  (aside, is_traced) = each((35, true), (37, false))
+  var world = quiet_country(1, desktop)
+  wire = long_line(edit world)
+  middle =
+    each(wire.from.mix(wire.to, 0.5) - vec2(0, F32(aside)), wire.point(0.5) + vec2(0, F32(aside)))
+  drag_along(edit world, :line, [wire.from, middle, wire.to])
+  expect is_whole(world) == is_traced and (world.network.chart.lines.size == 79) == is_traced
+}
+
+test "one drag can string a line to a relay, trace on from there, and string another" {
+  var world = quiet_country(1, desktop)
+  wire = long_line(edit world)
+  (start, end) = (wire.from + vec2(0, 60), wire.to + vec2(0, 60))
+  drag_along(edit world, :line, [start, wire.from, wire.to, end])
+  chart = world.network.chart
+  expect is_whole(world) and chart.relays[51..] == [start, end]
+  expect chart.lines[79..].map(line => (chart.relays[line.a], chart.relays[line.b]))
+    == [(wire.from, start), (wire.to, end)]
+}
+
+test "a line that's cleared away while it's being traced is put back" {
+  var world = quiet_country(1, desktop), hand = Hand(:line)
+  wire = long_line(edit world)
+  hand.press(edit world, wire.from)
+  hand.move(edit world, wire.point(0.75))
+  run_for(edit world, 31)
+  expect world.network.chart.lines.size == 78
+  hand.move(edit world, wire.to)
+  expect (world.network.chart.relays.size, world.network.chart.lines.size) == (51, 79)
 }

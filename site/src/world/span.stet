@@ -25,6 +25,9 @@ pub fn Span.locate(self, at: Vec2) -> (F32, F32) {
   (along, (at - @point(along)).dot(@forward().perpendicular()).abs())
 }
 
+// How far a place is from the curve, or from its nearer end if it's beyond them.
+pub fn Span.distance(self, at: Vec2) -> F32 { (at - @point(@locate(at).0.clamp(0, 1))).length() }
+
 // A quad that holds all that's within `radius` of the curve.
 pub fn Span.quad(self, radius: F32) -> Quad {
   side = @forward().perpendicular()

@@ -3,8 +3,8 @@
 import random
 import shading { Vec2, vec2 }
 import ../rules/relay { Stop }
-import ./hand { Hand, Tool }
-import ./trials { room, totals }
+import ./hand { Tool }
+import ./trials { room, steps_between, string_plainly, stroke, totals }
 import ./world { World }
 
 fn stir(edit digest: Int, numbers: [Int]) {
@@ -47,10 +47,15 @@ fn busy_minute(seed: Int) -> ((Int, Int, Int), Int) {
   var world = World(seed, room), rng = random.new(seed), digest = 0
   tools: List<Tool> = [:brush(:moon), :shears, :line, :brush(:sun), :shears, :storm]
   for round in 0..30 {
-    var hand = Hand(tools[round % tools.size])
-    hand.press(edit world, any_place(edit rng))
-    hand.move(edit world, any_place(edit rng))
-    hand.lift(edit world)
+    (tool, from, to) = (tools[round % tools.size], any_place(edit rng), any_place(edit rng))
+
+    // That program's drags traced no line, even if they ran along one, so a model strings these.
+    if tool == :line {
+      string_plainly(edit world.network.chart, steps_between(from, to))
+    } else {
+      stroke(edit world, tool, from, to)
+    }
+
     if round % 5 == 0 { world.call_everyone(:fish) }
     for _ in 0..120 {
       world.tick()
