@@ -73,6 +73,11 @@ class Page:
     def spread_fingers(self, x, y):
         self.touch(*[[(x - 5, y), (x + 5, y + (gap if y < 400 else -gap))] for gap in range(10, 300, 30)])
 
+    def spread_on_trackpad(self, x, y):
+        self.send("Input.synthesizePinchGesture", x=x, y=y, scaleFactor=2, relativeSpeed=5000,
+                  gestureSourceType="mouse")
+        self.settle()
+
 
 class Browser:
     def __init__(self, program, profile, url):
@@ -114,6 +119,49 @@ def test_pinching_the_help_leaves_the_buttons_in_reach(browser):
         page.touch([(4, 400)])
         assert page.scale() == 1, f"the page has grown to {page.scale():.2f} times its size"
         assert not page.has_dialog()
+
+
+def raise_question(page):
+    page.choose("Cut lines")
+    page.send("Input.dispatchMouseEvent", type="mousePressed", x=200, y=200, button="left", buttons=1)
+    page.send("Input.dispatchMouseEvent", type="mouseMoved", x=200, y=600, button="left", buttons=1)
+    page.send("Input.dispatchMouseEvent", type="mouseReleased", x=200, y=600, button="left", buttons=0)
+    page.choose("New country")
+    assert page.has_dialog()
+
+
+def test_no_pinch_enlarges_the_page_wherever_it_lands(browser):
+    screens = {"the country": lambda page: None, "the help": lambda page: page.choose("Help"),
+               "the question": raise_question}
+    enlarged = []
+    for size, spread in [(PHONE, Page.spread_fingers), (DESKTOP, Page.spread_on_trackpad)]:
+        for name, show in screens.items():
+            with Page(browser, size) as page:
+                show(page)
+                parts = ["h1", ".totals", ".hint", ".tools button", ".tools > :last-child"]
+                parts += ["dialog[open]", "dialog[open] button"] if page.has_dialog() else []
+                grid = [(x, y) for x in (8, 30, size[0] / 2) for y in (8, 200, 400, size[1] - 8)]
+                for place in grid + [page.middle(part) for part in parts]:
+                    spread(page, *place)
+                    if page.scale() != 1:
+                        enlarged.append(f"{name} in {size}, at {place}")
+                        break
+    assert not enlarged, "the page grew on " + "; ".join(enlarged)
+
+
+def test_a_pinch_still_zooms_the_country(browser):
+    for size, spread in [(PHONE, Page.spread_fingers), (DESKTOP, Page.spread_on_trackpad)]:
+        with Page(browser, size) as page:
+            assert "No line reaches here" in page.read("document.body.innerText")
+            spread(page, size[0] / 2, 300)
+            assert "No line reaches here" not in page.read("document.body.innerText"), size
+
+
+def test_a_finger_still_scrolls_the_help(browser):
+    with Page(browser, PHONE) as page:
+        page.choose("Help")
+        page.touch(*[[(200, y)] for y in range(500, 300, -20)])
+        assert page.read("document.querySelector('.words').scrollTop") > 50
 
 
 class QuietHandler(http.server.SimpleHTTPRequestHandler):
