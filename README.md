@@ -152,6 +152,8 @@ proof takes Stet's own runtime for pages on trust.
 - The country, the crazes, the storms and the tools, by mouse, fingers and keys. A test's browser
   can't drag with the right button, so panning is tested on events that are made by hand, and only
   the click on the real page.
+- That no pinch enlarges the page. test/real_input.py tries that in Chromium, on an emulated phone
+  and trackpad. It hasn't been tried on real ones.
 - That the buttons and the help fit, in windows from 320 to 1,440 pixels wide.
 - That each call that's awaited has one trail, which goes where the call went and no farther.
 - All that's drawn. The page's tests open it on a software GPU, look for each kind of thing in the
@@ -192,6 +194,8 @@ proof takes Stet's own runtime for pages on trust.
   no line doesn't count, and nor does a press that was refused. The question ends any drag, and the
   world runs on behind it.
 - A finger uses the tool only once it drags or lifts, since it may be the start of a pinch.
+- A pinch zooms the country, and never enlarges the page, whether it's by fingers or on a trackpad. On
+  the toolbar, the help or the question it does nothing. The browser's own keys still enlarge the words.
 
 ## The code
 

@@ -10,6 +10,10 @@
 }
 
 html, body { margin: 0; height: 100%; overflow: hidden; background: #170f1c; }
+
+/* The country takes every pinch for itself, so a page that had grown could never be pinched back. */
+* { touch-action: pan-x pan-y; }
+
 main { color: var(--cream); user-select: none; -webkit-user-select: none; }
 canvas { position: fixed; inset: 0; width: 100%; height: 100%; max-width: none; touch-action: none; cursor: crosshair; }
 

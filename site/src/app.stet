@@ -9,7 +9,13 @@ import ./page/toolbar { Toolbar }
 view Page() {
   var pointer = Pointer()
 
-  <main class="dark" on.keydown={toolbar.hear_key(event)} on.keyup={toolbar.hear_release(event)}>
+  // A trackpad's pinch comes as the wheel with Ctrl. Like a finger's, it mustn't enlarge the page.
+  <main
+    class="dark"
+    on.keydown={toolbar.hear_key(event)}
+    on.keyup={toolbar.hear_release(event)}
+    on.wheel={if event.ctrl { event.prevent_default() }}
+  >
     <canvas
       role="img"
       aria-label="Canyon country, where calls for pictures merge along relay lines and echoes fan back out."

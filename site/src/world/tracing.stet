@@ -1,5 +1,5 @@
-// A drag with Draw lines. One that follows a line from end to end mends it, and strings nothing new.
-// Nobody knows that until it gets there, so its steps are held back for as long as it may be tracing.
+// A drag with Draw lines. One that follows a line from end to end mends it, and strings nothing.
+// That isn't known until it gets there, so its steps are held back while it may be tracing.
 import shading { Vec2 }
 import ../rules/chart { Chart }
 import ./linework { snap_radius }
