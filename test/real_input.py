@@ -11,6 +11,7 @@ import subprocess
 import sys
 import tempfile
 import threading
+import time
 
 PHONE, DESKTOP = (390, 780), (1440, 860)
 
@@ -45,7 +46,7 @@ class Page:
 
     def settle(self):
         """Waits for frames and not for seconds, so that a slow machine does as well."""
-        for _ in range(4):
+        for _ in range(3):
             self.read("new Promise(requestAnimationFrame)")
 
     def middle(self, selector):
@@ -67,11 +68,13 @@ class Page:
         for step, places in enumerate(moments):
             points = [{"id": k, "x": x, "y": y} for k, (x, y) in enumerate(places)]
             self.send("Input.dispatchTouchEvent", type="touchMove" if step else "touchStart", touchPoints=points)
+        if len(moments) > 1:
+            time.sleep(0.1)  # Fingers that lift on the move start a fling, which swallows the next tap.
         self.send("Input.dispatchTouchEvent", type="touchEnd", touchPoints=[])
         self.settle()
 
     def spread_fingers(self, x, y):
-        self.touch(*[[(x - 5, y), (x + 5, y + (gap if y < 400 else -gap))] for gap in range(10, 300, 30)])
+        self.touch(*[[(x - 5, y), (x + 5, y + (gap if y < 400 else -gap))] for gap in range(10, 300, 90)])
 
     def spread_on_trackpad(self, x, y):
         self.send("Input.synthesizePinchGesture", x=x, y=y, scaleFactor=2, relativeSpeed=5000,
