@@ -3,11 +3,13 @@
 import shading { Vec2, vec2 }
 import test_tabs { BrowserTab, TestColor, css, open_blank_tab, wait }
 import ./page/lens { Lens, room_in }
+import ./page/session { Session }
 import ./rules/pictures { Picture }
 import ./world/hand { Hand, Tool }
 import ./world/world { World, ticks_per_second }
 
 const window = vec2(1200, 720)
+pub const desktop = vec2(1440, 860)
 
 pub data Visit { tab: BrowserTab, twin: World, lens: Lens }
 
@@ -34,14 +36,14 @@ pub fn Visit.new(is_drawn: Bool = true) -> Visit {
   Visit { tab, lens: Lens { window, country: twin.country.size }, twin }
 }
 
-// A visit that stays in the first country, and isn't drawn. Its twin is good only for finding
-// places.
-pub fn Visit.opening() -> Visit {
-  tab = open_page()
+// A visit that stays in the first country, and isn't drawn.
+pub fn Visit.opening(size: Vec2 = window) -> Visit {
+  tab = open_page(size: size)
   tab.set_gpu_drawing(false)
   wait(50ms)
-  twin = World(1, room_in(window))
-  Visit { tab, lens: Lens { window, country: twin.country.size }, twin }
+  var twin = copy Session.opening(size, :storm).world
+  for _ in 0..2 { twin.tick() }
+  Visit { tab, lens: Lens { window: size, country: twin.country.size }, twin }
 }
 
 // Lets time pass, for the page and its twin alike, until the twin is as wanted.
