@@ -3,6 +3,8 @@ import shading { Vec2, vec2 }
 import test_tabs
 import ./looking { Visit, brightness, desktop, is_ashen }
 import ./paint/ranches
+import ./paint/sky { Sky }
+import ./world/span { Span }
 import ./world/world { World }
 
 with test_tabs
@@ -29,4 +31,37 @@ test "the frontier's crosses stand out from a storm that's raised over them, or 
   visit.wait_for(120)
   expect visit.totals()[2] == visit.twin.network.ledger.expired == 60
   expect crosses(visit.twin).count(cross => stands_out(visit, cross)) == 30
+}
+
+test "by day and by night, every cross stands out, whatever else is going on where it is" {
+  set_time_limit(15m)
+  var visit = Visit(is_drawn: false)
+  is_night = each(false, true)
+
+  // A wait of 12 ticks more than a multiple of 15 ends on a frame, so the twin keeps in step.
+  if is_night { visit.wait_for(3012) }
+  visit.tab.set_gpu_drawing(false)
+
+  // Nearly every request for the Moon will expire, among storehouses, clouds and ash.
+  chart = copy visit.twin.network.chart
+  visit.tab.press("c")
+  for line in chart.lines.filter(line => line.a == chart.sources[:moon]) {
+    middle = Span(chart.relays[line.a], chart.relays[line.b]).point(0.5)
+    visit.drag(:shears, middle, middle)
+  }
+
+  visit.tab.press("h")
+  for at in chart.relays[5..10] { visit.drag(:storehouse, at, at) }
+  visit.tab.press("s")
+  for at in chart.relays[8..12] { visit.drag(:storm, at, at) }
+  for key in ["4", "e"] { visit.tab.press(key) }
+  visit.twin.call_everyone(:moon)
+
+  // The first look is as the lightning flashes.
+  for ticks in [492, 102] {
+    visit.wait_for(ticks)
+    expect visit.totals()[2] == visit.twin.network.ledger.expired
+    expect (Sky.at(visit.twin.seconds()).night > 0.9) == is_night and crosses(visit.twin).size > 50
+    expect crosses(visit.twin).count(cross => not stands_out(visit, cross)) == 0
+  }
 }
