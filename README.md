@@ -107,7 +107,7 @@ asked = answered + expired + waiting. A ranch's request waits until its echo or 
 its deadline comes, and then ends as answered or expired. It counts as answered only if the echo
 arrived, and under "from copies" exactly when a storehouse started that echo. The times that go into
 the mean wait are those of the latest 1,000 answers since any reset. Taking their mean is only
-tested, and so is the gray cross that shows an expiry. A storm cloud can hide that cross.
+tested, and so is the gray cross that shows an expiry.
 
 **Resetting changes only the figures, and nothing that was over counts afterward.** It's proved that
 a reset clears the mean wait and sets every count to zero, except that requests which are still
@@ -155,6 +155,7 @@ proof takes Stet's own runtime for pages on trust.
 - That no pinch enlarges the page. test/real_input.py tries that in Chromium, on an emulated phone
   and trackpad. It hasn't been tried on real ones.
 - That the buttons and the help fit, in windows from 320 to 1,440 pixels wide.
+- That each expiry's cross stands out, by day and by night, among clouds, lightning and storehouses.
 - That each call that's awaited has one trail, which goes where the call went and no farther.
 - All that's drawn. The page's tests open it on a software GPU, look for each kind of thing in the
   picture, and read the totals and the captions. It hasn't been tried on a real GPU.
@@ -184,8 +185,9 @@ proof takes Stet's own runtime for pages on trust.
 - A call that's heading for a storehouse can cost its ranches a try, if the copy goes before it
   arrives. So can a line to the source that's drawn or mended behind it: the next relay then knows of
   a way to the source, so it no longer calls on a storehouse, but that way is waiting on it.
-- A storehouse is drawn larger when the view is small. It stands over the ranches next to it, though
-  not over their gray crosses.
+- A storehouse is drawn larger when the view is small, and stands over the ranches next to it.
+- The gray crosses are drawn over all else in the country, including clouds and lightning. Only the
+  page's own words and buttons stand in front of them.
 - A line that's struck by lightning is mended in 30 seconds. One that's cut is gone until it's redrawn.
 - The countries come in the same order on each visit, and are shaped to fit the window. Nothing is
   saved, so a reload loses all that was drawn, built or cut.

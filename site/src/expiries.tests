@@ -9,10 +9,10 @@ import ./world/world { World }
 
 with test_tabs
 
-// The middle of each cross that hasn't begun to fade.
+// The middle of each cross that has hardly begun to fade.
 fn crosses(world: World) -> List<Vec2> {
   ranches.houses(world)
-    .filter(house => house.grief > 0.45)
+    .filter(house => house.grief > 0.38)
     .map(house => house.at - vec2(0, 14 - house.grief * 10))
 }
 

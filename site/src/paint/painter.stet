@@ -9,7 +9,7 @@ import ./cards { Card }
 import ./cursor
 import ./glow
 import ./land { Land, extents }
-import ./ranches { House }
+import ./ranches
 import ./relays
 import ./shapes { Scene }
 import ./sky { Sky }
@@ -64,9 +64,12 @@ pub fn Painter.draw(self, world: World, hand: Hand, canvas: HTMLCanvasElement) {
     ranches.draw(edit pass, houses, scene)
     weather.draw_clouds(edit pass, world.storms, scene)
     draw_network(edit pass, world, flying, scene)
-    draw_landmarks(edit pass, world, houses, buildings, scene)
+    draw_landmarks(edit pass, world, buildings, scene)
     weather.draw_bolts(edit pass, world.storms, scene)
     cursor.draw(edit pass, hand, world.network.chart, scene)
+
+    // A request has to be seen to expire, so nothing is drawn after these.
+    ranches.draw_crosses(edit pass, houses, scene)
   })
 }
 
@@ -97,13 +100,7 @@ fn draw_network(edit pass: RenderPass, world: World, flying: [Streak], scene: Sc
 }
 
 // The storehouses and the sources stand above all the traffic, so that they can always be found.
-fn draw_landmarks(
-  edit pass: RenderPass,
-  world: World,
-  houses: [House],
-  buildings: [Building],
-  scene: Scene,
-) {
+fn draw_landmarks(edit pass: RenderPass, world: World, buildings: [Building], scene: Scene) {
   (network, chart) = (world.network, world.network.chart)
   storehouses.draw(edit pass, buildings, scene)
   relays.draw_waits(edit pass, network, buildings.map(it => (it.relay, it.lantern())), scene)
@@ -114,8 +111,4 @@ fn draw_landmarks(
   })
 
   cards.draw(edit pass, buildings.flat_map(building => building.cards(world)) + sources, scene)
-
-  // A request has to be seen to expire, even where a storehouse stands over its ranch.
-  hidden = houses.filter(house => house.grief > 0 and buildings.any(it => it.covers(house.at)))
-  ranches.draw(edit pass, hidden, scene)
 }

@@ -66,10 +66,10 @@ pub fn draw(edit pass: RenderPass, houses: [House], scene: Scene) {
   pass.draw_quads(
     gpu.Buffer.of(houses),
     :premultiplied,
-    house => Quad.square(house.at, if house.grief > 0 { 20 } else { 9 }),
+    house => Quad.square(house.at, 9),
     (pixel, house) => {
       at = pixel.position_2d() - house.at
-      house.with_signs(house.color_at(at, scene), at, scene)
+      house.with_ring(house.color_at(at, scene), at, scene)
     },
   )
 }
@@ -89,13 +89,25 @@ fn House.color_at(self, at: Vec2, scene: Scene) -> Rgba {
   coat(color, ink.mix(rgb(1.6, 0.9, 0.35), max(scene.sky.night, tint)), scene.cover(window))
 }
 
-fn House.with_signs(self, house: Rgba, at: Vec2, scene: Scene) -> Rgba {
+fn House.with_ring(self, house: Rgba, at: Vec2, scene: Scene) -> Rgba {
   breath = sin(scene.seconds * 4 + @quirk * 6)
-  color = coat(house, @wanted.rgb(), scene.cover(ring(at, 6.2 + breath * 0.5, 0.34)) * @wanted.a)
-  if @grief == 0 { return color }
+  coat(house, @wanted.rgb(), scene.cover(ring(at, 6.2 + breath * 0.5, 0.34)) * @wanted.a)
+}
 
+pub fn draw_crosses(edit pass: RenderPass, houses: [House], scene: Scene) {
+  pass.draw_quads(
+    gpu.Buffer.of(houses.filter(house => house.grief > 0)),
+    :premultiplied,
+    house => Quad.square(house.at, 20 + scene.pixel),
+    (pixel, house) => house.cross_at(pixel.position_2d() - house.at, scene),
+  )
+}
+
+fn House.cross_at(self, at: Vec2, scene: Scene) -> Rgba {
   cross = stick((at + vec2(0, 14 - @grief * 10)).abs(), Vec2.zero(), vec2(3, 3), 0.9)
   strength = smoothstep(0, 0.4, @grief)
-  edged = coat(color, ink, scene.cover(cross - 0.9) * strength * 0.8)
+
+  // A solid dark edge sets it off from a cloud that's as pale as it is.
+  edged = coat(transparent, ink, scene.cover(cross - 0.9 - scene.pixel / 2) * strength)
   coat(edged, ash * 1.5, scene.cover(cross) * strength)
 }

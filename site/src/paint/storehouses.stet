@@ -45,8 +45,6 @@ fn Building.of(world: World, relay: Size, scale: F32) -> Building {
 
 pub fn Building.lantern(self) -> Vec2 { @at + lantern * @scale }
 
-pub fn Building.covers(self, place: Vec2) -> Bool { (place - @at).length() < 48 * @scale }
-
 // The copies stand in the bays in the toolbar's order, and dim as they age.
 pub fn Building.cards(self, world: World) -> List<Card> {
   var shown = List<Card>()
