@@ -874,3 +874,29 @@ test "in a busy country, Reset totals leaves only those who are waiting, and the
   [asked, answered, expired, still_waiting, ..] = visit.totals() else panic("no totals")
   expect answered > 0 and asked == answered + expired + still_waiting and visit.mean_wait() != "–"
 }
+
+fn tap_at(visit: Visit, x: F64, y: F64) {
+  visit.tab.finger_down(css("canvas"), x, y)
+  visit.tab.finger_up()
+  wait(50ms)
+}
+
+test "on a phone, a tap on a storehouse's corner takes it down, as does one nearer another relay" {
+  set_time_limit(15m)
+  visit = Visit.opening(size: vec2(390, 780))
+  visit.tab.click("Storehouse")
+  tap_at(visit, 239.0, 588.0)
+  expect says_left(visit, 4)
+  if each(false, true) {
+    visit.tab.click("Draw lines")
+    visit.tab.finger_down(css("canvas"), 239.0, 588.0)
+    visit.tab.finger_move(css("canvas"), 256.0, 588.0)
+    visit.tab.finger_up()
+    visit.tab.click("Storehouse")
+    tap_at(visit, 249.0, 591.0)
+  } else {
+    tap_at(visit, 251.0, 596.0)
+  }
+
+  expect hint(visit) == "Tap a relay to build or take down a storehouse. 5 left."
+}
