@@ -36,6 +36,9 @@ it's cut or struck, and puts up nothing new. Along a sound line it changes nothi
 With the Storehouse tool (`H`), press a relay to build one there, and press a storehouse to take it
 down, with its copies. A country may have five, and none at a source.
 
+- **Pressing.** Anywhere on the building as it's drawn means that storehouse, at any zoom, even if
+  another relay is nearer. Where buildings overlap, it means the one whose relay is nearest. The
+  tool's ring and the note go to the same one.
 - **Keeping.** It keeps a copy of each echo that it was awaiting, until 60 seconds after the source
   sent it, however many storehouses it has been through. There's room for three. Of four, the one
   that would fade first goes, and in a tie the one that's first on the toolbar.

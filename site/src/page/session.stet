@@ -1,5 +1,6 @@
 // One viewer's visit: the world, their view of it, and their hand in it.
 import shading { Vec2 }
+import ../paint/storehouses
 import ../rules/chart { Line }
 import ../rules/network { is_reset }
 import ../rules/pictures { Picture }
@@ -106,12 +107,12 @@ pub fn Session.obey(edit self, order: Order) {
 
     // The rest do nothing while it's asking, even if they were given before the question showed.
     _ if @is_asking => {}
-    :press(at) => @hand.press(edit @world, @lens.to_world(at))
+    :press(at) => @press(@lens.to_world(at))
     :move(to) => @hand.move(edit @world, @lens.to_world(to))
     :lift => @hand.lift(edit @world)
     :steer(from, to, scale) => @lens.steer(from, to, scale)
     :nudge(heading) => @nudge(heading)
-    :press_here => @hand.press(edit @world, @here())
+    :press_here => @press(@here())
     :zoom(scale) => @lens.steer(@lens.to_screen(@here()), @lens.to_screen(@here()), scale)
     :call_everyone(picture) => @world.call_everyone(picture)
     :reset_totals => @world.network.reset_totals()
@@ -124,6 +125,11 @@ pub fn Session.obey(edit self, order: Order) {
 
   // No time passes during an order, so a line that has changed wasn't struck, mended or cleared.
   if @lines() != lines or @storehouse_count() != storehouse_count { @has_own_work = true }
+}
+
+fn Session.press(edit self, at: Vec2) {
+  building = storehouses.drawn_at(@world, at, @lens.pixel())
+  @hand.press(edit @world, at, building: building)
 }
 
 fn Session.move_on(edit self) { self = Session(@seed + 1, @lens.window, @hand.tool) }

@@ -12,14 +12,15 @@ import ./wires { Wire }
 
 data Circle { at: Vec2, radius: F32, color: Rgb }
 
-pub fn draw(edit pass: RenderPass, hand: Hand, chart: Chart, scene: Scene) {
+// `building` is the relay whose storehouse is drawn under the hand.
+pub fn draw(edit pass: RenderPass, hand: Hand, chart: Chart, building: Size?, scene: Scene) {
   at = hand.at else return
   if hand.tool == :line and hand.anchor is some(anchor) {
     wires.draw(edit pass, [Wire { span: Span(anchor, linework.site(chart, at)) }], scene)
   }
 
   pass.draw_quads(
-    gpu.Buffer.of(circles(hand, chart, at)),
+    gpu.Buffer.of(circles(hand, chart, at, building)),
     :premultiplied,
     circle => Quad.square(circle.at, circle.radius + scene.pixel * 5),
     (pixel, circle) => {
@@ -30,7 +31,7 @@ pub fn draw(edit pass: RenderPass, hand: Hand, chart: Chart, scene: Scene) {
   )
 }
 
-fn circles(hand: Hand, chart: Chart, at: Vec2) -> List<Circle> {
+fn circles(hand: Hand, chart: Chart, at: Vec2, building: Size?) -> List<Circle> {
   match hand.tool {
     :brush(picture) => [Circle { at, radius: brush_radius, color: color_of(picture) }]
     :line => [at, hand.anchor else at].map(end => Circle {
@@ -41,7 +42,7 @@ fn circles(hand: Hand, chart: Chart, at: Vec2) -> List<Circle> {
     :shears => [Circle { at, radius: linework.shears_radius, color: ember }]
     :storm => [Circle { at, radius: storm_radius, color: ash }]
     :storehouse => [
-      Circle { at: linework.site(chart, at), radius: linework.snap_radius, color: cream },
+      Circle { at: building.map(relay => chart.relays[relay]) else linework.site(chart, at), radius: linework.snap_radius, color: cream },
     ]
   }
 }

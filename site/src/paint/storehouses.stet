@@ -18,17 +18,29 @@ const lantern = vec2(0, -21)
 const middle_bay = vec2(0, 8.5)
 const bay_spacing: F32 = 18
 const bay_radius: F32 = 8
+const edge_width: F32 = 1.3
 
 pub const lamplight = rgb(1.6, 1, 0.42)
 
 // `flash` falls from 1 to 0 after it has answered, and `answer` is that picture's color.
 pub data Building { relay: Size, at: Vec2, scale: F32, flash: F32 = 0, answer: Rgb = black }
 
-// `css_pixel` is in the world's units. A building grows as the view shrinks, so that it's easy to
-// find, but not much past where a press would reach it.
+// `css_pixel` is in the world's units. A building grows as the view shrinks, to be easy to find.
+fn scale_at(css_pixel: F32) -> F32 { (css_pixel * 0.68).clamp(0.7, 1.2) }
+
 pub fn buildings(world: World, css_pixel: F32) -> List<Building> {
-  scale = (css_pixel * 0.68).clamp(0.7, 1.2)
-  world.network.relays.storehouses.keys().map(relay => Building.of(world, relay, scale))
+  world.network.relays.storehouses.keys()
+    .map(relay => Building.of(world, relay, scale_at(css_pixel)))
+}
+
+// The relay whose storehouse is drawn over a place. Where several are, it's the nearest.
+pub fn drawn_at(world: World, place: Vec2, css_pixel: F32) -> Size? {
+  relays = world.network.chart.relays
+  world.network.relays.storehouses.keys()
+    .filter(
+      relay => Shape.of((place - relays[relay]) / scale_at(css_pixel)).outline() <= edge_width
+    )
+    .min_by(relay => (place - relays[relay]).length())
 }
 
 fn Building.of(world: World, relay: Size, scale: F32) -> Building {
@@ -73,13 +85,25 @@ pub fn draw(edit pass: RenderPass, buildings: [Building], scene: Scene) {
   )
 }
 
+// How far a place is from each part of a building. It's both what's drawn and what can be pressed.
+data Shape { walls: F32, step: F32, roof: F32, tower: F32, cap: F32 }
+
+fn Shape.of(at: Vec2) -> Shape {
+  Shape {
+    walls: rounded_box(at - vec2(0, 8), vec2(29, 13), 1),
+    step: rounded_box(at - vec2(0, 21), vec2(31, 1.6), 0.8),
+    roof: max(peak(at + vec2(0, 42), 34, 39), -16 - at.y),
+    tower: rounded_box(at - lantern, vec2(6.5, 6.5), 0.5),
+    cap: peak(at + vec2(0, 35), 10, 8.5),
+  }
+}
+
+fn Shape.outline(self) -> F32 { min(min(min(@walls, @step), min(@roof, @tower)), @cap) }
+
 fn Building.color_at(self, at: Vec2, scene: Scene) -> Rgba {
-  walls = rounded_box(at - vec2(0, 8), vec2(29, 13), 1)
-  step = rounded_box(at - vec2(0, 21), vec2(31, 1.6), 0.8)
-  roof = max(peak(at + vec2(0, 42), 34, 39), -16 - at.y)
-  tower = rounded_box(at - lantern, vec2(6.5, 6.5), 0.5)
-  cap = peak(at + vec2(0, 35), 10, 8.5)
-  outline = min(min(min(walls, step), min(roof, tower)), cap)
+  shape = Shape.of(at)
+  Shape { walls, step, roof, tower, cap } = shape
+  outline = shape.outline()
   bays = rounded_box(
     vec2(min(at.x.abs(), (at.x.abs() - bay_spacing).abs()), at.y) - middle_bay,
     vec2(bay_radius, bay_radius) - 0.8,
@@ -93,7 +117,7 @@ fn Building.color_at(self, at: Vec2, scene: Scene) -> Rgba {
   tiles = rgb(0.03, 0.55, 0.5) * light * (1.15 + ribs * 0.22 - at.x * 0.008)
 
   var color = @aura(at, outline, scene)
-  color = coat(color, ink, scene.cover(outline - 1.3) * 0.9)
+  color = coat(color, ink, scene.cover(outline - edge_width) * 0.9)
   color = coat(color, adobe, scene.cover(min(walls, tower)))
   color = coat(color, rgb(0.5, 0.3, 0.18) * light, scene.cover(min(step, bays - 1)))
   color = coat(color, rgb(0.05, 0.025, 0.02), scene.cover(bays))

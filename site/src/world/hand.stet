@@ -27,7 +27,8 @@ pub fn Hand.new(tool: Tool) -> Hand { Hand { tool } }
 
 pub fn Hand.take_up(edit self, tool: Tool) { (@tool, @anchor, @refusal) = (tool, none, none) }
 
-pub fn Hand.press(edit self, edit world: World, at: Vec2) {
+// `building` is the relay whose storehouse is drawn at that place, which depends on the view.
+pub fn Hand.press(edit self, edit world: World, at: Vec2, building: Size? = none) {
   (@at, @anchor) = (at, at)
   match @tool {
     :brush(picture) => world.dab(at, brush_radius, picture)
@@ -37,7 +38,7 @@ pub fn Hand.press(edit self, edit world: World, at: Vec2) {
     }
     :shears => linework.cut(edit world.network.chart, at)
     :storm => world.summon_storm(at)
-    :storehouse => @refusal = match linework.relay_near(world.network.chart, at) {
+    :storehouse => @refusal = match building else linework.relay_near(world.network.chart, at) {
       some(relay) => world.network.toggle_storehouse(relay)
       none => :no_relay
     }
