@@ -155,7 +155,7 @@ proof takes Stet's own runtime for pages on trust.
 - The country, the crazes, the storms and the tools, by mouse, fingers and keys. A test's browser
   can't drag with the right button, so panning is tested on events that are made by hand, and only
   the click on the real page.
-- That no pinch enlarges the page. test/real_input.py tries that in Chromium, on an emulated phone
+- That no pinch enlarges the page. test/pinching.py tries that in Chromium, on an emulated phone
   and trackpad. It hasn't been tried on real ones.
 - That the buttons and the help fit, in windows from 320 to 1,440 pixels wide.
 - That each expiry's cross stands out, by day and by night, among clouds, lightning and storehouses.

@@ -1,5 +1,7 @@
-#!/usr/bin/env python3
-"""Gives the built page the input that a test's tab can't, in Chromium. Places are in CSS pixels."""
+"""What the scripts share: the built page in Chromium, for input that a test's tab can't give it.
+
+Places are in CSS pixels.
+"""
 import contextlib
 import functools
 import http.server
@@ -63,6 +65,10 @@ class Page:
     def scale(self):
         return self.read("visualViewport.scale")
 
+    def mouse(self, kind, place, button="none", buttons=0):
+        """`buttons` has a bit for each one that's down afterward."""
+        self.send("Input.dispatchMouseEvent", type=kind, x=place[0], y=place[1], button=button, buttons=buttons)
+
     def touch(self, *moments):
         """Each moment has a place for each finger."""
         for step, places in enumerate(moments):
@@ -115,64 +121,12 @@ class Browser:
             self.process.kill()
 
 
-def test_pinching_the_help_leaves_the_buttons_in_reach(browser):
-    with Page(browser, PHONE) as page:
-        page.choose("Help")
-        page.spread_fingers(30, 400)
-        page.touch([(4, 400)])
-        assert page.scale() == 1, f"the page has grown to {page.scale():.2f} times its size"
-        assert not page.has_dialog()
-
-
-def raise_question(page):
-    page.choose("Cut lines")
-    page.send("Input.dispatchMouseEvent", type="mousePressed", x=200, y=200, button="left", buttons=1)
-    page.send("Input.dispatchMouseEvent", type="mouseMoved", x=200, y=600, button="left", buttons=1)
-    page.send("Input.dispatchMouseEvent", type="mouseReleased", x=200, y=600, button="left", buttons=0)
-    page.choose("New country")
-    assert page.has_dialog()
-
-
-def test_no_pinch_enlarges_the_page_wherever_it_lands(browser):
-    screens = {"the country": lambda page: None, "the help": lambda page: page.choose("Help"),
-               "the question": raise_question}
-    enlarged = []
-    for size, spread in [(PHONE, Page.spread_fingers), (DESKTOP, Page.spread_on_trackpad)]:
-        for name, show in screens.items():
-            with Page(browser, size) as page:
-                show(page)
-                parts = ["h1", ".totals", ".hint", ".tools button", ".tools > :last-child"]
-                parts += ["dialog[open]", "dialog[open] button"] if page.has_dialog() else []
-                grid = [(x, y) for x in (8, 30, size[0] / 2) for y in (8, 200, 400, size[1] - 8)]
-                for place in grid + [page.middle(part) for part in parts]:
-                    spread(page, *place)
-                    if page.scale() != 1:
-                        enlarged.append(f"{name} in {size}, at {place}")
-                        break
-    assert not enlarged, "the page grew on " + "; ".join(enlarged)
-
-
-def test_a_pinch_still_zooms_the_country(browser):
-    for size, spread in [(PHONE, Page.spread_fingers), (DESKTOP, Page.spread_on_trackpad)]:
-        with Page(browser, size) as page:
-            assert "No line reaches here" in page.read("document.body.innerText")
-            spread(page, size[0] / 2, 300)
-            assert "No line reaches here" not in page.read("document.body.innerText"), size
-
-
-def test_a_finger_still_scrolls_the_help(browser):
-    with Page(browser, PHONE) as page:
-        page.choose("Help")
-        page.touch(*[[(200, y)] for y in range(500, 300, -20)])
-        assert page.read("document.querySelector('.words').scrollTop") > 50
-
-
 class QuietHandler(http.server.SimpleHTTPRequestHandler):
     def log_message(self, *_):
         pass
 
 
-def main():
+def run_tests(names):
     program = os.environ.get("CHROME") or os.environ.get("CHROME_PATH") or shutil.which("chromium")
     assert program, "there's no Chromium"
     handler = functools.partial(QuietHandler, directory=os.environ["SITE"])
@@ -184,7 +138,7 @@ def main():
     failures = 0
     with tempfile.TemporaryDirectory(ignore_cleanup_errors=True) as profile:
         with contextlib.closing(Browser(program, profile, f"http://127.0.0.1:{server.server_port}/")) as browser:
-            for name, test in list(globals().items()):
+            for name, test in names.items():
                 if name.startswith("test_"):
                     try:
                         test(browser)
@@ -192,7 +146,3 @@ def main():
                         failures += 1
                         print(f"{name} failed: {failure}")
     sys.exit(1 if failures else 0)
-
-
-if __name__ == "__main__":
-    main()
