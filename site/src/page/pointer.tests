@@ -139,3 +139,47 @@ test "one finger does what the mouse does, whether it taps or drags" {
   obey(edit touched, pointer.lift(finger(1, to)))
   expect has_same_marks(touched, clicked)
 }
+
+type Button = main | middle | right
+
+// What's done with a mouse. `flip` presses a button that's up, or lets go of one that's down.
+type Deed = flip(Button) | slide(i8, i8)
+
+test "whichever buttons go down and up, every tool works only while the main one is down" (
+  deeds: [Deed; 10],
+) {
+  set_time_limit(3m)
+  var session = Session(1, vec2(1200, 720), :line)
+  for tool in tools + [:storehouse] {
+    var pointer = Pointer(), held = Set<Button>(), at = start
+    session.obey(:take_up(tool))
+    for deed in deeds {
+      (was_down, before) = (held.has(:main), copy session)
+
+      // A browser reports only the first press and the last release. The rest come as moves.
+      orders = match deed {
+        :slide(x, y) => {
+          at += vec2(F32(x), F32(y))
+          pointer.move(mouse(at))
+        }
+        :flip(button) => {
+          (was_idle, event) = (held.is_empty(), mouse(at, button: Int(button)))
+          if held.has(button) { _ = held.swap_remove(button) } else { _ = held.add(button) }
+          match (was_idle, held.is_empty()) {
+            (true, _) => pointer.press(event)
+            (_, true) => pointer.lift(event)
+            else => pointer.move(event)
+          }
+        }
+      }
+
+      obey(edit session, orders)
+      if held.has(:main) {
+        expect before.hand.anchor is none or session.hand.anchor is not none
+      } else {
+        expect session.hand.anchor is none
+        expect was_down or has_same_marks(session, before)
+      }
+    }
+  }
+}
