@@ -155,6 +155,8 @@ proof takes Stet's own runtime for pages on trust.
 - The country, the crazes, the storms and the tools, by mouse, fingers and keys. A test's browser
   can't drag with the right button, so panning is tested on events that are made by hand, and only
   the click on the real page.
+- That a tool stops when it's let go, under any other button or key. test/letting_go.py tries that
+  in Chromium, with the keys sent as a Mac would send them.
 - That no pinch enlarges the page. test/pinching.py tries that in Chromium, on an emulated phone
   and trackpad. It hasn't been tried on real ones.
 - That the buttons and the help fit, in windows from 320 to 1,440 pixels wide.
@@ -199,6 +201,9 @@ proof takes Stet's own runtime for pages on trust.
   no line doesn't count, and nor does a press that was refused. The question ends any drag, and the
   world runs on behind it.
 - A finger uses the tool only once it drags or lifts, since it may be the start of a pinch.
+- A tool works only while it's held down. Letting go of the main button or of `X` ends the drag,
+  whatever else is held, and a button that's still down then moves the view. Pressing ⌘ or the
+  Windows key counts as letting go of `X`, since a Mac reports no release under it.
 - A pinch zooms the country, and never enlarges the page, whether it's by fingers or on a trackpad. On
   the toolbar, the help or the question it does nothing. The browser's own keys still enlarge the words.
 

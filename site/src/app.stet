@@ -1,7 +1,7 @@
 // The page: a canvas that fills the window, with words and controls over it.
 import browser
 import widgets/dialog
-import ./page/pointer { Pointer, turn_wheel }
+import ./page/pointer { Pointer, buttons_of, turn_wheel }
 import ./page/readout { Caption, Memo, Tally }
 import ./page/stage
 import ./page/toolbar { Toolbar }
@@ -21,7 +21,7 @@ view Page() {
       aria-label="Canyon country, where calls for pictures merge along relay lines and echoes fan back out."
       on.mount={await stage.play(element)}
       on.pointerdown={stage.order_each(@pointer.press(event))}
-      on.pointermove={stage.order_each(@pointer.move(event))}
+      on.pointermove={stage.order_each(@pointer.move(event, buttons_of(event)))}
       on.pointerup={stage.order_each(@pointer.lift(event))}
       on.pointercancel={stage.order(@pointer.cancel(event))}
       on.wheel.prevent={stage.order(turn_wheel(event))}

@@ -33,15 +33,15 @@ fn obey(edit session: Session, orders: [Order]) {
   for order in orders { session.obey(order) }
 }
 
-fn slide(edit pointer: Pointer, edit session: Session, from: Vec2, to: Vec2) {
+fn slide(edit pointer: Pointer, edit session: Session, from: Vec2, to: Vec2, buttons: Int) {
   for step in 1..=10 {
-    obey(edit session, pointer.move(mouse(from.mix(to, F32(step) / 10))))
+    obey(edit session, pointer.move(mouse(from.mix(to, F32(step) / 10)), buttons))
   }
 }
 
 fn drag(edit pointer: Pointer, edit session: Session, button: Int) {
   obey(edit session, pointer.press(mouse(start, button: button)))
-  slide(edit pointer, edit session, start, end)
+  slide(edit pointer, edit session, start, end, if button == main_button { 1 } else { 2 })
   obey(edit session, pointer.lift(mouse(end, button: button)))
 }
 
@@ -57,7 +57,7 @@ test "once the right button is let go, the view stays put and the main button us
   var pointer = Pointer(), session = zoomed_session()
   drag(edit pointer, edit session, right_button)
   lens = copy session.lens
-  slide(edit pointer, edit session, end, start)
+  slide(edit pointer, edit session, end, start, 0)
   expect session.hand.at == lens.to_world(start) and session.world.crazes.is_empty()
 
   drag(edit pointer, edit session, main_button)
@@ -80,7 +80,7 @@ test "a pinch that begins on a line doesn't cut it" {
   at = on_a_line(session)
   obey(edit session, pointer.press(finger(1, at)))
   obey(edit session, pointer.press(finger(2, at + vec2(50, 0))))
-  obey(edit session, pointer.move(finger(2, at + vec2(100, 0))))
+  obey(edit session, pointer.move(finger(2, at + vec2(100, 0)), 1))
   expect session.lens.zoom > 1.5
   expect session.world.network.chart.lines.all(line => line.fault is none)
 }
@@ -108,14 +108,14 @@ test "two fingers leave the world alone, whatever the tool and wherever they go"
     // The first finger wobbles as it lands.
     var places = [at + vec2(1, 1), at + vec2(50, 0)]
     obey(edit session, pointer.press(finger(0, at)))
-    obey(edit session, pointer.move(finger(0, places[0])))
+    obey(edit session, pointer.move(finger(0, places[0]), 1))
     obey(edit session, pointer.press(finger(1, places[1])))
     var down: List<Int> = if lifts_first_first { [1, 0] } else { [0, 1] }
     while not down.is_empty() {
       for step in moves {
         id = down[if step.0 { 0 } else { down.size - 1 }]
         places[id] += vec2(F32(step.1), F32(step.2))
-        obey(edit session, pointer.move(finger(id, places[id])))
+        obey(edit session, pointer.move(finger(id, places[id]), 1))
       }
 
       id = down.pop() else break
@@ -132,15 +132,21 @@ test "one finger does what the mouse does, whether it taps or drags" {
   to = from + each(vec2(0, 0), vec2(200, 60))
   var pointer = Pointer(), clicked = copy untouched, touched = copy untouched
   obey(edit clicked, pointer.press(mouse(from, button: main_button)))
-  obey(edit clicked, pointer.move(mouse(to)))
+  obey(edit clicked, pointer.move(mouse(to), 1))
   obey(edit clicked, pointer.lift(mouse(to, button: main_button)))
   obey(edit touched, pointer.press(finger(1, from)))
-  obey(edit touched, pointer.move(finger(1, to)))
+  obey(edit touched, pointer.move(finger(1, to), 1))
   obey(edit touched, pointer.lift(finger(1, to)))
   expect has_same_marks(touched, clicked)
 }
 
-type Button = main | middle | right
+table Button | bit: Int {
+  main       | 1
+  middle     | 4
+  right      | 2
+}
+
+fn bits(held: Set<Button>) -> Int { Button.all.filter(it => held.has(it)).sum(it => it.bit) }
 
 // What's done with a mouse. `flip` presses a button that's up, or lets go of one that's down.
 type Deed = flip(Button) | slide(i8, i8)
@@ -160,7 +166,7 @@ test "whichever buttons go down and up, every tool works only while the main one
       orders = match deed {
         :slide(x, y) => {
           at += vec2(F32(x), F32(y))
-          pointer.move(mouse(at))
+          pointer.move(mouse(at), bits(held))
         }
         :flip(button) => {
           (was_idle, event) = (held.is_empty(), mouse(at, button: Int(button)))
@@ -168,7 +174,7 @@ test "whichever buttons go down and up, every tool works only while the main one
           match (was_idle, held.is_empty()) {
             (true, _) => pointer.press(event)
             (_, true) => pointer.lift(event)
-            else => pointer.move(event)
+            else => pointer.move(event, bits(held))
           }
         }
       }
@@ -182,4 +188,24 @@ test "whichever buttons go down and up, every tool works only while the main one
       }
     }
   }
+}
+
+test "letting go of the main button under the right one ends a line, and the view then follows" {
+  var pointer = Pointer(), session = Session(1, vec2(1200, 720), :line)
+  chart = copy session.world.network.chart
+  frontier = session.lens.to_screen(session.world.country.frontier)
+  session.obey(:steer(frontier, frontier, 3))
+  at = session.lens.to_screen(session.world.country.frontier)
+  to = at + vec2(0, 150)
+  obey(edit session, pointer.press(mouse(at, button: main_button)))
+  slide(edit pointer, edit session, at, to, 1)
+  obey(edit session, pointer.move(mouse(to, button: right_button), 3))
+  obey(edit session, pointer.move(mouse(to, button: main_button), 2))
+  expect session.world.network.chart.lines.size == chart.lines.size + 1
+
+  center = session.lens.center
+  slide(edit pointer, edit session, to, at, 2)
+  obey(edit session, pointer.lift(mouse(at, button: right_button)))
+  expect session.lens.center != center
+  expect session.world.network.chart.lines.size == chart.lines.size + 1
 }

@@ -23,6 +23,12 @@ type Choice =
 // Space and Enter belong to whichever button has the focus.
 const tool_key = "x"
 
+// A Mac never reports a key that's let go under this one, so it counts as letting go.
+const command_key = "Meta"
+
+// The code of the key that's using the tool. Its name may have changed by the time it comes up.
+var held_key: Text? = none
+
 var listener = shortcuts.Listener()
 var shows_help = false
 
@@ -70,18 +76,25 @@ table storehouse_hint(refusal: Refusal?, left: Int) -> Text {
 }
 
 pub fn hear_key(event: KeyEvent) {
+  if event.key == command_key { release_tool() }
   choice = @listener.press(event, @commands) else return
+  if choice == :use_tool { @held_key = event.code }
   if not event.repeat or choice is :motion(_) { choose(choice) }
 }
 
 pub fn hear_release(event: KeyEvent) {
-  if event.key.lower_ascii() == tool_key { stage.order(:lift) }
+  if event.code == @held_key or event.key == command_key { release_tool() }
+}
+
+fn release_tool() {
+  if @held_key.take() is not none { stage.order(:lift) }
 }
 
 // A key that's let go in another window is never reported.
 task drop_tool {
   loop {
     await Window.wait_for(["blur"])
+    @held_key = none
     stage.order(:withdraw)
   }
 }
