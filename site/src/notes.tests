@@ -1,7 +1,8 @@
 // A relay's note is whole and clear of the bars, wherever its relay is.
 import shading { Vec2, vec2 }
-import test_tabs { css, wait }
+import test_tabs { BoundingBox, css, wait }
 import ./looking { Visit, desktop }
+import ./rules/pictures { Picture }
 
 with test_tabs
 
@@ -12,7 +13,8 @@ fn expect_clear_note(visit: Visit, on_screen: Vec2) -> ignorable Int {
   (note, window) = (visit.tab.bounding_box(css(".memo")), visit.lens.window)
   expect note.x >= 0 and note.x + note.width <= F64(window.x)
   expect note.y >= 0 and note.y + note.height <= F64(window.y)
-  expect not note.overlaps(visit.tab.bounding_box(css(".totals")))
+  expect not visit.tab.bounding_boxes(css("hgroup, .totals, .hint, .tools"))
+    .any(z => note.overlaps(z))
   lines = visit.tab.bounding_boxes(css(".memo p"))
   expect lines.all(line => line.height < 25) and not visit.tab.overflows_horizontally(css(".memo"))
   lines.size
@@ -27,4 +29,42 @@ test "near the top and the right edge, a note is clear of the totals, and isn't 
   wait(2500ms)
   visit.tab.press("p")
   expect expect_clear_note(visit, each(vec2(1040, 106), vec2(1345, 135))) >= 2
+}
+
+fn dot_at(at: Vec2) -> BoundingBox {
+  BoundingBox { x: F64(at.x) - 1.0, y: F64(at.y) - 1.0, width: 2.0, height: 2.0 }
+}
+
+test "in any window, every relay's note is whole and clear of the bars, however long it is" {
+  set_time_limit(15m)
+  window = each(desktop, vec2(390, 780), vec2(320, 568), vec2(667, 375))
+  var visit = Visit.opening(size: window)
+  tools = visit.tab.bounding_boxes(css(".tools > div"))
+
+  // Relays go up in the window's corners, and crazes give the others several pictures to await.
+  visit.tab.press("d")
+  for corner in [vec2(0, 0), vec2(1, 0), vec2(0, 1), vec2(1, 1)] {
+    at = visit.lens.to_world(corner * (window - 4) + 2)
+    visit.drag(:line, at, at + vec2(0, 60 - corner.y * 120))
+  }
+
+  wait(4s)
+  for k, picture in Picture.all {
+    visit.tab.press("{k + 1}")
+    side = visit.twin.country.size * vec2(0.45, F32(k - 2) * 0.2)
+    visit.drag(:brush(picture), side * vec2(-1, 1), side)
+  }
+
+  wait(3s)
+  visit.tab.press("p")
+  var longest = 0
+  for at in visit.twin.network.chart.relays.map(relay => visit.lens.to_screen(relay)) {
+    if tools.any(group => group.overlaps(dot_at(at))) { continue }
+    longest = max(longest, expect_clear_note(visit, at))
+
+    // Only in a very low window is there no room either above the relay or below it.
+    expect window.y < 400 or not visit.tab.bounding_box(css(".memo")).overlaps(dot_at(at))
+  }
+
+  expect longest >= 5
 }
