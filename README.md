@@ -159,7 +159,7 @@ proof takes Stet's own runtime for pages on trust.
   in Chromium, with the keys sent as a Mac would send them.
 - That no pinch enlarges the page. test/pinching.py tries that in Chromium, on an emulated phone
   and trackpad. It hasn't been tried on real ones.
-- That the buttons and the help fit, in windows from 320 to 1,440 pixels wide.
+- That the buttons, the help and every relay's note fit, in windows from 320 to 1,440 pixels wide.
 - That each expiry's cross stands out, by day and by night, among clouds, lightning and storehouses.
 - That each call that's awaited has one trail, which goes where the call went and no farther.
 - All that's drawn. The page's tests open it on a software GPU, look for each kind of thing in the
@@ -193,6 +193,7 @@ proof takes Stet's own runtime for pages on trust.
 - A storehouse is drawn larger when the view is small, and stands over the ranches next to it.
 - The gray crosses are drawn over all else in the country, including clouds and lightning. Only the
   page's own words and buttons stand in front of them.
+- A relay's note stands above it, or below if the totals are in the way, and keeps inside the window.
 - A line that's struck by lightning is mended in 30 seconds. One that's cut is gone until it's redrawn.
 - The countries come in the same order on each visit, and are shaped to fit the window. Nothing is
   saved, so a reload loses all that was drawn, built or cut.
@@ -220,7 +221,8 @@ It's all in site/src.
 
 The page uses Stet's look, icons, dialog, shortcuts and extra/gestures. It leaves out tooltips, since
 the buttons are labeled wherever there's room for a mouse, and a relay's note is pinned to a place in
-the canvas and not to an element. It leaves out extra/zoomable, since the land is painted afresh for
+the canvas and not to an element. It leaves out floating, which would keep that note inside the
+window, but not clear of the bars. It leaves out extra/zoomable, since the land is painted afresh for
 each view, and one finger has to use the tool and not drag the picture.
 
     stet prove --thorough

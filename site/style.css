@@ -95,16 +95,24 @@ main > footer {
   pointer-events: none;
 }
 
+/* A note stands above its relay, or hangs below if it would meet the top bar. Either way it keeps to
+   the window, and between the bars. In `translate`, 100% is the note's own size. */
 .memo {
+  --above: calc(var(--y) - 22px - 100%);
+  --below: calc(var(--foot) + 22px);
+  /* This is huge if there's no room above, and is otherwise negative. */
+  --cramped: calc((var(--top-bar) - var(--above)) * 100000);
   position: fixed;
-  left: clamp(7rem, var(--x), 100% - 7rem);
+  left: 0;
   top: 0;
-  translate: -50% max(max(var(--y), 7rem) - 100% - 22px, 4px);
+  width: max-content;
+  translate:
+    clamp(4px, var(--x) - 50%, 100vw - 100% - 4px)
+    clamp(var(--top-bar), max(var(--above), min(var(--below), var(--cramped))), 100dvh - var(--bottom-bar) - 100% - 4px);
   padding: 6px 11px;
   border-radius: 9px;
   background: #170f1cf0;
   font-size: 0.78rem;
-  white-space: nowrap;
   pointer-events: none;
 }
 

@@ -9,6 +9,10 @@ import ./page/toolbar { Toolbar }
 view Page() {
   var pointer = Pointer()
 
+  // The bars' heights depend on the window and on their words, so they're measured.
+  var top_bar = 0
+  var bottom_bar = 0
+
   // A trackpad's pinch comes as the wheel with Ctrl. Like a finger's, it mustn't enlarge the page.
   <main
     class="dark"
@@ -29,15 +33,15 @@ view Page() {
       on.pointerleave={stage.order(:withdraw)}
     ></canvas>
     <Captions captions={stage.captions}/>
-    if stage.memo is some(memo) { <RelayMemo memo={memo}/> }
-    <header>
+    if stage.memo is some(memo) { <RelayMemo memo={memo} top_bar={@top_bar} bottom_bar={@bottom_bar}/> }
+    <header on.mount={ResizeObserver(_ => @top_bar = element.offset_height).observe(element)}>
       <hgroup>
         <h1>"One Call, Many Echoes"</h1>
         <p>"When a thousand ranches ask, the source need only hear it once."</p>
       </hgroup>
       <Totals tally={stage.tally}/>
     </header>
-    <Toolbar/>
+    <Toolbar on.mount={ResizeObserver(_ => @bottom_bar = element.offset_height).observe(element)}/>
     <dialog.ConfirmDialog/>
     if stage.has_gpu == false { <p class="notice">"This page needs WebGPU."</p> }
   </main>
@@ -56,8 +60,8 @@ view Captions(captions: [Caption]) {
   }
 }
 
-view RelayMemo(memo: Memo) {
-  <aside class="memo" style.--x="{F64(memo.at.x)}px" style.--y="{F64(memo.at.y)}px">
+view RelayMemo(memo: Memo, top_bar: Int, bottom_bar: Int) {
+  <aside class="memo" style.--x="{F64(memo.at.x)}px" style.--y="{F64(memo.at.y)}px" style.--foot="{F64(memo.foot)}px" style.--top-bar="{top_bar}px" style.--bottom-bar="{bottom_bar}px">
     <p>{memo.heading}</p>
     for row in memo.rows { <p style.color={row.picture.css}>{row.text}</p> }
   </aside>

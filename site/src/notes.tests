@@ -2,7 +2,6 @@
 import shading { Vec2, vec2 }
 import test_tabs { BoundingBox, css, wait }
 import ./looking { Visit, desktop }
-import ./rules/pictures { Picture }
 
 with test_tabs
 
@@ -41,7 +40,7 @@ test "in any window, every relay's note is whole and clear of the bars, however 
   var visit = Visit.opening(size: window)
   tools = visit.tab.bounding_boxes(css(".tools > div"))
 
-  // Relays go up in the window's corners, and crazes give the others several pictures to await.
+  // Relays go up in the window's corners, and crazes give the others all five pictures to await.
   visit.tab.press("d")
   for corner in [vec2(0, 0), vec2(1, 0), vec2(0, 1), vec2(1, 1)] {
     at = visit.lens.to_world(corner * (window - 4) + 2)
@@ -49,13 +48,12 @@ test "in any window, every relay's note is whole and clear of the bars, however 
   }
 
   wait(4s)
-  for k, picture in Picture.all {
-    visit.tab.press("{k + 1}")
-    side = visit.twin.country.size * vec2(0.45, F32(k - 2) * 0.2)
-    visit.drag(:brush(picture), side * vec2(-1, 1), side)
+  for picture in 1..=5 {
+    for key in ["{picture}", "e"] { visit.tab.press(key) }
+    wait(84ms)
   }
 
-  wait(3s)
+  wait(1500ms)
   visit.tab.press("p")
   var longest = 0
   for at in visit.twin.network.chart.relays.map(relay => visit.lens.to_screen(relay)) {
@@ -66,5 +64,5 @@ test "in any window, every relay's note is whole and clear of the bars, however 
     expect window.y < 400 or not visit.tab.bounding_box(css(".memo")).overlaps(dot_at(at))
   }
 
-  expect longest >= 5
+  expect longest == 6
 }

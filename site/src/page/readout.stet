@@ -89,8 +89,9 @@ fn source_news(world: World, picture: Picture, source: Size) -> Text? {
 fn ranches(count: Int) -> Text { count.with_noun("ranch", "ranches") }
 
 // What one relay remembers and keeps, to show above it while it's pointed at. It never awaits a
-// picture that it keeps, so no picture has two rows.
-pub data Memo { at: Vec2, heading: Text, rows: List<MemoRow> }
+// picture that it keeps, so no picture has two rows. `at` is the relay's top on the screen, and
+// `foot` is how far down it ends, for a note that has to hang below.
+pub data Memo { at: Vec2, foot: F32, heading: Text, rows: List<MemoRow> }
 pub data MemoRow { key picture: Picture, text: Text }
 
 pub fn memo(world: World, lens: Lens, pointer: Vec2) -> Memo? {
@@ -103,7 +104,8 @@ pub fn memo(world: World, lens: Lens, pointer: Vec2) -> Memo? {
     else => try relay_near(network.chart, pointer, radius: 16 * max(lens.pixel(), 1))
   }
 
-  top = network.chart.relays[number] - vec2(0, if storehouses.has(number) { 20 } else { 0 })
+  middle = network.chart.relays[number]
+  half_height = vec2(0, if storehouses.has(number) { 20 } else { 0 })
   rows = Picture.all.filter_map(picture => {
     askers = network.relays.askers(number, picture)
     if askers.is_empty() { return none }
@@ -118,7 +120,12 @@ pub fn memo(world: World, lens: Lens, pointer: Vec2) -> Memo? {
   })
 
   heading = if rows.is_empty() { "This relay awaits nothing" } else { "This relay awaits" }
-  Memo { at: lens.to_screen(top), heading, rows: rows + copies }
+  Memo {
+    at: lens.to_screen(middle - half_height),
+    foot: lens.to_screen(middle + half_height).y,
+    heading,
+    rows: rows + copies,
+  }
 }
 
 fn who(ranch_count: Int, line_count: Int) -> Text {

@@ -125,8 +125,8 @@ fn icon_of(picture: Picture) -> Drawing {
   }
 }
 
-pub view Toolbar() {
-  <footer>
+pub view Toolbar(...footer) {
+  <footer ...>
     <p class="hint" role="status">{@hint}</p>
     <div class="tools">
       <div role="group" aria-label="Crazes">
