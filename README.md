@@ -131,6 +131,10 @@ only on a yes. Otherwise it leaves at once. While it's asking, the viewer can do
 world. Showing the question, and passing on the answer that was chosen, are only tested. A reload
 doesn't ask.
 
+**A tool works only while it's held down.** It's proved that a lift always ends the press, and that
+a hand which isn't pressed changes nothing in the world as it moves. Noticing that a button or a key
+has been let go is only tested.
+
 It's also proved that the network's tick sends only what a relay has just decided to send. That
 proof takes Stet's own runtime for pages on trust.
 
@@ -155,6 +159,9 @@ proof takes Stet's own runtime for pages on trust.
 - The country, the crazes, the storms and the tools, by mouse, fingers and keys. A test's browser
   can't drag with the right button, so panning is tested on events that are made by hand, and only
   the click on the real page.
+- That tracing a line mends it and puts up nothing new, for every line of three countries and of ones
+  that have been scribbled on, and that other drags string what they always have.
+- That a press anywhere on a storehouse means that one, at several zooms.
 - That a tool stops when it's let go, under any other button or key. test/letting_go.py tries that
   in Chromium, with the keys sent as a Mac would send them.
 - That no pinch enlarges the page. test/pinching.py tries that in Chromium, on an emulated phone

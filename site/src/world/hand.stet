@@ -46,6 +46,9 @@ pub fn Hand.press(edit self, edit world: World, at: Vec2, building: Size? = none
 }
 
 pub fn Hand.move(edit self, edit world: World, to: Vec2) {
+  // A tool works only while it's held down, and moving never presses it.
+  claim if old @anchor is none { identical(world, old world) and @anchor is none }
+
   from = @at else to
   @at = to
   steps = ((to - from).length() / step_length).ceil().to_int_clamped(1, 1000)
@@ -69,6 +72,9 @@ fn Hand.drag(edit self, edit world: World, anchor: Vec2, at: Vec2) -> Vec2 {
 }
 
 pub fn Hand.lift(edit self, edit world: World) {
+  claim @anchor is none
+  claim if old @anchor is none { identical(world, old world) }
+
   if @tool == :line and @anchor is some(anchor) and @at is some(at) {
     @tracing.finish(edit world.network.chart, anchor, at)
   }
