@@ -33,7 +33,9 @@ view Page() {
       on.pointerleave={stage.order(:withdraw)}
     ></canvas>
     <Captions captions={stage.captions}/>
-    if stage.memo is some(memo) { <RelayMemo memo={memo} top_bar={@top_bar} bottom_bar={@bottom_bar}/> }
+    if stage.memo is some(memo) {
+      <RelayMemo memo={memo} top_bar={@top_bar} bottom_bar={@bottom_bar}/>
+    }
     <header on.mount={ResizeObserver(_ => @top_bar = element.offset_height).observe(element)}>
       <hgroup>
         <h1>"One Call, Many Echoes"</h1>
@@ -61,7 +63,14 @@ view Captions(captions: [Caption]) {
 }
 
 view RelayMemo(memo: Memo, top_bar: Int, bottom_bar: Int) {
-  <aside class="memo" style.--x="{F64(memo.at.x)}px" style.--y="{F64(memo.at.y)}px" style.--foot="{F64(memo.foot)}px" style.--top-bar="{top_bar}px" style.--bottom-bar="{bottom_bar}px">
+  <aside
+    class="memo"
+    style.--x="{F64(memo.at.x)}px"
+    style.--y="{F64(memo.at.y)}px"
+    style.--foot="{F64(memo.foot)}px"
+    style.--top-bar="{top_bar}px"
+    style.--bottom-bar="{bottom_bar}px"
+  >
     <p>{memo.heading}</p>
     for row in memo.rows { <p style.color={row.picture.css}>{row.text}</p> }
   </aside>

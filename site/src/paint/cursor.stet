@@ -42,7 +42,11 @@ fn circles(hand: Hand, chart: Chart, at: Vec2, building: Size?) -> List<Circle> 
     :shears => [Circle { at, radius: linework.shears_radius, color: ember }]
     :storm => [Circle { at, radius: storm_radius, color: ash }]
     :storehouse => [
-      Circle { at: building.map(relay => chart.relays[relay]) else linework.site(chart, at), radius: linework.snap_radius, color: cream },
+      Circle {
+        at: building.map(relay => chart.relays[relay]) else linework.site(chart, at),
+        radius: linework.snap_radius,
+        color: cream,
+      },
     ]
   }
 }
