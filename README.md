@@ -217,7 +217,7 @@ proof takes Stet's own runtime for pages on trust.
 
 ## The code
 
-It's all in site/src.
+It's all in site/src, apart from the scripts in test/, which need Python 3 and Chromium.
 
 | | |
 |-|-|
