@@ -43,7 +43,7 @@ test "a new country has the land, the river, the sources, the lines, the relays 
   }
 
   for line in chart.lines[..4] {
-    middle = Span(chart.relays[line.a], chart.relays[line.b]).point(0.5)
+    middle = Span.of(line, chart).point(0.5)
     expect visit.colors_near(middle).any(color => color.b > 130)
   }
 
@@ -262,7 +262,7 @@ test "a line that's drawn to the frontier appears, with a relay at its end" {
   visit.wait_for(4)
   chart = visit.twin.network.chart
   line = chart.lines.last() else panic("no lines")
-  middle = Span(chart.relays[line.a], chart.relays[line.b]).point(0.5)
+  middle = Span.of(line, chart).point(0.5)
   expect visit.colors_near(middle).any(color => color.b > 130)
   expect visit.colors_near(chart.relays[line.b]).any(color => color.b > 150)
   expect not visit.tab.is_visible("No line reaches here")
@@ -274,7 +274,7 @@ test "a cut line smolders, a call bursts at the break, and ash runs back down it
   chart = copy visit.twin.network.chart
   visit.tab.click("Cut lines")
   for line in chart.lines.filter(line => line.a == chart.sources[:fish]) {
-    middle = Span(chart.relays[line.a], chart.relays[line.b]).point(0.5)
+    middle = Span.of(line, chart).point(0.5)
     visit.drag(:shears, middle, middle)
   }
 
@@ -572,7 +572,7 @@ test "New country asks first just if the viewer has drawn or cut a line" {
   expect_country(edit visit, 5)
 
   chart = copy visit.twin.network.chart
-  middle = Span(chart.relays[chart.lines[7].a], chart.relays[chart.lines[7].b]).point(0.5)
+  middle = Span.of(chart.lines[7], chart).point(0.5)
   visit.tab.click("Cut lines")
   visit.drag(:shears, middle, middle)
   visit.tab.press("n")

@@ -46,7 +46,7 @@ test "by day and by night, every cross stands out, whatever else is going on whe
   chart = copy visit.twin.network.chart
   visit.tab.press("c")
   for line in chart.lines.filter(line => line.a == chart.sources[:moon]) {
-    middle = Span(chart.relays[line.a], chart.relays[line.b]).point(0.5)
+    middle = Span.of(line, chart).point(0.5)
     visit.drag(:shears, middle, middle)
   }
 

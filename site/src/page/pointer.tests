@@ -71,8 +71,7 @@ fn finger(id: Int, at: Vec2) -> PointerEvent {
 // Where the middle of a line is on the screen.
 fn on_a_line(session: Session) -> Vec2 {
   chart = session.world.network.chart
-  line = chart.lines[7]
-  session.lens.to_screen(Span(chart.relays[line.a], chart.relays[line.b]).point(0.5))
+  session.lens.to_screen(Span.of(chart.lines[7], chart).point(0.5))
 }
 
 test "a pinch that begins on a line doesn't cut it" {

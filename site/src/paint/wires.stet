@@ -24,10 +24,7 @@ pub fn of(chart: Chart) -> List<Wire> {
     is_spur: true,
   })
 
-  spurs + chart.lines.map(line => Wire {
-    span: Span(chart.relays[line.a], chart.relays[line.b]),
-    gap: gap(line),
-  })
+  spurs + chart.lines.map(line => Wire { span: Span.of(line, chart), gap: gap(line) })
 }
 
 // The ends spring apart. At the last, a cut line is reeled in, and a struck one knits together.

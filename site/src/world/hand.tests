@@ -75,7 +75,7 @@ test "a tap builds nothing, and nor does tracing a short line that's there" {
 test "the shears cut the line that they cross, and no other" {
   var world = quiet_world()
   chart = copy world.network.chart
-  middle = Span(chart.relays[chart.lines[7].a], chart.relays[chart.lines[7].b]).point(0.5)
+  middle = Span.of(chart.lines[7], chart).point(0.5)
   stroke(edit world, :shears, middle - vec2(20, 20), middle + vec2(20, 20))
   expect world.network.chart.lines.find_where(line => line.fault is not none) == 7
   expect world.network.chart.lines.count(line => line.fault is not none) == 1

@@ -38,7 +38,7 @@ pub fn string(edit chart: Chart, from: Vec2, to: Vec2) -> ignorable Vec2 {
 // Cuts every line that passes under the shears.
 pub fn cut(edit chart: Chart, at: Vec2) {
   for line in copy chart.lines {
-    (along, aside) = Span(chart.relays[line.a], chart.relays[line.b]).locate(at)
+    (along, aside) = Span.of(line, chart).locate(at)
     if 0 < along < 1 and aside < shears_radius { chart.damage(line.a, line.b, :cut) }
   }
 }

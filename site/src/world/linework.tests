@@ -48,9 +48,9 @@ test "a drag where there's no line puts up one relay on the way, and one at its 
 
 // The four ways to follow a line: from either end, and straight or along its curve.
 fn tracings(chart: Chart, line: Line) -> List<List<Vec2>> {
-  (a, b) = (chart.relays[line.a], chart.relays[line.b])
-  curve = List.filled_by(21, k => Span(a, b).point(F32(k) / 20))
-  [[a, b], [b, a], curve, curve.reversed()]
+  wire = Span.of(line, chart)
+  curve = List.filled_by(21, k => wire.point(F32(k) / 20))
+  [[wire.from, wire.to], [wire.to, wire.from], curve, curve.reversed()]
 }
 
 test "tracing any line of the first three countries leaves it sound, and changes nothing else" {
@@ -142,7 +142,7 @@ fn long_line(edit world: World) -> Span {
   stroke_on_desktop(edit world, :shears, vec2(804, 655), vec2(804, 705))
   chart = world.network.chart
   line = chart.lines.first_where(line => line.fault is not none) else panic("nothing was cut")
-  Span(chart.relays[line.a], chart.relays[line.b])
+  Span.of(line, chart)
 }
 
 fn is_whole(world: World) -> Bool { world.network.chart.lines.all(line => line.fault is none) }

@@ -1,5 +1,6 @@
 // The curve that a wire makes as it sags between two places.
 import shading { Quad, Vec2, sign, sqrt }
+import ../rules/chart { Chart, Line }
 
 // `bow` is how far its middle is from the straight line, toward that line's perpendicular.
 pub data Span { from: Vec2, to: Vec2, bow: F32 }
@@ -8,6 +9,10 @@ pub data Span { from: Vec2, to: Vec2, bow: F32 }
 pub fn Span.new(from: Vec2, to: Vec2, lane: F32 = 0) -> Span {
   across = to.x - from.x
   Span { from, to, bow: across * 0.07 + sign(across) * lane }
+}
+
+pub fn Span.of(line: Line, chart: Chart) -> Span {
+  Span(chart.relays[line.a], chart.relays[line.b])
 }
 
 pub fn Span.length(self) -> F32 { max((@to - @from).length(), 0.001) }

@@ -43,7 +43,7 @@ pub fn Storm.tick(edit self, edit chart: Chart, edit rng: Rng) {
 fn Storm.hurl(self, edit chart: Chart, edit rng: Rng) -> Vec2 {
   target = chart.lines
     .filter(line => line.fault is none)
-    .map(line => (line, Span(chart.relays[line.a], chart.relays[line.b]).point(0.5)))
+    .map(line => (line, Span.of(line, chart).point(0.5)))
     .min_by(((_, middle)) => (middle - @at).length())
   if target is some((line, middle)) and (middle - @at).length() < storm_radius {
     chart.damage(line.a, line.b, :struck)
