@@ -11,6 +11,7 @@ import ./rules/traffic { Kind }
 import ./world/canyons { river_radius }
 import ./world/flights { Flight }
 import ./world/span { Span }
+import ./world/trials { nearest_relay, phone, small_phone }
 import ./world/world { World }
 
 with test_tabs
@@ -256,7 +257,7 @@ test "a line that's drawn to the frontier appears, with a relay at its end" {
   set_time_limit(15m)
   var visit = Visit()
   frontier = visit.twin.country.frontier
-  start = visit.twin.network.chart.relays.min_by(at => (at - frontier).length()) else panic("none")
+  start = nearest_relay(visit.twin, frontier)
   visit.tab.click("Draw lines")
   visit.drag(:line, start, frontier)
   visit.wait_for(4)
@@ -462,7 +463,7 @@ test "level ground is darker where a cliff stands between it and the sun" {
 
 test "on a phone, the frontier's caption is clear of the hint" {
   set_time_limit(15m)
-  tab = open_page(size: vec2(375, 667))
+  tab = open_page(size: small_phone)
   tab.set_gpu_drawing(false)
   wait(50ms)
   caption = tab.bounding_box(css(".caption", text: "No line reaches here"))
@@ -502,7 +503,7 @@ test "with only a keyboard, a viewer can zoom, read a relay's note and draw a li
   expect visit.tab.is_visible("No line reaches here")
 
   frontier = visit.twin.country.frontier
-  start = visit.twin.network.chart.relays.min_by(at => (at - frontier).length()) else panic("none")
+  start = nearest_relay(visit.twin, frontier)
   steer_by_keys(visit, Vec2.zero(), start)
   expect visit.tab.count(css(".memo")) == 1
 
@@ -524,7 +525,7 @@ const question = "Leave this country?"
 // Draws a line from the nearest relay to the frontier, whose caption then goes.
 fn wire_frontier(edit visit: Visit) {
   frontier = visit.twin.country.frontier
-  start = visit.twin.network.chart.relays.min_by(at => (at - frontier).length()) else panic("none")
+  start = nearest_relay(visit.twin, frontier)
   visit.tab.click("Draw lines")
   visit.drag(:line, start, frontier)
 }
@@ -725,7 +726,12 @@ test "in any window, the figures and the tools fit, and leave the country clear"
   tab.press("h")
   wait(3s)
   for window in [
-    vec2(320, 568), vec2(375, 667), vec2(545, 800), vec2(600, 800), vec2(667, 375), vec2(821, 700),
+    vec2(320, 568),
+    small_phone,
+    vec2(545, 800),
+    vec2(600, 800),
+    vec2(667, 375),
+    vec2(821, 700),
     vec2(1101, 700),
   ] {
     tab.resize(window.x.to_int_clamped(), window.y.to_int_clamped())
@@ -883,7 +889,7 @@ fn tap_at(visit: Visit, x: F64, y: F64) {
 
 test "on a phone, a tap on a storehouse's corner takes it down, as does one nearer another relay" {
   set_time_limit(15m)
-  visit = Visit.opening(size: vec2(390, 780))
+  visit = Visit.opening(size: phone)
   visit.tab.click("Storehouse")
   tap_at(visit, 239.0, 588.0)
   expect says_left(visit, 4)

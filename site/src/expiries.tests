@@ -1,10 +1,11 @@
 // Every expiry can be seen.
 import shading { Vec2, vec2 }
 import test_tabs
-import ./looking { Visit, brightness, desktop, is_ashen }
+import ./looking { Visit, brightness, is_ashen }
 import ./paint/ranches
 import ./paint/sky { Sky }
 import ./world/span { Span }
+import ./world/trials { desktop }
 import ./world/world { World }
 
 with test_tabs

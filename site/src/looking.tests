@@ -6,15 +6,13 @@ import ./page/lens { Lens, room_in }
 import ./page/session { Session }
 import ./rules/pictures { Picture }
 import ./world/hand { Hand, Tool }
+import ./world/trials { laptop }
 import ./world/world { World, ticks_per_second }
-
-const window = vec2(1200, 720)
-pub const desktop = vec2(1440, 860)
 
 pub data Visit { tab: BrowserTab, twin: World, lens: Lens }
 
 // A tab that has a GPU, and is about to draw its first frame.
-pub fn open_page(size: Vec2 = window) -> BrowserTab {
+pub fn open_page(size: Vec2 = laptop) -> BrowserTab {
   tab = open_blank_tab()
   tab.add_gpu()
   tab.resize(size.x.to_int_clamped(), size.y.to_int_clamped())
@@ -31,13 +29,13 @@ pub fn Visit.new(is_drawn: Bool = true) -> Visit {
   tab.set_gpu_drawing(is_drawn)
   tab.click("New country")
   wait(34ms)
-  var twin = World(2, room_in(window))
+  var twin = World(2, room_in(laptop))
   for _ in 0..2 { twin.tick() }
-  Visit { tab, lens: Lens { window, country: twin.country.size }, twin }
+  Visit { tab, lens: Lens { window: laptop, country: twin.country.size }, twin }
 }
 
 // A visit that stays in the first country, and isn't drawn.
-pub fn Visit.opening(size: Vec2 = window) -> Visit {
+pub fn Visit.opening(size: Vec2 = laptop) -> Visit {
   tab = open_page(size: size)
   tab.set_gpu_drawing(false)
   wait(50ms)

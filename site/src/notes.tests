@@ -1,7 +1,8 @@
 // A relay's note is whole and clear of the bars, wherever its relay is.
 import shading { Vec2, vec2 }
 import test_tabs { BoundingBox, css, wait }
-import ./looking { Visit, desktop }
+import ./looking { Visit }
+import ./world/trials { desktop, phone }
 
 with test_tabs
 
@@ -36,7 +37,7 @@ fn dot_at(at: Vec2) -> BoundingBox {
 
 test "in any window, every relay's note is whole and clear of the bars, however long it is" {
   set_time_limit(15m)
-  window = each(desktop, vec2(390, 780), vec2(320, 568), vec2(667, 375))
+  window = each(desktop, phone, vec2(320, 568), vec2(667, 375))
   var visit = Visit.opening(size: window)
   tools = visit.tab.bounding_boxes(css(".tools > div"))
 

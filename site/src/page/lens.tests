@@ -1,4 +1,6 @@
-const wide = Lens { window: vec2(1200, 720), country: vec2(1600, 800) }
+import ../world/trials { laptop }
+
+const wide = Lens { window: laptop, country: vec2(1600, 800) }
 
 test "zooming in keeps the same place under the pointer" {
   var lens = wide

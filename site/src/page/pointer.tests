@@ -1,6 +1,7 @@
 // A test's tab can only drag with the main button, so these give the events to a Pointer by hand.
 import ../world/hand { Tool }
 import ../world/span { Span }
+import ../world/trials { broken_lines, laptop }
 import ./session { Session }
 
 const main_button = 0
@@ -11,7 +12,7 @@ const end = vec2(750, 280)
 
 // The whole country has no room to move, so this zooms in first.
 fn zoomed_session() -> Session {
-  var session = Session(1, vec2(1200, 720), :brush(:sun))
+  var session = Session(1, laptop, :brush(:sun))
   session.obey(:steer(start, start, 3))
   session
 }
@@ -75,13 +76,13 @@ fn on_a_line(session: Session) -> Vec2 {
 }
 
 test "a pinch that begins on a line doesn't cut it" {
-  var pointer = Pointer(), session = Session(1, vec2(1200, 720), :shears)
+  var pointer = Pointer(), session = Session(1, laptop, :shears)
   at = on_a_line(session)
   obey(edit session, pointer.press(finger(1, at)))
   obey(edit session, pointer.press(finger(2, at + vec2(50, 0))))
   obey(edit session, pointer.move(finger(2, at + vec2(100, 0)), 1))
   expect session.lens.zoom > 1.5
-  expect session.world.network.chart.lines.all(line => line.fault is none)
+  expect broken_lines(session.world).is_empty()
 }
 
 const tools: List<Tool> = [:brush(:sun), :line, :shears, :storm]
@@ -98,7 +99,7 @@ test "two fingers leave the world alone, whatever the tool and wherever they go"
   lifts_first_first: Bool,
 ) {
   set_time_limit(2m)
-  untouched = Session(1, vec2(1200, 720), :line)
+  untouched = Session(1, laptop, :line)
   for tool in tools {
     var pointer = Pointer(), session = copy untouched
     session.obey(:take_up(tool))
@@ -126,7 +127,7 @@ test "two fingers leave the world alone, whatever the tool and wherever they go"
 }
 
 test "one finger does what the mouse does, whether it taps or drags" {
-  untouched = Session(1, vec2(1200, 720), each(tools))
+  untouched = Session(1, laptop, each(tools))
   from = on_a_line(untouched)
   to = from + each(vec2(0, 0), vec2(200, 60))
   var pointer = Pointer(), clicked = copy untouched, touched = copy untouched
@@ -154,7 +155,7 @@ test "whichever buttons go down and up, every tool works only while the main one
   deeds: [Deed; 10],
 ) {
   set_time_limit(3m)
-  var session = Session(1, vec2(1200, 720), :line)
+  var session = Session(1, laptop, :line)
   for tool in tools + [:storehouse] {
     var pointer = Pointer(), held = Set<Button>(), at = start
     session.obey(:take_up(tool))
@@ -190,7 +191,7 @@ test "whichever buttons go down and up, every tool works only while the main one
 }
 
 test "letting go of the main button under the right one ends a line, and the view then follows" {
-  var pointer = Pointer(), session = Session(1, vec2(1200, 720), :line)
+  var pointer = Pointer(), session = Session(1, laptop, :line)
   chart = copy session.world.network.chart
   frontier = session.lens.to_screen(session.world.country.frontier)
   session.obey(:steer(frontier, frontier, 3))

@@ -2,6 +2,7 @@
 import shading { Vec2, vec2 }
 import ../paint/storehouses { Building }
 import ../world/linework { relay_near }
+import ../world/trials { desktop, phone }
 import ./readout
 import ./session { Session }
 
@@ -48,7 +49,7 @@ fn standing(session: Session) -> List<Size> { session.world.network.relays.store
 
 test "at any zoom, a press on a building takes it down, and any other means the nearest relay" {
   set_time_limit(5m)
-  var start = crowded(each(vec2(390, 780), vec2(1440, 860)))
+  var start = crowded(each(phone, desktop))
   start.obey(:zoom(each(1.0, 1.7, 5.0)))
   (chart, lens) = (start.world.network.chart, start.lens)
   buildings = storehouses.buildings(start.world, lens.pixel())

@@ -1,12 +1,11 @@
 import ../rules/keeping { Row, a, b, c }
 import ../world/linework
-import ../world/trials { quiet_world }
+import ../world/trials { laptop, quiet_world, small_phone }
 import ./lens { room_in }
 
 test "a source says how many ranches its one call is for, and then that it has answered them" {
-  window = vec2(1200, 720)
-  var world = World(2, room_in(window)), said = List<Text>()
-  lens = Lens { window, country: world.country.size }
+  var world = World(2, room_in(laptop)), said = List<Text>()
+  lens = Lens { window: laptop, country: world.country.size }
   for _ in 0..60 { world.tick() }
   while world.network.relays.errand(2, :fish) is none { world.tick() }
   wired = world.network.ledger.open.count((ranch, request) => {
@@ -22,11 +21,9 @@ test "a source says how many ranches its one call is for, and then that it has a
   expect said[said.size - 3..] == ["1 call for {wired} ranches", "1 answer for {wired} ranches", ""]
 }
 
-const phone = vec2(375, 667)
-
 test "pointing at a relay shows its own note, however close its neighbor is on the screen" {
-  var world = World(1, room_in(phone))
-  lens = Lens { window: phone, country: world.country.size }
+  var world = World(1, room_in(small_phone))
+  lens = Lens { window: small_phone, country: world.country.size }
   for at in copy world.network.chart.relays {
     linework.string(edit world.network.chart, at, at + vec2(40, 0))
   }
@@ -36,7 +33,7 @@ test "pointing at a relay shows its own note, however close its neighbor is on t
 
 test "in any country and window, the captions are clear of the bars" {
   set_time_limit(2m)
-  window = each(phone, vec2(667, 375), vec2(820, 1100), vec2(1200, 720))
+  window = each(small_phone, vec2(667, 375), vec2(820, 1100), laptop)
   var world = World(each(1..=6), room_in(window))
   lens = Lens { window, country: world.country.size }
   for picture, source in copy world.network.chart.sources {
@@ -62,7 +59,7 @@ fn world_of(row: Row) -> World {
 
 fn note(row: Row, relay: Size) -> List<Text> {
   world = world_of(row)
-  lens = Lens { window: phone, country: world.country.size }
+  lens = Lens { window: small_phone, country: world.country.size }
   shown = memo(world, lens, row.network.chart.relays[relay]) else panic("no note")
   [shown.heading] + shown.rows.map(it => it.text)
 }
@@ -96,7 +93,7 @@ test "the totals show what a storehouse has gained" {
 
 test "a storehouse's note shows from anywhere on the building, and stands clear of its roof" {
   var world = quiet_world()
-  lens = Lens { window: vec2(1200, 720), country: world.country.size, zoom: 5 }
+  lens = Lens { window: laptop, country: world.country.size, zoom: 5 }
   relay = world.network.chart.relays[9]
   expect memo(world, lens, relay + vec2(22, 14)) is none
   world.network.toggle_storehouse(9)

@@ -1,9 +1,10 @@
 import shading { vec2 }
+import ../world/trials { broken_lines, desktop, laptop }
 
 const headings = [vec2(-1, 0), vec2(1, 0), vec2(0, -1), vec2(0, 1)]
 
 test "the arrows take the hand to every edge of the country, and it stays in view" {
-  var session = Session(1, vec2(1200, 720), :shears)
+  var session = Session(1, laptop, :shears)
   session.obey(:zoom(each(1.0, 2.0, 5.0)))
   for heading in headings {
     for _ in 0..400 {
@@ -15,11 +16,11 @@ test "the arrows take the hand to every edge of the country, and it stays in vie
     expect session.here().dot(heading) == (session.world.country.size / 2).dot(heading.abs())
   }
 
-  expect session.world.network.chart.lines.all(line => line.fault is none)
+  expect broken_lines(session.world).is_empty()
 }
 
 test "the keys zoom in on the hand" {
-  var session = Session(1, vec2(1200, 720), :shears)
+  var session = Session(1, laptop, :shears)
   session.obey(:move(vec2(800, 250)))
   session.obey(:zoom(2))
   expect session.lens.zoom == 2
@@ -48,7 +49,7 @@ test "whatever the viewer does, New country leaves just if they've changed nothi
   deeds: [Deed; 12],
 ) {
   set_time_limit(3m)
-  var session = Session(1, vec2(1200, 720), each(Tool.line, Tool.shears, Tool.storehouse))
+  var session = Session(1, laptop, each(Tool.line, Tool.shears, Tool.storehouse))
   var has_work = false, was_asked = false
   for deed in deeds {
     (country, lines) = (copy session.world.country, copy session.world.network.chart.lines)
@@ -64,7 +65,7 @@ test "whatever the viewer does, New country leaves just if they've changed nothi
 }
 
 test "a drag that the question interrupts does no more, even after the viewer stays" {
-  var session = Session(1, vec2(1200, 720), each(Tool.line, Tool.shears))
+  var session = Session(1, laptop, each(Tool.line, Tool.shears))
   perform(edit session, :drag(60, 0))
   chart = copy session.world.network.chart
   session.obey(:new_country)
@@ -76,7 +77,7 @@ test "a drag that the question interrupts does no more, even after the viewer st
 }
 
 test "a cut still counts once the line has been cleared away" {
-  var session = Session(1, vec2(1200, 720), :shears)
+  var session = Session(1, laptop, :shears)
   perform(edit session, :drag(60, 0))
   while session.lines().any(line => line.fault?.damage == :cut) { session.tick() }
   session.obey(:new_country)
@@ -84,7 +85,7 @@ test "a cut still counts once the line has been cleared away" {
 }
 
 test "a storehouse still counts once it has been taken down" {
-  var session = Session(1, vec2(1200, 720), :storehouse)
+  var session = Session(1, laptop, :storehouse)
   for count in [1, 0] {
     session.obey(:press(session.lens.to_screen(session.world.network.chart.relays[9])))
     session.obey(:lift)
@@ -96,7 +97,7 @@ test "a storehouse still counts once it has been taken down" {
 }
 
 test "a reset leaves the view alone, and a drag goes on through it" {
-  var session = Session.opening(vec2(1200, 720), each(Tool.line, Tool.shears))
+  var session = Session.opening(laptop, each(Tool.line, Tool.shears))
   session.obey(:zoom(2))
   perform(edit session, :drag(60, 0))
   var twin = copy session
@@ -111,7 +112,7 @@ test "a reset leaves the view alone, and a drag goes on through it" {
 }
 
 test "a reset does nothing while New country is asking, and doesn't stop it from asking again" {
-  var session = Session.opening(vec2(1200, 720), :shears)
+  var session = Session.opening(laptop, :shears)
   perform(edit session, :drag(60, 0))
   ledger = copy session.world.network.ledger
   for order in [Order.new_country, :reset_totals, :stay] { session.obey(order) }
@@ -122,7 +123,7 @@ test "a reset does nothing while New country is asking, and doesn't stop it from
 }
 
 test "tracing a sound line changes nothing, so New country doesn't ask" {
-  var session = Session(1, vec2(1440, 860), :line)
+  var session = Session(1, desktop, :line)
   chart = copy session.world.network.chart
   for order in [Order.press(vec2(330, 501)), :move(vec2(421, 314)), :lift] { session.obey(order) }
   is_unchanged = session.world.network.chart == chart

@@ -3,7 +3,7 @@ import shading { vec2 }
 import ../rules/traffic { Signal }
 import ../world/hand { Hand }
 import ../world/linework
-import ../world/trials { quiet_world, run_for }
+import ../world/trials { any_place, quiet_world, run_for }
 
 fn trail_from(world: World, sender: Stop) -> Trail? {
   trails(world).first_where(trail => trail.span.from == world.network.chart.place(sender))
@@ -74,8 +74,8 @@ test "whatever is drawn or cut, each waiting call has one trail, which goes as f
     }
 
     var hand = Hand(if rng.chance(0.5) { :line } else { :shears })
-    hand.press(edit world, vec2(F32(rng.between(-800, 800)), F32(rng.between(-400, 400))))
-    hand.move(edit world, vec2(F32(rng.between(-800, 800)), F32(rng.between(-400, 400))))
+    hand.press(edit world, any_place(edit rng, world.country.size))
+    hand.move(edit world, any_place(edit rng, world.country.size))
 
     (network, chart) = (world.network, world.network.chart)
     drawn = trails(world)

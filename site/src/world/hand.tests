@@ -1,8 +1,9 @@
 import random
 import shading { vec2 }
-import ../page/lens { room_in }
 import ./span { Span }
-import ./trials { quiet_world, run_for, stroke, totals }
+import ./trials {
+  any_place, broken_lines, desktop, nearest_relay, quiet_world, run_for, stroke, totals,
+}
 
 test "one quick stroke of the brush catches every ranch along it, and none far from it" {
   var world = quiet_world()
@@ -20,10 +21,6 @@ test "a hand that isn't pressed does nothing" {
   hand.move(edit world, vec2(0, 0))
   hand.move(edit world, vec2(300, 0))
   expect world.crazes.is_empty()
-}
-
-fn nearest_relay(world: World, at: Vec2) -> Vec2 {
-  world.network.chart.relays.min_by(place => (place - at).length()) else panic("no relays")
 }
 
 test "a line that's drawn to the frontier brings its ranches their pictures" {
@@ -46,10 +43,9 @@ test "a ranch that a new line reaches during its third try gets a fourth" {
 }
 
 test "after a slash across five lines, every wired ranch still gets its picture" {
-  var world = World(1, room_in(vec2(1440, 860)))
-  world.hold_back(1_000_000)
+  var world = quiet_world(window: desktop)
   stroke(edit world, :shears, vec2(300, -400), vec2(300, 150))
-  expect world.network.chart.lines.count(line => line.fault is not none) == 5
+  expect broken_lines(world).size == 5
 
   world.call_everyone(:fish)
   var tries = List.filled(1000, 0)
@@ -78,17 +74,17 @@ test "the shears cut the line that they cross, and no other" {
   middle = Span.of(chart.lines[7], chart).point(0.5)
   stroke(edit world, :shears, middle - vec2(20, 20), middle + vec2(20, 20))
   expect world.network.chart.lines.find_where(line => line.fault is not none) == 7
-  expect world.network.chart.lines.count(line => line.fault is not none) == 1
+  expect broken_lines(world).size == 1
 }
 
 test "no scribble crowds two relays together, or leaves a new one without a line" {
   var world = quiet_world(), hand = Hand(:line), rng = random.new(each(1..=4))
   hand.press(edit world, Vec2.zero())
   for _ in 0..30 {
-    hand.move(edit world, vec2(F32(rng.between(-800, 800)), F32(rng.between(-400, 400))))
+    hand.move(edit world, any_place(edit rng, world.country.size))
     if rng.chance(0.3) {
       hand.lift(edit world)
-      hand.press(edit world, vec2(F32(rng.between(-800, 800)), F32(rng.between(-400, 400))))
+      hand.press(edit world, any_place(edit rng, world.country.size))
     }
   }
 

@@ -1,21 +1,15 @@
 // Tracing a line that's already there.
 import random
 import shading { direction, vec2 }
-import ../page/lens { Lens, room_in }
+import ../page/lens { Lens }
 import ../rules/chart { Damage, Line }
 import ./canyons { between }
 import ./hand { Hand, Tool }
-import ./trials { drag_along, run_for, steps_between, string_plainly, totals }
-import ./world { World }
-
-const desktop = vec2(1440, 860)
-const phone = vec2(390, 780)
-
-fn quiet_country(seed: Int, window: Vec2) -> World {
-  var world = World(seed, room_in(window))
-  world.hold_back(1_000_000)
-  world
+import ./trials {
+  any_place, broken_lines, desktop, drag_along, phone, quiet_world, run_for, steps_between,
+  string_plainly, totals,
 }
+import ./world { World }
 
 // The places are in a desktop's CSS pixels. Like a mouse, it gets there in several moves.
 fn stroke_on_desktop(edit world: World, tool: Tool, from: Vec2, to: Vec2) {
@@ -24,10 +18,10 @@ fn stroke_on_desktop(edit world: World, tool: Tool, from: Vec2, to: Vec2) {
 }
 
 test "once a long line is cut and redrawn, the calls go as if it had never been cut" {
-  var world = quiet_country(1, desktop)
+  var world = quiet_world(window: desktop)
   if each(false, true) {
     stroke_on_desktop(edit world, :shears, vec2(804, 655), vec2(804, 705))
-    expect world.network.chart.lines.count(line => line.fault is not none) == 1
+    expect broken_lines(world).size == 1
     stroke_on_desktop(edit world, :line, vec2(894, 671), vec2(714, 678))
   }
 
@@ -41,7 +35,7 @@ test "once a long line is cut and redrawn, the calls go as if it had never been 
 }
 
 test "a drag where there's no line puts up one relay on the way, and one at its end" {
-  var world = quiet_country(1, desktop)
+  var world = quiet_world(window: desktop)
   stroke_on_desktop(edit world, :line, vec2(1314, 331), vec2(1345, 135))
   expect (world.network.chart.relays.size, world.network.chart.lines.size) == (53, 81)
 }
@@ -55,7 +49,7 @@ fn tracings(chart: Chart, line: Line) -> List<List<Vec2>> {
 
 test "tracing any line of the first three countries leaves it sound, and changes nothing else" {
   set_time_limit(5m)
-  var world = quiet_country(each(1..=3), each(desktop, phone))
+  var world = quiet_world(seed: each(1..=3), window: each(desktop, phone))
   damage: Damage? = each(some(Damage.cut), some(Damage.struck), none)
   sound = copy world.network.chart
   for line in sound.lines {
@@ -68,14 +62,13 @@ test "tracing any line of the first three countries leaves it sound, and changes
   }
 }
 
-fn any_place(edit rng: random.Rng) -> Vec2 {
-  vec2(between(edit rng, -400, 400), between(edit rng, -300, 300))
-}
+// Random drags keep to this part of the country, so that they meet each other and its lines.
+const heartland = vec2(800, 600)
 
 test "an unsteady hand mends the line that it traces, whatever has been drawn around it" {
   set_time_limit(5m)
-  var world = quiet_country(1, desktop), rng = random.new(each(1..=4))
-  drag_along(edit world, :line, List.filled_by(12, _ => any_place(edit rng)))
+  var world = quiet_world(window: desktop), rng = random.new(each(1..=4))
+  drag_along(edit world, :line, List.filled_by(12, _ => any_place(edit rng, heartland)))
   sound = copy world.network.chart
   for line in sound.lines {
     var path = copy tracings(sound, line)[rng.below(4)]
@@ -98,7 +91,7 @@ fn meets_both_ends(chart: Chart, steps: [Vec2]) -> Bool {
 
 test "a drag that sets out along a line, and then stops or turns off, strings what any drag does" {
   set_time_limit(5m)
-  var world = quiet_country(1, desktop), rng = random.new(each(1..=4)), compared = 0
+  var world = quiet_world(window: desktop), rng = random.new(each(1..=4)), compared = 0
   start = copy world.network.chart
   for line in start.lines {
     (from, to) = (start.relays[line.a], start.relays[line.b])
@@ -121,10 +114,10 @@ test "a drag that sets out along a line, and then stops or turns off, strings wh
 
 test "a straight drag from anywhere to anywhere strings what it always has, unless it traces" {
   set_time_limit(5m)
-  var world = quiet_country(each(1..=3), desktop), rng = random.new(1), compared = 0
+  var world = quiet_world(seed: each(1..=3), window: desktop), rng = random.new(1), compared = 0
   start = copy world.network.chart
   for _ in 0..150 {
-    (from, to) = (any_place(edit rng), any_place(edit rng))
+    (from, to) = (any_place(edit rng, heartland), any_place(edit rng, heartland))
     if meets_both_ends(start, steps_between(from, to)) { continue }
     var expected = copy start
     string_plainly(edit expected, steps_between(from, to))
@@ -140,16 +133,14 @@ test "a straight drag from anywhere to anywhere strings what it always has, unle
 // The line that's cut in the first test. It's over 200 long, so a drag along it is due a relay.
 fn long_line(edit world: World) -> Span {
   stroke_on_desktop(edit world, :shears, vec2(804, 655), vec2(804, 705))
-  chart = world.network.chart
-  line = chart.lines.first_where(line => line.fault is not none) else panic("nothing was cut")
-  Span.of(line, chart)
+  Span.of(broken_lines(world)[0], world.network.chart)
 }
 
-fn is_whole(world: World) -> Bool { world.network.chart.lines.all(line => line.fault is none) }
+fn is_whole(world: World) -> Bool { broken_lines(world).is_empty() }
 
 test "a drag may stray 36 above the straight way or below the wire, and no farther" {
   (aside, is_traced) = each((35, true), (37, false))
-  var world = quiet_country(1, desktop)
+  var world = quiet_world(window: desktop)
   wire = long_line(edit world)
   middle =
     each(wire.from.mix(wire.to, 0.5) - vec2(0, F32(aside)), wire.point(0.5) + vec2(0, F32(aside)))
@@ -158,7 +149,7 @@ test "a drag may stray 36 above the straight way or below the wire, and no farth
 }
 
 test "one drag can string a line to a relay, trace on from there, and string another" {
-  var world = quiet_country(1, desktop)
+  var world = quiet_world(window: desktop)
   wire = long_line(edit world)
   (start, end) = (wire.from + vec2(0, 60), wire.to + vec2(0, 60))
   drag_along(edit world, :line, [start, wire.from, wire.to, end])
@@ -169,7 +160,7 @@ test "one drag can string a line to a relay, trace on from there, and string ano
 }
 
 test "a line that's cleared away while it's being traced is put back" {
-  var world = quiet_country(1, desktop), hand = Hand(:line)
+  var world = quiet_world(window: desktop), hand = Hand(:line)
   wire = long_line(edit world)
   hand.press(edit world, wire.from)
   hand.move(edit world, wire.point(0.75))

@@ -5,7 +5,7 @@ import ../rules/audit { Auditor }
 import ../rules/pictures { Picture }
 import ./country { frontier_ranch_count, ranch_count }
 import ./hand { Hand, Tool }
-import ./trials { quiet_world, room }
+import ./trials { any_place, quiet_world, room }
 import ./world { World, ticks_per_second }
 
 type Inspection { world: World, auditor: Auditor = Auditor(), expired_ranches: List<Size> = [] }
@@ -44,10 +44,8 @@ fn Inspection.finish(edit self) {
   }
 }
 
-// Anywhere in the country, or a little outside it.
-fn any_place(edit rng: random.Rng, world: World) -> Vec2 {
-  vec2(F32(rng.float()) - 0.5, F32(rng.float()) - 0.5) * world.country.size * 1.1
-}
+// The viewer can reach all of the country, and a little outside it.
+fn Inspection.bounds(self) -> Vec2 { @world.country.size * 1.1 }
 
 test "whatever the viewer brushes, draws, cuts or storms, the rules hold and everything ends" (
   seed: u16,
@@ -60,8 +58,8 @@ test "whatever the viewer brushes, draws, cuts or storms, the rules hold and eve
     var tools: List<Tool> = [:brush(picture), :line, :line, :shears, :storm]
     rng.shuffle(edit tools)
     for tool in tools {
-      from = any_place(edit rng, inspection.world)
-      inspection.stroke(tool, from, from.mix(any_place(edit rng, inspection.world), 0.6))
+      from = any_place(edit rng, inspection.bounds())
+      inspection.stroke(tool, from, from.mix(any_place(edit rng, inspection.bounds()), 0.6))
       for _ in 0..rng.below(60) { inspection.tick() }
     }
   }
@@ -79,8 +77,8 @@ test "while the viewer only brushes and draws, no ranch that had a line goes wit
     tool = if round % 2 == 0 { Tool.brush(picture) } else { :line }
     inspection.stroke(
       tool,
-      any_place(edit rng, inspection.world),
-      any_place(edit rng, inspection.world),
+      any_place(edit rng, inspection.bounds()),
+      any_place(edit rng, inspection.bounds()),
     )
     for _ in 0..rng.below(40) { inspection.tick() }
   }
@@ -134,7 +132,7 @@ test "a busy world whose totals are reset goes just as its twin does, and counts
 
   inspection.stroke(:shears, vec2(0, -600), vec2(0, 600))
   inspection.world.call_everyone(:moon)
-  inspection.world.summon_storm(any_place(edit rng, inspection.world))
+  inspection.world.summon_storm(any_place(edit rng, inspection.bounds()))
   var twin = copy inspection.world
   for _ in 0..30 * ticks_per_second {
     if rng.chance(0.005) {

@@ -1,18 +1,42 @@
-// What the world's tests share.
+// What the tests of the world share, with each other and with the page's.
+import random { Rng }
 import shading { Vec2, vec2 }
-import ../rules/chart { Chart }
+import ../page/lens { room_in }
+import ../rules/chart { Chart, Line }
 import ../rules/network { Network }
+import ./canyons { between }
 import ./hand { Hand, Tool }
 import ./linework
 import ./world { World, ticks_per_second }
 
-pub const room = vec2(1400, 700)
+// These windows are in CSS pixels. A country is shaped to its window, so each has its own.
+pub const desktop = vec2(1440, 860)
+pub const laptop = vec2(1200, 720)
+pub const phone = vec2(390, 780)
+pub const small_phone = vec2(375, 667)
+
+// For a test that has no need of a window, this one leaves a room of 1400 by 700.
+const plain_window = vec2(1424, 850)
+pub const room = room_in(plain_window)
 
 // A world in which nothing happens by itself.
-pub fn quiet_world() -> World {
-  var quiet = World(1, room)
+pub fn quiet_world(seed: Int = 1, window: Vec2 = plain_window) -> World {
+  var quiet = World(seed, room_in(window))
   quiet.hold_back(1_000_000)
   quiet
+}
+
+// Anywhere in a rectangle of this size, around the middle of the country.
+pub fn any_place(edit rng: Rng, size: Vec2) -> Vec2 {
+  vec2(between(edit rng, -0.5, 0.5), between(edit rng, -0.5, 0.5)) * size
+}
+
+pub fn nearest_relay(world: World, at: Vec2) -> Vec2 {
+  world.network.chart.relays.min_by(place => (place - at).length()) else panic("no relays")
+}
+
+pub fn broken_lines(world: World) -> List<Line> {
+  world.network.chart.lines.filter(line => line.fault is not none)
 }
 
 // Presses at the first place, moves to each of the others, and lets go.

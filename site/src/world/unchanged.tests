@@ -37,7 +37,8 @@ fn stir_tick(edit digest: Int, world: World) {
   }
 }
 
-fn any_place(edit rng: random.Rng) -> Vec2 {
+// The recording drew its places in just this way, so any_place would make other strokes.
+fn recorded_place(edit rng: random.Rng) -> Vec2 {
   vec2(F32(rng.between(-800, 800)), F32(rng.between(-400, 400)))
 }
 
@@ -47,7 +48,8 @@ fn busy_minute(seed: Int) -> ((Int, Int, Int), Int) {
   var world = World(seed, room), rng = random.new(seed), digest = 0
   tools: List<Tool> = [:brush(:moon), :shears, :line, :brush(:sun), :shears, :storm]
   for round in 0..30 {
-    (tool, from, to) = (tools[round % tools.size], any_place(edit rng), any_place(edit rng))
+    (tool, from, to) =
+      (tools[round % tools.size], recorded_place(edit rng), recorded_place(edit rng))
 
     // That program's drags traced no line, even if they ran along one, so a model strings these.
     if tool == :line {
