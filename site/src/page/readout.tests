@@ -1,4 +1,4 @@
-import ../rules/keeping { Row, a, b, c }
+import ../rules/row { Row, a, b, c }
 import ../world/linework
 import ../world/trials { laptop, quiet_world, small_phone }
 import ./lens { room_in }

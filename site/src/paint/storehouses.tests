@@ -1,4 +1,4 @@
-import ../rules/keeping { Row, a, c }
+import ../rules/row { Row, a, c }
 import ../world/trials { quiet_world }
 
 // A storehouse stands at each end of a row. The first gets the Moon that was sent at 241, and

@@ -2,8 +2,8 @@
 import random { Rng }
 import shading { vec2 }
 import ./chart { Chart }
-import ./keeping { Row, a, b, c, ranch_at, row_chart }
 import ./pictures { Picture }
+import ./row { Row, a, b, c, ranch_at, row_chart }
 
 // This relay is 300 ticks beyond the row's last.
 const far = 4

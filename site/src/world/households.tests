@@ -1,6 +1,6 @@
 import shading { vec2 }
 import ../rules/chart { Chart }
-import ../rules/keeping { a, b, c, ranch_at, row_chart }
+import ../rules/row { a, b, c, ranch_at, row_chart }
 import ../rules/samples { diamond }
 import ./trials { totals }
 

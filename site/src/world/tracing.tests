@@ -5,6 +5,7 @@ import ../page/lens { Lens }
 import ../rules/chart { Damage, Line }
 import ./canyons { between }
 import ./hand { Hand, Tool }
+import ./linework { relay_near }
 import ./trials {
   any_place, broken_lines, desktop, drag_along, phone, quiet_world, run_for, steps_between,
   string_plainly, totals,
