@@ -1,6 +1,6 @@
 import shading { Vec2, direction, random, vec2 }
 import test_tabs { css, open_tab, wait }
-import ./looking { Visit, brightness, has_hue, is_ashen, open_page }
+import ./looking { Figures, Visit, brightness, has_hue, is_ashen, open_page }
 import ./page/lens { room_in }
 import ./page/readout
 import ./paint/sky { Sky }
@@ -139,9 +139,17 @@ test "a gray cross rises from a ranch whose request has expired, and the totals 
   ranch = visit.twin.network.chart.ranches[ended(visit.twin, :expired, 52) else panic("none")]
   expect visit.colors_near(ranch.at - vec2(0, 8)).any(is_ashen)
 
-  (ledger, heard) = (visit.twin.network.ledger, visit.twin.network.relays.heard)
-  expect visit.totals()
-    == [ledger.asked, ledger.answered, ledger.expired, ledger.open.size, heard, 0]
+  (shown, ledger) = (visit.totals(), visit.twin.network.ledger)
+  expect shown == Figures {
+    asked: ledger.asked,
+    answered: ledger.answered,
+    expired: ledger.expired,
+    waiting: ledger.open.size,
+    heard: visit.twin.network.relays.heard,
+    from_copies: 0,
+    mean_wait: shown.mean_wait,
+  }
+
   expect visit.tab.texts(css(".totals dt"))
     == ["asked", "answered", "expired", "waiting", "heard at sources", "from copies", "mean wait"]
   expect visit.tab.is_visible("No line reaches here")
@@ -181,13 +189,13 @@ test "the world outlives its GPU" {
   set_time_limit(15m)
   var visit = Visit()
   visit.wait_for(120)
-  asked = visit.totals()[0]
+  asked = visit.totals().asked
   visit.tab.set_gpu_drawing(false)
   visit.tab.lose_gpu(missing_for: 1s)
   wait(1990ms)
   visit.tab.set_gpu_drawing(true)
   wait(70ms)
-  expect visit.totals()[0] >= asked > 0
+  expect visit.totals().asked >= asked > 0
   ground = visit.color_at(visit.twin.country.frontier + vec2(0, 75))
   expect ground.r > 50 and ground.r > ground.b
 }
@@ -237,7 +245,7 @@ test "the brush shows its reach, and sets the ranches under it asking for the ch
   expect visit.colors_near(frontier + vec2(1, 72)).any(color => has_hue(color, :pine))
   ranch = visit.twin.network.chart.ranches[999]
   expect visit.colors_near(ranch.at + vec2(0, 6.2)).any(color => color.g > color.r + 10)
-  expect visit.totals()[0] == visit.twin.network.ledger.asked
+  expect visit.totals().asked == visit.twin.network.ledger.asked
 }
 
 test "a key has everyone ask for the picture on the brush" {
@@ -247,7 +255,7 @@ test "a key has everyone ask for the picture on the brush" {
   expect visit.tab.attribute("Moon", "aria-pressed") == "true"
   visit.tab.press("e")
   visit.wait_for(160)
-  expect visit.totals()[0] >= 1000 and visit.totals()[4] == 1
+  expect visit.totals().asked >= 1000 and visit.totals().heard == 1
   expect visit.tab.texts(css(".caption")).any(text => text.starts_with("1 call for "))
   moon = visit.twin.network.chart.relays[3]
   expect has_hue(visit.color_at(moon + direction(-1) * 38), :moon)
@@ -343,11 +351,11 @@ test "two fingers zoom in on the place between them, and only one uses the tool"
   expect has_hue(visit.color_at(fish + vec2(-44, 22)), :fish)
 
   visit.wait_for(40)
-  expect visit.totals()[0] == visit.twin.network.ledger.asked
+  expect visit.totals().asked == visit.twin.network.ledger.asked
   visit.tab.finger_down(css("canvas"), x, y)
   visit.tab.finger_up()
   visit.wait_for(40)
-  expect visit.totals()[0] > visit.twin.network.ledger.asked + 5
+  expect visit.totals().asked > visit.twin.network.ledger.asked + 5
 }
 
 test "the right button doesn't use the tool, where the main button does" {
@@ -535,7 +543,7 @@ fn wire_frontier(edit visit: Visit) {
 fn expect_country(edit visit: Visit, seed: Int) {
   wait(50ms)
   visit.twin = World(seed, room_in(visit.lens.window))
-  expect not visit.tab.is_visible(question) and visit.totals()[1] == 0
+  expect not visit.tab.is_visible(question) and visit.totals().answered == 0
   caption = readout.captions(visit.twin, visit.lens)[0]
   box = visit.tab.bounding_box(css(".caption", text: "No line reaches here"))
   expect (box.y - F64(caption.at.y)).abs() < 1
@@ -608,7 +616,7 @@ test "while the question shows, no key does anything, wherever the focus is" {
   expect visit.tab.attribute("Draw lines", "aria-pressed") == "true"
   visit.tab.click("Play")
   wait(1s)
-  expect visit.totals()[0] < 970
+  expect visit.totals().asked < 970
   expect not visit.tab.is_visible("No line reaches here")
 }
 
@@ -697,7 +705,7 @@ test "the hint counts the storehouses or says why none was built, and New countr
   wait(50ms)
   visit.tab.click(css("dialog button", text: "New country"))
   expect_country(edit visit, 4)
-  expect says_left(visit, 5) and visit.totals()[5] == 0 and visit.mean_wait() == "–"
+  expect says_left(visit, 5) and visit.totals().from_copies == 0 and visit.totals().mean_wait == "–"
 }
 
 test "a finger builds a storehouse, and a key that's held takes it down once" {
@@ -810,8 +818,8 @@ test "by night, a storehouse shows its copy, flashes as it answers, and is count
   expect rows.size == cards.size
   visit.wait_for(300)
   expect visit.colors_near(ring).all(color => brightness(color) < 150)
-  expect visit.totals()[5] == visit.twin.network.ledger.from_copies > 0
-  expect visit.mean_wait() == readout.Tally.of(visit.twin).mean_wait_text()
+  expect visit.totals().from_copies == visit.twin.network.ledger.from_copies > 0
+  expect visit.totals().mean_wait == readout.Tally.of(visit.twin).mean_wait_text()
 }
 
 // Lets every request end. Brushing holds back the crazes, even in a corner where nobody lives.
@@ -825,7 +833,7 @@ fn fall_quiet(visit: Visit) {
 
   visit.tab.set_frame_rate(60)
   wait(100ms)
-  expect visit.totals()[3] == 0 and visit.totals()[1] >= 970
+  expect visit.totals().waiting == 0 and visit.totals().answered >= 970
 }
 
 test "R clears a quiet country's totals, even while paused, but not while New country asks" {
@@ -834,7 +842,7 @@ test "R clears a quiet country's totals, even while paused, but not while New co
   fall_quiet(visit)
   for key in ["c", "p", "r"] { visit.tab.press(key) }
   wait(34ms)
-  expect visit.totals() == [0, 0, 0, 0, 0, 0] and visit.mean_wait() == "–"
+  expect visit.totals() == Figures {}
   expect visit.tab.is_visible("Play") and visit.tab.attribute("Cut lines", "aria-pressed") == "true"
   visit.tab.press("n")
   expect_country(edit visit, 2)
@@ -843,7 +851,7 @@ test "R clears a quiet country's totals, even while paused, but not while New co
   fall_quiet(visit)
   visit.tab.press("h")
   click_at(visit, visit.twin.network.chart.relays[9])
-  before = (visit.totals(), visit.mean_wait())
+  before = visit.totals()
   for key in ["n", "r"] {
     visit.tab.press(key)
     wait(50ms)
@@ -852,7 +860,7 @@ test "R clears a quiet country's totals, even while paused, but not while New co
 
   visit.tab.click("Stay")
   wait(50ms)
-  expect (visit.totals(), visit.mean_wait()) == before
+  expect visit.totals() == before
 }
 
 test "in a busy country, Reset totals leaves only those who are waiting, and they're counted" {
@@ -861,8 +869,8 @@ test "in a busy country, Reset totals leaves only those who are waiting, and the
   visit.wait_until(world => world.network.ledger.answered > 20)
   visit.tab.click("Pause")
   before = visit.totals()
-  waiting = before[3]
-  expect waiting > 0 and before[1] > 0
+  waiting = before.waiting
+  expect waiting > 0 and before.answered > 0
 
   // That's the browser's key, for reloading.
   visit.tab.key_down("control")
@@ -873,12 +881,13 @@ test "in a busy country, Reset totals leaves only those who are waiting, and the
 
   visit.tab.click("Reset totals")
   wait(34ms)
-  expect visit.totals() == [waiting, 0, 0, waiting, 0, 0] and visit.mean_wait() == "–"
+  expect visit.totals() == Figures { asked: waiting, waiting }
 
   visit.tab.click("Play")
   visit.wait_for(120)
-  [asked, answered, expired, still_waiting, ..] = visit.totals() else panic("no totals")
-  expect answered > 0 and asked == answered + expired + still_waiting and visit.mean_wait() != "–"
+  after = visit.totals()
+  expect after.answered > 0 and after.mean_wait != "–"
+  expect after.asked == after.answered + after.expired + after.waiting
 }
 
 fn tap_at(visit: Visit, x: F64, y: F64) {

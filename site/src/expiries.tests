@@ -30,7 +30,7 @@ test "the frontier's crosses stand out from a storm that's raised over them, or 
   at = visit.lens.to_world(vec2(1385, 200))
   for _ in 0..each(1, 4) { visit.drag(:storm, at, at) }
   visit.wait_for(120)
-  expect visit.totals()[2] == visit.twin.network.ledger.expired == 60
+  expect visit.totals().expired == visit.twin.network.ledger.expired == 60
   expect crosses(visit.twin).count(cross => stands_out(visit, cross)) == 30
 }
 
@@ -61,7 +61,7 @@ test "by day and by night, every cross stands out, whatever else is going on whe
   // The first look is as the lightning flashes.
   for ticks in [492, 102] {
     visit.wait_for(ticks)
-    expect visit.totals()[2] == visit.twin.network.ledger.expired
+    expect visit.totals().expired == visit.twin.network.ledger.expired
     expect (Sky.at(visit.twin.seconds()).night > 0.9) == is_night and crosses(visit.twin).size > 50
     expect crosses(visit.twin).count(cross => not stands_out(visit, cross)) == 0
   }

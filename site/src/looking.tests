@@ -86,13 +86,34 @@ pub fn Visit.drag(edit self, tool: Tool, from: Vec2, to: Vec2) {
   @tab.pointer_up()
 }
 
-// The figures along the top: asked, answered, expired, waiting, heard and from copies.
-pub fn Visit.totals(self) -> List<Int> {
-  @tab.texts(css(".totals dd"))[..6]
-    .map(text => text.replace(",", "").to_int() else panic("no number"))
+// The figures along the top of the page.
+pub data Figures {
+  asked: Int = 0,
+  answered: Int = 0,
+  expired: Int = 0,
+  waiting: Int = 0,
+  heard: Int = 0,
+  from_copies: Int = 0,
+  mean_wait: Text = "–",
 }
 
-pub fn Visit.mean_wait(self) -> Text { @tab.texts(css(".totals dd"))[6] }
+// Reads each figure by its label.
+pub fn Visit.totals(self) -> Figures {
+  var shown = Map<Text, Text>()
+  figures = @tab.texts(css(".totals dd"))
+  for k, label in @tab.texts(css(".totals dt")) { shown[label] = figures[k] }
+  Figures {
+    asked: number_in(shown["asked"]),
+    answered: number_in(shown["answered"]),
+    expired: number_in(shown["expired"]),
+    waiting: number_in(shown["waiting"]),
+    heard: number_in(shown["heard at sources"]),
+    from_copies: number_in(shown["from copies"]),
+    mean_wait: shown["mean wait"],
+  }
+}
+
+fn number_in(text: Str) -> Int { text.replace(",", "").to_int() else panic("no number") }
 
 pub fn Visit.color_at(self, at: Vec2) -> TestColor {
   on_screen = @lens.to_screen(at)
