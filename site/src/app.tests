@@ -1,14 +1,15 @@
 import shading { Vec2, direction, random, vec2 }
 import test_tabs { css, open_tab, wait }
-import ./looking { Figures, Visit, brightness, has_hue, is_ashen, open_page }
+import ./looking {
+  Figures, Visit, brightness, ended, has_hue, is_ashen, mid_river, open_page, question,
+}
 import ./page/lens { room_in }
 import ./page/readout
 import ./paint/sky { Sky }
 import ./paint/storehouses
 import ./paint/streaks { Streak }
-import ./rules/ledger { Outcome }
 import ./rules/traffic { Kind }
-import ./world/canyons { river_radius }
+import ./world/canyons
 import ./world/flights { Flight }
 import ./world/span { Span }
 import ./world/trials { nearest_relay, phone, small_phone }
@@ -19,14 +20,6 @@ with test_tabs
 test "without a GPU, the page says what it needs" {
   tab = open_tab("/")
   expect tab.is_visible("This page needs WebGPU.")
-}
-
-fn mid_river(world: World) -> Vec2 {
-  world.country.canyons
-      .filter(reach => reach.from_radius == river_radius)
-      .map(reach => reach.from)
-      .min_by(at => at.length())
-    else panic("no river")
 }
 
 test "a new country has the land, the river, the sources, the lines, the relays and the ranches" {
@@ -95,15 +88,6 @@ test "a call leaves a thin trail, and an echo comes back broad, each in its pict
 // A place that a broad streak covers, and a thin one doesn't.
 fn beside(span: Span, along: F32) -> Vec2 {
   span.point(along) + (span.to - span.from).normalize_or_zero().perpendicular() * 4.5
-}
-
-// The first ranch whose request ended in this way so many ticks ago.
-fn ended(world: World, outcome: Outcome, ticks_ago: Int) -> Int? {
-  world.households.find_where(household => {
-    household.memory is some(last)
-      and last.outcome == outcome
-      and last.at == world.now() - ticks_ago
-  })
 }
 
 test "a relay and a ranch show what they await, and the ranch then shows what it got" {
@@ -264,10 +248,7 @@ test "a key has everyone ask for the picture on the brush" {
 test "a line that's drawn to the frontier appears, with a relay at its end" {
   set_time_limit(15m)
   var visit = Visit()
-  frontier = visit.twin.country.frontier
-  start = nearest_relay(visit.twin, frontier)
-  visit.tab.click("Draw lines")
-  visit.drag(:line, start, frontier)
+  visit.wire_frontier()
   visit.wait_for(4)
   chart = visit.twin.network.chart
   line = chart.lines.last() else panic("no lines")
@@ -282,11 +263,7 @@ test "a cut line smolders, a call bursts at the break, and ash runs back down it
   var visit = Visit()
   chart = copy visit.twin.network.chart
   visit.tab.click("Cut lines")
-  for line in chart.lines.filter(line => line.a == chart.sources[:fish]) {
-    middle = Span.of(line, chart).point(0.5)
-    visit.drag(:shears, middle, middle)
-  }
-
+  visit.cut_off(:fish)
   visit.wait_until(world => not world.network.traffic.lost.is_empty())
   lost = visit.twin.network.traffic.lost[0].message
   visit.wait_for(8)
@@ -486,20 +463,6 @@ test "holding the key down pauses once" {
   expect tab.is_visible("Play")
 }
 
-// Presses the arrows that take the tool from one place to another, 20 pixels at a time.
-fn steer_by_keys(visit: Visit, from: Vec2, to: Vec2) {
-  steps = (visit.lens.to_screen(to) - visit.lens.to_screen(from)) / 20
-  for _ in 0..steps.x.abs().round().to_int_clamped() {
-    visit.tab.press(if steps.x > 0 { "right" } else { "left" })
-  }
-
-  for _ in 0..steps.y.abs().round().to_int_clamped() {
-    visit.tab.press(if steps.y > 0 { "down" } else { "up" })
-  }
-
-  wait(50ms)
-}
-
 test "with only a keyboard, a viewer can zoom, read a relay's note and draw a line" {
   set_time_limit(15m)
   visit = Visit(is_drawn: false)
@@ -512,41 +475,20 @@ test "with only a keyboard, a viewer can zoom, read a relay's note and draw a li
 
   frontier = visit.twin.country.frontier
   start = nearest_relay(visit.twin, frontier)
-  steer_by_keys(visit, Vec2.zero(), start)
+  visit.steer_by_keys(Vec2.zero(), start)
   expect visit.tab.count(css(".memo")) == 1
 
   visit.tab.press("d")
   visit.tab.key_down("x")
-  steer_by_keys(visit, start, frontier)
+  visit.steer_by_keys(start, frontier)
   expect not visit.tab.is_visible("No line reaches here")
 
   // Letting go of the key ends the line in a relay, if that isn't too near the last.
-  steer_by_keys(visit, frontier, frontier + vec2(56, 0))
+  visit.steer_by_keys(frontier, frontier + vec2(56, 0))
   expect visit.tab.count(css(".memo")) == 0
   visit.tab.key_up("x")
   wait(50ms)
   expect visit.tab.count(css(".memo")) == 1
-}
-
-const question = "Leave this country?"
-
-// Draws a line from the nearest relay to the frontier, whose caption then goes.
-fn wire_frontier(edit visit: Visit) {
-  frontier = visit.twin.country.frontier
-  start = nearest_relay(visit.twin, frontier)
-  visit.tab.click("Draw lines")
-  visit.drag(:line, start, frontier)
-}
-
-// Waits for the page to show the country with this number, and makes that the twin. Where the
-// frontier's caption stands tells one from another.
-fn expect_country(edit visit: Visit, seed: Int) {
-  wait(50ms)
-  visit.twin = World(seed, room_in(visit.lens.window))
-  expect not visit.tab.is_visible(question) and visit.totals().answered == 0
-  caption = readout.captions(visit.twin, visit.lens)[0]
-  box = visit.tab.bounding_box(css(".caption", text: "No line reaches here"))
-  expect (box.y - F64(caption.at.y)).abs() < 1
 }
 
 test "New country asks first just if the viewer has drawn or cut a line" {
@@ -558,9 +500,9 @@ test "New country asks first just if the viewer has drawn or cut a line" {
   visit.wait_until(world => world.network.chart.lines.any(line => line.fault is not none))
   visit.tab.set_gpu_drawing(false)
   visit.tab.press("n")
-  expect_country(edit visit, 3)
+  visit.expect_country(3)
 
-  wire_frontier(edit visit)
+  visit.wire_frontier()
   for _ in 0..2 {
     visit.tab.press("n")
     wait(50ms)
@@ -576,24 +518,22 @@ test "New country asks first just if the viewer has drawn or cut a line" {
   visit.tab.click("New country")
   wait(50ms)
   visit.tab.click(css("dialog button", text: "New country"))
-  expect_country(edit visit, 4)
+  visit.expect_country(4)
   visit.tab.press("n")
-  expect_country(edit visit, 5)
+  visit.expect_country(5)
 
-  chart = copy visit.twin.network.chart
-  middle = Span.of(chart.lines[7], chart).point(0.5)
   visit.tab.click("Cut lines")
-  visit.drag(:shears, middle, middle)
+  visit.cut(copy visit.twin.network.chart.lines[7])
   visit.tab.press("n")
   wait(50ms)
   visit.tab.click("Stay")
-  expect_country(edit visit, 5)
+  visit.expect_country(5)
 }
 
 test "while the question shows, no key does anything, wherever the focus is" {
   set_time_limit(15m)
   var visit = Visit(is_drawn: false)
-  wire_frontier(edit visit)
+  visit.wire_frontier()
   visit.tab.click("Pause")
   for _ in 0..2 { visit.tab.press("n") }
   wait(50ms)
@@ -642,7 +582,7 @@ test "a drag that's let go behind the question ends there, and the next one work
   wait(50ms)
   expect visit.tab.is_visible("No line reaches here")
 
-  wire_frontier(edit visit)
+  visit.wire_frontier()
   wait(50ms)
   expect not visit.tab.is_visible("No line reaches here")
 }
@@ -650,7 +590,7 @@ test "a drag that's let go behind the question ends there, and the next one work
 test "an answer that's given while the GPU is away holds when it's back" {
   set_time_limit(15m)
   var visit = Visit(is_drawn: false)
-  wire_frontier(edit visit)
+  visit.wire_frontier()
   visit.tab.press("n")
   wait(50ms)
   visit.tab.lose_gpu(missing_for: 1s)
@@ -662,50 +602,37 @@ test "an answer that's given while the GPU is away holds when it's back" {
   expect visit.tab.is_visible("No line reaches here") == (answer == "New country")
 }
 
-fn click_at(visit: Visit, at: Vec2) {
-  visit.point_at(at)
-  visit.tab.pointer_down()
-  visit.tab.pointer_up()
-  wait(50ms)
-}
-
-fn hint(visit: Visit) -> Text { visit.tab.texts(css(".hint"))[0] }
-
-fn says_left(visit: Visit, count: Int) -> Bool {
-  hint(visit) == "Tap a relay to build or take down a storehouse. {count} left."
-}
-
 test "the hint counts the storehouses or says why none was built, and New country then asks" {
   set_time_limit(15m)
   var visit = Visit(is_drawn: false)
   visit.tab.press("h")
-  expect visit.tab.attribute("Storehouse", "aria-pressed") == "true" and says_left(visit, 5)
-  click_at(visit, visit.twin.country.frontier)
-  expect hint(visit) == "There's no relay there. A storehouse has to stand at one."
-  click_at(visit, visit.twin.network.chart.relays[0])
-  expect hint(visit) == "A storehouse can't stand at a source. Choose another relay."
+  expect visit.tab.attribute("Storehouse", "aria-pressed") == "true" and visit.says_left(5)
+  visit.click_at(visit.twin.country.frontier)
+  expect visit.hint() == "There's no relay there. A storehouse has to stand at one."
+  visit.click_at(visit.twin.network.chart.relays[0])
+  expect visit.hint() == "A storehouse can't stand at a source. Choose another relay."
   visit.tab.press("n")
-  expect_country(edit visit, 3)
+  visit.expect_country(3)
 
   relays = visit.twin.network.chart.relays[5..11]
   for built, at in relays[..5] {
-    expect says_left(visit, 5 - built)
-    click_at(visit, at)
+    expect visit.says_left(5 - built)
+    visit.click_at(at)
   }
 
-  expect hint(visit) == "No storehouses are left. Tap one to take it down."
-  click_at(visit, relays[5])
-  expect hint(visit) == "All five are built. Take one down to build another."
-  click_at(visit, relays[2])
-  expect says_left(visit, 1)
-  click_at(visit, relays[5])
-  expect hint(visit) == "No storehouses are left. Tap one to take it down."
+  expect visit.hint() == "No storehouses are left. Tap one to take it down."
+  visit.click_at(relays[5])
+  expect visit.hint() == "All five are built. Take one down to build another."
+  visit.click_at(relays[2])
+  expect visit.says_left(1)
+  visit.click_at(relays[5])
+  expect visit.hint() == "No storehouses are left. Tap one to take it down."
 
   visit.tab.press("n")
   wait(50ms)
   visit.tab.click(css("dialog button", text: "New country"))
-  expect_country(edit visit, 4)
-  expect says_left(visit, 5) and visit.totals().from_copies == 0 and visit.totals().mean_wait == "–"
+  visit.expect_country(4)
+  expect visit.says_left(5) and visit.totals().from_copies == 0 and visit.totals().mean_wait == "–"
 }
 
 test "a finger builds a storehouse, and a key that's held takes it down once" {
@@ -717,14 +644,14 @@ test "a finger builds a storehouse, and a key that's held takes it down once" {
   visit.tab.finger_down(css("canvas"), F64(on_screen.x), F64(on_screen.y))
   visit.tab.finger_up()
   wait(50ms)
-  expect says_left(visit, 4)
+  expect visit.says_left(4)
 
-  steer_by_keys(visit, Vec2.zero(), relay)
+  visit.steer_by_keys(Vec2.zero(), relay)
   visit.tab.key_down("x")
   visit.tab.key_repeat("x")
   visit.tab.key_up("x")
   wait(50ms)
-  expect says_left(visit, 5)
+  expect visit.says_left(5)
 }
 
 test "in any window, the figures and the tools fit, and leave the country clear" {
@@ -827,7 +754,7 @@ fn fall_quiet(visit: Visit) {
   visit.tab.press("1")
   visit.tab.set_frame_rate(12)
   for _ in 0..4 {
-    click_at(visit, visit.lens.to_world(vec2(2, 2)))
+    visit.click_at(visit.lens.to_world(vec2(2, 2)))
     wait(7s)
   }
 
@@ -845,12 +772,12 @@ test "R clears a quiet country's totals, even while paused, but not while New co
   expect visit.totals() == Figures {}
   expect visit.tab.is_visible("Play") and visit.tab.attribute("Cut lines", "aria-pressed") == "true"
   visit.tab.press("n")
-  expect_country(edit visit, 2)
+  visit.expect_country(2)
 
   for key in ["e", "p"] { visit.tab.press(key) }
   fall_quiet(visit)
   visit.tab.press("h")
-  click_at(visit, visit.twin.network.chart.relays[9])
+  visit.click_at(visit.twin.network.chart.relays[9])
   before = visit.totals()
   for key in ["n", "r"] {
     visit.tab.press(key)
@@ -890,28 +817,22 @@ test "in a busy country, Reset totals leaves only those who are waiting, and the
   expect after.asked == after.answered + after.expired + after.waiting
 }
 
-fn tap_at(visit: Visit, x: F64, y: F64) {
-  visit.tab.finger_down(css("canvas"), x, y)
-  visit.tab.finger_up()
-  wait(50ms)
-}
-
 test "on a phone, a tap on a storehouse's corner takes it down, as does one nearer another relay" {
   set_time_limit(15m)
   visit = Visit.opening(size: phone)
   visit.tab.click("Storehouse")
-  tap_at(visit, 239.0, 588.0)
-  expect says_left(visit, 4)
+  visit.tap_at(239.0, 588.0)
+  expect visit.says_left(4)
   if each(false, true) {
     visit.tab.click("Draw lines")
     visit.tab.finger_down(css("canvas"), 239.0, 588.0)
     visit.tab.finger_move(css("canvas"), 256.0, 588.0)
     visit.tab.finger_up()
     visit.tab.click("Storehouse")
-    tap_at(visit, 249.0, 591.0)
+    visit.tap_at(249.0, 591.0)
   } else {
-    tap_at(visit, 251.0, 596.0)
+    visit.tap_at(251.0, 596.0)
   }
 
-  expect hint(visit) == "Tap a relay to build or take down a storehouse. 5 left."
+  expect visit.hint() == "Tap a relay to build or take down a storehouse. 5 left."
 }

@@ -4,7 +4,6 @@ import test_tabs
 import ./looking { Visit, brightness, is_ashen }
 import ./paint/ranches
 import ./paint/sky { Sky }
-import ./world/span { Span }
 import ./world/trials { desktop }
 import ./world/world { World }
 
@@ -46,11 +45,7 @@ test "by day and by night, every cross stands out, whatever else is going on whe
   // Nearly every request for the Moon will expire, among storehouses, clouds and ash.
   chart = copy visit.twin.network.chart
   visit.tab.press("c")
-  for line in chart.lines.filter(line => line.a == chart.sources[:moon]) {
-    middle = Span.of(line, chart).point(0.5)
-    visit.drag(:shears, middle, middle)
-  }
-
+  visit.cut_off(:moon)
   visit.tab.press("h")
   for at in chart.relays[5..10] { visit.drag(:storehouse, at, at) }
   visit.tab.press("s")

@@ -3,11 +3,18 @@
 import shading { Vec2, vec2 }
 import test_tabs { BrowserTab, TestColor, css, open_blank_tab, wait }
 import ./page/lens { Lens, room_in }
+import ./page/readout
 import ./page/session { Session }
+import ./rules/chart { Line }
+import ./rules/ledger { Outcome }
 import ./rules/pictures { Picture }
+import ./world/canyons { river_radius }
 import ./world/hand { Hand, Tool }
-import ./world/trials { laptop }
+import ./world/span { Span }
+import ./world/trials { laptop, nearest_relay }
 import ./world/world { World, ticks_per_second }
+
+pub const question = "Leave this country?"
 
 pub data Visit { tab: BrowserTab, twin: World, lens: Lens }
 
@@ -44,6 +51,8 @@ pub fn Visit.opening(size: Vec2 = laptop) -> Visit {
   Visit { tab, lens: Lens { window: size, country: twin.country.size }, twin }
 }
 
+// ## Waiting
+
 // Lets time pass, for the page and its twin alike, until the twin is as wanted.
 pub fn Visit.wait_until(edit self, is_ready: fn(World) -> Bool) {
   start = @twin.now()
@@ -68,9 +77,50 @@ pub fn Visit.wait_for(edit self, ticks: Int) {
   @wait_until(world => world.now() == end)
 }
 
+// Waits for the page to show the country with this number, and makes that the twin. Where the
+// frontier's caption stands tells one from another.
+pub fn Visit.expect_country(edit self, seed: Int) {
+  wait(50ms)
+  @twin = World(seed, room_in(@lens.window))
+  expect not @tab.is_visible(question) and @totals().answered == 0
+  caption = readout.captions(@twin, @lens)[0]
+  box = @tab.bounding_box(css(".caption", text: "No line reaches here"))
+  expect (box.y - F64(caption.at.y)).abs() < 1
+}
+
+// ## Doing
+
 pub fn Visit.point_at(self, at: Vec2) {
   on_screen = @lens.to_screen(at)
   @tab.point_at(css("canvas"), F64(on_screen.x), F64(on_screen.y))
+}
+
+pub fn Visit.click_at(self, at: Vec2) {
+  @point_at(at)
+  @tab.pointer_down()
+  @tab.pointer_up()
+  wait(50ms)
+}
+
+// The place is on the screen.
+pub fn Visit.tap_at(self, x: F64, y: F64) {
+  @tab.finger_down(css("canvas"), x, y)
+  @tab.finger_up()
+  wait(50ms)
+}
+
+// Presses the arrows that take the tool from one place to another, 20 pixels at a time.
+pub fn Visit.steer_by_keys(self, from: Vec2, to: Vec2) {
+  steps = (@lens.to_screen(to) - @lens.to_screen(from)) / 20
+  for _ in 0..steps.x.abs().round().to_int_clamped() {
+    @tab.press(if steps.x > 0 { "right" } else { "left" })
+  }
+
+  for _ in 0..steps.y.abs().round().to_int_clamped() {
+    @tab.press(if steps.y > 0 { "down" } else { "up" })
+  }
+
+  wait(50ms)
 }
 
 // Drags the pointer on the page, and does the same to the twin with the tool that the page should
@@ -84,6 +134,34 @@ pub fn Visit.drag(edit self, tool: Tool, from: Vec2, to: Vec2) {
   @tab.pointer_down()
   @point_at(to)
   @tab.pointer_up()
+}
+
+// Draws a line from the nearest relay to the frontier, whose caption then goes.
+pub fn Visit.wire_frontier(edit self) {
+  frontier = @twin.country.frontier
+  start = nearest_relay(@twin, frontier)
+  @tab.click("Draw lines")
+  @drag(:line, start, frontier)
+}
+
+// The page should be holding Cut lines, for this and the next.
+pub fn Visit.cut(edit self, line: Line) {
+  middle = Span.of(line, @twin.network.chart).point(0.5)
+  @drag(:shears, middle, middle)
+}
+
+// Cuts the lines around a picture's source.
+pub fn Visit.cut_off(edit self, picture: Picture) {
+  chart = copy @twin.network.chart
+  for line in chart.lines.filter(line => line.a == chart.sources[picture]) { @cut(line) }
+}
+
+// ## Reading the words
+
+pub fn Visit.hint(self) -> Text { @tab.texts(css(".hint"))[0] }
+
+pub fn Visit.says_left(self, count: Int) -> Bool {
+  @hint() == "Tap a relay to build or take down a storehouse. {count} left."
 }
 
 // The figures along the top of the page.
@@ -114,6 +192,25 @@ pub fn Visit.totals(self) -> Figures {
 }
 
 fn number_in(text: Str) -> Int { text.replace(",", "").to_int() else panic("no number") }
+
+// ## Looking at the picture
+
+pub fn mid_river(world: World) -> Vec2 {
+  world.country.canyons
+      .filter(reach => reach.from_radius == river_radius)
+      .map(reach => reach.from)
+      .min_by(at => at.length())
+    else panic("no river")
+}
+
+// The first ranch whose request ended in this way so many ticks ago.
+pub fn ended(world: World, outcome: Outcome, ticks_ago: Int) -> Int? {
+  world.households.find_where(household => {
+    household.memory is some(last)
+      and last.outcome == outcome
+      and last.at == world.now() - ticks_ago
+  })
+}
 
 pub fn Visit.color_at(self, at: Vec2) -> TestColor {
   on_screen = @lens.to_screen(at)
