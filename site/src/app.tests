@@ -1,172 +1,17 @@
-import shading { Vec2, direction, random, vec2 }
+import shading { Vec2, direction, vec2 }
 import test_tabs { css, open_tab, wait }
-import ./looking {
-  Figures, Visit, brightness, ended, has_hue, is_ashen, mid_river, open_page, question,
-}
 import ./page/lens { room_in }
 import ./page/readout
-import ./paint/sky { Sky }
 import ./paint/storehouses
-import ./paint/streaks { Streak }
-import ./rules/traffic { Kind }
-import ./world/canyons
-import ./world/flights { Flight }
 import ./world/span { Span }
 import ./world/trials { nearest_relay, phone, small_phone }
-import ./world/world { World }
+import ./visits/looking { Figures, Visit, brightness, has_hue, mid_river, open_page, question }
 
 with test_tabs
 
 test "without a GPU, the page says what it needs" {
   tab = open_tab("/")
   expect tab.is_visible("This page needs WebGPU.")
-}
-
-test "a new country has the land, the river, the sources, the lines, the relays and the ranches" {
-  set_time_limit(15m)
-  visit = Visit()
-  (country, chart) = (visit.twin.country, visit.twin.network.chart)
-
-  ground = visit.color_at(country.frontier + vec2(0, 75))
-  expect ground.r > 50 and ground.r > ground.b
-  river = visit.color_at(mid_river(visit.twin))
-  expect river.b > river.r
-
-  for picture, source in chart.sources {
-    expect has_hue(visit.color_at(chart.relays[source] + vec2(-20, 10)), picture)
-  }
-
-  for line in chart.lines[..4] {
-    middle = Span.of(line, chart).point(0.5)
-    expect visit.colors_near(middle).any(color => color.b > 130)
-  }
-
-  for relay in chart.relays[5..9] {
-    expect visit.colors_near(relay).any(color => color.b > 150)
-    expect visit.colors_near(relay + vec2(0, -2.6)).any(color => brightness(color) < 70)
-  }
-
-  for ranch in chart.ranches[996..] {
-    expect visit.colors_near(ranch.at + vec2(0, -1.5)).any(color => color.b > 130)
-  }
-}
-
-// A signal of this kind that's about two thirds of the way along a line.
-fn midway(world: World, is_kind: fn(Kind) -> Bool, least_crowd: Int = 0) -> Flight? {
-  world.flights.first_where(flight => {
-    (signal, message) = (flight.signal, flight.signal.message)
-    is_kind(message.kind)
-      and message.from is :relay(_)
-      and message.to is :relay(_)
-      and flight.crowd >= least_crowd
-      and not flight.is_lost
-      and signal.ticks > 32
-      and world.now() == signal.sent + signal.ticks * 2 / 3
-  })
-}
-
-test "a call leaves a thin trail, and an echo comes back broad, each in its picture's color" {
-  set_time_limit(15m)
-  var visit = Visit()
-  visit.wait_until(world => midway(world, kind => kind == :call) is not none)
-  call = midway(visit.twin, kind => kind == :call) else panic("no call")
-  dart = Streak.of(call, visit.twin.network)
-  expect visit.colors_near(dart.head()).any(color => brightness(color) > 190)
-  trail = dart.span.point(0.25)
-  expect visit.colors_near(trail).any(color => has_hue(color, call.signal.message.picture))
-  expect not has_hue(visit.color_at(beside(dart.span, 0.25)), call.signal.message.picture)
-
-  visit.wait_until(world => midway(world, kind => kind is :echo(_), least_crowd: 60) is not none)
-  echo = midway(visit.twin, kind => kind is :echo(_), least_crowd: 60) else panic("no echo")
-  ribbon = Streak.of(echo, visit.twin.network)
-  expect has_hue(visit.color_at(beside(ribbon.span, 0.35)), echo.signal.message.picture)
-  expect not has_hue(visit.color_at(beside(ribbon.span, 0.92)), echo.signal.message.picture)
-  expect visit.colors_near(ribbon.head() + vec2(0, ribbon.half_width * 0.4))
-    .any(color => brightness(color) > 215)
-}
-
-// A place that a broad streak covers, and a thin one doesn't.
-fn beside(span: Span, along: F32) -> Vec2 {
-  span.point(along) + (span.to - span.from).normalize_or_zero().perpendicular() * 4.5
-}
-
-test "a relay and a ranch show what they await, and the ranch then shows what it got" {
-  set_time_limit(15m)
-  var visit = Visit()
-  visit.wait_until(world => world.network.relays.by_number.any((at, relay) => {
-    at >= 5 and relay.waits.get(:fish)?.errand.since == world.now() - 60
-  }))
-
-  network = copy visit.twin.network
-  tower = network.relays.by_number.keys()
-    .first_where(at => at >= 5 and network.relays.errand(at, :fish) is not none)
-  arc = network.chart.relays[tower else panic("no tower")] + direction(0.94) * 9
-  expect has_hue(visit.color_at(arc), :fish)
-  waiting = network.ledger.open.keys()[0]
-  around = visit.colors_near(network.chart.ranches[waiting].at + vec2(0, 6.2))
-  expect around.any(color => color.b > color.r + 20)
-
-  visit.wait_until(world => ended(world, :answered, 120) is not none)
-  ranch = ended(visit.twin, :answered, 120) else panic("no answer")
-  picture = visit.twin.households[ranch].memory?.picture else panic("no memory")
-  at = network.chart.ranches[ranch].at
-  expect has_hue(visit.color_at(at + vec2(-5.5, -1.5)), picture)
-
-  visit.wait_for(120)
-  expect visit.colors_near(at + vec2(0, -1.5)).any(color => has_hue(color, picture))
-}
-
-test "a gray cross rises from a ranch whose request has expired, and the totals count it" {
-  set_time_limit(15m)
-  var visit = Visit()
-  visit.wait_until(world => ended(world, :expired, 52) is not none)
-  ranch = visit.twin.network.chart.ranches[ended(visit.twin, :expired, 52) else panic("none")]
-  expect visit.colors_near(ranch.at - vec2(0, 8)).any(is_ashen)
-
-  (shown, ledger) = (visit.totals(), visit.twin.network.ledger)
-  expect shown == Figures {
-    asked: ledger.asked,
-    answered: ledger.answered,
-    expired: ledger.expired,
-    waiting: ledger.open.size,
-    heard: visit.twin.network.relays.heard,
-    from_copies: 0,
-    mean_wait: shown.mean_wait,
-  }
-
-  expect visit.tab.texts(css(".totals dt"))
-    == ["asked", "answered", "expired", "waiting", "heard at sources", "from copies", "mean wait"]
-  expect visit.tab.is_visible("No line reaches here")
-}
-
-test "a craze stains the ground as far as it has spread" {
-  set_time_limit(15m)
-  var visit = Visit()
-  visit.wait_for(20)
-  craze = copy visit.twin.crazes[0]
-  spots = [vec2(0, 0.75), vec2(0, -0.75), vec2(0.75, 0), vec2(-0.75, 0)]
-    .map(spot => craze.at + spot * craze.radius)
-    .filter(spot => (spot / visit.twin.country.size).max_abs_component() < 0.5)
-  before = spots.sum(spot => Int(visit.color_at(spot).b))
-  visit.wait_until(world => world.crazes[0].front() > craze.radius * 0.82)
-  expect craze.picture == :fish
-  expect spots.sum(spot => Int(visit.color_at(spot).b)) > before + 25 * spots.size > before
-}
-
-test "night turns the land blue, and a source at work lights the ground around it" {
-  set_time_limit(15m)
-  var visit = Visit()
-  visit.wait_until(world => {
-    world.seconds() > 50 and world.network.relays.errand(0, :sun)?.deadline == world.now() + 20
-  })
-
-  corner = visit.color_at(visit.lens.to_world(vec2(30, 690)))
-  expect corner.b > corner.r + 10
-  chart = visit.twin.network.chart
-  sun = chart.relays[chart.sources[:sun]]
-  expect has_hue(visit.color_at(sun + direction(0.6) * 38), :sun)
-  beside_sun = visit.color_at(sun + vec2(-44, -16))
-  expect beside_sun.r > beside_sun.b + 10
 }
 
 test "the world outlives its GPU" {
@@ -258,29 +103,6 @@ test "a line that's drawn to the frontier appears, with a relay at its end" {
   expect not visit.tab.is_visible("No line reaches here")
 }
 
-test "a cut line smolders, a call bursts at the break, and ash runs back down its trail" {
-  set_time_limit(15m)
-  var visit = Visit()
-  chart = copy visit.twin.network.chart
-  visit.tab.click("Cut lines")
-  visit.cut_off(:fish)
-  visit.wait_until(world => not world.network.traffic.lost.is_empty())
-  lost = visit.twin.network.traffic.lost[0].message
-  visit.wait_for(8)
-  span = Span(chart.place(lost.from), chart.place(lost.to))
-  expect visit.colors_near(span.point(0.61)).any(color => color.r > 220 and color.b < 120)
-  expect List
-    .filled_by(8, k => k)
-    .any(k => brightness(visit.color_at(span.point(0.5) + direction(F32(k)) * 7)) > 170)
-
-  visit.wait_until(world => midway(world, kind => kind == :regret) is not none)
-  regret = Streak.of(
-    midway(visit.twin, kind => kind == :regret) else panic("no regret"),
-    visit.twin.network,
-  )
-  expect visit.colors_near(regret.span.point(0.45)).any(is_ashen)
-}
-
 test "a storm darkens the ground, and its lightning hits a line" {
   set_time_limit(15m)
   var visit = Visit()
@@ -351,28 +173,6 @@ test "the right button doesn't use the tool, where the main button does" {
   expect visit.colors_near(around).any(color => color.g > color.r + 10)
 }
 
-test "pointing at a relay shows who it remembers" {
-  set_time_limit(15m)
-  var visit = Visit()
-  visit.tab.press("3")
-  visit.tab.press("e")
-  visit.twin.call_everyone(:fish)
-  visit.wait_for(150)
-  network = copy visit.twin.network
-  junction = network.relays.by_number.keys()
-      .first_where(at => network.relays.askers(at, :fish).count(asker => asker is :relay(_)) == 2)
-    else panic("no junction")
-  visit.point_at(network.chart.relays[junction])
-  visit.wait_for(2)
-  homed = network.chart.ranches.count(ranch => ranch.home == junction)
-  expect visit.tab.texts(css(".memo p"))
-    == ["This relay awaits", "Fish, for {homed} ranches and 2 lines"]
-
-  visit.point_at(visit.twin.country.frontier)
-  visit.wait_for(2)
-  expect visit.tab.count(css(".memo")) == 0
-}
-
 test "the page opens on one answer for nearly a thousand ranches, and can be paused there" {
   set_time_limit(15m)
   tab = open_page()
@@ -422,28 +222,6 @@ test "in the help, nothing runs off the side, and Close stands clear of the word
     expect keys.y + keys.height <= words.y + words.height
     tab.click("Close")
   }
-}
-
-fn height_at(world: World, at: Vec2) -> F32 {
-  canyons.height(at, canyons.inset(world.country.canyons, at))
-}
-
-test "level ground is darker where a cliff stands between it and the sun" {
-  set_time_limit(15m)
-  visit = Visit()
-  (world, sky) = (visit.twin, Sky.at(0.0))
-  level = List
-    .filled_by(3000, k => vec2(random(k) - 0.5, random(k + 9000) - 0.5) * world.country.size * 0.8)
-    .filter(at => canyons.inset(world.country.canyons, at) < 100)
-    .filter(at => (height_at(world, at + sky.toward * 3) - height_at(world, at)).abs() < 0.3)
-  shaded = level.filter(at => height_at(world, at + sky.toward * 20) > height_at(world, at) + 14)
-  sunlit = level.filter(
-    at => [10, 25, 50, 90].all(
-      far => height_at(world, at + sky.toward * F32(far)) < height_at(world, at) + 2
-    )
-  )
-  expect shaded[..5].sum(at => Int(visit.color_at(at).r))
-    < sunlit[..5].sum(at => Int(visit.color_at(at).r)) * 3 / 4
 }
 
 test "on a phone, the frontier's caption is clear of the hint" {

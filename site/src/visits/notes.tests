@@ -1,10 +1,32 @@
-// A relay's note is whole and clear of the bars, wherever its relay is.
+// A relay's note says who it remembers, and is whole and clear of the bars, wherever its relay is.
 import shading { Vec2, vec2 }
 import test_tabs { BoundingBox, css, wait }
+import ../world/trials { desktop, phone }
 import ./looking { Visit }
-import ./world/trials { desktop, phone }
 
 with test_tabs
+
+test "pointing at a relay shows who it remembers" {
+  set_time_limit(15m)
+  var visit = Visit()
+  visit.tab.press("3")
+  visit.tab.press("e")
+  visit.twin.call_everyone(:fish)
+  visit.wait_for(150)
+  network = copy visit.twin.network
+  junction = network.relays.by_number.keys()
+      .first_where(at => network.relays.askers(at, :fish).count(asker => asker is :relay(_)) == 2)
+    else panic("no junction")
+  visit.point_at(network.chart.relays[junction])
+  visit.wait_for(2)
+  homed = network.chart.ranches.count(ranch => ranch.home == junction)
+  expect visit.tab.texts(css(".memo p"))
+    == ["This relay awaits", "Fish, for {homed} ranches and 2 lines"]
+
+  visit.point_at(visit.twin.country.frontier)
+  visit.wait_for(2)
+  expect visit.tab.count(css(".memo")) == 0
+}
 
 // Points at a relay, and checks its note. Returns how many lines that has.
 fn expect_clear_note(visit: Visit, on_screen: Vec2) -> ignorable Int {

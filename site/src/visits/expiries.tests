@@ -1,13 +1,36 @@
 // Every expiry can be seen.
 import shading { Vec2, vec2 }
-import test_tabs
-import ./looking { Visit, brightness, is_ashen }
-import ./paint/ranches
-import ./paint/sky { Sky }
-import ./world/trials { desktop }
-import ./world/world { World }
+import test_tabs { css }
+import ../paint/ranches
+import ../paint/sky { Sky }
+import ../world/trials { desktop }
+import ../world/world { World }
+import ./looking { Figures, Visit, brightness, ended, is_ashen }
 
 with test_tabs
+
+test "a gray cross rises from a ranch whose request has expired, and the totals count it" {
+  set_time_limit(15m)
+  var visit = Visit()
+  visit.wait_until(world => ended(world, :expired, 52) is not none)
+  ranch = visit.twin.network.chart.ranches[ended(visit.twin, :expired, 52) else panic("none")]
+  expect visit.colors_near(ranch.at - vec2(0, 8)).any(is_ashen)
+
+  (shown, ledger) = (visit.totals(), visit.twin.network.ledger)
+  expect shown == Figures {
+    asked: ledger.asked,
+    answered: ledger.answered,
+    expired: ledger.expired,
+    waiting: ledger.open.size,
+    heard: visit.twin.network.relays.heard,
+    from_copies: 0,
+    mean_wait: shown.mean_wait,
+  }
+
+  expect visit.tab.texts(css(".totals dt"))
+    == ["asked", "answered", "expired", "waiting", "heard at sources", "from copies", "mean wait"]
+  expect visit.tab.is_visible("No line reaches here")
+}
 
 // The middle of each cross that has hardly begun to fade.
 fn crosses(world: World) -> List<Vec2> {

@@ -2,17 +2,17 @@
 // page's own, and learn from that where to look.
 import shading { Vec2, vec2 }
 import test_tabs { BrowserTab, TestColor, css, open_blank_tab, wait }
-import ./page/lens { Lens, room_in }
-import ./page/readout
-import ./page/session { Session }
-import ./rules/chart { Line }
-import ./rules/ledger { Outcome }
-import ./rules/pictures { Picture }
-import ./world/canyons { river_radius }
-import ./world/hand { Hand, Tool }
-import ./world/span { Span }
-import ./world/trials { laptop, nearest_relay }
-import ./world/world { World, ticks_per_second }
+import ../page/lens { Lens, room_in }
+import ../page/readout
+import ../page/session { Session }
+import ../rules/chart { Line }
+import ../rules/ledger { Outcome }
+import ../rules/pictures { Picture }
+import ../world/canyons { river_radius }
+import ../world/hand { Hand, Tool }
+import ../world/span { Span }
+import ../world/trials { laptop, nearest_relay }
+import ../world/world { World, ticks_per_second }
 
 pub const question = "Leave this country?"
 
