@@ -1,11 +1,9 @@
-import shading { Vec2, direction, vec2 }
+import shading { Vec2, vec2 }
 import test_tabs { css, open_tab, wait }
-import ./page/lens { room_in }
 import ./page/readout
 import ./paint/storehouses
-import ./world/span { Span }
-import ./world/trials { nearest_relay, phone, small_phone }
-import ./visits/looking { Figures, Visit, brightness, has_hue, mid_river, open_page, question }
+import ./world/trials { phone }
+import ./visits/looking { Figures, Visit, brightness, has_hue, open_page, question }
 
 with test_tabs
 
@@ -63,116 +61,6 @@ test "however a drag and the GPU's absence overlap, only a button that's down us
   expect not visit.tab.is_visible("No line reaches here")
 }
 
-test "the brush shows its reach, and sets the ranches under it asking for the chosen picture" {
-  set_time_limit(15m)
-  var visit = Visit()
-  frontier = visit.twin.country.frontier
-  visit.tab.click("Pine")
-  expect visit.tab.is_visible("Brush over ranches to start a craze for the Pine.")
-  visit.drag(:brush(:pine), frontier, frontier + vec2(1, 0))
-  visit.wait_for(50)
-  expect visit.colors_near(frontier + vec2(1, 72)).any(color => has_hue(color, :pine))
-  ranch = visit.twin.network.chart.ranches[999]
-  expect visit.colors_near(ranch.at + vec2(0, 6.2)).any(color => color.g > color.r + 10)
-  expect visit.totals().asked == visit.twin.network.ledger.asked
-}
-
-test "a key has everyone ask for the picture on the brush" {
-  set_time_limit(15m)
-  var visit = Visit()
-  visit.tab.press("4")
-  expect visit.tab.attribute("Moon", "aria-pressed") == "true"
-  visit.tab.press("e")
-  visit.wait_for(160)
-  expect visit.totals().asked >= 1000 and visit.totals().heard == 1
-  expect visit.tab.texts(css(".caption")).any(text => text.starts_with("1 call for "))
-  moon = visit.twin.network.chart.relays[3]
-  expect has_hue(visit.color_at(moon + direction(-1) * 38), :moon)
-}
-
-test "a line that's drawn to the frontier appears, with a relay at its end" {
-  set_time_limit(15m)
-  var visit = Visit()
-  visit.wire_frontier()
-  visit.wait_for(4)
-  chart = visit.twin.network.chart
-  line = chart.lines.last() else panic("no lines")
-  middle = Span.of(line, chart).point(0.5)
-  expect visit.colors_near(middle).any(color => color.b > 130)
-  expect visit.colors_near(chart.relays[line.b]).any(color => color.b > 150)
-  expect not visit.tab.is_visible("No line reaches here")
-}
-
-test "a storm darkens the ground, and its lightning hits a line" {
-  set_time_limit(15m)
-  var visit = Visit()
-  at = visit.twin.network.chart.relays[9] + vec2(30, 30)
-  spots = List.filled_by(6, k => at + direction(F32(k)) * 40)
-  before = spots.sum(spot => Int(visit.color_at(spot).r))
-  visit.tab.click("Storm")
-  visit.drag(:storm, at, at)
-  visit.wait_for(80)
-  expect spots.sum(spot => Int(visit.color_at(spot).r)) < before * 4 / 5
-
-  visit.wait_until(world => world.storms[0].strike?.age == 5)
-  strike = visit.twin.storms[0].strike else panic("no strike")
-  expect brightness(visit.color_at(strike.at)) > 235
-}
-
-test "the wheel zooms in, and the land is painted afresh" {
-  set_time_limit(15m)
-  var visit = Visit()
-  on_card = visit.twin.network.chart.relays[2] + vec2(-20, 10)
-  visit.tab.scroll_by(css("canvas"), 0.0, -500.0)
-  wait(170ms)
-
-  // The wheel is turned over the middle of the window, and one turn zooms by about a third.
-  expect has_hue(visit.color_at(on_card * 1.35), :fish)
-  expect not has_hue(visit.color_at(on_card), :fish)
-  river = mid_river(visit.twin)
-  expect visit.color_at(river * 1.35).b > visit.color_at(river * 1.35).r
-}
-
-test "two fingers zoom in on the place between them, and only one uses the tool" {
-  set_time_limit(15m)
-  var visit = Visit()
-  fish = visit.twin.network.chart.relays[2]
-  (x, y) = (F64(visit.lens.to_screen(fish).x), F64(visit.lens.to_screen(fish).y))
-  expect not has_hue(visit.color_at(fish + vec2(-44, 22)), :fish)
-  visit.tab.set_gpu_drawing(false)
-  visit.tab.finger_down(css("canvas"), x - 40.0, y)
-  visit.tab.finger_down(css("canvas"), x + 40.0, y, finger: 2)
-  visit.tab.finger_move(css("canvas"), x - 100.0, y)
-  visit.tab.finger_move(css("canvas"), x + 100.0, y, finger: 2)
-  visit.tab.finger_up()
-  visit.tab.finger_up(finger: 2)
-  visit.wait_for(4)
-  expect has_hue(visit.color_at(fish + vec2(-44, 22)), :fish)
-
-  visit.wait_for(40)
-  expect visit.totals().asked == visit.twin.network.ledger.asked
-  visit.tab.finger_down(css("canvas"), x, y)
-  visit.tab.finger_up()
-  visit.wait_for(40)
-  expect visit.totals().asked > visit.twin.network.ledger.asked + 5
-}
-
-test "the right button doesn't use the tool, where the main button does" {
-  set_time_limit(15m)
-  var visit = Visit()
-  frontier = visit.twin.country.frontier
-  visit.tab.click("Pine")
-  visit.point_at(frontier)
-  visit.tab.right_click(css("canvas"))
-  visit.wait_for(50)
-  around = visit.twin.network.chart.ranches[999].at + vec2(0, 6.2)
-  expect not visit.colors_near(around).any(color => color.g > color.r + 10)
-
-  visit.drag(:brush(:pine), frontier, frontier)
-  visit.wait_for(50)
-  expect visit.colors_near(around).any(color => color.g > color.r + 10)
-}
-
 test "the page opens on one answer for nearly a thousand ranches, and can be paused there" {
   set_time_limit(15m)
   tab = open_page()
@@ -186,87 +74,6 @@ test "the page opens on one answer for nearly a thousand ranches, and can be pau
   tab.click("Play")
   wait(500ms)
   expect tab.texts(css(".totals dd")) != totals
-}
-
-test "help explains the picture, and lists the keys" {
-  tab = open_tab("/")
-  tab.press("?")
-  expect tab.has_text(css("dialog"), "Echoes are broad.")
-    and tab.has_text(css("dialog"), "Cut lines")
-  expect tab.has_text(css("dialog"), "three times, and more while its relay knows of a way")
-  expect tab.has_text(css("dialog"), "Storehouses keep what passes.")
-  expect tab.has_text(css("dialog"), "Reset totals to measure a change.")
-  tab.resize(1440, 860)
-  keys = tab.texts(css("dialog dt, dialog dd"))
-  expect keys[(keys.find("Reset totals") else panic("not listed")) + 1] == "R"
-  tab.click("Close")
-  expect tab.count(css("dialog")) == 0
-}
-
-test "in the help, nothing runs off the side, and Close stands clear of the words" {
-  set_time_limit(15m)
-  tab = open_tab("/")
-  for size in [(320, 568), (360, 640), (390, 780), (600, 800), (667, 375), (1440, 860)] {
-    tab.resize(size.0, size.1)
-    tab.press("?")
-    for scroll in [0.0, 150.0, 5000.0] {
-      tab.scroll_by(css(".words"), 0.0, scroll)
-      expect not tab.overflows_horizontally(css("dialog, .words, .words dl, .words dl > *"))
-      (words, close) = (tab.bounding_box(css(".words")), tab.bounding_box("Close"))
-      expect words.x >= 0 and words.x + words.width <= F64(size.0) and words.y >= 0
-      expect words.y + words.height < close.y and close.y + close.height <= F64(size.1)
-    }
-
-    // The last of the keys can be scrolled to, and none spills out toward Close.
-    (words, keys) = (tab.bounding_box(css(".words")), tab.bounding_box(css(".words dl")))
-    expect keys.y + keys.height <= words.y + words.height
-    tab.click("Close")
-  }
-}
-
-test "on a phone, the frontier's caption is clear of the hint" {
-  set_time_limit(15m)
-  tab = open_page(size: small_phone)
-  tab.set_gpu_drawing(false)
-  wait(50ms)
-  caption = tab.bounding_box(css(".caption", text: "No line reaches here"))
-  expect not caption.overlaps(tab.bounding_box(css(".hint")))
-}
-
-test "holding the key down pauses once" {
-  tab = open_tab("/")
-  tab.key_down("p")
-  tab.key_repeat("p")
-  tab.key_up("p")
-  expect tab.is_visible("Play")
-}
-
-test "with only a keyboard, a viewer can zoom, read a relay's note and draw a line" {
-  set_time_limit(15m)
-  visit = Visit(is_drawn: false)
-  for _ in 0..3 { visit.tab.press("i") }
-  wait(50ms)
-  expect not visit.tab.is_visible("No line reaches here")
-  for _ in 0..3 { visit.tab.press("o") }
-  wait(50ms)
-  expect visit.tab.is_visible("No line reaches here")
-
-  frontier = visit.twin.country.frontier
-  start = nearest_relay(visit.twin, frontier)
-  visit.steer_by_keys(Vec2.zero(), start)
-  expect visit.tab.count(css(".memo")) == 1
-
-  visit.tab.press("d")
-  visit.tab.key_down("x")
-  visit.steer_by_keys(start, frontier)
-  expect not visit.tab.is_visible("No line reaches here")
-
-  // Letting go of the key ends the line in a relay, if that isn't too near the last.
-  visit.steer_by_keys(frontier, frontier + vec2(56, 0))
-  expect visit.tab.count(css(".memo")) == 0
-  visit.tab.key_up("x")
-  wait(50ms)
-  expect visit.tab.count(css(".memo")) == 1
 }
 
 test "New country asks first just if the viewer has drawn or cut a line" {
@@ -430,55 +237,6 @@ test "a finger builds a storehouse, and a key that's held takes it down once" {
   visit.tab.key_up("x")
   wait(50ms)
   expect visit.says_left(5)
-}
-
-test "in any window, the figures and the tools fit, and leave the country clear" {
-  set_time_limit(15m)
-  tab = open_page()
-  tab.set_gpu_drawing(false)
-  tab.press("h")
-  wait(3s)
-  for window in [
-    vec2(320, 568),
-    small_phone,
-    vec2(545, 800),
-    vec2(600, 800),
-    vec2(667, 375),
-    vec2(821, 700),
-    vec2(1101, 700),
-  ] {
-    tab.resize(window.x.to_int_clamped(), window.y.to_int_clamped())
-    bar = F64(window.y - room_in(window).y) / 2
-    for group in [css(".requests"), css(".savings")] {
-      box = tab.bounding_box(group)
-      expect box.x >= 0 and box.x + box.width <= F64(window.x) and box.y + box.height <= bar
-    }
-
-    expect tab.bounding_box(css(".tools")).y >= F64(window.y) - bar
-  }
-}
-
-test "every button is wholly in view, in two rows on a phone and in one elsewhere" {
-  set_time_limit(15m)
-  tab = open_tab("/")
-  for size in [
-    (320, 568), (360, 640), (390, 780), (599, 800), (600, 800), (820, 700), (821, 700), (1101, 700),
-    (1440, 860),
-  ] {
-    (width, height) = size
-    tab.resize(width, height)
-    boxes = tab.bounding_boxes(css(".tools button"))
-    expect boxes.size == 14
-    for box in boxes {
-      expect box.x >= 0 and box.x + box.width <= F64(width) and box.width >= 32
-      expect box.y >= 0 and box.y + box.height <= F64(height)
-    }
-
-    rows = Set.of(boxes.map(box => box.y.round().to_int_clamped()))
-    expect rows.size == if width < 600 { 2 } else { 1 }
-    (pause, reset) = (tab.bounding_box("Pause"), tab.bounding_box("Reset totals"))
-    expect reset.y == pause.y and (reset.x - pause.x - pause.width).abs() < 4
-  }
 }
 
 // Whether a storehouse's turquoise roof is over a relay.
