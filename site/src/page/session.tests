@@ -1,4 +1,5 @@
 import shading { vec2 }
+import ../world/linework { relay_near }
 import ../world/trials { broken_lines, desktop, laptop }
 
 const headings = [vec2(-1, 0), vec2(1, 0), vec2(0, -1), vec2(0, 1)]
@@ -102,13 +103,33 @@ test "a reset leaves the view alone, and a drag goes on through it" {
   perform(edit session, :drag(60, 0))
   var twin = copy session
   session.obey(:reset_totals)
-  for deed in [Deed.drag(-60, 90), :lift] {
-    perform(edit session, deed)
-    perform(edit twin, deed)
+
+  // These are given as orders, since `perform` would press again if the drag had ended.
+  lines = session.lines()
+  for order in [Order.move(vec2(360, 540)), :lift] {
+    session.obey(order)
+    twin.obey(order)
   }
 
+  expect session.lines() != lines
   expect session.world.network.ledger.asked < twin.world.network.ledger.asked
   expect (session.lines(), session.hand, session.lens) == (twin.lines(), twin.hand, twin.lens)
+}
+
+// The line from (894, 671) to (714, 678) on a desktop, in the first country.
+fn long_line(session: Session) -> Line {
+  chart = session.world.network.chart
+  ends = [vec2(894, 671), vec2(714, 678)].map(end => relay_near(chart, session.lens.to_world(end)))
+  chart.lines.first_where(line => ends.has(line.a) and ends.has(line.b)) else panic("no line")
+}
+
+test "shears that are pressed before a reset cut the line that they cross after it" {
+  var session = Session.opening(desktop, :shears)
+  for order in [Order.press(vec2(804, 655)), :reset_totals] { session.obey(order) }
+  expect broken_lines(session.world).is_empty()
+  for order in [Order.move(vec2(804, 705)), :lift] { session.obey(order) }
+  expect broken_lines(session.world) == [long_line(session)]
+  expect long_line(session).fault?.damage == :cut
 }
 
 test "a reset does nothing while New country is asking, and doesn't stop it from asking again" {
