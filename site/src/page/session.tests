@@ -97,6 +97,33 @@ test "a storehouse still counts once it has been taken down" {
   expect session.is_asking
 }
 
+// The line from (894, 671) to (714, 678) on a desktop, in the first country.
+fn long_line(session: Session) -> Line {
+  chart = session.world.network.chart
+  ends = [vec2(894, 671), vec2(714, 678)].map(end => relay_near(chart, session.lens.to_world(end)))
+  chart.lines.first_where(line => ends.has(line.a) and ends.has(line.b)) else panic("no line")
+}
+
+test "a line that lightning has struck isn't the viewer's work, but mending it is" {
+  is_mended = each(false, true)
+  var session = Session(1, desktop, :storm)
+  for order in [Order.press(vec2(804, 684)), :lift] { session.obey(order) }
+  for _ in 0..120 { session.tick() }
+  expect broken_lines(session.world) == [long_line(session)]
+  expect long_line(session).fault?.damage == :struck
+
+  if is_mended {
+    for order in [Order.take_up(:line), :press(vec2(894, 671)), :move(vec2(714, 678)), :lift] {
+      session.obey(order)
+    }
+
+    expect broken_lines(session.world).is_empty()
+  }
+
+  session.obey(:new_country)
+  expect (session.is_asking, session.seed) == if is_mended { (true, 1) } else { (false, 2) }
+}
+
 test "a reset leaves the view alone, and a drag goes on through it" {
   var session = Session.opening(laptop, each(Tool.line, Tool.shears))
   session.obey(:zoom(2))
@@ -114,13 +141,6 @@ test "a reset leaves the view alone, and a drag goes on through it" {
   expect session.lines() != lines
   expect session.world.network.ledger.asked < twin.world.network.ledger.asked
   expect (session.lines(), session.hand, session.lens) == (twin.lines(), twin.hand, twin.lens)
-}
-
-// The line from (894, 671) to (714, 678) on a desktop, in the first country.
-fn long_line(session: Session) -> Line {
-  chart = session.world.network.chart
-  ends = [vec2(894, 671), vec2(714, 678)].map(end => relay_near(chart, session.lens.to_world(end)))
-  chart.lines.first_where(line => ends.has(line.a) and ends.has(line.b)) else panic("no line")
 }
 
 test "shears that are pressed before a reset cut the line that they cross after it" {

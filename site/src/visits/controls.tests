@@ -1,8 +1,8 @@
 // The wheel, the buttons of a mouse, fingers and keys.
 import shading { Vec2, vec2 }
 import test_tabs { css, open_tab, wait }
-import ../world/trials { nearest_relay }
-import ./looking { Visit, has_hue, mid_river }
+import ../world/trials { desktop, nearest_relay }
+import ./looking { Visit, has_hue, mid_river, question }
 
 with test_tabs
 
@@ -94,4 +94,25 @@ test "with only a keyboard, a viewer can zoom, read a relay's note and draw a li
   visit.tab.key_up("x")
   wait(50ms)
   expect visit.tab.count(css(".memo")) == 1
+}
+
+test "hiding the tab lets go of X, though no release is reported" {
+  set_time_limit(15m)
+  is_hidden = each(true, false)
+  visit = Visit.opening(size: desktop)
+  visit.tab.click("Cut lines")
+  visit.tab.point_at(css("canvas"), 690.0, 460.0)
+  visit.tab.key_down("x")
+  wait(50ms)
+  if is_hidden {
+    visit.tab.hide()
+    wait(50ms)
+    visit.tab.show()
+  }
+
+  // New country asks just if a line has been cut.
+  visit.tab.point_at(css("canvas"), 700.0, 300.0)
+  visit.tab.press("n")
+  wait(50ms)
+  expect visit.tab.is_visible(question) == not is_hidden
 }

@@ -1,7 +1,8 @@
 // What the brush, Everyone asks, Draw lines and Storm do on the page.
 import shading { direction, vec2 }
-import test_tabs { css }
+import test_tabs { css, wait }
 import ../world/span { Span }
+import ../world/trials { desktop }
 import ./looking { Visit, brightness, has_hue }
 
 with test_tabs
@@ -31,6 +32,21 @@ test "a key has everyone ask for the picture on the brush" {
   expect visit.tab.texts(css(".caption")).any(text => text.starts_with("1 call for "))
   moon = visit.twin.network.chart.relays[3]
   expect has_hue(visit.color_at(moon + direction(-1) * 38), :moon)
+}
+
+test "everyone asks for the picture that was last on the brush, and the tool stays as it is" {
+  set_time_limit(15m)
+  visit = Visit.opening(size: desktop)
+  chart = visit.twin.network.chart
+  visit.point_at(chart.relays[chart.sources[:moon]])
+  wait(50ms)
+  expect not visit.tab.has_text(css(".memo"), "Moon")
+
+  // That's long enough for a call to reach the source, and too soon for a craze to start by itself.
+  for key in ["4", "c", "e"] { visit.tab.press(key) }
+  wait(3s)
+  expect visit.tab.has_text(css(".memo"), "Moon, for ")
+  expect visit.tab.attribute("Cut lines", "aria-pressed") == "true"
 }
 
 test "a line that's drawn to the frontier appears, with a relay at its end" {

@@ -2,7 +2,7 @@ import random
 import shading { vec2 }
 import ./span { Span }
 import ./trials {
-  any_place, broken_lines, desktop, nearest_relay, quiet_world, run_for, stroke, totals,
+  any_place, broken_lines, desktop, nearest_relay, on_desktop, quiet_world, run_for, stroke, totals,
 }
 
 test "one quick stroke of the brush catches every ranch along it, and none far from it" {
@@ -93,6 +93,13 @@ test "no scribble crowds two relays together, or leaves a new one without a line
     expect chart.relays[..a].all(other => (other - place).length() > 36)
     expect chart.lines.any(line => line.a == a or line.b == a)
   }
+}
+
+test "a fifth storm takes the place of the oldest" {
+  var world = quiet_world(window: desktop)
+  places = [200, 450, 700, 950, 1200].map(x => on_desktop(world, vec2(F32(x), 400)))
+  for at in places { stroke(edit world, :storm, at, at) }
+  expect world.storms.map(storm => storm.at) == places[1..]
 }
 
 fn storehouses(world: World) -> List<Size> { world.network.relays.storehouses.keys() }

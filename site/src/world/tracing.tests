@@ -1,22 +1,15 @@
 // Tracing a line that's already there.
 import random
 import shading { direction, vec2 }
-import ../page/lens { Lens }
 import ../rules/chart { Damage, Line }
 import ./canyons { between }
 import ./hand { Hand, Tool }
 import ./linework { relay_near }
 import ./trials {
-  any_place, broken_lines, desktop, drag_along, phone, quiet_world, run_for, steps_between,
-  string_plainly, totals,
+  any_place, broken_lines, desktop, drag_along, on_desktop, phone, quiet_world, run_for,
+  steps_between, string_plainly, stroke_on_desktop, totals,
 }
 import ./world { World }
-
-// The places are in a desktop's CSS pixels. Like a mouse, it gets there in several moves.
-fn stroke_on_desktop(edit world: World, tool: Tool, from: Vec2, to: Vec2) {
-  lens = Lens { window: desktop, country: world.country.size }
-  drag_along(edit world, tool, List.filled_by(11, k => lens.to_world(from.mix(to, F32(k) / 10))))
-}
 
 test "once a long line is cut and redrawn, the calls go as if it had never been cut" {
   var world = quiet_world(window: desktop)
@@ -131,8 +124,8 @@ test "a straight drag from anywhere to anywhere strings what it always has, unle
   expect compared >= 75
 }
 
-// The line that's cut in the first test. It's over 200 long, so a drag along it is due a relay.
-fn long_line(edit world: World) -> Span {
+// Cuts the same line as the first test does. It's over 200 long, so a drag along it is due a relay.
+fn cut_long_line(edit world: World) -> ignorable Span {
   stroke_on_desktop(edit world, :shears, vec2(804, 655), vec2(804, 705))
   Span.of(broken_lines(world)[0], world.network.chart)
 }
@@ -142,7 +135,7 @@ fn is_whole(world: World) -> Bool { broken_lines(world).is_empty() }
 test "a drag may stray 36 above the straight way or below the wire, and no farther" {
   (aside, is_traced) = each((35, true), (37, false))
   var world = quiet_world(window: desktop)
-  wire = long_line(edit world)
+  wire = cut_long_line(edit world)
   middle =
     each(wire.from.mix(wire.to, 0.5) - vec2(0, F32(aside)), wire.point(0.5) + vec2(0, F32(aside)))
   drag_along(edit world, :line, [wire.from, middle, wire.to])
@@ -151,7 +144,7 @@ test "a drag may stray 36 above the straight way or below the wire, and no farth
 
 test "one drag can string a line to a relay, trace on from there, and string another" {
   var world = quiet_world(window: desktop)
-  wire = long_line(edit world)
+  wire = cut_long_line(edit world)
   (start, end) = (wire.from + vec2(0, 60), wire.to + vec2(0, 60))
   drag_along(edit world, :line, [start, wire.from, wire.to, end])
   chart = world.network.chart
@@ -162,11 +155,52 @@ test "one drag can string a line to a relay, trace on from there, and string ano
 
 test "a line that's cleared away while it's being traced is put back" {
   var world = quiet_world(window: desktop), hand = Hand(:line)
-  wire = long_line(edit world)
+  wire = cut_long_line(edit world)
   hand.press(edit world, wire.from)
   hand.move(edit world, wire.point(0.75))
   run_for(edit world, 31)
   expect world.network.chart.lines.size == 78
   hand.move(edit world, wire.to)
   expect (world.network.chart.relays.size, world.network.chart.lines.size) == (51, 79)
+}
+
+// How many relays there are, how many lines, and how many of those are broken.
+fn census(world: World) -> (Int, Int, Int) {
+  (world.network.chart.relays.size, world.network.chart.lines.size, broken_lines(world).size)
+}
+
+test "a tracing that's let go short strings a line, and one that another tool ends never does" {
+  (is_interrupted, relays, lines) = each((true, 51, 79), (false, 52, 80))
+  var world = quiet_world(window: desktop), hand = Hand(:line)
+  cut_long_line(edit world)
+  cut = broken_lines(world)
+  hand.press(edit world, on_desktop(world, vec2(894, 671)))
+  hand.move(edit world, on_desktop(world, vec2(760, 677)))
+  if is_interrupted { hand.take_up(:storm) }
+  hand.lift(edit world)
+
+  // The next drag has none of that one's steps to string.
+  hand.take_up(:line)
+  hand.press(edit world, on_desktop(world, vec2(1345, 135)))
+  hand.lift(edit world)
+  expect census(world) == (relays, lines, 1) and broken_lines(world) == cut
+}
+
+test "one drag mends two lines" {
+  var world = quiet_world(window: desktop)
+  cut_long_line(edit world)
+  stroke_on_desktop(edit world, :shears, vec2(715, 620), vec2(765, 620))
+  expect census(world) == (51, 79, 2)
+  path = [vec2(894, 671), vec2(714, 678), vec2(760, 566)].map(at => on_desktop(world, at))
+  drag_along(edit world, :line, path)
+  expect census(world) == (51, 79, 0)
+}
+
+test "a cut line can be traced for 1,799 ticks, and then the same drag strings a new one" {
+  (ticks, relays, lines) = each((1799, 51, 79), (1800, 52, 80))
+  var world = quiet_world(window: desktop)
+  cut_long_line(edit world)
+  for _ in 0..ticks { world.tick() }
+  stroke_on_desktop(edit world, :line, vec2(894, 671), vec2(714, 678))
+  expect census(world) == (relays, lines, 0)
 }

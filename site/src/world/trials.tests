@@ -1,7 +1,7 @@
 // What the tests of the world share, with each other and with the page's.
 import random { Rng }
 import shading { Vec2, vec2 }
-import ../page/lens { room_in }
+import ../page/lens { Lens, room_in }
 import ../rules/chart { Chart, Line }
 import ../rules/network { Network }
 import ./canyons { between }
@@ -49,6 +49,17 @@ pub fn drag_along(edit world: World, tool: Tool, path: [Vec2]) {
 
 pub fn stroke(edit world: World, tool: Tool, from: Vec2, to: Vec2) {
   drag_along(edit world, tool, [from, to])
+}
+
+// The place in the country that a desktop shows at these CSS pixels.
+pub fn on_desktop(world: World, on_screen: Vec2) -> Vec2 {
+  Lens { window: desktop, country: world.country.size }.to_world(on_screen)
+}
+
+// The places are in a desktop's CSS pixels. Like a mouse, it gets there in several moves.
+pub fn stroke_on_desktop(edit world: World, tool: Tool, from: Vec2, to: Vec2) {
+  path = List.filled_by(11, k => on_desktop(world, from.mix(to, F32(k) / 10)))
+  drag_along(edit world, tool, path)
 }
 
 // The steps of a straight drag, which are as long as a hand's, and then where it's let go.
