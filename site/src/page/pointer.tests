@@ -181,9 +181,9 @@ test "whichever buttons go down and up, every tool works only while the main one
 
       obey(edit session, orders)
       if held.has(:main) {
-        expect before.hand.anchor is none or session.hand.anchor is not none
+        expect not before.hand.is_pressed() or session.hand.is_pressed()
       } else {
-        expect session.hand.anchor is none
+        expect not session.hand.is_pressed()
         expect was_down or has_same_marks(session, before)
       }
     }

@@ -15,8 +15,8 @@ data Circle { at: Vec2, radius: F32, color: Rgb }
 // `building` is the relay whose storehouse is drawn under the hand.
 pub fn draw(edit pass: RenderPass, hand: Hand, chart: Chart, building: Size?, scene: Scene) {
   at = hand.at else return
-  if hand.tool == :line and hand.anchor is some(anchor) {
-    wires.draw(edit pass, [Wire { span: Span(anchor, linework.site(chart, at)) }], scene)
+  if hand.line_start() is some(start) {
+    wires.draw(edit pass, [Wire { span: Span(start, linework.site(chart, at)) }], scene)
   }
 
   pass.draw_quads(
@@ -34,7 +34,7 @@ pub fn draw(edit pass: RenderPass, hand: Hand, chart: Chart, building: Size?, sc
 fn circles(hand: Hand, chart: Chart, at: Vec2, building: Size?) -> List<Circle> {
   match hand.tool {
     :brush(picture) => [Circle { at, radius: brush_radius, color: color_of(picture) }]
-    :line => [at, hand.anchor else at].map(end => Circle {
+    :line => [at, hand.line_start() else at].map(end => Circle {
       at: linework.site(chart, end),
       radius: 14,
       color: cream,

@@ -11,23 +11,28 @@ data Lead { from: Size, to: Size, steps: Int = 0 }
 // `traced_to` is the far end of the line that this step has turned out to be tracing.
 data Step { at: Vec2, traced_to: Size? = none }
 
-pub type Tracing { leads: List<Lead> = [], held: List<Step> = [] }
+// `anchor` is the place that the drag's next line would start from.
+pub type Tracing { pub readonly anchor: Vec2, leads: List<Lead> = [], held: List<Step> = [] }
 
-pub fn Tracing.new() -> Tracing { Tracing {} }
+// The press is the drag's first step.
+pub fn Tracing.begin(edit chart: Chart, at: Vec2) -> Tracing {
+  var tracing = Tracing { anchor: linework.site(chart, at) }
+  tracing.step(edit chart, at)
+  tracing
+}
 
-// Takes the drag one step on. Returns the place that its next line would start from.
-pub fn Tracing.step(edit self, edit chart: Chart, anchor: Vec2, at: Vec2) -> Vec2 {
+pub fn Tracing.step(edit self, edit chart: Chart, at: Vec2) {
   @held.push(Step { at })
   @leads.retain(lead => lead.is_near(chart, at))
   for edit lead in @leads { lead.steps += 1 }
   if linework.relay_near(chart, at) is some(relay) { @arrive(edit chart, relay) }
-  @release(edit chart, anchor, @leads.map(lead => lead.steps).max() else 0)
+  @release(edit chart, @leads.map(lead => lead.steps).max() else 0)
 }
 
 // Ends the drag, with a relay where it was let go.
-pub fn Tracing.finish(edit self, edit chart: Chart, anchor: Vec2, at: Vec2) {
-  last = @release(edit chart, anchor, 0)
-  linework.string(edit chart, last, at)
+pub fn Tracing.finish(edit self, edit chart: Chart, at: Vec2) {
+  @release(edit chart, 0)
+  linework.string(edit chart, @anchor, at)
 }
 
 // A drag may follow the wire's curve, or go straight.
@@ -52,16 +57,13 @@ fn Tracing.arrive(edit self, edit chart: Chart, relay: Size) {
 }
 
 // Carries out the steps, oldest first, apart from so many that may yet turn out to be tracing.
-fn Tracing.release(edit self, edit chart: Chart, start: Vec2, undecided: Int) -> Vec2 {
-  var anchor = start
+fn Tracing.release(edit self, edit chart: Chart, undecided: Int) {
   while @held.size > undecided or @held.first()?.traced_to is not none {
     step = @held.remove(0)
     if step.traced_to is some(relay) {
-      anchor = chart.relays[relay]
-    } else if linework.is_due(chart, anchor, step.at) {
-      anchor = linework.string(edit chart, anchor, step.at)
+      @anchor = chart.relays[relay]
+    } else if linework.is_due(chart, @anchor, step.at) {
+      @anchor = linework.string(edit chart, @anchor, step.at)
     }
   }
-
-  anchor
 }
