@@ -4,6 +4,7 @@ import widgets/dialog
 import ./page/pointer { Pointer, buttons_of, turn_wheel }
 import ./page/readout { Caption, Memo, Tally }
 import ./page/stage
+import ./page/tool_key
 import ./page/toolbar { Toolbar }
 
 view Page() {
@@ -17,7 +18,7 @@ view Page() {
   <main
     class="dark"
     on.keydown={toolbar.hear_key(event)}
-    on.keyup={toolbar.hear_release(event)}
+    on.keyup={tool_key.hear_release(event)}
     on.wheel={if event.ctrl { event.prevent_default() }}
   >
     <canvas

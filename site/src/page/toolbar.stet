@@ -8,6 +8,7 @@ import ../world/hand { Tool }
 import ./help { Help }
 import ./session { Order }
 import ./stage
+import ./tool_key
 
 // A `motion` goes on for as long as its key is held.
 type Choice =
@@ -19,15 +20,6 @@ type Choice =
   | reset_totals
   | new_country
   | help
-
-// Space and Enter belong to whichever button has the focus.
-const tool_key = "x"
-
-// A Mac never reports a key that's let go under this one, so it counts as letting go.
-const command_key = "Meta"
-
-// The code of the key that's using the tool. Its name may have changed by the time it comes up.
-var held_key: Text? = none
 
 var listener = shortcuts.Listener()
 var shows_help = false
@@ -46,7 +38,7 @@ live commands = Picture.all.map(picture => Command {
     Command { id: Choice.tool(:shears), label: "Cut lines", keys: "c" },
     Command { id: Choice.tool(:storm), label: "Storm", keys: "s" },
     Command { id: Choice.tool(:storehouse), label: "Storehouse", keys: "h" },
-    Command { id: Choice.use_tool, label: "Use the tool", keys: tool_key },
+    Command { id: Choice.use_tool, label: "Use the tool", keys: tool_key.name },
     Command { id: Choice.motion(:nudge(vec2(-1, 0))), label: "Move left", keys: "left" },
     Command { id: Choice.motion(:nudge(vec2(1, 0))), label: "Move right", keys: "right" },
     Command { id: Choice.motion(:nudge(vec2(0, -1))), label: "Move up", keys: "up" },
@@ -76,27 +68,10 @@ table storehouse_hint(refusal: Refusal?, left: Int) -> Text {
 }
 
 pub fn hear_key(event: KeyEvent) {
-  if event.key == command_key { release_tool() }
+  tool_key.hear_press(event)
   choice = @listener.press(event, @commands) else return
-  if choice == :use_tool { @held_key = event.code }
+  if choice == :use_tool { tool_key.hold(event) }
   if not event.repeat or choice is :motion(_) { choose(choice) }
-}
-
-pub fn hear_release(event: KeyEvent) {
-  if event.code == @held_key or event.key == command_key { release_tool() }
-}
-
-fn release_tool() {
-  if @held_key.take() is not none { stage.order(:lift) }
-}
-
-// A key that's let go in another window is never reported.
-task drop_tool {
-  loop {
-    await Window.wait_for(["blur"])
-    @held_key = none
-    stage.order(:withdraw)
-  }
 }
 
 fn choose(choice: Choice) {
