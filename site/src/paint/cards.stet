@@ -3,7 +3,8 @@ import gpu
 import graphics { RenderPass }
 import shading { Quad, Rgb, Rgba, Vec2, cos, saturate, sin, smoothstep, transparent, vec2 }
 import ../rules/pictures { Picture }
-import ./shapes { Scene, coat, color_of, cream, disc, ink, peak, rounded_box }
+import ../world/outlines { disc, peak, rounded_box }
+import ./palette { Scene, coat, color_of, cream, ink }
 
 pub data Card { picture: Picture, at: Vec2, radius: F32, brightness: F32 = 1 }
 

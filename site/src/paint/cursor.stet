@@ -5,9 +5,10 @@ import shading { Quad, Rgb, Vec2, transparent }
 import ../rules/chart { Chart }
 import ../world/hand { Hand, brush_radius }
 import ../world/linework
+import ../world/outlines { ring }
 import ../world/span { Span }
 import ../world/storms { storm_radius }
-import ./shapes { Scene, ash, coat, color_of, cream, ember, ink, ring }
+import ./palette { Scene, ash, coat, color_of, cream, ember, ink }
 import ./wires { Wire }
 
 data Circle { at: Vec2, radius: F32, color: Rgb }

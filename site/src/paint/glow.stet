@@ -5,8 +5,8 @@ import graphics { RenderPass }
 import shading { Quad, Rgb, Rgba, Vec2, exp, noise, rgb, saturate, smoothstep, vec2 }
 import ../world/crazes { Craze, fading_ticks }
 import ../world/world { World }
+import ./palette { Scene, color_of }
 import ./ranches { House }
-import ./shapes { Scene, color_of }
 import ./storehouses { Building, lamplight }
 import ./streaks { Streak }
 import ./weather { flash_of, lightning }

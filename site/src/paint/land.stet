@@ -7,7 +7,7 @@ import shading {
 }
 import ../world/canyons { Reach, farthest_outside }
 import ./ground
-import ./shapes { Scene }
+import ./palette { Scene }
 import ./sky { Sky }
 
 // The longest shadow. The land is painted this far past the view, since cliffs there shade it.

@@ -9,9 +9,9 @@ import ./cards { Card }
 import ./cursor
 import ./glow
 import ./land { Land, extents }
+import ./palette { Scene }
 import ./ranches
 import ./relays
-import ./shapes { Scene }
 import ./sky { Sky }
 import ./sparks
 import ./storehouses { Building }

@@ -6,9 +6,10 @@ import shading {
   Quad, Rgb, Rgba, Vec2, black, exp, random, rgb, saturate, sin, smoothstep, transparent, vec2,
 }
 import ../world/households { admiring_ticks }
+import ../world/outlines { peak, ring, rounded_box, stick }
 import ../world/world { World }
 import ./cards { Card }
-import ./shapes { Scene, ash, coat, color_of, cream, ink, peak, ring, rounded_box, stick }
+import ./palette { Scene, ash, coat, color_of, cream, ink }
 
 // How long a roof keeps its color, and how long a cross is seen.
 const delight_ticks = 900

@@ -7,7 +7,8 @@ import ../rules/chart { Chart }
 import ../rules/network { Network }
 import ../rules/relays { developing_ticks }
 import ../world/country { source_radius }
-import ./shapes { Scene, coat, color_of, cream, ink, ring, stick }
+import ../world/outlines { ring, stick }
+import ./palette { Scene, coat, color_of, cream, ink }
 
 const tower_arc_radius: F32 = 9
 

@@ -3,7 +3,8 @@ import gpu
 import graphics { RenderPass }
 import math { tau }
 import shading { Quad, Rgb, Vec2, direction, random, transparent, vec2, white }
-import ./shapes { Scene, coat, stick }
+import ../world/outlines { stick }
+import ./palette { Scene, coat }
 import ./streaks { Streak }
 
 const lifetime_ticks: F32 = 50

@@ -7,9 +7,10 @@ import shading {
 }
 import ../rules/pictures { Picture }
 import ../rules/storehouse { keeping_ticks }
+import ../world/outlines { disc, peak, ring, rounded_box }
 import ../world/world { World }
 import ./cards { Card }
-import ./shapes { Scene, coat, color_of, cream, disc, ink, peak, ring, rounded_box }
+import ./palette { Scene, coat, color_of, cream, ink }
 
 const flash_ticks = 45
 

@@ -8,10 +8,10 @@ import shading {
 import ../rules/network { Network }
 import ../rules/pictures { Picture }
 import ../rules/traffic { Kind }
-import ./cards { Card }
 import ../world/flights { Flight }
 import ../world/span { Span }
-import ./shapes { Scene, ash, coat, color_of, ink }
+import ./cards { Card }
+import ./palette { Scene, ash, coat, color_of, ink }
 import ./trails { lane }
 
 const slimmest_echo: F32 = 3

@@ -8,7 +8,7 @@ import ../rules/relay { Stop }
 import ../world/calls { Call }
 import ../world/span { Span }
 import ../world/world { World }
-import ./shapes { Scene, coat, color_of, ink }
+import ./palette { Scene, coat, color_of, ink }
 
 // A trail fades over the last of its sender's patience, which is about when an answer is overdue.
 const fading_ticks = 220

@@ -5,8 +5,9 @@ import shading {
   Quad, Rgba, Vec2, direction, exp, noise, random, rgb, saturate, sin, smoothstep, transparent,
   vec2, white,
 }
+import ../world/outlines { stick }
 import ../world/storms { Storm, Strike, storm_radius }
-import ./shapes { Scene, coat, ink, stick }
+import ./palette { Scene, coat, ink }
 
 pub const lightning = rgb(0.7, 0.75, 1)
 

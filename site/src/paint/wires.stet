@@ -4,7 +4,7 @@ import graphics { RenderPass }
 import shading { Rgba, Vec2, exp, noise, smoothstep, transparent, vec2 }
 import ../rules/chart { Chart, Line, fault_ticks }
 import ../world/span { Span }
-import ./shapes { Scene, coat, cream, ember, ink }
+import ./palette { Scene, coat, cream, ember, ink }
 
 // `gap` is the share of a broken wire that's missing from its middle.
 pub data Wire { span: Span, is_spur: Bool = false, gap: F32 = 0 }
