@@ -1,9 +1,9 @@
 // The figures and words that the page shows over the picture.
 import shading { Vec2, vec2 }
-import ../paint/storehouses { drawn_at }
 import ../rules/pictures { Picture }
 import ../rules/storehouse { keeping_ticks }
 import ../world/flights { crowd }
+import ../world/hand { relay_meant }
 import ../world/linework { relay_near }
 import ../world/world { World, ticks_per_second }
 import ./lens { Lens }
@@ -99,7 +99,7 @@ pub fn memo(world: World, lens: Lens, pointer: Vec2) -> Memo? {
 
   // A storehouse is bigger than a tower, so its note is found from farther off, and stands higher.
   storehouses = network.relays.storehouses
-  number = match drawn_at(world, pointer, lens.pixel()) else relay_near(network.chart, pointer) {
+  number = match relay_meant(network, pointer, lens.pixel()) {
     some(at) if storehouses.has(at) => at
     else => try relay_near(network.chart, pointer, radius: 16 * max(lens.pixel(), 1))
   }

@@ -1,6 +1,5 @@
 // One viewer's visit: the world, their view of it, and their hand in it.
 import shading { Vec2 }
-import ../paint/storehouses
 import ../rules/chart { Line }
 import ../rules/network { is_reset }
 import ../rules/pictures { Picture }
@@ -127,10 +126,7 @@ pub fn Session.obey(edit self, order: Order) {
   if @lines() != lines or @storehouse_count() != storehouse_count { @has_own_work = true }
 }
 
-fn Session.press(edit self, at: Vec2) {
-  building = storehouses.drawn_at(@world, at, @lens.pixel())
-  @hand.press(edit @world, at, building: building)
-}
+fn Session.press(edit self, at: Vec2) { @hand.press(edit @world, at, @lens.pixel()) }
 
 fn Session.move_on(edit self) { self = Session(@seed + 1, @lens.window, @hand.tool) }
 

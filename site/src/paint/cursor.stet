@@ -2,8 +2,8 @@
 import gpu
 import graphics { RenderPass }
 import shading { Quad, Rgb, Vec2, transparent }
-import ../rules/chart { Chart }
-import ../world/hand { Hand, brush_radius }
+import ../rules/network { Network }
+import ../world/hand { Hand, brush_radius, relay_meant }
 import ../world/linework
 import ../world/outlines { ring }
 import ../world/span { Span }
@@ -13,15 +13,14 @@ import ./wires { Wire }
 
 data Circle { at: Vec2, radius: F32, color: Rgb }
 
-// `building` is the relay whose storehouse is drawn under the hand.
-pub fn draw(edit pass: RenderPass, hand: Hand, chart: Chart, building: Size?, scene: Scene) {
+pub fn draw(edit pass: RenderPass, hand: Hand, network: Network, css_pixel: F32, scene: Scene) {
   at = hand.at else return
   if hand.line_start() is some(start) {
-    wires.draw(edit pass, [Wire { span: Span(start, linework.site(chart, at)) }], scene)
+    wires.draw(edit pass, [Wire { span: Span(start, linework.site(network.chart, at)) }], scene)
   }
 
   pass.draw_quads(
-    gpu.Buffer.of(circles(hand, chart, at, building)),
+    gpu.Buffer.of(circles(hand, network, at, css_pixel)),
     :premultiplied,
     circle => Quad.square(circle.at, circle.radius + scene.pixel * 5),
     (pixel, circle) => {
@@ -32,7 +31,8 @@ pub fn draw(edit pass: RenderPass, hand: Hand, chart: Chart, building: Size?, sc
   )
 }
 
-fn circles(hand: Hand, chart: Chart, at: Vec2, building: Size?) -> List<Circle> {
+fn circles(hand: Hand, network: Network, at: Vec2, css_pixel: F32) -> List<Circle> {
+  chart = network.chart
   match hand.tool {
     :brush(picture) => [Circle { at, radius: brush_radius, color: color_of(picture) }]
     :line => [at, hand.line_start() else at].map(end => Circle {
@@ -44,7 +44,7 @@ fn circles(hand: Hand, chart: Chart, at: Vec2, building: Size?) -> List<Circle> 
     :storm => [Circle { at, radius: storm_radius, color: ash }]
     :storehouse => [
       Circle {
-        at: building.map(relay => chart.relays[relay]) else linework.site(chart, at),
+        at: relay_meant(network, at, css_pixel).map(relay => chart.relays[relay]) else at,
         radius: linework.snap_radius,
         color: cream,
       },

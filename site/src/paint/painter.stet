@@ -52,7 +52,6 @@ pub fn Painter.draw(self, world: World, hand: Hand, canvas: HTMLCanvasElement) {
   houses = ranches.houses(world)
   css_pixel = @view.size.x / F32(max(canvas.client_width, 1))
   buildings = storehouses.buildings(world, css_pixel)
-  pointed_at = if hand.at is some(at) { storehouses.drawn_at(world, at, css_pixel) } else { none }
   flying = world.flights.map(flight => Streak.of(flight, world.network))
   shadows = @draw_soft(edit frame, 2, (edit pass) => @land.draw_exposure(edit pass, scene.sky))
   lamps = @draw_soft(
@@ -68,7 +67,7 @@ pub fn Painter.draw(self, world: World, hand: Hand, canvas: HTMLCanvasElement) {
     draw_network(edit pass, world, flying, scene)
     draw_landmarks(edit pass, world, buildings, scene)
     weather.draw_bolts(edit pass, world.storms, scene)
-    cursor.draw(edit pass, hand, world.network.chart, pointed_at, scene)
+    cursor.draw(edit pass, hand, world.network, css_pixel, scene)
 
     // A request has to be seen to expire, so nothing is drawn after these.
     ranches.draw_crosses(edit pass, houses, scene)

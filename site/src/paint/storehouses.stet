@@ -7,7 +7,8 @@ import shading {
 }
 import ../rules/pictures { Picture }
 import ../rules/storehouse { keeping_ticks }
-import ../world/outlines { disc, peak, ring, rounded_box }
+import ../world/facade { Facade, edge_width, lantern, scale_at }
+import ../world/outlines { disc, ring, rounded_box }
 import ../world/world { World }
 import ./cards { Card }
 import ./palette { Scene, coat, color_of, cream, ink }
@@ -15,33 +16,18 @@ import ./palette { Scene, coat, color_of, cream, ink }
 const flash_ticks = 45
 
 // These are measured from the relay, on a building whose `scale` is 1.
-const lantern = vec2(0, -21)
 const middle_bay = vec2(0, 8.5)
 const bay_spacing: F32 = 18
 const bay_radius: F32 = 8
-const edge_width: F32 = 1.3
 
 pub const lamplight = rgb(1.6, 1, 0.42)
 
 // `flash` falls from 1 to 0 after it has answered, and `answer` is that picture's color.
 pub data Building { relay: Size, at: Vec2, scale: F32, flash: F32 = 0, answer: Rgb = black }
 
-// `css_pixel` is in the world's units. A building grows as the view shrinks, to be easy to find.
-fn scale_at(css_pixel: F32) -> F32 { (css_pixel * 0.68).clamp(0.7, 1.2) }
-
 pub fn buildings(world: World, css_pixel: F32) -> List<Building> {
   world.network.relays.storehouses.keys()
     .map(relay => Building.of(world, relay, scale_at(css_pixel)))
-}
-
-// The relay whose storehouse is drawn over a place. Where several are, it's the nearest.
-pub fn drawn_at(world: World, place: Vec2, css_pixel: F32) -> Size? {
-  relays = world.network.chart.relays
-  world.network.relays.storehouses.keys()
-    .filter(
-      relay => Shape.of((place - relays[relay]) / scale_at(css_pixel)).outline() <= edge_width
-    )
-    .min_by(relay => (place - relays[relay]).length())
 }
 
 fn Building.of(world: World, relay: Size, scale: F32) -> Building {
@@ -86,24 +72,9 @@ pub fn draw(edit pass: RenderPass, buildings: [Building], scene: Scene) {
   )
 }
 
-// How far a place is from each part of a building. It's both what's drawn and what can be pressed.
-data Shape { walls: F32, step: F32, roof: F32, tower: F32, cap: F32 }
-
-fn Shape.of(at: Vec2) -> Shape {
-  Shape {
-    walls: rounded_box(at - vec2(0, 8), vec2(29, 13), 1),
-    step: rounded_box(at - vec2(0, 21), vec2(31, 1.6), 0.8),
-    roof: max(peak(at + vec2(0, 42), 34, 39), -16 - at.y),
-    tower: rounded_box(at - lantern, vec2(6.5, 6.5), 0.5),
-    cap: peak(at + vec2(0, 35), 10, 8.5),
-  }
-}
-
-fn Shape.outline(self) -> F32 { min(min(min(@walls, @step), min(@roof, @tower)), @cap) }
-
 fn Building.color_at(self, at: Vec2, scene: Scene) -> Rgba {
-  shape = Shape.of(at)
-  Shape { walls, step, roof, tower, cap } = shape
+  shape = Facade.of(at)
+  Facade { walls, step, roof, tower, cap } = shape
   outline = shape.outline()
   bays = rounded_box(
     vec2(min(at.x.abs(), (at.x.abs() - bay_spacing).abs()), at.y) - middle_bay,

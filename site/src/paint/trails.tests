@@ -3,7 +3,7 @@ import shading { vec2 }
 import ../rules/traffic { Signal }
 import ../world/hand { Hand }
 import ../world/linework
-import ../world/trials { any_place, quiet_world, run_for }
+import ../world/trials { any_place, css_pixel, quiet_world, run_for }
 
 fn trail_from(world: World, sender: Stop) -> Trail? {
   trails(world).first_where(trail => trail.span.from == world.network.chart.place(sender))
@@ -74,7 +74,7 @@ test "whatever is drawn or cut, each waiting call has one trail, which goes as f
     }
 
     var hand = Hand(if rng.chance(0.5) { :line } else { :shears })
-    hand.press(edit world, any_place(edit rng, world.country.size))
+    hand.press(edit world, any_place(edit rng, world.country.size), css_pixel)
     hand.move(edit world, any_place(edit rng, world.country.size))
 
     (network, chart) = (world.network, world.network.chart)

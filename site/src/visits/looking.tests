@@ -127,7 +127,7 @@ pub fn Visit.steer_by_keys(self, from: Vec2, to: Vec2) {
 // be holding.
 pub fn Visit.drag(edit self, tool: Tool, from: Vec2, to: Vec2) {
   var hand = Hand(tool)
-  hand.press(edit @twin, from)
+  hand.press(edit @twin, from, @lens.pixel())
   hand.move(edit @twin, to)
   hand.lift(edit @twin)
   @point_at(from)

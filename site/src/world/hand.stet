@@ -1,7 +1,9 @@
 // The viewer's hand, and what each tool does to the world as it's dragged.
 import shading { Vec2 }
+import ../rules/network { Network }
 import ../rules/pictures { Picture }
 import ../rules/storehouse { Refusal }
+import ./facade
 import ./linework
 import ./tracing { Tracing }
 import ./world { World }
@@ -37,8 +39,14 @@ pub fn Hand.line_start(self) -> Vec2? {
 
 pub fn Hand.take_up(edit self, tool: Tool) { (@tool, @drag, @refusal) = (tool, none, none) }
 
-// `building` is the relay whose storehouse is drawn at that place, which depends on the view.
-pub fn Hand.press(edit self, edit world: World, at: Vec2, building: Size? = none) {
+// The relay whose building is drawn at this place, or else the nearest. A press with the Storehouse
+// tool, that tool's ring and a storehouse's note all go by this, so they agree.
+pub fn relay_meant(network: Network, at: Vec2, css_pixel: F32) -> Size? {
+  facade.drawn_at(network, at, css_pixel) else linework.relay_near(network.chart, at)
+}
+
+// `css_pixel` is in the world's units. It says how large the buildings are drawn.
+pub fn Hand.press(edit self, edit world: World, at: Vec2, css_pixel: F32) {
   @at = at
   @drag = match @tool {
     :brush(picture) => {
@@ -55,7 +63,7 @@ pub fn Hand.press(edit self, edit world: World, at: Vec2, building: Size? = none
       :spent
     }
     :storehouse => {
-      @refusal = match building else linework.relay_near(world.network.chart, at) {
+      @refusal = match relay_meant(world.network, at, css_pixel) {
         some(relay) => world.network.toggle_storehouse(relay)
         none => :no_relay
       }

@@ -2,7 +2,8 @@ import random
 import shading { vec2 }
 import ./span { Span }
 import ./trials {
-  any_place, broken_lines, desktop, nearest_relay, on_desktop, quiet_world, run_for, stroke, totals,
+  any_place, broken_lines, css_pixel, desktop, nearest_relay, on_desktop, quiet_world, run_for,
+  stroke, totals,
 }
 
 test "one quick stroke of the brush catches every ranch along it, and none far from it" {
@@ -79,12 +80,12 @@ test "the shears cut the line that they cross, and no other" {
 
 test "no scribble crowds two relays together, or leaves a new one without a line" {
   var world = quiet_world(), hand = Hand(:line), rng = random.new(each(1..=4))
-  hand.press(edit world, Vec2.zero())
+  hand.press(edit world, Vec2.zero(), css_pixel)
   for _ in 0..30 {
     hand.move(edit world, any_place(edit rng, world.country.size))
     if rng.chance(0.3) {
       hand.lift(edit world)
-      hand.press(edit world, any_place(edit rng, world.country.size))
+      hand.press(edit world, any_place(edit rng, world.country.size), css_pixel)
     }
   }
 
@@ -107,12 +108,12 @@ fn storehouses(world: World) -> List<Size> { world.network.relays.storehouses.ke
 test "a press builds a storehouse as near as a line would snap, and dragging does nothing more" {
   var world = quiet_world(), hand = Hand(:storehouse)
   chart = copy world.network.chart
-  hand.press(edit world, chart.relays[9] + vec2(37, 0))
+  hand.press(edit world, chart.relays[9] + vec2(37, 0), css_pixel)
   hand.move(edit world, chart.relays[9])
   hand.lift(edit world)
   expect storehouses(world).is_empty() and hand.refusal == :no_relay
 
-  hand.press(edit world, chart.relays[9] + vec2(35, 0))
+  hand.press(edit world, chart.relays[9] + vec2(35, 0), css_pixel)
   for relay in [10, 9, 11] { hand.move(edit world, chart.relays[relay]) }
   hand.lift(edit world)
   expect storehouses(world) == [9] and hand.refusal is none
@@ -123,7 +124,7 @@ test "a press builds a storehouse as near as a line would snap, and dragging doe
 
 test "a refusal is forgotten when a tool is taken up" {
   var world = quiet_world(), hand = Hand(:storehouse)
-  hand.press(edit world, world.network.chart.relays[0])
+  hand.press(edit world, world.network.chart.relays[0], css_pixel)
   expect hand.refusal == :at_source
   hand.take_up(:storehouse)
   expect hand.refusal is none

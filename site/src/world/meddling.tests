@@ -5,7 +5,7 @@ import ../rules/audit { Auditor }
 import ../rules/pictures { Picture }
 import ./country { frontier_ranch_count, ranch_count }
 import ./hand { Hand, Tool }
-import ./trials { any_place, quiet_world, room }
+import ./trials { any_place, css_pixel, quiet_world, room }
 import ./world { World, ticks_per_second }
 
 type Inspection { world: World, auditor: Auditor = Auditor(), expired_ranches: List<Size> = [] }
@@ -25,7 +25,7 @@ fn Inspection.tick(edit self) {
 // The world goes on while the hand moves.
 fn Inspection.stroke(edit self, tool: Tool, from: Vec2, to: Vec2) {
   var hand = Hand(tool)
-  hand.press(edit @world, from)
+  hand.press(edit @world, from, css_pixel)
   for step in 1..=20 {
     @tick()
     hand.move(edit @world, from.mix(to, F32(step) / 20))

@@ -6,7 +6,7 @@ import ./canyons { between }
 import ./hand { Hand, Tool }
 import ./linework { relay_near }
 import ./trials {
-  any_place, broken_lines, desktop, drag_along, on_desktop, phone, quiet_world, run_for,
+  any_place, broken_lines, css_pixel, desktop, drag_along, on_desktop, phone, quiet_world, run_for,
   steps_between, string_plainly, stroke_on_desktop, totals,
 }
 import ./world { World }
@@ -156,7 +156,7 @@ test "one drag can string a line to a relay, trace on from there, and string ano
 test "a line that's cleared away while it's being traced is put back" {
   var world = quiet_world(window: desktop), hand = Hand(:line)
   wire = cut_long_line(edit world)
-  hand.press(edit world, wire.from)
+  hand.press(edit world, wire.from, css_pixel)
   hand.move(edit world, wire.point(0.75))
   run_for(edit world, 31)
   expect world.network.chart.lines.size == 78
@@ -174,14 +174,14 @@ test "a tracing that's let go short strings a line, and one that another tool en
   var world = quiet_world(window: desktop), hand = Hand(:line)
   cut_long_line(edit world)
   cut = broken_lines(world)
-  hand.press(edit world, on_desktop(world, vec2(894, 671)))
+  hand.press(edit world, on_desktop(world, vec2(894, 671)), css_pixel)
   hand.move(edit world, on_desktop(world, vec2(760, 677)))
   if is_interrupted { hand.take_up(:storm) }
   hand.lift(edit world)
 
   // The next drag has none of that one's steps to string.
   hand.take_up(:line)
-  hand.press(edit world, on_desktop(world, vec2(1345, 135)))
+  hand.press(edit world, on_desktop(world, vec2(1345, 135)), css_pixel)
   hand.lift(edit world)
   expect census(world) == (relays, lines, 1) and broken_lines(world) == cut
 }

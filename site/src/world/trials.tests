@@ -19,6 +19,9 @@ pub const small_phone = vec2(375, 667)
 const plain_window = vec2(1424, 850)
 pub const room = room_in(plain_window)
 
+// A test that has no view takes a CSS pixel to be one of the world's units.
+pub const css_pixel: F32 = 1
+
 // A world in which nothing happens by itself.
 pub fn quiet_world(seed: Int = 1, window: Vec2 = plain_window) -> World {
   var quiet = World(seed, room_in(window))
@@ -42,7 +45,7 @@ pub fn broken_lines(world: World) -> List<Line> {
 // Presses at the first place, moves to each of the others, and lets go.
 pub fn drag_along(edit world: World, tool: Tool, path: [Vec2]) {
   var hand = Hand(tool)
-  hand.press(edit world, path[0])
+  hand.press(edit world, path[0], css_pixel)
   for at in path[1..] { hand.move(edit world, at) }
   hand.lift(edit world)
 }
