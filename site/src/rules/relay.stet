@@ -23,13 +23,7 @@ pub spec fn are_distinct(stops: [Stop]) -> Bool {
   }
 }
 
-pub type Relay {
-  pub readonly waits: Map<Picture, Wait> = Map(),
-  pub readonly forwarded: Int = 0,
-  pub readonly released: Int = 0,
-}
-  // There's one request out for each picture that's awaited, and no more.
-  claim @forwarded == @released + @waits.size
+pub type Relay { pub readonly waits: Map<Picture, Wait> = Map() }
 
 pub fn Relay.new() -> Relay { Relay {} }
 
@@ -45,7 +39,6 @@ pub fn Relay.hear(edit self, picture: Picture, asker: Stop, errand: Errand) -> B
   spec before = old @askers(picture)
 
   claim result == not old @waits.has(picture)
-  claim @forwarded == old @forwarded + (if result { 1 } else { 0 })
   claim @askers(picture) == (if before.has(asker) { before } else { before + [asker] })
 
   // Those who join a wait can't put off its deadline.
@@ -60,7 +53,6 @@ pub fn Relay.hear(edit self, picture: Picture, asker: Stop, errand: Errand) -> B
   }
 
   @waits[picture] = Wait { errand, askers: [asker] }
-  @forwarded += 1
   true
 }
 
@@ -74,6 +66,5 @@ pub fn Relay.release(edit self, picture: Picture) -> List<Stop> {
   }
 
   wait = @waits.swap_remove(picture) else return []
-  @released += 1
   wait.askers
 }

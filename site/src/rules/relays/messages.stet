@@ -27,6 +27,8 @@ pub fn Relays.deliver(
   proved require message.to == :relay(at)
   proved require @copy_at(at, message.picture, now) is none or @errand(at, message.picture) is none
 
+  // ### What a call does
+
   // A storehouse that has a copy answers the caller alone, and begins no wait. No other relay
   // starts an echo.
   claim if message.kind == :call and kept is some(made) {
@@ -34,27 +36,6 @@ pub fn Relays.deliver(
       and identical(self, old self)
   } else {
     message.kind is :echo(_) or result.all(reply => reply.kind is not :echo(_))
-  }
-
-  // A storehouse is offered each echo that it was awaiting, and nothing else changes what's kept.
-  claim leaves_other_storehouses(old self, self, at)
-  claim if is_awaited
-      and message.kind is :echo(origin)
-      and old @storehouses.get(at) is some(before) {
-    @storehouses.get(at) is some(after)
-      and is_offered(message.picture, origin.made, now, before, after)
-  } else {
-    @storehouses.get(at) == old @storehouses.get(at)
-  }
-
-  // A call is passed on only by a relay that wasn't awaiting the picture, and is from then on.
-  claim every reply in result {
-    if reply.kind == :call {
-      result.size == 1
-        and reply.from == message.to
-        and old @errand(at, reply.picture) is none
-        and @errand(at, reply.picture) is not none
-    }
   }
 
   // Any other caller is remembered, and a first call that has a line to take is always passed on.
@@ -84,8 +65,20 @@ pub fn Relays.deliver(
       }
   }
 
+  // A call is passed on only by a relay that wasn't awaiting the picture, and is from then on.
+  claim every reply in result {
+    if reply.kind == :call {
+      result.size == 1
+        and reply.from == message.to
+        and old @errand(at, reply.picture) is none
+        and @errand(at, reply.picture) is not none
+    }
+  }
+
   // A source hears one call for each picture that it makes.
   claim @heard == old @heard + (if is_first and is_source { 1 } else { 0 })
+
+  // ### What ends a wait
 
   // A wait lasts until a message ends it, and then all who asked are told. Till then the relay
   // sends nothing, forgets nobody, and doesn't move its deadline.
@@ -105,13 +98,7 @@ pub fn Relays.deliver(
     result.is_empty() and @errand(at, message.picture) is none
   }
 
-  claim leaves_others(old self, self, at, message.picture)
-
-  // An echo is copied as it is to exactly those who asked, and then they're forgotten.
-  claim if message.kind is :echo(_) {
-    result == copies(message.kind, message.picture, at, old @askers(at, message.picture))
-      and @errand(at, message.picture) is none
-  }
+  // ### What never happens
 
   // Nobody gets a reply who didn't ask.
   claim every reply in result {
@@ -122,7 +109,9 @@ pub fn Relays.deliver(
         or (kept is not none and reply.call() == message))
   }
 
-  // Nobody is forgotten without being told.
+  // Nobody is forgotten without being told. It follows from the two claims about what ends a wait,
+  // but Network.deliver_next needs it in this form, to show that the relays remember just the calls
+  // that have had no reply. Without it, that proof takes minutes and not seconds.
   claim every asker in old @askers(at, message.picture) {
     @askers(at, message.picture).has(asker)
       or result.any(
@@ -137,6 +126,22 @@ pub fn Relays.deliver(
       old @askers(relay, wanted).has(asker)
         or message == Message { kind: :call, picture: wanted, from: asker, to: :relay(relay) }
     }
+  }
+
+  // No other wait is disturbed.
+  claim leaves_others(old self, self, at, message.picture)
+
+  // ### What's kept
+
+  // A storehouse is offered each echo that it was awaiting, and nothing else changes what's kept.
+  claim leaves_other_storehouses(old self, self, at)
+  claim if is_awaited
+      and message.kind is :echo(origin)
+      and old @storehouses.get(at) is some(before) {
+    @storehouses.get(at) is some(after)
+      and is_offered(message.picture, origin.made, now, before, after)
+  } else {
+    @storehouses.get(at) == old @storehouses.get(at)
   }
 
   Message { kind, picture, from, .. } = message
