@@ -2,7 +2,7 @@
 import shading { Vec2, vec2 }
 import ../rules/pictures { Picture }
 import ../rules/storehouse { keeping_ticks }
-import ../world/flights { crowd }
+import ../world/flights { crowd, reply_afterglow_ticks }
 import ../world/hand { relay_meant }
 import ../world/linework { relay_near }
 import ../world/world { World, ticks_per_second }
@@ -82,7 +82,7 @@ fn source_news(world: World, picture: Picture, source: Size) -> Text? {
 
   latest = try echoes.last()
   served = echoes.filter(echo => echo.signal.sent == latest.signal.sent).sum(echo => echo.crowd)
-  if world.now() > latest.signal.sent + 200 { return none }
+  if world.now() > latest.signal.sent + reply_afterglow_ticks { return none }
   "1 answer for {ranches(served)}"
 }
 

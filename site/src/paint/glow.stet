@@ -4,6 +4,7 @@ import gpu
 import graphics { RenderPass }
 import shading { Quad, Rgb, Rgba, Vec2, exp, noise, rgb, saturate, smoothstep, vec2 }
 import ../world/crazes { Craze, fading_ticks }
+import ../world/flights { reply_afterglow_ticks }
 import ../world/world { World }
 import ./palette { Scene, color_of }
 import ./ranches { House }
@@ -106,7 +107,8 @@ fn streak_light(streak: Streak, at: Vec2) -> Rgba {
   strength = if streak.kind == :call {
     smoothstep(24, 0, age) * 0.8
   } else {
-    smoothstep(200, 0, age) * (0.5 + exp(-age / 25)) * min(streak.half_width / 7, 1.2)
+    smoothstep(reply_afterglow_ticks, 0, age) * (0.5 + exp(-age / 25))
+      * min(streak.half_width / 7, 1.2)
   }
 
   streak.color.with_alpha(falloff(distance / glow_radius(streak)) * strength)

@@ -8,7 +8,7 @@ import shading {
 import ../rules/network { Network }
 import ../rules/pictures { Picture }
 import ../rules/traffic { Kind }
-import ../world/flights { Flight }
+import ../world/flights { Flight, reply_afterglow_ticks }
 import ../world/span { Span }
 import ./cards { Card }
 import ./palette { Scene, ash, coat, color_of, ink }
@@ -99,7 +99,8 @@ fn Streak.ribbon(self, distance: F32, age: F32, run: F32, scene: Scene) -> Rgba 
   core = saturate(1 - across * across) * (exp(-age / 22) * 0.45 + ripple.powi(3) * 0.36)
   color = (@color * saturate(1 - across.powi(3) * 0.4)).mix(white, core * core + core * 0.12)
   edged = coat(transparent, @color * 0.12, scene.cover(distance - half_width * 1.15 - 0.3) * 0.5)
-  coat(edged, color, scene.cover(distance - half_width)) * smoothstep(200, 70, age)
+  strength = smoothstep(reply_afterglow_ticks, 70, age)
+  coat(edged, color, scene.cover(distance - half_width)) * strength
 }
 
 // The trail burns like a fuse, and its ash crumbles away.

@@ -4,12 +4,16 @@ import ../rules/pictures { Picture }
 import ../rules/relay { Stop }
 import ../rules/traffic { Signal }
 
+// How long an echo or a regret can be seen at a place that it has passed.
+pub const reply_afterglow_ticks = 200
+const call_afterglow_ticks = 50
+
 // `crowd` is how many ranches an echo was bound for when it set out.
 pub data Flight { signal: Signal, crowd: Int, is_lost: Bool = false }
 
 // How long a flight can be seen after it has arrived.
 pub fn Flight.afterglow_ticks(self) -> Int {
-  if @signal.message.kind == :call { 50 } else { 200 }
+  if @signal.message.kind == :call { call_afterglow_ticks } else { reply_afterglow_ticks }
 }
 
 // Brings the flights up to date with this tick of the network.
@@ -40,7 +44,8 @@ pub fn crowd(network: Network, start: Stop, picture: Picture) -> Int {
       continue
     }
 
-    // Calls that cross as routes change can leave two relays waiting on each other.
+    // One who has stopped waiting and called elsewhere may still be remembered by the first relay
+    // too, and mustn't be counted twice.
     for asker in network.relays.askers(relay, picture) {
       if not seen.has(asker) { unvisited.push(asker) }
       seen.add(asker)
