@@ -10,12 +10,16 @@ pub data Request { picture: Picture, since: Int, deadline: Int }
 // The news that a request is over, for the page to show.
 pub data Ending { ranch: Size, picture: Picture, outcome: Outcome }
 
-// The mean wait covers so many of the latest answers.
+// The mean wait covers so many of the latest answers. The claim below spells it out, so that a slip
+// here fails the proof.
 const most_waits = 1000
 
 // A ranch has at most one request open. `news` has the endings of the current tick. Of the requests
 // that were answered, `from_copies` counts those whose echo a storehouse started, and `waits` has
 // how many ticks the latest ones took. The totals leave out all that ended before they were reset.
+//
+// `answered_earlier` and `expired_earlier` are the totals without this tick's news. They serve only
+// the last two claims, and nothing that's shown depends on them.
 pub type Ledger {
   pub readonly now: Int = 0,
   pub readonly open: Map<Size, Request> = Map(),

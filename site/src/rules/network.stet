@@ -213,6 +213,7 @@ fn Network.deliver_next(edit self) {
   }
 
   // A call is answered at once just if it finds a copy, which its source sent in the last minute.
+  // That's `keeping_ticks`, spelled out so that a slip there fails the proof.
   claim if message.kind == :call and message.to is :relay(at) {
     if old @relays.copy_at(at, message.picture, @now()) is some(made) {
       echo = Kind.echo(Origin { made, storehouse: at })

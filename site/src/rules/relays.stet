@@ -23,6 +23,7 @@ pub type Relays {
   pub readonly storehouses: Map<Size, Storehouse> = Map(),
   pub readonly heard: Int = 0,
 }
+  // This is `most_storehouses`, spelled out so that a slip there fails the proof.
   claim @storehouses.size <= 5
   // Only the viewer and the messages that arrive change what's kept.
   claim every method except [build, take_down, deliver] {

@@ -1,6 +1,9 @@
 // What one storehouse keeps: copies of the pictures that have passed through it.
 import ./pictures { Picture }
 
+// The claims spell these three out, as 3600, 3 and 5, and don't name them. A claim that named one
+// would still be proved if it were wrong. So to change one, change its claims too.
+
 // A copy fades this long after the source sent it, wherever it has been since.
 pub const keeping_ticks = 60 * 60
 

@@ -1,4 +1,5 @@
-// Which relays have storehouses. ../storehouse.stet has what one of them keeps.
+// Which relays have storehouses. ../storehouse.stet has what one of them keeps, and says why the
+// claims spell out 3600 and 5.
 part of relays
 
 // The tick when the source sent the copy that a relay has, if it's a storehouse and has one.
