@@ -181,9 +181,9 @@ test "whichever buttons go down and up, every tool works only while the main one
 
       obey(edit session, orders)
       if held.has(:main) {
-        expect not before.hand.is_pressed() or session.hand.is_pressed()
+        expect before.hand.drag is none or session.hand.drag is not none
       } else {
-        expect not session.hand.is_pressed()
+        expect session.hand.drag is none
         expect was_down or has_same_marks(session, before)
       }
     }

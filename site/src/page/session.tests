@@ -34,7 +34,7 @@ fn perform(edit session: Session, deed: Deed) {
   match deed {
     :take_up(tool) => session.obey(:take_up(tool))
     :drag(x, y) => {
-      if not session.hand.is_pressed() { session.obey(:press_here) }
+      if session.hand.drag is none { session.obey(:press_here) }
       session.obey(:move(vec2(600 + F32(x) * 4, 360 + F32(y) * 2)))
     }
     :lift => session.obey(:lift)

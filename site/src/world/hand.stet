@@ -17,20 +17,18 @@ pub type Tool = brush(Picture) | line | shears | storm | storehouse
 
 // All that a tool remembers between its press and its release. A storm or a storehouse is done with
 // at the press, so the rest of its drag is `spent`.
-type Drag = brushing(picture: Picture, last_dab: Vec2) | stringing(Tracing) | cutting | spent
+pub type Drag = brushing(picture: Picture, last_dab: Vec2) | stringing(Tracing) | cutting | spent
 
 // `at` is none while the pointer is off the canvas, and `drag` is none unless the hand is pressed.
 // `refusal` is why its last press built no storehouse.
 pub type Hand {
   pub readonly tool: Tool,
   pub readonly at: Vec2? = none,
+  pub readonly drag: Drag? = none,
   pub readonly refusal: Refusal? = none,
-  drag: Drag? = none,
 }
 
 pub fn Hand.new(tool: Tool) -> Hand { Hand { tool } }
-
-pub fn Hand.is_pressed(self) -> Bool { @drag is not none }
 
 // Where the line that's being drawn would start.
 pub fn Hand.line_start(self) -> Vec2? {
