@@ -97,7 +97,7 @@ main > footer {
 
 /* A note stands above its relay, or hangs below if it would meet the top bar. Either way it keeps to
    the window, and between the bars. In `translate`, 100% is the note's own size. */
-.memo {
+.note {
   --above: calc(var(--y) - 22px - 100%);
   --below: calc(var(--foot) + 22px);
   /* This is huge if there's no room above, and is otherwise negative. */
@@ -116,8 +116,8 @@ main > footer {
   pointer-events: none;
 }
 
-.memo p { margin: 0; }
-.memo p + p { font-weight: 600; }
+.note p { margin: 0; }
+.note p + p { font-weight: 600; }
 
 /* The help dialog. Only its words scroll, so Close stays in view on a strip of its own. */
 

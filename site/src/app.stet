@@ -2,7 +2,7 @@
 import browser
 import widgets/dialog
 import ./page/pointer { Pointer, buttons_of, turn_wheel }
-import ./page/readout { Caption, Memo, Tally }
+import ./page/readout { Caption, Note, Tally }
 import ./page/stage
 import ./page/tool_key
 import ./page/toolbar { Toolbar }
@@ -34,8 +34,8 @@ view Page() {
       on.pointerleave={stage.order(:withdraw)}
     ></canvas>
     <Captions captions={stage.captions}/>
-    if stage.memo is some(memo) {
-      <RelayMemo memo={memo} top_bar={@top_bar} bottom_bar={@bottom_bar}/>
+    if stage.note is some(note) {
+      <RelayNote note={note} top_bar={@top_bar} bottom_bar={@bottom_bar}/>
     }
     <header on.mount={ResizeObserver(_ => @top_bar = element.offset_height).observe(element)}>
       <hgroup>
@@ -63,17 +63,17 @@ view Captions(captions: [Caption]) {
   }
 }
 
-view RelayMemo(memo: Memo, top_bar: Int, bottom_bar: Int) {
+view RelayNote(note: Note, top_bar: Int, bottom_bar: Int) {
   <aside
-    class="memo"
-    style.--x="{F64(memo.at.x)}px"
-    style.--y="{F64(memo.at.y)}px"
-    style.--foot="{F64(memo.foot)}px"
+    class="note"
+    style.--x="{F64(note.at.x)}px"
+    style.--y="{F64(note.at.y)}px"
+    style.--foot="{F64(note.foot)}px"
     style.--top-bar="{top_bar}px"
     style.--bottom-bar="{bottom_bar}px"
   >
-    <p>{memo.heading}</p>
-    for row in memo.rows { <p style.color={row.picture.css}>{row.text}</p> }
+    <p>{note.heading}</p>
+    for row in note.rows { <p style.color={row.picture.css}>{row.text}</p> }
   </aside>
 }
 

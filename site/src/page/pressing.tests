@@ -68,7 +68,7 @@ test "at any zoom, a press on a building takes it down, and any other means the 
     )
     expect changed.first() == meant and changed.size <= 1
     if pressed is some(building) {
-      expect readout.memo(start.world, lens, at)?.at.x == lens.to_screen(building.at).x
+      expect readout.note(start.world, lens, at)?.at.x == lens.to_screen(building.at).x
     }
   }
 }

@@ -88,13 +88,13 @@ fn source_news(world: World, picture: Picture, source: Size) -> Text? {
 
 fn ranches(count: Int) -> Text { count.with_noun("ranch", "ranches") }
 
-// What one relay remembers and keeps, to show above it while it's pointed at. It never awaits a
-// picture that it keeps, so no picture has two rows. `at` is the relay's top on the screen, and
-// `foot` is how far down it ends, for a note that has to hang below.
-pub data Memo { at: Vec2, foot: F32, heading: Text, rows: List<MemoRow> }
-pub data MemoRow { key picture: Picture, text: Text }
+// What one relay remembers and keeps, to show while it's pointed at. It never awaits a picture that
+// it keeps, so no picture has two rows. The style sheet stands a note over `at`, which is the
+// relay's top on the screen. If there's no room there, it hangs under `foot`, where the relay ends.
+pub data Note { at: Vec2, foot: F32, heading: Text, rows: List<NoteRow> }
+pub data NoteRow { key picture: Picture, text: Text }
 
-pub fn memo(world: World, lens: Lens, pointer: Vec2) -> Memo? {
+pub fn note(world: World, lens: Lens, pointer: Vec2) -> Note? {
   network = world.network
 
   // A storehouse is bigger than a tower, so its note is found from farther off, and stands higher.
@@ -110,17 +110,17 @@ pub fn memo(world: World, lens: Lens, pointer: Vec2) -> Memo? {
     askers = network.relays.askers(number, picture)
     if askers.is_empty() { return none }
     lines = askers.count(asker => asker is :relay(_))
-    MemoRow { picture, text: "{picture.title}, for {who(askers.size - lines, lines)}" }
+    NoteRow { picture, text: "{picture.title}, for {who(askers.size - lines, lines)}" }
   })
 
   copies = Picture.all.filter_map(picture => {
     made = try network.relays.copy_at(number, picture, world.now())
     seconds = (made + keeping_ticks - world.now()).ceil_div(ticks_per_second)
-    MemoRow { picture, text: "Keeps the {picture.title} for {seconds} s" }
+    NoteRow { picture, text: "Keeps the {picture.title} for {seconds} s" }
   })
 
   heading = if rows.is_empty() { "This relay awaits nothing" } else { "This relay awaits" }
-  Memo {
+  Note {
     at: lens.to_screen(middle - half_height),
     foot: lens.to_screen(middle + half_height).y,
     heading,

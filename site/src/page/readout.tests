@@ -28,7 +28,7 @@ test "pointing at a relay shows its own note, however close its neighbor is on t
     linework.string(edit world.network.chart, at, at + vec2(40, 0))
   }
 
-  for at in world.network.chart.relays { expect memo(world, lens, at)?.at == lens.to_screen(at) }
+  for at in world.network.chart.relays { expect note(world, lens, at)?.at == lens.to_screen(at) }
 }
 
 test "in any country and window, the captions are clear of the bars" {
@@ -57,10 +57,10 @@ fn world_of(row: Row) -> World {
   world
 }
 
-fn note(row: Row, relay: Size) -> List<Text> {
+fn note_text(row: Row, relay: Size) -> List<Text> {
   world = world_of(row)
   lens = Lens { window: small_phone, country: world.country.size }
-  shown = memo(world, lens, row.network.chart.relays[relay]) else panic("no note")
+  shown = note(world, lens, row.network.chart.relays[relay]) else panic("no note")
   [shown.heading] + shown.rows.map(it => it.text)
 }
 
@@ -68,15 +68,15 @@ test "a storehouse's note says how long it keeps each copy, with the seconds rou
   var row = Row([b])
   row.ask(c, 1)
   row.run_to(200)
-  expect note(row, b) == ["This relay awaits", "Moon, for 1 line"]
+  expect note_text(row, b) == ["This relay awaits", "Moon, for 1 line"]
   for step in [(1420, 43), (1421, 42), (3940, 1)] {
     row.run_to(step.0)
-    expect note(row, b) == ["This relay awaits nothing", "Keeps the Moon for {step.1} s"]
-    expect note(row, a) == ["This relay awaits nothing"]
+    expect note_text(row, b) == ["This relay awaits nothing", "Keeps the Moon for {step.1} s"]
+    expect note_text(row, a) == ["This relay awaits nothing"]
   }
 
   row.run_to(3941)
-  expect note(row, b) == ["This relay awaits nothing"]
+  expect note_text(row, b) == ["This relay awaits nothing"]
 }
 
 test "the totals show what a storehouse has gained" {
@@ -95,9 +95,9 @@ test "a storehouse's note shows from anywhere on the building, and stands clear 
   var world = quiet_world()
   lens = Lens { window: laptop, country: world.country.size, zoom: 5 }
   relay = world.network.chart.relays[9]
-  expect memo(world, lens, relay + vec2(22, 14)) is none
+  expect note(world, lens, relay + vec2(22, 14)) is none
   world.network.toggle_storehouse(9)
-  shown = memo(world, lens, relay + vec2(22, 14)) else panic("no note")
+  shown = note(world, lens, relay + vec2(22, 14)) else panic("no note")
   expect shown.at.y < lens.to_screen(relay).y - 60
 }
 
@@ -108,7 +108,7 @@ test "after a reset the totals start from nothing, and a storehouse still has it
   row.ask(c, 1)
   row.reset_totals(700)
   expect Tally.of(world_of(row)) == Tally {}
-  expect note(row, b).has("Keeps the Moon for 55 s") == has_one
+  expect note_text(row, b).has("Keeps the Moon for 55 s") == has_one
 
   row.ask(c, 800)
   expect row.answers() == [511, answered]

@@ -10,7 +10,7 @@ import ../rules/pictures { Picture }
 import ../rules/storehouse { Refusal, most_storehouses }
 import ../world/hand { Tool }
 import ../world/world { ticks_per_second }
-import ./readout { Caption, Memo, Tally }
+import ./readout { Caption, Note, Tally }
 import ./session { Order, Session }
 
 const tick_ms = 1000.0 / ticks_per_second
@@ -21,7 +21,7 @@ pub var is_paused = false
 pub var has_gpu: Bool? = none
 pub var tally = Tally {}
 pub var captions: List<Caption> = []
-pub var memo: Memo? = none
+pub var note: Note? = none
 pub var storehouses_left = most_storehouses
 pub var refusal: Refusal? = none
 var painter: Painter? = none
@@ -110,7 +110,7 @@ fn show(session: Session, canvas: HTMLCanvasElement) {
 
   @tally = Tally.of(world)
   @captions = readout.captions(world, lens)
-  @memo = if session.hand.at is some(at) { readout.memo(world, lens, at) } else { none }
+  @note = if session.hand.at is some(at) { readout.note(world, lens, at) } else { none }
   @storehouses_left = most_storehouses - session.storehouse_count()
   @refusal = session.hand.refusal
 }

@@ -118,7 +118,7 @@ test "by night, a storehouse shows its copy, flashes as it answers, and is count
   ring = relay + vec2(0, 70 - 36 * building.flash.powi(2)) * building.scale
   expect visit.colors_near(ring).any(color => brightness(color) > 150)
 
-  rows = visit.tab.texts(css(".memo p")).filter(text => text.starts_with("Keeps the "))
+  rows = visit.tab.texts(css(".note p")).filter(text => text.starts_with("Keeps the "))
   expect rows.size == cards.size
   visit.wait_for(300)
   expect visit.colors_near(ring).all(color => brightness(color) < 150)

@@ -81,7 +81,7 @@ test "with only a keyboard, a viewer can zoom, read a relay's note and draw a li
   frontier = visit.twin.country.frontier
   start = nearest_relay(visit.twin, frontier)
   visit.steer_by_keys(Vec2.zero(), start)
-  expect visit.tab.count(css(".memo")) == 1
+  expect visit.tab.count(css(".note")) == 1
 
   visit.tab.press("d")
   visit.tab.key_down("x")
@@ -90,10 +90,10 @@ test "with only a keyboard, a viewer can zoom, read a relay's note and draw a li
 
   // Letting go of the key ends the line in a relay, if that isn't too near the last.
   visit.steer_by_keys(frontier, frontier + vec2(56, 0))
-  expect visit.tab.count(css(".memo")) == 0
+  expect visit.tab.count(css(".note")) == 0
   visit.tab.key_up("x")
   wait(50ms)
-  expect visit.tab.count(css(".memo")) == 1
+  expect visit.tab.count(css(".note")) == 1
 }
 
 test "hiding the tab lets go of X, though no release is reported" {

@@ -20,25 +20,25 @@ test "pointing at a relay shows who it remembers" {
   visit.point_at(network.chart.relays[junction])
   visit.wait_for(2)
   homed = network.chart.ranches.count(ranch => ranch.home == junction)
-  expect visit.tab.texts(css(".memo p"))
+  expect visit.tab.texts(css(".note p"))
     == ["This relay awaits", "Fish, for {homed} ranches and 2 lines"]
 
   visit.point_at(visit.twin.country.frontier)
   visit.wait_for(2)
-  expect visit.tab.count(css(".memo")) == 0
+  expect visit.tab.count(css(".note")) == 0
 }
 
 // Points at a relay, and checks its note. Returns how many lines that has.
 fn expect_clear_note(visit: Visit, on_screen: Vec2) -> ignorable Int {
   visit.point_at(visit.lens.to_world(on_screen))
   wait(34ms)
-  (note, window) = (visit.tab.bounding_box(css(".memo")), visit.lens.window)
+  (note, window) = (visit.tab.bounding_box(css(".note")), visit.lens.window)
   expect note.x >= 0 and note.x + note.width <= F64(window.x)
   expect note.y >= 0 and note.y + note.height <= F64(window.y)
   expect not visit.tab.bounding_boxes(css("hgroup, .totals, .hint, .tools"))
     .any(z => note.overlaps(z))
-  lines = visit.tab.bounding_boxes(css(".memo p"))
-  expect lines.all(line => line.height < 25) and not visit.tab.overflows_horizontally(css(".memo"))
+  lines = visit.tab.bounding_boxes(css(".note p"))
+  expect lines.all(line => line.height < 25) and not visit.tab.overflows_horizontally(css(".note"))
   lines.size
 }
 
@@ -84,7 +84,7 @@ test "in any window, every relay's note is whole and clear of the bars, however 
     longest = max(longest, expect_clear_note(visit, at))
 
     // Only in a very low window is there no room either above the relay or below it.
-    expect window.y < 400 or not visit.tab.bounding_box(css(".memo")).overlaps(dot_at(at))
+    expect window.y < 400 or not visit.tab.bounding_box(css(".note")).overlaps(dot_at(at))
   }
 
   expect longest == 6

@@ -40,12 +40,12 @@ test "everyone asks for the picture that was last on the brush, and the tool sta
   chart = visit.twin.network.chart
   visit.point_at(chart.relays[chart.sources[:moon]])
   wait(50ms)
-  expect not visit.tab.has_text(css(".memo"), "Moon")
+  expect not visit.tab.has_text(css(".note"), "Moon")
 
   // That's long enough for a call to reach the source, and too soon for a craze to start by itself.
   for key in ["4", "c", "e"] { visit.tab.press(key) }
   wait(3s)
-  expect visit.tab.has_text(css(".memo"), "Moon, for ")
+  expect visit.tab.has_text(css(".note"), "Moon, for ")
   expect visit.tab.attribute("Cut lines", "aria-pressed") == "true"
 }
 
