@@ -1,236 +1,219 @@
 # One Call, Many Echoes
 
-A thousand ranches in canyon country ask for five pictures. Their thin calls merge at each relay, so
-a source may hear just one, and its single answer retraces their trail as a broad echo that divides
-wherever they joined. Crazes come and go by themselves, storms bring lines down, and day turns to
-night. A trail that gets no answer turns to ash, and its ranches try again along another line.
+This is a small world that runs in a browser. It shows how a network can serve a crowd cheaply: when
+a thousand people ask for the same thing, their requests merge on the way, and one answer does for
+them all. You can watch that happen, and redraw or break the network to see how it copes.
 
-    stet run    # serves it at http://127.0.0.1:8080, for a browser that has WebGPU
+- A **ranch** is a house that asks for one of five pictures. A **country** has a thousand ranches.
+- A **relay** is a tower that passes messages on, along the **lines** that join it to other relays.
+- A **source** is the one relay where a picture is made.
+- A **craze** is a wish for a picture, which spreads over the ground and sets the ranches asking.
+- A **request** is one try by one ranch. It ends as answered, or it **expires** under a gray cross.
+- A **call** carries a request toward the source, and leaves a thin trail. An **echo** is the broad
+  answer that comes back. A **regret** says that a relay has given up, and is drawn as ash.
+- A **storehouse** is a building at a relay, which keeps **copies** of the pictures that pass.
+- The **frontier** is a corner with thirty ranches, which no line reaches until you draw one.
 
-- **Brush** a craze for a picture over the ranches, or have **everyone ask** at once.
-- **Draw lines,** for a shortcut or out to the thirty ranches that no line reaches. Trace a broken
-  line to mend it.
-- **Cut lines,** or raise a **storm,** and watch the calls find another way.
-- **Build storehouses,** which keep the pictures that pass, and answer calls for them.
-- **Reset the totals,** to read off what a shortcut or a storehouse has gained.
-- **Point at a relay** to see who it remembers. Scroll or pinch to zoom.
-- **Without a mouse,** move the tool with the arrows, and hold `X` to use it. `?` lists the keys.
+## Running it
 
-## Tracing a line
+Run `stet run`, and open http://127.0.0.1:8080 in a browser that has WebGPU. Then try this:
 
-With Draw lines (`D`), a drag that follows a line from one of its relays to the other mends it, if
-it's cut or struck, and puts up nothing new. Along a sound line it changes nothing.
+1. Press `P` to pause, and `N` for a new country. The totals along the top go to zero.
+2. Press `4` to choose the Moon, `E` to have everyone ask for it, and `P` to play.
+3. Watch the Moon's source. After three seconds it says "1 call for 970 ranches", and after five it
+   says "1 answer for 970 ranches".
+4. The echo fans out and "answered" climbs, while "heard at sources" stays at 1. The frontier's
+   requests expire. After ten seconds, other crazes start by themselves.
 
-- **How far it may stray.** All the way, it has to keep within 36 of the country's units of the wire,
-  or of the straight way between the relays. That's as near as a drag snaps to a relay: about 32
-  pixels on a desktop and 14 on a phone, and more when zoomed in. Any other relay that it passes
-  meanwhile is left alone.
-- **One that strays farther, or stops short,** is an ordinary drag. Its relays go up then, just where
-  they would have. If it's interrupted first, as by a second finger or another tool, they don't.
-- **One drag may trace several lines,** and string new ones before, between and after them.
-- **A cut line is cleared away after 30 seconds.** There's then nothing to trace, and a drag strings
-  a new one.
+The toolbar has a brush for each picture's craze, and tools that draw lines, cut them, raise storms
+and build storehouses. Point at a relay to read a **note** of who it remembers. `?` lists the keys.
 
-## Storehouses
+## The rules
 
-With the Storehouse tool (`H`), press a relay to build one there, and press a storehouse to take it
-down, with its copies. A country may have five, and none at a source.
+Each subject gives its rules, and then says what's proved. **Whatever isn't called proved is only
+tested.** The proofs hold however lines are drawn, cut or struck, storehouses are built or taken
+down, or the totals are reset. They have three gaps in common:
 
-- **Pressing.** Anywhere on the building as it's drawn means that storehouse, at any zoom, even if
-  another relay is nearer. Where buildings overlap, it means the one whose relay is nearest. The
-  tool's ring and the note go to the same one.
-- **Keeping.** It keeps a copy of each echo that it was awaiting, until 60 seconds after the source
-  sent it, however many storehouses it has been through. There's room for three. Of four, the one
-  that would fade first goes, and in a tie the one that's first on the toolbar.
-- **Answering.** With a copy, it answers a call at once, down that line alone, and forwards nothing.
-  Without one, it's an ordinary relay.
-- **Routes.** A relay that knows of a way to the source takes it, and meets only the storehouses on
-  that way. One that knows of none calls toward the quickest storehouse that has a copy, and that
-  counts as a way when its ranches decide whether to try again.
-- **Totals.** "From copies" counts the answered requests whose echo a storehouse started, and "heard
-  at sources" counts sources only. "Mean wait" covers the latest 1,000 answered requests, each from
-  the start of the try that was answered.
+- They would let a request expire, since they don't cover finding a route, or setting a deadline
+  that leaves time for the answer.
+- They don't cover the page: what's drawn or written, the buttons and keys, or what a press means.
+- They cover each tick of the network, but not the world that runs it. They don't say that it keeps
+  ticking, that it's never started afresh unless you ask, or that it can't panic.
 
-## Resetting the totals
+### Calls and echoes
 
-Reset totals (`R`) sets the counts back to zero and the mean wait to a dash, at once, even while
-paused. From then on they count as usual.
+A relay never forwards a second request for something it's still awaiting. It remembers who asked,
+and its answer goes only down the lines that asked, once each. An ordinary relay keeps no copy, so a
+call that comes after the echo has passed is forwarded again.
 
-- **Only the figures change.** Every call, echo and expiry happens just as it would have. The lines,
-  the known breaks, the storehouses and their copies stay as they are, and so do the tool, any drag,
-  the view and the pause.
-- **Nothing that was over counts afterward.** That includes a call that a source has already heard,
-  even if it hasn't yet sent the picture.
-- **A request that's still waiting isn't over,** and the totals have to match. So it stays under
-  "asked" and "waiting", which start from zero only in a quiet country. It counts as answered or
-  expired when it ends, and its wait runs from the start of its try.
-- **It doesn't ask first,** and it isn't work that New country asks about. While New country is
-  asking, it does nothing.
+It's proved that a relay sends one call for a picture until its wait is over. A wait ends only with
+that picture's echo, a regret from the relay that was called, or a deadline that never moves. Every
+echo or regret replies to a call that came up that line and has had no reply. A relay remembers each
+caller until it replies, which it does by its deadline, and it copies an echo to exactly those it
+remembers. Only a picture's own source or a storehouse can start an echo. No signal is duplicated,
+and each arrives when it's due, unless it's lost at a broken line. It's also proved that a tick
+sends only what a relay has just decided to send, if Stet's own runtime for pages is taken on trust.
 
-## The rules, and what's proved
+It's only tested that the source hears once when everyone asks in a quiet country, and that each
+awaited call has one trail, which goes where the call went and no farther.
 
-The world moves in ticks, 60 to a second, and stops while it's paused. A relay that gives up on a
-picture sends its askers a *regret*, which is drawn as ash.
+### Routes and breaks
 
-The proofs hold however lines are drawn, cut or struck, storehouses are built or taken down, or the
-totals are reset. These gaps apply to all the rules:
+- A call takes the quickest known way to the source, and meets only the storehouses on that way. A
+  relay that knows of no such way calls toward the quickest storehouse that has a copy.
+- A break becomes known when a relay has waited on the line in vain. That relay sends its regret,
+  and from then on every route avoids the line.
+- A line that lightning strikes is mended in 30 seconds. A cut line is cleared away in 30 seconds,
+  and routes then drop it even if nobody has waited on it.
+- A call can't be taken back, so routes follow the calls that are out. A new shortcut isn't used
+  where it would turn a call back, until that wait is over.
+- A relay that knows of no way sends its regret at once. So does one whose only way is back through
+  those who are waiting on it, if the very next relay is one of them. If they're farther off, it
+  passes the call on, and the regret comes later. One to whom it has sent its regret no longer
+  counts as waiting, except in the very tick when that one's call arrived.
+- A call to a storehouse can cost its ranches a try if the copy goes before it arrives. So can a line
+  to the source that's drawn or mended behind it, since the next relay then prefers that way, which
+  is waiting on it.
 
-- **That a request gets its picture is only tested.** The proofs would let it expire, since they
-  don't cover finding a route, or setting a deadline that leaves time for the answer.
-- **The page is only tested.** That includes all that's drawn or written on it, the buttons and
-  keys, and which relay a press means.
-- **The proofs cover each tick of the network, and not the world that runs it.** They don't say that
-  it keeps ticking, or that the network and its totals are never started afresh unless the viewer
-  asks. Nor do they rule out a panic.
+It's proved that a first call that finds no copy, and has a route, is always passed on, unless that
+route goes to a relay that's waiting on this one. Which lines count as broken is only tested. So is
+that routes are the quickest, that a retry avoids the break, that relays never wait on each other,
+and that none refuses a call while it knows of a way around those who are waiting on it.
 
-**A relay never forwards a second request for something it's still awaiting.** It's proved that once
-a relay has sent a call, it sends no other for that picture until its wait is over. A wait ends only
-with the picture's echo, a regret from the relay that was called, or a deadline that never moves. A
-first call that finds no copy, and has a route, is always passed on, unless that route goes to a
-relay that's itself waiting on this one. Taking another route in that case is only tested.
+### Ranches
 
-**Answers go only down lines that asked, once each.** It's proved that every echo or regret replies
-to a call that came up that line, and has had no reply yet. A relay remembers each caller until it
-has replied, which it does by its deadline, and it copies an echo to exactly those it remembers.
-Only a picture's own source or a storehouse can start an echo. "Heard at sources" goes up by one
-when a call sets a source to work, and not for calls that join it. No signal is duplicated on the
-way, and each arrives when it's due, unless it's lost at a broken line. Which lines count as broken
-is only tested.
+- A ranch is wired to the nearest relay in reach that leads to any source, or else to the nearest.
+  It uses only that one, and moves if that is found to be cut off. So it may give up while another
+  relay in reach has a way or a copy, and in a district that's cut off, a line that joins nothing
+  can draw it away from a storehouse.
+- It waits for one picture at a time. When a try expires, it tries again if it has had fewer than
+  three, or if its relay knows of a way to the source or to a copy. Otherwise it gives up.
+- A craze for the picture that it already wants gives it three more tries, besides one that's out,
+  and doesn't bring the next one forward. A craze for another picture replaces its wish.
+- It ignores a craze for the picture that it got in the last 3.3 seconds. That includes Everyone
+  asks, so asking again at once counts fewer than a thousand. The help doesn't say so.
 
-**A storehouse answers only with a picture that an echo brought it, and never once 60 seconds have
-passed since the source sent it.** It's proved that a storehouse is built empty, and gains a copy
-only from an echo that it was awaiting. The 60 seconds run from when the source really sent it,
-wherever it has been since. A storehouse keeps three copies at most, and throws one out only for
-three that would outlast it. A call that finds a copy is answered at once, down that line alone.
-That a call always finds a copy that's there is only tested. It's also proved that there are never
-more than five storehouses, and that none is built at a source.
+It's proved that when a try ends, the ranch goes on wanting the picture unless it has come, or its
+relay finds no copy and no route to the source or to one. It's also proved that a craze for that
+picture starts its count of tries afresh, and doesn't move the next.
 
-**Every request ends up answered or visibly expired, and the totals match.** It's proved that
-asked = answered + expired + waiting. A ranch's request waits until its echo or a regret arrives or
-its deadline comes, and then ends as answered or expired. It counts as answered only if the echo
-arrived, and under "from copies" exactly when a storehouse started that echo. The times that go into
-the mean wait are those of the latest 1,000 answers since any reset. Taking their mean is only
-tested, and so is the gray cross that shows an expiry.
+It's only tested that a ranch does ask again, at the right time, until it has its picture or gives
+up, and that one break never costs three tries to a ranch that has a way around. It's also only
+tested that an expiry has a cause. A ranch with a way to the source is always answered unless, since
+that picture was last quiet, a break has lost a signal or changed the routes, or a line was drawn or
+mended after a call had set out toward a storehouse. One that's cut off and has a way to a copy is
+answered too, unless a copy has gone or the lines have changed.
 
-**Resetting changes only the figures, and nothing that was over counts afterward.** It's proved that
-a reset clears the mean wait and sets every count to zero, except that requests which are still
-waiting stay under "asked" and "waiting". It leaves all else in the world as it was, along with the
-tool, any drag, the view, and whether New country has to ask. While New country is asking, it
-changes nothing in the world. That the world then goes on just as it would have is only tested,
-against a twin that's never reset. So is leaving the pause alone.
+### Storehouses
 
-**A ranch never gives up while its relay has a way to the source or to a copy.** It's proved that
-when a try ends, the ranch goes on wanting the picture unless it has come, or its relay finds no
-copy and no route to the source or to one. Only its own relay counts, even if another in reach has a
-way. It's also proved that when a craze catches a ranch that already wants that picture, its count
-of tries starts afresh, and its next try doesn't move. That the ranch does ask again is only tested.
+- A press with the Storehouse tool builds one at the nearest relay, or takes one down with its
+  copies. A country may have five, and none at a source.
+- A press anywhere on the building means that storehouse, at any zoom, even if another relay is
+  nearer. Where buildings overlap, it means the one whose relay is nearest. The tool's ring and the
+  note go to the same one. It's drawn larger in a small view, and stands over the ranches beside it.
+- It keeps a copy of each echo that it was awaiting, until 60 seconds after the source sent it. Of
+  four copies, the one that would fade first goes, and in a tie the one that's first on the toolbar.
+- With a copy, it answers a call at once, down that line alone, and forwards nothing. Without one,
+  it's an ordinary relay.
 
-**The viewer's work is never lost to New country without their saying yes.** It's proved that once
-the viewer has changed a line, or built or taken down a storehouse, New country asks, and leaves
-only on a yes. Otherwise it leaves at once. While it's asking, the viewer can do nothing else to the
-world. Showing the question, and passing on the answer that was chosen, are only tested. A reload
-doesn't ask.
+It's proved that there are never more than five, and that none is built at a source. Each is built
+empty, and gains a copy only from an echo that it was awaiting. It never answers once 60 seconds have
+passed since the source really sent the picture, wherever that has been since. It keeps three copies
+at most, and throws one out only for three that would outlast it. A call that finds a copy is
+answered as above, but that it always finds a copy that's there is only tested. So is that a country
+with no storehouse goes just as it did before there were any, over three recorded minutes.
 
-**A tool works only while it's held down.** It's proved that a lift always ends the press, and that
-a hand which isn't pressed changes nothing in the world as it moves. Noticing that a button or a key
-has been let go is only tested.
+### The totals
 
-It's also proved that the network's tick sends only what a relay has just decided to send. That
-proof takes Stet's own runtime for pages on trust.
+- Every request ends up answered or visibly expired, so asked = answered + expired + waiting.
+- "Heard at sources" counts the calls that set a source to work, and not those that join one. "From
+  copies" counts the answers that a storehouse started. "Mean wait" covers the latest 1,000 answers,
+  each from the start of the try that was answered.
+- Reset totals (`R`) sets the counts to zero and the mean wait to a dash. It doesn't ask, and works
+  while paused. It leaves the world, the tool, any drag, the view and the pause as they are.
+- Nothing that was over counts after a reset, nor does a call that a source had already heard. A
+  request that's still waiting stays under "asked" and "waiting", and its whole wait counts when it
+  ends. So in a busy country a reset doesn't read all zeros, and the first figures after a change
+  partly measure the old layout.
 
-## What's only tested
+It's proved that the totals match, and count as described. A request waits until its echo, a regret
+or its deadline comes, and is answered only if the echo arrived. It's also proved that a reset
+changes only the figures, and just as described. Taking the mean is only tested, and so are the gray
+cross, leaving the pause alone, and that the world goes on as a twin that's never reset does.
 
-- That an expiry has a cause. A ranch that has a way to the source is always answered, even while
-  shortcuts are being drawn, unless, since that picture was last quiet, a break has lost a signal or
-  changed the routes, or a line was drawn or mended after a call had set out toward a storehouse. So
-  is one that's cut off and has a way to a copy, unless a copy has gone or the lines have changed.
-  An auditor checks this, along with the rules for relays and storehouses. It sees the chart, the
-  lines and the ledger, but never inside a relay or a storehouse. It watches small networks under
-  generated asks, breaks and building, and the real world, both left alone and while a viewer
-  brushes, draws, cuts, raises storms and builds storehouses at random.
-- That with no storehouse, every call, echo and expiry happens just as it did before there were any.
-  Three busy minutes are compared with what that program did.
-- That relays never wait on each other, and that none refuses a call while it knows of a way that
-  avoids those who are waiting on it.
-- That a ranch tries again just when it should, and that once things are quiet every ranch has its
-  picture or gives up. One break never costs three tries to a ranch that has a way around.
-- That routes are the quickest, to the source or else to a copy, that a retry avoids the break, and
-  that when all the ranches ask in a quiet country the source hears once.
-- The country, the crazes, the storms and the tools, by mouse, fingers and keys. A test's browser
-  can't drag with the right button, so panning is tested on events that are made by hand, and only
-  the click on the real page.
-- That tracing a line mends it and puts up nothing new, for every line of three countries and of ones
-  that have been scribbled on, and that other drags string what they always have.
-- That a press anywhere on a storehouse means that one, at several zooms.
-- That a tool stops when it's let go, under any other button or key. test/letting_go.py tries that
-  in Chromium, with the keys sent as a Mac would send them.
-- That no pinch enlarges the page. test/pinching.py tries that in Chromium, on an emulated phone
-  and trackpad. It hasn't been tried on real ones.
-- That the buttons, the help and every relay's note fit, in windows from 320 to 1,440 pixels wide.
-- That each expiry's cross stands out, by day and by night, among clouds, lightning and storehouses.
-- That each call that's awaited has one trail, which goes where the call went and no farther.
-- All that's drawn. The page's tests open it on a software GPU, look for each kind of thing in the
-  picture, and read the totals and the captions. It hasn't been tried on a real GPU.
+### Tools
 
-## Where the brief was silent
+- A tool works only while it's held down, by the main button, a finger or `X`. Without a mouse, the
+  arrows move it. Letting go ends the drag whatever else is held, and a button that's still down
+  then moves the view. Pressing ⌘ or the Windows key counts as letting go of `X`, since a Mac reports
+  no release under it. A second finger, another tool or leaving the tab interrupts a drag.
+- A finger uses the tool only once it drags or lifts, since it may be starting a pinch. So it can't
+  read a note without using the tool, and reading a storehouse's can take that storehouse down.
+- Everyone asks (`E`) is for the picture that was last on the brush, and keeps the tool as it is.
+- Storms also come by themselves. There are four at most, and a fifth replaces the oldest.
+- Draw lines puts up relays along its way. A drag that *traces* a line from one relay to the other
+  puts up nothing, and mends the line if it's broken and hasn't been cleared away. One drag may trace
+  several lines, and string new ones before, between and after them.
+- To trace, keep within 36 of the country's units of the wire or of the straight way. That's as near
+  as a drag snaps to a relay: about 32 pixels on a desktop and 14 on a phone, and more when zoomed
+  in. Other relays on the way are left alone. A drag that strays or stops short is an ordinary one,
+  and its relays go up at that moment, unless it's interrupted first.
 
-- Only storehouses keep copies, so a call that meets none after the echo has passed goes to the
-  source again.
-- A ranch is wired to the nearest relay in reach that leads to a source. If that relay is found to be
-  cut off, the ranch moves to the next.
-- A ranch waits for one picture at a time, and each try counts as a request. When a try expires, it
-  tries again if it has had fewer than three, or if its relay then has a way to the source or to a
-  copy, counting only the breaks that are known. Otherwise it gives up.
-- A craze for the picture that a ranch already wants gives it three more tries, not counting one
-  that's out, and doesn't bring the next one forward. A craze for another picture replaces its wish.
-- A ranch ignores a craze, even Everyone asks, for the picture that it got in the last 3.3 seconds.
-- A break becomes known when a relay has waited on the line in vain. That relay tells its askers
-  that it has given up, and from then on every route avoids the line. Routes also drop a cut line
-  when it's cleared away, after 30 seconds, even if no relay has waited on it.
-- A relay that knows of no way to the source or to a copy tells its askers so at once. So does one
-  whose only way is back through those who are waiting on it, if its route's very next relay is one
-  of them. If they're more than one line away, it passes the call on, and the regret comes later. One
-  to whom it has sent its regret no longer counts, except in the very tick when that one's call
-  arrived.
-- A call can't be taken back, so routes follow the calls that are already out. A new shortcut isn't
-  used where it would turn a call back, until that wait is over.
-- A call that's heading for a storehouse can cost its ranches a try, if the copy goes before it
-  arrives. So can a line to the source that's drawn or mended behind it: the next relay then knows of
-  a way to the source, so it no longer calls on a storehouse, but that way is waiting on it.
-- A storehouse is drawn larger when the view is small, and stands over the ranches next to it.
-- The gray crosses are drawn over all else in the country, including clouds and lightning. Only the
-  page's own words and buttons stand in front of them.
-- A relay's note stands above it, or below if the totals are in the way, and keeps inside the window.
-- A line that's struck by lightning is mended in 30 seconds. One that's cut is gone until it's redrawn.
-- The countries come in the same order on each visit, and are shaped to fit the window. Nothing is
-  saved, so a reload loses all that was drawn, built or cut.
-- New country asks first if the viewer has strung or cut any line in this country, or built any
-  storehouse, even one that has since been cleared away, redrawn or taken down. A stroke that changed
-  no line doesn't count, and nor does a press that was refused. The question ends any drag, and the
-  world runs on behind it.
-- A finger uses the tool only once it drags or lifts, since it may be the start of a pinch.
-- A tool works only while it's held down. Letting go of the main button or of `X` ends the drag,
-  whatever else is held, and a button that's still down then moves the view. Pressing ⌘ or the
-  Windows key counts as letting go of `X`, since a Mac reports no release under it.
-- A pinch zooms the country, and never enlarges the page, whether it's by fingers or on a trackpad. On
-  the toolbar, the help or the question it does nothing. The browser's own keys still enlarge the words.
+It's proved that a lift always ends the press, and that a hand which isn't pressed changes nothing
+in the world as it moves. Noticing that a button or a key has been let go is only tested.
 
-## The code
+### New country
 
-It's all in site/src, apart from the scripts in test/, which need Python 3 and Chromium.
+New country (`N`) asks first if you have strung, mended or cut a line in this country, or built a
+storehouse, even one that has since gone. Lightning, a reset, a stroke that changed no line and a
+refused press don't count. The question ends any drag, and the world runs on behind it, but you can
+do nothing to the world, not even reset the totals. The countries come in the same order on each
+visit, shaped to the window. Nothing is saved, so a reload loses your work without asking. Take care
+with `R`, which is one key from the browser's Ctrl+R.
 
-| | |
+It's proved that once you have changed a line or a storehouse, New country asks, and leaves only on
+a yes. Otherwise it leaves at once. It's also proved that nothing you do changes the world while it's
+asking. Showing the question, and passing on your answer, are only tested.
+
+### The page
+
+- The world moves in ticks, 60 to a second, as day turns to night. While it's paused, a new storm
+  doesn't show, and a stroke of the brush leaves only faint specks.
+- The wheel or a pinch zooms the country. A pinch never enlarges the page, and does nothing on the
+  toolbar, the help or the question. The browser's own keys still enlarge the words.
+- The gray crosses are drawn over all else, but the page's own words and buttons can hide them.
+- A note stands above its relay, or below if the totals are in the way, and keeps inside the window.
+- The buttons, the help and the notes fit windows from 320 to 1,440 pixels wide. At 568 by 320,
+  though, the toolbar takes two rows, and with the hint it covers a source and most of the frontier.
+- The letter keys choose no tool on a Russian or Greek keyboard, and the page doesn't say so.
+
+None of this is proved. The page has been tried only on a software GPU, and with an emulated phone,
+trackpad and Mac keyboard. A test's browser can't drag with the right button, so moving the view that
+way is tested on events that are made by hand, and only the click on the real page.
+
+## The code, and how to check it
+
+The program is in site/src. A .tests file tests the file of the same name, or the subject it names.
+
+| Folder | What's there |
 |-|-|
-| rules/ | The network, with most of the claims. Start with network.stet, which joins relays.stet, traffic.stet and ledger.stet. storehouse.stet has what a storehouse keeps. |
-| world/ | The country and what happens in it. Nothing here touches the GPU. households.stet has the claims about tries. |
-| paint/ | The shaders. painter.stet draws a frame from the ground up. There are no image files. |
-| page/ | The frame loop, the controls and the words on the screen. session.stet has the claims about New country and Reset totals. |
+| rules/ | This is the network, with most of the claims. Start with network.stet. relays/routing.stet explains how a route is chosen. |
+| world/ | This is the country and what happens in it, with nothing on the GPU. hand.stet has the tools, and households.stet has the claims about tries. |
+| paint/ | These are the shaders, and painter.stet draws a frame with them. There are no image files. |
+| page/ | This has the frame loop, the controls and the words. session.stet has the claims about New country and Reset totals. |
+| visits/ | These tests open the page, and look at its picture and its words. example.tests follows the example above. |
+
+The tests share helpers in world/trials.tests, rules/row.tests and visits/looking.tests. The auditor
+in rules/audit.tests holds small networks and the real world to the rules, while lines and
+storehouses come and go at random. It sees the lines and the totals, but never inside a relay.
 
 The page uses Stet's look, icons, dialog, shortcuts and extra/gestures. It leaves out tooltips, since
-the buttons are labeled wherever there's room for a mouse, and a relay's note is pinned to a place in
-the canvas and not to an element. It leaves out floating, which would keep that note inside the
-window, but not clear of the bars. It leaves out extra/zoomable, since the land is painted afresh for
-each view, and one finger has to use the tool and not drag the picture.
+the buttons are labeled wherever there's room for a mouse, and a note is pinned to a place in the
+canvas. It leaves out floating, which wouldn't keep a note clear of the bars, and extra/zoomable,
+since the land is painted afresh for each view, and one finger has to use the tool.
 
     stet prove --thorough
-    stet test --thorough --scripts    # The page's tests take a few minutes.
+    stet test --thorough --scripts    # This takes a quarter of an hour or more.
+
+The scripts in test/ try pinching and letting go in the built page, and need Python 3 and Chromium.
+They start Chromium with its sandbox off, so point them only at code that you trust.
