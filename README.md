@@ -8,6 +8,7 @@ them all. You can watch that happen, and redraw or break the network to see how 
 - A **relay** is a tower that passes messages on, along the **lines** that join it to other relays.
 - A **source** is the one relay where a picture is made.
 - A **craze** is a wish for a picture, which spreads over the ground and sets the ranches asking.
+  Crazes start by themselves or by your hand. So do **storms**, whose lightning breaks lines.
 - A **request** is one try by one ranch. It ends as answered, or it **expires** under a gray cross.
 - A **call** carries a request toward the source, and leaves a thin trail. An **echo** is the broad
   answer that comes back. A **regret** says that a relay has given up, and is drawn as ash.
@@ -46,13 +47,14 @@ A relay never forwards a second request for something it's still awaiting. It re
 and its answer goes only down the lines that asked, once each. An ordinary relay keeps no copy, so a
 call that comes after the echo has passed is forwarded again.
 
-It's proved that a relay sends one call for a picture until its wait is over. A wait ends only with
-that picture's echo, a regret from the relay that was called, or a deadline that never moves. Every
-echo or regret replies to a call that came up that line and has had no reply. A relay remembers each
-caller until it replies, which it does by its deadline, and it copies an echo to exactly those it
-remembers. Only a picture's own source or a storehouse can start an echo. No signal is duplicated,
-and each arrives when it's due, unless it's lost at a broken line. It's also proved that a tick
-sends only what a relay has just decided to send, if Stet's own runtime for pages is taken on trust.
+It's proved that once a relay has sent a call, it sends no other for that picture until its wait is
+over. A wait ends only with the picture's echo, a regret from the relay that was called, or a
+deadline that never moves. Every echo or regret replies to a call that came up that line and has had
+no reply. A relay remembers each caller until it replies, which it does by its deadline, and it
+copies an echo to exactly those it remembers. Only a picture's own source or a storehouse can start
+an echo. No signal is duplicated, and each arrives when it's due, unless it's lost at a broken line.
+It's also proved that a tick sends only what a relay has just decided to send, though that proof
+takes Stet's own runtime for pages on trust.
 
 It's only tested that the source hears once when everyone asks in a quiet country, and that each
 awaited call has one trail, which goes where the call went and no farther.
@@ -117,9 +119,9 @@ answered too, unless a copy has gone or the lines have changed.
   it's an ordinary relay.
 
 It's proved that there are never more than five, and that none is built at a source. Each is built
-empty, and gains a copy only from an echo that it was awaiting. It never answers once 60 seconds have
-passed since the source really sent the picture, wherever that has been since. It keeps three copies
-at most, and throws one out only for three that would outlast it. A call that finds a copy is
+empty, and gains a copy only from an echo that it was awaiting. It never answers from a copy once 60
+seconds have passed since the source really sent it, wherever it has been since. It keeps three
+copies at most, and throws one out only for three that would outlast it. A call that finds a copy is
 answered as above, but that it always finds a copy that's there is only tested. So is that a country
 with no storehouse goes just as it did before there were any, over three recorded minutes.
 
@@ -137,9 +139,10 @@ with no storehouse goes just as it did before there were any, over three recorde
   partly measure the old layout.
 
 It's proved that the totals match, and count as described. A request waits until its echo, a regret
-or its deadline comes, and is answered only if the echo arrived. It's also proved that a reset
-changes only the figures, and just as described. Taking the mean is only tested, and so are the gray
-cross, leaving the pause alone, and that the world goes on as a twin that's never reset does.
+or its deadline comes. It then ends, and counts as answered only if the echo arrived. It's also
+proved that a reset changes only the figures, and just as described. Taking the mean is only tested.
+So are the gray cross, leaving the pause alone, and that after a reset the world goes on just as a
+twin does that was never reset.
 
 ### Tools
 
@@ -150,7 +153,7 @@ cross, leaving the pause alone, and that the world goes on as a twin that's neve
 - A finger uses the tool only once it drags or lifts, since it may be starting a pinch. So it can't
   read a note without using the tool, and reading a storehouse's can take that storehouse down.
 - Everyone asks (`E`) is for the picture that was last on the brush, and keeps the tool as it is.
-- Storms also come by themselves. There are four at most, and a fifth replaces the oldest.
+- There are four storms at most, and a fifth replaces the oldest.
 - Draw lines puts up relays along its way. A drag that *traces* a line from one relay to the other
   puts up nothing, and mends the line if it's broken and hasn't been cleared away. One drag may trace
   several lines, and string new ones before, between and after them.
@@ -172,8 +175,8 @@ visit, shaped to the window. Nothing is saved, so a reload loses your work witho
 with `R`, which is one key from the browser's Ctrl+R.
 
 It's proved that once you have changed a line or a storehouse, New country asks, and leaves only on
-a yes. Otherwise it leaves at once. It's also proved that nothing you do changes the world while it's
-asking. Showing the question, and passing on your answer, are only tested.
+a yes. Otherwise it leaves at once. It's also proved that while it's asking, nothing else that you do
+changes the world. Showing the question, and passing on your answer, are only tested.
 
 ### The page
 

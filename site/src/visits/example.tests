@@ -28,4 +28,9 @@ test "README.md's example runs as shown, whether its keys are pressed quickly or
   totals = visit.totals()
   expect totals.answered > 800 and totals.heard == 1
   expect totals.expired >= 30 and has_caption(visit, "No line reaches here")
+
+  // The Moon accounts for 970 requests, and for three from each of the frontier's 30 ranches.
+  expect totals.asked <= 1060
+  wait(3s)
+  expect visit.totals().asked > 1060
 }
